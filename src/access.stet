@@ -1,11 +1,16 @@
 // Who is calling, and which rows they may reach. A statement takes each table from one of these
 // functions, and the library adds the organization's condition, so a handler can't forget it.
 
+import error
+import json { Json }
 import keys
-import sql
+import sql { Row }
 import server/auth
-import server/http { Staff }
+import server/db { Tx }
+import server/http { SignedIn, Staff }
+import server/owned
 import server/tables
+import server/verbs
 
 // ## Callers
 
@@ -15,15 +20,59 @@ pub const operator_rank = 1
 // No member has this id, since theirs begin at 1.
 const operator_id: Str = "0"
 
+data TokenOwner is Row { id: Int }
+
+// The operator's token is a setting. A member's is stored, as its hash.
 pub fn sign_in(request: http.SignInRequest, operator_token: keys.Key) -> auth.SignIn<Text> {
   proof = auth.verify_key("OPERATOR_TOKEN", request.bearer(), operator_token) catch e {
     return auth.key_unavailable(e)
   }
 
-  auth.by_proof_lookup(proof, _ => :found(copy operator_id, operator_rank))
+  if proof is not none {
+    return auth.by_proof_lookup(proof, _ => :found(copy operator_id, operator_rank))
+  }
+
+  auth.by_hash(request.bearer(), hash => {
+    owner = Members.whole().find_by_token<TokenOwner>("token_hash", hash) else return :unknown
+    :found("{owner.id}", 0)
+  })
 }
 
-// ## Tables
+pub type Role = member | admin
+pub Role is Json, Row
+
+data Membership is Row { role: Role }
+
+// Anyone in an organization. Admitting them to a change locks their organization, so its writes
+// take turns, and what a handler has read stays true until it commits.
+pub check Member { org: owned.TenantOf<Org>, who: auth.Owner, role: Role }
+
+pub Member is verbs.Caller<Text> {
+  checks = ["member"]
+  fn admit(take by: SignedIn<Text>, _given: (), edit tx: Tx) -> Member { admit_member(edit tx, by) }
+}
+
+pub check Admin { pub member: Member }
+
+pub Admin is verbs.Caller<Text> {
+  checks = ["member", "admin"]
+
+  fn admit(take by: SignedIn<Text>, _given: (), edit tx: Tx) -> Admin {
+    member = admit_member(edit tx, by)
+    if member.role is not :admin { fail error.forbidden() }
+    Admin { member }
+  }
+}
+
+fn admit_member(edit tx: Tx, by: SignedIn<Text>) -> Member {
+  who = by.owner()
+  org_id = tx.one<Int>("select id from {Orgs.readable_in(Members.tenants_of(who))}")
+    else fail error.forbidden()
+  (org, membership) = Members.admit_in(edit tx, who, "{org_id}")
+  Member { org, who, role: membership.role }
+}
+
+// ## Organizations and their members
 
 pub type Org {}
 pub Org is auth.TenantKind { name = "org" }
@@ -36,6 +85,32 @@ Orgs is tables.OfTenant {
   tenant_column = "id"
 }
 
+pub type Members {}
+
+Members is tables.OfTenant {
+  Tenant = Org
+  name = "member"
+  tenant_column = "org_id"
+}
+
+Members is tables.Admits {
+  Row = Membership
+  member_column = "id"
+}
+
 pub fn all_orgs(operator: Staff<Text>) -> sql.Writable<Orgs, sql.Everyone> {
   Orgs.whole().for_staff(operator)
+}
+
+pub fn all_members(operator: Staff<Text>) -> sql.Writable<Members, sql.Everyone> {
+  Members.whole().for_staff(operator)
+}
+
+pub fn Member.members(self) -> sql.Rows<Members> { Members.readable(@org) }
+
+pub fn Admin.members(self) -> sql.Writable<Members> { Members.writable(@member.org) }
+
+// Administrators can't remove themselves, so an organization always keeps one.
+pub fn Admin.other_members(self) -> sql.Writable<Members> {
+  @members().where("id::text <> {@member.who.id}")
 }

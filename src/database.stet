@@ -11,5 +11,17 @@ pub Migrations is db.Schema {
     db.app_id("609f27efd863cf47"),
     idempotency_sql.create_table,
     db.step("create_org", "create table org (id bigserial primary key, name text not null)"),
+    db.step(
+      "create_member",
+      """
+        create table member (
+          id bigserial primary key,
+          org_id bigint not null references org,
+          name text not null,
+          role text not null,
+          token_hash bytea not null unique,
+          unique (org_id, id))
+        """,
+    ),
   ]
 }

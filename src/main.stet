@@ -33,6 +33,7 @@ pub fn main() {
   // Check the settings first, since a migration can't be undone.
   http_config.validate(host)
 
+  // Read committed is enough, since each write first locks its organization (access.Member).
   var opened = db.open_from_settings(db.all_read_committed())
   opened.migrate<database.Migrations>()
 

@@ -1,5 +1,6 @@
 // Helpers for the tests that run the real server beside an empty database, on a simulated network
 // and clock.
+import json
 import server/db { Schema }
 import server/scenarios { TestClient, as_user }
 import server/test_db
@@ -22,3 +23,16 @@ pub fn with_token(name: Str, token: Str) -> TestClient {
 }
 
 pub fn operator() -> TestClient { with_token("operator", operator_token) }
+
+pub fn named(name: Str) -> Text { json.object().put("name", name).finish() }
+
+// Adds an organization, and returns its administrator.
+pub fn new_org(name: Str) -> TestClient {
+  id = operator().post("/orgs", named(name)).int_at("id")
+  with_token(name, operator().post("/orgs/{id}/admins", named(name)).text_at("token"))
+}
+
+pub fn new_member(admin: TestClient, name: Str, role: Str = "member") -> TestClient {
+  body = json.object().put("name", name).put("role", role).finish()
+  with_token(name, admin.post("/members", body).text_at("token"))
+}
