@@ -9,6 +9,7 @@ import server/auth
 import server/db { Tx }
 import server/http { SignedIn, Staff }
 import server/owned
+import server/row_ids
 import server/tables
 import server/verbs
 
@@ -114,3 +115,33 @@ pub fn Admin.members(self) -> sql.Writable<Members> { Members.writable(@member.o
 pub fn Admin.other_members(self) -> sql.Writable<Members> {
   @members().where("id::text <> {@member.who.id}")
 }
+
+// ## Types and fields
+// Every member reads them, and administrators change them.
+
+pub type Types {}
+
+Types is tables.OfTenant {
+  Tenant = Org
+  name = "record_type"
+  tenant_column = "org_id"
+}
+
+pub Types is row_ids.Table {
+  Key = Int
+  fn column() -> row_ids.Column { Types.whole().ids_in("id") }
+}
+
+pub type Fields {}
+
+Fields is tables.OfTenant {
+  Tenant = Org
+  name = "field"
+  tenant_column = "org_id"
+}
+
+pub fn Member.types(self) -> sql.Rows<Types> { Types.readable(@org) }
+pub fn Admin.types(self) -> sql.Writable<Types> { Types.writable(@member.org) }
+
+pub fn Member.fields(self) -> sql.Rows<Fields> { Fields.readable(@org) }
+pub fn Admin.fields(self) -> sql.Writable<Fields> { Fields.writable(@member.org) }

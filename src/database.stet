@@ -23,5 +23,29 @@ pub Migrations is db.Schema {
           unique (org_id, id))
         """,
     ),
+    db.step(
+      "create_field",
+      """
+        create table record_type (
+          id bigserial primary key,
+          org_id bigint not null references org,
+          name text not null,
+          unique (org_id, id),
+          unique (org_id, name));
+        create table field (
+          id bigserial primary key,
+          org_id bigint not null,
+          type_id bigint not null,
+          name text not null,
+          kind text not null,
+          links_to bigint,
+          is_unique boolean not null,
+          check ((kind = 'link') = (links_to is not null)),
+          unique (org_id, id),
+          unique (org_id, type_id, name),
+          foreign key (org_id, type_id) references record_type (org_id, id),
+          foreign key (org_id, links_to) references record_type (org_id, id))
+        """,
+    ),
   ]
 }

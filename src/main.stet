@@ -10,10 +10,14 @@ import server/db { Db }
 import server/http
 import ./access
 import ./database
+import ./fields
 import ./orgs
+import ./types
 
 fn add_routes(edit router: http.Router<Text>) {
   orgs.add_routes(edit router)
+  fields.add_routes(edit router)
+  types.add_routes(edit router)
   router.health("/healthz", () => true)
 }
 

@@ -10,8 +10,7 @@ import server/row
 import server/verbs { Verbs }
 import ./access { Admin, Member, Role }
 import ./names { Name }
-
-const max_members = 10_000
+import ./quotas
 
 pub fn add_routes(edit router: http.Router<Text>) {
   router.change("POST /orgs", add_org)
@@ -46,9 +45,8 @@ fn add_admin(operator: Staff<Text>, edit tx: Tx, id: Int, new: Named) -> http.Re
 data NewMember is Json { name: Name, role: Role }
 
 fn add_member(admin: Admin, edit tx: Tx, new: NewMember) -> http.Response {
-  if row.required(tx.one<Int>("select count(*) from {admin.members()}")) >= max_members {
-    fail error.conflict("The organization has as many members as it may.", code: "over_quota")
-  }
+  count = row.required(tx.one<Int>("select count(*) from {admin.members()}"))
+  quotas.check_room(count, quotas.members_per_org, "members")
 
   token = auth.new_token()
   added = row.required(tx.execute_one<Added>("""

@@ -36,3 +36,11 @@ pub fn new_member(admin: TestClient, name: Str, role: Str = "member") -> TestCli
   body = json.object().put("name", name).put("role", role).finish()
   with_token(name, admin.post("/members", body).text_at("token"))
 }
+
+pub fn new_type(admin: TestClient, name: Str) -> Int {
+  admin.post("/types", named(name)).int_at("id")
+}
+
+pub fn new_field(admin: TestClient, type_id: Int, body: Str) -> Int {
+  admin.post("/types/{type_id}/fields", body).int_at("id")
+}

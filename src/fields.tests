@@ -1,0 +1,38 @@
+import server/scenarios
+import ./scene { new_field, new_type, new_member, new_org, with_server }
+
+with scenarios
+
+test "an administrator defines types and fields, which every member sees" {
+  with_server(() => {
+    ann = new_org("ann")
+    bo = new_member(ann, "bo")
+    equipment = new_type(ann, "Equipment")
+    _ = new_field(ann, equipment, `{"name":"Serial","kind":"text","is_unique":true}`)
+
+    expect bo.get("/types").text_at("items.0.name") == "Equipment"
+    expect bo.get("/types/{equipment}/fields").json_at("items.0")
+      == `{"id":1,"type_id":1,"name":"Serial","kind":"text","is_unique":true}`
+    expect bo.post("/types", `{"name":"Vans"}`).status() == 403
+    expect bo.post("/types/{equipment}/fields", `{"name":"Due","kind":"date"}`).status() == 403
+    expect ann.post("/types", `{"name":"Equipment"}`).text_at("code") == "name_taken"
+    again = ann.post("/types/{equipment}/fields", `{"name":"Serial","kind":"date"}`)
+    expect again.text_at("code") == "name_taken"
+  })
+}
+
+test "a link field needs one of the organization's own types" {
+  with_server(() => {
+    (ann, rival) = (new_org("ann"), new_org("rival"))
+    (ours, theirs) = (new_type(ann, "Equipment"), new_type(rival, "Equipment"))
+    for body in [
+      `{"name":"Part of","kind":"link"}`,
+      "\{\"name\":\"Part of\",\"kind\":\"link\",\"links_to\":{theirs}}",
+      "\{\"name\":\"Part of\",\"kind\":\"text\",\"links_to\":{ours}}",
+    ] {
+      expect ann.post("/types/{ours}/fields", body).text_at("field") == "links_to"
+    }
+
+    expect ann.get("/types/{theirs}/fields").status() == 404
+  })
+}
