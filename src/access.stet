@@ -145,3 +145,14 @@ pub fn Admin.types(self) -> sql.Writable<Types> { Types.writable(@member.org) }
 
 pub fn Member.fields(self) -> sql.Rows<Fields> { Fields.readable(@org) }
 pub fn Admin.fields(self) -> sql.Writable<Fields> { Fields.writable(@member.org) }
+
+pub type Choices {}
+
+Choices is tables.OfTenant {
+  Tenant = Org
+  name = "choice"
+  tenant_column = "org_id"
+}
+
+pub fn Member.choices(self) -> sql.Rows<Choices> { Choices.readable(@org) }
+pub fn Admin.choices(self) -> sql.Writable<Choices> { Choices.writable(@member.org) }

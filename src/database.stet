@@ -47,5 +47,18 @@ pub Migrations is db.Schema {
           foreign key (org_id, links_to) references record_type (org_id, id))
         """,
     ),
+    db.step(
+      "create_choice",
+      """
+        create table choice (
+          org_id bigint not null,
+          field_id bigint not null,
+          label text not null,
+          spelling_key text not null,
+          primary key (org_id, field_id, label),
+          unique (org_id, field_id, spelling_key),
+          foreign key (org_id, field_id) references field (org_id, id))
+        """,
+    ),
   ]
 }

@@ -9,6 +9,7 @@ import server/config
 import server/db { Db }
 import server/http
 import ./access
+import ./choices
 import ./database
 import ./fields
 import ./orgs
@@ -18,6 +19,7 @@ fn add_routes(edit router: http.Router<Text>) {
   orgs.add_routes(edit router)
   fields.add_routes(edit router)
   types.add_routes(edit router)
+  choices.add_routes(edit router)
   router.health("/healthz", () => true)
 }
 
