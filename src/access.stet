@@ -156,3 +156,25 @@ Choices is tables.OfTenant {
 
 pub fn Member.choices(self) -> sql.Rows<Choices> { Choices.readable(@org) }
 pub fn Admin.choices(self) -> sql.Writable<Choices> { Choices.writable(@member.org) }
+
+// ## Records
+// Every member reads and changes them.
+
+pub type Records {}
+
+Records is tables.OfTenant {
+  Tenant = Org
+  name = "record"
+  tenant_column = "org_id"
+}
+
+pub type FieldValues {}
+
+FieldValues is tables.OfTenant {
+  Tenant = Org
+  name = "field_value"
+  tenant_column = "org_id"
+}
+
+pub fn Member.records(self) -> sql.Writable<Records> { Records.writable(@org) }
+pub fn Member.field_values(self) -> sql.Writable<FieldValues> { FieldValues.writable(@org) }

@@ -60,5 +60,45 @@ pub Migrations is db.Schema {
           foreign key (org_id, field_id) references field (org_id, id))
         """,
     ),
+    // Each value repeats its field's `kind` and `is_unique`, which foreign keys keep in step, so
+    // that constraints can depend on them. The key on `link` includes the organization, so no link
+    // can leave it.
+    db.step(
+      "create_record",
+      """
+        create table record (
+          org_id bigint not null,
+          id uuid not null,
+          type_id bigint not null,
+          name text not null,
+          primary key (org_id, id),
+          foreign key (org_id, type_id) references record_type (org_id, id));
+        create index record_by_name on record (org_id, type_id, name, id);
+
+        alter table field add unique (org_id, id, kind), add unique (org_id, id, is_unique);
+        create table field_value (
+          org_id bigint not null,
+          record_id uuid not null,
+          field_id bigint not null,
+          kind text not null,
+          is_unique boolean not null,
+          value text collate "C" not null,
+          number numeric generated always as (case when kind = 'number' then value::numeric end) stored,
+          choice text generated always as (case when kind = 'choice' then value end) stored,
+          link uuid generated always as (case when kind = 'link' then value::uuid end) stored,
+          primary key (org_id, record_id, field_id),
+          foreign key (org_id, record_id) references record (org_id, id),
+          foreign key (org_id, field_id, kind) references field (org_id, id, kind),
+          foreign key (org_id, field_id, is_unique) references field (org_id, id, is_unique)
+            on update cascade,
+          foreign key (org_id, field_id, choice) references choice (org_id, field_id, label),
+          constraint link_stays_in_org foreign key (org_id, link) references record (org_id, id));
+        create index field_value_by_value on field_value (org_id, field_id, value);
+        create index field_value_by_choice on field_value (org_id, field_id, choice)
+          where choice is not null;
+        create index field_value_by_link on field_value (org_id, link) where link is not null;
+        create unique index no_duplicates on field_value (org_id, field_id, value) where is_unique
+        """,
+    ),
   ]
 }

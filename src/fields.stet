@@ -31,6 +31,16 @@ pub fn find(edit tx: Tx, member: Member, id: Int) -> Field {
   error.found(tx.find<Field>(member.fields(), id))
 }
 
+// Finds the field that a request names, or fails with 400.
+pub fn named(all: [Field], name: Str) -> read Field {
+  all.first_where(field => field.name == name)
+    else fail error.with_field(error.bad_request("isn't one of this type's fields"), name)
+}
+
+pub fn with_id(all: [Field], id: Int) -> read Field {
+  all.first_where(field => field.id == id) else panic("a stored field id is one of its type's")
+}
+
 pub fn check_link_target(edit tx: Tx, member: Member, kind: Kind, links_to: Int?) {
   if (kind is :link) != (links_to is not none) {
     fail error.with_field(

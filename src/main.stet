@@ -13,6 +13,7 @@ import ./choices
 import ./database
 import ./fields
 import ./orgs
+import ./records
 import ./types
 
 fn add_routes(edit router: http.Router<Text>) {
@@ -20,6 +21,7 @@ fn add_routes(edit router: http.Router<Text>) {
   fields.add_routes(edit router)
   types.add_routes(edit router)
   choices.add_routes(edit router)
+  records.add_routes(edit router)
   router.health("/healthz", () => true)
 }
 

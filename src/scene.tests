@@ -44,3 +44,16 @@ pub fn new_type(admin: TestClient, name: Str) -> Int {
 pub fn new_field(admin: TestClient, type_id: Int, body: Str) -> Int {
   admin.post("/types/{type_id}/fields", body).int_at("id")
 }
+
+pub fn new_link_field(admin: TestClient, type_id: Int, name: Str, links_to: Int) -> Int {
+  body = json.object().put("name", name).put("kind", "link").put("links_to", links_to).finish()
+  new_field(admin, type_id, body)
+}
+
+// `values` is the inside of a JSON object, such as `"Price":5`. Returns the record's id.
+pub fn new_record(member: TestClient, type_id: Int, name: Str, values: Str = "") -> Text {
+  body = "\{\"name\":{json.quote(name)},\"values\":\{{values}}}"
+  member.post("/types/{type_id}/records", body).text_at("id")
+}
+
+pub fn link_to(field: Str, record_id: Str) -> Text { "\"{field}\":\{\"id\":\"{record_id}\"}" }

@@ -1,0 +1,106 @@
+// Records. Each has a name, and may have a value in each of its type's fields.
+import error
+import json { Json }
+import sql { Row }
+import uuid { Uuid }
+import server/db { Tx }
+import server/http { Created }
+import server/row
+import server/verbs { Verbs }
+import ./access { Member }
+import ./field_values
+import ./fields { Field }
+import ./names { Name }
+import ./quotas
+import ./replies { Saved, saved }
+
+pub fn add_routes(edit router: http.Router<Text>) {
+  router.change_then("POST /types/:type_id/records", add_record, show_added)
+  router.query("GET /records/:id", show_record)
+  router.change_then("PATCH /records/:id", edit_record, find_detail)
+  router.change("DELETE /records/:id", delete_record)
+}
+
+pub data Record is Row { id: Uuid, type_id: Int, name: Text }
+
+// Values go by their fields' names. In a request, a null clears one.
+type JsonValues = Map<Text, json.Tree>
+
+// ## Reading
+
+data Detail is Json { id: Uuid, type_id: Int, name: Text, values: JsonValues }
+
+fn find_detail(member: Member, edit tx: Tx, id: Uuid) -> Detail? {
+  record = try tx.find<Record>(member.records(), id)
+  its_fields = fields.of_type(edit tx, member, record.type_id)
+  held = field_values.of_records(edit tx, member, [id])
+  link_names = field_values.link_names(edit tx, member, held.map(each => each.value))
+
+  var shown = JsonValues()
+  for each in held {
+    shown[fields.with_id(its_fields, each.field_id).name] = each.value.to_json(link_names)
+  }
+
+  Detail { id, type_id: record.type_id, name: record.name, values: shown }
+}
+
+fn show_record(member: Member, edit tx: Tx, id: Uuid) -> Detail {
+  error.found(find_detail(member, edit tx, id))
+}
+
+fn show_added(member: Member, edit tx: Tx, id: Uuid) -> Created<Detail>? {
+  Created(try find_detail(member, edit tx, id))
+}
+
+// ## Writing
+
+data NewRecord is Json { name: Name, values: JsonValues = Map() }
+
+fn add_record(member: Member, edit tx: Tx, type_id: Int, new: NewRecord) -> Saved<Uuid> {
+  its_fields = fields.of_type(edit tx, member, type_id)
+  count = tx.one<Int>("select count(*) from {member.records()} where type_id = {type_id}")
+  quotas.check_room(row.required(count), quotas.records_per_type, "records of a type")
+
+  id = uuid.v4(Random.bytes(16))
+  tx.insert(member.records(), Record { id, type_id, name: new.name })
+  set_values(edit tx, member, id, its_fields, new.values)
+  saved(id)
+}
+
+data Changes { name: Name? = none, values: JsonValues = Map() }
+Changes is Json { null_is_none = false }
+
+fn edit_record(member: Member, edit tx: Tx, id: Uuid, changes: Changes) -> Saved<Uuid> {
+  record = error.found(tx.find<Record>(member.records(), id))
+  if changes.name is some(name) {
+    tx.must_change("update {member.records()} set name = {name} where id = {id}")
+  }
+
+  its_fields = fields.of_type(edit tx, member, record.type_id)
+  set_values(edit tx, member, id, its_fields, changes.values)
+  saved(id)
+}
+
+fn set_values(edit tx: Tx, member: Member, id: Uuid, its_fields: [Field], sent: JsonValues) {
+  for name, tree in sent {
+    field = fields.named(its_fields, name)
+    if tree is :null {
+      field_values.set(edit tx, member, id, field, none)
+    } else {
+      value = field_values.read_sent(edit tx, member, field, [tree])[0]
+      field_values.set(edit tx, member, id, field, value)
+    }
+  }
+}
+
+fn delete_record(member: Member, edit tx: Tx, id: Uuid) {
+  linker = tx.one<Uuid>("""
+    select record_id from {member.field_values()} where link = {id} and record_id <> {id} limit 1
+    """)
+  if linker is not none {
+    fail error.conflict("Another record links to it.", code: "in_use")
+  }
+
+  tx.execute("delete from {member.field_values()} where record_id = {id}")
+  tx.must_change("delete from {member.records()} where id = {id}")
+}
