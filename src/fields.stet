@@ -14,6 +14,12 @@ import ./values { Kind }
 pub fn add_routes(edit router: http.Router<Text>) {
   router.change("POST /types/:type_id/fields", add_field)
   router.query("GET /types/:type_id/fields", list_fields)
+
+  // Marking a field unique changes each of its values.
+  router.with(
+    http.Options { time_limit: 2m },
+    group => group.change("PATCH /fields/:id", edit_field),
+  )
 }
 
 // Only a link has `links_to`, which is the type of the records that it may point at.
@@ -68,11 +74,40 @@ fn add_field(admin: Admin, edit tx: Tx, type_id: Int, new: NewField) -> Created<
     values ({type_id}, {new.name}, {new.kind}, {new.links_to}, {new.is_unique})
     on conflict (org_id, type_id, name) do nothing returning id
     """)
-  Created(added else fail error.conflict("That name is taken.", code: "name_taken"))
+  Created(added else fail names.taken())
 }
 
 data FieldList is Json { items: List<Field> }
 
 fn list_fields(member: Member, edit tx: Tx, type_id: Int) -> FieldList {
   FieldList { items: of_type(edit tx, member, type_id) }
+}
+
+data Changes { name: Name? = none, is_unique: Bool? = none }
+Changes is Json { null_is_none = false }
+
+// A field's kind isn't changed here, since that takes a conversion.
+fn edit_field(admin: Admin, edit tx: Tx, id: Int, changes: Changes) {
+  field = find(edit tx, admin.member, id)
+  if changes.name is some(name) {
+    siblings = of_type(edit tx, admin.member, field.type_id)
+    if siblings.any(other => other.id != id and other.name == name) { fail names.taken() }
+    tx.must_change("update {admin.fields()} set name = {name} where id = {id}")
+  }
+
+  if changes.is_unique is some(is_unique) {
+    if is_unique and has_duplicates(edit tx, admin.member, id) {
+      fail error.conflict("Some records have the same value in this field.", code: "duplicates")
+    }
+
+    tx.must_change("update {admin.fields()} set is_unique = {is_unique} where id = {id}")
+  }
+}
+
+fn has_duplicates(edit tx: Tx, member: Member, id: Int) -> Bool {
+  tx.one<Text>("""
+    select value from {member.field_values()} where field_id = {id}
+    group by value having count(*) > 1 limit 1
+    """)
+    is not none
 }

@@ -1,5 +1,5 @@
 import server/scenarios
-import ./scene { new_field, new_type, new_member, new_org, with_server }
+import ./scene { new_field, new_type, new_member, new_org, new_record, with_server }
 
 with scenarios
 
@@ -34,5 +34,23 @@ test "a link field needs one of the organization's own types" {
     }
 
     expect ann.get("/types/{theirs}/fields").status() == 404
+  })
+}
+
+test "a field can be renamed, and marked unique once it has no duplicates" {
+  with_server(() => {
+    ann = new_org("ann")
+    equipment = new_type(ann, "Equipment")
+    serial = new_field(ann, equipment, `{"name":"Serial","kind":"text"}`)
+    _ = new_field(ann, equipment, `{"name":"Notes","kind":"text"}`)
+    drill = new_record(ann, equipment, "Drill", `"Serial":"A1"`)
+    saw = new_record(ann, equipment, "Saw", `"Serial":"A1"`)
+
+    expect ann.patch("/fields/{serial}", `{"name":"Notes"}`).text_at("code") == "name_taken"
+    expect ann.patch("/fields/{serial}", `{"is_unique":true}`).text_at("code") == "duplicates"
+    expect ann.patch("/records/{saw}", `{"values":{"Serial":"a1"}}`).status() == 200
+    expect ann.patch("/fields/{serial}", `{"name":"Tag","is_unique":true}`).status() == 204
+    expect ann.get("/records/{drill}").json_at("values") == `{"Tag":"A1"}`
+    expect ann.patch("/records/{saw}", `{"values":{"Tag":"A1"}}`).text_at("code") == "duplicates"
   })
 }

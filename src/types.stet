@@ -33,7 +33,7 @@ fn add_type(admin: Admin, edit tx: Tx, new: NewType) -> Created<RecordType> {
     insert into {admin.types()} (name) values ({new.name})
     on conflict (org_id, name) do nothing returning *
     """)
-  Created(added else fail error.conflict("That name is taken.", code: "name_taken"))
+  Created(added else fail names.taken())
 }
 
 fn list_types(member: Member, edit tx: Tx, paging: owned.Wanted<100>) -> Page<RecordType> {
