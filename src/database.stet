@@ -100,5 +100,7 @@ pub Migrations is db.Schema {
         create unique index no_duplicates on field_value (org_id, field_id, value) where is_unique
         """,
     ),
+    // This holds a text as `conditions.folded` gives it, since Postgres's own case rules vary.
+    db.step("add_folded_text", "alter table field_value add folded text"),
   ]
 }

@@ -5,6 +5,7 @@ import sql { Row }
 import uuid { Uuid }
 import server/db { Tx }
 import ./access { Member }
+import ./conditions
 import ./fields { Field }
 import ./spelling
 import ./values { Kind, LinkNames, Value }
@@ -22,7 +23,7 @@ pub fn read_sent(edit tx: Tx, member: Member, field: Field, sent: [json.Tree]) -
   }
 }
 
-fn misfit(field: Field) -> error.Error {
+pub fn misfit(field: Field) -> error.Error {
   error.with_field(error.bad_request("{values.expected_json(field.kind)}"), field.name)
 }
 
@@ -75,7 +76,14 @@ pub fn of_records(edit tx: Tx, member: Member, record_ids: [Uuid]) -> List<Held>
   })
 }
 
-data NewRow is Row { record_id: Uuid, field_id: Int, kind: Kind, is_unique: Bool, value: Text }
+data NewRow is Row {
+  record_id: Uuid,
+  field_id: Int,
+  kind: Kind,
+  is_unique: Bool,
+  value: Text,
+  folded: Text?,
+}
 
 fn new_row(record_id: Uuid, field: Field, value: Value) -> NewRow {
   NewRow {
@@ -84,6 +92,7 @@ fn new_row(record_id: Uuid, field: Field, value: Value) -> NewRow {
     kind: field.kind,
     is_unique: field.is_unique,
     value: value.stored(),
+    folded: if value is :text(text) { conditions.folded(text) } else { none },
   }
 }
 

@@ -36,7 +36,7 @@ pub fn main() {
     fail config.invalid("OPERATOR_TOKEN", "it's under 16 bytes, so it could be guessed")
   }
 
-  http_config = http.Config { max_body: 262_144, staff_role: access.operator_rank }
+  http_config = http.Config { max_body: 1 << 20, staff_role: access.operator_rank }
 
   // Check the settings first, since a migration can't be undone.
   http_config.validate(host)

@@ -3,19 +3,24 @@ import error
 import json { Json }
 import sql { Row }
 import uuid { Uuid }
-import server/db { Tx }
+import server/db { Page, Tx }
 import server/http { Created }
+import server/owned
 import server/row
 import server/verbs { Verbs }
 import ./access { Member }
+import ./conditions { Filter }
 import ./field_values
 import ./fields { Field }
+import ./filters { JsonCondition }
 import ./names { Name }
 import ./quotas
 import ./replies { Saved, saved }
 
 pub fn add_routes(edit router: http.Router<Text>) {
   router.change_then("POST /types/:type_id/records", add_record, show_added)
+  router.query("GET /types/:type_id/records", list_records)
+  router.query("POST /types/:type_id/search", search)
   router.query("GET /records/:id", show_record)
   router.change_then("PATCH /records/:id", edit_record, find_detail)
   router.change("DELETE /records/:id", delete_record)
@@ -28,20 +33,61 @@ type JsonValues = Map<Text, json.Tree>
 
 // ## Reading
 
+pub type Paging = owned.Wanted<100>
+
+pub data Summary is Json { id: Uuid, name: Text, values: JsonValues }
+
+// Adds their values to some records of one type, and resolves their links.
+fn summarize(edit tx: Tx, member: Member, its_fields: [Field], records: [Record]) -> List<Summary> {
+  held = field_values.of_records(edit tx, member, records.map(record => record.id))
+  link_names = field_values.link_names(edit tx, member, held.map(each => each.value))
+  records.map(record => {
+    var shown = JsonValues()
+    for each in held {
+      if each.record_id != record.id { continue }
+      shown[fields.with_id(its_fields, each.field_id).name] = each.value.to_json(link_names)
+    }
+
+    Summary { id: record.id, name: record.name, values: shown }
+  })
+}
+
+pub fn page(
+  edit tx: Tx,
+  member: Member,
+  type_id: Int,
+  filter: Filter,
+  paging: Paging,
+) -> Page<Summary> {
+  its_fields = fields.of_type(edit tx, member, type_id)
+  found = tx.page<Record>(filters.matching(member, type_id, filter), "name, id", paging.page())
+  Page { items: summarize(edit tx, member, its_fields, found.items), next: found.next }
+}
+
+fn list_records(member: Member, edit tx: Tx, type_id: Int, paging: Paging) -> Page<Summary> {
+  page(edit tx, member, type_id, Filter { conditions: [] }, paging)
+}
+
+data Search is Json { filter: List<JsonCondition> }
+
+fn search(
+  member: Member,
+  edit tx: Tx,
+  type_id: Int,
+  sent: Search,
+  paging: Paging,
+) -> Page<Summary> {
+  filter = filters.read(edit tx, member, fields.of_type(edit tx, member, type_id), sent.filter)
+  page(edit tx, member, type_id, filter, paging)
+}
+
 data Detail is Json { id: Uuid, type_id: Int, name: Text, values: JsonValues }
 
 fn find_detail(member: Member, edit tx: Tx, id: Uuid) -> Detail? {
   record = try tx.find<Record>(member.records(), id)
   its_fields = fields.of_type(edit tx, member, record.type_id)
-  held = field_values.of_records(edit tx, member, [id])
-  link_names = field_values.link_names(edit tx, member, held.map(each => each.value))
-
-  var shown = JsonValues()
-  for each in held {
-    shown[fields.with_id(its_fields, each.field_id).name] = each.value.to_json(link_names)
-  }
-
-  Detail { id, type_id: record.type_id, name: record.name, values: shown }
+  summary = summarize(edit tx, member, its_fields, [record])[0]
+  Detail { id, type_id: record.type_id, name: record.name, values: summary.values }
 }
 
 fn show_record(member: Member, edit tx: Tx, id: Uuid) -> Detail {

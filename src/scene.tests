@@ -2,7 +2,7 @@
 // and clock.
 import json
 import server/db { Schema }
-import server/scenarios { TestClient, as_user }
+import server/scenarios { Reply, TestClient, as_user }
 import server/test_db
 import ./database
 import ./main
@@ -57,3 +57,8 @@ pub fn new_record(member: TestClient, type_id: Int, name: Str, values: Str = "")
 }
 
 pub fn link_to(field: Str, record_id: Str) -> Text { "\"{field}\":\{\"id\":\"{record_id}\"}" }
+
+// The names on a page, with spaces between them.
+pub fn names_in(page: Reply) -> Text {
+  List.filled_by(page.int_at("items.size"), at => page.text_at("items.{at}.name")).join(" ")
+}

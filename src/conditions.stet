@@ -1,0 +1,61 @@
+// The conditions that views and rules are made of. filters.stet turns the same ones into SQL.
+import json { Json }
+import unicode
+import ./values { Value }
+
+// What one record has in one field.
+pub type Cell = empty | holds(Value)
+
+pub type Test =
+  | one_of(List<Cell>)
+  | none_of(List<Cell>)
+  | contains(Text)
+  | at_least(Value)
+  | at_most(Value)
+
+pub data Condition { field_id: Int, test: Test }
+
+// A record passes a filter if it passes all of its conditions.
+pub data Filter { conditions: List<Condition> }
+pub Filter is Json { is_saved = true }
+
+pub const max_conditions = 10
+const max_stored_bytes = 131_072
+
+pub fn Filter.fits_quota(self) -> Bool {
+  @conditions.size <= max_conditions and json.encode(self).size <= max_stored_bytes
+}
+
+// A search for part of a text ignores case, and how accents were typed.
+pub fn folded(text: Str) -> Text { unicode.nfc(unicode.fold_full(text)) }
+
+pub fn Test.matches(self, cell: Cell) -> Bool {
+  match self {
+    :one_of(cells) => cells.has(cell)
+    :none_of(cells) => not cells.has(cell)
+    :contains(part) => cell is :holds(:text(text)) and folded(text).contains(folded(part))
+    :at_least(bound) => cell is :holds(value) and is_at_most(bound, value)
+    :at_most(bound) => cell is :holds(value) and is_at_most(value, bound)
+  }
+}
+
+fn is_at_most(low: Value, high: Value) -> Bool {
+  match (low, high) {
+    (:number(a), :number(b)) => a <= b
+    (:date(a), :date(b)) => a <= b
+    else => false
+  }
+}
+
+// The values that the test names.
+pub fn Test.operands(self) -> List<Value> {
+  match self {
+    :one_of(cells) | :none_of(cells) => values_in(cells)
+    :contains(_) => []
+    :at_least(bound) | :at_most(bound) => [bound]
+  }
+}
+
+pub fn values_in(cells: [Cell]) -> List<Value> {
+  cells.filter_map(cell => if cell is :holds(value) { some(value) } else { none })
+}

@@ -1,0 +1,107 @@
+// Filters as clients write them, and as SQL.
+import error
+import json { Json }
+import sql
+import server/db { Tx }
+import ./access { FieldValues, Member, Records }
+import ./conditions { Cell, Condition, Filter, Test }
+import ./field_values
+import ./fields { Field }
+import ./values { Value }
+
+// ## JSON
+
+// A condition names its field, and its values are written as a record's are. In a list, a null
+// stands for an empty field.
+pub type JsonCondition =
+  | one_of(Several)
+  | none_of(Several)
+  | contains(Single)
+  | at_least(Single)
+  | at_most(Single)
+
+pub JsonCondition is Json { tag = :member("op") }
+
+pub data Several { field: Text, values: List<json.Tree> }
+pub data Single { field: Text, value: json.Tree }
+
+fn JsonCondition.field_name(self) -> Str {
+  match self {
+    :one_of(several) | :none_of(several) => several.field
+    :contains(single) | :at_least(single) | :at_most(single) => single.field
+  }
+}
+
+// Fails with 400 unless each condition suits its field, and names only things that exist.
+pub fn read(edit tx: Tx, member: Member, its_fields: [Field], sent: [JsonCondition]) -> Filter {
+  if sent.size > conditions.max_conditions { fail too_large() }
+  filter = Filter {
+    conditions: sent.map(each => {
+      field = fields.named(its_fields, each.field_name())
+      Condition { field_id: field.id, test: read_test(edit tx, member, field, each) }
+    }),
+  }
+
+  if not filter.fits_quota() { fail too_large() }
+  filter
+}
+
+fn too_large() -> error.Error {
+  error.bad_request("A filter can have up to 10 conditions, and 128 KB.", code: "filter_too_large")
+}
+
+fn read_test(edit tx: Tx, member: Member, field: Field, sent: JsonCondition) -> Test {
+  match sent {
+    :one_of(several) => :one_of(read_cells(edit tx, member, field, several.values))
+    :none_of(several) => :none_of(read_cells(edit tx, member, field, several.values))
+    :contains(single) if field.kind is :text => :contains(read_one(field, single).stored())
+    :at_least(single) if field.kind is :number | :date => :at_least(read_one(field, single))
+    :at_most(single) if field.kind is :number | :date => :at_most(read_one(field, single))
+    else => fail error.with_field(error.bad_request("can't be tested in that way"), field.name)
+  }
+}
+
+fn read_one(field: Field, sent: Single) -> Value {
+  values.from_json(field.kind, sent.value) else fail field_values.misfit(field)
+}
+
+fn read_cells(edit tx: Tx, member: Member, field: Field, sent: [json.Tree]) -> List<Cell> {
+  var cells = List<Cell>(), to_read = List<json.Tree>()
+  for tree in sent {
+    if tree is :null { cells.push(:empty) } else { to_read.push(tree) }
+  }
+
+  field_values.read_sent(edit tx, member, field, to_read).map(value => Cell.holds(value)) + cells
+}
+
+// ## SQL
+
+// The records of a type that pass the filter, just as `Test.matches` would find them.
+pub fn matching(member: Member, type_id: Int, filter: Filter) -> sql.Rows<Records> {
+  var rows = member.records().read_only().where("type_id = {type_id}")
+  for condition in filter.conditions { rows = rows.where(to_sql(member, condition)) }
+  rows
+}
+
+fn to_sql(member: Member, condition: Condition) -> sql.Where<Records> {
+  held = member.field_values().read_only().where("field_id = {condition.field_id}")
+  match condition.test {
+    :one_of(cells) => is_one_of(held, cells)
+    :none_of(cells) => "not ({is_one_of(held, cells)})"
+    :contains(part) => has_any(held.where("strpos(folded, {conditions.folded(part)}) > 0"))
+    :at_least(:number(bound)) => has_any(held.where("number >= {bound}"))
+    :at_most(:number(bound)) => has_any(held.where("number <= {bound}"))
+    :at_least(date) => has_any(held.where("value >= {date.stored()}"))
+    :at_most(date) => has_any(held.where("value <= {date.stored()}"))
+  }
+}
+
+fn has_any(held: sql.Rows<FieldValues>) -> sql.Where<Records> {
+  "exists (select 1 from {held} held where held.record_id = record.id)"
+}
+
+fn is_one_of(held: sql.Rows<FieldValues>, cells: [Cell]) -> sql.Where<Records> {
+  stored = conditions.values_in(cells).map(value => value.stored())
+  holds_one = has_any(held.where("value = any({stored}::text[])"))
+  if cells.has(:empty) { "({holds_one} or not {has_any(held)})" } else { holds_one }
+}
