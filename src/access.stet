@@ -178,3 +178,25 @@ FieldValues is tables.OfTenant {
 
 pub fn Member.records(self) -> sql.Writable<Records> { Records.writable(@org) }
 pub fn Member.field_values(self) -> sql.Writable<FieldValues> { FieldValues.writable(@org) }
+
+// ## Views
+// Every member reads them, and their author or an administrator changes them.
+
+pub type Views {}
+
+Views is tables.OfAuthor {
+  Tenant = Org
+  name = "saved_view"
+  tenant_column = "org_id"
+  author_column = "author_id"
+}
+
+pub fn Member.views(self) -> sql.Rows<Views> { Views.readable(@org) }
+
+pub fn Member.own_views(self) -> sql.Writable<Views> { Views.mine(@org, @who) }
+
+// `author_id` is read from the view that's to be changed.
+pub fn Member.views_to_change(self, author_id: Int) -> tables.ByAnyone<Views> {
+  if @role is not :admin and @who.id != "{author_id}" { fail error.forbidden() }
+  Views.by_anyone(@org)
+}

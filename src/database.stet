@@ -102,5 +102,21 @@ pub Migrations is db.Schema {
     ),
     // This holds a text as `conditions.folded` gives it, since Postgres's own case rules vary.
     db.step("add_folded_text", "alter table field_value add folded text"),
+    db.step(
+      "create_view",
+      """
+        create table saved_view (
+          id bigserial primary key,
+          org_id bigint not null,
+          type_id bigint not null,
+          author_id bigint not null,
+          name text not null,
+          saved_filter jsonb not null,
+          foreign key (org_id, type_id) references record_type (org_id, id),
+          foreign key (org_id, author_id) references member (org_id, id) on delete cascade);
+        create index saved_view_by_type on saved_view (org_id, type_id, id);
+        create index saved_view_by_author on saved_view (org_id, author_id)
+        """,
+    ),
   ]
 }

@@ -2,12 +2,13 @@
 import error
 import json { Json }
 import sql
+import uuid { Uuid }
 import server/db { Tx }
 import ./access { FieldValues, Member, Records }
 import ./conditions { Cell, Condition, Filter, Test }
 import ./field_values
 import ./fields { Field }
-import ./values { Value }
+import ./values { LinkNames, Value }
 
 // ## JSON
 
@@ -33,7 +34,8 @@ fn JsonCondition.field_name(self) -> Str {
 }
 
 // Fails with 400 unless each condition suits its field, and names only things that exist.
-pub fn read(edit tx: Tx, member: Member, its_fields: [Field], sent: [JsonCondition]) -> Filter {
+pub fn read(edit tx: Tx, member: Member, type_id: Int, sent: [JsonCondition]) -> Filter {
+  its_fields = fields.of_type(edit tx, member, type_id)
   if sent.size > conditions.max_conditions { fail too_large() }
   filter = Filter {
     conditions: sent.map(each => {
@@ -74,7 +76,46 @@ fn read_cells(edit tx: Tx, member: Member, field: Field, sent: [json.Tree]) -> L
   field_values.read_sent(edit tx, member, field, to_read).map(value => Cell.holds(value)) + cells
 }
 
+pub fn show(
+  edit tx: Tx,
+  member: Member,
+  its_fields: [Field],
+  filter: Filter,
+) -> List<JsonCondition> {
+  operands = filter.conditions.flat_map(condition => condition.test.operands())
+  link_names = field_values.link_names(edit tx, member, operands)
+  filter.conditions.map(condition => {
+    show_test(fields.with_id(its_fields, condition.field_id).name, condition.test, link_names)
+  })
+}
+
+fn show_test(field: Str, test: Test, link_names: LinkNames) -> JsonCondition {
+  match test {
+    :one_of(cells) => :one_of(Several { field, values: show_cells(cells, link_names) })
+    :none_of(cells) => :none_of(Several { field, values: show_cells(cells, link_names) })
+    :contains(part) => :contains(Single { field, value: :text(part) })
+    :at_least(bound) => :at_least(Single { field, value: bound.to_json(link_names) })
+    :at_most(bound) => :at_most(Single { field, value: bound.to_json(link_names) })
+  }
+}
+
+fn show_cells(cells: [Cell], link_names: LinkNames) -> List<json.Tree> {
+  cells.map(cell => match cell {
+    :empty => json.Tree.null
+    :holds(value) => value.to_json(link_names)
+  })
+}
+
 // ## SQL
+
+// Whether a saved filter names this record.
+pub fn is_named(edit tx: Tx, member: Member, record_id: Uuid) -> Bool {
+  tx.one<Int>("""
+    select id from {member.views()}
+    where jsonb_path_query_array(saved_filter, '$.**.link') @> to_jsonb({record_id}::text) limit 1
+    """)
+    is not none
+}
 
 // The records of a type that pass the filter, just as `Test.matches` would find them.
 pub fn matching(member: Member, type_id: Int, filter: Filter) -> sql.Rows<Records> {

@@ -15,6 +15,7 @@ import ./fields
 import ./orgs
 import ./records
 import ./types
+import ./views
 
 fn add_routes(edit router: http.Router<Text>) {
   orgs.add_routes(edit router)
@@ -22,6 +23,7 @@ fn add_routes(edit router: http.Router<Text>) {
   types.add_routes(edit router)
   choices.add_routes(edit router)
   records.add_routes(edit router)
+  views.add_routes(edit router)
   router.health("/healthz", () => true)
 }
 

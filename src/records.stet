@@ -77,7 +77,7 @@ fn search(
   sent: Search,
   paging: Paging,
 ) -> Page<Summary> {
-  filter = filters.read(edit tx, member, fields.of_type(edit tx, member, type_id), sent.filter)
+  filter = filters.read(edit tx, member, type_id, sent.filter)
   page(edit tx, member, type_id, filter, paging)
 }
 
@@ -145,6 +145,10 @@ fn delete_record(member: Member, edit tx: Tx, id: Uuid) {
     """)
   if linker is not none {
     fail error.conflict("Another record links to it.", code: "in_use")
+  }
+
+  if filters.is_named(edit tx, member, id) {
+    fail error.conflict("A saved filter names it.", code: "in_use")
   }
 
   tx.execute("delete from {member.field_values()} where record_id = {id}")

@@ -62,3 +62,8 @@ pub fn link_to(field: Str, record_id: Str) -> Text { "\"{field}\":\{\"id\":\"{re
 pub fn names_in(page: Reply) -> Text {
   List.filled_by(page.int_at("items.size"), at => page.text_at("items.{at}.name")).join(" ")
 }
+
+// `filter` is the inside of a JSON list of conditions.
+pub fn new_view(member: TestClient, type_id: Int, filter: Str) -> Int {
+  member.post("/types/{type_id}/views", "\{\"name\":\"View\",\"filter\":[{filter}]}").int_at("id")
+}
