@@ -116,7 +116,7 @@ pub fn Admin.other_members(self) -> sql.Writable<Members> {
   @members().where("id::text <> {@member.who.id}")
 }
 
-// ## Types and fields
+// ## Types, fields and rules
 // Every member reads them, and administrators change them.
 
 pub type Types {}
@@ -156,6 +156,17 @@ Choices is tables.OfTenant {
 
 pub fn Member.choices(self) -> sql.Rows<Choices> { Choices.readable(@org) }
 pub fn Admin.choices(self) -> sql.Writable<Choices> { Choices.writable(@member.org) }
+
+pub type Rules {}
+
+Rules is tables.OfTenant {
+  Tenant = Org
+  name = "required_rule"
+  tenant_column = "org_id"
+}
+
+pub fn Member.rules(self) -> sql.Rows<Rules> { Rules.readable(@org) }
+pub fn Admin.rules(self) -> sql.Writable<Rules> { Rules.writable(@member.org) }
 
 // ## Records
 // Every member reads and changes them.

@@ -29,6 +29,11 @@ pub fn Filter.fits_quota(self) -> Bool {
 // A search for part of a text ignores case, and how accents were typed.
 pub fn folded(text: Str) -> Text { unicode.nfc(unicode.fold_full(text)) }
 
+// `cells` goes by field id, and leaves out the fields that are empty.
+pub fn Filter.matches(self, cells: Map<Int, Cell>) -> Bool {
+  @conditions.all(condition => condition.test.matches(cells.get(condition.field_id) else :empty))
+}
+
 pub fn Test.matches(self, cell: Cell) -> Bool {
   match self {
     :one_of(cells) => cells.has(cell)

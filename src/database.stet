@@ -118,5 +118,19 @@ pub Migrations is db.Schema {
         create index saved_view_by_author on saved_view (org_id, author_id)
         """,
     ),
+    db.step(
+      "create_rule",
+      """
+        create table required_rule (
+          id bigserial primary key,
+          org_id bigint not null,
+          type_id bigint not null,
+          field_id bigint not null,
+          saved_filter jsonb not null,
+          foreign key (org_id, type_id) references record_type (org_id, id),
+          foreign key (org_id, field_id) references field (org_id, id));
+        create index required_rule_by_type on required_rule (org_id, type_id, id)
+        """,
+    ),
   ]
 }

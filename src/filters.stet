@@ -111,7 +111,9 @@ fn show_cells(cells: [Cell], link_names: LinkNames) -> List<json.Tree> {
 // Whether a saved filter names this record.
 pub fn is_named(edit tx: Tx, member: Member, record_id: Uuid) -> Bool {
   tx.one<Int>("""
-    select id from {member.views()}
+    select id from (
+      select id, saved_filter from {member.views()}
+      union all select id, saved_filter from {member.rules()}) saved
     where jsonb_path_query_array(saved_filter, '$.**.link') @> to_jsonb({record_id}::text) limit 1
     """)
     is not none

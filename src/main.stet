@@ -14,6 +14,7 @@ import ./database
 import ./fields
 import ./orgs
 import ./records
+import ./rules
 import ./types
 import ./views
 
@@ -24,6 +25,7 @@ fn add_routes(edit router: http.Router<Text>) {
   choices.add_routes(edit router)
   records.add_routes(edit router)
   views.add_routes(edit router)
+  rules.add_routes(edit router)
   router.health("/healthz", () => true)
 }
 

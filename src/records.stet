@@ -9,13 +9,14 @@ import server/owned
 import server/row
 import server/verbs { Verbs }
 import ./access { Member }
-import ./conditions { Filter }
+import ./conditions { Cell, Filter }
 import ./field_values
 import ./fields { Field }
 import ./filters { JsonCondition }
 import ./names { Name }
 import ./quotas
 import ./replies { Saved, saved }
+import ./rules
 
 pub fn add_routes(edit router: http.Router<Text>) {
   router.change_then("POST /types/:type_id/records", add_record, show_added)
@@ -81,13 +82,28 @@ fn search(
   page(edit tx, member, type_id, filter, paging)
 }
 
-data Detail is Json { id: Uuid, type_id: Int, name: Text, values: JsonValues }
+data Detail is Json { id: Uuid, type_id: Int, name: Text, values: JsonValues, missing: List<Text> }
+
+// The ids of the fields that the rules require of this record, and that it lacks.
+fn missing_fields(edit tx: Tx, member: Member, record: Record) -> Set<Int> {
+  its_rules = rules.of_type(edit tx, member, record.type_id)
+  if its_rules.is_empty() { return Set() }
+  held = field_values.of_records(edit tx, member, [record.id])
+  rules.missing_fields(its_rules, Map.of(held, each => (each.field_id, Cell.holds(each.value))))
+}
 
 fn find_detail(member: Member, edit tx: Tx, id: Uuid) -> Detail? {
   record = try tx.find<Record>(member.records(), id)
   its_fields = fields.of_type(edit tx, member, record.type_id)
   summary = summarize(edit tx, member, its_fields, [record])[0]
-  Detail { id, type_id: record.type_id, name: record.name, values: summary.values }
+  missing = missing_fields(edit tx, member, record)
+  Detail {
+    id,
+    type_id: record.type_id,
+    name: record.name,
+    values: summary.values,
+    missing: missing.map(field_id => copy fields.with_id(its_fields, field_id).name),
+  }
 }
 
 fn show_record(member: Member, edit tx: Tx, id: Uuid) -> Detail {
@@ -107,10 +123,11 @@ fn add_record(member: Member, edit tx: Tx, type_id: Int, new: NewRecord) -> Save
   count = tx.one<Int>("select count(*) from {member.records()} where type_id = {type_id}")
   quotas.check_room(row.required(count), quotas.records_per_type, "records of a type")
 
-  id = uuid.v4(Random.bytes(16))
-  tx.insert(member.records(), Record { id, type_id, name: new.name })
-  set_values(edit tx, member, id, its_fields, new.values)
-  saved(id)
+  record = Record { id: uuid.v4(Random.bytes(16)), type_id, name: new.name }
+  tx.insert(member.records(), record)
+  set_values(edit tx, member, record.id, its_fields, new.values)
+  check_required(edit tx, member, record, its_fields, excused: Set())
+  saved(record.id)
 }
 
 data Changes { name: Name? = none, values: JsonValues = Map() }
@@ -123,7 +140,9 @@ fn edit_record(member: Member, edit tx: Tx, id: Uuid, changes: Changes) -> Saved
   }
 
   its_fields = fields.of_type(edit tx, member, record.type_id)
+  missing_before = missing_fields(edit tx, member, record)
   set_values(edit tx, member, id, its_fields, changes.values)
+  check_required(edit tx, member, record, its_fields, excused: missing_before)
   saved(id)
 }
 
@@ -136,6 +155,21 @@ fn set_values(edit tx: Tx, member: Member, id: Uuid, its_fields: [Field], sent: 
       value = field_values.read_sent(edit tx, member, field, [tree])[0]
       field_values.set(edit tx, member, id, field, value)
     }
+  }
+}
+
+// Fails if the record, as it's now been written, lacks a required field that isn't excused.
+fn check_required(
+  edit tx: Tx,
+  member: Member,
+  record: Record,
+  its_fields: [Field],
+  excused: Set<Int>,
+) {
+  for field_id in missing_fields(edit tx, member, record) {
+    if excused.has(field_id) { continue }
+    name = fields.with_id(its_fields, field_id).name
+    fail error.with_field(error.bad_request("is required", code: "required"), name)
   }
 }
 
