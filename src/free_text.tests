@@ -1,0 +1,77 @@
+test "numbers are read as people write them" {
+  (text, expected): (Text, Number) = each(
+    ("1200", 1200),
+    (" -1,200.50 ", -1200.5),
+    ("1,234,567", 1234567),
+    (".5", 0.5),
+    ("0", 0),
+    ("0.000001", 0.000001),
+  )
+
+  expect number(text) == expected
+}
+
+test "a number isn't guessed at, rounded or stripped of anything" {
+  text = each(
+    "n/a",
+    "",
+    "-",
+    ".",
+    "5.",
+    "--5",
+    "007",
+    "+1555",
+    "12E4",
+    "1.5e3",
+    "$5",
+    "5 kg",
+    "1,5",
+    "12,34",
+    "1234,567",
+    "0,500",
+    "1.200,50",
+    "1 200",
+    "0.0000001",
+    "4111111111111111",
+  )
+
+  expect number(text) is none
+}
+
+test "each number's own text reads back" (value: Number) {
+  expect number(values.Value.number(value).stored()) == value
+}
+
+fn read(text: Str, order: DateOrder? = none) -> Text {
+  dates(text, order).map(date => "{date}").join(" or ")
+}
+
+test "dates are read as people write them" {
+  text = each("2027-03-14", "2027/3/14", "14.03.2027", "3/14/2027", "14 Mar 2027", "March 14, 2027")
+  expect read(text) == "2027-03-14"
+}
+
+expect read("3/4/2027") == "2027-04-03 or 2027-03-04"
+expect read("4/4/2027") == "2027-04-04"
+expect read("3/4/2027", :day_first) == "2027-04-03"
+expect read("3/4/2027", :month_first) == "2027-03-04"
+expect read("3/14/2027", :day_first) == ""
+expect read("Sept 3 2027", :day_first) == "2027-09-03"
+
+test "text that isn't exactly one day has no date" {
+  text = each(
+    "soon",
+    "3/4/27",
+    "2027-02-29",
+    "March 2027",
+    "2027-03-14 09:00",
+    "1 Ju 2027",
+    "0000-01-01",
+  )
+  expect read(text) == ""
+}
+
+test "any text is read without a panic" (text: Text) {
+  _ = number(text)
+  expect dates(text, none).size <= 2
+}
