@@ -1,0 +1,52 @@
+fn id(low: u64) -> Uuid { Uuid { high: 0, low } }
+
+// Groups some texts, each held by one record, and lists what they become.
+fn results(texts: [Str], request: Request, existing: LinkNames = Map()) -> List<Text> {
+  var counts = Map<Text, Int>()
+  for text in texts { counts.increment(text) }
+  olds = counts.map((words, records) => OldValue { value: :text(words), words, records })
+  grouping = group(olds, request, existing, "seed")
+  texts.map(text => match grouping.outcomes.get(Value.text(text)) else panic("it has an outcome") {
+    :set_aside(reason) => "({reason.name})"
+    :becomes(value) if grouping.created.get(value) is some(name) => "new {name}"
+    :becomes(value) => value.words(existing)
+  })
+}
+
+test "a group is named by its commonest spelling, whatever their order" {
+  choice = Request { kind: :choice }
+  expect results(["Room-1", "room 1", " room  1", "Attic"], choice)
+    == ["new room 1", "new room 1", "new room 1", "new Attic"]
+  expect results(["attic", "Attic"], choice) == ["new Attic", "new Attic"]
+  expect results(["Attic", "attic"], choice) == ["new Attic", "new Attic"]
+}
+
+test "the administrator can group, rename and set aside spellings" {
+  request = Request {
+    kind: :choice,
+    read_as: Map.of_pairs([("WH", "Warehouse")]),
+    set_aside: Set.of(["???"]),
+  }
+
+  expect results(["warehouse", "warehouse", "WH", "???"], request)
+    == ["new Warehouse", "new Warehouse", "new Warehouse", "(requested)"]
+}
+
+test "a link uses the record of that name, but never picks between two" {
+  existing: LinkNames = Map.of_pairs([(id(1), "Attic"), (id(2), "Cellar"), (id(3), "cellar")])
+  expect results(["ATTIC", "Cellar", "Van"], Request { kind: :link }, existing)
+    == ["Attic", "(ambiguous_name)", "new Van"]
+}
+
+test "a text that's too long for a name is set aside, and isn't cut" {
+  (fits, too_long) = ("x".repeat(200), "x".repeat(201))
+  expect results([fits, too_long], Request { kind: :choice }) == ["new {fits}", "(too_long)"]
+}
+
+expect results(["1,200", "ten", "n/a"], Request {
+  kind: :number,
+  read_as: Map.of_pairs([("ten", "10")]),
+}) == ["1200", "10", "(not_a_number)"]
+
+expect results(["14/3/2027", "3/4/2027", "soon"], Request { kind: :date })
+  == ["2027-03-14", "(ambiguous_date)", "(not_a_date)"]
