@@ -1,0 +1,89 @@
+// Moves each record's value through a conversion. The claims here hold whatever grouping.stet
+// decided.
+import uuid { Uuid }
+import ./grouping { Outcome, Reason }
+import ./values { LinkNames, Value }
+
+// What each old value becomes. `old_names` has the names of the records that old links point at.
+pub data Mapping { outcomes: Map<Value, Outcome>, old_names: LinkNames }
+
+pub data Kept { words: Text, reason: Reason }
+
+// Both go by the record's id.
+pub data Moves { converted: Map<Uuid, Value>, set_aside: Map<Uuid, Kept> }
+
+pub fn Mapping.outcome_of(self, value: Value) -> Outcome {
+  @outcomes.get(value) else panic("every old value was grouped")
+}
+
+spec fn is_accounted_for(moves: Moves, record: Uuid, old_value: Value, mapping: Mapping) -> Bool {
+  match mapping.outcomes.get(old_value) {
+    some(:becomes(new_value)) => {
+      moves.converted.get(record) == some(new_value) and not moves.set_aside.has(record)
+    }
+    some(:set_aside(_)) => {
+      not moves.converted.has(record)
+        and moves.set_aside.get(record) is some(kept)
+        and is_word_for_word(kept.words, old_value, mapping.old_names)
+    }
+    none => false
+  }
+}
+
+pub fn move_all(held: Map<Uuid, Value>, mapping: Mapping) -> Moves {
+  // Each old value is either converted or kept word for word.
+  claim every record, value in held { is_accounted_for(result, record, value, mapping) }
+
+  // A record that had no value doesn't get one.
+  claim every record: Uuid {
+    if not held.has(record) {
+      not result.converted.has(record) and not result.set_aside.has(record)
+    }
+  }
+
+  var moves = Moves { converted: Map(), set_aside: Map() }
+  for record, value in held {
+    match mapping.outcome_of(value) {
+      :becomes(new_value) => moves.converted[record] = new_value
+      :set_aside(reason) => {
+        moves.set_aside[record] = Kept { words: value.words(mapping.old_names), reason }
+      }
+    }
+  }
+
+  moves
+}
+
+spec fn is_word_for_word(kept: Text, value: Value, link_names: LinkNames) -> Bool {
+  match value {
+    :text(text) | :choice(text) => kept == text
+    :link(id) => link_names.get(id) == some(kept)
+    :number(_) | :date(_) => kept == value.stored()
+  }
+}
+
+pub spec fn are_distinct(converted: Map<Uuid, Value>) -> Bool {
+  every one, value in converted {
+    every other, other_value in converted { one == other or value != other_value }
+  }
+}
+
+pub fn has_duplicates(converted: Map<Uuid, Value>) -> Bool {
+  claim result == not are_distinct(converted)
+
+  var holders = Map<Value, Uuid>()
+  for record, value in converted {
+    invariant every seen, holder in holders {
+      converted.get(holder) == some(seen) and not _rest.has(holder)
+    }
+
+    invariant every done, its_value in converted {
+      _rest.has(done) or holders.get(its_value) == some(done)
+    }
+
+    if holders.has(value) { return true }
+    holders[value] = record
+  }
+
+  false
+}
