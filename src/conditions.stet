@@ -3,8 +3,9 @@ import json { Json }
 import unicode
 import ./values { Value }
 
-// What one record has in one field.
-pub type Cell = empty | holds(Value)
+// What one record has in one field. A value that a conversion set aside still belongs to its
+// record, so the field isn't empty, and a condition can name the value by its words.
+pub type Cell = empty | holds(Value) | set_aside(Text)
 
 pub type Test =
   | one_of(List<Cell>)

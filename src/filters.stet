@@ -13,7 +13,7 @@ import ./values { LinkNames, Value }
 // ## JSON
 
 // A condition names its field, and its values are written as a record's are. In a list, a null
-// stands for an empty field.
+// stands for an empty field, and {"set_aside": words} for a value that's waiting for review.
 pub type JsonCondition =
   | one_of(Several)
   | none_of(Several)
@@ -70,7 +70,13 @@ fn read_one(field: Field, sent: Single) -> Value {
 fn read_cells(edit tx: Tx, member: Member, field: Field, sent: [json.Tree]) -> List<Cell> {
   var cells = List<Cell>(), to_read = List<json.Tree>()
   for tree in sent {
-    if tree is :null { cells.push(:empty) } else { to_read.push(tree) }
+    if tree is :null {
+      cells.push(:empty)
+    } else if tree.get("set_aside") is some(:text(words)) {
+      cells.push(:set_aside(words))
+    } else {
+      to_read.push(tree)
+    }
   }
 
   field_values.read_sent(edit tx, member, field, to_read).map(value => Cell.holds(value)) + cells
@@ -103,6 +109,7 @@ fn show_cells(cells: [Cell], link_names: LinkNames) -> List<json.Tree> {
   cells.map(cell => match cell {
     :empty => json.Tree.null
     :holds(value) => value.to_json(link_names)
+    :set_aside(words) => json.from_members([("set_aside", :text(words))])
   })
 }
 

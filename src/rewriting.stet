@@ -1,0 +1,101 @@
+// Rewrites the conditions of views and rules, so that they pick out the same records after a
+// conversion.
+import ./conditions { Cell, Condition, Filter, Test }
+import ./moves { Mapping }
+
+// What a record has after the conversion, if it had `cell` before. A value that an earlier
+// conversion set aside stays there.
+pub fn after(cell: Cell, mapping: Mapping) -> Cell {
+  // So a field that's required is never left empty.
+  claim (result is :empty) == (cell is :empty)
+
+  :holds(value) = cell else return cell
+  match mapping.outcome_of(value) {
+    :becomes(new_value) => :holds(new_value)
+    :set_aside(_) => :set_aside(value.words(mapping.old_names))
+  }
+}
+
+spec fn is_known(cell: Cell, mapping: Mapping) -> Bool {
+  if cell is :holds(value) { mapping.outcomes.has(value) } else { true }
+}
+
+pub fn rewrite(test: Test, mapping: Mapping) -> Test {
+  // A record gets the same answer as before, unless its value was grouped with one that got the
+  // other answer.
+  claim every cell: Cell {
+    if is_known(cell, mapping) and result.matches(after(cell, mapping)) != test.matches(cell) {
+      any other: Cell {
+        is_known(other, mapping)
+          and after(other, mapping) == after(cell, mapping)
+          and test.matches(other) != test.matches(cell)
+      }
+    }
+  }
+
+  // Nothing drops out of a view that asked for it, and nothing that was excluded gets in.
+  claim every cell: Cell {
+    if is_known(cell, mapping) and test.matches(cell) != (test is :none_of(_)) {
+      result.matches(after(cell, mapping)) == test.matches(cell)
+    }
+  }
+
+  match test {
+    :one_of(cells) => :one_of(all_after(cells, mapping))
+    :none_of(cells) => :none_of(all_after(cells, mapping))
+    :contains(_) | :at_least(_) | :at_most(_) => :one_of(all_after(passing(test, mapping), mapping))
+  }
+}
+
+// The old values that pass the test.
+fn passing(test: Test, mapping: Mapping) -> List<Cell> {
+  claim every cell in result { is_known(cell, mapping) and test.matches(cell) }
+  claim every value, _ in mapping.outcomes {
+    if test.matches(:holds(value)) { result.has(:holds(value)) }
+  }
+
+  var cells = List<Cell>()
+  for value, _ in mapping.outcomes {
+    if test.matches(:holds(value)) { cells.push(:holds(value)) }
+  }
+
+  cells
+}
+
+fn all_after(cells: [Cell], mapping: Mapping) -> List<Cell> {
+  claim every cell in cells { is_known(cell, mapping) and result.has(after(cell, mapping)) }
+  claim every new in result {
+    any cell in cells { after(cell, mapping) == new }
+  }
+
+  Set.of(cells.map(cell => after(cell, mapping))).keys()
+}
+
+// A search or a range means nothing in the new kind, so it's frozen into a list of the values that
+// pass it now. `is_frozen` says whether that happened, since values added later won't be on the
+// list.
+pub data Rewritten { filter: Filter, is_frozen: Bool }
+
+pub fn rewrite_filter(filter: Filter, field_id: Int, mapping: Mapping) -> Rewritten {
+  // No condition is dropped, and those on other fields are left alone.
+  claim result.filter.conditions.size == filter.conditions.size
+
+  claim every at, before in filter.conditions {
+    result.filter.conditions[at].field_id == before.field_id
+      and result.filter.conditions[at].test
+        == if before.field_id == field_id { rewrite(before.test, mapping) } else { before.test }
+  }
+
+  conditions = filter.conditions.map(each => {
+    if each.field_id == field_id {
+      Condition { field_id, test: rewrite(each.test, mapping) }
+    } else {
+      each
+    }
+  })
+
+  is_frozen = filter.conditions.any(
+    each => each.field_id == field_id and each.test is not :one_of(_) | :none_of(_)
+  )
+  Rewritten { filter: Filter { conditions }, is_frozen }
+}
