@@ -16,7 +16,12 @@ pub fn Mapping.outcome_of(self, value: Value) -> Outcome {
   @outcomes.get(value) else panic("every old value was grouped")
 }
 
-spec fn is_accounted_for(moves: Moves, record: Uuid, old_value: Value, mapping: Mapping) -> Bool {
+pub spec fn is_accounted_for(
+  moves: Moves,
+  record: Uuid,
+  old_value: Value,
+  mapping: Mapping,
+) -> Bool {
   match mapping.outcomes.get(old_value) {
     some(:becomes(new_value)) => {
       moves.converted.get(record) == some(new_value) and not moves.set_aside.has(record)
