@@ -61,6 +61,13 @@ pub fn link_names(edit tx: Tx, member: Member, all: [Value]) -> LinkNames {
   Map.of(found, record => (record.id, record.name))
 }
 
+// The names of all of a type's records, if a field links to one.
+pub fn names_of_type(edit tx: Tx, member: Member, links_to: Int?) -> LinkNames {
+  type_id = links_to else return Map()
+  found = tx.all<Named>("select id, name from {member.records()} where type_id = {type_id}")
+  Map.of(found, record => (record.id, record.name))
+}
+
 pub data Held { record_id: Uuid, field_id: Int, value: Value }
 data HeldRow is Row { record_id: Uuid, field_id: Int, kind: Kind, value: Text }
 
@@ -74,6 +81,15 @@ pub fn of_records(edit tx: Tx, member: Member, record_ids: [Uuid]) -> List<Held>
     field_id: row.field_id,
     value: values.from_stored(row.kind, row.value),
   })
+}
+
+// All of a field's values, by record id.
+pub fn of_field(edit tx: Tx, member: Member, field: Field) -> Map<Uuid, Value> {
+  rows = tx.all<HeldRow>("""
+    select record_id, field_id, kind, value from {member.field_values()} where field_id = {field.id}
+    order by record_id
+    """)
+  Map.of(rows, row => (row.record_id, values.from_stored(row.kind, row.value)))
 }
 
 data NewRow is Row {

@@ -10,6 +10,7 @@ import server/db { Db }
 import server/http
 import ./access
 import ./choices
+import ./conversions
 import ./database
 import ./fields
 import ./orgs
@@ -26,6 +27,7 @@ fn add_routes(edit router: http.Router<Text>) {
   records.add_routes(edit router)
   views.add_routes(edit router)
   rules.add_routes(edit router)
+  conversions.add_routes(edit router)
   router.health("/healthz", () => true)
 }
 
@@ -47,6 +49,9 @@ pub fn main() {
 
   // Read committed is enough, since each write first locks its organization (access.Member).
   var opened = db.open_from_settings(db.all_read_committed())
+
+  // A transaction sits idle while a conversion is planned.
+  opened.idle_transaction_timeout = conversions.cpu_limit
   opened.migrate<database.Migrations>()
 
   cores.each(config.core_count(port), _ => {

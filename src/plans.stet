@@ -2,6 +2,7 @@
 // plan, and a conversion saves it.
 import error
 import json { Json }
+import sql { Row }
 import uuid { Uuid }
 import ./conditions { Filter }
 import ./grouping { OldValue, Request }
@@ -11,6 +12,8 @@ import ./rewriting { Rewritten }
 import ./values { LinkNames, Value }
 
 pub type FilterKind = view | rule
+pub FilterKind is Row
+
 pub data FilterId is Json { kind: FilterKind, id: Int }
 
 // A field as it is before the conversion.

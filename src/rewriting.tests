@@ -1,5 +1,3 @@
-import ./values { Value }
-
 const to_choices = Mapping {
   outcomes: Map.of_pairs([
     (:text("Room 1"), :becomes(:choice("Room 1"))),
