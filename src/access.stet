@@ -190,6 +190,16 @@ FieldValues is tables.OfTenant {
 pub fn Member.records(self) -> sql.Writable<Records> { Records.writable(@org) }
 pub fn Member.field_values(self) -> sql.Writable<FieldValues> { FieldValues.writable(@org) }
 
+pub type ReviewItems {}
+
+ReviewItems is tables.OfTenant {
+  Tenant = Org
+  name = "review_item"
+  tenant_column = "org_id"
+}
+
+pub fn Member.review_items(self) -> sql.Writable<ReviewItems> { ReviewItems.writable(@org) }
+
 // ## Views
 // Every member reads them, and their author or an administrator changes them.
 
@@ -211,3 +221,19 @@ pub fn Member.views_to_change(self, author_id: Int) -> tables.ByAnyone<Views> {
   if @role is not :admin and @who.id != "{author_id}" { fail error.forbidden() }
   Views.by_anyone(@org)
 }
+
+pub fn Admin.views(self) -> tables.ByAnyone<Views> { Views.by_anyone(@member.org) }
+
+// ## Conversions
+// Every member reads their history, and administrators make them.
+
+pub type Conversions {}
+
+Conversions is tables.OfTenant {
+  Tenant = Org
+  name = "conversion"
+  tenant_column = "org_id"
+}
+
+pub fn Member.conversions(self) -> sql.Rows<Conversions> { Conversions.readable(@org) }
+pub fn Admin.conversions(self) -> sql.Writable<Conversions> { Conversions.writable(@member.org) }

@@ -41,6 +41,15 @@ fn add_choice(admin: Admin, edit tx: Tx, id: Int, new: NewChoice) -> http.Respon
   http.empty(201)
 }
 
+data ChoiceRow is Row { field_id: Int, label: Text, spelling_key: Text }
+
+// No record may hold any of the field's old choices.
+pub fn replace_all(edit tx: Tx, admin: Admin, field_id: Int, labels: [Text]) {
+  tx.execute("delete from {admin.choices()} where field_id = {field_id}")
+  rows = labels.map(label => ChoiceRow { field_id, label, spelling_key: spelling.key(label) })
+  _ = tx.insert_all(admin.choices(), rows)
+}
+
 fn list_choices(member: Member, edit tx: Tx, id: Int, paging: owned.Wanted<1000>) -> Page<Choice> {
   field = fields.find(edit tx, member, id)
   tx.page<Choice>(member.choices().where("field_id = {field.id}"), "label", paging.page())

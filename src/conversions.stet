@@ -1,18 +1,24 @@
-// Changing a field's kind. plans.stet decides what happens, and this module loads what it needs.
+// Changing a field's kind. plans.stet decides what happens, and this module loads and saves it.
 import error
-import json
+import json { Json }
 import sql { Row }
-import server/db { Tx }
+import server/db { Page, Tx }
 import server/http
+import server/owned
+import server/row
 import server/verbs { Verbs }
 import ./access { Admin, Member }
+import ./choices
 import ./conditions { Filter }
 import ./field_values
 import ./fields { Field }
 import ./grouping { Request }
-import ./plans { Before, FilterId, FilterKind }
+import ./plans { Before, FilterId, FilterKind, Plan, Refusal }
+import ./records { Record }
 import ./reports { Report }
-import ./values { Value }
+import ./review
+import ./rewriting { Rewritten }
+import ./values { Kind, Value }
 
 // A conversion works on all of a field's values at once.
 pub const cpu_limit = 30s
@@ -20,7 +26,10 @@ pub const cpu_limit = 30s
 pub fn add_routes(edit router: http.Router<Text>) {
   router.with(http.Options { time_limit: 5m, cpu: cpu_limit, memory: 1 << 30 }, group => {
     group.query("POST /fields/:id/conversion-preview", preview)
+    group.change("POST /fields/:id/conversions", convert)
   })
+
+  router.query("GET /fields/:id/conversions", list_conversions)
 }
 
 fn preview(admin: Admin, edit tx: Tx, id: Int, request: Request) -> Report {
@@ -29,6 +38,47 @@ fn preview(admin: Admin, edit tx: Tx, id: Int, request: Request) -> Report {
 
   // A report doesn't show the ids of new records, so any seed will do.
   reports.of(before, plans.make(before, request, seed: []))
+}
+
+data Done is Json { id: Int, report: Report }
+data Refused is Json { error: Text, code: Refusal, report: Report }
+
+// This is one transaction, and the organization's other writes wait for it.
+fn convert(admin: Admin, edit tx: Tx, id: Int, request: Request) -> http.Response {
+  field = fields.find(edit tx, admin.member, id)
+  before = load(edit tx, admin.member, field, request)
+  plan = plans.make(before, request, Random.bytes(32))
+  report = reports.of(before, plan)
+  if plan.refusals.first() is some(code) {
+    return http.json(409, json.encode(Refused { error: code.message, code, report }))
+  }
+
+  converted = Field { ..field, kind: request.kind, links_to: request.links_to }
+  http.json(201, json.encode(Done {
+    id: save(edit tx, admin, field.kind, converted, plan),
+    report,
+  }))
+}
+
+data Conversion {
+  id: Int,
+  from_kind: Kind,
+  to_kind: Kind,
+  old_values: Int,
+  set_aside: Int,
+  created_at: Moment,
+}
+
+Conversion is Json, Row
+
+fn list_conversions(
+  member: Member,
+  edit tx: Tx,
+  id: Int,
+  paging: owned.Wanted<100>,
+) -> Page<Conversion> {
+  field = fields.find(edit tx, member, id)
+  tx.page<Conversion>(member.conversions().where("field_id = {field.id}"), "id", paging.page())
 }
 
 // ## Loading
@@ -71,4 +121,59 @@ fn filters_on(edit tx: Tx, member: Member, field: Field) -> Map<FilterId, Filter
     """)
   saved.retain(each => each.saved_filter.value.conditions.any(test => test.field_id == field.id))
   Map.of(saved, each => (FilterId { kind: each.kind, id: each.id }, each.saved_filter.value))
+}
+
+// ## Saving
+
+// `field` is as it will be. Returns the conversion's id.
+fn save(edit tx: Tx, admin: Admin, old_kind: Kind, field: Field, plan: Plan) -> Int {
+  proved require plan.refusals.is_empty()
+
+  // The database won't commit unless this many values are put back or set aside.
+  old_values =
+    tx.execute_and_count("delete from {admin.member.field_values()} where field_id = {field.id}")
+  tx.must_change("""
+    update {admin.fields()} set kind = {field.kind}, links_to = {field.links_to}
+    where id = {field.id}
+    """)
+  id = row.required(tx.execute_one<Int>("""
+    insert into {admin.conversions()} (field_id, from_kind, to_kind, old_values, set_aside)
+    values ({field.id}, {old_kind}, {field.kind}, {old_values}, {plan.moves.set_aside.size})
+    returning id
+    """))
+
+  save_targets(edit tx, admin, field, plan.created)
+  field_values.add_all(edit tx, admin.member, field, plan.moves.converted)
+  review.add_all(edit tx, admin, id, field.id, plan.moves.set_aside)
+  for filter_id, rewritten in plan.filters { save_filter(edit tx, admin, filter_id, rewritten) }
+  id
+}
+
+fn save_targets(edit tx: Tx, admin: Admin, field: Field, created: Map<Value, Text>) {
+  var labels = List<Text>(), new_records = List<Record>()
+  for target, name in created {
+    if target is :link(id) {
+      type_id = field.links_to else panic("only a link field has records as its targets")
+      new_records.push(Record { id, type_id, name })
+    } else {
+      labels.push(name)
+    }
+  }
+
+  choices.replace_all(edit tx, admin, field.id, labels)
+  _ = tx.insert_all(admin.member.records(), new_records)
+}
+
+fn save_filter(edit tx: Tx, admin: Admin, which: FilterId, rewritten: Rewritten) {
+  (filter, is_frozen) = (json.AsText(rewritten.filter), rewritten.is_frozen)
+  match which.kind {
+    :view => tx.must_change("""
+      update {admin.views()} set saved_filter = {filter}, is_frozen = is_frozen or {is_frozen}
+      where id = {which.id}
+      """)
+    :rule => tx.must_change("""
+      update {admin.rules()} set saved_filter = {filter}, is_frozen = is_frozen or {is_frozen}
+      where id = {which.id}
+      """)
+  }
 }

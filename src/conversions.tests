@@ -1,5 +1,7 @@
-import server/scenarios { TestClient }
-import ./scene { new_field, new_member, new_org, new_record, new_type, new_view, with_server }
+import server/scenarios { Reply, TestClient }
+import ./scene {
+  names_in, new_field, new_member, new_org, new_record, new_type, new_view, with_server,
+}
 
 with scenarios
 
@@ -44,5 +46,82 @@ test "a field can't be converted to what it is, or to a link into another organi
     expect ann.post("/fields/1/conversion-preview", `{"kind":"text"}`).status() == 409
     to_theirs = "\{\"kind\":\"link\",\"links_to\":{theirs}}"
     expect ann.post("/fields/1/conversion-preview", to_theirs).text_at("field") == "links_to"
+  })
+}
+
+fn request_conversion(ann: TestClient, body: Str) -> Reply {
+  ann.post("/fields/1/conversions", body)
+}
+
+test "free text becomes a pick list and then a link, and a view and a rule follow it" {
+  with_server(() => {
+    ann = new_org("ann")
+    bo = new_member(ann, "bo")
+    ids = stock_office(ann, ["Warehouse", "warehouse ", "WH", "Attic", " ??? "])
+    _ = new_field(ann, 1, `{"name":"Serial","kind":"text"}`)
+    in_warehouse = `{"op":"one_of","field":"Place","values":["WH"]}`
+    exact = new_view(bo, 1, in_warehouse)
+    search = new_view(bo, 1, `{"op":"contains","field":"Place","value":"att"}`)
+    _ = ann.post("/types/1/rules", "\{\"field\":\"Serial\",\"when\":[{in_warehouse}]}")
+
+    to_choice = `{"kind":"choice","read_as":{"WH":"Warehouse"},"set_aside":[" ??? "]}`
+    previewed = ann.post("/fields/1/conversion-preview", to_choice)
+    expect request_conversion(bo, to_choice).status() == 403
+    expect request_conversion(ann, to_choice).json_at("report") == previewed.body
+    expect bo.get("/fields/1/choices").json_at("items")
+      == `[{"label":"Attic"},{"label":"Warehouse"}]`
+    expect bo.get("/records/{ids[2]}").text_at("values.Place") == "Warehouse"
+    expect bo.get("/views/{search}").json_at("is_frozen") == "true"
+    expect bo.get("/views/{exact}").json_at("is_frozen") == "false"
+
+    places = new_type(ann, "Places")
+    attic = new_record(ann, places, "ATTIC")
+    expect request_conversion(ann, "\{\"kind\":\"link\",\"links_to\":{places}}").status() == 201
+    expect names_in(bo.get("/types/{places}/records")) == "ATTIC Warehouse"
+    expect bo.get("/records/{ids[3]}").text_at("values.Place.id") == attic
+    expect bo.get("/fields/1/choices").int_at("items.size") == 0
+
+    expect names_in(bo.get("/views/{exact}/records")) == "A B C"
+    expect names_in(bo.get("/views/{search}/records")) == "D"
+    expect bo.get("/views/{search}").json_at("is_frozen") == "true"
+    expect names_in(bo.get("/rules/1/records")) == "A B C"
+    warehouse = bo.get("/records/{ids[0]}").json_at("values")
+    expect bo.patch("/records/{ids[3]}", "\{\"values\":{warehouse}}").text_at("code") == "required"
+
+    kept = bo.get("/fields/1/review")
+    expect kept.int_at("items.size") == 1 and kept.text_at("items.0.words") == " ??? "
+    history = bo.get("/fields/1/conversions")
+    expect history.int_at("items.0.old_values") == 5 and history.int_at("items.1.old_values") == 4
+  })
+}
+
+test "a conversion that would make duplicates in a unique field is refused, and names them" {
+  with_server(() => {
+    ann = new_org("ann")
+    ids = stock_office(ann, ["1200", "1,200.0", "7"])
+    _ = ann.patch("/fields/1", `{"is_unique":true}`)
+
+    refused = request_conversion(ann, `{"kind":"number"}`)
+    expect refused.status() == 409 and refused.text_at("code") == "duplicates"
+    expect refused.int_at("report.duplicates.size") == 1
+    expect refused.json_at("report.duplicates.0.record_ids") == json.encode(ids[..2].sorted())
+    expect ann.get("/records/{ids[1]}").text_at("values.Place") == "1,200.0"
+    expect ann.get("/fields/1/conversions").int_at("items.size") == 0
+
+    expect request_conversion(ann, `{"kind":"number","set_aside":["1,200.0"]}`).status() == 201
+    expect ann.patch("/records/{ids[2]}", `{"values":{"Place":1200}}`).text_at("code")
+      == "duplicates"
+  })
+}
+
+test "a conversion to a link ignores another organization's record of the same name" {
+  with_server(() => {
+    (ann, rival) = (new_org("ann"), new_org("rival"))
+    ids = stock_office(ann, ["Vault"])
+    vault = new_record(rival, new_type(rival, "Places"), "Vault")
+    places = new_type(ann, "Places")
+    expect request_conversion(ann, "\{\"kind\":\"link\",\"links_to\":{places}}").status() == 201
+    ours = ann.get("/types/{places}/records").text_at("items.0.id")
+    expect ours != vault and ann.get("/records/{ids[0]}").text_at("values.Place.id") == ours
   })
 }

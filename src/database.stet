@@ -1,5 +1,6 @@
 // The tables.
 import server/db
+import server/db_rules
 import server/idempotency_sql
 
 pub type Migrations {}
@@ -132,5 +133,50 @@ pub Migrations is db.Schema {
         create index required_rule_by_type on required_rule (org_id, type_id, id)
         """,
     ),
+    db.step(
+      "create_conversion",
+      """
+        create table conversion (
+          id bigserial primary key,
+          org_id bigint not null,
+          field_id bigint not null,
+          from_kind text not null,
+          to_kind text not null,
+          old_values bigint not null,
+          set_aside bigint not null,
+          created_at timestamptz not null default now(),
+          unique (org_id, id),
+          foreign key (org_id, field_id) references field (org_id, id));
+        create index conversion_by_field on conversion (org_id, field_id, id);
+
+        create table review_item (
+          id bigserial primary key,
+          org_id bigint not null,
+          conversion_id bigint not null,
+          record_id uuid not null,
+          field_id bigint not null,
+          words text not null,
+          reason text not null,
+          foreign key (org_id, conversion_id) references conversion (org_id, id),
+          foreign key (org_id, record_id) references record (org_id, id) on delete cascade,
+          foreign key (org_id, field_id) references field (org_id, id));
+        create index review_item_by_field on review_item (org_id, field_id, id);
+        create index review_item_by_record on review_item (org_id, record_id, field_id);
+
+        alter table saved_view add is_frozen boolean not null default false;
+        alter table required_rule add is_frozen boolean not null default false
+        """,
+    ),
+    db_rules.on_insert(
+      "conversion_loses_nothing",
+      "conversion",
+      """
+        new.old_values =
+          (select count(*) from field_value where org_id = new.org_id and field_id = new.field_id)
+          + (select count(*) from review_item
+            where org_id = new.org_id and field_id = new.field_id and conversion_id = new.id)
+        """,
+    ),
+    db_rules.on_update("review_keeps_its_words", "review_item", "new.words = old.words"),
   ]
 }

@@ -112,6 +112,11 @@ fn new_row(record_id: Uuid, field: Field, value: Value) -> NewRow {
   }
 }
 
+pub fn add_all(edit tx: Tx, member: Member, field: Field, by_record: Map<Uuid, Value>) {
+  rows = by_record.map((record_id, value) => new_row(record_id, field, value))
+  _ = tx.insert_all(member.field_values(), rows)
+}
+
 // Gives the record this value in place of any that it had, or clears the field.
 pub fn set(edit tx: Tx, member: Member, record_id: Uuid, field: Field, value: Value?) {
   tx.execute("""

@@ -2,6 +2,7 @@
 // choice or record.
 import json { Json }
 import sha256
+import sql { Row }
 import uuid { Uuid }
 import ./free_text { DateOrder }
 import ./names { Name }
@@ -23,7 +24,7 @@ pub Request is Json
 pub data OldValue { value: Value, words: Text, records: Int }
 
 pub type Reason = requested | not_a_number | not_a_date | ambiguous_date | too_long | ambiguous_name
-pub Reason is Json
+pub Reason is Json, Row
 
 pub type Outcome = becomes(Value) | set_aside(Reason)
 

@@ -15,6 +15,7 @@ import ./database
 import ./fields
 import ./orgs
 import ./records
+import ./review
 import ./rules
 import ./types
 import ./views
@@ -28,6 +29,7 @@ fn add_routes(edit router: http.Router<Text>) {
   views.add_routes(edit router)
   rules.add_routes(edit router)
   conversions.add_routes(edit router)
+  review.add_routes(edit router)
   router.health("/healthz", () => true)
 }
 

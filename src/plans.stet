@@ -27,7 +27,12 @@ pub data Before {
   link_targets: LinkNames,         // the records that the new kind could link to
 }
 
-pub type Refusal = duplicates | too_many_targets | filter_too_large
+pub table Refusal  | message: Str {
+  duplicates       | "Some records would have the same value in a unique field."
+  too_many_targets | "It would create more choices or records than are allowed."
+  filter_too_large | "A view or a rule would grow too large."
+}
+
 pub Refusal is Json
 
 // A plan that has a refusal can be shown, but not saved.

@@ -23,7 +23,7 @@ pub fn add_routes(edit router: http.Router<Text>) {
 }
 
 // The field is required of each record that passes `when`.
-pub data Rule { id: Int, type_id: Int, field_id: Int, when: json.AsText<Filter> }
+pub data Rule { id: Int, type_id: Int, field_id: Int, when: json.AsText<Filter>, is_frozen: Bool }
 pub Rule is Row { when as "saved_filter" }
 
 pub fn of_type(edit tx: Tx, member: Member, type_id: Int) -> List<Rule> {
@@ -46,7 +46,13 @@ pub fn missing_fields(rules: [Rule], cells: Map<Int, Cell>) -> Set<Int> {
   missing
 }
 
-data ShownRule is Json { id: Int, type_id: Int, field: Text, when: List<JsonCondition> }
+data ShownRule is Json {
+  id: Int,
+  type_id: Int,
+  field: Text,
+  when: List<JsonCondition>,
+  is_frozen: Bool,
+}
 
 fn Rule.shown(self, edit tx: Tx, member: Member, its_fields: [Field]) -> ShownRule {
   ShownRule {
@@ -54,6 +60,7 @@ fn Rule.shown(self, edit tx: Tx, member: Member, its_fields: [Field]) -> ShownRu
     type_id: @type_id,
     field: fields.with_id(its_fields, @field_id).name,
     when: filters.show(edit tx, member, its_fields, @when.value),
+    is_frozen: @is_frozen,
   }
 }
 

@@ -25,10 +25,27 @@ pub fn add_routes(edit router: http.Router<Text>) {
   router.change("DELETE /views/:id", delete_view)
 }
 
-data View { id: Int, type_id: Int, author_id: Int, name: Text, filter: json.AsText<Filter> }
+data View {
+  id: Int,
+  type_id: Int,
+  author_id: Int,
+  name: Text,
+  filter: json.AsText<Filter>,
+  is_frozen: Bool,
+}
+
 View is Row { filter as "saved_filter" }
 
-data ShownView { id: Int, type_id: Int, author_id: Int, name: Text, filter: List<JsonCondition> }
+// `is_frozen` tells its author that a conversion has replaced a search or a range with a list.
+data ShownView {
+  id: Int,
+  type_id: Int,
+  author_id: Int,
+  name: Text,
+  filter: List<JsonCondition>,
+  is_frozen: Bool,
+}
+
 ShownView is Json
 
 fn View.shown(self, edit tx: Tx, member: Member, its_fields: [Field]) -> ShownView {
@@ -38,6 +55,7 @@ fn View.shown(self, edit tx: Tx, member: Member, its_fields: [Field]) -> ShownVi
     author_id: @author_id,
     name: @name,
     filter: filters.show(edit tx, member, its_fields, @filter.value),
+    is_frozen: @is_frozen,
   }
 }
 
@@ -92,9 +110,11 @@ fn replace_view(member: Member, edit tx: Tx, id: Int, sent: SentView) -> Saved<I
   view = find(edit tx, member, id)
   editable = member.views_to_change(view.author_id)
   filter = filters.read(edit tx, member, view.type_id, sent.filter)
-  tx.must_change(
-    "update {editable} set name = {sent.name}, saved_filter = {json.AsText(filter)} where id = {id}"
-  )
+  tx.must_change("""
+    update {editable}
+    set name = {sent.name}, saved_filter = {json.AsText(filter)}, is_frozen = false
+    where id = {id}
+    """)
   saved(id)
 }
 
