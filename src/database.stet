@@ -178,5 +178,13 @@ pub Migrations is db.Schema {
         """,
     ),
     db_rules.on_update("review_keeps_its_words", "review_item", "new.words = old.words"),
+    db.step(
+      "add_review_status",
+      """
+        alter table review_item add status text not null default 'open';
+        create unique index one_open_item on review_item (org_id, record_id, field_id)
+          where status = 'open'
+        """,
+    ),
   ]
 }

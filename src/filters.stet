@@ -4,10 +4,11 @@ import json { Json }
 import sql
 import uuid { Uuid }
 import server/db { Tx }
-import ./access { FieldValues, Member, Records }
+import ./access { FieldValues, Member, Records, ReviewItems }
 import ./conditions { Cell, Condition, Filter, Test }
 import ./field_values
 import ./fields { Field }
+import ./review
 import ./values { LinkNames, Value }
 
 // ## JSON
@@ -135,23 +136,41 @@ pub fn matching(member: Member, type_id: Int, filter: Filter) -> sql.Rows<Record
 
 fn to_sql(member: Member, condition: Condition) -> sql.Where<Records> {
   held = member.field_values().read_only().where("field_id = {condition.field_id}")
+  items = review.open_items(member).read_only().where("field_id = {condition.field_id}")
   match condition.test {
-    :one_of(cells) => is_one_of(held, cells)
-    :none_of(cells) => "not ({is_one_of(held, cells)})"
-    :contains(part) => has_any(held.where("strpos(folded, {conditions.folded(part)}) > 0"))
-    :at_least(:number(bound)) => has_any(held.where("number >= {bound}"))
-    :at_most(:number(bound)) => has_any(held.where("number <= {bound}"))
-    :at_least(date) => has_any(held.where("value >= {date.stored()}"))
-    :at_most(date) => has_any(held.where("value <= {date.stored()}"))
+    :one_of(cells) => is_one_of(held, items, cells)
+    :none_of(cells) => "not ({is_one_of(held, items, cells)})"
+    :contains(part) => has_value(held.where("strpos(folded, {conditions.folded(part)}) > 0"))
+    :at_least(:number(bound)) => has_value(held.where("number >= {bound}"))
+    :at_most(:number(bound)) => has_value(held.where("number <= {bound}"))
+    :at_least(date) => has_value(held.where("value >= {date.stored()}"))
+    :at_most(date) => has_value(held.where("value <= {date.stored()}"))
   }
 }
 
-fn has_any(held: sql.Rows<FieldValues>) -> sql.Where<Records> {
+fn has_value(held: sql.Rows<FieldValues>) -> sql.Where<Records> {
   "exists (select 1 from {held} held where held.record_id = record.id)"
 }
 
-fn is_one_of(held: sql.Rows<FieldValues>, cells: [Cell]) -> sql.Where<Records> {
+fn has_item(items: sql.Rows<ReviewItems>) -> sql.Where<Records> {
+  "exists (select 1 from {items} item where item.record_id = record.id)"
+}
+
+fn is_one_of(
+  held: sql.Rows<FieldValues>,
+  items: sql.Rows<ReviewItems>,
+  cells: [Cell],
+) -> sql.Where<Records> {
   stored = conditions.values_in(cells).map(value => value.stored())
-  holds_one = has_any(held.where("value = any({stored}::text[])"))
-  if cells.has(:empty) { "({holds_one} or not {has_any(held)})" } else { holds_one }
+  words = cells.filter_map(cell => if cell is :set_aside(text) { some(text) } else { none })
+  var test = has_value(held.where("value = any({stored}::text[])"))
+  if not words.is_empty() {
+    test = "({test} or {has_item(items.where("words = any({words}::text[])"))})"
+  }
+
+  if cells.has(:empty) {
+    test = "({test} or (not {has_value(held)} and not {has_item(items)}))"
+  }
+
+  test
 }

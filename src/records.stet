@@ -13,9 +13,11 @@ import ./conditions { Cell, Filter }
 import ./field_values
 import ./fields { Field }
 import ./filters { JsonCondition }
+import ./grouping { Reason }
 import ./names { Name }
 import ./quotas
 import ./replies { Saved, saved }
+import ./review
 import ./rules
 
 pub fn add_routes(edit router: http.Router<Text>) {
@@ -82,14 +84,31 @@ fn search(
   page(edit tx, member, type_id, filter, paging)
 }
 
-data Detail is Json { id: Uuid, type_id: Int, name: Text, values: JsonValues, missing: List<Text> }
+data Detail {
+  id: Uuid,
+  type_id: Int,
+  name: Text,
+  values: JsonValues,
+  set_aside: List<SetAside>,
+  missing: List<Text>,
+}
+
+Detail is Json
+
+// An open item of the review list.
+data SetAside { id: Int, field: Text, words: Text, reason: Reason }
 
 // The ids of the fields that the rules require of this record, and that it lacks.
-fn missing_fields(edit tx: Tx, member: Member, record: Record) -> Set<Int> {
+pub fn missing_fields(edit tx: Tx, member: Member, record: Record) -> Set<Int> {
   its_rules = rules.of_type(edit tx, member, record.type_id)
   if its_rules.is_empty() { return Set() }
   held = field_values.of_records(edit tx, member, [record.id])
-  rules.missing_fields(its_rules, Map.of(held, each => (each.field_id, Cell.holds(each.value))))
+  var cells = Map.of(held, each => (each.field_id, Cell.holds(each.value)))
+  for item in review.open_on_record(edit tx, member, record.id) {
+    cells[item.field_id] = :set_aside(item.words)
+  }
+
+  rules.missing_fields(its_rules, cells)
 }
 
 fn find_detail(member: Member, edit tx: Tx, id: Uuid) -> Detail? {
@@ -102,6 +121,12 @@ fn find_detail(member: Member, edit tx: Tx, id: Uuid) -> Detail? {
     type_id: record.type_id,
     name: record.name,
     values: summary.values,
+    set_aside: review.open_on_record(edit tx, member, id).map(item => SetAside {
+      id: item.id,
+      field: fields.with_id(its_fields, item.field_id).name,
+      words: item.words,
+      reason: item.reason,
+    }),
     missing: missing.map(field_id => copy fields.with_id(its_fields, field_id).name),
   }
 }
@@ -126,7 +151,7 @@ fn add_record(member: Member, edit tx: Tx, type_id: Int, new: NewRecord) -> Save
   record = Record { id: uuid.v4(Random.bytes(16)), type_id, name: new.name }
   tx.insert(member.records(), record)
   set_values(edit tx, member, record.id, its_fields, new.values)
-  check_required(edit tx, member, record, its_fields, excused: Set())
+  check_required(edit tx, member, record, excused: Set())
   saved(record.id)
 }
 
@@ -142,7 +167,7 @@ fn edit_record(member: Member, edit tx: Tx, id: Uuid, changes: Changes) -> Saved
   its_fields = fields.of_type(edit tx, member, record.type_id)
   missing_before = missing_fields(edit tx, member, record)
   set_values(edit tx, member, id, its_fields, changes.values)
-  check_required(edit tx, member, record, its_fields, excused: missing_before)
+  check_required(edit tx, member, record, excused: missing_before)
   saved(id)
 }
 
@@ -154,22 +179,17 @@ fn set_values(edit tx: Tx, member: Member, id: Uuid, its_fields: [Field], sent: 
     } else {
       value = field_values.read_sent(edit tx, member, field, [tree])[0]
       field_values.set(edit tx, member, id, field, value)
+      review.mark_replaced(edit tx, member, id, field.id)
     }
   }
 }
 
 // Fails if the record, as it's now been written, lacks a required field that isn't excused.
-fn check_required(
-  edit tx: Tx,
-  member: Member,
-  record: Record,
-  its_fields: [Field],
-  excused: Set<Int>,
-) {
+pub fn check_required(edit tx: Tx, member: Member, record: Record, excused: Set<Int>) {
   for field_id in missing_fields(edit tx, member, record) {
     if excused.has(field_id) { continue }
-    name = fields.with_id(its_fields, field_id).name
-    fail error.with_field(error.bad_request("is required", code: "required"), name)
+    field = fields.find(edit tx, member, field_id)
+    fail error.with_field(error.bad_request("is required", code: "required"), field.name)
   }
 }
 

@@ -1,4 +1,6 @@
-// The review list, where a conversion keeps the values that it couldn't convert.
+// The review list, where a conversion keeps the values that it couldn't convert. Settling an
+// item changes only its status, so its words stay for as long as its record does.
+import error
 import json { Json }
 import sql { Row }
 import uuid { Uuid }
@@ -6,14 +8,19 @@ import server/db { Page, Tx }
 import server/http
 import server/owned
 import server/verbs { Verbs }
-import ./access { Admin, Member }
+import ./access { Admin, Member, ReviewItems }
 import ./fields
 import ./grouping { Reason }
 import ./moves { Kept }
+import ./records { Record }
 
 pub fn add_routes(edit router: http.Router<Text>) {
   router.query("GET /fields/:id/review", list_items)
+  router.change("POST /review/:id/dismiss", dismiss)
 }
+
+pub type Status = open | replaced | dismissed
+pub Status is Json, Row
 
 data NewItem is Row {
   conversion_id: Int,
@@ -44,11 +51,50 @@ pub data Item {
   field_id: Int,
   words: Text,
   reason: Reason,
+  status: Status,
 }
 
 pub Item is Json, Row
 
-fn list_items(member: Member, edit tx: Tx, id: Int, paging: owned.Wanted<1000>) -> Page<Item> {
+pub fn open_items(member: Member) -> sql.Writable<ReviewItems> {
+  member.review_items().where("status = {Status.open}")
+}
+
+pub fn open_on_record(edit tx: Tx, member: Member, record_id: Uuid) -> List<Item> {
+  tx.all<Item>("select * from {open_items(member)} where record_id = {record_id} order by field_id")
+}
+
+// Settles any item for this field of the record, which has been given a new value.
+pub fn mark_replaced(edit tx: Tx, member: Member, record_id: Uuid, field_id: Int) {
+  tx.execute("""
+    update {open_items(member)} set status = {Status.replaced}
+    where record_id = {record_id} and field_id = {field_id}
+    """)
+}
+
+data Wanted is http.Query { status: Status = :open }
+
+fn list_items(
+  member: Member,
+  edit tx: Tx,
+  id: Int,
+  wanted: Wanted,
+  paging: owned.Wanted<1000>,
+) -> Page<Item> {
   field = fields.find(edit tx, member, id)
-  tx.page<Item>(member.review_items().where("field_id = {field.id}"), "id", paging.page())
+  items = member.review_items().where("field_id = {field.id} and status = {wanted.status}")
+  tx.page<Item>(items, "id", paging.page())
+}
+
+// This leaves the field empty, so the rules apply as they do to any other edit.
+fn dismiss(member: Member, edit tx: Tx, id: Int) {
+  item = error.found(tx.find<Item>(member.review_items(), id))
+  if item.status is not :open {
+    fail error.conflict("It's already settled.", code: "already_settled")
+  }
+
+  record = tx.find<Record>(member.records(), item.record_id) else panic("an item has a record")
+  missing_before = records.missing_fields(edit tx, member, record)
+  tx.must_change("update {member.review_items()} set status = {Status.dismissed} where id = {id}")
+  records.check_required(edit tx, member, record, excused: missing_before)
 }
