@@ -1,0 +1,166 @@
+// Tests of the whole server: races, faults, the database's own rules, and who can reach what.
+import tasks
+import server/access_test { Customer }
+import server/request_search
+import server/scenarios { TestClient, wait }
+import server/test_db
+import ./scene {
+  link_to, names_in, new_field, new_link_field, new_member, new_org, new_record, new_type, new_view,
+  with_server,
+}
+
+with scenarios
+
+const to_number: Str = `{"kind":"number"}`
+
+// Field 1 is Price, a text that view 1 tests. Returns the id of the record whose price converts.
+fn stock_office(ann: TestClient) -> Text {
+  equipment = new_type(ann, "Equipment")
+  _ = new_field(ann, equipment, `{"name":"Price","kind":"text"}`)
+  _ = new_view(ann, equipment, `{"op":"one_of","field":"Price","values":["1,200","n/a"]}`)
+  _ = new_record(ann, equipment, "Saw", `"Price":"n/a"`)
+  new_record(ann, equipment, "Drill", `"Price":"1,200"`)
+}
+
+// ## Races and faults
+
+test "a value that's written during a conversion is either converted or refused" {
+  with_server(() => {
+    ann = new_org("ann")
+    bo = new_member(ann, "bo")
+    drill = stock_office(ann)
+    (converted, edited) = simulate(
+      only: [],
+      () => tasks.all(
+        () => ann.post("/fields/1/conversions", to_number).status(),
+        () => bo.patch("/records/{drill}", `{"values":{"Price":"55"}}`).status(),
+      ),
+    )
+
+    expect converted == 201
+    price = ann.get("/records/{drill}").json_at("values.Price")
+    expect (edited == 200 and price == "55") or (edited == 400 and price == "1200")
+  })
+}
+
+test "a view that's saved during a conversion is either rewritten or refused" {
+  with_server(() => {
+    ann = new_org("ann")
+    bo = new_member(ann, "bo")
+    _ = stock_office(ann)
+    view = `{"name":"V","filter":[{"op":"contains","field":"Price","value":"2"}]}`
+    (_, added) = simulate(
+      only: [],
+      () => tasks.all(
+        () => ann.post("/fields/1/conversions", to_number),
+        () => bo.post("/types/1/views", view).status(),
+      ),
+    )
+
+    if added == 201 {
+      expect names_in(bo.get("/views/2/records")) == "Drill"
+    } else {
+      expect added == 400 and bo.get("/types/1/views").int_at("items.size") == 1
+    }
+  })
+}
+
+test "when two administrators make the same conversion at once, it happens once" {
+  with_server(() => {
+    ann = new_org("ann")
+    admins = [ann, new_member(ann, "bo", "admin")]
+    _ = stock_office(ann)
+    statuses = simulate(only: [], () => {
+      tasks.map(admins, admin => admin.post("/fields/1/conversions", to_number).status())
+    })
+
+    expect statuses.sorted() == [201, 409]
+    expect ann.get("/fields/1/review").int_at("items.size") == 1
+  })
+}
+
+test "whatever fails, a conversion happens completely or not at all" {
+  set_time_limit(5m)
+  with_server(() => {
+    ann = new_org("ann")
+    drill = stock_office(ann)
+    reply = simulate(() => ann.post("/fields/1/conversions", to_number))
+
+    // A conversion goes on after its client is cut off, and mustn't commit between the reads below.
+    wait(1m)
+
+    is_converted = ann.get("/types/1/fields").text_at("items.0.kind") == "number"
+    if reply.end is :status(201) { expect is_converted }
+    expect ann.get("/records/{drill}").json_at("values.Price")
+      == if is_converted { "1200" } else { `"1,200"` }
+    expect ann.get("/fields/1/review").contains("n/a") == is_converted
+    expect names_in(ann.get("/views/1/records")) == "Drill Saw"
+  })
+}
+
+test "a late retry doesn't convert a field again, or add a second record" {
+  with_server(() => {
+    ann = new_org("ann")
+    _ = stock_office(ann)
+    (first, second) =
+      (ann.with_header("idempotency-key", "1"), ann.with_header("idempotency-key", "2"))
+    expect first.post("/fields/1/conversions", to_number).status() == 201
+    expect ann.post("/fields/1/conversions", `{"kind":"text"}`).status() == 201
+    expect first.post("/fields/1/conversions", to_number).text_at("code") == "already_done"
+    expect ann.get("/types/1/fields").text_at("items.0.kind") == "text"
+
+    expect new_record(second, 1, "Vise") == new_record(second, 1, "Vise")
+  })
+}
+
+// ## Who can reach what
+
+fn set_up_customer(name: Str) -> Customer {
+  admin = new_org(name)
+  member = new_member(admin, "{name} member")
+  _ = new_member(admin, "{name} spare")
+  (equipment, places) = (new_type(admin, "{name} equipment"), new_type(admin, "{name} places"))
+  _ = new_link_field(admin, equipment, "Place", places)
+  state = new_field(admin, equipment, `{"name":"State","kind":"text"}`)
+  attic = new_record(member, places, "{name} attic")
+  drill = new_record(member, equipment, "{name} drill", link_to("Place", attic))
+  _ = new_field(admin, equipment, `{"name":"Price","kind":"number","is_unique":true}`)
+  _ = member.patch("/records/{drill}", "\{\"values\":\{\"State\":\"{name} worn\",\"Price\":5}}")
+  _ = new_record(member, equipment, "{name} saw", "\"State\":\"{name} lost\"")
+  in_attic = "\{\"op\":\"one_of\",\"field\":\"Place\",\"values\":[\{\"id\":\"{attic}\"}]}"
+  view = new_view(member, equipment, in_attic)
+  _ = member.put("/views/{view}", "\{\"name\":\"{name} view\",\"filter\":[{in_attic}]}")
+  _ = member.post("/types/{equipment}/search", "\{\"filter\":[{in_attic}]}")
+  _ = admin.post("/types/{equipment}/rules", `{"field":"Place"}`)
+
+  to_choice = "\{\"kind\":\"choice\",\"set_aside\":[\"{name} lost\"]}"
+  _ = admin.post("/fields/{state}/conversion-preview", `{"kind":"date"}`)
+  _ = admin.post("/fields/{state}/conversions", to_choice)
+  _ = admin.post("/fields/{state}/choices", "\{\"label\":\"{name} new\"}")
+  for list in ["review", "choices", "conversions"] { _ = member.get("/fields/{state}/{list}") }
+  _ = admin.post("/fields/{state}/conversion-preview", "\{\"kind\":\"link\",\"links_to\":{places}}")
+
+  Customer {
+    people: [admin, member],
+    never_changes: [
+      ([member], "select id, role, token_hash::text from member"),
+      ([member], "select * from record_type"),
+      ([member], "select * from field"),
+      ([member], "select * from choice"),
+      ([member], "select * from required_rule"),
+      ([member], "select * from conversion"),
+    ],
+  }
+}
+
+// This finds each route by itself, and fails if one organization can see or change another's data,
+// or a member can do an administrator's work.
+test "each route keeps organizations apart" {
+  set_time_limit(10m)
+  access_test.run(with_server, set_up_customer, [:untested("/orgs/*")], read_rows: test_db.rows)
+}
+
+test "no sequence of requests gets a 500" (seed: request_search.Seed) {
+  set_time_limit(10m)
+  request_search.run(with_server, seed, set_up_customer)
+}
