@@ -7,6 +7,10 @@ pub type Migrations {}
 
 // At startup the server runs any of these that it hasn't run before. To change a table, add a step
 // at the end, and never edit one that has run.
+//
+// On the large tables, org_id comes last in each index. Postgres's statistics often know nothing of
+// a new organization or a converted field, and it would take any index that begins with org_id to
+// be as good as the right one.
 pub Migrations is db.Schema {
   steps = [
     db.app_id("609f27efd863cf47"),
@@ -56,8 +60,8 @@ pub Migrations is db.Schema {
           field_id bigint not null,
           label text not null,
           spelling_key text not null,
-          primary key (org_id, field_id, label),
-          unique (org_id, field_id, spelling_key),
+          primary key (label, field_id, org_id),
+          unique (spelling_key, field_id, org_id),
           foreign key (org_id, field_id) references field (org_id, id))
         """,
     ),
@@ -72,9 +76,9 @@ pub Migrations is db.Schema {
           id uuid not null,
           type_id bigint not null,
           name text not null,
-          primary key (org_id, id),
+          primary key (id, org_id),
           foreign key (org_id, type_id) references record_type (org_id, id));
-        create index record_by_name on record (org_id, type_id, name, id);
+        create index record_by_name on record (type_id, name, id, org_id);
 
         alter table field add unique (org_id, id, kind), add unique (org_id, id, is_unique);
         create table field_value (
@@ -87,18 +91,17 @@ pub Migrations is db.Schema {
           number numeric generated always as (case when kind = 'number' then value::numeric end) stored,
           choice text generated always as (case when kind = 'choice' then value end) stored,
           link uuid generated always as (case when kind = 'link' then value::uuid end) stored,
-          primary key (org_id, record_id, field_id),
+          primary key (field_id, record_id, org_id),
           foreign key (org_id, record_id) references record (org_id, id),
           foreign key (org_id, field_id, kind) references field (org_id, id, kind),
           foreign key (org_id, field_id, is_unique) references field (org_id, id, is_unique)
             on update cascade,
           foreign key (org_id, field_id, choice) references choice (org_id, field_id, label),
           constraint link_stays_in_org foreign key (org_id, link) references record (org_id, id));
-        create index field_value_by_value on field_value (org_id, field_id, value);
-        create index field_value_by_choice on field_value (org_id, field_id, choice)
-          where choice is not null;
-        create index field_value_by_link on field_value (org_id, link) where link is not null;
-        create unique index no_duplicates on field_value (org_id, field_id, value) where is_unique
+        create index field_value_by_record on field_value (record_id);
+        create index field_value_by_choice on field_value (choice, field_id) where choice is not null;
+        create index field_value_by_link on field_value (link) where link is not null;
+        create unique index no_duplicates on field_value (value, field_id, org_id) where is_unique
         """,
     ),
     // This holds a text as `conditions.folded` gives it, since Postgres's own case rules vary.
@@ -160,8 +163,8 @@ pub Migrations is db.Schema {
           foreign key (org_id, conversion_id) references conversion (org_id, id),
           foreign key (org_id, record_id) references record (org_id, id) on delete cascade,
           foreign key (org_id, field_id) references field (org_id, id));
-        create index review_item_by_field on review_item (org_id, field_id, id);
-        create index review_item_by_record on review_item (org_id, record_id, field_id);
+        create index review_item_by_field on review_item (field_id, id);
+        create index review_item_by_record on review_item (record_id);
 
         alter table saved_view add is_frozen boolean not null default false;
         alter table required_rule add is_frozen boolean not null default false
@@ -182,7 +185,7 @@ pub Migrations is db.Schema {
       "add_review_status",
       """
         alter table review_item add status text not null default 'open';
-        create unique index one_open_item on review_item (org_id, record_id, field_id)
+        create unique index one_open_item on review_item (record_id, field_id, org_id)
           where status = 'open'
         """,
     ),

@@ -136,7 +136,7 @@ pub fn set(edit tx: Tx, member: Member, record_id: Uuid, field: Field, value: Va
 fn is_held(edit tx: Tx, member: Member, field: Field, value: Value) -> Bool {
   tx.one<Uuid>("""
     select record_id from {member.field_values()}
-    where field_id = {field.id} and value = {value.stored()} limit 1
+    where is_unique and field_id = {field.id} and value = {value.stored()}
     """)
     is not none
 }

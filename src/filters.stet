@@ -135,42 +135,49 @@ pub fn matching(member: Member, type_id: Int, filter: Filter) -> sql.Rows<Record
 }
 
 fn to_sql(member: Member, condition: Condition) -> sql.Where<Records> {
-  held = member.field_values().read_only().where("field_id = {condition.field_id}")
-  items = review.open_items(member).read_only().where("field_id = {condition.field_id}")
+  id = condition.field_id
   match condition.test {
-    :one_of(cells) => is_one_of(held, items, cells)
-    :none_of(cells) => "not ({is_one_of(held, items, cells)})"
-    :contains(part) => has_value(held.where("strpos(folded, {conditions.folded(part)}) > 0"))
-    :at_least(:number(bound)) => has_value(held.where("number >= {bound}"))
-    :at_most(:number(bound)) => has_value(held.where("number <= {bound}"))
-    :at_least(date) => has_value(held.where("value >= {date.stored()}"))
-    :at_most(date) => has_value(held.where("value <= {date.stored()}"))
+    :one_of(cells) => is_one_of(member, id, cells)
+    :none_of(cells) => "not ({is_one_of(member, id, cells)})"
+    :contains(part) => has_value(member, id, "strpos(held.folded, {conditions.folded(part)}) > 0")
+    :at_least(:number(bound)) => has_value(member, id, "held.number >= {bound}")
+    :at_most(:number(bound)) => has_value(member, id, "held.number <= {bound}")
+    :at_least(date) => has_value(member, id, "held.value >= {date.stored()}")
+    :at_most(date) => has_value(member, id, "held.value <= {date.stored()}")
   }
 }
 
-fn has_value(held: sql.Rows<FieldValues>) -> sql.Where<Records> {
-  "exists (select 1 from {held} held where held.record_id = record.id)"
-}
-
-fn has_item(items: sql.Rows<ReviewItems>) -> sql.Where<Records> {
-  "exists (select 1 from {items} item where item.record_id = record.id)"
-}
-
-fn is_one_of(
-  held: sql.Rows<FieldValues>,
-  items: sql.Rows<ReviewItems>,
-  cells: [Cell],
-) -> sql.Where<Records> {
+fn is_one_of(member: Member, id: Int, cells: [Cell]) -> sql.Where<Records> {
   stored = conditions.values_in(cells).map(value => value.stored())
+  var test = has_value(member, id, "held.value = any({stored}::text[])")
+
   words = cells.filter_map(cell => if cell is :set_aside(text) { some(text) } else { none })
-  var test = has_value(held.where("value = any({stored}::text[])"))
   if not words.is_empty() {
-    test = "({test} or {has_item(items.where("words = any({words}::text[])"))})"
+    test = "({test} or {has_item(member, id, "item.words = any({words}::text[])")})"
   }
 
   if cells.has(:empty) {
-    test = "({test} or (not {has_value(held)} and not {has_item(items)}))"
+    test = "({test} or not ({has_value(member, id, "true")} or {has_item(member, id, "true")}))"
   }
 
   test
+}
+
+// In these two, `offset 0` makes Postgres look up each record's row by its id. Left to choose a
+// join, it can read the whole field for each record when its statistics are out of date.
+fn has_value(member: Member, field_id: Int, test: sql.Fragment<FieldValues>) -> sql.Where<Records> {
+  """
+    exists (select 1 from (
+      select * from {member.field_values()} own
+      where own.record_id = record.id and own.field_id = {field_id} offset 0) held
+    where {test})
+    """
+}
+
+fn has_item(member: Member, field_id: Int, test: sql.Fragment<ReviewItems>) -> sql.Where<Records> {
+  """
+    exists (select 1 from (
+      select * from {review.open_items(member)} own where own.record_id = record.id offset 0) item
+    where item.field_id = {field_id} and {test})
+    """
 }

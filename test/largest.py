@@ -1,0 +1,130 @@
+#!/usr/bin/env python3
+"""Runs the built server with a type that's at its quota of records, and converts its fields."""
+import json, os, subprocess, time, urllib.error, urllib.request
+
+RECORDS = 50_000
+OPERATOR = "an operator's token for this script"
+
+
+def call(token, method, path, body=None, status=200):
+    request = urllib.request.Request(
+        os.environ["URL"] + path,
+        data=None if body is None else json.dumps(body).encode(),
+        headers={"authorization": f"Bearer {token}", "content-type": "application/json"},
+        method=method,
+    )
+    started = time.monotonic()
+    try:
+        reply = urllib.request.urlopen(request, timeout=330)
+    except urllib.error.HTTPError as refusal:
+        reply = refusal
+    text = reply.read()
+    took = time.monotonic() - started
+    if took > 0.2:
+        print(f"{took:5.1f} s  {method} {path} {str(body)[:60]}", flush=True)
+    assert reply.status == status, (method, path, reply.status, text[:300])
+    return json.loads(text) if text else None
+
+
+def sql(statement):
+    command = ["psql", os.environ["DATABASE_URL"], "-XAtq", "-v", "ON_ERROR_STOP=1", "-c", statement]
+    return subprocess.check_output(command, text=True).strip()
+
+
+def wait_until_up():
+    for _ in range(300):
+        try:
+            return urllib.request.urlopen(os.environ["URL"] + "/healthz", timeout=5)
+        except OSError:
+            time.sleep(0.1)
+    raise SystemExit("the server didn't start")
+
+
+def fill(field, text):
+    """Gives each record a text, which is an SQL expression of its number, n."""
+    sql(f"""
+        insert into field_value (org_id, record_id, field_id, kind, is_unique, value, folded)
+        select 1, id, {field}, 'text', false, {text}, lower({text})
+        from (select id, name::int as n from record where type_id = 1) numbered""")
+
+
+def checksum(column, rows):
+    return sql(f"select md5(string_agg(record_id || {column}, '' order by record_id)) from {rows}")
+
+
+def run():
+    call(OPERATOR, "POST", "/orgs", {"name": "Acme"}, 201)
+    token = call(OPERATOR, "POST", "/orgs/1/admins", {"name": "Ann"}, 201)["token"]
+
+    def post(path, body, status=201):
+        return call(token, "POST", path, body, status)
+
+    def convert(field, status=201, **request):
+        return post(f"/fields/{field}/conversions", request, status)["report"]
+
+    def names_in(view):
+        return [each["name"] for each in call(token, "GET", f"/views/{view}/records")["items"]]
+
+    for name in ["Equipment", "Places", "Tags"]:
+        post("/types", {"name": name})
+    for name in ["Place", "Tag", "Notes"]:
+        post("/types/1/fields", {"name": name, "kind": "text"})
+
+    # Postgres plans the checks of foreign keys while the tables are small, and keeps those plans.
+    post("/types", {"name": "Samples"})
+    post("/types/4/fields", {"name": "Color", "kind": "text"})
+    for n in range(20):
+        post("/types/4/records", {"name": "Sample", "values": {"Color": f"Shade {n}"}})
+    sql("analyze choice, field_value, record, review_item")
+    convert(4, kind="choice")
+    sql("analyze choice, field_value, record, review_item")
+    convert(4, kind="text")
+    convert(4, kind="choice")
+
+    sql(f"""insert into record (org_id, id, type_id, name)
+            select 1, gen_random_uuid(), 1, n from generate_series(1, {RECORDS}) n;
+            analyze record""")
+    assert post("/types/1/records", {"name": "One more"}, 409)["code"] == "over_quota"
+
+    # The most choices that a field can have, each in two spellings.
+    fill(1, "case when n > 25000 then 'room-' else 'Room ' end || n % 10000")
+    search = [{"op": "contains", "field": "Place", "value": "9999"}]
+    view = post("/types/1/views", {"name": "Far", "filter": search})["id"]
+    shown = names_in(view)
+    assert len(shown) == 5
+    assert len(convert(1, kind="choice")["groups"]) == 10_000
+    assert names_in(view) == shown
+    assert convert(1, kind="link", links_to=2)["converted"] == RECORDS
+    assert names_in(view) == shown
+
+    # The most records that a conversion can create, with the longest names, and back again.
+    fill(2, "rpad(n || ' ', 200, md5(n::text))")
+    tags = checksum("value", "field_value where field_id = 2")
+    call(token, "PATCH", "/fields/2", {"is_unique": True}, 204)
+    assert convert(2, 409, kind="choice")["refusals"] == ["too_many_targets"]
+    assert len(convert(2, kind="link", links_to=3)["groups"]) == RECORDS
+    convert(2, kind="text")
+    assert checksum("value", "field_value where field_id = 2") == tags
+
+    # The longest texts, all of which are set aside.
+    fill(3, "rpad(n || ' ', 1000, md5(n::text))")
+    notes = checksum("value", "field_value where field_id = 3")
+    assert post("/fields/3/conversion-preview", {"kind": "choice"}, 200)["set_aside"] == RECORDS
+    assert convert(3, kind="number")["set_aside"] == RECORDS
+    assert checksum("words", "review_item where field_id = 3") == notes
+    assert len(call(token, "GET", "/fields/3/review")["items"]) == 1000
+
+    empty = [{"op": "one_of", "field": "Notes", "values": [None]}]
+    assert post("/types/1/search", {"filter": empty}, 200)["items"] == []
+    first = call(token, "GET", "/types/1/records")["items"][0]["id"]
+    assert len(call(token, "GET", f"/records/{first}")["set_aside"]) == 1
+    call(token, "DELETE", f"/records/{first}", status=204)
+
+
+server = subprocess.Popen([os.environ["PROGRAM"]], env={**os.environ, "OPERATOR_TOKEN": OPERATOR})
+try:
+    wait_until_up()
+    run()
+finally:
+    server.terminate()
+    server.wait()
