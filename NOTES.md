@@ -22,3 +22,40 @@
 5. A conversion happens completely or not at all, even if others are editing or the server dies.
 6. Nobody outside my organization sees or changes its data, and only administrators change its
    fields and rules.
+
+## Other rules that a user would notice
+Conversions
+- A new choice or record takes its group's commonest spelling, with its spaces tidied, unless
+  `read_as` gives one. The other spellings are in the report, but aren't stored.
+- A link goes to the existing record whose name is equivalent. If there are two, the value is set
+  aside. Otherwise a record is created with only a name, even if its type has required fields.
+- A link converts by its record's name, so links to two records of the same name become one value.
+  The old records stay.
+- Nothing is rounded or guessed. "007", "$5", "1,5", a year of two digits and a date that could be
+  either of two days are set aside. A comma is only read as separating thousands.
+- `read_as` and `set_aside` match old values exactly, and get 400 if one matches nothing.
+- A `contains` or a range on the converted field becomes a list of the values that pass it now. The
+  view or rule is marked `is_frozen`, since values that are added later won't be on that list.
+- Grouping can extend a rule to records that don't meet it. That doesn't refuse the conversion.
+- A conversion is planned afresh, so it covers edits that were made since its preview.
+
+The review list
+- A value that's set aside stays so through later conversions, until a member writes a new value or
+  dismisses it. Writing null doesn't settle it. It doesn't count toward duplicates.
+- A settled item keeps its words. Deleting its record deletes it.
+
+Records, views and rules
+- Texts are unique, and match `one_of`, only if they're exactly equal. `contains` ignores case. A
+  choice can be sent in any equivalent spelling.
+- A write is refused if it leaves a required field empty, unless the record already lacked it.
+- A record can't be deleted while another links to it, or a view or a rule names it.
+- Everyone in an organization sees its views. A member's views are deleted when they're removed.
+- A member belongs to one organization, and administrators can't remove themselves.
+- Types, fields and choices can't be deleted, and only fields and records can be renamed.
+
+Quotas
+- An organization has up to 10,000 members and 200 types. A type has up to 100 fields, 50,000
+  records, 500 views and 100 rules, and a field up to 10,000 choices.
+- A name or a label is up to 200 bytes and a text up to 1,000, and none may be blank. A number has
+  six decimal places, and is within about 9 trillion of zero.
+- A filter has up to 10 conditions and 128 KB, and a request's body up to 1 MB.

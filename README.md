@@ -1,4 +1,115 @@
 # Custom Field Conversions
 
-An HTTP service on Postgres, where each organization defines its own fields, and can change a
-field's type without losing values or breaking saved views.
+An HTTP service on Postgres, where each organization defines its own record types and fields, and
+can change a field's kind without losing values or breaking saved views. A field is a `text`, a
+`number`, a `date`, a `choice` (a pick list) or a `link`, and any kind converts to any other.
+
+A conversion groups equivalent spellings, creates the choices or linked records, rewrites the views
+and required-field rules that test the field, and keeps what won't convert in a review list. It's
+one transaction, and it can be previewed first.
+
+## Running it
+Postgres 14 or later has to be installed.
+
+    export OPERATOR_TOKEN=$(openssl rand -hex 16)
+    stet run
+
+That serves http://127.0.0.1:8080 on a development database. `stet release` builds a program that
+uses the database in `DATABASE_URL`, and also reads `HOST`, `PORT` and `HOSTS`.
+
+On a new database, with the same `OPERATOR_TOKEN`, this takes a location from free text to a link:
+
+```sh
+api() { curl -s "127.0.0.1:8080$1" -H "Authorization: Bearer $TOKEN" ${2:+--json} ${2:+"$2"}; echo; }
+TOKEN=$OPERATOR_TOKEN
+api /orgs '{"name": "Acme"}'
+TOKEN=$(api /orgs/1/admins '{"name": "Ann"}' | jq -r .token)
+
+api /types '{"name": "Equipment"}'
+api /types/1/fields '{"name": "Location", "kind": "text"}'
+api /types/1/records '{"name": "Drill", "values": {"Location": "Room 1"}}'
+api /types/1/records '{"name": "Saw", "values": {"Location": "room-1"}}'
+VISE=$(api /types/1/records '{"name": "Vise", "values": {"Location": "???"}}' | jq -r .id)
+api /types/1/views '{"name": "Rooms", "filter": [{"field": "Location", "op": "contains", "value": "room"}]}'
+
+api /fields/1/conversion-preview '{"kind": "choice"}'
+api /fields/1/conversions '{"kind": "choice", "set_aside": ["???"]}'
+api /types '{"name": "Locations"}'
+api /fields/1/conversions '{"kind": "link", "links_to": 2}'
+
+api /views/1/records   # the drill and the saw, each linked to the new record "Room 1"
+api /records/$VISE     # shows "???" as set aside
+```
+
+## The API
+Callers send a bearer token, and a member's token decides their organization. A list is
+`{"items", "next"}`, and takes `?limit=` and `?after=` with the last `next`. A write takes an
+optional `idempotency-key` header. An error is `{"error", "code"?, "field"?}`.
+
+| Route | Who | Body |
+|-|-|-|
+| `POST /orgs`, `POST /orgs/:id/admins` | operator | `name`. An administrator's reply has their `token` |
+| `POST /members` | admin | `name`, and `role` as `member` or `admin`. The reply has their `token` |
+| `POST /members/:id/token`, `DELETE /members/:id` | admin | |
+| `POST /types` | admin | `name` |
+| `POST /types/:id/fields` | admin | `name`, `kind`, `is_unique`?, and for a link the type it `links_to` |
+| `PATCH /fields/:id` | admin | `name`?, `is_unique`? |
+| `POST /fields/:id/choices` | admin | `label` |
+| `POST /types/:id/rules`, `DELETE /rules/:id` | admin | the required `field`, and a filter in `when`? |
+| `POST /fields/:id/conversion-preview`, `POST /fields/:id/conversions` | admin | See below |
+| `POST /types/:id/records`, `PATCH /records/:id`, `DELETE /records/:id` | member | `name`, `values` |
+| `POST /types/:id/search` | member | `filter` |
+| `POST /types/:id/views` | member | `name`, `filter` |
+| `PUT /views/:id`, `DELETE /views/:id` | its author, or admin | `name`, `filter` |
+| `POST /review/:id/dismiss` | member | |
+| `GET /members`, `/types`, `/types/:id/fields`, `/types/:id/records`, `/types/:id/views`, `/types/:id/rules` | member | |
+| `GET /fields/:id/choices`, `/fields/:id/conversions`, `/views/:id`, `/views/:id/records` | member | |
+| `GET /records/:id`, with its links resolved, what's `set_aside`, and which required fields are `missing` | member | |
+| `GET /fields/:id/review`, with `?status=` as `open` (the default), `replaced` or `dismissed` | member | |
+| `GET /rules/:id/records`, which are those that break the rule | member | |
+
+**Values** go by their fields' names. A date is `"2027-03-01"`, a choice is its label, a link is
+`{"id": …}`, and null clears a field.
+
+**A filter** is a list of conditions, which a record has to pass all of. Each has a `field` and an
+`op`. `one_of` and `none_of` take `values`, where null is an empty field and `{"set_aside": words}`
+is a value that's waiting for review. `contains` (for a text), `at_least` and `at_most` (for a
+number or a date) take a `value`.
+
+**A conversion** takes the new `kind`, with `links_to` for a link, and optionally:
+- `read_as`, such as `{"WH": "Warehouse"}`, to group or correct old values by hand
+- `set_aside`, a list of old values to send for review
+- `date_order`, as `day_first` or `month_first`, for dates such as 3/4/2027
+
+Its report has the `groups` of spellings, the values that `wont_convert` and why, the views and
+rules that are `rewritten`, and any `refusals`. A preview replies with just the report. A conversion
+replies 201 or 409 with it in `report`. It's refused for `duplicates` in a unique field, for
+`too_many_targets`, or with `filter_too_large` if the views and rules in `oversized` would go past
+their quota.
+
+## What's proved, and what isn't
+**Proved,** of the plan that a conversion works out from the data that it has loaded:
+- Each old value is either converted or kept word for word, and no record gains a value.
+- The plan is refused for duplicates just when two records would get the same value in a unique
+  field. A plan that's refused never reaches the function that saves it.
+- A rewritten condition gives each record the same answer as before, unless its value was grouped
+  with one that got the other answer. Even then, nothing that a condition asked for drops out, and
+  nothing that it excluded gets in. No condition is dropped from a filter.
+
+**Checked by the database** on every write, whichever route makes it:
+- A link points at an existing record of the same organization.
+- A unique field has no duplicates.
+- A conversion commits only if its new values and review items are as many as its old values, and a
+  review item's words can't be changed.
+
+**Only tested:** which spellings are grouped and how numbers and dates are read and written; loading
+and saving a plan, including finding every view and rule; that a view's SQL agrees with the
+conditions that the proof is about; enforcing required fields; races, crashes and retries; and
+keeping organizations and roles apart.
+
+## Size
+A type holds up to 50,000 records, and converting one of its fields then takes 3 to 5 seconds
+(test/largest.py). The organization's other writes wait meanwhile, and planning holds one of the
+server's cores for up to a second. Each `contains` in a view adds a pass over the field's values. If
+planning takes over 30 seconds, as thousands of those on long texts would, the conversion fails and
+changes nothing. NOTES.md has the other quotas.
