@@ -92,6 +92,7 @@ their quota.
 - Each old value is either converted or kept word for word, and no record gains a value.
 - The plan is refused for duplicates just when two records would get the same value in a unique
   field. A plan that's refused never reaches the function that saves it.
+- Unless the plan is refused, each view and rule that was loaded is rewritten to match the values.
 - A rewritten condition gives each record the same answer as before, unless its value was grouped
   with one that got the other answer. Even then, nothing that a condition asked for drops out, and
   nothing that it excluded gets in. No condition is dropped from a filter.

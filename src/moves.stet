@@ -59,7 +59,7 @@ pub fn move_all(held: Map<Uuid, Value>, mapping: Mapping) -> Moves {
   moves
 }
 
-spec fn is_word_for_word(kept: Text, value: Value, link_names: LinkNames) -> Bool {
+pub spec fn is_word_for_word(kept: Text, value: Value, link_names: LinkNames) -> Bool {
   match value {
     :text(text) | :choice(text) => kept == text
     :link(id) => link_names.get(id) == some(kept)

@@ -54,6 +54,21 @@ pub fn make(before: Before, request: Request, seed: [u8]) -> Plan {
     }
   }
 
+  // A record that had no value doesn't get one.
+  claim every record: Uuid {
+    if succeeds and not before.held.has(record) {
+      not result.moves.converted.has(record) and not result.moves.set_aside.has(record)
+    }
+  }
+
+  // Unless it's refused, each view and rule is rewritten by the mapping that moved the values.
+  claim if succeeds and result.refusals.is_empty() {
+    every id, filter in before.filters {
+      result.filters.get(id)
+        == some(rewriting.rewrite_filter(filter, before.field_id, result.mapping))
+    }
+  }
+
   // It's refused for duplicates just when a unique field would get some.
   claim if succeeds {
     result.refusals.has(:duplicates)
@@ -110,6 +125,12 @@ fn room_for_targets(before: Before, request: Request) -> Int {
 
 // Returns the filters that fit their quota once they're rewritten, and the ids of the others.
 fn rewrite_filters(before: Before, mapping: Mapping) -> (Map<FilterId, Rewritten>, List<FilterId>) {
+  claim if result.1.is_empty() {
+    every id, filter in before.filters {
+      result.0.get(id) == some(rewriting.rewrite_filter(filter, before.field_id, mapping))
+    }
+  }
+
   var fitting = Map<FilterId, Rewritten>(), oversized = List<FilterId>()
   for id, filter in before.filters {
     rewritten = rewriting.rewrite_filter(filter, before.field_id, mapping)

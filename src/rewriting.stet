@@ -9,6 +9,16 @@ pub fn after(cell: Cell, mapping: Mapping) -> Cell {
   // So a field that's required is never left empty.
   claim (result is :empty) == (cell is :empty)
 
+  // It's what `moves.move_all` gives the record.
+  claim match cell {
+    :holds(value) => match mapping.outcomes.get(value) {
+      some(:becomes(new_value)) => result == :holds(new_value)
+      else =>
+        result is :set_aside(words) and moves.is_word_for_word(words, value, mapping.old_names)
+    }
+    :empty | :set_aside(_) => result == cell
+  }
+
   :holds(value) = cell else return cell
   match mapping.outcome_of(value) {
     :becomes(new_value) => :holds(new_value)
