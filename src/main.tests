@@ -162,5 +162,5 @@ test "each route keeps organizations apart" {
 
 test "no sequence of requests gets a 500" (seed: request_search.Seed) {
   set_time_limit(10m)
-  request_search.run(with_server, seed, set_up_customer)
+  request_search.run(with_server, seed, set_up_customer, requests: 150)
 }
