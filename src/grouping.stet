@@ -33,39 +33,165 @@ pub data Grouping { outcomes: Map<Value, Outcome>, created: Map<Value, Text> }
 
 // `existing` has the records that a link could point at. New records get their ids from `seed`.
 pub fn group(olds: [OldValue], request: Request, existing: LinkNames, seed: [u8]) -> Grouping {
-  var grouping = Grouping { outcomes: Map(), created: Map() }
-  var to_name = List<OldValue>()
-  for each in olds {
+  proved require has_one_wording_each(olds)
+
+  claim every each in olds {
+    result.outcomes.get(each.value) is some(outcome)
+      and is_right(outcome, each.words, request, existing, result.created)
+  }
+
+  claim every target, name in result.created { may_create(target, name, request.kind, existing) }
+  claim creates_only_whats_used(result.outcomes, result.created, olds)
+  claim is_too_long_only_if_a_spelling_is(result.outcomes, olds, request)
+  claim keeps_spellings_together(result.outcomes, olds, request)
+
+  // Whatever the rules above allow, no value is of another kind or leads nowhere, and two different
+  // things are never merged.
+  claim every each in olds {
+    if result.outcomes.get(each.value) is some(:becomes(new)) {
+      is_valid(new, request.kind, existing, result.created)
+    }
+  }
+
+  claim merges_only_equivalents(result.outcomes, olds, request)
+
+  needs_targets = request.kind is :choice | :link
+  to_name = olds.filter(each => needs_targets and not request.set_aside.has(each.words))
+  Grouping { outcomes: targets, created } = find_targets(to_name, request, existing, seed)
+  spec found = targets
+  var outcomes = targets
+  for at, each in olds {
+    invariant every named in to_name { outcomes.get(named.value) == found.get(named.value) }
+    invariant every done in olds[..at] {
+      outcomes.get(done.value) is some(outcome)
+        and is_right(outcome, done.words, request, existing, created)
+    }
+
     if request.set_aside.has(each.words) {
-      grouping.outcomes[each.value] = :set_aside(:requested)
+      outcomes[each.value] = :set_aside(:requested)
       continue
     }
 
     words = request.words_for(each)
     match request.kind {
-      :text => grouping.outcomes[each.value] = :becomes(:text(words))
-      :number => grouping.outcomes[each.value] = to_number(words)
-      :date => grouping.outcomes[each.value] = to_date(words, request.date_order)
-      :choice | :link => to_name.push(each)
+      :text => outcomes[each.value] = :becomes(:text(words))
+      :number => outcomes[each.value] = to_number(words)
+      :date => outcomes[each.value] = to_date(words, request.date_order)
+      :choice | :link => {}
     }
   }
 
-  var records_by_key = Map<Text, List<Uuid>>()
+  Grouping { outcomes, created }
+}
+
+// Gives each group of equivalent spellings its choice or record.
+fn find_targets(olds: [OldValue], request: Request, existing: LinkNames, seed: [u8]) -> Grouping {
+  proved require olds.is_empty() or request.kind is :choice | :link
+  proved require has_one_wording_each(olds)
+
+  claim every each in olds {
+    result.outcomes.get(each.value) is some(outcome)
+      and is_right_target(
+        outcome,
+        spelling.key(reading(each.words, request)),
+        request.kind,
+        existing,
+        result.created,
+      )
+  }
+
+  claim every target, name in result.created { may_create(target, name, request.kind, existing) }
+  claim creates_only_whats_used(result.outcomes, result.created, olds)
+  claim is_too_long_only_if_a_spelling_is(result.outcomes, olds, request)
+  claim keeps_spellings_together(result.outcomes, olds, request)
+
+  matched = if request.kind is :link { match_existing(existing) } else { Map() }
+  var outcomes = Map<Value, Outcome>(), created = Map<Value, Text>()
+  groups = olds.group_by(each => spelling.key(request.words_for(each)))
+  for key, members in groups {
+    invariant every target, name in created { may_create(target, name, request.kind, existing) }
+    invariant every each in olds {
+      if _rest.has(spelling.key(reading(each.words, request))) {
+        not outcomes.has(each.value)
+      } else {
+        outcomes.get(each.value) is some(outcome)
+          and is_right_target(
+            outcome,
+            spelling.key(reading(each.words, request)),
+            request.kind,
+            existing,
+            created,
+          )
+      }
+    }
+
+    invariant creates_only_whats_used(outcomes, created, olds)
+    invariant is_too_long_only_if_a_spelling_is(outcomes, olds, request)
+    invariant keeps_spellings_together(outcomes, olds, request)
+
+    outcome = matched.get(key)
+      else create(edit created, key, best_name(members, request), request.kind, existing, seed)
+    prove is_right_target(outcome, key, request.kind, existing, created)
+    prove every each in members {
+      olds.has(each) and spelling.key(reading(each.words, request)) == key
+    }
+
+    prove every each in olds {
+      spelling.key(reading(each.words, request)) != key or members.has(each)
+    }
+
+    spec outcomes_before = outcomes
+    assign(edit outcomes, members, outcome)
+    prove every each in olds {
+      spelling.key(reading(each.words, request)) == key
+        or outcomes.get(each.value) == outcomes_before.get(each.value)
+    }
+
+    prove olds.has(members[0]) and outcomes.get(members[0].value) == some(outcome)
+  }
+
+  Grouping { outcomes, created }
+}
+
+fn assign(edit outcomes: Map<Value, Outcome>, members: [OldValue], outcome: Outcome) {
+  claim every each in members { outcomes.get(each.value) == some(outcome) }
+  claim every value: Value {
+    (any each in members { each.value == value })
+      or outcomes.get(value) == (old outcomes).get(value)
+  }
+
+  for each in members { outcomes[each.value] = outcome }
+}
+
+// What a spelling becomes if it's equivalent to an existing record's name, by its key.
+fn match_existing(existing: LinkNames) -> Map<Text, Outcome> {
+  claim every _, name in existing { result.has(spelling.key(name)) }
+  claim every key, outcome in result { is_right_match(outcome, key, existing) }
+
+  var by_key = Map<Text, Outcome>()
   for id, name in existing {
-    records_by_key.get_or_insert(spelling.key(name), []).push(id)
-  }
-
-  for key, members in to_name.group_by(each => spelling.key(request.words_for(each))) {
-    outcome: Outcome = match records_by_key.get(key) {
-      some([id]) => :becomes(:link(id))
-      some(_) => :set_aside(:ambiguous_name)
-      none => create(edit grouping.created, request.kind, best_name(members, request), seed)
+    invariant every done, its_name in existing {
+      _rest.has(done) or by_key.has(spelling.key(its_name))
     }
 
-    for each in members { grouping.outcomes[each.value] = outcome }
+    invariant every key, outcome in by_key {
+      match outcome {
+        :becomes(:link(one)) => existing.get(one) is some(n)
+          and spelling.key(n) == key
+          and not _rest.has(one)
+          and every other, its_name in existing {
+            _rest.has(other) or spelling.key(its_name) != key or other == one
+          }
+        :set_aside(:ambiguous_name) => is_right_match(outcome, key, existing)
+        else => false
+      }
+    }
+
+    key = spelling.key(name)
+    by_key[key] = if by_key.has(key) { :set_aside(:ambiguous_name) } else { :becomes(:link(id)) }
   }
 
-  grouping
+  by_key
 }
 
 fn Request.words_for(self, each: OldValue) -> Text { @read_as.get(each.words) else each.words }
@@ -85,8 +211,14 @@ fn to_date(words: Str, order: DateOrder?) -> Outcome {
 // A spelling that the administrator gave comes first, and then the one that most records use. A tie
 // goes to the first in byte order, which favors capitals.
 fn best_name(members: [OldValue], request: Request) -> Text {
+  claim any each in members { result == spelling.tidy(reading(each.words, request)) }
+
   var records = Map<(Bool, Text), Int>()
   for each in members {
+    invariant every (_, name), _ in records {
+      any member in members { name == spelling.tidy(reading(member.words, request)) }
+    }
+
     is_old_spelling = not request.read_as.has(each.words)
     name = spelling.tidy(request.words_for(each))
     records.get_or_insert((is_old_spelling, name), 0) += each.records
@@ -96,7 +228,14 @@ fn best_name(members: [OldValue], request: Request) -> Text {
   (ranked.min() else panic("a group has a member")).2
 }
 
-fn create(edit created: Map<Value, Text>, kind: Kind, name: Str, seed: [u8]) -> Outcome {
+fn create(
+  edit created: Map<Value, Text>,
+  key: Str,
+  name: Str,
+  kind: Kind,
+  existing: LinkNames,
+  seed: [u8],
+) -> Outcome {
   if name.size > names.max_name_bytes { return :set_aside(:too_long) }
   target: Value = if kind is :link {
     :link(uuid.v4(sha256.sha256(concat([seed, name]))))
@@ -104,6 +243,166 @@ fn create(edit created: Map<Value, Text>, kind: Kind, name: Str, seed: [u8]) -> 
     :choice(name)
   }
 
+  // These rest on Unicode's tables and on a hash, so they're checked here and not proved.
+  if spelling.key(name) != key { panic("tidying a spelling doesn't change its key") }
+  if created.has(target) or (target is :link(id) and existing.has(id)) {
+    panic("a new target isn't one that there is already")
+  }
+
   created[target] = name
   :becomes(target)
+}
+
+// ## What the claims say
+
+// An old value's words, or the correction that the administrator gave for them.
+pub spec fn reading(words: Text, request: Request) -> Text { request.read_as.get(words) else words }
+
+// Whether an old value that has these words may get this outcome.
+pub spec fn is_right(
+  outcome: Outcome,
+  words: Text,
+  request: Request,
+  existing: LinkNames,
+  created: Map<Value, Text>,
+) -> Bool {
+  if request.set_aside.has(words) { return outcome is :set_aside(:requested) }
+  text = reading(words, request)
+  match request.kind {
+    :text => outcome is :becomes(:text(new)) and new == text
+    :number => match free_text.number(text) {
+      some(number) => outcome is :becomes(:number(new)) and new == number
+      none => outcome is :set_aside(:not_a_number)
+    }
+    :date => match free_text.dates(text, request.date_order) {
+      [] => outcome is :set_aside(:not_a_date)
+      [date] => outcome is :becomes(:date(new)) and new == date
+      else => outcome is :set_aside(:ambiguous_date)
+    }
+    :choice | :link => is_right_target(outcome, spelling.key(text), request.kind, existing, created)
+  }
+}
+
+// A target's name is equivalent to the spelling, and it's only new if no record has such a name.
+pub spec fn is_right_target(
+  outcome: Outcome,
+  key: Text,
+  kind: Kind,
+  existing: LinkNames,
+  created: Map<Value, Text>,
+) -> Bool {
+  if kind is :link and any _, name in existing { spelling.key(name) == key } {
+    return is_right_match(outcome, key, existing)
+  }
+
+  match outcome {
+    :becomes(target) => created.get(target) is some(name) and spelling.key(name) == key
+    :set_aside(reason) => reason is :too_long
+  }
+}
+
+// A link goes to the only record whose name has this key, and is set aside if there are two.
+pub spec fn is_right_match(outcome: Outcome, key: Text, existing: LinkNames) -> Bool {
+  match outcome {
+    :becomes(:link(id)) => {
+      existing.has(id)
+        and every other, name in existing { (spelling.key(name) == key) == (other == id) }
+    }
+    :set_aside(:ambiguous_name) => any one, name in existing {
+      spelling.key(name) == key
+        and any other, other_name in existing { other != one and spelling.key(other_name) == key }
+    }
+    else => false
+  }
+}
+
+pub spec fn may_create(target: Value, name: Text, kind: Kind, existing: LinkNames) -> Bool {
+  name.size <= 200 and match target {
+    :choice(label) => kind is :choice and label == name
+    :link(id) => kind is :link and not existing.has(id)
+    else => false
+  }
+}
+
+pub spec fn creates_only_whats_used(
+  outcomes: Map<Value, Outcome>,
+  created: Map<Value, Text>,
+  olds: [OldValue],
+) -> Bool {
+  every target, _ in created {
+    any each in olds {
+      outcomes.get(each.value) is some(:becomes(new)) and new == target
+    }
+  }
+}
+
+pub spec fn is_too_long_only_if_a_spelling_is(
+  outcomes: Map<Value, Outcome>,
+  olds: [OldValue],
+  request: Request,
+) -> Bool {
+  every each in olds {
+    if outcomes.get(each.value) is some(:set_aside(:too_long)) {
+      any other in olds {
+        spelling.key(reading(other.words, request)) == spelling.key(reading(each.words, request))
+          and spelling.tidy(reading(other.words, request)).size > 200
+      }
+    }
+  }
+}
+
+pub spec fn keeps_spellings_together(
+  outcomes: Map<Value, Outcome>,
+  olds: [OldValue],
+  request: Request,
+) -> Bool {
+  every one in olds {
+    every other in olds {
+      if request.kind is :choice | :link
+          and not request.set_aside.has(one.words)
+          and not request.set_aside.has(other.words)
+          and spelling.key(reading(one.words, request))
+            == spelling.key(reading(other.words, request)) {
+        outcomes.get(one.value) == outcomes.get(other.value)
+      }
+    }
+  }
+}
+
+pub spec fn merges_only_equivalents(
+  outcomes: Map<Value, Outcome>,
+  olds: [OldValue],
+  request: Request,
+) -> Bool {
+  every one in olds {
+    every other in olds {
+      if outcomes.get(one.value) is some(:becomes(:choice(_) | :link(_)))
+          and outcomes.get(one.value) == outcomes.get(other.value) {
+        spelling.key(reading(one.words, request)) == spelling.key(reading(other.words, request))
+      }
+    }
+  }
+}
+
+// The value is of this kind. A choice is one that's created, and a link points at just one record,
+// which either exists or is created.
+pub spec fn is_valid(
+  value: Value,
+  kind: Kind,
+  existing: LinkNames,
+  created: Map<Value, Text>,
+) -> Bool {
+  match value {
+    :text(_) => kind is :text
+    :number(_) => kind is :number
+    :date(_) => kind is :date
+    :choice(label) => kind is :choice and created.get(value) == some(label)
+    :link(id) => kind is :link and existing.has(id) != created.has(value)
+  }
+}
+
+pub spec fn has_one_wording_each(olds: [OldValue]) -> Bool {
+  every one in olds {
+    every other in olds { one.value != other.value or one.words == other.words }
+  }
 }

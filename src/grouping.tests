@@ -50,3 +50,8 @@ expect results(["1,200", "ten", "n/a"], Request {
 
 expect results(["14/3/2027", "3/4/2027", "soon"], Request { kind: :date })
   == ["2027-03-14", "(ambiguous_date)", "(not_a_date)"]
+
+test "a pick list never takes a record as its target" {
+  existing: LinkNames = Map.of_pairs([(id(1), "Attic")])
+  expect results(["Attic"], Request { kind: :choice }, existing) == ["new Attic"]
+}

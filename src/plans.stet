@@ -5,7 +5,7 @@ import json { Json }
 import sql { Row }
 import uuid { Uuid }
 import ./conditions { Filter }
-import ./grouping { OldValue, Request }
+import ./grouping { Grouping, OldValue, Request }
 import ./moves { Mapping, Moves }
 import ./quotas
 import ./rewriting { Rewritten }
@@ -75,31 +75,128 @@ pub fn make(before: Before, request: Request, seed: [u8]) -> Plan {
       == (before.is_unique and not moves.are_distinct(result.moves.converted))
   }
 
+  // The mapping is the right one for each of the field's values, and for what was asked.
+  claim if succeeds { lists_each_value(result.olds, before) }
+  claim if succeeds {
+    every each in result.olds {
+      result.mapping.outcomes.get(each.value) is some(outcome)
+        and grouping.is_right(outcome, each.words, request, before.link_targets, result.created)
+    }
+  }
+
+  claim if succeeds {
+    grouping.keeps_spellings_together(result.mapping.outcomes, result.olds, request)
+      and grouping.is_too_long_only_if_a_spelling_is(result.mapping.outcomes, result.olds, request)
+      and grouping.creates_only_whats_used(result.mapping.outcomes, result.created, result.olds)
+  }
+
+  // No record gets a value of another kind, or a choice or a link that leads nowhere.
+  claim if succeeds {
+    every _, new in result.moves.converted {
+      grouping.is_valid(new, request.kind, before.link_targets, result.created)
+    }
+  }
+
+  // Two different things are never merged into one choice or record.
+  claim if succeeds {
+    grouping.merges_only_equivalents(result.mapping.outcomes, result.olds, request)
+  }
+
   olds = distinct_values(before)
   check_words(request, olds)
-  grouped = grouping.group(olds, request, before.link_targets, seed)
-  mapping = Mapping { outcomes: grouped.outcomes, old_names: before.link_names }
+  Grouping { outcomes, created } = grouping.group(olds, request, before.link_targets, seed)
+  mapping = Mapping { outcomes, old_names: before.link_names }
   moved = moves.move_all(before.held, mapping)
+  prove every record, new in moved.converted {
+    before.held.get(record) is some(value)
+      and mapping.outcomes.get(value) == some(:becomes(new))
+      and grouping.is_valid(new, request.kind, before.link_targets, created)
+  }
+
   (filters, oversized) = rewrite_filters(before, mapping)
 
   var refusals = List<Refusal>()
   if before.is_unique and moves.has_duplicates(moved.converted) { refusals.push(:duplicates) }
-  if grouped.created.size > room_for_targets(before, request) { refusals.push(:too_many_targets) }
+  if created.size > room_for_targets(before, request) { refusals.push(:too_many_targets) }
   if not oversized.is_empty() { refusals.push(:filter_too_large) }
-  Plan { olds, mapping, created: grouped.created, moves: moved, filters, oversized, refusals }
+  Plan { olds, mapping, created, moves: moved, filters, oversized, refusals }
+}
+
+// The list has each value that's held or named just once, with its words and how many records hold
+// it.
+pub spec fn lists_each_value(olds: [OldValue], before: Before) -> Bool {
+  (every _, value in before.held {
+    any each in olds { each.value == value }
+  })
+    and (every value in before.unheld {
+      any each in olds { each.value == value }
+    })
+    and olds.all_distinct(each => each.value)
+    and every each in olds {
+      (each.records > 0 or before.unheld.has(each.value))
+        and moves.is_word_for_word(each.words, each.value, before.link_names)
+        and each.records == holders_of(each.value, before.held)
+    }
 }
 
 // In order of their words.
 fn distinct_values(before: Before) -> List<OldValue> {
-  var counts = Map<Value, Int>()
-  for _, value in before.held { counts.increment(value) }
-  for value in before.unheld { _ = counts.get_or_insert(value, 0) }
+  claim lists_each_value(result, before)
+
+  var counts = count_holders(before.held)
+  spec held_counts = counts
+  for at, value in before.unheld {
+    invariant every counted, count in counts {
+      count == (held_counts.get(counted) else 0)
+        and (held_counts.has(counted) or before.unheld.has(counted))
+    }
+
+    invariant every counted, _ in held_counts { counts.has(counted) }
+    invariant every done in before.unheld[..at] { counts.has(done) }
+
+    _ = counts.get_or_insert(value, 0)
+  }
+
   var olds = counts.map((value, records) => {
     OldValue { value, words: value.words(before.link_names), records }
   })
 
+  prove every value, _ in counts {
+    any each in olds { each.value == value }
+  }
+
+  prove olds.all_distinct(each => each.value)
+  prove lists_each_value(olds, before)
+  spec unsorted = olds
   olds.sort_by(each => each.words[..])
+  proof permutation_distinct(olds, unsorted, each => each.value)
+  proof permutation_has_same_items(olds, unsorted)
   olds
+}
+
+spec fn holders_of(value: Value, held: Map<Uuid, Value>) -> Int {
+  held.entry_list().count(entry => entry.value == value)
+}
+
+fn count_holders(held: Map<Uuid, Value>) -> Map<Value, Int> {
+  claim every value: Value { (result.get(value) else 0) == holders_of(value, held) }
+  claim every _, value in held { result.has(value) }
+  claim every _, count in result { count > 0 }
+
+  var counts = Map<Value, Int>()
+  for _, value in held {
+    invariant every counted: Value {
+      (counts.get(counted) else 0) + _rest.entry_list().count(entry => entry.value == counted)
+        == holders_of(counted, held)
+    }
+
+    invariant every _, count in counts { count > 0 }
+    invariant every record, its_value in held { _rest.has(record) or counts.has(its_value) }
+
+    counts.increment(value)
+  }
+
+  counts
 }
 
 // A misspelled instruction would otherwise do nothing, and the value would become a target.

@@ -26,6 +26,15 @@ test "tidying a spelling doesn't change its key" (spelling: Text) {
   expect key(tidy(spelling)) == key(spelling)
 }
 
+// A conversion panics if this is false, and generated text seldom has an unusual character.
+test "tidying doesn't change the key, whatever character stands beside a space or a separator" {
+  (before, after) = each(("a ", " b"), ("a-", "b"), ("a.", ""), ("", "\u{301}"))
+  for code in u32(0)..0x3100 {
+    spelling = "{before}{Char.of(code) else continue}{after}"
+    expect key(tidy(spelling)) == key(spelling)
+  }
+}
+
 test "only a blank spelling has an empty key" (spelling: Text) {
   expect key(spelling).is_empty() == unicode.trim(spelling).is_empty()
 }
