@@ -45,6 +45,24 @@ data Refused is Json { error: Text, code: Refusal, report: Report }
 
 // This is one transaction, and the organization's other writes wait for it.
 fn convert(admin: Admin, edit tx: Tx, id: Int, request: Request) -> http.Response {
+  // What's saved is the plan for this request, and is the one that the report is of.
+  claim before save(_, _, _, saved_field, saved) {
+    saved_field.kind == request.kind
+      and saved_field.links_to == request.links_to
+      and any plans.make(planned_from, asked, _) returned made {
+        identical(asked, request)
+          and identical(made, saved)
+          and any reports.of(reported_from, reported) returned _ {
+            identical(reported_from, planned_from) and identical(reported, saved)
+          }
+      }
+  }
+
+  // A plan that isn't refused is saved.
+  claim after plans.make(_, _, _) returned made {
+    if made.refusals.is_empty() { save called }
+  }
+
   field = fields.find(edit tx, admin.member, id)
   before = load(edit tx, admin.member, field, request)
   plan = plans.make(before, request, Random.bytes(32))
