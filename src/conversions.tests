@@ -125,3 +125,40 @@ test "a conversion to a link ignores another organization's record of the same n
     expect ours != vault and ann.get("/records/{ids[0]}").text_at("values.Place.id") == ours
   })
 }
+
+test "a view or a rule is marked frozen once a search or a range in it has become a list" {
+  (kind, condition, freezes): (Text, Text, Bool) = each(
+    ("text", `"op":"contains","value":"1"`, true),
+    ("number", `"op":"at_least","value":1`, true),
+    ("date", `"op":"at_most","value":"2027-01-01"`, true),
+    ("number", `"op":"one_of","values":[1]`, false),
+    ("text", `"op":"none_of","values":["1"]`, false),
+  )
+
+  with_server(() => {
+    ann = new_org("ann")
+    equipment = new_type(ann, "Equipment")
+    _ = new_field(ann, equipment, "\{\"name\":\"Size\",\"kind\":\"{kind}\"}")
+    _ = new_field(ann, equipment, `{"name":"Notes","kind":"text"}`)
+    filter = "\{\"field\":\"Size\",{condition}}," + `{"field":"Notes","op":"contains","value":"x"}`
+    _ = new_view(ann, equipment, filter)
+    expect ann.post("/types/1/rules", "\{\"field\":\"Notes\",\"when\":[{filter}]}").status() == 201
+
+    expect request_conversion(ann, `{"kind":"choice"}`).json_at("report.rewritten")
+      == "[\{\"kind\":\"rule\",\"id\":1,\"is_frozen\":{freezes}},"
+        + "\{\"kind\":\"view\",\"id\":1,\"is_frozen\":{freezes}}]"
+    expect frozen_marks(ann) == "{freezes} {freezes}"
+
+    // The mark outlasts a conversion that only finds a list, and goes when the view is saved again.
+    expect request_conversion(ann, `{"kind":"text"}`).status() == 201
+    expect frozen_marks(ann) == "{freezes} {freezes}"
+    expect ann.put("/views/1", `{"name":"All","filter":[]}`).status() == 200
+    expect frozen_marks(ann) == "false {freezes}"
+  })
+}
+
+// View 1's, and then rule 1's.
+fn frozen_marks(ann: TestClient) -> Text {
+  rules = ann.get("/types/1/rules")
+  "{ann.get("/views/1").json_at("is_frozen")} {rules.json_at("items.0.is_frozen")}"
+}

@@ -47,6 +47,9 @@ pub data Plan {
 }
 
 pub fn make(before: Before, request: Request, seed: [u8]) -> Plan {
+  // It fails only if `read_as` or `set_aside` names a value that the field doesn't have.
+  claim if fails { check_words failed }
+
   // Each old value is either converted or kept word for word.
   claim if succeeds {
     result.mapping.old_names == before.link_names and every record, value in before.held {
@@ -69,10 +72,40 @@ pub fn make(before: Before, request: Request, seed: [u8]) -> Plan {
     }
   }
 
+  // Even a plan that's refused has no other filters, so a preview is right about what's frozen.
+  claim if succeeds {
+    every id, rewritten in result.filters {
+      before.filters.get(id) is some(filter)
+        and rewritten == rewriting.rewrite_filter(filter, before.field_id, result.mapping)
+    }
+  }
+
   // It's refused for duplicates just when a unique field would get some.
   claim if succeeds {
     result.refusals.has(:duplicates)
       == (before.is_unique and not moves.are_distinct(result.moves.converted))
+  }
+
+  // Otherwise it's refused only for going past a quota in NOTES.md.
+  claim if succeeds {
+    result.refusals.has(:too_many_targets)
+      == if request.kind is :link {
+        before.link_targets.size + result.created.size > 50_000
+      } else {
+        result.created.size > 10_000
+      }
+  }
+
+  claim if succeeds {
+    result.refusals.has(:filter_too_large) == not result.oversized.is_empty()
+  }
+
+  claim if succeeds {
+    every id in result.oversized {
+      before.filters.get(id) is some(filter)
+        and not rewriting.rewrite_filter(filter, before.field_id, result.mapping).filter
+          .fits_quota()
+    }
   }
 
   // The mapping is the right one for each of the field's values, and for what was asked.
@@ -201,6 +234,14 @@ fn count_holders(held: Map<Uuid, Value>) -> Map<Value, Int> {
 
 // A misspelled instruction would otherwise do nothing, and the value would become a target.
 fn check_words(request: Request, olds: [OldValue]) {
+  claim succeeds
+    == ((every words, _ in request.read_as {
+      any each in olds { each.words == words }
+    })
+      and every words in request.set_aside {
+        any each in olds { each.words == words }
+      })
+
   known = Set.of(olds.map(each => each.words[..]))
   for (input, named) in [
     ("read_as", request.read_as.keys()),
@@ -226,6 +267,16 @@ fn rewrite_filters(before: Before, mapping: Mapping) -> (Map<FilterId, Rewritten
     every id, filter in before.filters {
       result.0.get(id) == some(rewriting.rewrite_filter(filter, before.field_id, mapping))
     }
+  }
+
+  claim every id, rewritten in result.0 {
+    before.filters.get(id) is some(filter)
+      and rewritten == rewriting.rewrite_filter(filter, before.field_id, mapping)
+  }
+
+  claim every id in result.1 {
+    before.filters.get(id) is some(filter)
+      and not rewriting.rewrite_filter(filter, before.field_id, mapping).filter.fits_quota()
   }
 
   var fitting = Map<FilterId, Rewritten>(), oversized = List<FilterId>()

@@ -50,6 +50,8 @@ pub fn rewrite(test: Test, mapping: Mapping) -> Test {
     }
   }
 
+  claim if test is :none_of(_) { result is :none_of(_) } else { result is :one_of(_) }
+
   match test {
     :one_of(cells) => :one_of(all_after(cells, mapping))
     :none_of(cells) => :none_of(all_after(cells, mapping))
@@ -94,6 +96,17 @@ pub fn rewrite_filter(filter: Filter, field_id: Int, mapping: Mapping) -> Rewrit
     result.filter.conditions[at].field_id == before.field_id
       and result.filter.conditions[at].test
         == if before.field_id == field_id { rewrite(before.test, mapping) } else { before.test }
+  }
+
+  // It's frozen just when a search or a range has become a list.
+  claim result.is_frozen == any at, before in filter.conditions {
+    before.test is :contains(_) | :at_least(_) | :at_most(_)
+      and result.filter.conditions[at].test is :one_of(_) | :none_of(_)
+  }
+
+  // No search or range is left to test a field of another kind.
+  claim every each in result.filter.conditions {
+    each.field_id != field_id or each.test is :one_of(_) | :none_of(_)
   }
 
   conditions = filter.conditions.map(each => {
