@@ -129,13 +129,13 @@ fn find_targets(olds: [OldValue], request: Request, existing: LinkNames, seed: [
     invariant is_too_long_only_if_a_spelling_is(outcomes, olds, request)
     invariant keeps_spellings_together(outcomes, olds, request)
 
-    outcome = matched.get(key)
-      else create(edit created, key, best_name(members, request), request.kind, existing, seed)
-    prove is_right_target(outcome, key, request.kind, existing, created)
     prove every each in members {
       olds.has(each) and spelling.key(reading(each.words, request)) == key
     }
 
+    outcome = matched.get(key)
+      else create(edit created, best_name(members, key, request), request.kind, existing, seed)
+    prove is_right_target(outcome, key, request.kind, existing, created)
     prove every each in olds {
       spelling.key(reading(each.words, request)) != key or members.has(each)
     }
@@ -210,7 +210,10 @@ fn to_date(words: Str, order: DateOrder?) -> Outcome {
 
 // A spelling that the administrator gave comes first, and then the one that most records use. A tie
 // goes to the first in byte order, which favors capitals.
-fn best_name(members: [OldValue], request: Request) -> Text {
+fn best_name(members: [OldValue], key: Str, request: Request) -> Text {
+  proved require every each in members { spelling.key(reading(each.words, request)) == key }
+
+  claim spelling.key(result) == key
   claim any each in members { result == spelling.tidy(reading(each.words, request)) }
 
   var records = Map<(Bool, Text), Int>()
@@ -225,12 +228,18 @@ fn best_name(members: [OldValue], request: Request) -> Text {
   }
 
   ranked = records.map(((is_old_spelling, name), count) => (is_old_spelling, -count, copy name))
-  (ranked.min() else panic("a group has a member")).2
+  best = (ranked.min() else panic("a group has a member")).2
+
+  // This rests on Unicode's tables, so it's checked here and not proved.
+  if not members.any(each => request.words_for(each) == best) and spelling.key(best) != key {
+    panic("tidying a spelling doesn't change its key")
+  }
+
+  best
 }
 
 fn create(
   edit created: Map<Value, Text>,
-  key: Str,
   name: Str,
   kind: Kind,
   existing: LinkNames,
@@ -243,8 +252,7 @@ fn create(
     :choice(name)
   }
 
-  // These rest on Unicode's tables and on a hash, so they're checked here and not proved.
-  if spelling.key(name) != key { panic("tidying a spelling doesn't change its key") }
+  // This rests on a hash, so it's checked here and not proved.
   if created.has(target) or (target is :link(id) and existing.has(id)) {
     panic("a new target isn't one that there is already")
   }
