@@ -189,5 +189,44 @@ pub Migrations is db.Schema {
           where status = 'open'
         """,
     ),
+    // This is one query for each statement. A rule of db_rules would make one for each value, which
+    // adds half to the time of a large conversion. The settings stop a plan that was made while the
+    // tables were small from scanning them.
+    db.step(
+      "check_link_types",
+      """
+        create function check_link_types() returns trigger language plpgsql
+        set enable_seqscan = off set jit = off as $$
+        begin
+          if exists (
+            select 1 from (select distinct org_id, field_id, link from written where link is not null) given
+            where (select type_id from record where id = given.link and org_id = given.org_id)
+              is distinct from (select links_to from field where id = given.field_id))
+          then
+            raise check_violation using constraint = 'link_has_its_type',
+              message = 'link_has_its_type: a link is to a record of another type';
+          end if;
+          return null;
+        end $$;
+        create trigger added_links_have_their_type after insert on field_value
+          referencing new table as written execute function check_link_types();
+        create trigger changed_links_have_their_type after update on field_value
+          referencing new table as written execute function check_link_types()
+        """,
+    ),
+    // With these two, a link stays as it was checked.
+    db_rules.on_update("record_keeps_its_type", "record", "new.type_id = old.type_id"),
+    db_rules.on_update(
+      "links_follow_their_field",
+      "field",
+      """
+        new.links_to is not distinct from old.links_to or not exists (
+          select 1 from field_value
+          where field_value.org_id = new.org_id and field_value.field_id = new.id
+            and new.links_to <> (
+              select record.type_id from record
+              where record.id = field_value.link and record.org_id = field_value.org_id))
+        """,
+    ),
   ]
 }

@@ -33,6 +33,32 @@ test "the database refuses a link into another organization, and a duplicate" {
   })
 }
 
+test "the database refuses a link to a record of another type, however it would come about" {
+  with_server(() => {
+    ann = new_org("ann")
+    (equipment, places) = (new_type(ann, "Equipment"), new_type(ann, "Places"))
+    _ = new_link_field(ann, equipment, "Place", places)
+    (attic, cellar) = (new_record(ann, places, "Attic"), new_record(ann, places, "Cellar"))
+    drill = new_record(ann, equipment, "Drill", link_to("Place", attic))
+    saw = new_record(ann, equipment, "Saw")
+
+    expect add_link(saw, drill).contains("link_has_its_type")
+    expect attempt("update field_value set value = {saw}").contains("link_has_its_type")
+    expect attempt("update field set links_to = {equipment}").contains("links_follow_their_field")
+    expect attempt("update record set type_id = {equipment}").contains("record_keeps_its_type")
+
+    expect attempt("update field_value set value = {cellar}") == "saved"
+    expect add_link(saw, attic) == "saved"
+  })
+}
+
+fn add_link(record_id: Str, target: Str) -> Text {
+  attempt("""
+    insert into field_value (org_id, record_id, field_id, kind, is_unique, value)
+    values (1, {record_id}::uuid, 1, 'link', false, {target})
+    """)
+}
+
 test "the database refuses a conversion that loses a value, and a change to what was kept" {
   with_server(() => {
     ann = new_org("ann")
