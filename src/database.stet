@@ -228,5 +228,88 @@ pub Migrations is db.Schema {
               where record.id = field_value.link and record.org_id = field_value.org_id))
         """,
     ),
+    // A filter fits if each condition is on a field of its type and suits that field's kind, and
+    // each choice or record that it names is one that the field could hold. This reads the JSON of
+    // `conditions.Filter`.
+    db.step(
+      "create_filter_fits",
+      """
+        create function filter_fits(org bigint, of_type bigint, saved jsonb) returns boolean
+        language plpgsql stable set enable_seqscan = off set jit = off as $$
+        declare
+          condition jsonb;
+          tested field;
+        begin
+          for condition in select jsonb_path_query(saved, 'strict $.conditions[*]') loop
+            select * into tested from field where id = (condition->>'field_id')::bigint;
+            if (tested.org_id, tested.type_id) is distinct from (org, of_type)
+              or (condition->'test' ? 'contains' and tested.kind <> 'text')
+              or (condition->'test' ?| array['at_least', 'at_most'] and tested.kind not in ('number', 'date'))
+              or exists (
+                select 1 from (
+                  select jsonb_path_query(condition, '$.test.*[*].holds')
+                  union all select jsonb_path_query(condition, '$.test.at_least')
+                  union all select jsonb_path_query(condition, '$.test.at_most')) named (value)
+                where not case
+                  when not value ? tested.kind then false
+                  when tested.kind = 'link' then tested.links_to is not distinct from (
+                    select type_id from record where id = (value->>'link')::uuid and org_id = org)
+                  when tested.kind = 'choice' then exists (
+                    select 1 from choice
+                    where label = value->>'choice' and field_id = tested.id and org_id = org offset 0)
+                  else true end)
+            then
+              return false;
+            end if;
+          end loop;
+          return true;
+        end $$;
+        create view any_filter as
+          select org_id, type_id, saved_filter, xmin as saved_by from saved_view
+          union all select org_id, type_id, saved_filter, xmin from required_rule
+        """,
+    ),
+    // A filter is checked when it's saved, when its field is converted, and when a record that it
+    // could name is deleted. So a conversion that misses a view or a rule can't commit.
+    db.step(
+      "check_filters",
+      """
+        create function check_filters() returns trigger language plpgsql as $$
+        declare
+          is_broken boolean;
+        begin
+          if tg_table_name = 'field' then
+            -- A filter that this transaction saved has a check of its own.
+            is_broken := exists (
+              select 1 from any_filter where org_id = new.org_id and type_id = new.type_id
+                and not saved_by = pg_current_xact_id()::xid
+                and saved_filter @> jsonb_build_object(
+                  'conditions', jsonb_build_array(jsonb_build_object('field_id', new.id)))
+                and not filter_fits(org_id, type_id, saved_filter));
+          elsif tg_table_name = 'record' then
+            is_broken := exists (
+              select 1 from any_filter where org_id = old.org_id
+                and type_id in (select type_id from field where org_id = old.org_id and links_to = old.type_id)
+                and jsonb_path_query_array(saved_filter, '$.conditions[*].test.*[*].holds.link')
+                  @> to_jsonb(old.id));
+          else
+            is_broken := not filter_fits(new.org_id, new.type_id, new.saved_filter);
+          end if;
+          if is_broken then
+            raise check_violation using constraint = 'filters_fit',
+              message = 'filters_fit: a view or a rule names what its field cannot hold';
+          end if;
+          return null;
+        end $$;
+        create constraint trigger filters_fit after insert or update on saved_view
+          initially deferred for each row execute function check_filters();
+        create constraint trigger filters_fit after insert or update on required_rule
+          initially deferred for each row execute function check_filters();
+        create constraint trigger filters_fit after update of kind, links_to on field
+          initially deferred for each row execute function check_filters();
+        create constraint trigger filters_fit after delete on record
+          initially deferred for each row execute function check_filters()
+        """,
+    ),
   ]
 }

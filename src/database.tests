@@ -1,8 +1,10 @@
 // These go around the routes, to show that the database itself keeps the rules.
 import sql
-import server/scenarios
+import server/scenarios { TestClient }
 import server/test_db
-import ./scene { link_to, new_field, new_link_field, new_org, new_record, new_type, with_server }
+import ./scene {
+  link_to, new_field, new_link_field, new_org, new_record, new_type, new_view, with_server,
+}
 
 with scenarios
 
@@ -74,5 +76,96 @@ test "the database refuses a conversion that loses a value, and a change to what
 
     expect ann.post("/fields/1/conversions", `{"kind":"number"}`).status() == 201
     expect attempt("update review_item set words = 'N/A'").contains("review_keeps_its_words")
+  })
+}
+
+// ## Views and rules
+
+type Holder = view | rule
+
+// Saves a filter on type 1, whose field Notes a rule requires.
+fn save_filter(ann: TestClient, holder: Holder, condition: Str) {
+  _ = new_field(ann, 1, `{"name":"Notes","kind":"text"}`)
+  match holder {
+    :view => _ = new_view(ann, 1, condition)
+    :rule => {
+      rule = "\{\"field\":\"Notes\",\"when\":[{condition}]}"
+      expect ann.post("/types/1/rules", rule).status() == 201
+    }
+  }
+}
+
+// Edits the JSON that the server saved.
+fn replace_in_filter(holder: Holder, found: Str, put: Str) -> Text {
+  edited: sql.Fragment<Holder> = "replace(saved_filter::text, {found}, {put})::jsonb"
+  match holder {
+    :view => attempt("update saved_view set saved_filter = {edited}")
+    :rule => attempt("update required_rule set saved_filter = {edited}")
+  }
+}
+
+test "the database refuses a filter that links to another organization, another type or nothing" {
+  (holder, op) = (each(Holder.all), each("one_of", "none_of"))
+  with_server(() => {
+    (ann, rival) = (new_org("ann"), new_org("rival"))
+    (equipment, places) = (new_type(ann, "Equipment"), new_type(ann, "Places"))
+    _ = new_link_field(ann, equipment, "Place", places)
+    (attic, cellar) = (new_record(ann, places, "Attic"), new_record(ann, places, "Cellar"))
+    drill = new_record(ann, equipment, "Drill")
+    vault = new_record(rival, new_type(rival, "Places"), "Vault")
+    values = "[null,\{\"id\":\"{attic}\"}]"
+    save_filter(ann, holder, "\{\"field\":\"Place\",\"op\":\"{op}\",\"values\":{values}}")
+
+    for target in [vault, drill, "00000000-0000-4000-8000-000000000000"] {
+      expect replace_in_filter(holder, attic, target).contains("filters_fit")
+    }
+
+    expect attempt("delete from record where name = 'Attic'").contains("filters_fit")
+    expect attempt("update field set links_to = 1 where id = 1").contains("filters_fit")
+    expect ann.delete("/records/{attic}").text_at("code") == "in_use"
+
+    // It can't be copied to another organization either.
+    expect attempt("""
+      insert into saved_view (org_id, type_id, author_id, name, saved_filter)
+      select 2, 3, 2, 'Copy', saved_filter from any_filter
+      """)
+      .contains("filters_fit")
+
+    expect replace_in_filter(holder, attic, cellar) == "saved"
+    expect attempt("delete from record where name = 'Attic'") == "saved"
+  })
+}
+
+test "the database refuses a change of kind that leaves a view or a rule as it was" {
+  holder = each(Holder.all)
+  (kind, condition, new_kind) = each(
+    ("text", `"op":"one_of","values":["5"]`, "number"),
+    ("text", `"op":"contains","value":"5"`, "choice"),
+    ("number", `"op":"at_least","value":5`, "date"),
+    ("number", `"op":"at_most","value":5`, "date"),
+    ("date", `"op":"none_of","values":["2027-03-01"]`, "text"),
+  )
+
+  with_server(() => {
+    ann = new_org("ann")
+    _ = new_field(ann, new_type(ann, "Equipment"), "\{\"name\":\"Size\",\"kind\":\"{kind}\"}")
+    save_filter(ann, holder, "\{\"field\":\"Size\",{condition}}")
+    expect attempt("update field set kind = {new_kind} where id = 1").contains("filters_fit")
+    expect ann.post("/fields/1/conversions", "\{\"kind\":\"{new_kind}\"}").status() == 201
+  })
+}
+
+test "the database refuses a filter that names a choice which its field lacks" {
+  holder = each(Holder.all)
+  with_server(() => {
+    ann = new_org("ann")
+    _ = new_field(ann, new_type(ann, "Equipment"), `{"name":"State","kind":"choice"}`)
+    for label in ["Worn", "Lost"] {
+      _ = ann.post("/fields/1/choices", "\{\"label\":\"{label}\"}")
+    }
+
+    save_filter(ann, holder, `{"field":"State","op":"one_of","values":["Worn"]}`)
+    expect replace_in_filter(holder, "Worn", "Sold").contains("filters_fit")
+    expect replace_in_filter(holder, "Worn", "Lost") == "saved"
   })
 }

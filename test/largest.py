@@ -90,6 +90,9 @@ def run():
     fill(1, "case when n > 25000 then 'room-' else 'Room ' end || n % 10000")
     search = [{"op": "contains", "field": "Place", "value": "9999"}]
     view = post("/types/1/views", {"name": "Far", "filter": search})["id"]
+    # As links, these rooms come close to a filter's quota, and the database looks up each of them.
+    rooms = [{"op": "one_of", "field": "Place", "values": [f"Room {n}" for n in range(2000)]}]
+    post("/types/1/views", {"name": "Near", "filter": rooms})
     shown = names_in(view)
     assert len(shown) == 5
     assert len(convert(1, kind="choice")["groups"]) == 10_000
