@@ -13,6 +13,7 @@ import ./conditions { Filter }
 import ./field_values
 import ./fields { Field }
 import ./grouping { Request }
+import ./moves { Mapping }
 import ./plans { Before, FilterId, FilterKind, Plan, Refusal }
 import ./records { Record }
 import ./reports { Report }
@@ -147,7 +148,8 @@ fn filters_on(edit tx: Tx, member: Member, field: Field) -> Map<FilterId, Filter
 fn save(edit tx: Tx, admin: Admin, old_kind: Kind, field: Field, plan: Plan) -> Int {
   proved require plan.refusals.is_empty()
 
-  // The database won't commit unless this many values are put back or set aside.
+  // The database won't commit unless what's put back or set aside agrees with these.
+  expected = fingerprint(edit tx, admin.member, field.id, plan.mapping)
   old_values =
     tx.execute_and_count("delete from {admin.member.field_values()} where field_id = {field.id}")
   tx.must_change("""
@@ -155,8 +157,10 @@ fn save(edit tx: Tx, admin: Admin, old_kind: Kind, field: Field, plan: Plan) -> 
     where id = {field.id}
     """)
   id = row.required(tx.execute_one<Int>("""
-    insert into {admin.conversions()} (field_id, from_kind, to_kind, old_values, set_aside)
-    values ({field.id}, {old_kind}, {field.kind}, {old_values}, {plan.moves.set_aside.size})
+    insert into {admin.conversions()}
+      (field_id, from_kind, to_kind, old_values, set_aside, fingerprint)
+    values ({field.id}, {old_kind}, {field.kind}, {old_values}, {plan.moves.set_aside.size},
+      {expected}::text::numeric)
     returning id
     """))
 
@@ -165,6 +169,25 @@ fn save(edit tx: Tx, admin: Admin, old_kind: Kind, field: Field, plan: Plan) -> 
   review.add_all(edit tx, admin, id, field.id, plan.moves.set_aside)
   for filter_id, rewritten in plan.filters { save_filter(edit tx, admin, filter_id, rewritten) }
   id
+}
+
+// A sum of hashes, one for each record with what it should have after the conversion. It's worked
+// out from the stored rows and not from the plan's moves, so it also checks how those were loaded.
+fn fingerprint(edit tx: Tx, member: Member, field_id: Int, mapping: Mapping) -> Text {
+  var new_by_old = Map<Text, Text>()
+  for value, outcome in mapping.outcomes {
+    if outcome is :becomes(new) { new_by_old[value.stored()] = new.stored() }
+  }
+
+  row.required(tx.one<Text>("""
+    select coalesce(sum(('x' || md5(record_id || coalesce(
+      ' holds ' || ((select {json.AsText(new_by_old)}::jsonb) ->> value),
+      ' keeps ' || case
+        when link is null then value
+        else (select name from {member.records()} where record.id = field_value.link)
+      end)))::bit(64)::bigint), 0)::text
+    from {member.field_values()} where field_id = {field_id}
+    """))
 }
 
 fn save_targets(edit tx: Tx, admin: Admin, field: Field, created: Map<Value, Text>) {

@@ -311,5 +311,31 @@ pub Migrations is db.Schema {
           initially deferred for each row execute function check_filters()
         """,
     ),
+    // `conversions.fingerprint` works this out from the old rows, before they're deleted. The new
+    // rows have to add up to the same, so each record has to get its own value, or its own words.
+    db.step("add_fingerprint", "alter table conversion add fingerprint numeric"),
+    db_rules.on_insert(
+      "conversion_keeps_each_value",
+      "conversion",
+      """
+        exists (
+          select 1
+          from (
+            select count(*) as n, sum(('x' || md5(record_id || ' holds ' || value))::bit(64)::bigint) as hash
+            from field_value where org_id = new.org_id and field_id = new.field_id) held, (
+            select count(*) as n, sum(('x' || md5(record_id || ' keeps ' || words))::bit(64)::bigint) as hash
+            from review_item
+            where org_id = new.org_id and field_id = new.field_id and conversion_id = new.id
+              and status = 'open') kept
+          where new.old_values = held.n + kept.n
+            and new.fingerprint = coalesce(held.hash, 0) + coalesce(kept.hash, 0))
+        """,
+    ),
+    db_rules.drop("conversion_loses_nothing"),
+    db_rules.on_update(
+      "review_stays_on_its_record",
+      "review_item",
+      "new.record_id = old.record_id and new.field_id = old.field_id",
+    ),
   ]
 }

@@ -66,17 +66,73 @@ test "the database refuses a conversion that loses a value, and a change to what
     ann = new_org("ann")
     equipment = new_type(ann, "Equipment")
     _ = new_field(ann, equipment, `{"name":"Price","kind":"text"}`)
+    _ = new_field(ann, equipment, `{"name":"Notes","kind":"text"}`)
     _ = new_record(ann, equipment, "Saw", `"Price":"n/a"`)
+    vise = new_record(ann, equipment, "Vise")
 
+    // Its fingerprint is right, and its count isn't.
     expect attempt("""
-      insert into conversion (org_id, field_id, from_kind, to_kind, old_values, set_aside)
-      values (1, 1, 'text', 'number', 2, 0)
+      insert into conversion (org_id, field_id, from_kind, to_kind, old_values, set_aside, fingerprint)
+      select 1, 1, 'text', 'number', 2, 0,
+        ('x' || md5(record_id || ' holds ' || value))::bit(64)::bigint
+      from field_value
       """)
-      .contains("conversion_loses_nothing")
+      .contains("conversion_keeps_each_value")
 
     expect ann.post("/fields/1/conversions", `{"kind":"number"}`).status() == 201
     expect attempt("update review_item set words = 'N/A'").contains("review_keeps_its_words")
+    expect attempt("update review_item set record_id = {vise}::uuid").contains("review_stays_on")
+    expect attempt("update review_item set field_id = 2").contains("review_stays_on")
   })
+}
+
+// Each of these changes a row as a conversion saves it, as a slip in the server would.
+table Slip                | saved_in: Str | change: Str {
+  nothing                 | "field_value" | "null"
+  value_on_another_record | "field_value" | "if new.value = '1' then new.record_id := unpriced; end if"
+  swapped_values          | "field_value" | "new.value := 3 - new.value::int"
+  value_dropped           | "field_value" | "if new.value = '1' then return null; end if"
+  item_on_another_record  | "review_item" | "if new.words = 'a' then new.record_id := unpriced; end if"
+  swapped_items           | "review_item" | "new.words := translate(new.words, 'ab', 'ba')"
+  item_reworded           | "review_item" | "new.words := upper(new.words)"
+  item_already_settled    | "review_item" | "new.status := 'dismissed'"
+}
+
+test "the database refuses a conversion that gives a record anything but its own value" {
+  slip = each(Slip.all)
+  with_server(() => {
+    ann = new_org("ann")
+    _ = new_field(ann, new_type(ann, "Equipment"), `{"name":"Price","kind":"text"}`)
+    for price in ["1", "2", "a", "b"] { _ = new_record(ann, 1, price, "\"Price\":\"{price}\"") }
+    _ = new_record(ann, 1, "Unpriced")
+    before = ann.get("/types/1/records").body
+    plant(slip)
+
+    since = scenarios.checkpoint()
+    reply = ann.post("/fields/1/conversions", `{"kind":"number"}`)
+    if slip is :nothing {
+      expect reply.status() == 201
+    } else {
+      expect reply.status() == 500 and since.was_logged("conversion_keeps_each_value")
+      expect ann.get("/types/1/records").body == before
+    }
+  })
+}
+
+fn plant(slip: Slip) {
+  expect attempt("""
+    create function plant(saved_in text, change text) returns void language plpgsql as $plant$
+    begin
+      execute format($$
+        create function slip() returns trigger language plpgsql as $slip$
+        declare unpriced uuid := (select id from record where name = 'Unpriced');
+        begin %s; return new; end $slip$;
+        create trigger slip before insert on %I for each row execute function slip()
+        $$, change, saved_in);
+    end $plant$
+    """)
+    == "saved"
+  expect attempt("select plant({slip.saved_in}, {slip.change})") == "saved"
 }
 
 // ## Views and rules
