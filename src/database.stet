@@ -216,16 +216,24 @@ pub Migrations is db.Schema {
     ),
     // With these two, a link stays as it was checked.
     db_rules.on_update("record_keeps_its_type", "record", "new.type_id = old.type_id"),
-    db_rules.on_update(
+    db.step(
       "links_follow_their_field",
-      "field",
       """
-        new.links_to is not distinct from old.links_to or not exists (
-          select 1 from field_value
-          where field_value.org_id = new.org_id and field_value.field_id = new.id
-            and new.links_to <> (
-              select record.type_id from record
-              where record.id = field_value.link and record.org_id = field_value.org_id))
+        create function check_field_links() returns trigger language plpgsql
+        set enable_seqscan = off set jit = off as $$
+        begin
+          if exists (
+            select 1 from field_value where field_id = new.id and link is not null
+              and new.links_to <> (
+                select type_id from record where id = field_value.link and org_id = field_value.org_id))
+          then
+            raise check_violation using constraint = 'links_follow_their_field',
+              message = 'links_follow_their_field: a link is to a record of another type';
+          end if;
+          return null;
+        end $$;
+        create trigger links_follow_their_field after update of links_to on field
+          for each row execute function check_field_links()
         """,
     ),
     // A filter fits if each condition is on a field of its type and suits that field's kind, and
