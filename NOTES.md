@@ -56,6 +56,6 @@ Records, views and rules
 Quotas
 - An organization has up to 10,000 members and 200 types. A type has up to 100 fields, 50,000
   records, 500 views and 100 rules, and a field up to 10,000 choices.
-- A name or a label is up to 200 bytes and a text up to 1,000, and none may be blank. A number has
-  six decimal places, and is within about 9 trillion of zero.
+- A name or a label is up to 200 bytes and a text up to 1,000, and none may be blank or have a NUL.
+  A number has six decimal places, and is within about 9 trillion of zero.
 - A filter has up to 10 conditions and 128 KB, and a request's body up to 1 MB.

@@ -49,6 +49,15 @@ test "a field can't be converted to what it is, or to a link into another organi
   })
 }
 
+test "a preview doesn't promise a correction that can't be stored" {
+  with_server(() => {
+    ann = new_org("ann")
+    _ = stock_office(ann, ["Vault"])
+    request = `{"kind":"choice","read_as":{"Vault":"a\u0000b"}}`
+    expect ann.post("/fields/1/conversion-preview", request).status() == 400
+  })
+}
+
 fn request_conversion(ann: TestClient, body: Str) -> Reply {
   ann.post("/fields/1/conversions", body)
 }

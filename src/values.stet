@@ -31,7 +31,11 @@ pub fn Value.stored(self) -> Text {
 // Reads a value as `stored` writes it. Nothing is rounded.
 pub fn read(kind: Kind, text: Str) -> Value? {
   match kind {
-    :text => if text.size > max_text_bytes or names.is_blank(text) { none } else { :text(text) }
+    :text => if text.size <= max_text_bytes and names.is_storable(text) {
+      :text(text)
+    } else {
+      none
+    }
     :number => :number(try Number.read(text))
     :date => :date(try read_date(text))
     :choice => :choice(text)
@@ -66,7 +70,7 @@ pub fn from_json(kind: Kind, sent: json.Tree) -> Value? {
 }
 
 pub table expected_json(kind: Kind) -> Literal {
-  :text   => "must be text of up to 1,000 bytes that isn't blank"
+  :text   => "must be text of up to 1,000 bytes that isn't blank and has no NUL"
   :number => "must be a number with up to 12 digits before its point and 6 after"
   :date   => "must be a date such as 2027-03-01"
   :choice => "must be the label of one of the field's choices"

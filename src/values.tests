@@ -12,6 +12,7 @@ expect sent(:date, `"2027-03-01"`) == "2027-03-01"
 test "a value that doesn't fit its kind is refused, and never rounded or cut" {
   (kind, text): (Kind, Text) = each(
     (:text, `"  "`),
+    (:text, `"\u0000"`),
     (:text, "5"),
     (:text, json.quote("x".repeat(1001))),
     (:number, `"5"`),
