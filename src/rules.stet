@@ -36,10 +36,28 @@ fn Rule.broken_if(self) -> Filter {
   Filter { conditions: @when.value.conditions + [is_empty] }
 }
 
+// A value that's set aside counts as filled in.
+spec fn is_broken(rule: Rule, cells: Map<Int, Cell>) -> Bool {
+  (cells.get(rule.field_id) is none | some(:empty))
+    and every condition in rule.when.value.conditions {
+      condition.test.matches(cells.get(condition.field_id) else :empty)
+    }
+}
+
 // The ids of the fields that the rules require of a record with these cells, and that it lacks.
 pub fn missing_fields(rules: [Rule], cells: Map<Int, Cell>) -> Set<Int> {
+  claim every field_id: Int {
+    result.has(field_id)
+      == any rule in rules { rule.field_id == field_id and is_broken(rule, cells) }
+  }
+
   var missing = Set<Int>()
-  for rule in rules {
+  for at, rule in rules {
+    invariant every field_id: Int {
+      missing.has(field_id)
+        == any done in rules[..at] { done.field_id == field_id and is_broken(done, cells) }
+    }
+
     if rule.broken_if().matches(cells) { _ = missing.add(rule.field_id) }
   }
 
