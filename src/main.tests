@@ -2,8 +2,9 @@
 import tasks
 import server/access_test { Customer }
 import server/request_search
-import server/scenarios { TestClient, wait }
+import server/scenarios { Reply, TestClient, wait }
 import server/test_db
+import server/two_worlds
 import ./scene {
   link_to, names_in, new_field, new_link_field, new_member, new_org, new_record, new_type, new_view,
   with_server,
@@ -76,6 +77,39 @@ test "when two administrators make the same conversion at once, it happens once"
 
     expect statuses.sorted() == [201, 409]
     expect ann.get("/fields/1/review").int_at("items.size") == 1
+  })
+}
+
+test "a record that's deleted while a conversion, a value and a view link to it leaves no dead link" {
+  with_server(() => {
+    ann = new_org("ann")
+    bo = new_member(ann, "bo")
+    (equipment, places) = (new_type(ann, "Equipment"), new_type(ann, "Places"))
+    _ = new_field(ann, equipment, `{"name":"Place","kind":"text"}`)
+    _ = new_link_field(ann, equipment, "Home", places)
+    attic = new_record(ann, places, "Attic")
+    drill = new_record(ann, equipment, "Drill", `"Place":"attic"`)
+    at_home = "\{\"op\":\"one_of\",\"field\":\"Home\",\"values\":[\{\"id\":\"{attic}\"}]}"
+
+    statuses = simulate(only: [], () => {
+      tasks.map_index(4, at => match at {
+        0 => ann.post("/fields/1/conversions", `{"kind":"link","links_to":2}`).status()
+        1 => bo.delete("/records/{attic}").status()
+        2 => bo.patch("/records/{drill}", "\{\"values\":\{{link_to("Home", attic)}}}").status()
+        else => bo.post("/types/1/views", "\{\"name\":\"V\",\"filter\":[{at_home}]}").status()
+      })
+    })
+
+    // If the record went first, the conversion makes another.
+    place = ann.get("/records/{drill}").text_at("values.Place.id")
+    if place == attic {
+      expect statuses == [201, 409, 200, 201]
+    } else {
+      expect statuses == [201, 204, 400, 400]
+    }
+
+    expect ann.get("/types/2/records").int_at("items.size") == 1
+    expect ann.get("/records/{place}").status() == 200
   })
 }
 
@@ -158,6 +192,61 @@ fn set_up_customer(name: Str) -> Customer {
 test "each route keeps organizations apart" {
   set_time_limit(10m)
   access_test.run(with_server, set_up_customer, [:untested("/orgs/*")], read_rows: test_db.rows)
+}
+
+// Each write is tried in two worlds of its own, which is slow. The access test above covers these.
+const writes_without_values: List<Text> = [
+  "POST /orgs",
+  "POST /orgs/:id/admins",
+  "POST /members",
+  "POST /members/:id/token",
+  "DELETE /members/:id",
+  "POST /types",
+  "POST /types/:type_id/fields",
+  "PATCH /fields/:id",
+  "DELETE /records/:id",
+  "DELETE /views/:id",
+  "DELETE /rules/:id",
+  "POST /review/:id/dismiss",
+]
+
+// Ids are numbered across organizations, so both worlds add the same number of each thing.
+test "no reply to another organization depends on the words that a field holds or set aside" {
+  set_time_limit(10m)
+  two_worlds.run(with_server, except: writes_without_values, worlds => {
+    (ann, rival) = (new_org("ann"), new_org("rival"))
+    for admin in [ann, rival] {
+      _ = new_field(
+        admin,
+        new_type(admin, "Place"),
+        `{"name":"Place","kind":"text","is_unique":true}`,
+      )
+    }
+
+    _ = worlds.secretly_either(
+      owner: ann,
+      outsiders: [rival],
+      () => link_places(ann, "Vault", "Safe"),
+      () => link_places(ann, "Shed", "Yard"),
+    )
+
+    // The rival guesses the words, in a unique field, a view, a conversion and a pick list.
+    _ = new_record(rival, 2, "Place", `"Place":"Vault"`)
+    _ = new_view(rival, 2, `{"op":"one_of","field":"Place","values":["Vault"]}`)
+    _ = rival.post("/fields/1/conversion-preview", `{"kind":"text","set_aside":["Vault"]}`)
+    _ = rival.post("/fields/2/conversions", `{"kind":"link","links_to":2}`)
+    _ = rival.post("/fields/2/conversions", `{"kind":"choice"}`)
+    _ = rival.post("/fields/2/choices", `{"label":"Safe"}`)
+  })
+}
+
+// Makes one word a linked record, and sets the other aside.
+fn link_places(ann: TestClient, linked: Str, kept: Str) -> Reply {
+  for words in [linked, kept] { _ = new_record(ann, 1, "Place", "\"Place\":\"{words}\"") }
+  ann.post(
+    "/fields/1/conversions",
+    "\{\"kind\":\"link\",\"links_to\":1,\"set_aside\":[\"{kept}\"]}",
+  )
 }
 
 test "no sequence of requests gets a 500" (seed: request_search.Seed) {
