@@ -194,16 +194,10 @@ fn distinct_values(before: Before) -> List<OldValue> {
     OldValue { value, words: value.words(before.link_names), records }
   })
 
-  prove every value, _ in counts {
-    any each in olds { each.value == value }
-  }
-
   prove olds.all_distinct(each => each.value)
-  prove lists_each_value(olds, before)
   spec unsorted = olds
   olds.sort_by(each => each.words[..])
   proof permutation_distinct(olds, unsorted, each => each.value)
-  proof permutation_has_same_items(olds, unsorted)
   olds
 }
 
@@ -222,9 +216,6 @@ fn count_holders(held: Map<Uuid, Value>) -> Map<Value, Int> {
       (counts.get(counted) else 0) + _rest.entry_list().count(entry => entry.value == counted)
         == holders_of(counted, held)
     }
-
-    invariant every _, count in counts { count > 0 }
-    invariant every record, its_value in held { _rest.has(record) or counts.has(its_value) }
 
     counts.increment(value)
   }

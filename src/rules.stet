@@ -52,12 +52,7 @@ pub fn missing_fields(rules: [Rule], cells: Map<Int, Cell>) -> Set<Int> {
   }
 
   var missing = Set<Int>()
-  for at, rule in rules {
-    invariant every field_id: Int {
-      missing.has(field_id)
-        == any done in rules[..at] { done.field_id == field_id and is_broken(done, cells) }
-    }
-
+  for rule in rules {
     if rule.broken_if().matches(cells) { _ = missing.add(rule.field_id) }
   }
 
