@@ -75,6 +75,28 @@ fn check_values(before: [Seen], after: [Seen], is_unique: Bool) {
   }
 }
 
+// Each record has what the report said that its words would become.
+fn check_report(report_json: Str, before: [Seen], after: [Seen]) {
+  report = json.parse(report_json)
+  var promised = Map<Text, (Text, Bool)>()
+  for group in report.at("groups").items() {
+    for spelling in group.at("spellings").items() {
+      promised[spelling.at("words").text()] = (group.at("becomes").text(), false)
+    }
+  }
+
+  for kept in report.at("wont_convert").items() {
+    promised[kept.at("words").text()] = (kept.at("words").text(), true)
+  }
+
+  for at, was in before {
+    if was.value is none { continue }
+    (new_words, is_set_aside) = promised.get(was.words else panic("a value has words"))
+      else panic("the report has each value")
+    expect after[at].words == new_words and after[at].is_set_aside == is_set_aside
+  }
+}
+
 table meaning(words: Str) -> Str {
   "Room 1" or " room-1 " or "room-1" => "room"
   "1200" or "1,200.0"                => "1200"
@@ -130,10 +152,13 @@ test "no chain of conversions loses a value or breaks a view" {
       }
 
       were_shown = views.map(view => shown_by(ann, view))
+      previewed = ann.post("/fields/1/conversion-preview", target.body)
       reply = ann.post("/fields/1/conversions", target.body)
+      expect reply.json_at("report") == previewed.body
       after = ids.map(id => look_at(ann, id))
       if reply.status() == 201 {
         kind = target
+        check_report(previewed.body, before, after)
       } else {
         expect is_unique and reply.text_at("code") == "duplicates" and after == before
       }

@@ -42,6 +42,10 @@ test "each number's own text reads back" (value: Number) {
   expect number(values.Value.number(value).stored()) == value
 }
 
+test "commas between thousands don't change a number" (value: Number) {
+  expect number(value.text().with_commas()) == value
+}
+
 fn read(text: Str, order: DateOrder? = none) -> Text {
   dates(text, order).map(date => "{date}").join(" or ")
 }
@@ -57,6 +61,34 @@ expect read("3/4/2027", :day_first) == "2027-04-03"
 expect read("3/4/2027", :month_first) == "2027-03-04"
 expect read("3/14/2027", :day_first) == ""
 expect read("Sept 3 2027", :day_first) == "2027-09-03"
+
+test "each day of a year is read as itself, or as one of two, but never just as another day" {
+  year = each(1, 999, 2027, 2028, 9999)
+  yyyy = year.zero_pad(4)
+  for at, name in "Jan Feb Mar Apr May June July Aug Sept October Nov December".words().list() {
+    month = at + 1
+    for day in 1..=31 {
+      expected = if Date.of(year, month, day) is some(date) { "{date}" } else { "" }
+      for order in [none, some(DateOrder.day_first), some(DateOrder.month_first)] {
+        for text in ["{yyyy}-{month}-{day}", "{day} {name} {yyyy}", "{name} {day}, {yyyy}"] {
+          expect read(text, order) == expected
+        }
+      }
+
+      expect read("{day}/{month}/{yyyy}", :day_first) == expected
+      expect read("{month}/{day}/{yyyy}", :month_first) == expected
+
+      is_ambiguous = day <= 12 and day != month
+      for text in ["{day}/{month}/{yyyy}", "{month}/{day}/{yyyy}"] {
+        if is_ambiguous {
+          expect dates(text, none).size == 2
+        } else {
+          expect read(text) == expected
+        }
+      }
+    }
+  }
+}
 
 test "text that isn't exactly one day has no date" {
   text = each(
