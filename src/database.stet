@@ -345,5 +345,15 @@ pub Migrations is db.Schema {
       "review_item",
       "new.record_id = old.record_id and new.field_id = old.field_id",
     ),
+    // Otherwise a route could change a kind without meeting the rule on conversions.
+    db_rules.on_update(
+      "kind_changes_by_conversion",
+      "field",
+      """
+        new.kind = old.kind or new.kind = (
+          select to_kind from conversion where org_id = new.org_id and field_id = new.id
+          order by id desc limit 1)
+        """,
+    ),
   ]
 }

@@ -80,6 +80,8 @@ test "the database refuses a conversion that loses a value, and a change to what
       .contains("conversion_keeps_each_value")
 
     expect ann.post("/fields/1/conversions", `{"kind":"number"}`).status() == 201
+    expect attempt("update field set kind = 'text' where id = 1").contains("kind_changes_by")
+    expect attempt("update field set kind = 'date' where id = 2").contains("kind_changes_by")
     expect attempt("update review_item set words = 'N/A'").contains("review_keeps_its_words")
     expect attempt("update review_item set record_id = {vise}::uuid").contains("review_stays_on")
     expect attempt("update review_item set field_id = 2").contains("review_stays_on")
