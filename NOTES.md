@@ -10,18 +10,26 @@
 - **Should a value that only a view or a rule names get a target?** It does, since the view or rule
   would otherwise never match again. So a typo in a view can become a choice or a record, unless the
   administrator sets it aside after the preview.
+- **May one organization tell how busy the others are?** It can. Apart from records' ids, ids are
+  numbered across all organizations, so a gap shows how many fields, views or review items others
+  have added. It doesn't show who added them, or what they say.
 
 ## Rules that must always hold
 1. When I convert a field, each old value is either converted or kept word for word in the review
    list.
 2. A field that I've marked unique never has duplicates, and a conversion that would make some is
    refused.
-3. A link never points at another organization's record, or at one that's gone.
+3. A link, whether in a record, a view or a rule, never points at another organization's record, at
+   one of the wrong type, or at one that's gone.
 4. After a conversion, my views show the same records and my rules apply to the same records, apart
    from those whose spellings were grouped together.
 5. A conversion happens completely or not at all, even if others are editing or the server dies.
 6. Nobody outside my organization sees or changes its data, and only administrators change its
    fields and rules.
+7. A converted value is of the kind that I asked for, and shares a choice or a record only with
+   spellings that are equivalent, or that I joined with `read_as`.
+8. A conversion does what its report says, and marks each view or rule whose search or range it
+   turned into a list.
 
 ## Other rules that a user would notice
 Conversions

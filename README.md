@@ -90,27 +90,72 @@ their quota.
 ## What's proved, and what isn't
 **Proved,** of the plan that a conversion works out from the data that it has loaded:
 - Each old value is either converted or kept word for word, and no record gains a value.
+- A converted value is of the kind that was asked for. A text keeps its words, and a number or a
+  date is what its words were read as, after any `read_as`. A choice is one that the plan creates,
+  and a link points at a record that was loaded or that the plan creates.
+- Two values share a choice or a record just when their spellings are equivalent, after any
+  `read_as`, and neither is set aside. Its name is equivalent to them too. A record is created only
+  if none has such a name, and nothing is created that no value becomes.
+- A value is set aside only for the reason that's given: it was asked for, it wasn't read as a
+  number or as just one date, a spelling in its group is too long for a name, or two records have
+  its name.
 - The plan is refused for duplicates just when two records would get the same value in a unique
-  field. A plan that's refused never reaches the function that saves it.
+  field, and otherwise only for a quota. A plan that's refused never reaches the function that saves
+  it, and any other does.
 - Unless the plan is refused, each view and rule that was loaded is rewritten to match the values.
+  The plan marks one as frozen just when a search or a range in it became a list.
 - A rewritten condition gives each record the same answer as before, unless its value was grouped
   with one that got the other answer. Even then, nothing that a condition asked for drops out, and
   nothing that it excluded gets in. No condition is dropped from a filter.
+- The report lists each old value once, with how many records hold it and what the plan does with
+  it. Its totals, refusals, duplicates and rewritten filters are the plan's, and a conversion saves
+  the plan that it made the report from.
 
-**Checked by the database** on every write, whichever route makes it:
-- A link points at an existing record of the same organization.
+It's also proved that, of the rules and values that were loaded, a record lacks a required field
+just when the field is empty and the record passes the conditions of a rule that requires it.
+
+The proofs stop there. They don't cover SQL or JSON, or a call that panics or runs out of time,
+which saves nothing. They take the code's word for which spellings are equivalent, how a number or a
+date is read and written, whether a value passes a condition, and whether a filter fits its quota.
+
+**Checked on every conversion,** which fails and changes nothing otherwise: a new name is still
+equivalent once its spaces are tidied, and a new choice or record's id isn't taken. The proofs about
+choices and links rest on these two checks.
+
+**Checked by the database,** whichever route makes the write:
+- A link points at an existing record of the same organization, and of the type that its field
+  links to.
+- A view or a rule tests only its own type's fields, in ways that suit their kinds, and names only
+  choices and records that they could hold. That's checked when it's saved, when one of those fields
+  is converted, and when a record is deleted.
 - A unique field has no duplicates.
-- A conversion commits only if its new values and review items are as many as its old values, and a
-  review item's words can't be changed.
+- A conversion commits only if each record that had a value has what the plan made of that value, or
+  its old words in the review list, and no other record has gained either. That's compared by a
+  count and a sum of hashes, which the database works out from the old rows.
+- A field's kind changes only with a conversion. The type that a link field points at can change
+  without one, but only if no link is left pointing at the old type.
+- A review item's words, record and field can't be changed.
 
-**Only tested:** which spellings are grouped and how numbers and dates are read and written; loading
-and saving a plan, including finding every view and rule; that a view's SQL agrees with the
-conditions that the proof is about; enforcing required fields; races, crashes and retries; and
-keeping organizations and roles apart.
+The checks of a link's type and of filters rely on an organization's writes taking turns, which its
+routes do. They don't look at rows that were saved before they were added, until those change.
+
+**Only tested:**
+- Which spellings are equivalent, which of them names a group, and how numbers and dates are read
+  and written.
+- Loading a plan's views, rules and link targets, saving its rewritten filters and `is_frozen`, and
+  sending its report. A preview's report is compared with the conversion's, and with what the
+  records then hold, for every pair of kinds.
+- That a filter's SQL agrees with the conditions that the proofs are about. Each test of each kind
+  is tried on a list of awkward values, and filters of several conditions on generated ones.
+- Refusing a write that leaves a required field empty.
+- Races, crashes and retries.
+- Keeping organizations and roles apart, including that one's replies don't depend on another's
+  words.
 
 ## Size
-A type holds up to 50,000 records, and converting one of its fields then takes 3 to 5 seconds
-(test/largest.py). The organization's other writes wait meanwhile, and planning holds one of the
-server's cores for up to a second. Each `contains` in a view adds a pass over the field's values. If
-planning takes over 30 seconds, as thousands of those on long texts would, the conversion fails and
-changes nothing. NOTES.md has the other quotas.
+A type holds up to 50,000 records, and converting one of its fields then takes 4 to 8 seconds
+(test/largest.py), or longer if hundreds of its views each name thousands of values. The
+organization's other writes wait meanwhile, and planning holds one of the server's cores for a
+second or two. Each `contains` in a view adds a pass over the field's values. If planning takes over
+30 seconds, as thousands of those on long texts would, the conversion fails and changes nothing.
+NOTES.md has the other quotas.
