@@ -49,3 +49,20 @@ test "an organization keeps an administrator, even if two remove each other at o
     expect admins.count(admin => admin.get("/members").status() == 200) == 1
   })
 }
+
+test "a request that's still arriving when its token is replaced can't add an administrator" {
+  with_server(() => {
+    ann = new_org("ann")
+    thief = new_member(ann, "bo", "admin").with_slow_body(2s)
+    (added, replaced) = tasks.all(
+      () => thief.post("/members", `{"name":"Back door","role":"admin"}`).status(),
+      () => {
+        _ = tasks.sleep(1s)
+        ann.post("/members/2/token", "").status()
+      },
+    )
+
+    expect (replaced, added) == (201, 401)
+    expect ann.get("/members").int_at("items.size") == 2
+  })
+}
