@@ -6,8 +6,8 @@ import server/scenarios { Reply, TestClient, wait }
 import server/test_db
 import server/two_worlds
 import ./scene {
-  link_to, names_in, new_field, new_link_field, new_member, new_org, new_record, new_type, new_view,
-  with_server,
+  after, holding_lock, link_to, names_in, new_field, new_link_field, new_member, new_org,
+  new_record, new_type, new_view, with_server,
 }
 
 with scenarios
@@ -192,6 +192,38 @@ fn set_up_customer(name: Str) -> Customer {
 test "each route keeps organizations apart" {
   set_time_limit(10m)
   access_test.run(with_server, set_up_customer, [:untested("/orgs/*")], read_rows: test_db.rows)
+}
+
+// Whoever sends these is an administrator of `stock_office`, and each of them would work.
+fn writes_by_admin(drill: Str) -> List<(Text, Text, Text)> {
+  [
+    ("POST", "/members", `{"name":"Back door","role":"admin"}`),
+    ("POST", "/members/1/token", ""),
+    ("DELETE", "/members/1", ""),
+    ("POST", "/fields/1/conversions", to_number),
+    ("PATCH", "/records/{drill}", `{"name":"Mine"}`),
+    ("DELETE", "/records/{drill}", ""),
+    ("DELETE", "/views/1", ""),
+  ]
+}
+
+test "however someone loses access, a write of theirs that was waiting its turn is refused" {
+  (method, suffix, done): (Text, Text, Int) = each(("POST", "/token", 201), ("DELETE", "", 204))
+  with_server(() => {
+    ann = new_org("ann")
+    for at, write in writes_by_admin(stock_office(ann)) {
+      leaver = new_member(ann, "leaver", "admin")
+
+      // Ann's request takes the organization's lock, and is held up until the other is behind it.
+      (_, revoked, written) = tasks.all(
+        () => holding_lock("lock table member in share mode", 2s),
+        () => after(500ms, () => ann.call(method, "/members/{at + 2}{suffix}", "").status()),
+        () => after(1s, () => leaver.call(write.0, write.1, write.2).status()),
+      )
+
+      expect (write, revoked, written) == (write, done, 401)
+    }
+  })
 }
 
 // Each write is tried in two worlds of its own, which is slow. The access test above covers these.

@@ -1,6 +1,8 @@
 // Helpers for the tests that run the real server beside an empty database, on a simulated network
 // and clock.
 import json
+import sql
+import tasks
 import server/db { Schema }
 import server/scenarios { Reply, TestClient, as_user }
 import server/test_db
@@ -66,4 +68,19 @@ pub fn names_in(page: Reply) -> Text {
 // `filter` is the inside of a JSON list of conditions.
 pub fn new_view(member: TestClient, type_id: Int, filter: Str) -> Int {
   member.post("/types/{type_id}/views", "\{\"name\":\"View\",\"filter\":[{filter}]}").int_at("id")
+}
+
+// Holds up the requests that need this statement's lock, as a long conversion would.
+pub fn holding_lock(statement: Sql, time: Duration) {
+  with db.Pool = db.new_pool(), db.Db = test_db.of_scene() {
+    db.transaction_no_retry(tx => {
+      _ = tx.execute_and_count(db.unchecked(statement))
+      _ = tasks.sleep(time)
+    })
+  }
+}
+
+pub fn after<R: Owned>(delay: Duration, f: fn() -> R) -> R {
+  _ = tasks.sleep(delay)
+  f()
 }
