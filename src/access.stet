@@ -18,60 +18,88 @@ import server/verbs
 // The operator runs the service, and is the only caller that the library counts as staff.
 pub const operator_rank = 1
 
-// No member has this id, since theirs begin at 1.
-const operator_id: Str = "0"
+// Whom a request's token belonged to when it arrived.
+pub type Identity = operator | member(id: Int, token_hash: [u8; 32])
+
+fn Identity.account_id(self) -> Text {
+  match self {
+    :operator => "0"  // No member has this id, since theirs begin at 1.
+    :member(id, _) => "{id}"
+  }
+}
 
 data TokenOwner is Row { id: Int }
 
 // The operator's token is a setting. A member's is stored, as its hash.
-pub fn sign_in(request: http.SignInRequest, operator_token: keys.Key) -> auth.SignIn<Text> {
+pub fn sign_in(request: http.SignInRequest, operator_token: keys.Key) -> auth.SignIn<Identity> {
   proof = auth.verify_key("OPERATOR_TOKEN", request.bearer(), operator_token) catch e {
     return auth.key_unavailable(e)
   }
 
   if proof is not none {
-    return auth.by_proof_lookup(proof, _ => :found(copy operator_id, operator_rank))
+    return auth.by_proof_lookup_with_id(
+      proof,
+      _ => :found(Identity.operator, operator_rank),
+      identity => identity.account_id(),
+    )
   }
 
-  auth.by_hash(request.bearer(), hash => {
-    owner = Members.whole().find_by_token<TokenOwner>("token_hash", hash) else return :unknown
-    :found("{owner.id}", 0)
-  })
+  auth.by_hash_with_id(request.bearer(), find_member, identity => identity.account_id())
+}
+
+fn find_member(take token_hash: [u8; 32]) -> auth.LookupResult<Identity> {
+  owner = Members.whole().find_by_token<TokenOwner>("token_hash", token_hash) else return :unknown
+  :found(:member(owner.id, token_hash), 0)
 }
 
 pub type Role = member | admin
 pub Role is Json, Row
 
-data Membership is Row { role: Role }
+data Membership is Row { role: Role, token_hash: List<u8> }
 
 // Anyone in an organization. Admitting them to a change locks their organization, so its writes
 // take turns, and what a handler has read stays true until it commits.
 pub check Member { org: owned.TenantOf<Org>, who: auth.Owner, role: Role }
 
-pub Member is verbs.Caller<Text> {
+pub Member is verbs.Caller<Identity> {
   checks = ["member"]
-  fn admit(take by: SignedIn<Text>, _given: (), edit tx: Tx) -> Member { admit_member(edit tx, by) }
+  fn admit(take by: SignedIn<Identity>, _given: (), edit tx: Tx) -> Member {
+    admit_member(edit tx, by)
+  }
 }
 
 pub check Admin { pub member: Member }
 
-pub Admin is verbs.Caller<Text> {
+pub Admin is verbs.Caller<Identity> {
   checks = ["member", "admin"]
 
-  fn admit(take by: SignedIn<Text>, _given: (), edit tx: Tx) -> Admin {
+  fn admit(take by: SignedIn<Identity>, _given: (), edit tx: Tx) -> Admin {
     member = admit_member(edit tx, by)
     if member.role is not :admin { fail error.forbidden() }
     Admin { member }
   }
 }
 
-fn admit_member(edit tx: Tx, by: SignedIn<Text>) -> Member {
+// While a request waited for its body or for the lock, its member may have been removed, or their
+// token replaced. So both are checked again here.
+fn admit_member(edit tx: Tx, by: SignedIn<Identity>) -> Member {
+  :member(_, token_hash) = by.id else fail error.forbidden()
   who = by.owner()
-  org_id = tx.one<Int>("select id from {Orgs.readable_in(Members.tenants_of(who))}")
-    else fail error.forbidden()
-  (org, membership) = Members.admit_in(edit tx, who, "{org_id}")
+  org_id =
+    tx.one<Int>("select id from {Orgs.readable_in(Members.tenants_of(who))}") else fail revoked()
+  (org, membership) = Members.admit_in(
+    edit tx,
+    who,
+    "{org_id}",
+  ) catch error.Error { status: 404, .. } {
+    fail revoked()
+  }
+
+  if membership.token_hash[..] != token_hash[..] { fail revoked() }
   Member { org, who, role: membership.role }
 }
+
+fn revoked() -> error.Error { error.new(401, code: "token_revoked") }
 
 // ## Organizations and their members
 
@@ -99,11 +127,11 @@ Members is tables.Admits {
   member_column = "id"
 }
 
-pub fn all_orgs(operator: Staff<Text>) -> sql.Writable<Orgs, sql.Everyone> {
+pub fn all_orgs(operator: Staff<Identity>) -> sql.Writable<Orgs, sql.Everyone> {
   Orgs.whole().for_staff(operator)
 }
 
-pub fn all_members(operator: Staff<Text>) -> sql.Writable<Members, sql.Everyone> {
+pub fn all_members(operator: Staff<Identity>) -> sql.Writable<Members, sql.Everyone> {
   Members.whole().for_staff(operator)
 }
 

@@ -7,13 +7,13 @@ import server/http
 import server/owned
 import server/row
 import server/verbs { Verbs }
-import ./access { Admin, Member }
+import ./access { Admin, Identity, Member }
 import ./fields
 import ./names { Name }
 import ./quotas
 import ./spelling
 
-pub fn add_routes(edit router: http.Router<Text>) {
+pub fn add_routes(edit router: http.Router<Identity>) {
   router.change("POST /fields/:id/choices", add_choice)
   router.query("GET /fields/:id/choices", list_choices)
 }

@@ -7,7 +7,7 @@ import server/http
 import server/owned
 import server/row
 import server/verbs { Verbs }
-import ./access { Admin, Member }
+import ./access { Admin, Identity, Member }
 import ./choices
 import ./conditions { Filter }
 import ./field_values
@@ -24,7 +24,7 @@ import ./values { Kind, Value }
 // A conversion works on all of a field's values at once.
 pub const cpu_limit = 30s
 
-pub fn add_routes(edit router: http.Router<Text>) {
+pub fn add_routes(edit router: http.Router<Identity>) {
   router.with(http.Options { time_limit: 5m, cpu: cpu_limit, memory: 1 << 30 }, group => {
     group.query("POST /fields/:id/conversion-preview", preview)
     group.change("POST /fields/:id/conversions", convert)

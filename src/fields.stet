@@ -5,13 +5,13 @@ import sql { Row }
 import server/db { Tx }
 import server/http { Created }
 import server/verbs { Verbs }
-import ./access { Admin, Fields, Member }
+import ./access { Admin, Fields, Identity, Member }
 import ./names { Name }
 import ./quotas
 import ./types
 import ./values { Kind }
 
-pub fn add_routes(edit router: http.Router<Text>) {
+pub fn add_routes(edit router: http.Router<Identity>) {
   router.change("POST /types/:type_id/fields", add_field)
   router.query("GET /types/:type_id/fields", list_fields)
 

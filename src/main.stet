@@ -8,7 +8,7 @@ import system
 import server/config
 import server/db { Db }
 import server/http
-import ./access
+import ./access { Identity }
 import ./choices
 import ./conversions
 import ./database
@@ -20,7 +20,7 @@ import ./rules
 import ./types
 import ./views
 
-fn add_routes(edit router: http.Router<Text>) {
+fn add_routes(edit router: http.Router<Identity>) {
   orgs.add_routes(edit router)
   fields.add_routes(edit router)
   types.add_routes(edit router)

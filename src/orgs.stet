@@ -8,11 +8,11 @@ import server/http { Created, Staff }
 import server/owned
 import server/row
 import server/verbs { Verbs }
-import ./access { Admin, Member, Role }
+import ./access { Admin, Identity, Member, Role }
 import ./names { Name }
 import ./quotas
 
-pub fn add_routes(edit router: http.Router<Text>) {
+pub fn add_routes(edit router: http.Router<Identity>) {
   router.change("POST /orgs", add_org)
   router.query("GET /members", list_members)
   router.change("DELETE /members/:id", remove_member)
@@ -26,13 +26,13 @@ pub fn add_routes(edit router: http.Router<Text>) {
 data Named is Json { name: Name }
 data Added is Json, Row { id: Int }
 
-fn add_org(operator: Staff<Text>, edit tx: Tx, new: Named) -> Created<Added> {
+fn add_org(operator: Staff<Identity>, edit tx: Tx, new: Named) -> Created<Added> {
   orgs = access.all_orgs(operator)
   added = tx.execute_one<Added>("insert into {orgs} (name) values ({new.name}) returning id")
   Created(row.required(added))
 }
 
-fn add_admin(operator: Staff<Text>, edit tx: Tx, id: Int, new: Named) -> http.Response {
+fn add_admin(operator: Staff<Identity>, edit tx: Tx, id: Int, new: Named) -> http.Response {
   org = error.found(tx.find<Added>(access.all_orgs(operator), id))
   token = auth.new_token()
   added = row.required(tx.execute_one<Added>("""

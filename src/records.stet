@@ -8,7 +8,7 @@ import server/http { Created }
 import server/owned
 import server/row
 import server/verbs { Verbs }
-import ./access { Member }
+import ./access { Identity, Member }
 import ./conditions { Cell, Filter }
 import ./field_values
 import ./fields { Field }
@@ -20,7 +20,7 @@ import ./replies { Saved, saved }
 import ./review
 import ./rules
 
-pub fn add_routes(edit router: http.Router<Text>) {
+pub fn add_routes(edit router: http.Router<Identity>) {
   router.change_then("POST /types/:type_id/records", add_record, show_added)
   router.query("GET /types/:type_id/records", list_records)
   router.query("POST /types/:type_id/search", search)

@@ -8,13 +8,13 @@ import server/db { Page, Tx }
 import server/http
 import server/owned
 import server/verbs { Verbs }
-import ./access { Admin, Member, ReviewItems }
+import ./access { Admin, Identity, Member, ReviewItems }
 import ./fields
 import ./grouping { Reason }
 import ./moves { Kept }
 import ./records { Record }
 
-pub fn add_routes(edit router: http.Router<Text>) {
+pub fn add_routes(edit router: http.Router<Identity>) {
   router.query("GET /fields/:id/review", list_items)
   router.change("POST /review/:id/dismiss", dismiss)
 }

@@ -7,7 +7,7 @@ import server/http { Created }
 import server/owned
 import server/row
 import server/verbs { Verbs }
-import ./access { Admin, Member }
+import ./access { Admin, Identity, Member }
 import ./conditions { Cell, Condition, Filter }
 import ./fields { Field }
 import ./filters { JsonCondition }
@@ -15,7 +15,7 @@ import ./quotas
 import ./records { Paging, Summary }
 import ./replies { Saved, saved }
 
-pub fn add_routes(edit router: http.Router<Text>) {
+pub fn add_routes(edit router: http.Router<Identity>) {
   router.change_then("POST /types/:type_id/rules", add_rule, show_added)
   router.query("GET /types/:type_id/rules", list_rules)
   router.query("GET /rules/:id/records", list_records_that_break)

@@ -8,11 +8,11 @@ import server/owned
 import server/row
 import server/row_ids { Id }
 import server/verbs { Verbs }
-import ./access { Admin, Member, Types }
+import ./access { Admin, Identity, Member, Types }
 import ./names { Name }
 import ./quotas
 
-pub fn add_routes(edit router: http.Router<Text>) {
+pub fn add_routes(edit router: http.Router<Identity>) {
   router.change("POST /types", add_type)
   router.query("GET /types", list_types)
 }

@@ -7,7 +7,7 @@ import server/http { Created }
 import server/owned
 import server/row
 import server/verbs { Verbs }
-import ./access { Member }
+import ./access { Identity, Member }
 import ./conditions { Filter }
 import ./fields { Field }
 import ./filters { JsonCondition }
@@ -16,7 +16,7 @@ import ./quotas
 import ./records { Paging, Summary }
 import ./replies { Saved, saved }
 
-pub fn add_routes(edit router: http.Router<Text>) {
+pub fn add_routes(edit router: http.Router<Identity>) {
   router.change_then("POST /types/:type_id/views", add_view, show_added)
   router.query("GET /types/:type_id/views", list_views)
   router.query("GET /views/:id", show_view)
