@@ -147,6 +147,26 @@ test "a late retry doesn't convert a field again, or add a second record" {
   })
 }
 
+// ## Sharing the server
+
+test "writes that wait for one organization's conversion don't hold up another" {
+  with_server(() => {
+    (ann, rival) = (new_org("ann"), new_org("rival"))
+    drill = stock_office(ann)
+    (_, converted, edits, seen) = tasks.all(
+      () => holding_lock("lock table conversion in share mode", 2500ms),
+      () => after(100ms, () => ann.post("/fields/1/conversions", to_number).status()),
+      () => after(500ms, () => {
+        tasks.map_index(20, _ => ann.patch("/records/{drill}", `{"name":"Drill"}`).status())
+      }),
+      () => after(1s, () => rival.with_timeout(500ms).get("/types")),
+    )
+
+    expect seen.end is :status(200)
+    expect converted == 201 and edits.all(status => status == 200)
+  })
+}
+
 // ## Who can reach what
 
 fn set_up_customer(name: Str) -> Customer {
