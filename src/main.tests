@@ -167,6 +167,29 @@ test "writes that wait for one organization's conversion don't hold up another" 
   })
 }
 
+test "whichever of its requests are slow, and whoever sends them, an organization leaves room" {
+  (method, path, body, status): (Text, Text, Text, Int) = each(
+    ("GET", "/views/1/records", "", 200),
+    ("POST", "/types/1/search", `{"filter":[]}`, 200),
+    ("POST", "/fields/1/conversion-preview", to_number, 200),
+    ("POST", "/types/1/records", `{"name":"Vise"}`, 201),
+  )
+
+  with_server(() => {
+    (ann, rival) = (new_org("ann"), new_org("rival").with_timeout(500ms))
+    _ = stock_office(ann)
+    admins = List.filled_by(20, at => new_member(ann, "admin {at}", "admin"))
+    (_, statuses, (seen, added)) = tasks.all(
+      () => holding_lock("lock table field", 2500ms),
+      () => after(100ms, () => tasks.map(admins, admin => admin.call(method, path, body).status())),
+      () => after(1s, () => (rival.get("/types"), rival.post("/types", `{"name":"Places"}`))),
+    )
+
+    expect seen.end is :status(200) and added.end is :status(201)
+    expect statuses.all(each_status => each_status == status)
+  })
+}
+
 // ## Who can reach what
 
 fn set_up_customer(name: Str) -> Customer {
