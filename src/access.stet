@@ -19,16 +19,18 @@ import server/verbs
 pub const operator_rank = 1
 
 // Whom a request's token belonged to when it arrived.
-pub type Identity = operator | member(id: Int, token_hash: [u8; 32])
+pub type Identity = operator | member(MemberToken)
+
+pub data MemberToken { member_id: Int, org_id: Int, hash: [u8; 32] }
 
 fn Identity.account_id(self) -> Text {
   match self {
     :operator => "0"  // No member has this id, since theirs begin at 1.
-    :member(id, _) => "{id}"
+    :member(token) => "{token.member_id}"
   }
 }
 
-data TokenOwner is Row { id: Int }
+data TokenOwner is Row { id: Int, org_id: Int }
 
 // The operator's token is a setting. A member's is stored, as its hash.
 pub fn sign_in(request: http.SignInRequest, operator_token: keys.Key) -> auth.SignIn<Identity> {
@@ -44,12 +46,15 @@ pub fn sign_in(request: http.SignInRequest, operator_token: keys.Key) -> auth.Si
     )
   }
 
-  auth.by_hash_with_id(request.bearer(), find_member, identity => identity.account_id())
+  // When the server is full, it shares its places among organizations, and not among members.
+  auth
+    .by_hash_with_id(request.bearer(), find_member, identity => identity.account_id())
+    .limit_by_tenant(identity => if identity is :member(token) { "{token.org_id}" } else { "" })
 }
 
-fn find_member(take token_hash: [u8; 32]) -> auth.LookupResult<Identity> {
-  owner = Members.whole().find_by_token<TokenOwner>("token_hash", token_hash) else return :unknown
-  :found(:member(owner.id, token_hash), 0)
+fn find_member(take hash: [u8; 32]) -> auth.LookupResult<Identity> {
+  owner = Members.whole().find_by_token<TokenOwner>("token_hash", hash) else return :unknown
+  :found(:member(MemberToken { member_id: owner.id, org_id: owner.org_id, hash }), 0)
 }
 
 pub type Role = member | admin
@@ -83,7 +88,7 @@ pub Admin is verbs.Caller<Identity> {
 // While a request waited for its body or for the lock, its member may have been removed, or their
 // token replaced. So both are checked again here.
 fn admit_member(edit tx: Tx, by: SignedIn<Identity>) -> Member {
-  :member(_, token_hash) = by.id else fail error.forbidden()
+  :member(token) = by.id else fail error.forbidden()
   who = by.owner()
   org_id =
     tx.one<Int>("select id from {Orgs.readable_in(Members.tenants_of(who))}") else fail revoked()
@@ -95,7 +100,7 @@ fn admit_member(edit tx: Tx, by: SignedIn<Identity>) -> Member {
     fail revoked()
   }
 
-  if membership.token_hash[..] != token_hash[..] { fail revoked() }
+  if membership.token_hash[..] != token.hash[..] { fail revoked() }
   Member { org, who, role: membership.role }
 }
 

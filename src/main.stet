@@ -8,6 +8,7 @@ import system
 import server/config
 import server/db { Db }
 import server/http
+import server/slots
 import ./access { Identity }
 import ./choices
 import ./conversions
@@ -17,6 +18,7 @@ import ./orgs
 import ./records
 import ./review
 import ./rules
+import ./turns
 import ./types
 import ./views
 
@@ -44,7 +46,7 @@ pub fn main() {
     fail config.invalid("OPERATOR_TOKEN", "it's under 16 bytes, so it could be guessed")
   }
 
-  http_config = http.Config { max_body: 1 << 20, staff_role: access.operator_rank }
+  http_config = http.Config { max_body: turns.max_body, staff_role: access.operator_rank }
 
   // Check the settings first, since a migration can't be undone.
   http_config.validate(host)
@@ -56,16 +58,19 @@ pub fn main() {
   opened.idle_transaction_timeout = conversions.cpu_limit
   opened.migrate<database.Migrations>()
 
-  cores.each(config.core_count(port), _ => {
-    with Db = opened {
-      http.serve(
-        host,
-        port,
-        http_config,
-        request => access.sign_in(request, operator_token),
-        http.json_errors,
-        add_routes,
-      )
-    }
-  })
+  with slots.Slots = slots.SlotTable.new() {
+    cores.each(config.core_count(port), _ => {
+      with Db = opened {
+        http.serve(
+          host,
+          port,
+          http_config,
+          request => access.sign_in(request, operator_token),
+          http.json_errors,
+          add_routes,
+          order: turns.ByOrg {},
+        )
+      }
+    })
+  }
 }
