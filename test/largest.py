@@ -1,51 +1,6 @@
 #!/usr/bin/env python3
 """Runs the built server with a type that's at its quota of records, and converts its fields."""
-import json, os, subprocess, time, urllib.error, urllib.request
-
-RECORDS = 50_000
-OPERATOR = "an operator's token for this script"
-
-
-def call(token, method, path, body=None, status=200):
-    request = urllib.request.Request(
-        os.environ["URL"] + path,
-        data=None if body is None else json.dumps(body).encode(),
-        headers={"authorization": f"Bearer {token}", "content-type": "application/json"},
-        method=method,
-    )
-    started = time.monotonic()
-    try:
-        reply = urllib.request.urlopen(request, timeout=330)
-    except urllib.error.HTTPError as refusal:
-        reply = refusal
-    text = reply.read()
-    took = time.monotonic() - started
-    if took > 0.2:
-        print(f"{took:5.1f} s  {method} {path} {str(body)[:60]}", flush=True)
-    assert reply.status == status, (method, path, reply.status, text[:300])
-    return json.loads(text) if text else None
-
-
-def sql(statement):
-    command = ["psql", os.environ["DATABASE_URL"], "-XAtq", "-v", "ON_ERROR_STOP=1", "-c", statement]
-    return subprocess.check_output(command, text=True).strip()
-
-
-def wait_until_up():
-    for _ in range(300):
-        try:
-            return urllib.request.urlopen(os.environ["URL"] + "/healthz", timeout=5)
-        except OSError:
-            time.sleep(0.1)
-    raise SystemExit("the server didn't start")
-
-
-def fill(field, text):
-    """Gives each record a text, which is an SQL expression of its number, n."""
-    sql(f"""
-        insert into field_value (org_id, record_id, field_id, kind, is_unique, value, folded)
-        select 1, id, {field}, 'text', false, {text}, lower({text})
-        from (select id, name::int as n from record where type_id = 1) numbered""")
+from service import RECORDS, add_records, call, fill, new_org, sql, with_server
 
 
 def checksum(column, rows):
@@ -53,8 +8,7 @@ def checksum(column, rows):
 
 
 def run():
-    call(OPERATOR, "POST", "/orgs", {"name": "Acme"}, 201)
-    token = call(OPERATOR, "POST", "/orgs/1/admins", {"name": "Ann"}, 201)["token"]
+    token = new_org("Acme")
 
     def post(path, body, status=201):
         return call(token, "POST", path, body, status)
@@ -81,9 +35,7 @@ def run():
     convert(4, kind="text")
     convert(4, kind="choice")
 
-    sql(f"""insert into record (org_id, id, type_id, name)
-            select 1, gen_random_uuid(), 1, n from generate_series(1, {RECORDS}) n;
-            analyze record""")
+    add_records()
     assert post("/types/1/records", {"name": "One more"}, 409)["code"] == "over_quota"
 
     # The most choices that a field can have, each in two spellings.
@@ -124,10 +76,4 @@ def run():
     call(token, "DELETE", f"/records/{first}", status=204)
 
 
-server = subprocess.Popen([os.environ["PROGRAM"]], env={**os.environ, "OPERATOR_TOKEN": OPERATOR})
-try:
-    wait_until_up()
-    run()
-finally:
-    server.terminate()
-    server.wait()
+with_server(run)
