@@ -52,6 +52,9 @@ pub fn rewrite(test: Test, mapping: Mapping) -> Test {
 
   claim if test is :none_of(_) { result is :none_of(_) } else { result is :one_of(_) }
 
+  // Folding is slow, and hundreds of views may search one field, so it's never done for each value.
+  claim conditions.folded.calls.size <= 1
+
   match test {
     :one_of(cells) => :one_of(all_after(cells, mapping))
     :none_of(cells) => :none_of(all_after(cells, mapping))
