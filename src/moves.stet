@@ -1,11 +1,36 @@
 // Moves each record's value through a conversion. The claims here hold whatever grouping.stet
 // decided.
 import uuid { Uuid }
+import ./conditions
 import ./grouping { Outcome, Reason }
 import ./values { LinkNames, Value }
 
 // What each old value becomes. `old_names` has the names of the records that old links point at.
-pub data Mapping { outcomes: Map<Value, Outcome>, old_names: LinkNames }
+// `folded` has each old text as a search compares it, which is slow to work out.
+pub type Mapping {
+  pub readonly outcomes: Map<Value, Outcome>,
+  pub readonly old_names: LinkNames,
+  pub readonly folded: Map<Text, Text>,
+}
+  claim every value, _ in @outcomes {
+    if value is :text(text) { @folded.has(text) }
+  }
+  claim every text, folded in @folded {
+    @outcomes.has(:text(text))
+      and conditions.folded(text) returns _
+      and folded == conditions.folded(text)
+  }
+
+pub fn Mapping.new(take outcomes: Map<Value, Outcome>, take old_names: LinkNames) -> Mapping {
+  claim identical(result.outcomes, outcomes) and identical(result.old_names, old_names)
+
+  var folded = Map<Text, Text>()
+  for value, _ in outcomes {
+    if value is :text(text) { folded[text] = conditions.folded(text) }
+  }
+
+  Mapping { outcomes, old_names, folded }
+}
 
 pub data Kept { words: Text, reason: Reason }
 

@@ -138,7 +138,7 @@ pub fn make(before: Before, request: Request, seed: [u8]) -> Plan {
   olds = distinct_values(before)
   check_words(request, olds)
   Grouping { outcomes, created } = grouping.group(olds, request, before.link_targets, seed)
-  mapping = Mapping { outcomes, old_names: before.link_names }
+  mapping = Mapping(outcomes, before.link_names)
   moved = moves.move_all(before.held, mapping)
   prove every record, new in moved.converted {
     before.held.get(record) is some(value)

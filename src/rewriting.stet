@@ -69,9 +69,32 @@ fn passing(test: Test, mapping: Mapping) -> List<Cell> {
     if test.matches(:holds(value)) { result.has(:holds(value)) }
   }
 
+  if test is :contains(part) { return containing(part, mapping) }
   var cells = List<Cell>()
   for value, _ in mapping.outcomes {
     if test.matches(:holds(value)) { cells.push(:holds(value)) }
+  }
+
+  cells
+}
+
+// The old texts that a search for `part` finds.
+fn containing(part: Str, mapping: Mapping) -> List<Cell> {
+  claim conditions.folded(part) returns _
+  claim every cell in result {
+    cell is :holds(:text(text))
+      and mapping.folded.get(text) is some(folded)
+      and folded.contains(conditions.folded(part))
+  }
+
+  claim every text, folded in mapping.folded {
+    if folded.contains(conditions.folded(part)) { result.has(:holds(:text(text))) }
+  }
+
+  wanted = conditions.folded(part)
+  var cells = List<Cell>()
+  for text, folded in mapping.folded {
+    if folded.contains(wanted) { cells.push(:holds(:text(text))) }
   }
 
   cells

@@ -1,12 +1,12 @@
-const to_choices = Mapping {
-  outcomes: Map.of_pairs([
+const to_choices = Mapping(
+  Map.of_pairs([
     (:text("Room 1"), :becomes(:choice("Room 1"))),
     (:text("room-1"), :becomes(:choice("Room 1"))),
     (:text("Attic"), :becomes(:choice("Attic"))),
     (:text("room?"), :set_aside(:requested)),
   ]),
-  old_names: Map(),
-}
+  Map(),
+)
 
 fn text(words: Str) -> Cell { :holds(:text(words)) }
 fn choice(label: Str) -> Cell { :holds(:choice(label)) }
