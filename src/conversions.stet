@@ -33,12 +33,13 @@ pub fn add_routes(edit router: http.Router<Identity>) {
   router.query("GET /fields/:id/conversions", list_conversions)
 }
 
-fn preview(admin: Admin, edit tx: Tx, id: Int, request: Request) -> Report {
+// An organization may send several of these at once, so they're planned off the server's cores.
+fn preview(admin: Admin, edit tx: Tx, id: Int, request: Request, call: http.Request) -> Report {
   field = fields.find(edit tx, admin.member, id)
   before = load(edit tx, admin.member, field, request)
 
   // A report doesn't show the ids of new records, so any seed will do.
-  reports.of(before, plans.make(before, request, seed: []))
+  call.compute(() => reports.of(before, plans.make(before, request, seed: [])))
 }
 
 data Done is Json { id: Int, report: Report }
