@@ -230,11 +230,47 @@ fn set_up_customer(name: Str) -> Customer {
   }
 }
 
+// The access test copies requests that worked, so this sends the forms that it can't make up.
+fn set_up_every_form(name: Str) -> Customer {
+  customer = set_up_customer(name)
+  admin = customer.people[0]
+  vans = new_type(admin, "{name} vans")
+  notes = new_field(admin, vans, `{"name":"Notes","kind":"text"}`)
+  _ = new_field(admin, vans, `{"name":"Due","kind":"date"}`)
+  _ = new_field(admin, vans, `{"name":"Color","kind":"choice"}`)
+  _ = new_link_field(admin, vans, "Tows", vans)
+  first = new_record(admin, vans, "{name} van", `"Notes":"dented","Due":"2027-04-01"`)
+  second = new_record(admin, vans, "{name} truck", `"Notes":"rusty",` + link_to("Tows", first))
+  _ = new_record(admin, vans, "{name} bus", `"Notes":"new"`)
+
+  either = "[\{\"id\":\"{first}\"},\{\"id\":\"{second}\"}]"
+  filter = "[\{\"op\":\"one_of\",\"field\":\"Tows\",\"values\":{either}},"
+    + "\{\"op\":\"none_of\",\"field\":\"Tows\",\"values\":{either}},"
+    + `{"op":"contains","field":"Notes","value":"t"},`
+    + `{"op":"at_least","field":"Due","value":"2027-01-01"},`
+    + `{"op":"at_most","field":"Due","value":"2027-12-31"}]`
+  view = "\{\"name\":\"{name} vans\",\"filter\":{filter}}"
+  view_id = admin.post("/types/{vans}/views", view).int_at("id")
+  next = admin.post("/types/{vans}/search?limit=1", `{"filter":[]}`).text_at("next")
+  by_hand = `{"kind":"choice","read_as":{"new":"New"},"set_aside":["dented","rusty"]}`
+  for reply in [
+    admin.put("/views/{view_id}", view),
+    admin.post("/types/{vans}/search", "\{\"filter\":{filter}}"),
+    admin.post("/types/{vans}/search?limit=1&after={next}", `{"filter":[]}`),
+    admin.post("/types/{vans}/rules", "\{\"field\":\"Color\",\"when\":{filter}}"),
+    admin.post("/fields/{notes}/conversion-preview", by_hand),
+  ] {
+    expect reply.status() is 200 | 201
+  }
+
+  customer
+}
+
 // This finds each route by itself, and fails if one organization can see or change another's data,
 // or a member can do an administrator's work.
 test "each route keeps organizations apart" {
   set_time_limit(10m)
-  access_test.run(with_server, set_up_customer, [:untested("/orgs/*")], read_rows: test_db.rows)
+  access_test.run(with_server, set_up_every_form, [:untested("/orgs/*")], read_rows: test_db.rows)
 }
 
 // Whoever sends these is an administrator of `stock_office`, and each of them would work.
