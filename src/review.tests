@@ -73,3 +73,18 @@ test "a value that's set aside fills a required field, so it can't just be dismi
     expect ann.get("/fields/1/review?status=dismissed").text_at("items.0.words") == "n/a"
   })
 }
+
+// NOTES.md asks the owner about this.
+test "views don't tell apart two values that were set aside with the same words" {
+  with_server(() => {
+    ann = new_org("ann")
+    _ = convert_prices(ann, () => {})
+    expect ann.post("/fields/1/conversions", `{"kind":"text"}`).status() == 201
+    _ = new_record(ann, 1, "Axe", `"Price":"n/a"`)
+    _ = new_view(ann, 1, `{"op":"one_of","field":"Price","values":["n/a"]}`)
+    expect names_in(ann.get("/views/1/records")) == "Axe"
+
+    expect ann.post("/fields/1/conversions", `{"kind":"number"}`).status() == 201
+    expect names_in(ann.get("/views/1/records")) == "Axe Vise"
+  })
+}
