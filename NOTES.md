@@ -9,7 +9,17 @@
   counts as filled in until someone settles it.
 - **Should a value that only a view or a rule names get a target?** It does, since the view or rule
   would otherwise never match again. So a typo in a view can become a choice or a record, unless the
-  administrator sets it aside after the preview.
+  administrator sets it aside after the preview. So does the bound of a range, such as 110.5.
+- **Should a wide search or range stop a conversion?** It does. Each becomes a list of the values
+  that pass it, and a filter holds about 4,000 short values or 2,000 links. So "from 100 to 110" on
+  a field of 5,000 numbers refuses the conversion until the view is changed or deleted. The
+  alternatives are a larger quota, or converting anyway and marking the view as broken.
+- **Are two values that were set aside with the same words the same value?** Views and rules take
+  them to be. If "n/a" is set aside, and a later conversion sets aside another "n/a", a view of
+  either shows both, and the report doesn't say so. The alternative is for a filter to name the
+  conversion as well as the words.
+- **Is "1.200" one and a fifth?** It's read so, and its words aren't kept, though some offices mean
+  1,200. The alternative is to set such numbers aside unless the request says which is meant.
 - **May one organization tell how busy the others are?** It can. Apart from records' ids, ids are
   numbered across all organizations, so a gap shows how many fields, views or review items others
   have added. It doesn't show who added them, or what they say.
@@ -22,7 +32,7 @@
 3. A link, whether in a record, a view or a rule, never points at another organization's record, at
    one of the wrong type, or at one that's gone.
 4. After a conversion, my views show the same records and my rules apply to the same records, apart
-   from those whose spellings were grouped together.
+   from those whose spellings were grouped together, or were set aside with the same words.
 5. A conversion happens completely or not at all, even if others are editing or the server dies.
 6. Nobody outside my organization sees or changes its data, and only administrators change its
    fields and rules.
@@ -30,6 +40,10 @@
    spellings that are equivalent, or that I joined with `read_as`.
 8. A conversion does what its report says, and marks each view or rule whose search or range it
    turned into a list.
+9. Once I've removed a member or replaced their token, no write with the old token is saved, even
+   one that had already been sent.
+10. However many of one organization's requests are waiting or slow, they leave database
+    connections for the others.
 
 ## Other rules that a user would notice
 Conversions
@@ -63,7 +77,10 @@ Records, views and rules
 
 Quotas
 - An organization has up to 10,000 members and 200 types. A type has up to 100 fields, 50,000
-  records, 500 views and 100 rules, and a field up to 10,000 choices.
+  records, 500 views and 100 rules, and a field up to 10,000 choices. The operator can add an
+  administrator even to an organization that's full.
 - A name or a label is up to 200 bytes and a text up to 1,000, and none may be blank or have a NUL.
   A number has six decimal places, and is within about 9 trillion of zero.
 - A filter has up to 10 conditions and 128 KB, and a request's body up to 1 MB.
+- Each copy of the server runs up to four reads and two writes at once for an organization. The
+  others wait for up to 30 seconds, and then get 503 and change nothing.

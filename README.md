@@ -105,8 +105,9 @@ their quota.
 - Unless the plan is refused, each view and rule that was loaded is rewritten to match the values.
   The plan marks one as frozen just when a search or a range in it became a list.
 - A rewritten condition gives each record the same answer as before, unless its value was grouped
-  with one that got the other answer. Even then, nothing that a condition asked for drops out, and
-  nothing that it excluded gets in. No condition is dropped from a filter.
+  with one that got the other answer, or both are now set aside with the same words, even by
+  different conversions. Even then, nothing that a condition asked for drops out, and nothing that
+  it excluded gets in. No condition is dropped from a filter.
 - The report lists each old value once, with how many records hold it and what the plan does with
   it. Its totals, refusals, duplicates and rewritten filters are the plan's, and a conversion saves
   the plan that it made the report from.
@@ -150,12 +151,20 @@ routes do. They don't look at rows that were saved before they were added, until
 - Refusing a write that leaves a required field empty.
 - Races, crashes and retries.
 - Keeping organizations and roles apart, including that one's replies don't depend on another's
-  words.
+  words, and that a token which is revoked can't finish a write.
+- That one organization's waiting requests and previews don't hold up another's.
 
 ## Size
 A type holds up to 50,000 records, and converting one of its fields then takes 4 to 8 seconds
-(test/largest.py), or longer if hundreds of its views each name thousands of values. The
-organization's other writes wait meanwhile, and planning holds one of the server's cores for a
-second or two. Each `contains` in a view adds a pass over the field's values. If planning takes over
-30 seconds, as thousands of those on long texts would, the conversion fails and changes nothing.
+(test/largest.py), or about 14 if 500 views each name 2,000 values. The organization's other writes
+wait meanwhile, but its reads and other organizations go on.
+
+Planning a conversion holds one of the server's cores, usually for a second or two, so run it on
+more than one. A preview is planned on another thread. Each `contains` adds a pass over the field's
+values, so 150 of them on the longest texts add about 2 seconds (test/planning.py). If planning
+takes over 30 seconds or 1 GB, as it can with thousands of those, or with views that name millions
+of different values, the request fails and changes nothing.
+
+Each copy of the server has 14 database connections for transactions, and an organization uses up to
+six. So three that are all busy can still make the others wait, unless `SQL_POOL` is raised.
 NOTES.md has the other quotas.
