@@ -73,6 +73,16 @@ pub fn move_all(held: Map<Uuid, Value>, mapping: Mapping) -> Moves {
 
   var moves = Moves { converted: Map(), set_aside: Map() }
   for record, value in held {
+    invariant every done, its_value in held {
+      _rest.has(done) or is_accounted_for(moves, done, its_value, mapping)
+    }
+
+    invariant every other: Uuid {
+      if _rest.has(other) or not held.has(other) {
+        not moves.converted.has(other) and not moves.set_aside.has(other)
+      }
+    }
+
     match mapping.outcome_of(value) {
       :becomes(new_value) => moves.converted[record] = new_value
       :set_aside(reason) => {
