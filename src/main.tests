@@ -230,8 +230,8 @@ fn set_up_customer(name: Str) -> Customer {
   }
 }
 
-// The access test copies requests that worked, so this sends the forms that it can't make up.
-fn set_up_every_form(name: Str) -> Customer {
+// The access test copies requests that worked, so this sends some that it can't make up.
+fn set_up_more_forms(name: Str) -> Customer {
   customer = set_up_customer(name)
   admin = customer.people[0]
   vans = new_type(admin, "{name} vans")
@@ -240,29 +240,11 @@ fn set_up_every_form(name: Str) -> Customer {
   _ = new_field(admin, vans, `{"name":"Color","kind":"choice"}`)
   _ = new_link_field(admin, vans, "Tows", vans)
   first = new_record(admin, vans, "{name} van", `"Notes":"dented","Due":"2027-04-01"`)
-  second = new_record(admin, vans, "{name} truck", `"Notes":"rusty",` + link_to("Tows", first))
+  _ = new_record(admin, vans, "{name} truck", `"Notes":"rusty",` + link_to("Tows", first))
   _ = new_record(admin, vans, "{name} bus", `"Notes":"new"`)
 
-  either = "[\{\"id\":\"{first}\"},\{\"id\":\"{second}\"}]"
-  filter = "[\{\"op\":\"one_of\",\"field\":\"Tows\",\"values\":{either}},"
-    + "\{\"op\":\"none_of\",\"field\":\"Tows\",\"values\":{either}},"
-    + `{"op":"contains","field":"Notes","value":"t"},`
-    + `{"op":"at_least","field":"Due","value":"2027-01-01"},`
-    + `{"op":"at_most","field":"Due","value":"2027-12-31"}]`
-  view = "\{\"name\":\"{name} vans\",\"filter\":{filter}}"
-  view_id = admin.post("/types/{vans}/views", view).int_at("id")
-  next = admin.post("/types/{vans}/search?limit=1", `{"filter":[]}`).text_at("next")
-  by_hand = `{"kind":"choice","read_as":{"new":"New"},"set_aside":["dented","rusty"]}`
-  for reply in [
-    admin.put("/views/{view_id}", view),
-    admin.post("/types/{vans}/search", "\{\"filter\":{filter}}"),
-    admin.post("/types/{vans}/search?limit=1&after={next}", `{"filter":[]}`),
-    admin.post("/types/{vans}/rules", "\{\"field\":\"Color\",\"when\":{filter}}"),
-    admin.post("/fields/{notes}/conversion-preview", by_hand),
-  ] {
-    expect reply.status() is 200 | 201
-  }
-
+  by_hand = `{"kind":"choice","read_as":{"new":"New","rusty":"Old"},"set_aside":["dented","rusty"]}`
+  expect admin.post("/fields/{notes}/conversion-preview", by_hand).status() == 200
   customer
 }
 
@@ -270,7 +252,63 @@ fn set_up_every_form(name: Str) -> Customer {
 // or a member can do an administrator's work.
 test "each route keeps organizations apart" {
   set_time_limit(10m)
-  access_test.run(with_server, set_up_every_form, [:untested("/orgs/*")], read_rows: test_db.rows)
+  access_test.run(with_server, set_up_more_forms, [:untested("/orgs/*")], read_rows: test_db.rows)
+}
+
+// The access test can't make these requests.
+test "no filter, and no page's cursor, reaches another organization" {
+  with_server(() => {
+    (ann, rival) = (new_org("ann"), new_org("rival"))
+    for admin in [ann, rival] {
+      vans = new_type(admin, "Vans")
+      _ = new_link_field(admin, vans, "Tows", vans)
+      _ = new_field(admin, vans, `{"name":"Notes","kind":"text"}`)
+      _ = new_field(admin, vans, `{"name":"Seats","kind":"number"}`)
+      _ = new_view(admin, vans, "")
+    }
+
+    same = `"Notes":"dented","Seats":2`
+    (own, theirs) = (new_record(ann, 1, "Van", same), new_record(rival, 2, "Secret", same))
+    _ = new_record(rival, 2, "Tractor", same)
+    made_up = "00000000-0000-4000-8000-000000000000"
+    for op in ["one_of", "none_of"] {
+      expect send_filter(ann, 1, links(op, own, own)).all(reply => reply.status() < 300)
+      refusals = send_filter(ann, 1, links(op, own, theirs))
+      expect refusals.all(reply => reply.status() == 400)
+      expect refusals.map(reply => reply.body)
+        == send_filter(ann, 1, links(op, own, made_up)).map(reply => reply.body)
+    }
+
+    for condition in [
+      `{"op":"one_of","field":"Notes","values":["dented",null]}`,
+      `{"op":"none_of","field":"Notes","values":["new",null]}`,
+      `{"op":"contains","field":"Notes","value":"dent"}`,
+      `{"op":"at_least","field":"Seats","value":1}`,
+      `{"op":"at_most","field":"Seats","value":3}`,
+    ] {
+      expect names_in(send_filter(ann, 1, condition)[0]) == "Van"
+      expect send_filter(ann, 2, condition).all(reply => reply.status() == 404)
+    }
+
+    cursor = rival.post("/types/2/search?limit=1", `{"filter":[]}`).text_at("next")
+    expect names_in(ann.post("/types/1/search?after={cursor}", `{"filter":[]}`)) == "Van"
+    expect ann.post("/types/2/search?after={cursor}", `{"filter":[]}`).status() == 404
+  })
+}
+
+fn links(op: Str, one: Str, other: Str) -> Text {
+  "\{\"op\":\"{op}\",\"field\":\"Tows\",\"values\":[\{\"id\":\"{one}\"},\{\"id\":\"{other}\"}]}"
+}
+
+// Sends it to each route that takes a filter. `id` is of both a type and its view.
+fn send_filter(admin: TestClient, id: Int, condition: Str) -> List<Reply> {
+  view = "\{\"name\":\"View\",\"filter\":[{condition}]}"
+  [
+    admin.post("/types/{id}/search", "\{\"filter\":[{condition}]}"),
+    admin.post("/types/{id}/views", view),
+    admin.put("/views/{id}", view),
+    admin.post("/types/{id}/rules", "\{\"field\":\"Notes\",\"when\":[{condition}]}"),
+  ]
 }
 
 // Whoever sends these is an administrator of `stock_office`, and each of them would work.
@@ -341,9 +379,12 @@ test "no reply to another organization depends on the words that a field holds o
       () => link_places(ann, "Shed", "Yard"),
     )
 
-    // The rival guesses the words, in a unique field, a view, a conversion and a pick list.
+    // The rival guesses the words, in a unique field, a view, a search, a conversion and a pick
+    // list.
     _ = new_record(rival, 2, "Place", `"Place":"Vault"`)
     _ = new_view(rival, 2, `{"op":"one_of","field":"Place","values":["Vault"]}`)
+    guess = `{"filter":[{"op":"contains","field":"Place","value":"Vault"}]}`
+    for type_id in [1, 2] { _ = rival.post("/types/{type_id}/search", guess) }
     _ = rival.post("/fields/1/conversion-preview", `{"kind":"text","set_aside":["Vault"]}`)
     _ = rival.post("/fields/2/conversions", `{"kind":"link","links_to":2}`)
     _ = rival.post("/fields/2/conversions", `{"kind":"choice"}`)
