@@ -1,28 +1,7 @@
 # Notes
 
 ## Open questions about the spec
-- **Which spellings are equivalent?** Grouping two different places can't be undone, so the service
-  only ignores case, spacing, how an accent was typed, a final full stop after a letter, and a
-  hyphen or underscore that follows a letter inside a name. An administrator groups any others by
-  hand.
-- **What if a required value won't convert?** The conversion goes on, and the value that's set aside
-  counts as filled in until someone settles it.
-- **Should a value that only a view or a rule names get a target?** It does, since the view or rule
-  would otherwise never match again. So a typo in a view can become a choice or a record, unless the
-  administrator sets it aside after the preview. So does the bound of a range, such as 110.5.
-- **Should a wide search or range stop a conversion?** It does. Each becomes a list of the values
-  that pass it, and a filter holds about 4,000 short values or 2,000 links. So "from 100 to 110" on
-  a field of 5,000 numbers refuses the conversion until the view is changed or deleted. The
-  alternatives are a larger quota, or converting anyway and marking the view as broken.
-- **Are two values that were set aside with the same words the same value?** Views and rules take
-  them to be. If "n/a" is set aside, and a later conversion sets aside another "n/a", a view of
-  either shows both, and the report doesn't say so. The alternative is for a filter to name the
-  conversion as well as the words.
-- **Is "1.200" one and a fifth?** It's read so, and its words aren't kept, though some offices mean
-  1,200. The alternative is to set such numbers aside unless the request says which is meant.
-- **May one organization tell how busy the others are?** It can. Apart from records' ids, ids are
-  numbered across all organizations, so a gap shows how many fields, views or review items others
-  have added. It doesn't show who added them, or what they say.
+None.
 
 ## Rules that must always hold
 1. When I convert a field, each old value is either converted or kept word for word in the review
@@ -47,6 +26,11 @@
 
 ## Other rules that a user would notice
 Conversions
+- Spellings are equivalent if they differ only in case, spacing, how an accent was typed, a final
+  full stop after a letter, or a hyphen or underscore that follows a letter inside a name. An
+  administrator groups any others by hand.
+- A value that only a `one_of` or a `none_of` names gets a target. So a typo in a view can become a
+  choice or a record, unless the administrator sets it aside.
 - A new choice or record takes its group's commonest spelling, with its spaces tidied, unless
   `read_as` gives one. The other spellings are in the report, but aren't stored.
 - A link goes to the existing record whose name is equivalent. If there are two, the value is set
@@ -58,12 +42,17 @@ Conversions
 - `read_as` and `set_aside` match old values exactly, and get 400 if one matches nothing.
 - A `contains` or a range on the converted field becomes a list of the values that pass it now. The
   view or rule is marked `is_frozen`, since values that are added later won't be on that list.
+- A conversion is refused if a rewritten filter would go past its quota, which is about 4,000 short
+  values or 2,000 links. The view or rule has to be changed or deleted first.
 - Grouping can extend a rule to records that don't meet it. That doesn't refuse the conversion.
 - A conversion is planned afresh, so it covers edits that were made since its preview.
 
 The review list
 - A value that's set aside stays so through later conversions, until a member writes a new value or
   dismisses it. Writing null doesn't settle it. It doesn't count toward duplicates.
+- A required value that's set aside counts as filled in until someone settles it.
+- Values that were set aside with the same words, even by different conversions, are the same value
+  to views and rules. A view of either shows both, and the report doesn't say so.
 - A settled item keeps its words. Deleting its record deletes it.
 
 Records, views and rules
@@ -74,6 +63,8 @@ Records, views and rules
 - Everyone in an organization sees its views. A member's views are deleted when they're removed.
 - A member belongs to one organization, and administrators can't remove themselves.
 - Types, fields and choices can't be deleted, and only fields and records can be renamed.
+- Apart from records' ids, ids are numbered across all organizations, so a gap may show how busy the
+  others are. It doesn't show who added anything, or what it says.
 
 Quotas
 - An organization has up to 10,000 members and 200 types. A type has up to 100 fields, 50,000

@@ -74,7 +74,6 @@ test "a value that's set aside fills a required field, so it can't just be dismi
   })
 }
 
-// NOTES.md asks the owner about this.
 test "views don't tell apart two values that were set aside with the same words" {
   with_server(() => {
     ann = new_org("ann")
