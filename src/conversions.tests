@@ -171,3 +171,33 @@ fn frozen_marks(ann: TestClient) -> Text {
   rules = ann.get("/types/1/rules")
   "{ann.get("/views/1").json_at("is_frozen")} {rules.json_at("items.0.is_frozen")}"
 }
+
+// ## Decimal marks
+
+// What each record shows of Place: its value, or else why it was set aside and its words.
+fn places_of(ann: TestClient, ids: [Text]) -> List<Text> {
+  ids.map(id => {
+    detail = ann.get("/records/{id}")
+    if detail.int_at("set_aside.size") == 0 { return detail.json_at("values.Place") }
+    expect detail.json_at("values") == "\{}"
+    "{detail.text_at("set_aside.0.reason")}: {detail.text_at("set_aside.0.words")}"
+  })
+}
+
+test "a text that could be either of two numbers is set aside, and keeps its words" {
+  with_server(() => {
+    ann = new_org("ann")
+    ids = stock_office(ann, [
+      "1.200", "1,200", "-12.345", "950", "0.125", "1234.567", "1,200.50", "1,200,000", "12,50",
+    ])
+
+    previewed = ann.post("/fields/1/conversion-preview", `{"kind":"number"}`)
+    expect request_conversion(ann, `{"kind":"number"}`).json_at("report") == previewed.body
+    expect places_of(ann, ids[..3])
+      == ["ambiguous_number: 1.200", "ambiguous_number: 1,200", "ambiguous_number: -12.345"]
+    expect places_of(ann, ids[3..])
+      == ["950", "0.125", "1234.567", "1200.5", "1200000", "not_a_number: 12,50"]
+    expect previewed.int_at("converted") == 5 and previewed.int_at("set_aside") == 4
+    expect ann.get("/fields/1/review").int_at("items.size") == 4
+  })
+}
