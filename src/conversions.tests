@@ -184,13 +184,14 @@ fn places_of(ann: TestClient, ids: [Text]) -> List<Text> {
   })
 }
 
+const mixed_prices: [Str] = [
+  "1.200", "1,200", "-12.345", "950", "0.125", "1234.567", "1,200.50", "1,200,000", "12,50",
+]
+
 test "a text that could be either of two numbers is set aside, and keeps its words" {
   with_server(() => {
     ann = new_org("ann")
-    ids = stock_office(ann, [
-      "1.200", "1,200", "-12.345", "950", "0.125", "1234.567", "1,200.50", "1,200,000", "12,50",
-    ])
-
+    ids = stock_office(ann, mixed_prices)
     previewed = ann.post("/fields/1/conversion-preview", `{"kind":"number"}`)
     expect request_conversion(ann, `{"kind":"number"}`).json_at("report") == previewed.body
     expect places_of(ann, ids[..3])
@@ -199,5 +200,66 @@ test "a text that could be either of two numbers is set aside, and keeps its wor
       == ["950", "0.125", "1234.567", "1200.5", "1200000", "not_a_number: 12,50"]
     expect previewed.int_at("converted") == 5 and previewed.int_at("set_aside") == 4
     expect ann.get("/fields/1/review").int_at("items.size") == 4
+  })
+}
+
+test "with a decimal point, a comma only separates thousands" {
+  with_server(() => {
+    ann = new_org("ann")
+    ids = stock_office(ann, mixed_prices)
+    expect request_conversion(ann, `{"kind":"number","decimal_mark":"point"}`).status() == 201
+    expect places_of(ann, ids[..3]) == ["1.2", "1200", "-12.345"]
+    expect places_of(ann, ids[3..])
+      == ["950", "0.125", "1234.567", "1200.5", "1200000", "not_a_number: 12,50"]
+  })
+}
+
+test "with a decimal comma, a point only separates thousands" {
+  with_server(() => {
+    ann = new_org("ann")
+    ids = stock_office(ann, [
+      "1.200", "1,200", "12,50", "-1.200,50", ",5", "1.200.000", "1.5", "0.125", "1,200.50",
+    ])
+
+    request = `{"kind":"number","decimal_mark":"comma"}`
+    previewed = ann.post("/fields/1/conversion-preview", request)
+    expect request_conversion(ann, request).json_at("report") == previewed.body
+    expect places_of(ann, ids[..6]) == ["1200", "1.2", "12.5", "-1200.5", "0.5", "1200000"]
+    expect places_of(ann, ids[6..])
+      == ["not_a_number: 1.5", "not_a_number: 0.125", "not_a_number: 1,200.50"]
+
+    // Numbers are still turned into words with a point.
+    expect request_conversion(ann, `{"kind":"text","decimal_mark":"comma"}`).status() == 201
+    expect ann.get("/records/{ids[3]}").text_at("values.Place") == "-1200.5"
+  })
+}
+
+test "an unknown decimal mark gets 400, whatever the new kind" {
+  with_server(() => {
+    ann = new_org("ann")
+    _ = stock_office(ann, ["1.200"])
+    for route in ["conversion-preview", "conversions"] {
+      for kind in ["number", "choice"] {
+        for mark in [`"dot"`, `"Point"`, `","`, `""`, "1", "true", `["comma"]`] {
+          reply = ann.post("/fields/1/{route}", "\{\"kind\":\"{kind}\",\"decimal_mark\":{mark}}")
+          expect reply.status() == 400 and reply.text_at("field") == "decimal_mark"
+        }
+      }
+    }
+  })
+}
+
+test "a decimal mark has no effect on a conversion to another kind" {
+  with_server(() => {
+    ann = new_org("ann")
+    _ = stock_office(ann, ["1.200", "1,200", "1200", "14.03.2027"])
+    for kind in [`"kind":"date"`, `"kind":"choice"`, `"kind":"link","links_to":1`] {
+      plain = ann.post("/fields/1/conversion-preview", "\{{kind}}")
+      expect plain.status() == 200
+      for mark in ["point", "comma"] {
+        request = "\{{kind},\"decimal_mark\":\"{mark}\"}"
+        expect ann.post("/fields/1/conversion-preview", request).body == plain.body
+      }
+    }
   })
 }

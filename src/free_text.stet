@@ -5,23 +5,33 @@ import time { Date }
 import unicode
 import ./values { Number }
 
-// Reads "1200", "-1,200.50" or ".5". It doesn't read "007", "+1555" or "12E4", which are likelier
-// to be codes, or "$5" and "5 kg", whose units would be lost.
-pub fn number(text: Str) -> Number? {
-  trimmed = unicode.trim(text)
-  (whole, fraction) = trimmed.trim_prefix("-").cut('.')
-  if fraction is some(digits) and not is_digits(digits) { return none }
-  if not (is_whole_number(whole) or (whole.is_empty() and fraction is not none)) { return none }
-  Number.read(trimmed.replace(",", ""))
+pub table DecimalMark | before_fraction: Str | between_thousands: Str {
+  point               | "."                  | ","
+  comma               | ","                  | "."
 }
 
-fn is_whole_number(text: Str) -> Bool {
+pub DecimalMark is Json
+
+// With a point, this reads "1200", "-1,200.50" or ".5". It doesn't read "007", "+1555" or "12E4",
+// which are likelier to be codes, or "$5" and "5 kg", whose units would be lost.
+pub fn number(text: Str, mark: DecimalMark) -> Number? {
+  trimmed = unicode.trim(text)
+  (whole, fraction) = trimmed.trim_prefix("-").cut_text(mark.before_fraction)
+  if fraction is some(digits) and not is_digits(digits) { return none }
+  if not (is_whole_number(whole, mark) or (whole.is_empty() and fraction is not none)) {
+    return none
+  }
+
+  Number.read(trimmed.replace(mark.between_thousands, "").replace(mark.before_fraction, "."))
+}
+
+fn is_whole_number(text: Str, mark: DecimalMark) -> Bool {
   if text.starts_with("0") { return text == "0" }
-  (first, after) = text.cut(',')
+  (first, after) = text.cut_text(mark.between_thousands)
   rest = after else return is_digits(first)
   is_digits(first)
     and first.size <= 3
-    and rest.split(',').all(group => is_digits(group) and group.size == 3)
+    and rest.split_text(mark.between_thousands).all(group => is_digits(group) and group.size == 3)
 }
 
 fn is_digits(text: Str) -> Bool {

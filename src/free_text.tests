@@ -1,3 +1,7 @@
+fn with_marks_swapped(text: Str) -> Text {
+  text.split(',').map(part => part.replace(".", ",")).join(".")
+}
+
 test "numbers are read as people write them" {
   (text, expected): (Text, Number) = each(
     ("1200", 1200),
@@ -8,7 +12,8 @@ test "numbers are read as people write them" {
     ("0.000001", 0.000001),
   )
 
-  expect number(text) == expected
+  expect number(text, :point) == expected
+  expect number(with_marks_swapped(text), :comma) == expected
 }
 
 test "a number isn't guessed at, rounded or stripped of anything" {
@@ -35,15 +40,22 @@ test "a number isn't guessed at, rounded or stripped of anything" {
     "4111111111111111",
   )
 
-  expect number(text) is none
+  expect number(text, :point) is none
+  expect number(with_marks_swapped(text), :comma) is none
 }
 
 test "each number's own text reads back" (value: Number) {
-  expect number(values.Value.number(value).stored()) == value
+  text = values.Value.number(value).stored()
+  expect number(text, :point) == value
+  expect number(with_marks_swapped(text), :comma) == value
 }
 
 test "commas between thousands don't change a number" (value: Number) {
-  expect number(value.text().with_commas()) == value
+  expect number(value.text().with_commas(), :point) == value
+}
+
+test "points between thousands don't change a number with a decimal comma" (value: Number) {
+  expect number(with_marks_swapped(value.text().with_commas()), :comma) == value
 }
 
 fn read(text: Str, order: DateOrder? = none) -> Text {
@@ -104,6 +116,6 @@ test "text that isn't exactly one day has no date" {
 }
 
 test "any text is read without a panic" (text: Text) {
-  _ = number(text)
+  expect number(text, :point) == number(with_marks_swapped(text), :comma)
   expect dates(text, none).size <= 2
 }

@@ -4,7 +4,7 @@ import json { Json }
 import sha256
 import sql { Row }
 import uuid { Uuid }
-import ./free_text { DateOrder }
+import ./free_text { DateOrder, DecimalMark }
 import ./names { Name }
 import ./spelling
 import ./values { Kind, LinkNames, Value }
@@ -14,6 +14,7 @@ pub data Request {
   kind: Kind,
   links_to: Int? = none,
   date_order: DateOrder? = none,
+  decimal_mark: DecimalMark? = none,
   read_as: Map<Text, Name> = Map(),
   set_aside: Set<Text> = Set(),
 }
@@ -75,7 +76,7 @@ pub fn group(olds: [OldValue], request: Request, existing: LinkNames, seed: [u8]
     words = request.words_for(each)
     match request.kind {
       :text => outcomes[each.value] = :becomes(:text(words))
-      :number => outcomes[each.value] = to_number(words)
+      :number => outcomes[each.value] = to_number(words, request.decimal_mark)
       :date => outcomes[each.value] = to_date(words, request.date_order)
       :choice | :link => {}
     }
@@ -196,8 +197,8 @@ fn match_existing(existing: LinkNames) -> Map<Text, Outcome> {
 
 fn Request.words_for(self, each: OldValue) -> Text { @read_as.get(each.words) else each.words }
 
-fn to_number(words: Str) -> Outcome {
-  :becomes(:number(free_text.number(words) else return :set_aside(:not_a_number)))
+fn to_number(words: Str, mark: DecimalMark?) -> Outcome {
+  :becomes(:number(free_text.number(words, mark else :point) else return :set_aside(:not_a_number)))
 }
 
 fn to_date(words: Str, order: DateOrder?) -> Outcome {
@@ -278,7 +279,7 @@ pub spec fn is_right(
   text = reading(words, request)
   match request.kind {
     :text => outcome is :becomes(:text(new)) and new == text
-    :number => match free_text.number(text) {
+    :number => match free_text.number(text, request.decimal_mark else :point) {
       some(number) => outcome is :becomes(:number(new)) and new == number
       none => outcome is :set_aside(:not_a_number)
     }
