@@ -46,8 +46,8 @@ pub fn group(olds: [OldValue], request: Request, existing: LinkNames, seed: [u8]
   claim is_too_long_only_if_a_spelling_is(result.outcomes, olds, request)
   claim keeps_spellings_together(result.outcomes, olds, request)
 
-  // Whatever the rules above allow, no value is of another kind or leads nowhere, and two different
-  // things are never merged.
+  // Whatever the rules above allow, no value is of another kind or leads nowhere, two different
+  // things are never merged, and no number is a guess.
   claim every each in olds {
     if result.outcomes.get(each.value) is some(:becomes(new)) {
       is_valid(new, request.kind, existing, result.created)
@@ -55,6 +55,7 @@ pub fn group(olds: [OldValue], request: Request, existing: LinkNames, seed: [u8]
   }
 
   claim merges_only_equivalents(result.outcomes, olds, request)
+  claim guesses_no_number(result.outcomes, olds, request)
 
   needs_targets = request.kind is :choice | :link
   to_name = olds.filter(each => needs_targets and not request.set_aside.has(each.words))
@@ -388,6 +389,23 @@ pub spec fn merges_only_equivalents(
       if outcomes.get(one.value) is some(:becomes(:choice(_) | :link(_)))
           and outcomes.get(one.value) == outcomes.get(other.value) {
         spelling.key(reading(one.words, request)) == spelling.key(reading(other.words, request))
+      }
+    }
+  }
+}
+
+// Words never become a number if they could mean another, with a mark that the request leaves open.
+pub spec fn guesses_no_number(
+  outcomes: Map<Value, Outcome>,
+  olds: [OldValue],
+  request: Request,
+) -> Bool {
+  every each in olds {
+    every mark: DecimalMark {
+      if outcomes.get(each.value) is some(:becomes(:number(new)))
+          and (request.decimal_mark is none or request.decimal_mark == some(mark))
+          and free_text.number(reading(each.words, request), mark) is some(meant) {
+        new == meant
       }
     }
   }

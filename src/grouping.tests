@@ -48,6 +48,43 @@ expect results(["1,200", "ten", "n/a"], Request {
   read_as: Map.of_pairs([("ten", "10")]),
 }) == ["1200", "10", "(not_a_number)"]
 
+type Whole = Int where 0 <= it <= 2_000_000
+type Digit = Int where 0 <= it <= 9
+
+test "however an office writes a number, it never becomes another" (
+  whole: Whole,
+  digits: [Digit; 6],
+  is_negative: Bool,
+) {
+  sign = if is_negative { "-" } else { "" }
+  for places in 0..=6 {
+    fraction = digits[..places].map(digit => "{digit}").join("")
+    expected = values.from_stored(:number, "{sign}{whole}.{fraction}0").stored()
+    for (mark, decimal, thousands) in [
+      (DecimalMark.point, ".", ","),
+      (DecimalMark.point, ".", ""),
+      (DecimalMark.comma, ",", "."),
+      (DecimalMark.comma, ",", ""),
+    ] {
+      var text = sign + whole.with_commas().replace(",", thousands)
+      if places > 0 { text += decimal + fraction }
+      expect results([text], Request { kind: :number, decimal_mark: mark }) == [expected]
+
+      // Just one mark, with three digits after it, and before it up to three that aren't a zero.
+      is_doubtful = (places == 3 and 1 <= whole <= 999)
+        or (places == 0 and thousands != "" and 1000 <= whole <= 999_999)
+      unmarked = results([text], Request { kind: :number })
+      if is_doubtful {
+        expect unmarked == ["(ambiguous_number)"]
+      } else if mark is :comma and (text.has(',') or text.has('.')) {
+        expect unmarked == ["(not_a_number)"]
+      } else {
+        expect unmarked == [expected]
+      }
+    }
+  }
+}
+
 expect results(["14/3/2027", "3/4/2027", "soon"], Request { kind: :date })
   == ["2027-03-14", "(ambiguous_date)", "(not_a_date)"]
 

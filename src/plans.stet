@@ -135,6 +135,11 @@ pub fn make(before: Before, request: Request, seed: [u8]) -> Plan {
     grouping.merges_only_equivalents(result.mapping.outcomes, result.olds, request)
   }
 
+  // A text that could be either of two numbers becomes neither, unless the request says which.
+  claim if succeeds {
+    grouping.guesses_no_number(result.mapping.outcomes, result.olds, request)
+  }
+
   olds = distinct_values(before)
   check_words(request, olds)
   Grouping { outcomes, created } = grouping.group(olds, request, before.link_targets, seed)
