@@ -23,6 +23,8 @@ None.
    one that had already been sent.
 10. However many of one organization's requests are waiting or slow, they leave database
     connections for the others.
+11. A text that could be either of two numbers never becomes one unless I've said which mark is
+    meant. It's kept word for word in the review list.
 
 ## Other rules that a user would notice
 Conversions
@@ -37,8 +39,8 @@ Conversions
   aside. Otherwise a record is created with only a name, even if its type has required fields.
 - A link converts by its record's name, so links to two records of the same name become one value.
   The old records stay.
-- Nothing is rounded or guessed. "007", "$5", "1,5", a year of two digits and a date that could be
-  either of two days are set aside. A comma is only read as separating thousands.
+- Nothing is rounded or guessed. "007", "$5", a year of two digits and a date that could be either
+  of two days are set aside.
 - `read_as` and `set_aside` match old values exactly, and get 400 if one matches nothing.
 - A `contains` or a range on the converted field becomes a list of the values that pass it now. The
   view or rule is marked `is_frozen`, since values that are added later won't be on that list.

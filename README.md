@@ -80,6 +80,13 @@ number or a date) take a `value`.
 - `read_as`, such as `{"WH": "Warehouse"}`, to group or correct old values by hand
 - `set_aside`, a list of old values to send for review
 - `date_order`, as `day_first` or `month_first`, for dates such as 3/4/2027
+- `decimal_mark`, as `point` for numbers such as 1,200.50, or `comma` for 1.200,50
+
+Without a `decimal_mark`, a text that would be a different number with each mark, such as "1.200" or
+"1,200", is set aside as `ambiguous_number`, even if it was once a number. Any other is read as with
+`point`, so "12,50" is `not_a_number`. One mark serves for the whole conversion, so a field that
+mixes both needs `read_as`, whose words are read with that mark too. Numbers are always sent, shown
+and turned into words with a point.
 
 Its report has the `groups` of spellings, the values that `wont_convert` and why, the views and
 rules that are `rewritten`, and any `refusals`. A preview replies with just the report. A conversion
@@ -96,9 +103,10 @@ their quota.
 - Two values share a choice or a record just when their spellings are equivalent, after any
   `read_as`, and neither is set aside. Its name is equivalent to them too. A record is created only
   if none has such a name, and nothing is created that no value becomes.
-- A value is set aside only for the reason that's given: it was asked for, it wasn't read as a
-  number or as just one date, a spelling in its group is too long for a name, or two records have
-  its name.
+- Words never become a number if they read as a different one with a decimal mark that the request
+  leaves open.
+- A value is set aside only for the reason that's given: it was asked for, it wasn't read as just
+  one number or date, a spelling in its group is too long for a name, or two records have its name.
 - The plan is refused for duplicates just when two records would get the same value in a unique
   field, and otherwise only for a quota. A plan that's refused never reaches the function that saves
   it, and any other does.

@@ -263,3 +263,49 @@ test "a decimal mark has no effect on a conversion to another kind" {
     }
   })
 }
+
+test "the decimal mark decides what's a duplicate, and a view follows a doubtful number aside" {
+  with_server(() => {
+    ann = new_org("ann")
+    ids = stock_office(ann, ["1.200", "1200"])
+    expect ann.patch("/fields/1", `{"is_unique":true}`).status() == 204
+    _ = new_view(ann, 1, `{"op":"one_of","field":"Place","values":["1.200"]}`)
+
+    refused = request_conversion(ann, `{"kind":"number","decimal_mark":"comma"}`)
+    expect refused.status() == 409 and refused.text_at("code") == "duplicates"
+    expect request_conversion(ann, `{"kind":"number","decimal_mark":"dot"}`).status() == 400
+    expect places_of(ann, ids) == [`"1.200"`, `"1200"`]
+    expect ann.get("/views/1").json_at("filter.0.values") == `["1.200"]`
+
+    expect request_conversion(ann, `{"kind":"number"}`).status() == 201
+    expect ann.get("/views/1").json_at("filter.0.values") == `[{"set_aside":"1.200"}]`
+    expect names_in(ann.get("/views/1/records")) == "A"
+  })
+}
+
+test "a correction is read with the same decimal mark as the rest" {
+  with_server(() => {
+    ann = new_org("ann")
+    ids = stock_office(ann, ["$1,200"])
+    request = `"kind":"number","read_as":{"$1,200":"1,200"}`
+    expect ann.post("/fields/1/conversion-preview", "\{{request}}").json_at("wont_convert")
+      == `[{"words":"$1,200","records":1,"reason":"ambiguous_number"}]`
+
+    with_comma = "\{{request},\"decimal_mark\":\"comma\"}"
+    expect ann.post("/fields/1/conversion-preview", with_comma).text_at("groups.0.becomes") == "1.2"
+    expect request_conversion(ann, "\{{request},\"decimal_mark\":\"point\"}").status() == 201
+    expect places_of(ann, ids) == ["1200"]
+  })
+}
+
+test "words that were once a number need a decimal mark too" {
+  between = each(`{"kind":"text"}`, `{"kind":"choice"}`, `{"kind":"link","links_to":1}`)
+  with_server(() => {
+    ann = new_org("ann")
+    _ = new_field(ann, new_type(ann, "Equipment"), `{"name":"Place","kind":"number"}`)
+    drill = new_record(ann, 1, "Drill", `"Place":1.125`)
+    expect request_conversion(ann, between).status() == 201
+    expect request_conversion(ann, `{"kind":"number"}`).status() == 201
+    expect places_of(ann, [drill]) == ["ambiguous_number: 1.125"]
+  })
+}

@@ -24,7 +24,15 @@ pub Request is Json
 // `records` is 0 for a value that's only an unused choice, or named by a view or a rule.
 pub data OldValue { value: Value, words: Text, records: Int }
 
-pub type Reason = requested | not_a_number | not_a_date | ambiguous_date | too_long | ambiguous_name
+pub type Reason =
+  | requested
+  | not_a_number
+  | ambiguous_number
+  | not_a_date
+  | ambiguous_date
+  | too_long
+  | ambiguous_name
+
 pub Reason is Json, Row
 
 pub type Outcome = becomes(Value) | set_aside(Reason)
@@ -199,7 +207,12 @@ fn match_existing(existing: LinkNames) -> Map<Text, Outcome> {
 fn Request.words_for(self, each: OldValue) -> Text { @read_as.get(each.words) else each.words }
 
 fn to_number(words: Str, mark: DecimalMark?) -> Outcome {
-  :becomes(:number(free_text.number(words, mark else :point) else return :set_aside(:not_a_number)))
+  number = free_text.number(words, mark else :point) else return :set_aside(:not_a_number)
+  if mark is none and free_text.number(words, :comma) is some(other) and other != number {
+    return :set_aside(:ambiguous_number)
+  }
+
+  :becomes(:number(number))
 }
 
 fn to_date(words: Str, order: DateOrder?) -> Outcome {
@@ -281,7 +294,11 @@ pub spec fn is_right(
   match request.kind {
     :text => outcome is :becomes(:text(new)) and new == text
     :number => match free_text.number(text, request.decimal_mark else :point) {
-      some(number) => outcome is :becomes(:number(new)) and new == number
+      some(number) => if request.decimal_mark is none and is_either_of_two_numbers(text) {
+        outcome is :set_aside(:ambiguous_number)
+      } else {
+        outcome is :becomes(:number(new)) and new == number
+      }
       none => outcome is :set_aside(:not_a_number)
     }
     :date => match free_text.dates(text, request.date_order) {
@@ -291,6 +308,12 @@ pub spec fn is_right(
     }
     :choice | :link => is_right_target(outcome, spelling.key(text), request.kind, existing, created)
   }
+}
+
+pub spec fn is_either_of_two_numbers(text: Text) -> Bool {
+  free_text.number(text, :point) is some(one)
+    and free_text.number(text, :comma) is some(other)
+    and one != other
 }
 
 // A target's name is equivalent to the spelling, and it's only new if no record has such a name.

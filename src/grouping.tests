@@ -45,6 +45,7 @@ test "a text that's too long for a name is set aside, and isn't cut" {
 
 expect results(["1,200", "ten", "n/a"], Request {
   kind: :number,
+  decimal_mark: :point,
   read_as: Map.of_pairs([("ten", "10")]),
 }) == ["1200", "10", "(not_a_number)"]
 

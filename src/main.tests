@@ -12,7 +12,7 @@ import ./scene {
 
 with scenarios
 
-const to_number: Str = `{"kind":"number"}`
+const to_number: Str = `{"kind":"number","decimal_mark":"point"}`
 
 // Field 1 is Price, a text that view 1 tests. Returns the id of the record whose price converts.
 fn stock_office(ann: TestClient) -> Text {
