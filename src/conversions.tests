@@ -309,3 +309,38 @@ test "words that were once a number need a decimal mark too" {
     expect places_of(ann, [drill]) == ["ambiguous_number: 1.125"]
   })
 }
+
+// ## The bounds of ranges
+
+// Place is a number, which records A, B and C hold as 101, 105 and 120. View 1 asks for those from
+// 100 to 110.5, and type 2 is Rooms.
+fn stock_rooms(ann: TestClient) {
+  for name in ["Equipment", "Rooms"] { _ = new_type(ann, name) }
+  _ = new_field(ann, 1, `{"name":"Place","kind":"number"}`)
+  for (name, room) in [("A", 101), ("B", 105), ("C", 120)] {
+    _ = new_record(ann, 1, name, "\"Place\":{room}")
+  }
+
+  from = `{"op":"at_least","field":"Place","value":100}`
+  to = `{"op":"at_most","field":"Place","value":110.5}`
+  _ = new_view(new_member(ann, "bo"), 1, "{from},{to}")
+}
+
+test "a range's bounds don't become records or choices" {
+  is_link = each(true, false)
+  kind: Str = if is_link { `"kind":"link","links_to":2` } else { `"kind":"choice"` }
+  with_server(() => {
+    ann = new_org("ann")
+    stock_rooms(ann)
+    expect request_conversion(ann, "\{{kind}}").status() == 201
+    if is_link {
+      expect names_in(ann.get("/types/2/records")) == "101 105 120"
+    } else {
+      expect ann.get("/fields/1/choices").json_at("items")
+        == `[{"label":"101"},{"label":"105"},{"label":"120"}]`
+    }
+
+    expect ann.get("/views/1").json_at("is_frozen") == "true"
+    expect names_in(ann.get("/views/1/records")) == "A B"
+  })
+}
