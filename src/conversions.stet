@@ -109,23 +109,13 @@ fn load(edit tx: Tx, member: Member, field: Field, request: Request) -> Before {
     fail error.conflict("The field is already of that kind.", code: "wrong_kind")
   }
 
-  held = field_values.of_field(edit tx, member, field)
-  filters = filters_on(edit tx, member, field)
-  labels = tx.all<Text>("select label from {member.choices()} where field_id = {field.id}")
-  var unheld = Set.of(labels.map(label => Value.choice(label)))
-  for _, filter in filters {
-    for condition in filter.conditions {
-      if condition.field_id == field.id { unheld.extend(condition.test.operands()) }
-    }
-  }
-
   Before {
     field_id: field.id,
     is_unique: field.is_unique,
-    held,
-    unheld: unheld.keys(),
+    held: field_values.of_field(edit tx, member, field),
+    choices: tx.all<Text>("select label from {member.choices()} where field_id = {field.id}"),
     link_names: field_values.names_of_type(edit tx, member, field.links_to),
-    filters,
+    filters: filters_on(edit tx, member, field),
     link_targets: field_values.names_of_type(edit tx, member, request.links_to),
   }
 }

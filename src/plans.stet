@@ -21,8 +21,8 @@ pub data Before {
   field_id: Int,
   is_unique: Bool,
   held: Map<Uuid, Value>,          // by record id
-  unheld: List<Value>,             // its choices, and the values that its filters name
-  link_names: LinkNames,           // for the links among those values
+  choices: List<Text>,             // by their labels, even those that no record holds
+  link_names: LinkNames,           // for the links that it holds, or that its filters name
   filters: Map<FilterId, Filter>,  // those that test this field
   link_targets: LinkNames,         // the records that the new kind could link to
 }
@@ -140,6 +140,20 @@ pub fn make(before: Before, request: Request, seed: [u8]) -> Plan {
     grouping.guesses_no_number(result.mapping.outcomes, result.olds, request)
   }
 
+  // Nothing is created for a value that the field never had, such as a range's bound. Nor is such a
+  // value in the mapping, which the rewritten lists are made from.
+  claim if succeeds {
+    every target, _ in result.created {
+      any value, outcome in result.mapping.outcomes {
+        is_old_value(value, before) and outcome is :becomes(new) and new == target
+      }
+    }
+  }
+
+  claim if succeeds {
+    every value, _ in result.mapping.outcomes { is_old_value(value, before) }
+  }
+
   olds = distinct_values(before)
   check_words(request, olds)
   Grouping { outcomes, created } = grouping.group(olds, request, before.link_targets, seed)
@@ -160,18 +174,31 @@ pub fn make(before: Before, request: Request, seed: [u8]) -> Plan {
   Plan { olds, mapping, created, moves: moved, filters, oversized, refusals }
 }
 
-// The list has each value that's held or named just once, with its words and how many records hold
-// it.
+spec fn is_old_value(value: Value, before: Before) -> Bool {
+  (any _, held in before.held { held == value }) or is_listed(value, before)
+}
+
+// It's one of the field's choices, or a `one_of` or a `none_of` on the field names it.
+spec fn is_listed(value: Value, before: Before) -> Bool {
+  (value is :choice(label) and before.choices.has(label)) or any _, filter in before.filters {
+    any condition in filter.conditions {
+      condition.field_id == before.field_id
+        and condition.test is :one_of(cells) | :none_of(cells)
+        and cells.has(:holds(value))
+    }
+  }
+}
+
+// The list has each old value just once, with its words and how many records hold it.
 pub spec fn lists_each_value(olds: [OldValue], before: Before) -> Bool {
-  (every _, value in before.held {
-    any each in olds { each.value == value }
-  })
-    and (every value in before.unheld {
+  (every value: Value {
+    if is_old_value(value, before) {
       any each in olds { each.value == value }
-    })
+    }
+  })
     and olds.all_distinct(each => each.value)
     and every each in olds {
-      (each.records > 0 or before.unheld.has(each.value))
+      is_old_value(each.value, before)
         and moves.is_word_for_word(each.words, each.value, before.link_names)
         and each.records == holders_of(each.value, before.held)
     }
@@ -183,14 +210,15 @@ fn distinct_values(before: Before) -> List<OldValue> {
 
   var counts = count_holders(before.held)
   spec held_counts = counts
-  for at, value in before.unheld {
+  listed = listed_values(before)
+  for value in listed {
     invariant every counted, count in counts {
       count == (held_counts.get(counted) else 0)
-        and (held_counts.has(counted) or before.unheld.has(counted))
+        and (held_counts.has(counted) or listed.has(counted))
     }
 
     invariant every counted, _ in held_counts { counts.has(counted) }
-    invariant every done in before.unheld[..at] { counts.has(done) }
+    invariant every done in listed { _rest.has(done) or counts.has(done) }
 
     _ = counts.get_or_insert(value, 0)
   }
@@ -204,6 +232,20 @@ fn distinct_values(before: Before) -> List<OldValue> {
   olds.sort_by(each => each.words[..])
   proof permutation_distinct(olds, unsorted, each => each.value)
   olds
+}
+
+// These are converted even if no record holds them.
+fn listed_values(before: Before) -> Set<Value> {
+  claim every value: Value { result.has(value) == is_listed(value, before) }
+
+  var listed = Set.of(before.choices.map(label => Value.choice(label)))
+  for _, filter in before.filters {
+    for condition in filter.conditions {
+      if condition.field_id == before.field_id { listed.extend(condition.test.operands()) }
+    }
+  }
+
+  listed
 }
 
 spec fn holders_of(value: Value, held: Map<Uuid, Value>) -> Int {

@@ -1,4 +1,4 @@
-import ./conditions { Condition }
+import ./conditions { Condition, Test }
 
 fn with_texts(texts: [Text]) -> Before {
   var held = Map<Uuid, Value>()
@@ -7,11 +7,18 @@ fn with_texts(texts: [Text]) -> Before {
     field_id: 1,
     is_unique: false,
     held,
-    unheld: [],
+    choices: [],
     link_names: Map(),
     filters: Map(),
     link_targets: Map(),
   }
+}
+
+const view = FilterId { kind: :view, id: 7 }
+
+fn Before.with_view(self, test: Test) -> Before {
+  filter = Filter { conditions: [Condition { field_id: @field_id, test }] }
+  Before { ..self, filters: Map.of_pairs([(view, filter)]) }
 }
 
 fn refusals(before: Before, request: Request) -> List<Refusal> {
@@ -24,8 +31,8 @@ test "grouped spellings are duplicates only in a unique field, and only if two r
   expect refusals(before, to_choice) == []
   expect refusals(Before { ..before, is_unique: true }, to_choice) == [:duplicates]
 
-  named_by_a_view = Before { ..with_texts(["A1"]), is_unique: true, unheld: [:text("a1")] }
-  expect refusals(named_by_a_view, to_choice) == []
+  named_by_a_view = with_texts(["A1"]).with_view(:one_of([:holds(:text("a1"))]))
+  expect refusals(Before { ..named_by_a_view, is_unique: true }, to_choice) == []
 }
 
 test "a conversion can't take a field or a type past its quota" {
@@ -40,12 +47,9 @@ test "a conversion can't take a field or a type past its quota" {
 }
 
 test "a search that would freeze into too long a list refuses the conversion" {
-  id = FilterId { kind: :view, id: 7 }
-  search = Filter { conditions: [Condition { field_id: 1, test: :contains("x") }] }
   texts = List.filled_by(200, n => "{n}" + "x".repeat(900))
-  before = Before { ..with_texts(texts), filters: Map.of_pairs([(id, search)]) }
-  plan = make(before, Request { kind: :number }, "seed")
-  expect plan.refusals == [:filter_too_large] and plan.oversized == [id]
+  plan = make(with_texts(texts).with_view(:contains("x")), Request { kind: :number }, "seed")
+  expect plan.refusals == [:filter_too_large] and plan.oversized == [view]
 }
 
 expect make(

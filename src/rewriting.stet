@@ -50,6 +50,17 @@ pub fn rewrite(test: Test, mapping: Mapping) -> Test {
     }
   }
 
+  // The new list has nothing but what became of the old values that the test picked out.
+  claim if result is :one_of(cells) | :none_of(cells) {
+    every new in cells {
+      any cell: Cell {
+        is_known(cell, mapping)
+          and after(cell, mapping) == new
+          and test.matches(cell) != (test is :none_of(_))
+      }
+    }
+  }
+
   claim if test is :none_of(_) { result is :none_of(_) } else { result is :one_of(_) }
 
   // Folding is slow, and hundreds of views may search one field, so it's never done for each value.
