@@ -25,6 +25,8 @@ None.
     connections for the others.
 11. A text that could be either of two numbers never becomes one unless I've said which mark is
     meant. It's kept word for word in the review list.
+12. A conversion never creates a choice or a record just because a range begins or ends there, and
+    that range's view or rule still picks out the same records, as rule 4 says.
 
 ## Other rules that a user would notice
 Conversions
@@ -33,6 +35,8 @@ Conversions
   administrator groups any others by hand.
 - A value that only a `one_of` or a `none_of` names gets a target. So a typo in a view can become a
   choice or a record, unless the administrator sets it aside.
+- A range's bound isn't an old value, unless a record holds it or a `one_of` or `none_of` on that
+  field names it. So it gets no target, counts toward no quota, and isn't in the report or any list.
 - A new choice or record takes its group's commonest spelling, with its spaces tidied, unless
   `read_as` gives one. The other spellings are in the report, but aren't stored.
 - A link goes to the existing record whose name is equivalent. If there are two, the value is set
@@ -42,8 +46,9 @@ Conversions
 - Nothing is rounded or guessed. "007", "$5", a year of two digits and a date that could be either
   of two days are set aside.
 - `read_as` and `set_aside` match old values exactly, and get 400 if one matches nothing.
-- A `contains` or a range on the converted field becomes a list of the values that pass it now. The
-  view or rule is marked `is_frozen`, since values that are added later won't be on that list.
+- A `contains` or a range on the converted field becomes a `one_of` of the old values that pass it,
+  which is empty if none do. The view or rule is marked `is_frozen`, since values that are added
+  later won't be on that list.
 - A conversion is refused if a rewritten filter would go past its quota, which is about 4,000 short
   values or 2,000 links. The view or rule has to be changed or deleted first.
 - Grouping can extend a rule to records that don't meet it. That doesn't refuse the conversion.

@@ -96,13 +96,15 @@ their quota.
 
 ## What's proved, and what isn't
 **Proved,** of the plan that a conversion works out from the data that it has loaded:
+- The old values are just those that records hold, the field's choices, and those that a `one_of` or
+  a `none_of` on the field names. Being a range's bound doesn't make a value one of them.
 - Each old value is either converted or kept word for word, and no record gains a value.
 - A converted value is of the kind that was asked for. A text keeps its words, and a number or a
   date is what its words were read as, after any `read_as`. A choice is one that the plan creates,
   and a link points at a record that was loaded or that the plan creates.
 - Two values share a choice or a record just when their spellings are equivalent, after any
   `read_as`, and neither is set aside. Its name is equivalent to them too. A record is created only
-  if none has such a name, and nothing is created that no value becomes.
+  if none has such a name, and nothing is created that no old value becomes.
 - Words never become a number if they read as a different one with a decimal mark that the request
   leaves open.
 - A value is set aside only for the reason that's given: it was asked for, it wasn't read as just
@@ -115,7 +117,8 @@ their quota.
 - A rewritten condition gives each record the same answer as before, unless its value was grouped
   with one that got the other answer, or both are now set aside with the same words, even by
   different conversions. Even then, nothing that a condition asked for drops out, and nothing that
-  it excluded gets in. No condition is dropped from a filter.
+  it excluded gets in. Its new list has only what became of what it listed, or of the old values
+  that passed its search or range. No condition is dropped from a filter.
 - The report lists each old value once, with how many records hold it and what the plan does with
   it. Its totals, refusals, duplicates and rewritten filters are the plan's, and a conversion saves
   the plan that it made the report from.
@@ -151,9 +154,9 @@ routes do. They don't look at rows that were saved before they were added, until
 **Only tested:**
 - Which spellings are equivalent, which of them names a group, and how numbers and dates are read
   and written.
-- Loading a plan's views, rules and link targets, saving its rewritten filters and `is_frozen`, and
-  sending its report. A preview's report is compared with the conversion's, and with what the
-  records then hold, for every pair of kinds.
+- Loading a plan's choices, views, rules and link targets, saving its rewritten filters and
+  `is_frozen`, and sending its report. A preview's report is compared with the conversion's, and
+  with what the records then hold, for every pair of kinds.
 - That a filter's SQL agrees with the conditions that the proofs are about. Each test of each kind
   is tried on a list of awkward values, and filters of several conditions on generated ones.
 - Refusing a write that leaves a required field empty.

@@ -53,15 +53,36 @@ fn is_at_most(low: Value, high: Value) -> Bool {
   }
 }
 
-// The values that the test names.
-pub fn Test.operands(self) -> List<Value> {
+// Whether a `one_of` or a `none_of` on this field names the value.
+pub spec fn lists(filter: Filter, field_id: Int, value: Value) -> Bool {
+  any condition in filter.conditions {
+    condition.field_id == field_id
+      and condition.test is :one_of(cells) | :none_of(cells)
+      and cells.has(:holds(value))
+  }
+}
+
+pub fn Filter.listed_for(self, field_id: Int) -> List<Value> {
+  claim every value: Value { result.has(value) == lists(self, field_id, value) }
+
+  var listed = List<Value>()
+  for condition in @conditions {
+    if condition.field_id == field_id { listed.append(condition.test.listed()) }
+  }
+
+  listed
+}
+
+// The values in the test's list. A range's bound isn't one, since it only says where values stop.
+pub fn Test.listed(self) -> List<Value> {
   match self {
     :one_of(cells) | :none_of(cells) => values_in(cells)
-    :contains(_) => []
-    :at_least(bound) | :at_most(bound) => [bound]
+    :contains(_) | :at_least(_) | :at_most(_) => []
   }
 }
 
 pub fn values_in(cells: [Cell]) -> List<Value> {
+  claim every value: Value { result.has(value) == cells.has(:holds(value)) }
+
   cells.filter_map(cell => if cell is :holds(value) { some(value) } else { none })
 }

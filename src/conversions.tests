@@ -332,6 +332,7 @@ test "a range's bounds don't become records or choices" {
   with_server(() => {
     ann = new_org("ann")
     stock_rooms(ann)
+    expect request_conversion(ann, "\{{kind},\"set_aside\":[\"110.5\"]}").status() == 400
     expect request_conversion(ann, "\{{kind}}").status() == 201
     if is_link {
       expect names_in(ann.get("/types/2/records")) == "101 105 120"
@@ -342,5 +343,66 @@ test "a range's bounds don't become records or choices" {
 
     expect ann.get("/views/1").json_at("is_frozen") == "true"
     expect names_in(ann.get("/views/1/records")) == "A B"
+  })
+}
+
+test "whatever the new kind, a bound isn't in the report or a list, and can't be named" {
+  kind = each(`"kind":"text"`, `"kind":"date"`, `"kind":"choice"`, `"kind":"link","links_to":2`)
+  with_server(() => {
+    ann = new_org("ann")
+    stock_rooms(ann)
+    for route in ["conversion-preview", "conversions"] {
+      for (input, named) in [("set_aside", `["110.5"]`), ("read_as", `{"100":"101"}`)] {
+        reply = ann.post("/fields/1/{route}", "\{{kind},\"{input}\":{named}}")
+        expect reply.status() == 400 and reply.text_at("field") == input
+      }
+    }
+
+    reply = request_conversion(ann, "\{{kind}}")
+    expect reply.int_at("report.groups.size") + reply.int_at("report.wont_convert.size") == 3
+    view = ann.get("/views/1")
+    expect view.int_at("filter.0.values.size") == 3 and view.int_at("filter.1.values.size") == 2
+    expect names_in(ann.get("/views/1/records")) == "A B"
+  })
+}
+
+test "a bound is an old value if a list on the same field names it" {
+  op = each("one_of", "none_of")
+  with_server(() => {
+    ann = new_org("ann")
+    stock_rooms(ann)
+    _ = new_field(ann, 1, `{"name":"Weight","kind":"number"}`)
+    _ = new_view(
+      ann,
+      1,
+      "\{\"op\":\"{op}\",\"field\":\"Place\",\"values\":[100]},"
+        + `{"op":"one_of","field":"Weight","values":[110.5]}`,
+    )
+
+    expect request_conversion(ann, `{"kind":"choice"}`).status() == 201
+    expect ann.get("/fields/1/choices").json_at("items")
+      == `[{"label":"100"},{"label":"101"},{"label":"105"},{"label":"120"}]`
+    expect ann.get("/views/1").json_at("filter.0.values") == `["100","101","105","120"]`
+    expect ann.get("/views/1").json_at("filter.1.values") == `["100","101","105"]`
+  })
+}
+
+test "a range that no old value passes is frozen into an empty list" {
+  with_server(() => {
+    ann = new_org("ann")
+    _ = new_field(ann, new_type(ann, "Equipment"), `{"name":"Due","kind":"date"}`)
+    _ = new_field(ann, 1, `{"name":"Serial","kind":"text"}`)
+    _ = new_record(ann, 1, "Drill", `"Due":"2027-03-01"`)
+    rule = `{"field":"Serial","when":[{"op":"at_least","field":"Due","value":"2028-01-01"}]}`
+    expect ann.post("/types/1/rules", rule).status() == 201
+
+    reply = request_conversion(ann, `{"kind":"choice"}`)
+    expect reply.json_at("report.rewritten") == `[{"kind":"rule","id":1,"is_frozen":true}]`
+    expect not reply.contains("2028-01-01")
+    expect ann.get("/fields/1/choices").json_at("items") == `[{"label":"2027-03-01"}]`
+    rules = ann.get("/types/1/rules")
+    expect rules.json_at("items.0.when") == `[{"op":"one_of","field":"Due","values":[]}]`
+    expect rules.json_at("items.0.is_frozen") == "true"
+    expect names_in(ann.get("/rules/1/records")) == ""
   })
 }

@@ -89,8 +89,8 @@ pub fn show(
   its_fields: [Field],
   filter: Filter,
 ) -> List<JsonCondition> {
-  operands = filter.conditions.flat_map(condition => condition.test.operands())
-  link_names = field_values.link_names(edit tx, member, operands)
+  listed = filter.conditions.flat_map(condition => condition.test.listed())
+  link_names = field_values.link_names(edit tx, member, listed)
   filter.conditions.map(condition => {
     show_test(fields.with_id(its_fields, condition.field_id).name, condition.test, link_names)
   })

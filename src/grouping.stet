@@ -21,7 +21,7 @@ pub data Request {
 
 pub Request is Json
 
-// `records` is 0 for a value that's only an unused choice, or named by a view or a rule.
+// `records` is 0 for a value that's only an unused choice, or in the list of a view or a rule.
 pub data OldValue { value: Value, words: Text, records: Int }
 
 pub type Reason =
@@ -50,6 +50,7 @@ pub fn group(olds: [OldValue], request: Request, existing: LinkNames, seed: [u8]
   }
 
   claim every target, name in result.created { may_create(target, name, request.kind, existing) }
+  claim decides_only_for(result.outcomes, olds)
   claim creates_only_whats_used(result.outcomes, result.created, olds)
   claim is_too_long_only_if_a_spelling_is(result.outcomes, olds, request)
   claim keeps_spellings_together(result.outcomes, olds, request)
@@ -71,6 +72,7 @@ pub fn group(olds: [OldValue], request: Request, existing: LinkNames, seed: [u8]
   spec found = targets
   var outcomes = targets
   for at, each in olds {
+    invariant decides_only_for(outcomes, olds)
     invariant every named in to_name { outcomes.get(named.value) == found.get(named.value) }
     invariant every done in olds[..at] {
       outcomes.get(done.value) is some(outcome)
@@ -111,6 +113,7 @@ fn find_targets(olds: [OldValue], request: Request, existing: LinkNames, seed: [
   }
 
   claim every target, name in result.created { may_create(target, name, request.kind, existing) }
+  claim decides_only_for(result.outcomes, olds)
   claim creates_only_whats_used(result.outcomes, result.created, olds)
   claim is_too_long_only_if_a_spelling_is(result.outcomes, olds, request)
   claim keeps_spellings_together(result.outcomes, olds, request)
@@ -135,6 +138,7 @@ fn find_targets(olds: [OldValue], request: Request, existing: LinkNames, seed: [
       }
     }
 
+    invariant decides_only_for(outcomes, olds)
     invariant creates_only_whats_used(outcomes, created, olds)
     invariant is_too_long_only_if_a_spelling_is(outcomes, olds, request)
     invariant keeps_spellings_together(outcomes, olds, request)
@@ -354,6 +358,12 @@ pub spec fn may_create(target: Value, name: Text, kind: Kind, existing: LinkName
     :choice(label) => kind is :choice and label == name
     :link(id) => kind is :link and not existing.has(id)
     else => false
+  }
+}
+
+spec fn decides_only_for(outcomes: Map<Value, Outcome>, olds: [OldValue]) -> Bool {
+  every value, _ in outcomes {
+    any each in olds { each.value == value }
   }
 }
 

@@ -180,13 +180,8 @@ spec fn is_old_value(value: Value, before: Before) -> Bool {
 
 // It's one of the field's choices, or a `one_of` or a `none_of` on the field names it.
 spec fn is_listed(value: Value, before: Before) -> Bool {
-  (value is :choice(label) and before.choices.has(label)) or any _, filter in before.filters {
-    any condition in filter.conditions {
-      condition.field_id == before.field_id
-        and condition.test is :one_of(cells) | :none_of(cells)
-        and cells.has(:holds(value))
-    }
-  }
+  (value is :choice(label) and before.choices.has(label))
+    or any _, filter in before.filters { conditions.lists(filter, before.field_id, value) }
 }
 
 // The list has each old value just once, with its words and how many records hold it.
@@ -239,12 +234,7 @@ fn listed_values(before: Before) -> Set<Value> {
   claim every value: Value { result.has(value) == is_listed(value, before) }
 
   var listed = Set.of(before.choices.map(label => Value.choice(label)))
-  for _, filter in before.filters {
-    for condition in filter.conditions {
-      if condition.field_id == before.field_id { listed.extend(condition.test.operands()) }
-    }
-  }
-
+  for _, filter in before.filters { listed.extend(filter.listed_for(before.field_id)) }
   listed
 }
 

@@ -46,6 +46,21 @@ test "a conversion can't take a field or a type past its quota" {
   expect refusals(Before { ..with_texts(["a", "b"]), link_targets }, to_link) == [:too_many_targets]
 }
 
+test "a range's bound counts toward no quota, unless a record holds it" {
+  held = Map.of_pairs(List.filled_by(10_000, n => {
+    (Uuid { high: 0, low: u64(n) }, Value.number(values.Number.units(n + 1)))
+  }))
+
+  var full = Before { ..with_texts([]), held }.with_view(:at_most(:number(0)))
+  full.link_targets =
+    Map.of_pairs(List.filled_by(40_000, n => (Uuid { high: 1, low: u64(n) }, "Room {n}")))
+  request = each(Request { kind: :choice }, Request { kind: :link, links_to: 2 })
+  expect refusals(full, request) == []
+
+  full.held[Uuid { high: 2, low: 0 }] = :number(0)
+  expect refusals(full, request) == [:too_many_targets]
+}
+
 test "a search that would freeze into too long a list refuses the conversion" {
   texts = List.filled_by(200, n => "{n}" + "x".repeat(900))
   plan = make(with_texts(texts).with_view(:contains("x")), Request { kind: :number }, "seed")
