@@ -1,18 +1,21 @@
 # Notes
 
 ## Open questions about the spec
-None.
+1. Should a cleanup's `read_as` give a text of over 200 bytes? It gets 400, as in a conversion.
+2. Should a cleanup's report tell apart an old value and waiting words that are spelled the same, or
+   two linked records of one name? It lists those words once, and adds up their records.
 
 ## Rules that must always hold
 1. When I convert a field, each old value is either converted or kept word for word in the review
    list.
-2. A field that I've marked unique never has duplicates, and a conversion that would make some is
-   refused.
+2. A field that I've marked unique never has duplicates, and a conversion or a cleanup that would
+   make some is refused.
 3. A link, whether in a record, a view or a rule, never points at another organization's record, at
    one of the wrong type, or at one that's gone.
 4. After a conversion, my views show the same records and my rules apply to the same records, apart
    from those whose spellings were grouped together, or were set aside with the same words.
-5. A conversion happens completely or not at all, even if others are editing or the server dies.
+5. A conversion or a cleanup happens completely or not at all, even if others are editing or the
+   server dies.
 6. Nobody outside my organization sees or changes its data, and only administrators change its
    fields and rules.
 7. A converted value is of the kind that I asked for, and shares a choice or a record only with
@@ -27,6 +30,10 @@ None.
     meant. It's kept word for word in the review list.
 12. A conversion never creates a choice or a record just because a range begins or ends there, and
     that range's view or rule still picks out the same records, as rule 4 says.
+13. A cleanup changes only the values that I named. Every other value, choice and review item stays
+    exactly as it was.
+14. Each value that I name in a cleanup becomes what the report says, or is kept word for word in
+    the review list. A record that passed a `one_of` still passes it, unless its item was dismissed.
 
 ## Other rules that a user would notice
 Conversions
@@ -54,9 +61,18 @@ Conversions
 - Grouping can extend a rule to records that don't meet it. That doesn't refuse the conversion.
 - A conversion is planned afresh, so it covers edits that were made since its preview.
 
+Cleanups
+- `retry` passes over words that are in `set_aside`, so items that already have them are left alone.
+- A list that would have the same entries, as when it names both sides of a swap, isn't rewritten.
+- A `{"set_aside": words}` entry follows its words only if an open item has them.
+- In `rewritten`, `is_frozen` says whether this request froze the view or rule, so it's false.
+- A choice that's removed and then made again, as in a swap, is reported as new.
+- Among the field's conversions, a cleanup's `old_values` is its report's `converted` plus
+  `set_aside`. An item that stays open keeps its `conversion_id`.
+
 The review list
 - A value that's set aside stays so through later conversions, until a member writes a new value or
-  dismisses it. Writing null doesn't settle it. It doesn't count toward duplicates.
+  dismisses it, or a cleanup settles it. Writing null doesn't. It doesn't count toward duplicates.
 - A required value that's set aside counts as filled in until someone settles it.
 - Values that were set aside with the same words, even by different conversions, are the same value
   to views and rules. A view of either shows both, and the report doesn't say so.
@@ -69,7 +85,8 @@ Records, views and rules
 - A record can't be deleted while another links to it, or a view or a rule names it.
 - Everyone in an organization sees its views. A member's views are deleted when they're removed.
 - A member belongs to one organization, and administrators can't remove themselves.
-- Types, fields and choices can't be deleted, and only fields and records can be renamed.
+- Types and fields can't be deleted, and types can't be renamed. Short of a conversion, only a
+  cleanup removes or renames a choice.
 - Apart from records' ids, ids are numbered across all organizations, so a gap may show how busy the
   others are. It doesn't show who added anything, or what it says.
 
