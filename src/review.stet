@@ -1,6 +1,7 @@
 // The review list, where a conversion keeps the values that it couldn't convert. Settling an
 // item changes only its status, so its words stay for as long as its record does.
 import error
+import format
 import json { Json }
 import sql { Row }
 import uuid { Uuid }
@@ -72,6 +73,9 @@ pub fn mark_replaced(edit tx: Tx, member: Member, record_id: Uuid, field_id: Int
     """)
 }
 
+data NamedItem { item: format.Flat<Item>, record_name: Text }
+NamedItem is Json, Row
+
 data Wanted is http.Query { status: Status = :open }
 
 fn list_items(
@@ -80,10 +84,14 @@ fn list_items(
   id: Int,
   wanted: Wanted,
   paging: owned.Wanted<1000>,
-) -> Page<Item> {
+) -> Page<NamedItem> {
   field = fields.find(edit tx, member, id)
   items = member.review_items().where("field_id = {field.id} and status = {wanted.status}")
-  tx.page<Item>(items, "id", paging.page())
+  named: sql.Rows<NamedItem> = """
+    select *, (select name from {member.records()} where record.id = review_item.record_id) as record_name
+    from {items}
+    """
+  tx.page<NamedItem>(named, "id", paging.page())
 }
 
 // This leaves the field empty, so the rules apply as they do to any other edit.

@@ -35,6 +35,23 @@ test "a record's detail shows what was set aside, until a new value replaces it"
   })
 }
 
+test "each item in the review list has its record's current name" {
+  with_server(() => {
+    ann = new_org("ann")
+    (saw, vise) = convert_prices(ann, () => {})
+    first = ann.get("/fields/1/review?limit=1")
+    second = ann.get("/fields/1/review?after={first.text_at("next")}")
+    listed = Map.of([first, second], page => {
+      (page.text_at("items.0.record_id"), page.text_at("items.0.record_name"))
+    })
+
+    expect listed == Map.of_pairs([(saw, "Saw"), (vise, "Vise")])
+
+    expect ann.patch("/records/{saw}", `{"name":"Jigsaw","values":{"Price":9}}`).status() == 200
+    expect ann.get("/fields/1/review?status=replaced").text_at("items.0.record_name") == "Jigsaw"
+  })
+}
+
 test "views still find a value that's set aside, even after another conversion" {
   with_server(() => {
     ann = new_org("ann")
