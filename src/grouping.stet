@@ -40,8 +40,11 @@ pub type Outcome = becomes(Value) | set_aside(Reason)
 // `created` has each choice or record that has to be added, with its name.
 pub data Grouping { outcomes: Map<Value, Outcome>, created: Map<Value, Text> }
 
-// `existing` has the records that a link could point at. New records get their ids from `seed`.
-pub fn group(olds: [OldValue], request: Request, existing: LinkNames, seed: [u8]) -> Grouping {
+// The records that a link could point at, and the labels of the choices that a pick list keeps.
+pub data Existing { records: LinkNames, choices: List<Text> = [] }
+
+// New records get their ids from `seed`.
+pub fn group(olds: [OldValue], request: Request, existing: Existing, seed: [u8]) -> Grouping {
   proved require has_one_wording_each(olds)
 
   claim every each in olds {
@@ -97,7 +100,7 @@ pub fn group(olds: [OldValue], request: Request, existing: LinkNames, seed: [u8]
 }
 
 // Gives each group of equivalent spellings its choice or record.
-fn find_targets(olds: [OldValue], request: Request, existing: LinkNames, seed: [u8]) -> Grouping {
+fn find_targets(olds: [OldValue], request: Request, existing: Existing, seed: [u8]) -> Grouping {
   proved require olds.is_empty() or request.kind is :choice | :link
   proved require has_one_wording_each(olds)
 
@@ -118,7 +121,12 @@ fn find_targets(olds: [OldValue], request: Request, existing: LinkNames, seed: [
   claim is_too_long_only_if_a_spelling_is(result.outcomes, olds, request)
   claim keeps_spellings_together(result.outcomes, olds, request)
 
-  matched = if request.kind is :link { match_existing(existing) } else { Map() }
+  matched = if request.kind is :link {
+    match_records(existing.records)
+  } else {
+    match_choices(existing.choices)
+  }
+
   var outcomes = Map<Value, Outcome>(), created = Map<Value, Text>()
   groups = olds.group_by(each => spelling.key(request.words_for(each)))
   for key, members in groups {
@@ -178,7 +186,7 @@ fn assign(edit outcomes: Map<Value, Outcome>, members: [OldValue], outcome: Outc
 }
 
 // What a spelling becomes if it's equivalent to an existing record's name, by its key.
-fn match_existing(existing: LinkNames) -> Map<Text, Outcome> {
+fn match_records(existing: LinkNames) -> Map<Text, Outcome> {
   claim every _, name in existing { result.has(spelling.key(name)) }
   claim every key, outcome in result { is_right_match(outcome, key, existing) }
 
@@ -205,6 +213,16 @@ fn match_existing(existing: LinkNames) -> Map<Text, Outcome> {
     by_key[key] = if by_key.has(key) { :set_aside(:ambiguous_name) } else { :becomes(:link(id)) }
   }
 
+  by_key
+}
+
+// The same for choices, no two of which are equivalent.
+fn match_choices(labels: [Text]) -> Map<Text, Outcome> {
+  claim every label in labels { result.has(spelling.key(label)) }
+  claim every key, outcome in result { is_right_choice(outcome, key, labels) }
+
+  var by_key = Map<Text, Outcome>()
+  for label in labels { by_key[spelling.key(label)] = :becomes(:choice(label)) }
   by_key
 }
 
@@ -261,7 +279,7 @@ fn create(
   edit created: Map<Value, Text>,
   name: Str,
   kind: Kind,
-  existing: LinkNames,
+  existing: Existing,
   seed: [u8],
 ) -> Outcome {
   if name.size > names.max_name_bytes { return :set_aside(:too_long) }
@@ -272,7 +290,7 @@ fn create(
   }
 
   // This rests on a hash, so it's checked here and not proved.
-  if created.has(target) or (target is :link(id) and existing.has(id)) {
+  if created.has(target) or (target is :link(id) and existing.records.has(id)) {
     panic("a new target isn't one that there is already")
   }
 
@@ -290,7 +308,7 @@ pub spec fn is_right(
   outcome: Outcome,
   words: Text,
   request: Request,
-  existing: LinkNames,
+  existing: Existing,
   created: Map<Value, Text>,
 ) -> Bool {
   if request.set_aside.has(words) { return outcome is :set_aside(:requested) }
@@ -320,16 +338,20 @@ pub spec fn is_either_of_two_numbers(text: Text) -> Bool {
     and one != other
 }
 
-// A target's name is equivalent to the spelling, and it's only new if no record has such a name.
+// A target's name is equivalent to the spelling, and it's only new if none has such a name.
 pub spec fn is_right_target(
   outcome: Outcome,
   key: Text,
   kind: Kind,
-  existing: LinkNames,
+  existing: Existing,
   created: Map<Value, Text>,
 ) -> Bool {
-  if kind is :link and any _, name in existing { spelling.key(name) == key } {
-    return is_right_match(outcome, key, existing)
+  if kind is :link and any _, name in existing.records { spelling.key(name) == key } {
+    return is_right_match(outcome, key, existing.records)
+  }
+
+  if kind is :choice and any label in existing.choices { spelling.key(label) == key } {
+    return is_right_choice(outcome, key, existing.choices)
   }
 
   match outcome {
@@ -353,10 +375,14 @@ pub spec fn is_right_match(outcome: Outcome, key: Text, existing: LinkNames) -> 
   }
 }
 
-pub spec fn may_create(target: Value, name: Text, kind: Kind, existing: LinkNames) -> Bool {
+pub spec fn is_right_choice(outcome: Outcome, key: Text, labels: [Text]) -> Bool {
+  outcome is :becomes(:choice(label)) and labels.has(label) and spelling.key(label) == key
+}
+
+pub spec fn may_create(target: Value, name: Text, kind: Kind, existing: Existing) -> Bool {
   name.size <= 200 and match target {
     :choice(label) => kind is :choice and label == name
-    :link(id) => kind is :link and not existing.has(id)
+    :link(id) => kind is :link and not existing.records.has(id)
     else => false
   }
 }
@@ -444,20 +470,21 @@ pub spec fn guesses_no_number(
   }
 }
 
-// The value is of this kind. A choice is one that's created, and a link points at just one record,
-// which either exists or is created.
+// The value is of this kind. A choice is one that's kept or created, and a link points at just one
+// record, which either exists or is created.
 pub spec fn is_valid(
   value: Value,
   kind: Kind,
-  existing: LinkNames,
+  existing: Existing,
   created: Map<Value, Text>,
 ) -> Bool {
   match value {
     :text(_) => kind is :text
     :number(_) => kind is :number
     :date(_) => kind is :date
-    :choice(label) => kind is :choice and created.get(value) == some(label)
-    :link(id) => kind is :link and existing.has(id) != created.has(value)
+    :choice(label) =>
+      kind is :choice and (existing.choices.has(label) or created.get(value) == some(label))
+    :link(id) => kind is :link and existing.records.has(id) != created.has(value)
   }
 }
 

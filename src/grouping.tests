@@ -1,11 +1,16 @@
 fn id(low: u64) -> Uuid { Uuid { high: 0, low } }
 
 // Groups some texts, each held by one record, and lists what they become.
-fn results(texts: [Str], request: Request, existing: LinkNames = Map()) -> List<Text> {
+fn results(
+  texts: [Str],
+  request: Request,
+  existing: LinkNames = Map(),
+  choices: List<Text> = [],
+) -> List<Text> {
   var counts = Map<Text, Int>()
   for text in texts { counts.increment(text) }
   olds = counts.map((words, records) => OldValue { value: :text(words), words, records })
-  grouping = group(olds, request, existing, "seed")
+  grouping = group(olds, request, Existing { records: existing, choices }, "seed")
   texts.map(text => match grouping.outcomes.get(Value.text(text)) else panic("it has an outcome") {
     :set_aside(reason) => "({reason.name})"
     :becomes(value) if grouping.created.get(value) is some(name) => "new {name}"
@@ -92,4 +97,9 @@ expect results(["14/3/2027", "3/4/2027", "soon"], Request { kind: :date })
 test "a pick list never takes a record as its target" {
   existing: LinkNames = Map.of_pairs([(id(1), "Attic")])
   expect results(["Attic"], Request { kind: :choice }, existing) == ["new Attic"]
+}
+
+test "a spelling goes to an equivalent choice that's kept, which keeps its label" {
+  expect results(["ROOM-1", "Attic"], Request { kind: :choice }, choices: ["Room 1"])
+    == ["Room 1", "new Attic"]
 }

@@ -5,7 +5,7 @@ import json { Json }
 import sql { Row }
 import uuid { Uuid }
 import ./conditions { Filter }
-import ./grouping { Grouping, OldValue, Request }
+import ./grouping { Existing, Grouping, OldValue, Request }
 import ./moves { Mapping, Moves }
 import ./quotas
 import ./rewriting { Rewritten }
@@ -26,6 +26,9 @@ pub data Before {
   filters: Map<FilterId, Filter>,  // those that test this field
   link_targets: LinkNames,         // the records that the new kind could link to
 }
+
+// A conversion keeps none of the field's choices.
+fn Before.existing(self) -> Existing { Existing { records: @link_targets } }
 
 pub table Refusal  | message: Str {
   duplicates       | "Some records would have the same value in a unique field."
@@ -113,7 +116,7 @@ pub fn make(before: Before, request: Request, seed: [u8]) -> Plan {
   claim if succeeds {
     every each in result.olds {
       result.mapping.outcomes.get(each.value) is some(outcome)
-        and grouping.is_right(outcome, each.words, request, before.link_targets, result.created)
+        and grouping.is_right(outcome, each.words, request, before.existing(), result.created)
     }
   }
 
@@ -126,7 +129,7 @@ pub fn make(before: Before, request: Request, seed: [u8]) -> Plan {
   // No record gets a value of another kind, or a choice or a link that leads nowhere.
   claim if succeeds {
     every _, new in result.moves.converted {
-      grouping.is_valid(new, request.kind, before.link_targets, result.created)
+      grouping.is_valid(new, request.kind, before.existing(), result.created)
     }
   }
 
@@ -156,13 +159,13 @@ pub fn make(before: Before, request: Request, seed: [u8]) -> Plan {
 
   olds = distinct_values(before)
   check_words(request, olds)
-  Grouping { outcomes, created } = grouping.group(olds, request, before.link_targets, seed)
+  Grouping { outcomes, created } = grouping.group(olds, request, before.existing(), seed)
   mapping = Mapping(outcomes, before.link_names)
   moved = moves.move_all(before.held, mapping)
   prove every record, new in moved.converted {
     before.held.get(record) is some(value)
       and mapping.outcomes.get(value) == some(:becomes(new))
-      and grouping.is_valid(new, request.kind, before.link_targets, created)
+      and grouping.is_valid(new, request.kind, before.existing(), created)
   }
 
   (filters, oversized) = rewrite_filters(before, mapping)
