@@ -23,9 +23,10 @@ import ./values { Kind, Value }
 
 // A conversion works on all of a field's values at once.
 pub const cpu_limit = 30s
+pub const limits = http.Options { time_limit: 5m, cpu: cpu_limit, memory: 1 << 30 }
 
 pub fn add_routes(edit router: http.Router<Identity>) {
-  router.with(http.Options { time_limit: 5m, cpu: cpu_limit, memory: 1 << 30 }, group => {
+  router.with(limits, group => {
     group.query("POST /fields/:id/conversion-preview", preview)
     group.change("POST /fields/:id/conversions", convert)
   })
@@ -109,6 +110,11 @@ fn load(edit tx: Tx, member: Member, field: Field, request: Request) -> Before {
     fail error.conflict("The field is already of that kind.", code: "wrong_kind")
   }
 
+  load_field(edit tx, member, field, request.links_to)
+}
+
+// `links_to` is the type that the field will link to, if any.
+pub fn load_field(edit tx: Tx, member: Member, field: Field, links_to: Int?) -> Before {
   Before {
     field_id: field.id,
     is_unique: field.is_unique,
@@ -116,7 +122,7 @@ fn load(edit tx: Tx, member: Member, field: Field, request: Request) -> Before {
     choices: tx.all<Text>("select label from {member.choices()} where field_id = {field.id}"),
     link_names: field_values.names_of_type(edit tx, member, field.links_to),
     filters: filters_on(edit tx, member, field),
-    link_targets: field_values.names_of_type(edit tx, member, request.links_to),
+    link_targets: field_values.names_of_type(edit tx, member, links_to),
   }
 }
 

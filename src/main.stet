@@ -11,6 +11,7 @@ import server/http
 import server/slots
 import ./access { Identity }
 import ./choices
+import ./cleanups
 import ./conversions
 import ./database
 import ./fields
@@ -31,6 +32,7 @@ fn add_routes(edit router: http.Router<Identity>) {
   views.add_routes(edit router)
   rules.add_routes(edit router)
   conversions.add_routes(edit router)
+  cleanups.add_routes(edit router)
   review.add_routes(edit router)
   router.health("/healthz", () => true)
 }

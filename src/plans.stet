@@ -9,7 +9,7 @@ import ./grouping { Existing, Grouping, OldValue, Request }
 import ./moves { Mapping, Moves }
 import ./quotas
 import ./rewriting { Rewritten }
-import ./values { LinkNames, Value }
+import ./values { Kind, LinkNames, Value }
 
 pub type FilterKind = view | rule
 pub FilterKind is Row
@@ -159,7 +159,8 @@ pub fn make(before: Before, request: Request, seed: [u8]) -> Plan {
 
   olds = distinct_values(before)
   check_words(request, olds)
-  Grouping { outcomes, created } = grouping.group(olds, request, before.existing(), seed)
+  existing = before.existing()
+  Grouping { outcomes, created } = grouping.group(olds, request, existing, seed)
   mapping = Mapping(outcomes, before.link_names)
   moved = moves.move_all(before.held, mapping)
   prove every record, new in moved.converted {
@@ -172,7 +173,7 @@ pub fn make(before: Before, request: Request, seed: [u8]) -> Plan {
 
   var refusals = List<Refusal>()
   if before.is_unique and moves.has_duplicates(moved.converted) { refusals.push(:duplicates) }
-  if created.size > room_for_targets(before, request) { refusals.push(:too_many_targets) }
+  if created.size > room_for_targets(existing, request.kind) { refusals.push(:too_many_targets) }
   if not oversized.is_empty() { refusals.push(:filter_too_large) }
   Plan { olds, mapping, created, moves: moved, filters, oversized, refusals }
 }
@@ -203,7 +204,7 @@ pub spec fn lists_each_value(olds: [OldValue], before: Before) -> Bool {
 }
 
 // In order of their words.
-fn distinct_values(before: Before) -> List<OldValue> {
+pub fn distinct_values(before: Before) -> List<OldValue> {
   claim lists_each_value(result, before)
 
   var counts = count_holders(before.held)
@@ -241,11 +242,11 @@ fn listed_values(before: Before) -> Set<Value> {
   listed
 }
 
-spec fn holders_of(value: Value, held: Map<Uuid, Value>) -> Int {
+pub spec fn holders_of(value: Value, held: Map<Uuid, Value>) -> Int {
   held.entry_list().count(entry => entry.value == value)
 }
 
-fn count_holders(held: Map<Uuid, Value>) -> Map<Value, Int> {
+pub fn count_holders(held: Map<Uuid, Value>) -> Map<Value, Int> {
   claim every value: Value { (result.get(value) else 0) == holders_of(value, held) }
   claim every _, value in held { result.has(value) }
   claim every _, count in result { count > 0 }
@@ -284,11 +285,11 @@ fn check_words(request: Request, olds: [OldValue]) {
   }
 }
 
-fn room_for_targets(before: Before, request: Request) -> Int {
-  if request.kind is :link {
-    quotas.records_per_type - before.link_targets.size
+pub fn room_for_targets(existing: Existing, kind: Kind) -> Int {
+  if kind is :link {
+    quotas.records_per_type - existing.records.size
   } else {
-    quotas.choices_per_field
+    quotas.choices_per_field - existing.choices.size
   }
 }
 

@@ -1,6 +1,7 @@
 // A plan, as the administrator is shown it.
 import json { Json }
 import uuid { Uuid }
+import ./cleanup_plans { Cleanup }
 import ./grouping { OldValue, Reason }
 import ./moves
 import ./plans { Before, FilterId, FilterKind, Plan, Refusal }
@@ -38,7 +39,7 @@ pub fn of(before: Before, plan: Plan) -> Report {
     == plan.olds.size
 
   claim if before.is_unique {
-    lists_duplicates(result.duplicates, before, plan)
+    lists_duplicates(result.duplicates, plan.moves.converted, before, plan)
   } else {
     result.duplicates.is_empty()
   }
@@ -58,11 +59,19 @@ pub fn of(before: Before, plan: Plan) -> Report {
     set_aside: plan.moves.set_aside.size,
     groups: groups(before, plan),
     wont_convert: unconverted(plan),
-    duplicates: if before.is_unique { duplicates(before, plan) } else { [] },
+    duplicates: if before.is_unique { duplicates(plan.moves.converted, before, plan) } else { [] },
     rewritten: plan.filters.map((id, rewritten) => {
       RewrittenFilter { kind: id.kind, id: id.id, is_frozen: rewritten.is_frozen }
     }),
     oversized: plan.oversized,
+  }
+}
+
+// Values that a cleanup doesn't name can be among its duplicates.
+pub fn of_cleanup(before: Before, cleanup: Cleanup) -> Report {
+  Report {
+    ..of(before, cleanup.plan),
+    duplicates: if before.is_unique { duplicates(cleanup.held, before, cleanup.plan) } else { [] },
   }
 }
 
@@ -114,19 +123,19 @@ fn new_words(value: Value, before: Before, plan: Plan) -> Text {
   plan.created.get(value) else value.words(before.link_targets)
 }
 
-fn duplicates(before: Before, plan: Plan) -> List<Duplicate> {
-  claim lists_duplicates(result, before, plan)
+// `held` is all that the field will hold.
+fn duplicates(held: Map<Uuid, Value>, before: Before, plan: Plan) -> List<Duplicate> {
+  claim lists_duplicates(result, held, before, plan)
 
-  converted = plan.moves.converted
   var holders = Map<Value, List<Uuid>>()
-  for record, value in converted {
-    invariant every held, ids in holders {
+  for record, value in held {
+    invariant every its_value, ids in holders {
       ids.all_distinct(id => id)
-        and every id in ids { converted.get(id) == some(held) and not _rest.has(id) }
+        and every id in ids { held.get(id) == some(its_value) and not _rest.has(id) }
     }
 
-    invariant every done, held in converted {
-      _rest.has(done) or (holders.get(held) is some(ids) and ids.has(done))
+    invariant every done, its_value in held {
+      _rest.has(done) or (holders.get(its_value) is some(ids) and ids.has(done))
     }
 
     holders.get_or_insert(value, []).push(record)
@@ -185,10 +194,9 @@ spec fn lists_unconverted(listed: [Unconverted], plan: Plan) -> Bool {
 }
 
 // Any two records that get the same value are listed together, and no others are.
-spec fn lists_duplicates(listed: [Duplicate], before: Before, plan: Plan) -> Bool {
-  converted = plan.moves.converted
-  (every one, value in converted {
-    every other, other_value in converted {
+spec fn lists_duplicates(listed: [Duplicate], held: Map<Uuid, Value>, before: Before, plan: Plan) -> Bool {
+  (every one, value in held {
+    every other, other_value in held {
       if one != other and value == other_value {
         any entry in listed { entry.record_ids.has(one) and entry.record_ids.has(other) }
       }
@@ -197,8 +205,8 @@ spec fn lists_duplicates(listed: [Duplicate], before: Before, plan: Plan) -> Boo
     and every entry in listed {
       entry.record_ids.size > 1
         and entry.record_ids.all_distinct(id => id)
-        and converted.get(entry.record_ids[0]) is some(value)
+        and held.get(entry.record_ids[0]) is some(value)
         and is_name_of(entry.becomes, value, before, plan)
-        and every id in entry.record_ids { converted.get(id) == some(value) }
+        and every id in entry.record_ids { held.get(id) == some(value) }
     }
 }

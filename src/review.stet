@@ -65,6 +65,12 @@ pub fn open_on_record(edit tx: Tx, member: Member, record_id: Uuid) -> List<Item
   tx.all<Item>("select * from {open_items(member)} where record_id = {record_id} order by field_id")
 }
 
+// A field's open items, by record id.
+pub fn waiting_in(edit tx: Tx, member: Member, field_id: Int) -> Map<Uuid, Kept> {
+  items = tx.all<Item>("select * from {open_items(member)} where field_id = {field_id} order by record_id")
+  Map.of(items, item => (item.record_id, Kept { words: item.words, reason: item.reason }))
+}
+
 // Settles any item for this field of the record, which has been given a new value.
 pub fn mark_replaced(edit tx: Tx, member: Member, record_id: Uuid, field_id: Int) {
   tx.execute("""

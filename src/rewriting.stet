@@ -1,5 +1,5 @@
 // Rewrites the conditions of views and rules, so that they pick out the same records after a
-// conversion.
+// conversion or a cleanup.
 import ./conditions { Cell, Condition, Filter, Test }
 import ./moves { Mapping }
 
@@ -158,4 +158,38 @@ pub fn rewrite_filter(filter: Filter, field_id: Int, mapping: Mapping) -> Rewrit
     each => each.field_id == field_id and each.test is not :one_of(_) | :none_of(_)
   )
   Rewritten { filter: Filter { conditions }, is_frozen }
+}
+
+// ## Cleanups
+
+// What each cell that a cleanup names becomes. Any other stays as it is.
+pub type Changes = Map<Cell, Cell>
+
+pub fn changed(cell: Cell, changes: Changes) -> Cell { changes.get(cell) else cell }
+
+// The field keeps its kind, so a search or a range stays as it is.
+pub fn follow(test: Test, changes: Changes) -> Test {
+  match test {
+    :one_of(cells) => :one_of(follow_list(cells, changes))
+    :none_of(cells) => :none_of(follow_list(cells, changes))
+    :contains(_) | :at_least(_) | :at_most(_) => test
+  }
+}
+
+// A list that would have the same entries is left as its author wrote it.
+fn follow_list(cells: List<Cell>, changes: Changes) -> List<Cell> {
+  followed = Set.of(cells.map(cell => changed(cell, changes)))
+  if followed == Set.of(cells) { cells } else { followed.keys() }
+}
+
+pub fn follow_filter(filter: Filter, field_id: Int, changes: Changes) -> Filter {
+  Filter {
+    conditions: filter.conditions.map(each => {
+      if each.field_id == field_id {
+        Condition { field_id, test: follow(each.test, changes) }
+      } else {
+        each
+      }
+    }),
+  }
 }
