@@ -43,9 +43,7 @@ fn add_choice(admin: Admin, edit tx: Tx, id: Int, new: NewChoice) -> http.Respon
 
 data ChoiceRow is Row { field_id: Int, label: Text, spelling_key: Text }
 
-// No record may hold any of the field's old choices.
-pub fn replace_all(edit tx: Tx, admin: Admin, field_id: Int, labels: [Text]) {
-  tx.execute("delete from {admin.choices()} where field_id = {field_id}")
+pub fn add_all(edit tx: Tx, admin: Admin, field_id: Int, labels: [Text]) {
   rows = labels.map(label => ChoiceRow { field_id, label, spelling_key: spelling.key(label) })
   _ = tx.insert_all(admin.choices(), rows)
 }

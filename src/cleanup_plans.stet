@@ -64,7 +64,7 @@ pub fn make(loaded: Loaded, request: Request, seed: [u8]) -> Cleanup {
 
 // ## What's named
 
-fn Request.names_old(self, words: Str) -> Bool { @read_as.has(words) or @set_aside.has(words) }
+pub fn Request.names_old(self, words: Str) -> Bool { @read_as.has(words) or @set_aside.has(words) }
 
 fn check_words(request: Request, olds: [OldValue], waiting: Map<Uuid, Kept>) {
   old_words = Set.of(olds.map(each => each.words[..]))

@@ -1,18 +1,26 @@
 // Merging, renaming and settling a field's values, without changing its kind. cleanup_plans.stet
 // decides what happens, and this module loads and saves it.
+import json
+import sql { Row }
+import uuid { Uuid }
 import server/db { Tx }
 import server/http
+import server/row
 import server/verbs { Verbs }
 import ./access { Admin, Identity, Member }
-import ./cleanup_plans { Loaded, Request }
+import ./cleanup_plans { Cleanup, Loaded, Request }
 import ./conversions
+import ./field_values
 import ./fields { Field }
+import ./moves { Kept, Mapping, Moves }
 import ./reports { Report }
 import ./review
+import ./grouping { Reason }
 
 pub fn add_routes(edit router: http.Router<Identity>) {
   router.with(conversions.limits, group => {
     group.query("POST /fields/:id/cleanup-preview", preview)
+    group.change("POST /fields/:id/cleanups", clean_up)
   })
 }
 
@@ -25,10 +33,126 @@ fn preview(admin: Admin, edit tx: Tx, id: Int, request: Request, call: http.Requ
   )
 }
 
+// This is one transaction, and the organization's other writes wait for it.
+fn clean_up(admin: Admin, edit tx: Tx, id: Int, request: Request) -> http.Response {
+  field = fields.find(edit tx, admin.member, id)
+  loaded = load(edit tx, admin.member, field)
+  cleanup = cleanup_plans.make(loaded, request, Random.bytes(32))
+  report = reports.of_cleanup(loaded.before, cleanup)
+  if cleanup.plan.refusals.first() is some(code) { return conversions.refused(code, report) }
+  conversions.done(save(edit tx, admin, field, loaded, request, cleanup), report)
+}
+
 fn load(edit tx: Tx, member: Member, field: Field) -> Loaded {
   Loaded {
     kind: field.kind,
     before: conversions.load_field(edit tx, member, field, field.links_to),
     waiting: review.waiting_in(edit tx, member, field.id),
   }
+}
+
+// ## Saving
+
+// Returns the cleanup's id among the field's conversions.
+fn save(
+  edit tx: Tx,
+  admin: Admin,
+  field: Field,
+  loaded: Loaded,
+  request: Request,
+  cleanup: Cleanup,
+) -> Int {
+  proved require cleanup.plan.refusals.is_empty()
+
+  // The database won't commit unless the field's values and open items agree with these.
+  plan = cleanup.plan
+  expected = fingerprints(edit tx, admin.member, field.id, request, plan.mapping)
+  id = row.required(tx.execute_one<Int>("""
+    insert into {admin.conversions()}
+      (field_id, from_kind, to_kind, named_values, set_aside, old_values, fingerprint, still_waiting)
+    values ({field.id}, {field.kind}, {field.kind},
+      {plan.moves.converted.size + plan.moves.set_aside.size}, {plan.moves.set_aside.size},
+      {expected.old_values}, {expected.fingerprint}::text::numeric, {expected.still_waiting}::text::numeric)
+    returning id
+    """))
+
+  // Everything that's named goes before anything is added, so that two values can swap.
+  tx.execute("""
+    delete from {admin.member.field_values()} where field_id = {field.id}
+      and record_id = any({plan.moves.converted.keys() + plan.moves.set_aside.keys()}::uuid[])
+    """)
+  remove_choices(edit tx, admin, field.id, cleanup.removed_choices)
+  conversions.save_targets(edit tx, admin, field, plan.created)
+  field_values.add_all(edit tx, admin.member, field, plan.moves.converted)
+  save_items(edit tx, admin, id, loaded, plan.moves)
+  for which, rewritten in plan.filters { conversions.save_filter(edit tx, admin, which, rewritten) }
+  id
+}
+
+data Fingerprints is Row { old_values: Int, fingerprint: Text, still_waiting: Text }
+
+// Like a conversion's, these are worked out from the stored rows and not from the plan's moves.
+fn fingerprints(
+  edit tx: Tx,
+  member: Member,
+  field_id: Int,
+  request: Request,
+  mapping: Mapping,
+) -> Fingerprints {
+  var if_held = Map<Text, Text>(), if_waiting = Map<Text, Text>()
+  for text, outcome in mapping.outcomes {
+    words = text.stored()
+    fate = if outcome is :becomes(new) { " holds {new.stored()}" } else { " keeps {words}" }
+    if request.names_old(words) { if_held[words] = fate }
+    if outcome is :becomes(_) { if_waiting[words] = fate }
+  }
+
+  row.required(tx.one<Fingerprints>("""
+    select count(fate) as old_values,
+      coalesce(sum(('x' || md5(record_id || fate))::bit(64)::bigint), 0)::text as fingerprint,
+      coalesce(sum(('x' || md5(record_id::text))::bit(64)::bigint) filter (where fate is null), 0)::text
+        as still_waiting
+    from (
+      select record_id, coalesce(
+        (select {json.AsText(if_held)}::jsonb) ->> case
+          when link is null then value
+          else (select name from {member.records()} where record.id = field_value.link)
+        end,
+        ' holds ' || value) as fate
+      from {member.field_values()} where field_id = {field_id}
+      union all
+      select record_id, (select {json.AsText(if_waiting)}::jsonb) ->> words
+      from {review.open_items(member)} where field_id = {field_id}) fates
+    """))
+}
+
+fn remove_choices(edit tx: Tx, admin: Admin, field_id: Int, labels: [Text]) {
+  if labels.is_empty() { return }
+  tx.execute(
+    "delete from {admin.choices()} where field_id = {field_id} and label = any({labels}::text[])"
+  )
+
+  // This has the database check that no view or rule still names one of them.
+  tx.must_change("update {admin.fields()} set kind = kind where id = {field_id}")
+}
+
+fn save_items(edit tx: Tx, admin: Admin, cleanup_id: Int, loaded: Loaded, moves: Moves) {
+  field_id = loaded.before.field_id
+  var added = Map<Uuid, Kept>(), by_new_reason = Map<Reason, List<Uuid>>()
+  for record, kept in moves.set_aside {
+    match loaded.waiting.get(record) {
+      none => added[record] = kept
+      some(item) => if item.reason != kept.reason {
+        by_new_reason.get_or_insert(kept.reason, []).push(record)
+      }
+    }
+  }
+
+  replaced = loaded.waiting.keys().filter(record => moves.converted.has(record))
+  review.update_all(edit tx, admin, field_id, replaced, "status = {review.Status.replaced}")
+  for reason, records in by_new_reason {
+    review.update_all(edit tx, admin, field_id, records, "reason = {reason}")
+  }
+
+  review.add_all(edit tx, admin, cleanup_id, field_id, added)
 }

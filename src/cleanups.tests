@@ -1,6 +1,9 @@
 import json
 import server/scenarios { Reply, TestClient }
-import ./scene { new_field, new_org, new_record, new_type, new_view, with_server }
+import ./scene {
+  link_to, names_in, new_field, new_link_field, new_org, new_record, new_type, new_view,
+  with_server,
+}
 
 with scenarios
 
@@ -37,5 +40,201 @@ test "a preview covers just the named words, and lists them once even if they're
       == `[{"becomes":"9","is_new":false,"spellings":[{"words":"1.125","records":2}]}]`
     expect report.json_at("wont_convert") == `[{"words":"6","records":1,"reason":"not_a_number"}]`
     expect report.json_at("rewritten") == `[{"kind":"view","id":2,"is_frozen":false}]`
+  })
+}
+
+// Previews it first, which has to change nothing and give the same report. A refusal has to change
+// nothing either.
+fn request_cleanup(ann: TestClient, body: Str) -> Reply {
+  before = everything(ann)
+  previewed = ann.post("/fields/1/cleanup-preview", body)
+  expect previewed.status() == 200 and everything(ann) == before
+  reply = ann.post("/fields/1/cleanups", body)
+  expect reply.json_at("report") == previewed.body
+  if reply.status() != 201 { expect everything(ann) == before }
+  reply
+}
+
+fn everything(ann: TestClient) -> List<Text> {
+  of_type = ["records", "views", "rules"].map(list => copy ann.get("/types/1/{list}").body)
+  of_type + ["choices", "review", "conversions"].map(list => copy ann.get("/fields/1/{list}").body)
+}
+
+// Each record's value as JSON, or "-" if it has none.
+fn values_of(ann: TestClient, field: Str) -> Text {
+  page = json.parse(ann.get("/types/1/records").body)
+  page.at("items")
+    .items()
+    .map(record => {
+      record.at("values").tree().get(field).map(value => value.json()) else "-"
+    })
+    .join(" ")
+}
+
+fn items(ann: TestClient, status: Str) -> List<Text> {
+  page = json.parse(ann.get("/fields/1/review?status={status}").body)
+  page.at("items")
+    .items()
+    .map(item => {
+      "{item.at("record_name").text()}: {item.at("words").text()} ({item.at("reason").text()})"
+    })
+    .sorted()
+}
+
+test "a cleanup merges and renames choices, and a view follows them" {
+  with_server(() => {
+    ann = new_org("ann")
+    ids = stock(ann, "Place", "choice", [
+      "Warehouse", "Warehouse", "Warehouse", "WH", "WH", "Whse", "lab",
+    ])
+    add_choice(ann, "Attic")
+    _ = new_view(ann, 1, `{"op":"one_of","field":"Place","values":["WH"]}`)
+    _ = new_view(ann, 1, `{"op":"one_of","field":"Place","values":["Attic"]}`)
+
+    reply = request_cleanup(ann, `{"read_as":{"WH":"warehouse","Whse":"Warehouse","lab":"Lab"}}`)
+    expect reply.status() == 201 and reply.int_at("report.converted") == 4
+    expect reply.json_at("report.groups")
+      == `[{"becomes":"Warehouse","is_new":false,`
+        + `"spellings":[{"words":"WH","records":2},{"words":"Whse","records":1}]},`
+        + `{"becomes":"Lab","is_new":true,"spellings":[{"words":"lab","records":1}]}]`
+    expect ann.get("/fields/1/choices").json_at("items")
+      == `[{"label":"Attic"},{"label":"Lab"},{"label":"Warehouse"}]`
+    expect reply.json_at("report.rewritten") == `[{"kind":"view","id":1,"is_frozen":false}]`
+    expect ann.get("/views/1").json_at("filter.0.values") == `["Warehouse"]`
+    expect names_in(ann.get("/views/1/records")) == "A B C D E F"
+    expect ann.patch("/records/{ids[0]}", `{"values":{"Place":"WH"}}`).status() == 400
+  })
+}
+
+test "a unique field's values can be swapped, but not merged" {
+  with_server(() => {
+    ann = new_org("ann")
+    ids = stock(ann, "Tag", "choice", ["A", "B"])
+    expect ann.patch("/fields/1", `{"is_unique":true}`).status() == 204
+    _ = new_view(ann, 1, `{"op":"one_of","field":"Tag","values":["A"]}`)
+
+    refused = request_cleanup(ann, `{"read_as":{"A":"B"}}`)
+    expect refused.status() == 409 and refused.text_at("code") == "duplicates"
+    expect refused.json_at("report.duplicates.0.record_ids") == json.encode(ids.sorted())
+
+    expect request_cleanup(ann, `{"read_as":{"A":"B","B":"A"}}`).status() == 201
+    expect values_of(ann, "Tag") == `"B" "A"`
+    expect ann.get("/views/1").json_at("filter.0.values") == `["B"]`
+    expect names_in(ann.get("/views/1/records")) == "A"
+  })
+}
+
+test "retry reads waiting words again, but not old values or those that were requested" {
+  with_server(() => {
+    ann = new_org("ann")
+    _ = stock(ann, "Price", "text", ["300", "1.1250", "$300", "$300", "1.125", "n/a", "7"])
+    convert(ann, `{"kind":"number","set_aside":["7"]}`)
+    _ = new_view(ann, 1, `{"op":"one_of","field":"Price","values":[{"set_aside":"$300"}]}`)
+    range = `{"op":"at_least","field":"Price","value":1000}`
+    _ = new_view(ann, 1, range)
+
+    reply = request_cleanup(ann, `{"retry":true,"decimal_mark":"comma","read_as":{"$300":"300"}}`)
+    expect values_of(ann, "Price") == "300 1.125 300 300 1125 - -"
+    expect items(ann, "replaced")
+      == ["C: $300 (not_a_number)", "D: $300 (not_a_number)", "E: 1.125 (ambiguous_number)"]
+    expect items(ann, "open") == ["F: n/a (not_a_number)", "G: 7 (requested)"]
+    expect reply.json_at("report.wont_convert")
+      == `[{"words":"n/a","records":1,"reason":"not_a_number"}]`
+    expect reply.int_at("report.converted") == 3 and reply.int_at("report.set_aside") == 1
+    expect ann.get("/views/1").json_at("filter.0.values") == "[300]"
+    expect names_in(ann.get("/views/1/records")) == "A C D"
+    expect ann.get("/views/2").json_at("filter.0") == range
+    expect ann.get("/views/2").json_at("is_frozen") == "false"
+    expect names_in(ann.get("/views/2/records")) == "E"
+
+    listed = ann.get("/fields/1/conversions")
+    expect listed.int_at("items.1.id") == reply.int_at("id")
+    expect listed.int_at("items.1.old_values") == 4 and listed.int_at("items.1.set_aside") == 1
+  })
+}
+
+test "words that still can't be read keep their item, which gets the new reason" {
+  with_server(() => {
+    ann = new_org("ann")
+    ids = stock(ann, "Due", "text", ["3/4/2027", "3/4/26"])
+    convert(ann, `{"kind":"date"}`)
+    item = ann.get("/records/{ids[1]}").int_at("set_aside.0.id")
+
+    expect request_cleanup(ann, `{"read_as":{"3/4/26":"3/4/2026"}}`).status() == 201
+    expect items(ann, "open") == ["A: 3/4/2027 (ambiguous_date)", "B: 3/4/26 (ambiguous_date)"]
+    expect ann.get("/records/{ids[1]}").int_at("set_aside.0.id") == item
+
+    expect request_cleanup(ann, `{"retry":true,"date_order":"month_first"}`).status() == 201
+    expect values_of(ann, "Due") == `"2027-03-04" -`
+    expect items(ann, "open") == ["B: 3/4/26 (not_a_date)"]
+
+    convert(ann, `{"kind":"text"}`)
+    expect request_cleanup(ann, `{"retry":true}`).status() == 201
+    expect values_of(ann, "Due") == `"2027-03-04" "3/4/26"` and items(ann, "open") == []
+    listed = ann.get("/fields/1/conversions")
+    expect List.filled_by(listed.int_at("items.size"), at => {
+      "{listed.text_at("items.{at}.from_kind")} {listed.text_at("items.{at}.to_kind")}"
+    }) == ["text date", "date date", "date date", "date text", "text text"]
+  })
+}
+
+test "links are moved by their records' names, and those records stay" {
+  with_server(() => {
+    ann = new_org("ann")
+    (equipment, places) = (new_type(ann, "Equipment"), new_type(ann, "Places"))
+    _ = new_link_field(ann, equipment, "Place", places)
+    _ = new_field(ann, equipment, `{"name":"Serial","kind":"text"}`)
+    place_ids = ["Warehouse", "WH", "Annx", "Old", "TBD", "Lab", "Lab"].map(
+      name => new_record(ann, places, name)
+    )
+    ids = List.filled_by(7, at => {
+      new_record(ann, equipment, "{Char(u8('A' + at))}", link_to("Place", place_ids[at]))
+    })
+
+    expect ann.patch("/records/{ids[0]}", `{"values":{"Serial":"S1"}}`).status() == 200
+    in_warehouse =
+      "\{\"op\":\"one_of\",\"field\":\"Place\",\"values\":[\{\"id\":\"{place_ids[0]}\"}]}"
+    expect ann.post("/types/1/rules", "\{\"field\":\"Serial\",\"when\":[{in_warehouse}]}").status()
+      == 201
+
+    reply = request_cleanup(
+      ann,
+      `{"read_as":{"WH":"Warehouse","Annx":"Annex","Old":"lab"},"set_aside":["TBD"]}`,
+    )
+    expect reply.status() == 201
+    expect reply.int_at("report.converted") == 2 and reply.int_at("report.set_aside") == 2
+    moved = ann.get("/records/{ids[1]}")
+    expect moved.text_at("values.Place.id") == place_ids[0]
+      and moved.json_at("missing") == `["Serial"]`
+    expect ann.get("/records/{ids[2]}").text_at("values.Place.name") == "Annex"
+    expect names_in(ann.get("/types/2/records")) == "Annex Annx Lab Lab Old TBD WH Warehouse"
+    expect items(ann, "open") == ["D: Old (ambiguous_name)", "E: TBD (requested)"]
+    for at in [5, 6] {
+      expect ann.get("/records/{ids[at]}").text_at("values.Place.id") == place_ids[at]
+    }
+
+    expect ann.delete("/records/{place_ids[1]}").status() == 204
+  })
+}
+
+test "a frozen rule follows a value that's set aside and brought back, and stays frozen" {
+  with_server(() => {
+    ann = new_org("ann")
+    _ = stock(ann, "Place", "text", ["Room 1", "Attic"])
+    _ = new_field(ann, 1, `{"name":"Serial","kind":"text"}`)
+    rule = `{"field":"Serial","when":[{"op":"contains","field":"Place","value":"room"}]}`
+    expect ann.post("/types/1/rules", rule).status() == 201
+    convert(ann, `{"kind":"choice"}`)
+
+    for (request, listed) in [
+      (`{"set_aside":["Room 1"]}`, `[{"set_aside":"Room 1"}]`),
+      (`{"read_as":{"Room 1":"Office"}}`, `["Office"]`),
+    ] {
+      expect request_cleanup(ann, request).status() == 201
+      rules = ann.get("/types/1/rules")
+      expect rules.json_at("items.0.when.0.values") == listed
+      expect rules.json_at("items.0.is_frozen") == "true"
+      expect names_in(ann.get("/rules/1/records")) == "A"
+    }
   })
 }

@@ -46,6 +46,14 @@ fn preview(admin: Admin, edit tx: Tx, id: Int, request: Request, call: http.Requ
 data Done is Json { id: Int, report: Report }
 data Refused is Json { error: Text, code: Refusal, report: Report }
 
+pub fn done(id: Int, take report: Report) -> http.Response {
+  http.json(201, json.encode(Done { id, report }))
+}
+
+pub fn refused(code: Refusal, take report: Report) -> http.Response {
+  http.json(409, json.encode(Refused { error: code.message, code, report }))
+}
+
 // This is one transaction, and the organization's other writes wait for it.
 fn convert(admin: Admin, edit tx: Tx, id: Int, request: Request) -> http.Response {
   // What's saved is the plan for this request, and is the one that the report is of.
@@ -70,15 +78,10 @@ fn convert(admin: Admin, edit tx: Tx, id: Int, request: Request) -> http.Respons
   before = load(edit tx, admin.member, field, request)
   plan = plans.make(before, request, Random.bytes(32))
   report = reports.of(before, plan)
-  if plan.refusals.first() is some(code) {
-    return http.json(409, json.encode(Refused { error: code.message, code, report }))
-  }
+  if plan.refusals.first() is some(code) { return refused(code, report) }
 
   converted = Field { ..field, kind: request.kind, links_to: request.links_to }
-  http.json(201, json.encode(Done {
-    id: save(edit tx, admin, field.kind, converted, plan),
-    report,
-  }))
+  done(save(edit tx, admin, field.kind, converted, plan), report)
 }
 
 data Conversion {
@@ -99,7 +102,11 @@ fn list_conversions(
   paging: owned.Wanted<100>,
 ) -> Page<Conversion> {
   field = fields.find(edit tx, member, id)
-  tx.page<Conversion>(member.conversions().where("field_id = {field.id}"), "id", paging.page())
+  listed: sql.Rows<Conversion> = """
+    select id, from_kind, to_kind, coalesce(named_values, old_values) as old_values, set_aside, created_at
+    from {member.conversions()} where field_id = {field.id}
+    """
+  tx.page<Conversion>(listed, "id", paging.page())
 }
 
 // ## Loading
@@ -161,6 +168,7 @@ fn save(edit tx: Tx, admin: Admin, old_kind: Kind, field: Field, plan: Plan) -> 
     returning id
     """))
 
+  tx.execute("delete from {admin.choices()} where field_id = {field.id}")
   save_targets(edit tx, admin, field, plan.created)
   field_values.add_all(edit tx, admin.member, field, plan.moves.converted)
   review.add_all(edit tx, admin, id, field.id, plan.moves.set_aside)
@@ -187,7 +195,7 @@ fn fingerprint(edit tx: Tx, member: Member, field_id: Int, mapping: Mapping) -> 
     """))
 }
 
-fn save_targets(edit tx: Tx, admin: Admin, field: Field, created: Map<Value, Text>) {
+pub fn save_targets(edit tx: Tx, admin: Admin, field: Field, created: Map<Value, Text>) {
   var labels = List<Text>(), new_records = List<Record>()
   for target, name in created {
     if target is :link(id) {
@@ -198,11 +206,11 @@ fn save_targets(edit tx: Tx, admin: Admin, field: Field, created: Map<Value, Tex
     }
   }
 
-  choices.replace_all(edit tx, admin, field.id, labels)
+  choices.add_all(edit tx, admin, field.id, labels)
   _ = tx.insert_all(admin.member.records(), new_records)
 }
 
-fn save_filter(edit tx: Tx, admin: Admin, which: FilterId, rewritten: Rewritten) {
+pub fn save_filter(edit tx: Tx, admin: Admin, which: FilterId, rewritten: Rewritten) {
   (filter, is_frozen) = (json.AsText(rewritten.filter), rewritten.is_frozen)
   match which.kind {
     :view => tx.must_change("""

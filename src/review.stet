@@ -79,6 +79,20 @@ pub fn mark_replaced(edit tx: Tx, member: Member, record_id: Uuid, field_id: Int
     """)
 }
 
+// Changes any open items that these records have in this field.
+pub fn update_all(
+  edit tx: Tx,
+  admin: Admin,
+  field_id: Int,
+  record_ids: [Uuid],
+  change: sql.Assign<ReviewItems>,
+) {
+  tx.execute("""
+    update {open_items(admin.member)} set {change}
+    where field_id = {field_id} and record_id = any({record_ids}::uuid[])
+    """)
+}
+
 data NamedItem { item: format.Flat<Item>, record_name: Text }
 NamedItem is Json, Row
 
