@@ -16,6 +16,7 @@ import ./values { Kind, LinkNames, Value }
 pub data Request {
   read_as: Map<Text, Name> = Map(),
   set_aside: Set<Text> = Set(),
+  dismiss: Set<Text> = Set(),
   retry: Bool = false,
   date_order: DateOrder? = none,
   decimal_mark: DecimalMark? = none,
@@ -23,13 +24,19 @@ pub data Request {
 
 pub Request is Json
 
-// A field as it is before the cleanup. `waiting` has its open review items, by record id.
-pub data Loaded { kind: Kind, before: Before, waiting: Map<Uuid, Kept> }
+// A field as it is before the cleanup.
+pub data Loaded {
+  kind: Kind,
+  before: Before,
+  waiting: Map<Uuid, Kept>,  // its open review items, by record id
+  would_lack: List<Uuid>,  // the records that need an item which the request dismisses
+}
 
 pub data Cleanup {
   plan: Plan,              // Its old values and its moves cover just the named words.
   held: Map<Uuid, Value>,  // all that the field holds afterwards, by record id
   removed_choices: List<Text>,
+  dismissed: List<Uuid>,  // the records whose items are dismissed
 }
 
 pub fn make(loaded: Loaded, request: Request, seed: [u8]) -> Cleanup {
@@ -55,16 +62,23 @@ pub fn make(loaded: Loaded, request: Request, seed: [u8]) -> Cleanup {
   }
 
   if not oversized.is_empty() { refusals.push(:filter_too_large) }
+  if not loaded.would_lack.is_empty() { refusals.push(:required) }
   Cleanup {
     plan: Plan { olds, mapping, created, moves: moved, filters, oversized, refusals },
     held,
     removed_choices: before.choices.filter(label => request.names_old(label)),
+    dismissed: request.dismissed(loaded.waiting),
   }
 }
 
 // ## What's named
 
 pub fn Request.names_old(self, words: Str) -> Bool { @read_as.has(words) or @set_aside.has(words) }
+
+// The ids of the records whose items it dismisses.
+pub fn Request.dismissed(self, waiting: Map<Uuid, Kept>) -> List<Uuid> {
+  waiting.filter((_, kept) => @dismiss.has(kept.words)).keys()
+}
 
 fn check_words(request: Request, olds: [OldValue], waiting: Map<Uuid, Kept>) {
   old_words = Set.of(olds.map(each => each.words[..]))
@@ -76,6 +90,11 @@ fn check_words(request: Request, olds: [OldValue], waiting: Map<Uuid, Kept>) {
   for words in request.set_aside {
     if not old_words.has(words) { fail unknown("set_aside") }
     if request.read_as.has(words) { fail repeated("set_aside") }
+  }
+
+  for words in request.dismiss {
+    if not waiting_words.has(words) { fail unknown("dismiss") }
+    if request.names_old(words) { fail repeated("dismiss") }
   }
 }
 
@@ -100,7 +119,7 @@ fn named_cells(request: Request, olds: [OldValue], waiting: Map<Uuid, Kept>) -> 
 
   for _, kept in waiting {
     is_retried =
-      request.retry and not request.set_aside.has(kept.words) and not requested.has(kept.words)
+      request.retry and not request.set_aside.has(kept.words) and not request.dismiss.has(kept.words) and not requested.has(kept.words)
     if request.read_as.has(kept.words) or is_retried { named.put(:set_aside(kept.words)) }
   }
 

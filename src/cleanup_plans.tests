@@ -21,7 +21,7 @@ fn field_of(kind: Kind, cells: [Cell]) -> Loaded {
     link_targets: Map(),
   }
 
-  Loaded { kind, before, waiting }
+  Loaded { kind, before, waiting, would_lack: [] }
 }
 
 const view = FilterId { kind: :view, id: 7 }
@@ -86,4 +86,16 @@ test "a filter is rewritten only if its list would have other entries" {
 
   loaded = field_of(:text, [text("a"), text("b")]).with_view(unchanged)
   expect plan_of(loaded, `{"read_as":{"a":"b","b":"a"}}`).filters.is_empty()
+}
+
+test "a lack of required fields is the last refusal" {
+  var loaded = field_of(:text, [text("a"), text("b"), :set_aside("c")])
+  loaded.before.is_unique = true
+  loaded.would_lack = [id(2)]
+  expect plan_of(loaded, `{"read_as":{"b":"a"},"dismiss":["c"]}`).refusals == [:duplicates, :required]
+}
+
+test "words can't be in two parts, even if one names an old value and the other an item" {
+  loaded = field_of(:text, [text("a"), :set_aside("a")])
+  expect plan_of(loaded, `{"set_aside":["a"],"dismiss":["a"]}`) fails error.Error { status: 400, .. }
 }

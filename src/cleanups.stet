@@ -10,11 +10,12 @@ import server/verbs { Verbs }
 import ./access { Admin, Identity, Member }
 import ./cleanup_plans { Cleanup, Loaded, Request }
 import ./conversions
+import ./dismissals
 import ./field_values
 import ./fields { Field }
 import ./moves { Kept, Mapping, Moves }
 import ./reports { Report }
-import ./review
+import ./review { Status }
 import ./grouping { Reason }
 
 pub fn add_routes(edit router: http.Router<Identity>) {
@@ -27,27 +28,27 @@ pub fn add_routes(edit router: http.Router<Identity>) {
 // Like a conversion's preview, this is planned off the server's cores, and needs no seed.
 fn preview(admin: Admin, edit tx: Tx, id: Int, request: Request, call: http.Request) -> Report {
   field = fields.find(edit tx, admin.member, id)
-  loaded = load(edit tx, admin.member, field)
-  call.compute(
-    () => reports.of_cleanup(loaded.before, cleanup_plans.make(loaded, request, seed: []))
-  )
+  loaded = load(edit tx, admin.member, field, request)
+  call.compute(() => reports.of_cleanup(loaded, cleanup_plans.make(loaded, request, seed: [])))
 }
 
 // This is one transaction, and the organization's other writes wait for it.
 fn clean_up(admin: Admin, edit tx: Tx, id: Int, request: Request) -> http.Response {
   field = fields.find(edit tx, admin.member, id)
-  loaded = load(edit tx, admin.member, field)
+  loaded = load(edit tx, admin.member, field, request)
   cleanup = cleanup_plans.make(loaded, request, Random.bytes(32))
-  report = reports.of_cleanup(loaded.before, cleanup)
+  report = reports.of_cleanup(loaded, cleanup)
   if cleanup.plan.refusals.first() is some(code) { return conversions.refused(code, report) }
   conversions.done(save(edit tx, admin, field, loaded, request, cleanup), report)
 }
 
-fn load(edit tx: Tx, member: Member, field: Field) -> Loaded {
+fn load(edit tx: Tx, member: Member, field: Field, request: Request) -> Loaded {
+  waiting = review.waiting_in(edit tx, member, field.id)
   Loaded {
     kind: field.kind,
     before: conversions.load_field(edit tx, member, field, field.links_to),
-    waiting: review.waiting_in(edit tx, member, field.id),
+    would_lack: dismissals.would_lack(edit tx, member, field, request.dismissed(waiting)),
+    waiting,
   }
 }
 
@@ -84,7 +85,7 @@ fn save(
   remove_choices(edit tx, admin, field.id, cleanup.removed_choices)
   conversions.save_targets(edit tx, admin, field, plan.created)
   field_values.add_all(edit tx, admin.member, field, plan.moves.converted)
-  save_items(edit tx, admin, id, loaded, plan.moves)
+  save_items(edit tx, admin, id, loaded, cleanup)
   for which, rewritten in plan.filters { conversions.save_filter(edit tx, admin, which, rewritten) }
   id
 }
@@ -122,7 +123,8 @@ fn fingerprints(
       from {member.field_values()} where field_id = {field_id}
       union all
       select record_id, (select {json.AsText(if_waiting)}::jsonb) ->> words
-      from {review.open_items(member)} where field_id = {field_id}) fates
+      from {review.open_items(member)} where field_id = {field_id}
+        and words not in (select unnest({request.dismiss.keys()}::text[]))) fates
     """))
 }
 
@@ -136,10 +138,11 @@ fn remove_choices(edit tx: Tx, admin: Admin, field_id: Int, labels: [Text]) {
   tx.must_change("update {admin.fields()} set kind = kind where id = {field_id}")
 }
 
-fn save_items(edit tx: Tx, admin: Admin, cleanup_id: Int, loaded: Loaded, moves: Moves) {
+fn save_items(edit tx: Tx, admin: Admin, cleanup_id: Int, loaded: Loaded, cleanup: Cleanup) {
+  moved = cleanup.plan.moves
   field_id = loaded.before.field_id
   var added = Map<Uuid, Kept>(), by_new_reason = Map<Reason, List<Uuid>>()
-  for record, kept in moves.set_aside {
+  for record, kept in moved.set_aside {
     match loaded.waiting.get(record) {
       none => added[record] = kept
       some(item) => if item.reason != kept.reason {
@@ -148,8 +151,9 @@ fn save_items(edit tx: Tx, admin: Admin, cleanup_id: Int, loaded: Loaded, moves:
     }
   }
 
-  replaced = loaded.waiting.keys().filter(record => moves.converted.has(record))
-  review.update_all(edit tx, admin, field_id, replaced, "status = {review.Status.replaced}")
+  replaced = loaded.waiting.keys().filter(record => moved.converted.has(record))
+  review.update_all(edit tx, admin, field_id, replaced, "status = {Status.replaced}")
+  review.update_all(edit tx, admin, field_id, cleanup.dismissed, "status = {Status.dismissed}")
   for reason, records in by_new_reason {
     review.update_all(edit tx, admin, field_id, records, "reason = {reason}")
   }

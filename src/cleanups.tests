@@ -1,7 +1,7 @@
 import json
 import server/scenarios { Reply, TestClient }
 import ./scene {
-  link_to, names_in, new_field, new_link_field, new_org, new_record, new_type, new_view,
+  link_to, names_in, new_field, new_link_field, new_member, new_org, new_record, new_type, new_view,
   with_server,
 }
 
@@ -141,6 +141,7 @@ test "retry reads waiting words again, but not old values or those that were req
     expect reply.json_at("report.wont_convert")
       == `[{"words":"n/a","records":1,"reason":"not_a_number"}]`
     expect reply.int_at("report.converted") == 3 and reply.int_at("report.set_aside") == 1
+    expect reply.int_at("report.dismissed") == 0
     expect ann.get("/views/1").json_at("filter.0.values") == "[300]"
     expect names_in(ann.get("/views/1/records")) == "A C D"
     expect ann.get("/views/2").json_at("filter.0") == range
@@ -236,5 +237,106 @@ test "a frozen rule follows a value that's set aside and brought back, and stays
       expect rules.json_at("items.0.is_frozen") == "true"
       expect names_in(ann.get("/rules/1/records")) == "A"
     }
+  })
+}
+
+// ## Dismissing
+
+test "words can't be dismissed while a record needs them to fill a required field" {
+  with_server(() => {
+    ann = new_org("ann")
+    ids = stock(ann, "Price", "text", ["n/a", "n/a"])
+    convert(ann, `{"kind":"number"}`)
+    _ = new_field(ann, 1, `{"name":"Status","kind":"text"}`)
+    retired = `{"values":{"Status":"Retired"}}`
+    expect ann.patch("/records/{ids[0]}", `{"values":{"Status":"Active"}}`).status() == 200
+    expect ann.patch("/records/{ids[1]}", retired).status() == 200
+    add_rule(ann, "Price", `{"op":"one_of","field":"Status","values":["Active"]}`)
+
+    refused = request_cleanup(ann, `{"dismiss":["n/a"]}`)
+    expect refused.status() == 409 and refused.text_at("code") == "required"
+    expect refused.json_at("report.would_lack") == json.encode(ids[..1])
+    both: List<Text> = ["A: n/a (not_a_number)", "B: n/a (not_a_number)"]
+    expect items(ann, "open") == both
+
+    expect ann.patch("/records/{ids[0]}", retired).status() == 200
+    reply = request_cleanup(ann, `{"dismiss":["n/a"]}`)
+    expect reply.status() == 201 and reply.int_at("report.dismissed") == 2
+    expect values_of(ann, "Price") == "- -" and items(ann, "dismissed") == both
+  })
+}
+
+fn add_rule(ann: TestClient, field: Str, when: Str) {
+  expect ann.post("/types/1/rules", "\{\"field\":\"{field}\",\"when\":[{when}]}").status() == 201
+}
+
+const is_unpriced: Text = `{"op":"one_of","field":"Price","values":[null]}`
+
+test "dismissing is refused for any field that a record would newly lack, as it is for one item" {
+  (its_rules, is_refused): (List<(Text, Text)>, Bool) = each(
+    ([("Serial", is_unpriced)], true),
+    ([("Serial", `{"op":"none_of","field":"Price","values":[{"set_aside":"n/a"}]}`)], true),
+    ([("Serial", is_unpriced), ("Serial", "")], false),
+    ([("Price", ""), ("Serial", "")], true),
+    ([("Notes", is_unpriced), ("Due", is_unpriced)], false),
+    ([("Price", `{"op":"one_of","field":"Price","values":[{"set_aside":"n/a"}]}`)], false),
+    ([("Price", `{"op":"one_of","field":"Due","values":[{"set_aside":"soon"}]}`)], true),
+    ([("Price", `{"op":"contains","field":"Notes","value":"DENT"}`)], true),
+    ([("Price", `{"op":"contains","field":"Notes","value":"rust"}`)], false),
+  )
+
+  with_server(() => {
+    ann = new_org("ann")
+    ids = stock(ann, "Price", "text", ["n/a"])
+    for name in ["Due", "Notes", "Serial"] {
+      _ = new_field(ann, 1, "\{\"name\":\"{name}\",\"kind\":\"text\"}")
+    }
+
+    _ = ann.patch("/records/{ids[0]}", `{"values":{"Due":"soon","Notes":"Dented"}}`)
+    convert(ann, `{"kind":"number"}`)
+    expect ann.post("/fields/2/conversions", `{"kind":"date"}`).status() == 201
+    for (field, when) in its_rules { add_rule(ann, field, when) }
+
+    reply = request_cleanup(ann, `{"dismiss":["n/a"],"retry":true}`)
+    expect reply.json_at("report.wont_convert") == "[]"
+    if is_refused {
+      expect reply.json_at("report.would_lack") == json.encode(ids)
+      expect ann.post("/review/1/dismiss", "").text_at("code") == reply.text_at("code")
+    } else {
+      expect reply.status() == 201 and ann.get("/fields/2/review").int_at("items.size") == 1
+    }
+  })
+}
+
+test "a cleanup takes an administrator, and words that each match something in just one part" {
+  with_server(() => {
+    (ann, rival) = (new_org("ann"), new_org("rival"))
+    bo = new_member(ann, "bo")
+    _ = stock(ann, "Price", "text", ["5", "n/a"])
+    converted = ann.post("/fields/1/conversions", `{"kind":"number"}`)
+    expect not converted.contains("dismissed") and not converted.contains("would_lack")
+    for path in ["/fields/1/cleanup-preview", "/fields/1/cleanups"] {
+      for request in [
+        `{"dismiss":["5"]}`,
+        `{"set_aside":["n/a"]}`,
+        `{"read_as":{"N/A":"0"}}`,
+        `{"read_as":{"n/a":"0"},"dismiss":["n/a"]}`,
+        `{"read_as":{"5":"0"},"set_aside":["5"]}`,
+        `{"read_as":{"5":" "}}`,
+        `{"dismiss":["n/a\u0000"]}`,
+      ] {
+        expect (request, ann.post(path, request).status()) == (request, 400)
+      }
+
+      expect bo.post(path, `{}`).status() == 403 and rival.post(path, `{}`).status() == 404
+    }
+
+    reply = request_cleanup(ann, `{}`)
+    expect reply.status() == 201
+    for total in ["converted", "set_aside", "dismissed"] {
+      expect reply.int_at("report.{total}") == 0
+    }
+
+    expect values_of(ann, "Price") == "5 -" and items(ann, "open") == ["B: n/a (not_a_number)"]
   })
 }

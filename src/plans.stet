@@ -34,6 +34,7 @@ pub table Refusal  | message: Str {
   duplicates       | "Some records would have the same value in a unique field."
   too_many_targets | "It would create more choices or records than are allowed."
   filter_too_large | "A view or a rule would grow too large."
+  required         | "Some records would lack a required field."  // only for a cleanup
 }
 
 pub Refusal is Json

@@ -1,7 +1,7 @@
 // A plan, as the administrator is shown it.
 import json { Json }
 import uuid { Uuid }
-import ./cleanup_plans { Cleanup }
+import ./cleanup_plans { Cleanup, Loaded }
 import ./grouping { OldValue, Reason }
 import ./moves
 import ./plans { Before, FilterId, FilterKind, Plan, Refusal }
@@ -16,6 +16,10 @@ pub data Report {
   duplicates: List<Duplicate>,
   rewritten: List<RewrittenFilter>,
   oversized: List<FilterId>,
+
+  // Only a cleanup's report has these.
+  dismissed: Int? = none,
+  would_lack: List<Uuid>? = none,
 }
 
 pub Report is Json
@@ -68,10 +72,13 @@ pub fn of(before: Before, plan: Plan) -> Report {
 }
 
 // Values that a cleanup doesn't name can be among its duplicates.
-pub fn of_cleanup(before: Before, cleanup: Cleanup) -> Report {
+pub fn of_cleanup(loaded: Loaded, cleanup: Cleanup) -> Report {
+  before = loaded.before
   Report {
     ..of(before, cleanup.plan),
     duplicates: if before.is_unique { duplicates(cleanup.held, before, cleanup.plan) } else { [] },
+    dismissed: cleanup.dismissed.size,
+    would_lack: loaded.would_lack,
   }
 }
 

@@ -1,0 +1,122 @@
+// Finds the records that would lack a required field if their review items were dismissed. It asks
+// what `rules.missing_fields` does, but fast enough for all of a type's records at once.
+import sql { Row }
+import uuid { Uuid }
+import server/db { Tx }
+import ./access { Member }
+import ./conditions { Cell, Condition }
+import ./fields { Field }
+import ./review
+import ./rules { Rule }
+import ./values { Kind }
+
+// The rules may test every field, and a whole type's values don't fit in a request's memory.
+const records_per_batch = 500
+
+// Each of these records has an open item in the field.
+pub fn would_lack(edit tx: Tx, member: Member, field: Field, record_ids: [Uuid]) -> List<Uuid> {
+  if record_ids.is_empty() { return [] }
+  its_rules = at_stake(rules.of_type(edit tx, member, field.type_id), field.id)
+  tested = Set.of(its_rules.flat_map(rule => fields_in(rule))).keys()
+  prepared = its_rules.map(rule => PreparedRule(rule))
+  var lacking = List<Uuid>()
+  for batch in record_ids.chunks(records_per_batch) {
+    for record, cells in load_cells(edit tx, member, batch, tested) {
+      if lacks_more_without(field.id, cells, prepared) { lacking.push(record) }
+    }
+  }
+
+  lacking.sorted()
+}
+
+fn fields_in(rule: Rule) -> List<Int> {
+  rule.when.value.conditions.map(condition => condition.field_id) + [rule.field_id]
+}
+
+// The rules that depend on this field, and any others that require the same fields as those, since
+// a record may already lack one by another rule.
+fn at_stake(all: [Rule], field_id: Int) -> List<Rule> {
+  required = all.filter(rule => fields_in(rule).has(field_id)).map(rule => rule.field_id)
+  all.filter(rule => required.has(rule.field_id))
+}
+
+// A review item has no `kind`.
+data CellRow is Row { record_id: Uuid, field_id: Int, kind: Kind?, value: Text }
+
+// Each record's cells in these fields. `offset 0` makes Postgres find the rows by their records.
+fn load_cells(edit tx: Tx, member: Member, record_ids: [Uuid], field_ids: [Int]) -> Map<Uuid, Map<Int, Cell>> {
+  rows = tx.all<CellRow>("""
+    select * from (
+      select record_id, field_id, kind, value from {member.field_values()}
+      where record_id = any({record_ids}::uuid[])
+      union all
+      select record_id, field_id, null, words from {review.open_items(member)}
+      where record_id = any({record_ids}::uuid[])
+      offset 0) cells
+    where field_id = any({field_ids}::bigint[])
+    """)
+  var by_record = Map<Uuid, Map<Int, Cell>>()
+  for row in rows {
+    edit cells = by_record.get_or_insert(row.record_id, Map())
+    cells[row.field_id] = match row.kind {
+      some(kind) => :holds(values.from_stored(kind, row.value))
+      none => :set_aside(row.value)
+    }
+  }
+
+  by_record
+}
+
+// Whether emptying this field leaves the record lacking a field that it doesn't lack now.
+fn lacks_more_without(field_id: Int, cells: Map<Int, Cell>, prepared: [PreparedRule]) -> Bool {
+  var emptied = copy cells, folds = Folds {}
+  emptied[field_id] = :empty
+  lacks = missing_fields(prepared, emptied, edit folds)
+  not lacks.is_empty() and not missing_fields(prepared, cells, edit folds).has_all(lacks)
+}
+
+fn missing_fields(prepared: [PreparedRule], cells: Map<Int, Cell>, edit folds: Folds) -> Set<Int> {
+  var missing = Set<Int>()
+  for each in prepared {
+    if each.is_broken(cells, edit folds) { missing.add(each.rule.field_id) }
+  }
+
+  missing
+}
+
+// `lists` has each condition's list as a set, since one may have thousands of entries.
+type PreparedRule { rule: Rule, lists: List<Set<Cell>> }
+
+fn PreparedRule.new(take rule: Rule) -> PreparedRule {
+  lists = rule.when.value.conditions.map(condition => {
+    if condition.test is :one_of(cells) | :none_of(cells) { Set.of(cells) } else { Set<Cell>() }
+  })
+
+  PreparedRule { rule, lists }
+}
+
+const empty = Cell.empty
+
+fn PreparedRule.is_broken(self, cells: Map<Int, Cell>, edit folds: Folds) -> Bool {
+  if cells.get(@rule.field_id) is some(:holds(_) | :set_aside(_)) { return false }
+  for at, condition in @rule.when.value.conditions {
+    cell = cells.get(condition.field_id) else empty
+    passes = match condition.test {
+      :one_of(_) => @lists[at].has(cell)
+      :none_of(_) => not @lists[at].has(cell)
+      :contains(part) => cell is :holds(:text(text)) and folds.contains(text, part)
+      :at_least(_) | :at_most(_) => condition.test.matches(cell)
+    }
+
+    if not passes { return false }
+  }
+
+  true
+}
+
+// Folding is slow, and every rule may search the same text.
+type Folds { by_text: Map<Text, Text> = Map() }
+
+fn Folds.contains(edit self, text: Str, part: Str) -> Bool {
+  @by_text.get_or_insert_by(text, () => conditions.folded(text)).contains(conditions.folded(part))
+}
