@@ -1,6 +1,8 @@
 // Merging, renaming and settling a field's values, without changing its kind. cleanup_plans.stet
 // decides what happens, and this module loads and saves it.
+import codec
 import json
+import sha256
 import sql { Row }
 import uuid { Uuid }
 import server/db { Tx }
@@ -14,6 +16,7 @@ import ./dismissals
 import ./field_values
 import ./fields { Field }
 import ./moves { Kept, Mapping, Moves }
+import ./records
 import ./reports { Report }
 import ./review { Status }
 import ./grouping { Reason }
@@ -80,7 +83,7 @@ fn save(
   // Everything that's named goes before anything is added, so that two values can swap.
   tx.execute("""
     delete from {admin.member.field_values()} where field_id = {field.id}
-      and record_id = any({plan.moves.converted.keys() + plan.moves.set_aside.keys()}::uuid[])
+      and {records.is_among(plan.moves.converted.keys() + plan.moves.set_aside.keys())}
     """)
   remove_choices(edit tx, admin, field.id, cleanup.removed_choices)
   conversions.save_targets(edit tx, admin, field, plan.created)
@@ -100,12 +103,22 @@ fn fingerprints(
   request: Request,
   mapping: Mapping,
 ) -> Fingerprints {
+  // A retry may name 50 MB of words. So waiting words are sent as their digest, and what they
+  // become as "" if it's just the same.
   var if_held = Map<Text, Text>(), if_waiting = Map<Text, Text>()
   for text, outcome in mapping.outcomes {
     words = text.stored()
-    fate = if outcome is :becomes(new) { " holds {new.stored()}" } else { " keeps {words}" }
-    if request.names_old(words) { if_held[words] = fate }
-    if outcome is :becomes(_) { if_waiting[words] = fate }
+    if request.names_old(words) {
+      if_held[words] = if outcome is :becomes(new) {
+        " holds {new.stored()}"
+      } else {
+        " keeps {words}"
+      }
+    }
+
+    if outcome is :becomes(new) {
+      if_waiting[codec.hex(sha256.sha256(words))] = if new == text { "" } else { new.stored() }
+    }
   }
 
   row.required(tx.one<Fingerprints>("""
@@ -122,9 +135,12 @@ fn fingerprints(
         ' holds ' || value) as fate
       from {member.field_values()} where field_id = {field_id}
       union all
-      select record_id, (select {json.AsText(if_waiting)}::jsonb) ->> words
-      from {review.open_items(member)} where field_id = {field_id}
-        and words not in (select unnest({request.dismiss.keys()}::text[]))) fates
+      select record_id, ' holds ' || case becomes when '' then words else becomes end
+      from (
+        select record_id, words, (select {json.AsText(if_waiting)}::jsonb)
+          ->> encode(sha256(convert_to(words, 'UTF8')), 'hex') as becomes
+        from {review.open_items(member)} where field_id = {field_id}
+          and words not in (select unnest({request.dismiss.keys()}::text[]))) waiting) fates
     """))
 }
 
@@ -154,8 +170,8 @@ fn save_items(edit tx: Tx, admin: Admin, cleanup_id: Int, loaded: Loaded, cleanu
   replaced = loaded.waiting.keys().filter(record => moved.converted.has(record))
   review.update_all(edit tx, admin, field_id, replaced, "status = {Status.replaced}")
   review.update_all(edit tx, admin, field_id, cleanup.dismissed, "status = {Status.dismissed}")
-  for reason, records in by_new_reason {
-    review.update_all(edit tx, admin, field_id, records, "reason = {reason}")
+  for reason, record_ids in by_new_reason {
+    review.update_all(edit tx, admin, field_id, record_ids, "reason = {reason}")
   }
 
   review.add_all(edit tx, admin, cleanup_id, field_id, added)

@@ -46,14 +46,15 @@ data CellRow is Row { record_id: Uuid, field_id: Int, kind: Kind?, value: Text }
 // Each record's cells in these fields. `offset 0` makes Postgres find the rows by their records.
 fn load_cells(edit tx: Tx, member: Member, record_ids: [Uuid], field_ids: [Int]) -> Map<Uuid, Map<Int, Cell>> {
   rows = tx.all<CellRow>("""
-    select * from (
-      select record_id, field_id, kind, value from {member.field_values()}
-      where record_id = any({record_ids}::uuid[])
+    select cells.* from unnest({record_ids}::uuid[]) wanted (id), lateral (
+      select * from (
+        select record_id, field_id, kind, value from {member.field_values()}
+        where record_id = wanted.id and field_id = any({field_ids}::bigint[]) offset 0) held
       union all
-      select record_id, field_id, null, words from {review.open_items(member)}
-      where record_id = any({record_ids}::uuid[])
-      offset 0) cells
-    where field_id = any({field_ids}::bigint[])
+      select * from (
+        select record_id, field_id, null::text, words from {review.open_items(member)}
+        where record_id = wanted.id offset 0) item
+      where field_id = any({field_ids}::bigint[])) cells
     """)
   var by_record = Map<Uuid, Map<Int, Cell>>()
   for row in rows {

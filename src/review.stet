@@ -89,7 +89,7 @@ pub fn update_all(
 ) {
   tx.execute("""
     update {open_items(admin.member)} set {change}
-    where field_id = {field_id} and record_id = any({record_ids}::uuid[])
+    where field_id = {field_id} and {records.is_among(record_ids)}
     """)
 }
 
