@@ -1,6 +1,6 @@
-// Takes one field through conversions between every pair of kinds on the real server, and
-// checks the spec's promises after each, using only what a client can see.
-import json
+// Takes one field through conversions between every pair of kinds, and cleanups of each kind, on
+// the real server. It checks the spec's promises after each, using only what a client can see.
+import json { Json }
 import server/scenarios { TestClient }
 import ./scene { names_in, new_field, new_org, new_record, new_type, new_view, with_server }
 
@@ -76,7 +76,7 @@ fn check_values(before: [Seen], after: [Seen], is_unique: Bool) {
 }
 
 // Each record has what the report said that its words would become.
-fn check_report(report_json: Str, before: [Seen], after: [Seen]) {
+fn check_report(report_json: Str, before: [Seen], after: [Seen], is_covered: fn(Seen) -> Bool) {
   report = json.parse(report_json)
   var promised = Map<Text, (Text, Bool)>()
   for group in report.at("groups").items() {
@@ -90,7 +90,7 @@ fn check_report(report_json: Str, before: [Seen], after: [Seen]) {
   }
 
   for at, was in before {
-    if was.value is none { continue }
+    if not is_covered(was) { continue }
     (new_words, is_set_aside) = promised.get(was.words else panic("a value has words"))
       else panic("the report has each value")
     expect after[at].words == new_words and after[at].is_set_aside == is_set_aside
@@ -158,7 +158,7 @@ test "no chain of conversions loses a value or breaks a view" {
       after = ids.map(id => look_at(ann, id))
       if reply.status() == 201 {
         kind = target
-        check_report(previewed.body, before, after)
+        check_report(previewed.body, before, after, was => was.value is not none)
       } else {
         expect is_unique and reply.text_at("code") == "duplicates" and after == before
       }
@@ -169,4 +169,102 @@ test "no chain of conversions loses a value or breaks a view" {
         == shown_by(ann, twin)
     }
   })
+}
+
+// ## Cleanups
+
+data Asked {
+  read_as: Map<Text, Text> = Map(),
+  set_aside: List<Text> = [],
+  dismiss: List<Text> = [],
+  retry: Bool = false,
+  date_order: Text = "day_first",
+}
+
+Asked is Json
+
+// Each of these works on what those before it have left.
+type Tidying = retry | rotate | set_aside | merge | misread | bring_back | dismiss
+
+fn Tidying.request(self, held: [Text], waiting: [Text]) -> Asked {
+  match self {
+    :retry => Asked { retry: true }
+    :rotate => Asked {
+      read_as: Map.of_pairs(
+        List.filled_by(held.size, at => (held[at], held[(at + 1) % held.size]))
+      ),
+    }
+    :set_aside => Asked { set_aside: held[..1], retry: true }
+    :merge => Asked { read_as: Map.of_pairs([(held[0], held[1])]) }
+    :misread => Asked { read_as: Map.of_pairs([(held[0], "Cellar")]) }
+    :bring_back => Asked { read_as: Map.of_pairs([(waiting[0], held[0])]) }
+    :dismiss => Asked { dismiss: waiting[..1], retry: true }
+  }
+}
+
+fn distinct_words_of(records: [Seen], is_set_aside: Bool) -> List<Text> {
+  Set.of(records.filter(each => each.is_set_aside == is_set_aside).filter_map(each => each.words))
+    .keys()
+}
+
+test "no chain of cleanups touches what it doesn't name, loses a value or empties a view" {
+  set_time_limit(3m)
+  kind = each(Target.text, Target.number, Target.date, Target.choice, Target.link)
+  is_unique = each(false, true)
+  words: List<Text> = [
+    "Attic", "Room 1", "1", "2", "3", "-4.5", "1.200", "2027-03-01", "2027-03-02", "14 Mar 2027",
+    "3/4/2027",
+  ]
+
+  with_server(() => {
+    ann = new_org("ann")
+    for name in ["Equipment", "Places", "Rooms"] { _ = new_type(ann, name) }
+    _ = new_field(ann, 1, "\{\"name\":\"Place\",\"kind\":\"text\",\"is_unique\":{is_unique}}")
+    var ids = List.filled_by(words.size, at => {
+      _ = new_view(ann, 1, "\{\"field\":\"Place\",\"op\":\"one_of\",\"values\":[\"{words[at]}\"]}")
+      new_record(ann, 1, "R{at}", "\"Place\":\"{words[at]}\"")
+    })
+
+    ids.push(new_record(ann, 1, "Unplaced"))
+    var requested: List<Text> = ["Attic"]
+    for body in [`{"kind":"link","links_to":3,"set_aside":["Attic"]}`, kind.body] {
+      expect ann.post("/fields/1/conversions", body).status() == 201
+    }
+
+    var before = ids.map(id => look_at(ann, id))
+    for tidying in Tidying.all {
+      asked = tidying.request(distinct_words_of(before, false), distinct_words_of(before, true))
+      previewed = ann.post("/fields/1/cleanup-preview", json.encode(asked))
+      reply = ann.post("/fields/1/cleanups", json.encode(asked))
+      expect reply.json_at("report") == previewed.body
+      after = ids.map(id => look_at(ann, id))
+      if is_unique and tidying is :merge | :bring_back {
+        expect reply.text_at("code") == "duplicates" and after == before
+        continue
+      }
+
+      expect reply.status() == 201
+      check_report(previewed.body, before, after, was => asked.reads(was, requested))
+      for at, was in before {
+        if was.is_set_aside and was.words is some(kept) and asked.dismiss.has(kept) {
+          expect after[at].words is none
+          continue
+        }
+
+        if not asked.reads(was, requested) { expect after[at] == was }
+        if was.words is not none { expect shown_by(ann, at + 1).has(was.name) }
+      }
+
+      requested.extend(asked.set_aside)
+      before = after
+    }
+  })
+}
+
+// Whether it names the record's value or item, other than to dismiss it.
+fn Asked.reads(self, record: Seen, requested: [Text]) -> Bool {
+  words = record.words else return false
+  if @read_as.has(words) { return true }
+  if @set_aside.has(words) { return not record.is_set_aside }
+  record.is_set_aside and @retry and not @dismiss.has(words) and not requested.has(words)
 }

@@ -29,7 +29,7 @@ pub data Loaded {
   kind: Kind,
   before: Before,
   waiting: Map<Uuid, Kept>,  // its open review items, by record id
-  would_lack: List<Uuid>,  // the records that need an item which the request dismisses
+  would_lack: List<Uuid>,    // the records that need an item which the request dismisses
 }
 
 pub data Cleanup {
@@ -118,8 +118,10 @@ fn named_cells(request: Request, olds: [OldValue], waiting: Map<Uuid, Kept>) -> 
   }
 
   for _, kept in waiting {
-    is_retried =
-      request.retry and not request.set_aside.has(kept.words) and not request.dismiss.has(kept.words) and not requested.has(kept.words)
+    is_retried = request.retry
+      and not request.set_aside.has(kept.words)
+      and not request.dismiss.has(kept.words)
+      and not requested.has(kept.words)
     if request.read_as.has(kept.words) or is_retried { named.put(:set_aside(kept.words)) }
   }
 

@@ -92,10 +92,14 @@ test "a lack of required fields is the last refusal" {
   var loaded = field_of(:text, [text("a"), text("b"), :set_aside("c")])
   loaded.before.is_unique = true
   loaded.would_lack = [id(2)]
-  expect plan_of(loaded, `{"read_as":{"b":"a"},"dismiss":["c"]}`).refusals == [:duplicates, :required]
+  expect plan_of(loaded, `{"read_as":{"b":"a"},"dismiss":["c"]}`).refusals
+    == [:duplicates, :required]
 }
 
 test "words can't be in two parts, even if one names an old value and the other an item" {
   loaded = field_of(:text, [text("a"), :set_aside("a")])
-  expect plan_of(loaded, `{"set_aside":["a"],"dismiss":["a"]}`) fails error.Error { status: 400, .. }
+  expect plan_of(loaded, `{"set_aside":["a"],"dismiss":["a"]}`) fails error.Error {
+    status: 400,
+    ..,
+  }
 }

@@ -355,10 +355,13 @@ pub Migrations is db.Schema {
           order by id desc limit 1)
         """,
     ),
-    // A cleanup is saved as a conversion that has these too. Its `old_values` and `fingerprint` cover
-    // every value, named or not, and the waiting words that become values. `still_waiting` is a sum
-    // of hashes, one for each record whose item should stay open.
-    db.step("add_cleanups", "alter table conversion add named_values bigint, add still_waiting numeric"),
+    // A cleanup is saved as a conversion that has these too. Its `old_values` and `fingerprint`
+    // cover every value, named or not, and the waiting words that become values. `still_waiting` is
+    // a sum of hashes, one for each record whose item should stay open.
+    db.step(
+      "add_cleanups",
+      "alter table conversion add named_values bigint, add still_waiting numeric",
+    ),
     db_rules.on_insert(
       "cleanup_keeps_other_items_open",
       "conversion",

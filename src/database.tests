@@ -108,7 +108,7 @@ test "the database refuses a conversion that gives a record anything but its own
     for price in ["1", "2", "a", "b"] { _ = new_record(ann, 1, price, "\"Price\":\"{price}\"") }
     _ = new_record(ann, 1, "Unpriced")
     before = ann.get("/types/1/records").body
-    plant(slip)
+    plant(slip.saved_in, slip.change)
 
     since = scenarios.checkpoint()
     reply = ann.post("/fields/1/conversions", `{"kind":"number"}`)
@@ -121,7 +121,48 @@ test "the database refuses a conversion that gives a record anything but its own
   })
 }
 
-fn plant(slip: Slip) {
+test "the database refuses a cleanup that gives a record anything but what was planned" {
+  (saved_in, change, rule): (Text, Text, Text) = each(
+    ("field_value", "new.value := '9'", "conversion_keeps_each_value"),
+    ("field_value", "delete from field_value where value = '2'", "conversion_keeps_each_value"),
+    ("review_item", "new.words := 'one'", "conversion_keeps_each_value"),
+    (
+      "review_item",
+      "update review_item set status = 'open' where words = 'a'",
+      "cleanup_keeps_other",
+    ),
+    (
+      "review_item",
+      "update review_item set status = 'open' where words = 'b'",
+      "cleanup_keeps_other",
+    ),
+    (
+      "review_item",
+      "update review_item set status = 'dismissed' where words = 'c'",
+      "cleanup_keeps_other",
+    ),
+  )
+
+  with_server(() => {
+    ann = new_org("ann")
+    _ = new_field(ann, new_type(ann, "Equipment"), `{"name":"Price","kind":"text"}`)
+    for price in ["1", "2", "a", "b", "c"] {
+      _ = new_record(ann, 1, price, "\"Price\":\"{price}\"")
+    }
+
+    expect ann.post("/fields/1/conversions", `{"kind":"number"}`).status() == 201
+    before = ann.get("/types/1/records").body
+    plant(saved_in, change)
+
+    since = scenarios.checkpoint()
+    reply =
+      ann.post("/fields/1/cleanups", `{"read_as":{"a":"3"},"set_aside":["1"],"dismiss":["b"]}`)
+    expect reply.status() == 500 and since.was_logged(rule)
+    expect ann.get("/types/1/records").body == before
+  })
+}
+
+fn plant(saved_in: Str, change: Str) {
   expect attempt("""
     create function plant(saved_in text, change text) returns void language plpgsql as $plant$
     begin
@@ -134,7 +175,7 @@ fn plant(slip: Slip) {
     end $plant$
     """)
     == "saved"
-  expect attempt("select plant({slip.saved_in}, {slip.change})") == "saved"
+  expect attempt("select plant({saved_in}, {change})") == "saved"
 }
 
 // ## Views and rules
@@ -225,5 +266,22 @@ test "the database refuses a filter that names a choice which its field lacks" {
     save_filter(ann, holder, `{"field":"State","op":"one_of","values":["Worn"]}`)
     expect replace_in_filter(holder, "Worn", "Sold").contains("filters_fit")
     expect replace_in_filter(holder, "Worn", "Lost") == "saved"
+  })
+}
+
+test "the database refuses a cleanup that leaves a filter naming a removed choice" {
+  holder = each(Holder.all)
+  with_server(() => {
+    ann = new_org("ann")
+    _ = new_field(ann, new_type(ann, "Equipment"), `{"name":"State","kind":"choice"}`)
+    for label in ["Worn", "Lost"] {
+      _ = ann.post("/fields/1/choices", "\{\"label\":\"{label}\"}")
+    }
+
+    save_filter(ann, holder, `{"field":"State","op":"one_of","values":["Lost"]}`)
+    plant("choice", "delete from choice where label = 'Lost'")
+    since = scenarios.checkpoint()
+    expect ann.post("/fields/1/cleanups", `{"read_as":{"Worn":"Used"}}`).status() == 400
+    expect since.was_logged("filters_fit")
   })
 }

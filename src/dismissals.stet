@@ -44,7 +44,12 @@ fn at_stake(all: [Rule], field_id: Int) -> List<Rule> {
 data CellRow is Row { record_id: Uuid, field_id: Int, kind: Kind?, value: Text }
 
 // Each record's cells in these fields. `offset 0` makes Postgres find the rows by their records.
-fn load_cells(edit tx: Tx, member: Member, record_ids: [Uuid], field_ids: [Int]) -> Map<Uuid, Map<Int, Cell>> {
+fn load_cells(
+  edit tx: Tx,
+  member: Member,
+  record_ids: [Uuid],
+  field_ids: [Int],
+) -> Map<Uuid, Map<Int, Cell>> {
   rows = tx.all<CellRow>("""
     select cells.* from unnest({record_ids}::uuid[]) wanted (id), lateral (
       select * from (

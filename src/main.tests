@@ -147,6 +147,79 @@ test "a late retry doesn't convert a field again, or add a second record" {
   })
 }
 
+// Makes Price a unique pick list, with Drill's as its one choice and Saw's waiting.
+fn stock_pick_list(ann: TestClient) -> Text {
+  drill = stock_office(ann)
+  expect ann.patch("/fields/1", `{"is_unique":true}`).status() == 204
+  expect ann.post("/fields/1/conversions", `{"kind":"choice","set_aside":["n/a"]}`).status() == 201
+  drill
+}
+
+const rename_prices: Str = `{"read_as":{"1,200":"Dear","n/a":"Free"}}`
+
+test "cleanups, edits and a new view at once leave no duplicate and no removed choice" {
+  with_server(() => {
+    ann = new_org("ann")
+    bo = new_member(ann, "bo", "admin")
+    _ = stock_pick_list(ann)
+    _ = ann.post("/fields/1/choices", `{"label":"Free"}`)
+    view = `{"name":"V","filter":[{"op":"one_of","field":"Price","values":["1,200"]}]}`
+    statuses = simulate(only: [], () => {
+      tasks.map_index(4, at => match at {
+        0 => ann.post("/fields/1/cleanups", rename_prices).status()
+        1 => bo.post("/fields/1/cleanups", rename_prices).status()
+        2 => bo.post("/types/1/records", `{"name":"Vise","values":{"Price":"Free"}}`).status()
+        else => bo.post("/types/1/views", view).status()
+      })
+    })
+
+    free =
+      ann.post("/types/1/search", `{"filter":[{"op":"one_of","field":"Price","values":["Free"]}]}`)
+    if statuses[2] == 201 {
+      expect statuses[..2] == [409, 409] and names_in(free) == "Vise"
+    } else {
+      expect statuses[..3].sorted() == [201, 400, 409] and names_in(free) == "Saw"
+    }
+
+    if statuses[3] == 201 {
+      expect names_in(ann.get("/views/2/records")) == "Drill"
+    } else {
+      expect statuses[2..] == [409, 400]
+    }
+  })
+}
+
+test "whatever fails, a cleanup happens completely or not at all" {
+  set_time_limit(5m)
+  with_server(() => {
+    ann = new_org("ann")
+    drill = stock_pick_list(ann)
+    reply = simulate(() => ann.post("/fields/1/cleanups", rename_prices))
+    wait(1m)
+
+    is_done = ann.get("/fields/1/conversions").int_at("items.size") == 2
+    if reply.end is :status(201) { expect is_done }
+    expect ann.get("/records/{drill}").text_at("values.Price")
+      == if is_done { "Dear" } else { "1,200" }
+    expect ann.get("/fields/1/choices").json_at("items")
+      == if is_done { `[{"label":"Dear"},{"label":"Free"}]` } else { `[{"label":"1,200"}]` }
+    expect ann.get("/fields/1/review").contains("n/a") != is_done
+    expect names_in(ann.get("/views/1/records")) == "Drill Saw"
+  })
+}
+
+test "a late retry doesn't swap two values back" {
+  with_server(() => {
+    ann = new_org("ann")
+    drill = stock_office(ann)
+    (keyed, swapped) =
+      (ann.with_header("idempotency-key", "1"), `{"read_as":{"1,200":"n/a","n/a":"1,200"}}`)
+    expect keyed.post("/fields/1/cleanups", swapped).status() == 201
+    expect keyed.post("/fields/1/cleanups", swapped).text_at("code") == "already_done"
+    expect ann.get("/records/{drill}").text_at("values.Price") == "n/a"
+  })
+}
+
 // ## Sharing the server
 
 test "writes that wait for one organization's conversion don't hold up another" {
@@ -172,6 +245,7 @@ test "whichever of its requests are slow, and whoever sends them, an organizatio
     ("GET", "/views/1/records", "", 200),
     ("POST", "/types/1/search", `{"filter":[]}`, 200),
     ("POST", "/fields/1/conversion-preview", to_number, 200),
+    ("POST", "/fields/1/cleanup-preview", `{}`, 200),
     ("POST", "/types/1/records", `{"name":"Vise"}`, 201),
   )
 
@@ -214,6 +288,10 @@ fn set_up_customer(name: Str) -> Customer {
   _ = admin.post("/fields/{state}/conversion-preview", `{"kind":"date"}`)
   _ = admin.post("/fields/{state}/conversions", to_choice)
   _ = admin.post("/fields/{state}/choices", "\{\"label\":\"{name} new\"}")
+  for route in ["cleanup-preview", "cleanups"] {
+    _ = admin.post("/fields/{state}/{route}", `{"retry":true}`)
+  }
+
   for list in ["review", "choices", "conversions"] { _ = member.get("/fields/{state}/{list}") }
   _ = admin.post("/fields/{state}/conversion-preview", "\{\"kind\":\"link\",\"links_to\":{places}}")
 
@@ -245,6 +323,12 @@ fn set_up_more_forms(name: Str) -> Customer {
 
   by_hand = `{"kind":"choice","read_as":{"new":"New","rusty":"Old"},"set_aside":["dented","rusty"]}`
   expect admin.post("/fields/{notes}/conversion-preview", by_hand).status() == 200
+
+  _ = admin.post("/fields/{notes}/cleanups", `{"set_aside":["dented"]}`)
+  every_part = `{"read_as":{"new":"New"},"set_aside":["rusty"],"dismiss":["dented"],`
+    + `"date_order":"day_first","decimal_mark":"comma"}`
+  expect admin.post("/fields/{notes}/cleanup-preview", every_part).status() == 200
+  expect admin.post("/fields/{notes}/cleanups", every_part).status() == 201
   customer
 }
 
@@ -318,6 +402,7 @@ fn writes_by_admin(drill: Str) -> List<(Text, Text, Text)> {
     ("POST", "/members/1/token", ""),
     ("DELETE", "/members/1", ""),
     ("POST", "/fields/1/conversions", to_number),
+    ("POST", "/fields/1/cleanups", `{"set_aside":["n/a"]}`),
     ("PATCH", "/records/{drill}", `{"name":"Mine"}`),
     ("DELETE", "/records/{drill}", ""),
     ("DELETE", "/views/1", ""),
@@ -379,8 +464,8 @@ test "no reply to another organization depends on the words that a field holds o
       () => link_places(ann, "Shed", "Yard"),
     )
 
-    // The rival guesses the words, in a unique field, a view, a search, a conversion and a pick
-    // list.
+    // The rival guesses the words, in a unique field, a view, a search, a conversion, a pick list
+    // and a cleanup.
     _ = new_record(rival, 2, "Place", `"Place":"Vault"`)
     _ = new_view(rival, 2, `{"op":"one_of","field":"Place","values":["Vault"]}`)
     guess = `{"filter":[{"op":"contains","field":"Place","value":"Vault"}]}`
@@ -389,6 +474,11 @@ test "no reply to another organization depends on the words that a field holds o
     _ = rival.post("/fields/2/conversions", `{"kind":"link","links_to":2}`)
     _ = rival.post("/fields/2/conversions", `{"kind":"choice"}`)
     _ = rival.post("/fields/2/choices", `{"label":"Safe"}`)
+    for field in [1, 2] {
+      for route in ["cleanup-preview", "cleanups"] {
+        _ = rival.post("/fields/{field}/{route}", `{"read_as":{"Vault":"Safe"}}`)
+      }
+    }
   })
 }
 

@@ -31,8 +31,8 @@ pub fn add_routes(edit router: http.Router<Identity>) {
 
 pub data Record is Row { id: Uuid, type_id: Int, name: Text }
 
-// Tests a row's `record_id` against a long list. `is true` makes Postgres hash the list. With a join,
-// or with `= any` in a plan that it has kept, it can go through the whole list for each row.
+// Tests a row's `record_id` against a long list. `is true` makes Postgres hash the list. With a
+// join, or with `= any` in a plan that it has kept, it can go through the whole list for each row.
 pub fn is_among(ids: [Uuid]) -> sql.Fragment<Record> {
   "(record_id in (select unnest({ids}::uuid[]))) is true"
 }

@@ -201,7 +201,12 @@ spec fn lists_unconverted(listed: [Unconverted], plan: Plan) -> Bool {
 }
 
 // Any two records that get the same value are listed together, and no others are.
-spec fn lists_duplicates(listed: [Duplicate], held: Map<Uuid, Value>, before: Before, plan: Plan) -> Bool {
+spec fn lists_duplicates(
+  listed: [Duplicate],
+  held: Map<Uuid, Value>,
+  before: Before,
+  plan: Plan,
+) -> Bool {
   (every one, value in held {
     every other, other_value in held {
       if one != other and value == other_value {

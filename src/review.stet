@@ -67,7 +67,9 @@ pub fn open_on_record(edit tx: Tx, member: Member, record_id: Uuid) -> List<Item
 
 // A field's open items, by record id.
 pub fn waiting_in(edit tx: Tx, member: Member, field_id: Int) -> Map<Uuid, Kept> {
-  items = tx.all<Item>("select * from {open_items(member)} where field_id = {field_id} order by record_id")
+  items = tx.all<Item>(
+    "select * from {open_items(member)} where field_id = {field_id} order by record_id"
+  )
   Map.of(items, item => (item.record_id, Kept { words: item.words, reason: item.reason }))
 }
 
