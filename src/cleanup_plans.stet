@@ -3,7 +3,7 @@
 import error
 import json { Json }
 import uuid { Uuid }
-import ./conditions { Cell }
+import ./conditions { Cell, Filter }
 import ./free_text { DateOrder, DecimalMark }
 import ./grouping { Existing, Grouping, OldValue }
 import ./moves { Kept, Mapping, Moves }
@@ -40,10 +40,139 @@ pub data Cleanup {
 }
 
 pub fn make(loaded: Loaded, request: Request, seed: [u8]) -> Cleanup {
+  // It fails only for words that match nothing, or that are in two parts.
+  claim if fails { check_words failed }
+
+  // A value or an item that isn't named is left alone.
+  claim every record: Uuid {
+    if succeeds and not is_named(loaded.cell_of(record), loaded, request) {
+      not result.plan.moves.converted.has(record)
+        and not result.plan.moves.set_aside.has(record)
+        and result.held.get(record) == loaded.before.held.get(record)
+    }
+  }
+
+  // One that's named is either converted or kept word for word.
+  claim every record: Uuid {
+    if succeeds and is_named(loaded.cell_of(record), loaded, request) {
+      moves.is_accounted_for(
+        result.plan.moves,
+        record,
+        :text(wording(loaded.cell_of(record), loaded.before.link_names)),
+        result.plan.mapping,
+      ) and result.held.get(record) == result.plan.moves.converted.get(record)
+    }
+  }
+
+  // Just the named choices are removed, and just the named items are dismissed.
+  claim every label: Text {
+    if succeeds {
+      result.removed_choices.has(label)
+        == (loaded.before.choices.has(label) and is_named(:holds(:choice(label)), loaded, request))
+    }
+  }
+
+  claim every record: Uuid {
+    if succeeds {
+      result.dismissed.has(record)
+        == (loaded.waiting.get(record) is some(kept) and request.dismiss.has(kept.words))
+    }
+  }
+
+  // The plan has just the named words, and reads them as a conversion to this kind would.
+  claim every cell: Cell {
+    if succeeds and is_named(cell, loaded, request) {
+      any each in result.plan.olds { each.words == wording(cell, loaded.before.link_names) }
+    }
+  }
+
+  claim if succeeds {
+    every each in result.plan.olds {
+      each.value == :text(each.words) and any cell: Cell {
+        is_named(cell, loaded, request) and each.words == wording(cell, loaded.before.link_names)
+      }
+    }
+  }
+
+  claim if succeeds {
+    every each in result.plan.olds {
+      result.plan.mapping.outcomes.get(each.value) is some(outcome)
+        and grouping.is_right(
+          outcome,
+          each.words,
+          request.as_conversion(loaded.kind),
+          loaded.existing(request),
+          result.plan.created,
+        )
+    }
+  }
+
+  // No record is left with a choice that's gone, or given a value of another kind.
+  claim if succeeds {
+    every _, value in result.held {
+      if value is :choice(label) and result.removed_choices.has(label) {
+        result.plan.created.has(value)
+      }
+    }
+  }
+
+  claim if succeeds {
+    every _, new in result.plan.moves.converted {
+      grouping.is_valid(new, loaded.kind, loaded.existing(request), result.plan.created)
+    }
+  }
+
+  // Each filter that still fits its quota follows what became of the named cells.
+  claim if succeeds {
+    any changes: Changes {
+      are_changes_of(changes, loaded, request, result.plan.mapping)
+        and filters_follow(loaded.before, result.plan.filters, result.plan.oversized, changes)
+    }
+  }
+
+  // So a record that passed a `one_of` still does, unless its item was dismissed.
+  claim if succeeds and result.plan.refusals.is_empty() {
+    every id, filter in loaded.before.filters {
+      every record: Uuid {
+        result.dismissed.has(record)
+          or still_passes(
+            filter,
+            saved_filter(id, filter, result.plan.filters),
+            loaded.before.field_id,
+            loaded.cell_of(record),
+            cell_after(record, loaded, result.plan.moves),
+          )
+      }
+    }
+  }
+
+  // Refusals count all that there would be afterwards, named or not.
+  claim if succeeds {
+    result.plan.refusals.has(:duplicates)
+      == (loaded.before.is_unique and not moves.are_distinct(result.held))
+  }
+
+  claim if succeeds {
+    result.plan.refusals.has(:too_many_targets)
+      == if loaded.kind is :link {
+        loaded.before.link_targets.size + result.plan.created.size > 50_000
+      } else {
+        loaded.before.choices.size - result.removed_choices.size + result.plan.created.size > 10_000
+      }
+  }
+
+  claim if succeeds {
+    result.plan.refusals.has(:filter_too_large) == not result.plan.oversized.is_empty()
+  }
+
+  claim if succeeds {
+    result.plan.refusals.has(:required) == not loaded.would_lack.is_empty()
+  }
+
   before = loaded.before
   all_olds = plans.distinct_values(before)
   check_words(request, all_olds, loaded.waiting)
-  named = named_cells(request, all_olds, loaded.waiting)
+  named = named_cells(loaded, request, all_olds)
   texts = named_texts(loaded, named)
   olds = distinct_words(named, texts, before.link_names)
 
@@ -52,8 +181,30 @@ pub fn make(loaded: Loaded, request: Request, seed: [u8]) -> Cleanup {
     grouping.group(olds, request.as_conversion(loaded.kind), existing, seed)
   mapping = Mapping(outcomes, Map())
   moved = moves.move_all(texts, mapping)
+  prove every _, text in texts {
+    any each in olds { each.value == text }
+  }
+
+  prove every record, new in moved.converted {
+    texts.get(record) is some(text)
+      and mapping.outcomes.get(text) == some(:becomes(new))
+      and grouping.is_valid(new, loaded.kind, existing, created)
+  }
+
   held = held_after(before.held, moved)
-  (filters, oversized) = follow_filters(before, changes_of(named, mapping, before.link_names))
+  prove every record, value in held {
+    moved.converted.get(record) == some(value)
+      or (before.held.get(record) == some(value)
+        and not is_named(loaded.cell_of(record), loaded, request))
+  }
+
+  changes = changes_of(named, mapping, before.link_names)
+  prove are_changes_of(changes, loaded, request, mapping)
+  prove every record: Uuid {
+    cell_after(record, loaded, moved) == rewriting.changed(loaded.cell_of(record), changes)
+  }
+
+  (filters, oversized) = follow_filters(before, changes)
 
   var refusals = List<Refusal>()
   if before.is_unique and moves.has_duplicates(held) { refusals.push(:duplicates) }
@@ -81,6 +232,17 @@ pub fn Request.dismissed(self, waiting: Map<Uuid, Kept>) -> List<Uuid> {
 }
 
 fn check_words(request: Request, olds: [OldValue], waiting: Map<Uuid, Kept>) {
+  claim succeeds
+    == ((every words, _ in request.read_as { is_among(words, olds) or is_waiting(words, waiting) })
+      and (every words in request.set_aside {
+        is_among(words, olds) and not request.read_as.has(words)
+      })
+      and every words in request.dismiss {
+        is_waiting(words, waiting)
+          and not request.read_as.has(words)
+          and not request.set_aside.has(words)
+      })
+
   old_words = Set.of(olds.map(each => each.words[..]))
   waiting_words = Set.of(waiting.map((_, kept) => copy kept.words))
   for words, _ in request.read_as {
@@ -107,17 +269,45 @@ fn repeated(part: Str) -> error.Error {
 }
 
 // The old values and the waiting words that are to be read or set aside.
-fn named_cells(request: Request, olds: [OldValue], waiting: Map<Uuid, Kept>) -> Set<Cell> {
+fn named_cells(loaded: Loaded, request: Request, olds: [OldValue]) -> Set<Cell> {
+  proved require plans.lists_each_value(olds, loaded.before)
+
+  claim every cell: Cell { result.has(cell) == is_named(cell, loaded, request) }
+
   var named = Set<Cell>(), requested = Set<Text>()
-  for each in olds {
+  for at, each in olds {
+    invariant every cell in named { is_named(cell, loaded, request) }
+    invariant every done in olds[..at] {
+      not request.names_old(done.words) or named.has(:holds(done.value))
+    }
+
     if request.names_old(each.words) { named.put(:holds(each.value)) }
   }
 
-  for _, kept in waiting {
+  for _, kept in loaded.waiting {
+    invariant every words in requested {
+      any _, item in loaded.waiting { item.words == words and item.reason is :requested }
+    }
+
+    invariant every done, item in loaded.waiting {
+      _rest.has(done) or item.reason is not :requested or requested.has(item.words)
+    }
+
     if kept.reason is :requested { requested.add(kept.words) }
   }
 
-  for _, kept in waiting {
+  for _, kept in loaded.waiting {
+    invariant every cell in named { is_named(cell, loaded, request) }
+    invariant every value: Value {
+      not is_named(:holds(value), loaded, request) or named.has(:holds(value))
+    }
+
+    invariant every done, item in loaded.waiting {
+      _rest.has(done)
+        or not is_named(:set_aside(item.words), loaded, request)
+        or named.has(:set_aside(item.words))
+    }
+
     is_retried = request.retry
       and not request.set_aside.has(kept.words)
       and not request.dismiss.has(kept.words)
@@ -134,6 +324,8 @@ fn Loaded.cell_of(self, record: Uuid) -> Cell {
 }
 
 fn words_of(cell: Cell, link_names: LinkNames) -> Text {
+  claim result == wording(cell, link_names)
+
   match cell {
     :holds(value) => value.words(link_names)
     :set_aside(words) => words
@@ -143,8 +335,27 @@ fn words_of(cell: Cell, link_names: LinkNames) -> Text {
 
 // The words of each record whose value or item is named.
 fn named_texts(loaded: Loaded, named: Set<Cell>) -> Map<Uuid, Value> {
+  proved require not named.has(:empty)
+
+  claim every record: Uuid {
+    if named.has(loaded.cell_of(record)) {
+      result.get(record) is some(:text(words))
+        and words == wording(loaded.cell_of(record), loaded.before.link_names)
+    } else {
+      not result.has(record)
+    }
+  }
+
   var texts = Map<Uuid, Value>()
-  for record in loaded.before.held.keys() + loaded.waiting.keys() {
+  records = loaded.before.held.keys() + loaded.waiting.keys()
+  for at, record in records {
+    invariant every done in records[..at] { texts.has(done) or not named.has(loaded.cell_of(done)) }
+    invariant every done, text in texts {
+      named.has(loaded.cell_of(done))
+        and text is :text(words)
+        and words == wording(loaded.cell_of(done), loaded.before.link_names)
+    }
+
     cell = loaded.cell_of(record)
     if named.has(cell) {
       texts[record] = :text(words_of(cell, loaded.before.link_names))
@@ -160,6 +371,15 @@ fn distinct_words(
   texts: Map<Uuid, Value>,
   link_names: LinkNames,
 ) -> List<OldValue> {
+  claim every cell in named {
+    any each in result { each.words == wording(cell, link_names) }
+  }
+
+  claim every each in result {
+    each.value == :text(each.words)
+      and any cell in named { each.words == wording(cell, link_names) }
+  }
+
   counts = plans.count_holders(texts)
   var all_words = Set.of(named.map(cell => words_of(cell, link_names))).into_list()
   all_words.sort()
@@ -189,12 +409,24 @@ fn Loaded.existing(self, request: Request) -> Existing {
 }
 
 fn held_after(held: Map<Uuid, Value>, moved: Moves) -> Map<Uuid, Value> {
+  claim every record: Uuid {
+    result.get(record)
+      == if moved.converted.has(record) or moved.set_aside.has(record) {
+        moved.converted.get(record)
+      } else {
+        held.get(record)
+      }
+  }
+
   var after = held.filter((record, _) => not moved.set_aside.has(record))
   for record, value in moved.converted { after[record] = value }
   after
 }
 
 fn changes_of(named: Set<Cell>, mapping: Mapping, link_names: LinkNames) -> Changes {
+  claim every cell: Cell { result.has(cell) == named.has(cell) }
+  claim every cell, new in result { is_read_as(wording(cell, link_names), new, mapping) }
+
   var changes = Changes()
   for cell in named {
     changes[cell] = rewriting.after(:holds(:text(words_of(cell, link_names))), mapping)
@@ -205,8 +437,27 @@ fn changes_of(named: Set<Cell>, mapping: Mapping, link_names: LinkNames) -> Chan
 
 // Of the filters that change, returns those that still fit their quota, and the ids of the others.
 fn follow_filters(before: Before, changes: Changes) -> (Map<FilterId, Rewritten>, List<FilterId>) {
+  claim filters_follow(before, result.0, result.1, changes)
+  claim every id in result.1 {
+    before.filters.get(id) is some(filter)
+      and not rewriting.follow_filter(filter, before.field_id, changes).fits_quota()
+  }
+
   var fitting = Map<FilterId, Rewritten>(), oversized = List<FilterId>()
   for id, old_filter in before.filters {
+    invariant every done, was in before.filters {
+      _rest.has(done)
+        or oversized.has(done)
+        or rewriting.filter_follows(was, saved_filter(done, was, fitting), before.field_id, changes)
+    }
+
+    invariant every done, rewritten in fitting {
+      not _rest.has(done)
+        and before.filters.get(done) is some(was)
+        and rewritten.filter != was
+        and not rewritten.is_frozen
+    }
+
     filter = rewriting.follow_filter(old_filter, before.field_id, changes)
     if filter == old_filter { continue }
     if filter.fits_quota() {
@@ -217,4 +468,116 @@ fn follow_filters(before: Before, changes: Changes) -> (Map<FilterId, Rewritten>
   }
 
   (fitting, oversized)
+}
+
+// ## What the claims say
+
+spec fn wording(cell: Cell, link_names: LinkNames) -> Text {
+  match cell {
+    :holds(:text(words) | :choice(words)) | :set_aside(words) => words
+    :holds(:link(id)) => link_names.get(id) else ""
+    :holds(value) => value.stored()
+    :empty => ""
+  }
+}
+
+spec fn is_among(words: Text, olds: [OldValue]) -> Bool {
+  any each in olds { each.words == words }
+}
+
+spec fn is_waiting(words: Text, waiting: Map<Uuid, Kept>) -> Bool {
+  any _, kept in waiting { kept.words == words }
+}
+
+// Whether the request names this old value or these waiting words, other than to dismiss them.
+spec fn is_named(cell: Cell, loaded: Loaded, request: Request) -> Bool {
+  words = wording(cell, loaded.before.link_names)
+  match cell {
+    :holds(value) => plans.is_old_value(value, loaded.before)
+      and (request.read_as.has(words) or request.set_aside.has(words))
+    :set_aside(_) => is_waiting(words, loaded.waiting)
+      and (request.read_as.has(words) or may_retry(words, loaded.waiting, request))
+    :empty => false
+  }
+}
+
+spec fn may_retry(words: Text, waiting: Map<Uuid, Kept>, request: Request) -> Bool {
+  request.retry
+    and not request.set_aside.has(words)
+    and not request.dismiss.has(words)
+    and every _, kept in waiting { kept.words != words or kept.reason is not :requested }
+}
+
+spec fn is_read_as(words: Text, new: Cell, mapping: Mapping) -> Bool {
+  match mapping.outcomes.get(Value.text(words)) {
+    some(:becomes(value)) => new == :holds(value)
+    else => new == :set_aside(words)
+  }
+}
+
+spec fn are_changes_of(
+  changes: Changes,
+  loaded: Loaded,
+  request: Request,
+  mapping: Mapping,
+) -> Bool {
+  (every cell: Cell { changes.has(cell) == is_named(cell, loaded, request) })
+    and every cell, new in changes {
+      is_read_as(wording(cell, loaded.before.link_names), new, mapping)
+    }
+}
+
+// What a record has afterwards, if its item isn't dismissed.
+spec fn cell_after(record: Uuid, loaded: Loaded, moved: Moves) -> Cell {
+  if moved.converted.get(record) is some(value) { return :holds(value) }
+  if moved.set_aside.get(record) is some(kept) {
+    :set_aside(kept.words)
+  } else {
+    loaded.cell_of(record)
+  }
+}
+
+spec fn saved_filter(
+  id: FilterId,
+  old_filter: Filter,
+  filters: Map<FilterId, Rewritten>,
+) -> Filter {
+  if filters.get(id) is some(rewritten) { rewritten.filter } else { old_filter }
+}
+
+// Only a filter that changes is rewritten, and none is frozen.
+spec fn filters_follow(
+  before: Before,
+  filters: Map<FilterId, Rewritten>,
+  oversized: [FilterId],
+  changes: Changes,
+) -> Bool {
+  (every id, filter in before.filters {
+    oversized.has(id)
+      or rewriting.filter_follows(
+        filter,
+        saved_filter(id, filter, filters),
+        before.field_id,
+        changes,
+      )
+  })
+    and every id, rewritten in filters {
+      before.filters.get(id) is some(filter)
+        and rewritten.filter != filter
+        and not rewritten.is_frozen
+    }
+}
+
+spec fn still_passes(
+  was: Filter,
+  now: Filter,
+  field_id: Int,
+  old_cell: Cell,
+  new_cell: Cell,
+) -> Bool {
+  now.conditions.size == was.conditions.size and every at, each in was.conditions {
+    if each.field_id == field_id and each.test is :one_of(cells) and cells.has(old_cell) {
+      now.conditions[at].test is :one_of(new_cells) and new_cells.has(new_cell)
+    }
+  }
 }

@@ -37,6 +37,22 @@ fn preview(admin: Admin, edit tx: Tx, id: Int, request: Request, call: http.Requ
 
 // This is one transaction, and the organization's other writes wait for it.
 fn clean_up(admin: Admin, edit tx: Tx, id: Int, request: Request) -> http.Response {
+  // What's saved is the plan for this request, and is the one that the report is of.
+  claim before save(_, _, _, _, _, saved) {
+    any cleanup_plans.make(planned_from, asked, _) returned made {
+      identical(asked, request)
+        and identical(made, saved)
+        and any reports.of_cleanup(reported_from, reported) returned _ {
+          identical(reported_from, planned_from) and identical(reported, saved)
+        }
+    }
+  }
+
+  // A plan that isn't refused is saved.
+  claim after cleanup_plans.make(_, _, _) returned made {
+    if made.plan.refusals.is_empty() { save called }
+  }
+
   field = fields.find(edit tx, admin.member, id)
   loaded = load(edit tx, admin.member, field, request)
   cleanup = cleanup_plans.make(loaded, request, Random.bytes(32))

@@ -179,7 +179,7 @@ pub fn make(before: Before, request: Request, seed: [u8]) -> Plan {
   Plan { olds, mapping, created, moves: moved, filters, oversized, refusals }
 }
 
-spec fn is_old_value(value: Value, before: Before) -> Bool {
+pub spec fn is_old_value(value: Value, before: Before) -> Bool {
   (any _, held in before.held { held == value }) or is_listed(value, before)
 }
 

@@ -73,6 +73,19 @@ pub fn of(before: Before, plan: Plan) -> Report {
 
 // Values that a cleanup doesn't name can be among its duplicates.
 pub fn of_cleanup(loaded: Loaded, cleanup: Cleanup) -> Report {
+  claim result.refusals == cleanup.plan.refusals and result.oversized == cleanup.plan.oversized
+  claim result.converted == cleanup.plan.moves.converted.size
+  claim result.set_aside == cleanup.plan.moves.set_aside.size
+  claim result.dismissed is some(count) and count == cleanup.dismissed.size
+  claim result.would_lack is some(ids) and ids == loaded.would_lack
+  claim lists_groups(result.groups, loaded.before, cleanup.plan)
+  claim lists_unconverted(result.wont_convert, cleanup.plan)
+  claim if loaded.before.is_unique {
+    lists_duplicates(result.duplicates, cleanup.held, loaded.before, cleanup.plan)
+  } else {
+    result.duplicates.is_empty()
+  }
+
   before = loaded.before
   Report {
     ..of(before, cleanup.plan),

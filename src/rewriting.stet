@@ -168,7 +168,9 @@ pub type Changes = Map<Cell, Cell>
 pub fn changed(cell: Cell, changes: Changes) -> Cell { changes.get(cell) else cell }
 
 // The field keeps its kind, so a search or a range stays as it is.
-pub fn follow(test: Test, changes: Changes) -> Test {
+fn follow(test: Test, changes: Changes) -> Test {
+  claim test_follows(test, result, changes)
+
   match test {
     :one_of(cells) => :one_of(follow_list(cells, changes))
     :none_of(cells) => :none_of(follow_list(cells, changes))
@@ -178,11 +180,15 @@ pub fn follow(test: Test, changes: Changes) -> Test {
 
 // A list that would have the same entries is left as its author wrote it.
 fn follow_list(cells: List<Cell>, changes: Changes) -> List<Cell> {
+  claim list_follows(cells, result, changes)
+
   followed = Set.of(cells.map(cell => changed(cell, changes)))
   if followed == Set.of(cells) { cells } else { followed.keys() }
 }
 
 pub fn follow_filter(filter: Filter, field_id: Int, changes: Changes) -> Filter {
+  claim filter_follows(filter, result, field_id, changes)
+
   Filter {
     conditions: filter.conditions.map(each => {
       if each.field_id == field_id {
@@ -191,5 +197,32 @@ pub fn follow_filter(filter: Filter, field_id: Int, changes: Changes) -> Filter 
         each
       }
     }),
+  }
+}
+
+// No condition is dropped, and those on other fields are left alone.
+pub spec fn filter_follows(was: Filter, now: Filter, field_id: Int, changes: Changes) -> Bool {
+  now.conditions.size == was.conditions.size and every at, each in was.conditions {
+    now.conditions[at].field_id == each.field_id
+      and if each.field_id == field_id {
+        test_follows(each.test, now.conditions[at].test, changes)
+      } else {
+        now.conditions[at].test == each.test
+      }
+  }
+}
+
+spec fn test_follows(was: Test, now: Test, changes: Changes) -> Bool {
+  match was {
+    :one_of(cells) => now is :one_of(new_cells) and list_follows(cells, new_cells, changes)
+    :none_of(cells) => now is :none_of(new_cells) and list_follows(cells, new_cells, changes)
+    :contains(_) | :at_least(_) | :at_most(_) => now == was
+  }
+}
+
+// The list has what became of each of its entries, and nothing else.
+spec fn list_follows(was: [Cell], now: [Cell], changes: Changes) -> Bool {
+  (every cell in was { now.has(changed(cell, changes)) }) and every new in now {
+    any cell in was { changed(cell, changes) == new }
   }
 }
