@@ -75,13 +75,29 @@ fn load_cells(
 
 // Whether emptying this field leaves the record lacking a field that it doesn't lack now.
 fn lacks_more_without(field_id: Int, cells: Map<Int, Cell>, prepared: [PreparedRule]) -> Bool {
-  var emptied = copy cells, folds = Folds {}
-  emptied[field_id] = :empty
-  lacks = missing_fields(prepared, emptied, edit folds)
-  not lacks.is_empty() and not missing_fields(prepared, cells, edit folds).has_all(lacks)
+  claim result == any required: Int {
+    lacks(required, emptied(cells, field_id), prepared) and not lacks(required, cells, prepared)
+  }
+
+  var folds = Folds {}
+  missing = missing_fields(prepared, emptied(cells, field_id), edit folds)
+  not missing.is_empty() and not missing_fields(prepared, cells, edit folds).has_all(missing)
+}
+
+fn emptied(take cells: Map<Int, Cell>, field_id: Int) -> Map<Int, Cell> {
+  cells[field_id] = :empty
+  cells
+}
+
+spec fn lacks(field_id: Int, cells: Map<Int, Cell>, prepared: [PreparedRule]) -> Bool {
+  any each in prepared {
+    each.rule.field_id == field_id and rules.is_broken(each.rule, cells)
+  }
 }
 
 fn missing_fields(prepared: [PreparedRule], cells: Map<Int, Cell>, edit folds: Folds) -> Set<Int> {
+  claim every field_id: Int { result.has(field_id) == lacks(field_id, cells, prepared) }
+
   var missing = Set<Int>()
   for each in prepared {
     if each.is_broken(cells, edit folds) { missing.add(each.rule.field_id) }
@@ -92,6 +108,12 @@ fn missing_fields(prepared: [PreparedRule], cells: Map<Int, Cell>, edit folds: F
 
 // `lists` has each condition's list as a set, since one may have thousands of entries.
 type PreparedRule { rule: Rule, lists: List<Set<Cell>> }
+  claim @lists.size == @rule.when.value.conditions.size
+    and every at, condition in @rule.when.value.conditions {
+      if condition.test is :one_of(cells) | :none_of(cells) {
+        every cell: Cell { @lists[at].has(cell) == cells.has(cell) }
+      }
+    }
 
 fn PreparedRule.new(take rule: Rule) -> PreparedRule {
   lists = rule.when.value.conditions.map(condition => {
@@ -104,6 +126,8 @@ fn PreparedRule.new(take rule: Rule) -> PreparedRule {
 const empty = Cell.empty
 
 fn PreparedRule.is_broken(self, cells: Map<Int, Cell>, edit folds: Folds) -> Bool {
+  claim result == rules.is_broken(@rule, cells)
+
   if cells.get(@rule.field_id) is some(:holds(_) | :set_aside(_)) { return false }
   for at, condition in @rule.when.value.conditions {
     cell = cells.get(condition.field_id) else empty
@@ -122,7 +146,13 @@ fn PreparedRule.is_broken(self, cells: Map<Int, Cell>, edit folds: Folds) -> Boo
 
 // Folding is slow, and every rule may search the same text.
 type Folds { by_text: Map<Text, Text> = Map() }
+  claim every text, folded in @by_text {
+    conditions.folded(text) returns _ and folded == conditions.folded(text)
+  }
 
 fn Folds.contains(edit self, text: Str, part: Str) -> Bool {
+  claim conditions.folded(text) returns _ and conditions.folded(part) returns _
+  claim result == conditions.folded(text).contains(conditions.folded(part))
+
   @by_text.get_or_insert_by(text, () => conditions.folded(text)).contains(conditions.folded(part))
 }

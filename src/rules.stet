@@ -37,7 +37,7 @@ fn Rule.broken_if(self) -> Filter {
 }
 
 // A value that's set aside counts as filled in.
-spec fn is_broken(rule: Rule, cells: Map<Int, Cell>) -> Bool {
+pub spec fn is_broken(rule: Rule, cells: Map<Int, Cell>) -> Bool {
   (cells.get(rule.field_id) is none | some(:empty))
     and every condition in rule.when.value.conditions {
       condition.test.matches(cells.get(condition.field_id) else :empty)
