@@ -6,7 +6,8 @@ can change a field's kind without losing values or breaking saved views. A field
 
 A conversion groups equivalent spellings, creates the choices or linked records, rewrites the views
 and required-field rules that test the field, and keeps what won't convert in a review list. It's
-one transaction, and it can be previewed first.
+one transaction, and it can be previewed first. A cleanup works in the same way, and merges, renames
+and settles a field's values without changing its kind.
 
 ## Running it
 Postgres 14 or later has to be installed.
@@ -39,6 +40,8 @@ api /fields/1/conversions '{"kind": "link", "links_to": 2}'
 
 api /views/1/records   # the drill and the saw, each linked to the new record "Room 1"
 api /records/$VISE     # shows "???" as set aside
+
+api /fields/1/cleanups '{"read_as": {"???": "Room 1"}}'   # links the vise to that room too
 ```
 
 ## The API
@@ -57,6 +60,7 @@ optional `idempotency-key` header. An error is `{"error", "code"?, "field"?}`.
 | `POST /fields/:id/choices` | admin | `label` |
 | `POST /types/:id/rules`, `DELETE /rules/:id` | admin | the required `field`, and a filter in `when`? |
 | `POST /fields/:id/conversion-preview`, `POST /fields/:id/conversions` | admin | See below |
+| `POST /fields/:id/cleanup-preview`, `POST /fields/:id/cleanups` | admin | See below |
 | `POST /types/:id/records`, `PATCH /records/:id`, `DELETE /records/:id` | member | `name`, `values` |
 | `POST /types/:id/search` | member | `filter` |
 | `POST /types/:id/views` | member | `name`, `filter` |
@@ -65,7 +69,7 @@ optional `idempotency-key` header. An error is `{"error", "code"?, "field"?}`.
 | `GET /members`, `/types`, `/types/:id/fields`, `/types/:id/records`, `/types/:id/views`, `/types/:id/rules` | member | |
 | `GET /fields/:id/choices`, `/fields/:id/conversions`, `/views/:id`, `/views/:id/records` | member | |
 | `GET /records/:id`, with its links resolved, what's `set_aside`, and which required fields are `missing` | member | |
-| `GET /fields/:id/review`, with `?status=` as `open` (the default), `replaced` or `dismissed` | member | |
+| `GET /fields/:id/review`, with `?status=` as `open` (the default), `replaced` or `dismissed`. Each item has its `record_name` | member | |
 | `GET /rules/:id/records`, which are those that break the rule | member | |
 
 **Values** go by their fields' names. A date is `"2027-03-01"`, a choice is its label, a link is
@@ -93,6 +97,26 @@ rules that are `rewritten`, and any `refusals`. A preview replies with just the 
 replies 201 or 409 with it in `report`. It's refused for `duplicates` in a unique field, for
 `too_many_targets`, or with `filter_too_large` if the views and rules in `oversized` would go past
 their quota.
+
+**A cleanup** names old values, and *waiting words*, which are those of the field's open review
+items. Each part is optional, and words that match nothing, or are in two parts, get 400:
+- `read_as` gives new words for old values and waiting words alike
+- `set_aside` sends old values for review
+- `dismiss` lists waiting words whose items are dismissed
+- `"retry": true` names all other waiting words, except those that have an open `requested` item
+- `date_order` and `decimal_mark` say how named words are read
+
+Named words are read once, as a conversion to the field's own kind would read them, so two values
+can be swapped. An old value that can't be read is set aside. Waiting words become their records'
+values and their items `replaced`, or else stay open with the new reason. A named choice is removed,
+and words go to an equivalent choice that remains, or create one. Linked records stay. A `one_of` or
+a `none_of` follows the named values, and a search or a range stays as it is.
+
+Its replies are a conversion's, and it's listed among the field's conversions. Its report covers
+just the named values, and the views and rules whose lists change, and also counts the items
+`dismissed`. Its refusals count everything that there would be afterwards. The last of them is
+`required`, if dismissing would leave the records in `would_lack` without a required field that they
+didn't lack before.
 
 ## What's proved, and what isn't
 **Proved,** of the plan that a conversion works out from the data that it has loaded:
@@ -123,6 +147,21 @@ their quota.
   it. Its totals, refusals, duplicates and rewritten filters are the plan's, and a conversion saves
   the plan that it made the report from.
 
+**Proved,** of the plan that a cleanup works out from the data that it has loaded:
+- A value or an item that isn't named is left alone. Just the named choices are removed, and just
+  the items whose words are in `dismiss` are dismissed.
+- Each named value or item becomes what its words are read as, or is kept word for word. A new value
+  is of the field's kind, and no record is left with a choice that was removed and not made again.
+- Unless it would go past its quota, each `one_of` or `none_of` on the field has just what became of
+  its entries. Other conditions stay as they are, and nothing is frozen. Unless the plan is refused,
+  a record that passed a `one_of` on the field still does, if its item wasn't dismissed.
+- The plan is refused for duplicates just when two records, named or not, would have the same value
+  in a unique field, and for `too_many_targets` just when there would be too many in all.
+- The report's groups, unconverted words, totals, refusals and duplicates are the plan's. That plan
+  reaches the function that saves it just when it isn't refused.
+- Of the rules and values that were loaded, a record is judged to need its item just when emptying
+  that field would leave it lacking a required field that it didn't lack before.
+
 It's also proved that, of the rules and values that were loaded, a record lacks a required field
 just when the field is empty and the record passes the conditions of a rule that requires it.
 
@@ -130,20 +169,22 @@ The proofs stop there. They don't cover SQL or JSON, or a call that panics or ru
 which saves nothing. They take the code's word for which spellings are equivalent, how a number or a
 date is read and written, whether a value passes a condition, and whether a filter fits its quota.
 
-**Checked on every conversion,** which fails and changes nothing otherwise: a new name is still
-equivalent once its spaces are tidied, and a new choice or record's id isn't taken. The proofs about
-choices and links rest on these two checks.
+**Checked on every conversion and cleanup,** which fails and changes nothing otherwise: a new name
+is still equivalent once its spaces are tidied, and a new choice or record's id isn't taken. The
+proofs about choices and links rest on these two checks.
 
 **Checked by the database,** whichever route makes the write:
 - A link points at an existing record of the same organization, and of the type that its field
   links to.
 - A view or a rule tests only its own type's fields, in ways that suit their kinds, and names only
   choices and records that they could hold. That's checked when it's saved, when one of those fields
-  is converted, and when a record is deleted.
+  is converted, when a cleanup removes a choice, and when a record is deleted.
 - A unique field has no duplicates.
 - A conversion commits only if each record that had a value has what the plan made of that value, or
   its old words in the review list, and no other record has gained either. That's compared by a
   count and a sum of hashes, which the database works out from the old rows.
+- A cleanup is compared in the same way, including the values that it doesn't name. Of the items
+  that were open, just those that it settles may be closed.
 - A field's kind changes only with a conversion. The type that a link field points at can change
   without one, but only if no link is left pointing at the old type.
 - A review item's words, record and field can't be changed.
@@ -157,6 +198,9 @@ routes do. They don't look at rows that were saved before they were added, until
 - Loading a plan's choices, views, rules and link targets, saving its rewritten filters and
   `is_frozen`, and sending its report. A preview's report is compared with the conversion's, and
   with what the records then hold, for every pair of kinds.
+- For a cleanup, loading its waiting words, saving its choices, its filters and its items' statuses
+  and reasons, counting each spelling's records, and listing just the filters that change. So is
+  finding the rules and values behind `would_lack`, and making that list.
 - That a filter's SQL agrees with the conditions that the proofs are about. Each test of each kind
   is tried on a list of awkward values, and filters of several conditions on generated ones.
 - Refusing a write that leaves a required field empty.
@@ -169,6 +213,9 @@ routes do. They don't look at rows that were saved before they were added, until
 A type holds up to 50,000 records, and converting one of its fields then takes 4 to 8 seconds
 (test/largest.py), or about 14 if 500 views each name 2,000 values. The organization's other writes
 wait meanwhile, but its reads and other organizations go on.
+
+A cleanup that names every record takes about as long (test/cleanups.py). Dismissing also reads the
+fields that the rules test, so 50,000 items take about 35 seconds if 100 rules test all 100 fields.
 
 Planning a conversion holds one of the server's cores, usually for a second or two, so run it on
 more than one. A preview is planned on another thread. Each `contains` adds a pass over the field's
