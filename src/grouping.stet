@@ -158,6 +158,20 @@ fn find_targets(olds: [OldValue], request: Request, existing: Existing, seed: [u
     outcome = matched.get(key)
       else create(edit created, best_name(members, key, request), request.kind, existing, seed)
     prove is_right_target(outcome, key, request.kind, existing, created)
+
+    // A new target leaves the earlier groups' outcomes right.
+    prove every each in olds {
+      if outcomes.get(each.value) is some(earlier) {
+        is_right_target(
+          earlier,
+          spelling.key(reading(each.words, request)),
+          request.kind,
+          existing,
+          created,
+        )
+      }
+    }
+
     prove every each in olds {
       spelling.key(reading(each.words, request)) != key or members.has(each)
     }
