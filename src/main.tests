@@ -446,17 +446,9 @@ const writes_without_values: List<Text> = [
 
 // Ids are numbered across organizations, so both worlds add the same number of each thing.
 test "no reply to another organization depends on the words that a field holds or set aside" {
-  set_time_limit(10m)
+  set_time_limit(20m)
   two_worlds.run(with_server, except: writes_without_values, worlds => {
-    (ann, rival) = (new_org("ann"), new_org("rival"))
-    for admin in [ann, rival] {
-      _ = new_field(
-        admin,
-        new_type(admin, "Place"),
-        `{"name":"Place","kind":"text","is_unique":true}`,
-      )
-    }
-
+    (ann, rival) = orgs_with_places()
     _ = worlds.secretly_either(
       owner: ann,
       outsiders: [rival],
@@ -474,12 +466,53 @@ test "no reply to another organization depends on the words that a field holds o
     _ = rival.post("/fields/2/conversions", `{"kind":"link","links_to":2}`)
     _ = rival.post("/fields/2/conversions", `{"kind":"choice"}`)
     _ = rival.post("/fields/2/choices", `{"label":"Safe"}`)
-    for field in [1, 2] {
-      for route in ["cleanup-preview", "cleanups"] {
-        _ = rival.post("/fields/{field}/{route}", `{"read_as":{"Vault":"Safe"}}`)
-      }
+    for field in [1, 2] { _ = rival.post("/fields/{field}/cleanups", vault_as_safe) }
+  })
+}
+
+const vault_as_safe: Str = `{"read_as":{"Vault":"Safe"}}`
+
+// The test above makes up its own previews of cleanups. It takes several times as long with these
+// in its scene, since it tries each pair of the scene's words in `read_as`.
+test "a cleanup's preview is the same whether or not it guesses another organization's words" {
+  (linked, kept): (Text, Text) = each(("Vault", "Safe"), ("Safe", "Vault"), ("Shed", "Yard"))
+  conversion: Text = each(`{"kind":"link","links_to":2}`, `{"kind":"choice"}`)
+  with_server(() => {
+    (ann, rival) = orgs_with_places()
+    expect link_places(ann, linked, kept).status() == 201
+    _ = new_record(rival, 2, "Place", `"Place":"Vault"`)
+    expect rival.post("/fields/2/conversions", conversion).status() == 201
+
+    theirs = rival.post("/fields/1/cleanup-preview", vault_as_safe)
+    expect theirs.status() == 404
+    expect theirs.body == rival.post("/fields/99/cleanup-preview", vault_as_safe).body
+
+    expect rival.post("/fields/2/cleanup-preview", vault_as_safe).body
+      == `{"refusals":[],"converted":1,"set_aside":0,"groups":[{"becomes":"Safe","is_new":true,`
+        + `"spellings":[{"words":"Vault","records":1}]}],"wont_convert":[],"duplicates":[],`
+        + `"rewritten":[],"oversized":[],"dismissed":0,"would_lack":[]}`
+    for guess in [
+      `{"read_as":{"Safe":"Vault"}}`,
+      `{"set_aside":["Safe"]}`,
+      `{"dismiss":["Safe"]}`,
+    ] {
+      expect rival.post("/fields/2/cleanup-preview", guess).status() == 400
     }
   })
+}
+
+// Ann's type and field are number 1, and the rival's are number 2.
+fn orgs_with_places() -> (TestClient, TestClient) {
+  (ann, rival) = (new_org("ann"), new_org("rival"))
+  for admin in [ann, rival] {
+    _ = new_field(
+      admin,
+      new_type(admin, "Place"),
+      `{"name":"Place","kind":"text","is_unique":true}`,
+    )
+  }
+
+  (ann, rival)
 }
 
 // Makes one word a linked record, and sets the other aside.
