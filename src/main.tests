@@ -288,8 +288,16 @@ fn set_up_customer(name: Str) -> Customer {
   _ = admin.post("/fields/{state}/conversion-preview", `{"kind":"date"}`)
   _ = admin.post("/fields/{state}/conversions", to_choice)
   _ = admin.post("/fields/{state}/choices", "\{\"label\":\"{name} new\"}")
-  for route in ["cleanup-preview", "cleanups"] {
-    _ = admin.post("/fields/{state}/{route}", `{"retry":true}`)
+
+  // The access test sends these again, so none may use up the words that it or another names.
+  (worn, new, lost) = ("\"{name} worn\"", "\"{name} new\"", "\"{name} lost\"")
+  unchanged = "\{\"read_as\":\{{worn}:{worn},{new}:{new}},\"retry\":true}"
+  for (route, body, status) in [
+    ("cleanup-preview", "\{\"set_aside\":[{worn},{new}],\"dismiss\":[{lost}]}", 200),
+    ("cleanup-preview", unchanged, 200),
+    ("cleanups", unchanged, 201),
+  ] {
+    expect admin.post("/fields/{state}/{route}", body).status() == status
   }
 
   for list in ["review", "choices", "conversions"] { _ = member.get("/fields/{state}/{list}") }
@@ -323,12 +331,6 @@ fn set_up_more_forms(name: Str) -> Customer {
 
   by_hand = `{"kind":"choice","read_as":{"new":"New","rusty":"Old"},"set_aside":["dented","rusty"]}`
   expect admin.post("/fields/{notes}/conversion-preview", by_hand).status() == 200
-
-  _ = admin.post("/fields/{notes}/cleanups", `{"set_aside":["dented"]}`)
-  every_part = `{"read_as":{"new":"New"},"set_aside":["rusty"],"dismiss":["dented"],`
-    + `"date_order":"day_first","decimal_mark":"comma"}`
-  expect admin.post("/fields/{notes}/cleanup-preview", every_part).status() == 200
-  expect admin.post("/fields/{notes}/cleanups", every_part).status() == 201
   customer
 }
 
