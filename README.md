@@ -215,7 +215,8 @@ A type holds up to 50,000 records, and converting one of its fields then takes 4
 wait meanwhile, but its reads and other organizations go on.
 
 A cleanup that names every record takes about as long (test/cleanups.py). Dismissing also reads the
-fields that the rules test, so 50,000 items take about 35 seconds if 100 rules test all 100 fields.
+fields that the rules test, so 50,000 items take about 12 seconds with 100 rules that search the
+longest texts (test/dismissals.py), and about 35 if those rules test all 100 fields.
 
 Planning a conversion holds one of the server's cores, usually for a second or two, so run it on
 more than one. A preview is planned on another thread. Each `contains` adds a pass over the field's
