@@ -1,9 +1,10 @@
 # Notes
 
 ## Open questions about the spec
-1. Should a cleanup's `read_as` give a text of over 200 bytes? It gets 400, as in a conversion.
-2. Should a cleanup's report tell apart an old value and waiting words that are spelled the same, or
-   two linked records of one name? It lists those words once, and adds up their records.
+1. Should a conversion keep a `contains` even if that changes which records it finds? The ticket
+   says to keep it, and rule 4 says that a view shows the same records. They clash if, say, a search
+   for "room" finds "Room ?" and that's set aside, or "Rm 5" alone is read as "Room 5". Rule 4 wins,
+   so just that search is frozen, as the preview shows. To keep it, make the change in a cleanup.
 
 ## Rules that must always hold
 1. When I convert a field, each old value is either converted or kept word for word in the review
@@ -34,6 +35,9 @@
     exactly as it was.
 14. Each value that I name in a cleanup becomes what the report says, or is kept word for word in
     the review list. A record that passed a `one_of` still passes it, unless its item was dismissed.
+15. A search finds just the records whose text, label or linked name has my words now, including
+    choices and places that I add later.
+16. A view, a rule and a one-off search with the same conditions agree on every record.
 
 ## Other rules that a user would notice
 Conversions
@@ -53,15 +57,23 @@ Conversions
 - Nothing is rounded or guessed. "007", "$5", a year of two digits and a date that could be either
   of two days are set aside.
 - `read_as` and `set_aside` match old values exactly, and get 400 if one matches nothing.
-- A `contains` or a range on the converted field becomes a `one_of` of the old values that pass it,
-  which is empty if none do. The view or rule is marked `is_frozen`, since values that are added
-  later won't be on that list.
+- A conversion to a text, a choice or a link keeps a `contains`, and lists its view or rule in
+  `rewritten`. Spellings that are grouped then all pass it or all fail it, by their new words.
+- It isn't kept if a record would get another answer from it, unless that record's spelling is
+  grouped with one that already got that answer. That's judged for each search alone, whatever the
+  filter's other conditions are. A value that no record holds can't stop a search from being kept.
+- Any other `contains`, or a range, on the converted field becomes a `one_of` of the old values that
+  pass it, which is empty if none do. The view or rule is marked `is_frozen`, since values that are
+  added later won't be on that list. A list never turns back into a search.
 - A conversion is refused if a rewritten filter would go past its quota, which is about 4,000 short
   values or 2,000 links. The view or rule has to be changed or deleted first.
 - Grouping can extend a rule to records that don't meet it. That doesn't refuse the conversion.
 - A conversion is planned afresh, so it covers edits that were made since its preview.
 
 Cleanups
+- `read_as` gives words of up to 200 bytes, even for a text, as in a conversion.
+- A report lists the same words once and adds up their records, even if they're both an old value
+  and waiting words, or name two linked records.
 - `retry` passes over words that are in `set_aside`, so items that already have them are left alone.
 - A list that would have the same entries, as when it names both sides of a swap, isn't rewritten.
 - A `{"set_aside": words}` entry follows its words only if an open item has them.
@@ -81,7 +93,11 @@ The review list
 Records, views and rules
 - Texts are unique, and match `one_of`, only if they're exactly equal. `contains` ignores case. A
   choice can be sent in any equivalent spelling.
+- `contains` looks in a text, a choice's label or a linked record's current name, and never in
+  waiting words. It doesn't treat equivalent spellings as the same, so "room-1" misses "Room 1".
 - A write is refused if it leaves a required field empty, unless the record already lacked it.
+- Renaming a record may extend a rule to others that link to it and don't meet it, which doesn't
+  refuse the renaming. If it links to itself, it has to meet the rule, as after any other write.
 - A record can't be deleted while another links to it, or a view or a rule names it.
 - Everyone in an organization sees its views. A member's views are deleted when they're removed.
 - A member belongs to one organization, and administrators can't remove themselves.
