@@ -8,3 +8,7 @@ limits src/main.stet
   // One file says which rows a statement can reach. Plain SQL can reach any (stet doc POSTGRES).
   only src/access may use server/tables
   nobody may use db.unchecked
+
+  // These reach every organization's rows, so they're only used before the server takes requests.
+  only src/upgrade may use src/access.records_to_fold, src/access.choices_to_fold
+  only src/main may use src/upgrade.fold_old_words

@@ -207,7 +207,7 @@ pub fn save_targets(edit tx: Tx, admin: Admin, field: Field, created: Map<Value,
   }
 
   choices.add_all(edit tx, admin, field.id, labels)
-  _ = tx.insert_all(admin.member.records(), new_records)
+  records.add_all(edit tx, admin.member, new_records)
 }
 
 pub fn save_filter(edit tx: Tx, admin: Admin, which: FilterId, rewritten: Rewritten) {

@@ -372,5 +372,22 @@ pub Migrations is db.Schema {
             and status = 'open')
         """,
     ),
+    // A search of a link looks in this, and a choice now has `folded` too. upgrade.stet fills them
+    // in for older rows, which it finds by these indexes. An older build wouldn't keep them true.
+    db.step("add_folded_name", "alter table record add folded_name text").block_rollback(),
+    db.step(
+      "index_records_to_fold",
+      """
+        create index concurrently if not exists record_to_fold on record (type_id)
+          where folded_name is null
+        """,
+    ),
+    db.step(
+      "index_choices_to_fold",
+      """
+        create index concurrently if not exists field_value_to_fold on field_value (field_id)
+          where kind = 'choice' and folded is null
+        """,
+    ),
   ]
 }

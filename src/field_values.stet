@@ -108,7 +108,7 @@ fn new_row(record_id: Uuid, field: Field, value: Value) -> NewRow {
     kind: field.kind,
     is_unique: field.is_unique,
     value: value.stored(),
-    folded: if value is :text(text) { conditions.folded(text) } else { none },
+    folded: if value is :text(text) | :choice(text) { conditions.folded(text) } else { none },
   }
 }
 

@@ -21,6 +21,7 @@ import ./review
 import ./rules
 import ./turns
 import ./types
+import ./upgrade
 import ./views
 
 fn add_routes(edit router: http.Router<Identity>) {
@@ -59,6 +60,7 @@ pub fn main() {
   // A transaction sits idle while a conversion is planned.
   opened.idle_transaction_timeout = conversions.cpu_limit
   opened.migrate<database.Migrations>()
+  with Db = opened { upgrade.fold_old_words() }
 
   with slots.Slots = slots.SlotTable.new() {
     cores.each(config.core_count(port), _ => {

@@ -147,6 +147,17 @@ fn show_added(member: Member, edit tx: Tx, id: Uuid) -> Created<Detail>? {
 
 // ## Writing
 
+data NewRow is Row { id: Uuid, type_id: Int, name: Text, folded_name: Text }
+
+fn new_row(record: Record) -> NewRow {
+  folded_name = conditions.folded(record.name)
+  NewRow { id: record.id, type_id: record.type_id, name: record.name, folded_name }
+}
+
+pub fn add_all(edit tx: Tx, member: Member, all: [Record]) {
+  _ = tx.insert_all(member.records(), all.map(new_row))
+}
+
 data NewRecord is Json { name: Name, values: JsonValues = Map() }
 
 fn add_record(member: Member, edit tx: Tx, type_id: Int, new: NewRecord) -> Saved<Uuid> {
@@ -155,7 +166,7 @@ fn add_record(member: Member, edit tx: Tx, type_id: Int, new: NewRecord) -> Save
   quotas.check_room(row.required(count), quotas.records_per_type, "records of a type")
 
   record = Record { id: uuid.v4(Random.bytes(16)), type_id, name: new.name }
-  tx.insert(member.records(), record)
+  tx.insert(member.records(), new_row(record))
   set_values(edit tx, member, record.id, its_fields, new.values)
   check_required(edit tx, member, record, excused: Set())
   saved(record.id)
@@ -167,7 +178,10 @@ Changes is Json { null_is_none = false }
 fn edit_record(member: Member, edit tx: Tx, id: Uuid, changes: Changes) -> Saved<Uuid> {
   record = error.found(tx.find<Record>(member.records(), id))
   if changes.name is some(name) {
-    tx.must_change("update {member.records()} set name = {name} where id = {id}")
+    tx.must_change("""
+      update {member.records()} set name = {name}, folded_name = {conditions.folded(name)}
+      where id = {id}
+      """)
   }
 
   its_fields = fields.of_type(edit tx, member, record.type_id)

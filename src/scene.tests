@@ -20,6 +20,17 @@ pub fn with_server(scene: fn()) {
   )
 }
 
+// Starts on a database that has had only its first migrations, and holds these rows.
+pub fn with_old_rows(steps: Int, rows: Sql, scene: fn()) {
+  test_db.run(
+    main.main,
+    database.Migrations.steps[..steps],
+    settings: ["OPERATOR_TOKEN={operator_token}"],
+    inserts: [rows],
+    scene,
+  )
+}
+
 pub fn with_token(name: Str, token: Str) -> TestClient {
   as_user(name).with_header("authorization", "Bearer {token}")
 }
