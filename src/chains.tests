@@ -51,7 +51,7 @@ fn add_views(ann: TestClient, kind: Target, value: Str) -> List<Int> {
     "\"op\":\"none_of\",\"values\":[{value},null]",
   ]
 
-  if kind is :text { tests.push(`"op":"contains","value":"1"`) }
+  if kind is :text | :choice | :link | :other_link { tests.push(`"op":"contains","value":"1"`) }
   if kind is :number | :date { tests.push("\"op\":\"at_least\",\"value\":{value}") }
   tests.map(each => new_view(ann, 1, "\{\"field\":\"Place\",{each}}"))
 }

@@ -1,7 +1,7 @@
 // The conditions that views and rules are made of. filters.stet turns the same ones into SQL.
 import json { Json }
 import unicode
-import ./values { Value }
+import ./values { LinkNames, Value }
 
 // What one record has in one field. A value that a conversion set aside still belongs to its
 // record, so the field isn't empty, and a condition can name the value by its words.
@@ -30,16 +30,28 @@ pub fn Filter.fits_quota(self) -> Bool {
 // A search for part of a text ignores case, and how accents were typed.
 pub fn folded(text: Str) -> Text { unicode.nfc(unicode.fold_full(text)) }
 
-// `cells` goes by field id, and leaves out the fields that are empty.
-pub fn Filter.matches(self, cells: Map<Int, Cell>) -> Bool {
-  @conditions.all(condition => condition.test.matches(cells.get(condition.field_id) else :empty))
+// What a search looks in: a text, a choice's label, or the name of a linked record.
+pub fn searched_words(cell: Cell, link_names: LinkNames) -> Text? {
+  match cell {
+    :holds(value) if value is :text(_) | :choice(_) | :link(_) => value.words(link_names)
+    else => none
+  }
 }
 
-pub fn Test.matches(self, cell: Cell) -> Bool {
+// `cells` goes by field id, and leaves out the fields that are empty. `link_names` has to cover the
+// links that are searched.
+pub fn Filter.matches(self, cells: Map<Int, Cell>, link_names: LinkNames) -> Bool {
+  @conditions.all(condition => {
+    condition.test.matches(cells.get(condition.field_id) else :empty, link_names)
+  })
+}
+
+pub fn Test.matches(self, cell: Cell, link_names: LinkNames) -> Bool {
   match self {
     :one_of(cells) => cells.has(cell)
     :none_of(cells) => not cells.has(cell)
-    :contains(part) => cell is :holds(:text(text)) and folded(text).contains(folded(part))
+    :contains(part) =>
+      searched_words(cell, link_names) is some(words) and folded(words).contains(folded(part))
     :at_least(bound) => cell is :holds(value) and is_at_most(bound, value)
     :at_most(bound) => cell is :holds(value) and is_at_most(value, bound)
   }

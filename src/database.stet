@@ -389,5 +389,41 @@ pub Migrations is db.Schema {
           where kind = 'choice' and folded is null
         """,
     ),
+    // This is `create_filter_fits`, except that `contains` also suits a choice and a link.
+    db.step(
+      "search_choices_and_links",
+      """
+        create or replace function filter_fits(org bigint, of_type bigint, saved jsonb) returns boolean
+        language plpgsql stable set enable_seqscan = off set jit = off as $$
+        declare
+          condition jsonb;
+          tested field;
+        begin
+          for condition in select jsonb_path_query(saved, 'strict $.conditions[*]') loop
+            select * into tested from field where id = (condition->>'field_id')::bigint;
+            if (tested.org_id, tested.type_id) is distinct from (org, of_type)
+              or (condition->'test' ? 'contains' and tested.kind not in ('text', 'choice', 'link'))
+              or (condition->'test' ?| array['at_least', 'at_most'] and tested.kind not in ('number', 'date'))
+              or exists (
+                select 1 from (
+                  select jsonb_path_query(condition, '$.test.*[*].holds')
+                  union all select jsonb_path_query(condition, '$.test.at_least')
+                  union all select jsonb_path_query(condition, '$.test.at_most')) named (value)
+                where not case
+                  when not value ? tested.kind then false
+                  when tested.kind = 'link' then tested.links_to is not distinct from (
+                    select type_id from record where id = (value->>'link')::uuid and org_id = org)
+                  when tested.kind = 'choice' then exists (
+                    select 1 from choice
+                    where label = value->>'choice' and field_id = tested.id and org_id = org offset 0)
+                  else true end)
+            then
+              return false;
+            end if;
+          end loop;
+          return true;
+        end $$
+        """,
+    ),
   ]
 }

@@ -239,7 +239,8 @@ test "the database refuses a change of kind that leaves a view or a rule as it w
   holder = each(Holder.all)
   (kind, condition, new_kind) = each(
     ("text", `"op":"one_of","values":["5"]`, "number"),
-    ("text", `"op":"contains","value":"5"`, "choice"),
+    ("text", `"op":"contains","value":"5"`, "number"),
+    ("choice", `"op":"contains","value":"5"`, "date"),
     ("number", `"op":"at_least","value":5`, "date"),
     ("number", `"op":"at_most","value":5`, "date"),
     ("date", `"op":"none_of","values":["2027-03-01"]`, "text"),

@@ -8,7 +8,7 @@ import ./conditions { Cell, Condition }
 import ./fields { Field }
 import ./review
 import ./rules { Rule }
-import ./values { Kind }
+import ./values { Kind, LinkNames }
 
 // The rules may test every field, and a whole type's values don't fit in a request's memory.
 const records_per_batch = 500
@@ -18,11 +18,13 @@ pub fn would_lack(edit tx: Tx, member: Member, field: Field, record_ids: [Uuid])
   if record_ids.is_empty() { return [] }
   its_rules = at_stake(rules.of_type(edit tx, member, field.type_id), field.id)
   tested = Set.of(its_rules.flat_map(rule => fields_in(rule))).keys()
+  searched = rules.searched_fields(its_rules).keys()
   prepared = its_rules.map(rule => PreparedRule(rule))
   var lacking = List<Uuid>()
   for batch in record_ids.chunks(records_per_batch) {
-    for record, cells in load_cells(edit tx, member, batch, tested) {
-      if lacks_more_without(field.id, cells, prepared) { lacking.push(record) }
+    (by_record, link_names) = load_cells(edit tx, member, batch, tested, searched)
+    for record, cells in by_record {
+      if lacks_more_without(field.id, cells, link_names, prepared) { lacking.push(record) }
     }
   }
 
@@ -41,47 +43,63 @@ fn at_stake(all: [Rule], field_id: Int) -> List<Rule> {
 }
 
 // A review item has no `kind`.
-data CellRow is Row { record_id: Uuid, field_id: Int, kind: Kind?, value: Text }
+data CellRow is Row { record_id: Uuid, field_id: Int, kind: Kind?, value: Text, link_name: Text? }
 
-// Each record's cells in these fields. `offset 0` makes Postgres find the rows by their records.
+// Each record's cells in these fields, and the names of the links in those that are searched.
+// `offset 0` makes Postgres find the rows by their records.
 fn load_cells(
   edit tx: Tx,
   member: Member,
   record_ids: [Uuid],
   field_ids: [Int],
-) -> Map<Uuid, Map<Int, Cell>> {
+  searched: [Int],
+) -> (Map<Uuid, Map<Int, Cell>>, LinkNames) {
   rows = tx.all<CellRow>("""
     select cells.* from unnest({record_ids}::uuid[]) wanted (id), lateral (
       select * from (
-        select record_id, field_id, kind, value from {member.field_values()}
+        select record_id, field_id, kind, value,
+          case when link is not null and field_id = any({searched}::bigint[])
+            then (select name from {member.records()} where record.id = field_value.link)
+          end as link_name
+        from {member.field_values()}
         where record_id = wanted.id and field_id = any({field_ids}::bigint[]) offset 0) held
       union all
       select * from (
-        select record_id, field_id, null::text, words from {review.open_items(member)}
+        select record_id, field_id, null::text, words, null::text from {review.open_items(member)}
         where record_id = wanted.id offset 0) item
       where field_id = any({field_ids}::bigint[])) cells
     """)
-  var by_record = Map<Uuid, Map<Int, Cell>>()
+  var by_record = Map<Uuid, Map<Int, Cell>>(), link_names = LinkNames()
   for row in rows {
-    edit cells = by_record.get_or_insert(row.record_id, Map())
-    cells[row.field_id] = match row.kind {
+    cell: Cell = match row.kind {
       some(kind) => :holds(values.from_stored(kind, row.value))
       none => :set_aside(row.value)
     }
+
+    if cell is :holds(:link(id)) and row.link_name is some(name) { link_names[id] = name }
+    edit cells = by_record.get_or_insert(row.record_id, Map())
+    cells[row.field_id] = cell
   }
 
-  by_record
+  (by_record, link_names)
 }
 
 // Whether emptying this field leaves the record lacking a field that it doesn't lack now.
-fn lacks_more_without(field_id: Int, cells: Map<Int, Cell>, prepared: [PreparedRule]) -> Bool {
+fn lacks_more_without(
+  field_id: Int,
+  cells: Map<Int, Cell>,
+  link_names: LinkNames,
+  prepared: [PreparedRule],
+) -> Bool {
   claim result == any required: Int {
-    lacks(required, emptied(cells, field_id), prepared) and not lacks(required, cells, prepared)
+    lacks(required, emptied(cells, field_id), link_names, prepared)
+      and not lacks(required, cells, link_names, prepared)
   }
 
   var folds = Folds {}
-  missing = missing_fields(prepared, emptied(cells, field_id), edit folds)
-  not missing.is_empty() and not missing_fields(prepared, cells, edit folds).has_all(missing)
+  missing = missing_fields(prepared, emptied(cells, field_id), link_names, edit folds)
+  not missing.is_empty()
+    and not missing_fields(prepared, cells, link_names, edit folds).has_all(missing)
 }
 
 fn emptied(take cells: Map<Int, Cell>, field_id: Int) -> Map<Int, Cell> {
@@ -89,18 +107,30 @@ fn emptied(take cells: Map<Int, Cell>, field_id: Int) -> Map<Int, Cell> {
   cells
 }
 
-spec fn lacks(field_id: Int, cells: Map<Int, Cell>, prepared: [PreparedRule]) -> Bool {
+spec fn lacks(
+  field_id: Int,
+  cells: Map<Int, Cell>,
+  link_names: LinkNames,
+  prepared: [PreparedRule],
+) -> Bool {
   any each in prepared {
-    each.rule.field_id == field_id and rules.is_broken(each.rule, cells)
+    each.rule.field_id == field_id and rules.is_broken(each.rule, cells, link_names)
   }
 }
 
-fn missing_fields(prepared: [PreparedRule], cells: Map<Int, Cell>, edit folds: Folds) -> Set<Int> {
-  claim every field_id: Int { result.has(field_id) == lacks(field_id, cells, prepared) }
+fn missing_fields(
+  prepared: [PreparedRule],
+  cells: Map<Int, Cell>,
+  link_names: LinkNames,
+  edit folds: Folds,
+) -> Set<Int> {
+  claim every field_id: Int {
+    result.has(field_id) == lacks(field_id, cells, link_names, prepared)
+  }
 
   var missing = Set<Int>()
   for each in prepared {
-    if each.is_broken(cells, edit folds) { missing.add(each.rule.field_id) }
+    if each.is_broken(cells, link_names, edit folds) { missing.add(each.rule.field_id) }
   }
 
   missing
@@ -125,8 +155,13 @@ fn PreparedRule.new(take rule: Rule) -> PreparedRule {
 
 const empty = Cell.empty
 
-fn PreparedRule.is_broken(self, cells: Map<Int, Cell>, edit folds: Folds) -> Bool {
-  claim result == rules.is_broken(@rule, cells)
+fn PreparedRule.is_broken(
+  self,
+  cells: Map<Int, Cell>,
+  link_names: LinkNames,
+  edit folds: Folds,
+) -> Bool {
+  claim result == rules.is_broken(@rule, cells, link_names)
 
   if cells.get(@rule.field_id) is some(:holds(_) | :set_aside(_)) { return false }
   for at, condition in @rule.when.value.conditions {
@@ -134,8 +169,9 @@ fn PreparedRule.is_broken(self, cells: Map<Int, Cell>, edit folds: Folds) -> Boo
     passes = match condition.test {
       :one_of(_) => @lists[at].has(cell)
       :none_of(_) => not @lists[at].has(cell)
-      :contains(part) => cell is :holds(:text(text)) and folds.contains(text, part)
-      :at_least(_) | :at_most(_) => condition.test.matches(cell)
+      :contains(part) =>
+        conditions.searched_words(cell, link_names) is some(words) and folds.contains(words, part)
+      :at_least(_) | :at_most(_) => condition.test.matches(cell, link_names)
     }
 
     if not passes { return false }

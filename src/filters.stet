@@ -57,7 +57,9 @@ fn read_test(edit tx: Tx, member: Member, field: Field, sent: JsonCondition) -> 
   match sent {
     :one_of(several) => :one_of(read_cells(edit tx, member, field, several.values))
     :none_of(several) => :none_of(read_cells(edit tx, member, field, several.values))
-    :contains(single) if field.kind is :text => :contains(read_one(field, single).stored())
+    :contains(single) if field.kind.is_searchable() => {
+      :contains(read_one(Field { ..field, kind: :text }, single).stored())
+    }
     :at_least(single) if field.kind is :number | :date => :at_least(read_one(field, single))
     :at_most(single) if field.kind is :number | :date => :at_most(read_one(field, single))
     else => fail error.with_field(error.bad_request("can't be tested in that way"), field.name)
@@ -139,7 +141,7 @@ fn to_sql(member: Member, condition: Condition) -> sql.Where<Records> {
   match condition.test {
     :one_of(cells) => is_one_of(member, id, cells)
     :none_of(cells) => "not ({is_one_of(member, id, cells)})"
-    :contains(part) => has_value(member, id, "strpos(held.folded, {conditions.folded(part)}) > 0")
+    :contains(part) => has_words(member, id, part)
     :at_least(:number(bound)) => has_value(member, id, "held.number >= {bound}")
     :at_most(:number(bound)) => has_value(member, id, "held.number <= {bound}")
     :at_least(date) => has_value(member, id, "held.value >= {date.stored()}")
@@ -163,7 +165,7 @@ fn is_one_of(member: Member, id: Int, cells: [Cell]) -> sql.Where<Records> {
   test
 }
 
-// In these two, `offset 0` makes Postgres look up each record's row by its id. Left to choose a
+// In these three, `offset 0` makes Postgres look up each record's row by its id. Left to choose a
 // join, it can read the whole field for each record when its statistics are out of date.
 fn has_value(member: Member, field_id: Int, test: sql.Fragment<FieldValues>) -> sql.Where<Records> {
   """
@@ -171,6 +173,18 @@ fn has_value(member: Member, field_id: Int, test: sql.Fragment<FieldValues>) -> 
       select * from {member.field_values()} own
       where own.record_id = record.id and own.field_id = {field_id} offset 0) held
     where {test})
+    """
+}
+
+// A text and a choice have their own `folded`. A link's is looked up, so it follows a renaming.
+fn has_words(member: Member, field_id: Int, part: Str) -> sql.Where<Records> {
+  """
+    exists (select 1 from (
+      select * from {member.field_values()} own
+      where own.record_id = record.id and own.field_id = {field_id} offset 0) held
+    where strpos(
+      coalesce(held.folded, (select linked.folded_name from {member.records()} linked where linked.id = held.link)),
+      {conditions.folded(part)}) > 0)
     """
 }
 

@@ -48,6 +48,7 @@ test "a condition has to suit its field" {
     stock_office(ann)
     for filter in [
       `{"field":"Price","op":"contains","value":"1"}`,
+      `{"field":"Due","op":"contains","value":"2027-01-31"}`,
       `{"field":"Place","op":"at_least","value":"A"}`,
       `{"field":"Due","op":"one_of","values":["soon"]}`,
       `{"field":"Color","op":"one_of","values":[]}`,

@@ -355,7 +355,8 @@ test "no filter, and no page's cursor, reaches another organization" {
 
     same = `"Notes":"dented","Seats":2`
     (own, theirs) = (new_record(ann, 1, "Van", same), new_record(rival, 2, "Secret", same))
-    _ = new_record(rival, 2, "Tractor", same)
+    _ = new_record(rival, 2, "Tractor", "{same},{link_to("Tows", new_record(rival, 2, "Van"))}")
+    expect ann.patch("/records/{own}", "\{\"values\":\{{link_to("Tows", own)}}}").status() == 200
     made_up = "00000000-0000-4000-8000-000000000000"
     for op in ["one_of", "none_of"] {
       expect send_filter(ann, 1, links(op, own, own)).all(reply => reply.status() < 300)
@@ -369,6 +370,7 @@ test "no filter, and no page's cursor, reaches another organization" {
       `{"op":"one_of","field":"Notes","values":["dented",null]}`,
       `{"op":"none_of","field":"Notes","values":["new",null]}`,
       `{"op":"contains","field":"Notes","value":"dent"}`,
+      `{"op":"contains","field":"Tows","value":"van"}`,
       `{"op":"at_least","field":"Seats","value":1}`,
       `{"op":"at_most","field":"Seats","value":3}`,
     ] {
@@ -376,6 +378,7 @@ test "no filter, and no page's cursor, reaches another organization" {
       expect send_filter(ann, 2, condition).all(reply => reply.status() == 404)
     }
 
+    expect rival.get("/views/2").json_at("filter") == "[]"
     cursor = rival.post("/types/2/search?limit=1", `{"filter":[]}`).text_at("next")
     expect names_in(ann.post("/types/1/search?after={cursor}", `{"filter":[]}`)) == "Van"
     expect ann.post("/types/2/search?after={cursor}", `{"filter":[]}`).status() == 404
@@ -458,12 +461,10 @@ test "no reply to another organization depends on the words that a field holds o
       () => link_places(ann, "Shed", "Yard"),
     )
 
-    // The rival guesses the words, in a unique field, a view, a search, a conversion, a pick list
-    // and a cleanup.
+    // The rival guesses the words, in a unique field, a view, a conversion, a pick list and a
+    // cleanup.
     _ = new_record(rival, 2, "Place", `"Place":"Vault"`)
     _ = new_view(rival, 2, `{"op":"one_of","field":"Place","values":["Vault"]}`)
-    guess = `{"filter":[{"op":"contains","field":"Place","value":"Vault"}]}`
-    for type_id in [1, 2] { _ = rival.post("/types/{type_id}/search", guess) }
     _ = rival.post("/fields/1/conversion-preview", `{"kind":"text","set_aside":["Vault"]}`)
     _ = rival.post("/fields/2/conversions", `{"kind":"link","links_to":2}`)
     _ = rival.post("/fields/2/conversions", `{"kind":"choice"}`)
@@ -499,6 +500,26 @@ test "a cleanup's preview is the same whether or not it guesses another organiza
       `{"dismiss":["Safe"]}`,
     ] {
       expect rival.post("/fields/2/cleanup-preview", guess).status() == 400
+    }
+  })
+}
+
+// The same goes for a search, since the sweep tries many more variations of one that works.
+test "a search is the same whether or not it guesses another organization's words" {
+  (linked, kept): (Text, Text) = each(("Vault", "Safe"), ("Safe", "Vault"), ("Shed", "Yard"))
+  with_server(() => {
+    (ann, rival) = orgs_with_places()
+    expect link_places(ann, linked, kept).status() == 201
+    _ = new_record(rival, 2, "Van", `"Place":"Vault"`)
+
+    for conversion in [`{"kind":"link","links_to":2}`, `{"kind":"choice"}`, `{"kind":"text"}`] {
+      expect rival.post("/fields/2/conversions", conversion).status() == 201
+      for (words, found) in [("Vault", "Van"), ("Safe", "")] {
+        guess = "\{\"filter\":[\{\"op\":\"contains\",\"field\":\"Place\",\"value\":\"{words}\"}]}"
+        expect names_in(rival.post("/types/2/search", guess)) == found
+        theirs = rival.post("/types/1/search", guess)
+        expect theirs.status() == 404 and theirs.body == rival.post("/types/99/search", guess).body
+      }
     }
   })
 }

@@ -2,10 +2,11 @@
 // put the same records and filters through both.
 import json
 import random
+import uuid
 import server/scenarios { TestClient }
 import ./conditions { Cell, Condition, Filter, Test }
 import ./scene { names_in, new_field, new_org, new_record, new_type, new_view, with_server }
-import ./values { Kind, Number, Value }
+import ./values { Kind, LinkNames, Number, Value }
 
 with scenarios
 
@@ -39,8 +40,8 @@ table awkward(kind: Kind) -> List<Text> {
     "8999999999999.999998", "8999999999999.999999",
   ]
   :date   => ["0001-01-01", "0999-12-31", "1000-01-01", "2027-02-28", "2027-10-01", "9999-12-31"]
-  :choice => ["a", "ab", "NULL", "\{a,b}", "\"\\"]
-  :link   => []
+  :choice => ["a", "ab", "NULL", "\{a,b}", "\"\\", "E\u{301}", "Maß", "ΟΔΟΣ", "İ%"]
+  :link   => ["Attic", "Attic", "a", "_", "E\u{301}", "Maß", "ΟΔΟΣ", "İ%"]  // their records' names
 }
 
 // Each of these is also a value of some kind, which it mustn't be taken for.
@@ -59,7 +60,7 @@ data Stocked { id: Text, name: Text, cells: Map<Int, Cell> }
 
 // Type 1 has a field of each kind, which is named after it. `pools` has their values, in that
 // order.
-data Office { pools: List<List<Value>>, records: List<Stocked> }
+data Office { pools: List<List<Value>>, link_names: LinkNames, records: List<Stocked> }
 
 fn field_id(kind: Kind) -> Int { Int(kind) + 1 }
 
@@ -72,10 +73,14 @@ fn histories(pool: [Value]) -> List<History> {
 // Each history of each field is on some record. `more` adds to the awkward values.
 fn stock_office(ann: TestClient, edit rng: random.Rng, more: [Value]) -> Office {
   (equipment, places) = (new_type(ann, "Equipment"), new_type(ann, "Places"))
-  var pools = Kind.all.map(kind => awkward(kind).map(text => values.from_stored(kind, text)))
-  for name in ["Attic", "Attic", "a"] {
-    pools[Int(Kind.link)].push(values.from_stored(:link, new_record(ann, places, name)))
-  }
+  link_names = Map.of(awkward(:link), name => {
+    (uuid.Uuid.read(new_record(ann, places, name)) else panic("a record's id is a UUID"), name)
+  })
+
+  var pools = Kind.all.map(kind => match kind {
+    :link => link_names.keys().map(id => Value.link(id))
+    else => awkward(kind).map(text => values.from_stored(kind, text))
+  })
 
   for value in more {
     pools[Int(if value is :text(_) { Kind.text } else { Kind.number })].push(value)
@@ -107,7 +112,7 @@ fn stock_office(ann: TestClient, edit rng: random.Rng, more: [Value]) -> Office 
 
   for kind in Kind.all { set_all_aside(ann, kind) }
   for at, record in records { settle(ann, record.id, columns.map(column => column[at])) }
-  Office { pools, records }
+  Office { pools, link_names, records }
 }
 
 // Takes a field from text to its own kind.
@@ -175,17 +180,20 @@ fn Office.cells(self, kind: Kind) -> List<Cell> {
   Set.of(histories(@pools[Int(kind)]).map(history => cell_after(history))).keys()
 }
 
-// Each search or range that the kind allows, around each of its values.
+// Each search or range that the kind allows, around each of its values. A search is for each text.
 fn Office.comparisons(self, kind: Kind) -> List<Test> {
-  @pools[Int(kind)].flat_map(value => match value {
-    :text(part) => [Test.contains(part)]
-    :number(_) | :date(_) => [Test.at_least(value), Test.at_most(value)]
-    :choice(_) | :link(_) => List<Test>()
-  })
+  match kind {
+    :text | :choice | :link => @pools[Int(Kind.text)].map(text => Test.contains(text.stored()))
+    :number | :date =>
+      @pools[Int(kind)].flat_map(value => [Test.at_least(value), Test.at_most(value)])
+  }
 }
 
 fn Office.names_that_pass(self, filter: Filter) -> Text {
-  @records.filter(record => filter.matches(record.cells)).map(record => record.name).join(" ")
+  @records
+    .filter(record => filter.matches(record.cells, @link_names))
+    .map(record => record.name)
+    .join(" ")
 }
 
 test "a search agrees with the proved conditions, for each test of each value against each other" {
@@ -246,7 +254,7 @@ test "saved views and rules agree with the proved conditions" (
     expect names_in(ann.get("/rules/1/records")) == office.names_that_pass(when)
     for record in office.records {
       expect ann.get("/records/{record.id}").int_at("missing.size")
-        == Int(when.matches(record.cells))
+        == Int(when.matches(record.cells, office.link_names))
     }
   })
 }

@@ -114,7 +114,9 @@ pub fn missing_fields(edit tx: Tx, member: Member, record: Record) -> Set<Int> {
     cells[item.field_id] = :set_aside(item.words)
   }
 
-  rules.missing_fields(its_rules, cells)
+  searched = rules.searched_fields(its_rules)
+  to_name = held.filter(each => searched.has(each.field_id)).map(each => each.value)
+  rules.missing_fields(its_rules, cells, field_values.link_names(edit tx, member, to_name))
 }
 
 fn find_detail(member: Member, edit tx: Tx, id: Uuid) -> Detail? {

@@ -34,19 +34,20 @@ pub fn rewrite(test: Test, mapping: Mapping) -> Test {
   // A record gets the same answer as before, unless its value was grouped with one that got the
   // other answer.
   claim every cell: Cell {
-    if is_known(cell, mapping) and result.matches(after(cell, mapping)) != test.matches(cell) {
+    if is_known(cell, mapping)
+        and result.matches(after(cell, mapping), Map()) != test.matches(cell, mapping.old_names) {
       any other: Cell {
         is_known(other, mapping)
           and after(other, mapping) == after(cell, mapping)
-          and test.matches(other) != test.matches(cell)
+          and test.matches(other, mapping.old_names) != test.matches(cell, mapping.old_names)
       }
     }
   }
 
   // Nothing drops out of a view that asked for it, and nothing that was excluded gets in.
   claim every cell: Cell {
-    if is_known(cell, mapping) and test.matches(cell) != (test is :none_of(_)) {
-      result.matches(after(cell, mapping)) == test.matches(cell)
+    if is_known(cell, mapping) and test.matches(cell, mapping.old_names) != (test is :none_of(_)) {
+      result.matches(after(cell, mapping), Map()) == test.matches(cell, mapping.old_names)
     }
   }
 
@@ -56,7 +57,7 @@ pub fn rewrite(test: Test, mapping: Mapping) -> Test {
       any cell: Cell {
         is_known(cell, mapping)
           and after(cell, mapping) == new
-          and test.matches(cell) != (test is :none_of(_))
+          and test.matches(cell, mapping.old_names) != (test is :none_of(_))
       }
     }
   }
@@ -75,37 +76,40 @@ pub fn rewrite(test: Test, mapping: Mapping) -> Test {
 
 // The old values that pass the test.
 fn passing(test: Test, mapping: Mapping) -> List<Cell> {
-  claim every cell in result { is_known(cell, mapping) and test.matches(cell) }
+  claim every cell in result {
+    is_known(cell, mapping) and test.matches(cell, mapping.old_names)
+  }
+
   claim every value, _ in mapping.outcomes {
-    if test.matches(:holds(value)) { result.has(:holds(value)) }
+    if test.matches(:holds(value), mapping.old_names) { result.has(:holds(value)) }
   }
 
   if test is :contains(part) { return containing(part, mapping) }
   var cells = List<Cell>()
   for value, _ in mapping.outcomes {
-    if test.matches(:holds(value)) { cells.push(:holds(value)) }
+    if test.matches(:holds(value), mapping.old_names) { cells.push(:holds(value)) }
   }
 
   cells
 }
 
-// The old texts that a search for `part` finds.
+// The old values that a search for `part` finds.
 fn containing(part: Str, mapping: Mapping) -> List<Cell> {
   claim conditions.folded(part) returns _
   claim every cell in result {
-    cell is :holds(:text(text))
-      and mapping.folded.get(text) is some(folded)
+    cell is :holds(value)
+      and mapping.folded.get(value) is some(folded)
       and folded.contains(conditions.folded(part))
   }
 
-  claim every text, folded in mapping.folded {
-    if folded.contains(conditions.folded(part)) { result.has(:holds(:text(text))) }
+  claim every value, folded in mapping.folded {
+    if folded.contains(conditions.folded(part)) { result.has(:holds(value)) }
   }
 
   wanted = conditions.folded(part)
   var cells = List<Cell>()
-  for text, folded in mapping.folded {
-    if folded.contains(wanted) { cells.push(:holds(:text(text))) }
+  for value, folded in mapping.folded {
+    if folded.contains(wanted) { cells.push(:holds(value)) }
   }
 
   cells

@@ -14,6 +14,7 @@ import ./filters { JsonCondition }
 import ./quotas
 import ./records { Paging, Summary }
 import ./replies { Saved, saved }
+import ./values { LinkNames }
 
 pub fn add_routes(edit router: http.Router<Identity>) {
   router.change_then("POST /types/:type_id/rules", add_rule, show_added)
@@ -30,6 +31,12 @@ pub fn of_type(edit tx: Tx, member: Member, type_id: Int) -> List<Rule> {
   tx.all<Rule>("select * from {member.rules()} where type_id = {type_id} order by id")
 }
 
+// The ids of the fields that these rules search. No other link's name matters to them.
+pub fn searched_fields(rules: [Rule]) -> Set<Int> {
+  all = rules.flat_map(rule => rule.when.value.conditions)
+  Set.of(all.filter(each => each.test is :contains(_)).map(each => each.field_id))
+}
+
 // The filter that a record passes if it breaks the rule.
 fn Rule.broken_if(self) -> Filter {
   is_empty = Condition { field_id: @field_id, test: :one_of([:empty]) }
@@ -37,23 +44,24 @@ fn Rule.broken_if(self) -> Filter {
 }
 
 // A value that's set aside counts as filled in.
-pub spec fn is_broken(rule: Rule, cells: Map<Int, Cell>) -> Bool {
+pub spec fn is_broken(rule: Rule, cells: Map<Int, Cell>, link_names: LinkNames) -> Bool {
   (cells.get(rule.field_id) is none | some(:empty))
     and every condition in rule.when.value.conditions {
-      condition.test.matches(cells.get(condition.field_id) else :empty)
+      condition.test.matches(cells.get(condition.field_id) else :empty, link_names)
     }
 }
 
 // The ids of the fields that the rules require of a record with these cells, and that it lacks.
-pub fn missing_fields(rules: [Rule], cells: Map<Int, Cell>) -> Set<Int> {
+pub fn missing_fields(rules: [Rule], cells: Map<Int, Cell>, link_names: LinkNames) -> Set<Int> {
   claim every field_id: Int {
-    result.has(field_id)
-      == any rule in rules { rule.field_id == field_id and is_broken(rule, cells) }
+    result.has(field_id) == any rule in rules {
+      rule.field_id == field_id and is_broken(rule, cells, link_names)
+    }
   }
 
   var missing = Set<Int>()
   for rule in rules {
-    if rule.broken_if().matches(cells) { _ = missing.add(rule.field_id) }
+    if rule.broken_if().matches(cells, link_names) { _ = missing.add(rule.field_id) }
   }
 
   missing

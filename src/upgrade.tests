@@ -1,7 +1,10 @@
 import sql
 import server/scenarios
 import server/test_db
-import ./scene { new_field, new_org, new_record, new_type, with_old_rows, with_server }
+import ./scene {
+  named, names_in, operator, with_token, new_field, new_org, new_record, new_type, with_old_rows,
+  with_server,
+}
 
 with scenarios
 
@@ -36,6 +39,11 @@ fn folded_words() -> Text {
 test "every organization's names and labels from an older build are folded as the server starts" {
   with_old_rows(old_steps, old_rows, () => {
     expect folded_words() == "drill red strasse van οδοσ"
+
+    ann = with_token("ann", operator().post("/orgs/1/admins", named("ann")).text_at("token"))
+    search = `{"filter":[{"op":"contains","field":"Room","value":"οδος"},`
+      + `{"op":"contains","field":"Place","value":"STRASSE"}]}`
+    expect names_in(ann.post("/types/1/search", search)) == "Drill"
   })
 }
 

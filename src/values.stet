@@ -8,6 +8,9 @@ import ./names
 pub type Kind = text | number | date | choice | link
 pub Kind is Json, Row
 
+// Whether `contains` can test a field of this kind.
+pub fn Kind.is_searchable(self) -> Bool { self is :text | :choice | :link }
+
 pub const max_text_bytes = 1000
 
 pub type Number = Decimal(6)

@@ -1,0 +1,168 @@
+// Searches of pick lists and links, in views, rules and one-off searches.
+import json
+import server/scenarios { Reply, TestClient }
+import ./scene {
+  link_to, named, names_in, new_field, new_link_field, new_org, new_record, new_type, new_view,
+  with_server,
+}
+
+with scenarios
+
+// Type 1 is Equipment, whose field 1 is Location and field 2 is Serial. Type 2 is Places.
+fn new_office(kind: Str) -> TestClient {
+  ann = new_org("ann")
+  (equipment, places) = (new_type(ann, "Equipment"), new_type(ann, "Places"))
+  _ = if kind == "link" {
+    new_link_field(ann, equipment, "Location", places)
+  } else {
+    new_field(ann, equipment, json.object().put("name", "Location").put("kind", kind).finish())
+  }
+
+  _ = new_field(ann, equipment, `{"name":"Serial","kind":"text"}`)
+  ann
+}
+
+// Adds a record in each location, named A, B and so on, and returns their ids.
+fn stock(ann: TestClient, locations: [Str]) -> List<Text> {
+  kind = ann.get("/types/1/fields").text_at("items.0.kind")
+  List.filled_by(locations.size, at => {
+    if kind == "choice" { add_choice(ann, locations[at]) }
+    location = if kind == "link" {
+      link_to("Location", new_record(ann, 2, locations[at]))
+    } else {
+      "\"Location\":{json.quote(locations[at])}"
+    }
+
+    new_record(ann, 1, "{Char(u8('A' + at))}", location)
+  })
+}
+
+fn add_choice(ann: TestClient, label: Str) {
+  expect ann.post("/fields/1/choices", json.object().put("label", label).finish()).status() == 201
+}
+
+fn containing(part: Str) -> Text {
+  json.object().put("op", "contains").put("field", "Location").put("value", part).finish()
+}
+
+fn search(ann: TestClient, part: Str) -> Reply {
+  ann.post("/types/1/search", "\{\"filter\":[{containing(part)}]}")
+}
+
+// Adds view 1, and rule 1, which requires this field of the same records.
+fn save_search(ann: TestClient, part: Str, required: Str = "Serial") {
+  _ = new_view(ann, 1, containing(part))
+  rule = "\{\"field\":\"{required}\",\"when\":[{containing(part)}]}"
+  expect ann.post("/types/1/rules", rule).status() == 201
+}
+
+fn shown(ann: TestClient) -> Text { names_in(ann.get("/views/1/records")) }
+
+fn convert(ann: TestClient, body: Str) -> Reply {
+  reply = ann.post("/fields/1/conversions", body)
+  expect reply.status() == 201
+  reply
+}
+
+test "a search of a pick list covers choices that are added later" {
+  with_server(() => {
+    ann = new_office("choice")
+    _ = stock(ann, ["Room 1", "Storeroom", "Lab"])
+    _ = new_record(ann, 1, "D")
+    expect names_in(search(ann, "ROOM")) == "A B"
+
+    save_search(ann, "ROOM")
+    add_choice(ann, "Room 202")
+    refused = ann.post("/types/1/records", `{"name":"E","values":{"Location":"Room 202"}}`)
+    expect refused.status() == 400 and refused.text_at("field") == "Serial"
+    with_serial = `{"name":"E","values":{"Location":"Room 202","Serial":"S1"}}`
+    expect ann.post("/types/1/records", with_serial).status() == 201
+    expect shown(ann) == "A B E"
+  })
+}
+
+test "a search of a link follows its record's name, and doesn't refuse a renaming" {
+  with_server(() => {
+    ann = new_office("link")
+    [room, lab, yard] =
+      ["Room 1", "Lab", "Yard"].map(name => new_record(ann, 2, name)) else panic("there are three")
+    _ = new_record(ann, 1, "Drill", link_to("Location", room) + `,"Serial":"S1"`)
+    saw = new_record(ann, 1, "Saw", link_to("Location", lab))
+    heater = new_record(ann, 1, "Room heater", link_to("Location", yard))
+    save_search(ann, "room")
+    expect shown(ann) == "Drill"
+
+    expect ann.patch("/records/{lab}", named("Clean room")).status() == 200
+    expect shown(ann) == "Drill Saw"
+    expect names_in(ann.get("/rules/1/records")) == "Saw"
+    expect ann.get("/records/{saw}").json_at("missing") == `["Serial"]`
+    expect ann.get("/records/{heater}").json_at("missing") == "[]"
+    to_lab = "\{\"values\":\{{link_to("Location", lab)}}}"
+    expect ann.patch("/records/{heater}", to_lab).text_at("code") == "required"
+
+    expect ann.patch("/records/{room}", named("Office")).status() == 200
+    expect shown(ann) == "Saw"
+  })
+}
+
+test "whatever the kind, a search is for a text, which needn't be a label or a name" {
+  kind = each("text", "choice", "link")
+  with_server(() => {
+    ann = new_office(kind)
+    ids = stock(ann, ["Room 1"])
+    expect search(ann, "x".repeat(1000)).int_at("items.size") == 0
+    expect search(ann, "room-1").int_at("items.size") == 0
+    for value in [`" "`, "1", "null", "\{\"id\":\"{ids[0]}\"}", json.quote("x".repeat(1001))] {
+      condition = "\{\"op\":\"contains\",\"field\":\"Location\",\"value\":{value}}"
+      refused = ann.post("/types/1/search", "\{\"filter\":[{condition}]}")
+      expect refused.status() == 400 and refused.contains("must be text")
+    }
+  })
+}
+
+test "a conversion to a number freezes a search of any kind, and it stays frozen" {
+  kind = each("text", "choice", "link")
+  with_server(() => {
+    ann = new_office(kind)
+    _ = stock(ann, ["101", "102", "205"])
+    _ = new_view(ann, 1, containing("10"))
+    expect convert(ann, `{"kind":"number"}`).json_at("report.rewritten.0.is_frozen") == "true"
+    expect ann.get("/views/1").json_at("filter")
+      == `[{"op":"one_of","field":"Location","values":[101,102]}]`
+    expect search(ann, "10").status() == 400
+
+    _ = convert(ann, `{"kind":"choice"}`)
+    expect ann.get("/views/1").json_at("filter")
+      == `[{"op":"one_of","field":"Location","values":["101","102"]}]`
+    expect ann.get("/views/1").json_at("is_frozen") == "true"
+  })
+}
+
+test "a cleanup leaves a search as it is, and a dismissal is judged by it" {
+  kind = each("choice", "link")
+  with_server(() => {
+    ann = new_office(kind)
+    ids = stock(ann, ["Room 1", "Rm 5"])
+    price = new_field(ann, 1, `{"name":"Price","kind":"text"}`)
+    expect ann.patch("/records/{ids[0]}", `{"values":{"Price":"5"}}`).status() == 200
+    expect ann.patch("/records/{ids[1]}", `{"values":{"Price":"n/a"}}`).status() == 200
+    expect ann.post("/fields/{price}/conversions", `{"kind":"number"}`).status() == 201
+    save_search(ann, "room", required: "Price")
+    dismissal = `{"dismiss":["n/a"]}`
+    expect ann.post("/fields/{price}/cleanup-preview", dismissal).json_at("would_lack") == "[]"
+
+    renamed = ann.post("/fields/1/cleanups", `{"read_as":{"Rm 5":"Room 5"}}`)
+    expect renamed.json_at("report.rewritten") == "[]"
+    expect shown(ann) == "A B"
+
+    refused = ann.post("/fields/{price}/cleanups", dismissal)
+    expect refused.status() == 409 and refused.text_at("code") == "required"
+    expect refused.json_at("report.would_lack") == json.encode(ids[1..])
+    expect ann.post("/review/1/dismiss", "").text_at("code") == "required"
+
+    // Words that are waiting don't pass.
+    expect ann.post("/fields/1/cleanups", `{"set_aside":["Room 5"]}`).status() == 201
+    expect shown(ann) == "A"
+    expect ann.post("/fields/{price}/cleanups", dismissal).status() == 201
+  })
+}
