@@ -179,6 +179,9 @@ Changes is Json { null_is_none = false }
 
 fn edit_record(member: Member, edit tx: Tx, id: Uuid, changes: Changes) -> Saved<Uuid> {
   record = error.found(tx.find<Record>(member.records(), id))
+
+  // This comes before the renaming, since the record may link to itself.
+  missing_before = missing_fields(edit tx, member, record)
   if changes.name is some(name) {
     tx.must_change("""
       update {member.records()} set name = {name}, folded_name = {conditions.folded(name)}
@@ -187,7 +190,6 @@ fn edit_record(member: Member, edit tx: Tx, id: Uuid, changes: Changes) -> Saved
   }
 
   its_fields = fields.of_type(edit tx, member, record.type_id)
-  missing_before = missing_fields(edit tx, member, record)
   set_values(edit tx, member, id, its_fields, changes.values)
   check_required(edit tx, member, record, excused: missing_before)
   saved(id)

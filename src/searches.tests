@@ -1,9 +1,10 @@
 // Searches of pick lists and links, in views, rules and one-off searches.
 import json
+import tasks
 import server/scenarios { Reply, TestClient }
 import ./scene {
-  link_to, named, names_in, new_field, new_link_field, new_org, new_record, new_type, new_view,
-  with_server,
+  link_to, named, names_in, new_member, new_field, new_link_field, new_org, new_record, new_type,
+  new_view, with_server,
 }
 
 with scenarios
@@ -102,6 +103,44 @@ test "a search of a link follows its record's name, and doesn't refuse a renamin
 
     expect ann.patch("/records/{room}", named("Office")).status() == 200
     expect shown(ann) == "Saw"
+  })
+}
+
+test "a record that links to itself can't be renamed into a rule that it doesn't meet" {
+  with_server(() => {
+    ann = new_office("text")
+    _ = convert(ann, `{"kind":"link","links_to":1}`)
+    lab = new_record(ann, 1, "Lab")
+    _ = new_record(ann, 1, "Saw", link_to("Location", lab))
+    expect ann.patch("/records/{lab}", "\{\"values\":\{{link_to("Location", lab)}}}").status()
+      == 200
+    save_search(ann, "room")
+
+    expect ann.patch("/records/{lab}", named("Clean room")).text_at("code") == "required"
+    expect shown(ann) == ""
+    with_serial = `{"name":"Clean room","values":{"Serial":"S1"}}`
+    expect ann.patch("/records/{lab}", with_serial).status() == 200
+    expect names_in(ann.get("/rules/1/records")) == "Saw"
+  })
+}
+
+test "a write that races a renaming is judged by the name that's saved before it" {
+  with_server(() => {
+    ann = new_office("link")
+    bo = new_member(ann, "bo")
+    lab = new_record(ann, 2, "Lab")
+    save_search(ann, "room")
+    saw = "\{\"name\":\"Saw\",\"values\":\{{link_to("Location", lab)}}}"
+    (renamed, added) = simulate(
+      only: [],
+      () => tasks.all(
+        () => ann.patch("/records/{lab}", named("Clean room")).status(),
+        () => bo.post("/types/1/records", saw).status(),
+      ),
+    )
+
+    expect renamed == 200 and (added, shown(ann)) is (201, "Saw") | (400, "")
+    expect names_in(ann.get("/rules/1/records")) == shown(ann)
   })
 }
 
