@@ -221,11 +221,13 @@ test "links are moved by their records' names, and those records stay" {
 test "a frozen rule follows a value that's set aside and brought back, and stays frozen" {
   with_server(() => {
     ann = new_org("ann")
-    _ = stock(ann, "Place", "text", ["Room 1", "Attic"])
+    _ = stock(ann, "Place", "text", ["Rm 1", "Attic"])
     _ = new_field(ann, 1, `{"name":"Serial","kind":"text"}`)
-    rule = `{"field":"Serial","when":[{"op":"contains","field":"Place","value":"room"}]}`
+    rule = `{"field":"Serial","when":[{"op":"contains","field":"Place","value":"rm"}]}`
     expect ann.post("/types/1/rules", rule).status() == 201
-    convert(ann, `{"kind":"choice"}`)
+
+    // The search would lose its record, so this freezes it.
+    convert(ann, `{"kind":"choice","read_as":{"Rm 1":"Room 1"}}`)
 
     for (request, listed) in [
       (`{"set_aside":["Room 1"]}`, `[{"set_aside":"Room 1"}]`),

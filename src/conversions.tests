@@ -80,7 +80,7 @@ test "free text becomes a pick list and then a link, and a view and a rule follo
     expect bo.get("/fields/1/choices").json_at("items")
       == `[{"label":"Attic"},{"label":"Warehouse"}]`
     expect bo.get("/records/{ids[2]}").text_at("values.Place") == "Warehouse"
-    expect bo.get("/views/{search}").json_at("is_frozen") == "true"
+    expect bo.get("/views/{search}").json_at("is_frozen") == "false"
     expect bo.get("/views/{exact}").json_at("is_frozen") == "false"
 
     places = new_type(ann, "Places")
@@ -92,7 +92,7 @@ test "free text becomes a pick list and then a link, and a view and a rule follo
 
     expect names_in(bo.get("/views/{exact}/records")) == "A B C"
     expect names_in(bo.get("/views/{search}/records")) == "D"
-    expect bo.get("/views/{search}").json_at("is_frozen") == "true"
+    expect bo.get("/views/{search}").json_at("is_frozen") == "false"
     expect names_in(bo.get("/rules/1/records")) == "A B C"
     warehouse = bo.get("/records/{ids[0]}").json_at("values")
     expect bo.patch("/records/{ids[3]}", "\{\"values\":{warehouse}}").text_at("code") == "required"
@@ -136,12 +136,14 @@ test "a conversion to a link ignores another organization's record of the same n
 }
 
 test "a view or a rule is marked frozen once a search or a range in it has become a list" {
-  (kind, condition, freezes): (Text, Text, Bool) = each(
-    ("text", `"op":"contains","value":"1"`, true),
-    ("number", `"op":"at_least","value":1`, true),
-    ("date", `"op":"at_most","value":"2027-01-01"`, true),
-    ("number", `"op":"one_of","values":[1]`, false),
-    ("text", `"op":"none_of","values":["1"]`, false),
+  (kind, condition, new_kind, freezes): (Text, Text, Text, Bool) = each(
+    ("text", `"op":"contains","value":"1"`, "number", true),
+    ("choice", `"op":"contains","value":"1"`, "date", true),
+    ("text", `"op":"contains","value":"1"`, "choice", false),
+    ("number", `"op":"at_least","value":1`, "choice", true),
+    ("date", `"op":"at_most","value":"2027-01-01"`, "choice", true),
+    ("number", `"op":"one_of","values":[1]`, "choice", false),
+    ("text", `"op":"none_of","values":["1"]`, "choice", false),
   )
 
   with_server(() => {
@@ -153,7 +155,7 @@ test "a view or a rule is marked frozen once a search or a range in it has becom
     _ = new_view(ann, equipment, filter)
     expect ann.post("/types/1/rules", "\{\"field\":\"Notes\",\"when\":[{filter}]}").status() == 201
 
-    expect request_conversion(ann, `{"kind":"choice"}`).json_at("report.rewritten")
+    expect request_conversion(ann, "\{\"kind\":\"{new_kind}\"}").json_at("report.rewritten")
       == "[\{\"kind\":\"rule\",\"id\":1,\"is_frozen\":{freezes}},"
         + "\{\"kind\":\"view\",\"id\":1,\"is_frozen\":{freezes}}]"
     expect frozen_marks(ann) == "{freezes} {freezes}"

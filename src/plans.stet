@@ -9,6 +9,7 @@ import ./grouping { Existing, Grouping, OldValue, Request }
 import ./moves { Mapping, Moves }
 import ./quotas
 import ./rewriting { Rewritten }
+import ./searches
 import ./values { Kind, LinkNames, Value }
 
 pub type FilterKind = view | rule
@@ -46,6 +47,7 @@ pub data Plan {
   created: Map<Value, Text>,
   moves: Moves,
   filters: Map<FilterId, Rewritten>,
+  kept_searches: Set<Text> = Set(),  // the words of those that a conversion doesn't freeze
   oversized: List<FilterId>,
   refusals: List<Refusal>,
 }
@@ -71,8 +73,9 @@ pub fn make(before: Before, request: Request, seed: [u8]) -> Plan {
   // Unless it's refused, each view and rule is rewritten by the mapping that moved the values.
   claim if succeeds and result.refusals.is_empty() {
     every id, filter in before.filters {
-      result.filters.get(id)
-        == some(rewriting.rewrite_filter(filter, before.field_id, result.mapping))
+      result.filters.get(id) == some(
+        rewriting.rewrite_filter(filter, before.field_id, result.mapping, result.kept_searches)
+      )
     }
   }
 
@@ -80,7 +83,23 @@ pub fn make(before: Before, request: Request, seed: [u8]) -> Plan {
   claim if succeeds {
     every id, rewritten in result.filters {
       before.filters.get(id) is some(filter)
-        and rewritten == rewriting.rewrite_filter(filter, before.field_id, result.mapping)
+        and rewritten
+          == rewriting.rewrite_filter(filter, before.field_id, result.mapping, result.kept_searches)
+    }
+  }
+
+  // A search is kept just when the new kind can be searched, and it would find the same records.
+  claim every part: Text {
+    if succeeds {
+      result.kept_searches.has(part)
+        == (request.kind is :text | :choice | :link
+          and is_searched_for(part, before)
+          and searches.finds_the_same(
+            part,
+            before.held,
+            result.mapping,
+            new_names(before, result.created),
+          ))
     }
   }
 
@@ -107,8 +126,9 @@ pub fn make(before: Before, request: Request, seed: [u8]) -> Plan {
   claim if succeeds {
     every id in result.oversized {
       before.filters.get(id) is some(filter)
-        and not rewriting.rewrite_filter(filter, before.field_id, result.mapping).filter
-          .fits_quota()
+        and not rewriting.rewrite_filter(
+          filter, before.field_id, result.mapping, result.kept_searches,
+        ).filter.fits_quota()
     }
   }
 
@@ -170,13 +190,15 @@ pub fn make(before: Before, request: Request, seed: [u8]) -> Plan {
       and grouping.is_valid(new, request.kind, before.existing(), created)
   }
 
-  (filters, oversized) = rewrite_filters(before, mapping)
+  parts = if request.kind.is_searchable() { searched_for(before) } else { Set<Text>() }
+  kept_searches = searches.kept(parts, before.held, mapping, new_names(before, created))
+  (filters, oversized) = rewrite_filters(before, mapping, kept_searches)
 
   var refusals = List<Refusal>()
   if before.is_unique and moves.has_duplicates(moved.converted) { refusals.push(:duplicates) }
   if created.size > room_for_targets(existing, request.kind) { refusals.push(:too_many_targets) }
   if not oversized.is_empty() { refusals.push(:filter_too_large) }
-  Plan { olds, mapping, created, moves: moved, filters, oversized, refusals }
+  Plan { olds, mapping, created, moves: moved, filters, kept_searches, oversized, refusals }
 }
 
 pub spec fn is_old_value(value: Value, before: Before) -> Bool {
@@ -294,27 +316,63 @@ pub fn room_for_targets(existing: Existing, kind: Kind) -> Int {
   }
 }
 
+spec fn is_searched_for(part: Text, before: Before) -> Bool {
+  any _, filter in before.filters {
+    any each in filter.conditions {
+      each.field_id == before.field_id and each.test == :contains(part)
+    }
+  }
+}
+
+// The words of each search of the field.
+fn searched_for(before: Before) -> Set<Text> {
+  claim every part: Text { result.has(part) == is_searched_for(part, before) }
+
+  var parts = Set<Text>()
+  for _, filter in before.filters {
+    for each in filter.conditions {
+      if each.field_id == before.field_id and each.test is :contains(part) { parts.add(part) }
+    }
+  }
+
+  parts
+}
+
+// The names of all the records that the field could link to afterwards.
+fn new_names(before: Before, created: Map<Value, Text>) -> LinkNames {
+  var names = before.link_targets
+  for target, name in created {
+    if target is :link(id) { names[id] = name }
+  }
+
+  names
+}
+
 // Returns the filters that fit their quota once they're rewritten, and the ids of the others.
-fn rewrite_filters(before: Before, mapping: Mapping) -> (Map<FilterId, Rewritten>, List<FilterId>) {
+fn rewrite_filters(
+  before: Before,
+  mapping: Mapping,
+  kept: Set<Text>,
+) -> (Map<FilterId, Rewritten>, List<FilterId>) {
   claim if result.1.is_empty() {
     every id, filter in before.filters {
-      result.0.get(id) == some(rewriting.rewrite_filter(filter, before.field_id, mapping))
+      result.0.get(id) == some(rewriting.rewrite_filter(filter, before.field_id, mapping, kept))
     }
   }
 
   claim every id, rewritten in result.0 {
     before.filters.get(id) is some(filter)
-      and rewritten == rewriting.rewrite_filter(filter, before.field_id, mapping)
+      and rewritten == rewriting.rewrite_filter(filter, before.field_id, mapping, kept)
   }
 
   claim every id in result.1 {
     before.filters.get(id) is some(filter)
-      and not rewriting.rewrite_filter(filter, before.field_id, mapping).filter.fits_quota()
+      and not rewriting.rewrite_filter(filter, before.field_id, mapping, kept).filter.fits_quota()
   }
 
   var fitting = Map<FilterId, Rewritten>(), oversized = List<FilterId>()
   for id, filter in before.filters {
-    rewritten = rewriting.rewrite_filter(filter, before.field_id, mapping)
+    rewritten = rewriting.rewrite_filter(filter, before.field_id, mapping, kept)
     if rewritten.filter.fits_quota() { fitting[id] = rewritten } else { oversized.push(id) }
   }
 

@@ -67,6 +67,15 @@ test "a search that would freeze into too long a list refuses the conversion" {
   expect plan.refusals == [:filter_too_large] and plan.oversized == [view]
 }
 
+test "a search that's kept doesn't grow, however many places it finds" {
+  before = with_texts(List.filled_by(3000, n => "Room {n + 1}")).with_view(:contains("room"))
+  plan = make(before, Request { kind: :link, links_to: 2 }, "seed")
+  expect plan.refusals == [] and plan.created.size == 3000
+  expect plan.filters.get(view) is some(rewritten)
+    and not rewritten.is_frozen
+    and before.filters.get(view) == some(rewritten.filter)
+}
+
 expect make(
   with_texts(["n/a"]),
   Request { kind: :choice, set_aside: Set.of(["N/A"]) },

@@ -30,6 +30,7 @@ spec fn is_known(cell: Cell, mapping: Mapping) -> Bool {
   if cell is :holds(value) { mapping.outcomes.has(value) } else { true }
 }
 
+// The test as a list of new values.
 pub fn rewrite(test: Test, mapping: Mapping) -> Test {
   // A record gets the same answer as before, unless its value was grouped with one that got the
   // other answer.
@@ -124,19 +125,29 @@ fn all_after(cells: [Cell], mapping: Mapping) -> List<Cell> {
   Set.of(cells.map(cell => after(cell, mapping))).keys()
 }
 
-// A search or a range means nothing in the new kind, so it's frozen into a list of the values that
-// pass it now. `is_frozen` says whether that happened, since values added later won't be on the
-// list.
+// A range means nothing in the new kind, so it's frozen into a list of the values that pass it now,
+// and so is a search that isn't kept. `is_frozen` says whether that happened, since values added
+// later won't be on the list.
 pub data Rewritten { filter: Filter, is_frozen: Bool }
 
-pub fn rewrite_filter(filter: Filter, field_id: Int, mapping: Mapping) -> Rewritten {
-  // No condition is dropped, and those on other fields are left alone.
+// `kept` has the words of the searches that stay as they are.
+pub fn rewrite_filter(
+  filter: Filter,
+  field_id: Int,
+  mapping: Mapping,
+  kept: Set<Text>,
+) -> Rewritten {
+  // No condition is dropped. Those on other fields are left alone, and so are the kept searches.
   claim result.filter.conditions.size == filter.conditions.size
 
   claim every at, before in filter.conditions {
     result.filter.conditions[at].field_id == before.field_id
       and result.filter.conditions[at].test
-        == if before.field_id == field_id { rewrite(before.test, mapping) } else { before.test }
+        == if before.field_id != field_id or (before.test is :contains(part) and kept.has(part)) {
+          before.test
+        } else {
+          rewrite(before.test, mapping)
+        }
   }
 
   // It's frozen just when a search or a range has become a list.
@@ -145,23 +156,29 @@ pub fn rewrite_filter(filter: Filter, field_id: Int, mapping: Mapping) -> Rewrit
       and result.filter.conditions[at].test is :one_of(_) | :none_of(_)
   }
 
-  // No search or range is left to test a field of another kind.
+  // No other search or range is left to test a field of another kind.
   claim every each in result.filter.conditions {
-    each.field_id != field_id or each.test is :one_of(_) | :none_of(_)
+    each.field_id != field_id
+      or each.test is :one_of(_) | :none_of(_)
+      or (each.test is :contains(part) and kept.has(part))
   }
 
   conditions = filter.conditions.map(each => {
-    if each.field_id == field_id {
-      Condition { field_id, test: rewrite(each.test, mapping) }
-    } else {
+    if stays(each, field_id, kept) {
       each
+    } else {
+      Condition { field_id, test: rewrite(each.test, mapping) }
     }
   })
 
   is_frozen = filter.conditions.any(
-    each => each.field_id == field_id and each.test is not :one_of(_) | :none_of(_)
+    each => not stays(each, field_id, kept) and each.test is not :one_of(_) | :none_of(_)
   )
   Rewritten { filter: Filter { conditions }, is_frozen }
+}
+
+fn stays(condition: Condition, field_id: Int, kept: Set<Text>) -> Bool {
+  condition.field_id != field_id or (condition.test is :contains(part) and kept.has(part))
 }
 
 // ## Cleanups

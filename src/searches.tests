@@ -205,3 +205,96 @@ test "a cleanup leaves a search as it is, and a dismissal is judged by it" {
     expect ann.post("/fields/{price}/cleanups", dismissal).status() == 201
   })
 }
+
+// ## Keeping a search
+
+const to_link: Str = `{"kind":"link","links_to":2}`
+
+// Converts the field, and returns whether that froze view 1 and rule 1, which have to agree.
+fn is_frozen_by(ann: TestClient, body: Str) -> Bool {
+  previewed = ann.post("/fields/1/conversion-preview", body)
+  expect convert(ann, body).json_at("report") == previewed.body
+
+  (view, rules) = (ann.get("/views/1"), ann.get("/types/1/rules"))
+  mark = view.json_at("is_frozen")
+  expect previewed.json_at("rewritten")
+    == "[\{\"kind\":\"rule\",\"id\":1,\"is_frozen\":{mark}},\{\"kind\":\"view\",\"id\":1,\"is_frozen\":{mark}}]"
+  expect rules.json_at("items.0.is_frozen") == mark
+  expect rules.json_at("items.0.when") == view.json_at("filter")
+  expect names_in(ann.get("/rules/1/records")) == shown(ann)
+  expect view.text_at("filter.0.op") == if mark == "true" { "one_of" } else { "contains" }
+  mark == "true"
+}
+
+test "a search is kept through a pick list, a link and a text" {
+  with_server(() => {
+    ann = new_office("text")
+    _ = stock(ann, ["Room 1", "room-1", "Lab"])
+    save_search(ann, "room")
+    for body in [`{"kind":"choice"}`, to_link, `{"kind":"text"}`] {
+      expect not is_frozen_by(ann, body)
+      expect ann.get("/views/1").json_at("filter") == "[{containing("room")}]"
+      expect shown(ann) == "A B"
+    }
+  })
+}
+
+test "a search is frozen just if keeping it would change the answer of a record that isn't grouped" {
+  kind = each(`"kind":"choice"`, `"kind":"link","links_to":2`)
+  (part, more, is_frozen, found): (Text, Text, Bool, Text) = each(
+    ("room", `"set_aside":["Room ?"]`, true, "A B C"),
+    ("room", `"read_as":{"Room ?":"Unknown"}`, true, "A B C"),
+    ("room", `"read_as":{"Rm 5":"Room 5"}`, true, "A B C"),
+    ("room", `"read_as":{"Room 1":"Office","room-1":"Office"}`, true, "A B C"),
+    ("old lab", `"set_aside":[]`, true, ""),  // The label has one space.
+    ("room", `"set_aside":["Rm 5"]`, false, "A B C"),
+    ("room", `"read_as":{"Room ?":"Storeroom"}`, false, "A B C"),
+    ("room", `"read_as":{"Rm 5":"Room 1"}`, false, "A B C D"),
+    ("room", `"read_as":{"Room ?":"Rm 5"}`, false, "A B"),
+    ("room 1", `"set_aside":[]`, false, "A B"),
+    ("room-1", `"set_aside":[]`, false, ""),
+    ("room", `"set_aside":["Roomm"]`, false, "A B C"),  // No record holds it.
+  )
+
+  with_server(() => {
+    ann = new_office("text")
+    _ = stock(ann, ["Room 1", "room-1", "Room ?", "Rm 5", "Old  lab"])
+    save_search(ann, part)
+    _ = new_view(ann, 1, `{"op":"one_of","field":"Location","values":["Roomm"]}`)
+    reply = convert(ann, "\{{kind},{more}}")
+    expect reply.json_at("report.rewritten.0.is_frozen") == "{is_frozen}"
+    expect ann.get("/views/1").json_at("is_frozen") == "{is_frozen}"
+    expect shown(ann) == found and names_in(ann.get("/rules/1/records")) == found
+  })
+}
+
+test "a search that's kept has to suit the places that there already are" {
+  (places, is_frozen): (List<Text>, Bool) = each(
+    (["ROOM 1"], false),
+    (["Room-1"], true),
+    (["Room 1", "Room 1"], true),  // The value is set aside.
+  )
+
+  with_server(() => {
+    ann = new_office("text")
+    _ = stock(ann, ["Room 1", "Lab"])
+    for name in places { _ = new_record(ann, 2, name) }
+    save_search(ann, "room 1")
+    expect is_frozen_by(ann, to_link) == is_frozen
+    expect shown(ann) == "A"
+  })
+}
+
+test "each search is kept or frozen by itself, and a frozen view stays marked" {
+  with_server(() => {
+    ann = new_office("text")
+    _ = stock(ann, ["Room 1", "Room ?", "Lab 1"])
+    _ = new_view(ann, 1, "{containing("room")},{containing("1")}")
+    _ = convert(ann, `{"kind":"choice","set_aside":["Room ?"]}`)
+    expect convert(ann, to_link).json_at("report.rewritten.0.is_frozen") == "false"
+
+    view = ann.get("/views/1")
+    expect view.text_at("filter.0.op") == "one_of" and view.json_at("filter.1") == containing("1")
+    expect view.json_at("is_frozen") == "true" and shown(ann) == "A"
+  })
+}
