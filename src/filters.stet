@@ -130,18 +130,33 @@ pub fn is_named(edit tx: Tx, member: Member, record_id: Uuid) -> Bool {
 }
 
 // The records of a type that pass the filter, just as `Test.matches` would find them.
-pub fn matching(member: Member, type_id: Int, filter: Filter) -> sql.Rows<Records> {
+pub fn matching(
+  member: Member,
+  type_id: Int,
+  its_fields: [Field],
+  filter: Filter,
+) -> sql.Rows<Records> {
   var rows = member.records().read_only().where("type_id = {type_id}")
-  for condition in filter.conditions { rows = rows.where(to_sql(member, condition)) }
+  for condition in filter.conditions {
+    rows =
+      rows.where(to_sql(member, fields.with_id(its_fields, condition.field_id), condition.test))
+  }
+
   rows
 }
 
-fn to_sql(member: Member, condition: Condition) -> sql.Where<Records> {
-  id = condition.field_id
-  match condition.test {
+fn to_sql(member: Member, field: Field, test: Test) -> sql.Where<Records> {
+  id = field.id
+  match test {
     :one_of(cells) => is_one_of(member, id, cells)
     :none_of(cells) => "not ({is_one_of(member, id, cells)})"
-    :contains(part) => has_words(member, id, part)
+    :contains(part) => {
+      wanted = conditions.folded(part)
+      match field.links_to {
+        some(type_id) => links_to_words(member, id, type_id, wanted)
+        none => has_value(member, id, "strpos(held.folded, {wanted}) > 0")
+      }
+    }
     :at_least(:number(bound)) => has_value(member, id, "held.number >= {bound}")
     :at_most(:number(bound)) => has_value(member, id, "held.number <= {bound}")
     :at_least(date) => has_value(member, id, "held.value >= {date.stored()}")
@@ -165,7 +180,7 @@ fn is_one_of(member: Member, id: Int, cells: [Cell]) -> sql.Where<Records> {
   test
 }
 
-// In these three, `offset 0` makes Postgres look up each record's row by its id. Left to choose a
+// In these two, `offset 0` makes Postgres look up each record's row by its id. Left to choose a
 // join, it can read the whole field for each record when its statistics are out of date.
 fn has_value(member: Member, field_id: Int, test: sql.Fragment<FieldValues>) -> sql.Where<Records> {
   """
@@ -176,22 +191,21 @@ fn has_value(member: Member, field_id: Int, test: sql.Fragment<FieldValues>) -> 
     """
 }
 
-// A text and a choice have their own `folded`. A link's is looked up, so it follows a renaming.
-fn has_words(member: Member, field_id: Int, part: Str) -> sql.Where<Records> {
-  """
-    exists (select 1 from (
-      select * from {member.field_values()} own
-      where own.record_id = record.id and own.field_id = {field_id} offset 0) held
-    where strpos(
-      coalesce(held.folded, (select linked.folded_name from {member.records()} linked where linked.id = held.link)),
-      {conditions.folded(part)}) > 0)
-    """
-}
-
 fn has_item(member: Member, field_id: Int, test: sql.Fragment<ReviewItems>) -> sql.Where<Records> {
   """
     exists (select 1 from (
       select * from {review.open_items(member)} own where own.record_id = record.id offset 0) item
     where item.field_id = {field_id} and {test})
+    """
+}
+
+// The linked type's names are searched once, and `is true` makes Postgres hash the ids that it
+// finds. Looking up each link's name would take twice as long.
+fn links_to_words(member: Member, field_id: Int, type_id: Int, wanted: Str) -> sql.Where<Records> {
+  """
+    ((select own.link from {member.field_values()} own
+      where own.record_id = record.id and own.field_id = {field_id})
+    in (select linked.id from {member.records()} linked
+      where linked.type_id = {type_id} and strpos(linked.folded_name, {wanted}) > 0)) is true
     """
 }

@@ -69,7 +69,8 @@ pub fn page(
   paging: Paging,
 ) -> Page<Summary> {
   its_fields = fields.of_type(edit tx, member, type_id)
-  found = tx.page<Record>(filters.matching(member, type_id, filter), "name, id", paging.page())
+  matching = filters.matching(member, type_id, its_fields, filter)
+  found = tx.page<Record>(matching, "name, id", paging.page())
   Page { items: summarize(edit tx, member, its_fields, found.items), next: found.next }
 }
 
