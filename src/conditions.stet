@@ -85,6 +85,23 @@ pub fn Filter.listed_for(self, field_id: Int) -> List<Value> {
   listed
 }
 
+pub spec fn searches_for(filter: Filter, field_id: Int, part: Text) -> Bool {
+  any condition in filter.conditions {
+    condition.field_id == field_id and condition.test is :contains(words) and words == part
+  }
+}
+
+pub fn Filter.searched_for(self, field_id: Int) -> List<Text> {
+  claim every part: Text { result.has(part) == searches_for(self, field_id, part) }
+
+  var parts = List<Text>()
+  for condition in @conditions {
+    if condition.field_id == field_id and condition.test is :contains(part) { parts.push(part) }
+  }
+
+  parts
+}
+
 // The values in the test's list. A range's bound isn't one, since it only says where values stop.
 pub fn Test.listed(self) -> List<Value> {
   match self {

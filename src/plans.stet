@@ -4,7 +4,7 @@ import error
 import json { Json }
 import sql { Row }
 import uuid { Uuid }
-import ./conditions { Filter }
+import ./conditions { Filter, Test }
 import ./grouping { Existing, Grouping, OldValue, Request }
 import ./moves { Mapping, Moves }
 import ./quotas
@@ -100,6 +100,17 @@ pub fn make(before: Before, request: Request, seed: [u8]) -> Plan {
             result.mapping,
             new_names(before, result.created),
           ))
+    }
+  }
+
+  // So no record leaves a view or a rule by being set aside, since a search skips waiting words.
+  claim if succeeds {
+    every part in result.kept_searches {
+      every record, value in before.held {
+        if Test.contains(part).matches(:holds(value), before.link_names) {
+          not result.moves.set_aside.has(record)
+        }
+      }
     }
   }
 
@@ -317,11 +328,7 @@ pub fn room_for_targets(existing: Existing, kind: Kind) -> Int {
 }
 
 spec fn is_searched_for(part: Text, before: Before) -> Bool {
-  any _, filter in before.filters {
-    any each in filter.conditions {
-      each.field_id == before.field_id and each.test == :contains(part)
-    }
-  }
+  any _, filter in before.filters { conditions.searches_for(filter, before.field_id, part) }
 }
 
 // The words of each search of the field.
@@ -329,19 +336,27 @@ fn searched_for(before: Before) -> Set<Text> {
   claim every part: Text { result.has(part) == is_searched_for(part, before) }
 
   var parts = Set<Text>()
-  for _, filter in before.filters {
-    for each in filter.conditions {
-      if each.field_id == before.field_id and each.test is :contains(part) { parts.add(part) }
-    }
-  }
-
+  for _, filter in before.filters { parts.extend(filter.searched_for(before.field_id)) }
   parts
 }
 
 // The names of all the records that the field could link to afterwards.
 fn new_names(before: Before, created: Map<Value, Text>) -> LinkNames {
+  claim every id: Uuid {
+    result.get(id) == (created.get(Value.link(id)) else before.link_targets.get(id))
+  }
+
   var names = before.link_targets
   for target, name in created {
+    invariant every id: Uuid {
+      names.get(id)
+        == if created.has(Value.link(id)) and not _rest.has(Value.link(id)) {
+          created.get(Value.link(id))
+        } else {
+          before.link_targets.get(id)
+        }
+    }
+
     if target is :link(id) { names[id] = name }
   }
 

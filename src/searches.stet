@@ -13,14 +13,52 @@ pub fn kept(
   mapping: Mapping,
   new_names: LinkNames,
 ) -> Set<Text> {
+  proved require every _, value in held { mapping.outcomes.has(value) }
+
   claim every part: Text {
     result.has(part) == (parts.has(part) and finds_the_same(part, held, mapping, new_names))
   }
 
   if parts.is_empty() { return Set() }
+  all = wordings(held, mapping, new_names)
+  var found = Set<Text>()
+  for part in parts {
+    invariant every done: Text {
+      found.has(done)
+        == (parts.has(done)
+          and not _rest.has(done)
+          and finds_the_same(done, held, mapping, new_names))
+    }
+
+    wanted = conditions.folded(part)
+    prove every value, each in all {
+      each.keeps_its_answer(wanted) == keeps_its_answer(part, value, mapping, new_names)
+    }
+
+    is_kept = can_keep(wanted, all)
+    prove if is_kept { finds_the_same(part, held, mapping, new_names) }
+    prove if finds_the_same(part, held, mapping, new_names) { is_kept }
+    if is_kept { found.add(part) }
+  }
+
+  found
+}
+
+fn wordings(held: Map<Uuid, Value>, mapping: Mapping, new_names: LinkNames) -> Map<Value, Wording> {
+  claim every value, _ in mapping.outcomes { result.has(value) }
+  claim every value, each in result {
+    mapping.outcomes.has(value)
+      and each.describes(value, mapping, new_names)
+      and each.is_held == any _, one in held { one == value }
+  }
+
   in_use = Set.of(held.values())
-  all = mapping.outcomes.map((value, _) => Wording(value, in_use.has(value), mapping, new_names))
-  parts.filter(part => can_keep(conditions.folded(part), all))
+  var all = Map<Value, Wording>()
+  for value, _ in mapping.outcomes {
+    all[value] = Wording(value, in_use.has(value), mapping, new_names)
+  }
+
+  all
 }
 
 // An old value's folded words, before and after. Hundreds of views may search one field, so each
@@ -28,6 +66,8 @@ pub fn kept(
 data Wording { is_held: Bool, before: Text?, becomes: Value?, after: Text? }
 
 fn Wording.new(value: Value, is_held: Bool, mapping: Mapping, new_names: LinkNames) -> Wording {
+  claim result.is_held == is_held and result.describes(value, mapping, new_names)
+
   before: Text? = mapping.folded.get(value)
   :becomes(new) = mapping.outcome_of(value)
     else return Wording { is_held, before, becomes: none, after: none }
@@ -40,20 +80,47 @@ fn Wording.keeps_its_answer(self, wanted: Str) -> Bool {
     == (@after is some(new_words) and new_words.contains(wanted))
 }
 
-fn can_keep(wanted: Str, all: [Wording]) -> Bool {
+fn can_keep(wanted: Str, all: Map<Value, Wording>) -> Bool {
+  claim result == every _, each in all {
+    not each.is_held
+      or each.keeps_its_answer(wanted)
+      or (each.becomes is some(new) and has_steady_spelling(new, wanted, all))
+  }
+
+  // The new values of the records that get another answer.
   var regrouped = Set<Value>()
-  for each in all {
+  for _, each in all {
+    invariant every value, done in all {
+      _rest.has(value)
+        or not done.is_held
+        or done.keeps_its_answer(wanted)
+        or (done.becomes is some(new) and regrouped.has(new))
+    }
+
+    invariant every new in regrouped {
+      any _, done in all {
+        done.is_held and not done.keeps_its_answer(wanted) and done.becomes == some(new)
+      }
+    }
+
     if each.is_held and not each.keeps_its_answer(wanted) {
       regrouped.add(each.becomes else return false)
     }
   }
 
-  regrouped.is_empty()
-    or Set.of(all.filter_map(each => if each.keeps_its_answer(wanted) {
-      each.becomes
-    } else {
-      none
-    })).has_all(regrouped)
+  regrouped.is_empty() or steady_values(wanted, all).has_all(regrouped)
+}
+
+// The new values that some old value becomes without getting another answer.
+fn steady_values(wanted: Str, all: Map<Value, Wording>) -> Set<Value> {
+  claim every new: Value { result.has(new) == has_steady_spelling(new, wanted, all) }
+
+  var steady = Set<Value>()
+  for _, each in all {
+    if each.becomes is some(new) and each.keeps_its_answer(wanted) { steady.add(new) }
+  }
+
+  steady
 }
 
 // ## What the claims say
@@ -79,4 +146,18 @@ spec fn keeps_its_answer(part: Text, value: Value, mapping: Mapping, new_names: 
   Test.contains(part).matches(:holds(value), mapping.old_names)
     == (mapping.outcomes.get(value) is some(:becomes(new))
       and Test.contains(part).matches(:holds(new), new_names))
+}
+
+spec fn Wording.describes(self, value: Value, mapping: Mapping, new_names: LinkNames) -> Bool {
+  @before == mapping.folded.get(value) and match mapping.outcomes.get(value) {
+    some(:becomes(new)) => @becomes == some(new) and match @after {
+      some(folded) => moves.is_folded(folded, new, new_names)
+      none => new is :number(_) | :date(_)
+    }
+    else => @becomes is none and @after is none
+  }
+}
+
+spec fn has_steady_spelling(new: Value, wanted: Str, all: Map<Value, Wording>) -> Bool {
+  any _, each in all { each.becomes == some(new) and each.keeps_its_answer(wanted) }
 }
