@@ -18,6 +18,10 @@ Postgres 14 or later has to be installed.
 That serves http://127.0.0.1:8080 on a development database. `stet release` builds a program that
 uses the database in `DATABASE_URL`, and also reads `HOST`, `PORT` and `HOSTS`.
 
+If the database is from a build that could only search texts, stop all copies of that build first.
+The new one prepares the old names and labels for searching as it starts, which takes a second or
+two for each full type or pick list. The older build can't start on that database again.
+
 On a new database, with the same `OPERATOR_TOKEN`, this takes a location from free text to a link:
 
 ```sh
@@ -77,8 +81,9 @@ optional `idempotency-key` header. An error is `{"error", "code"?, "field"?}`.
 
 **A filter** is a list of conditions, which a record has to pass all of. Each has a `field` and an
 `op`. `one_of` and `none_of` take `values`, where null is an empty field and `{"set_aside": words}`
-is a value that's waiting for review. `contains` (for a text), `at_least` and `at_most` (for a
-number or a date) take a `value`.
+is a value that's waiting for review. `at_least` and `at_most` (for a number or a date) take a
+`value`. So does `contains`, which is a search. Its value is a text, which it looks for in a text, a
+choice's label or a linked record's current name, ignoring case.
 
 **A conversion** takes the new `kind`, with `links_to` for a link, and optionally:
 - `read_as`, such as `{"WH": "Warehouse"}`, to group or correct old values by hand
@@ -91,6 +96,11 @@ Without a `decimal_mark`, a text that would be a different number with each mark
 `point`, so "12,50" is `not_a_number`. One mark serves for the whole conversion, so a field that
 mixes both needs `read_as`, whose words are read with that mark too. Numbers are always sent, shown
 and turned into words with a point.
+
+A conversion to a text, a choice or a link keeps a search as it is. It's frozen into a list of the
+values that pass it now, and marked `is_frozen`, if the new kind is a number or a date, or if
+keeping it would change which records it finds, other than by grouping spellings. That happens if it
+finds a value that's set aside, for example. A range is always frozen.
 
 Its report has the `groups` of spellings, the values that `wont_convert` and why, the views and
 rules that are `rewritten`, and any `refusals`. A preview replies with just the report. A conversion
@@ -138,11 +148,14 @@ didn't lack before.
   it, and any other does.
 - Unless the plan is refused, each view and rule that was loaded is rewritten to match the values.
   The plan marks one as frozen just when a search or a range in it became a list.
-- A rewritten condition gives each record the same answer as before, unless its value was grouped
-  with one that got the other answer, or both are now set aside with the same words, even by
-  different conversions. Even then, nothing that a condition asked for drops out, and nothing that
-  it excluded gets in. Its new list has only what became of what it listed, or of the old values
-  that passed its search or range. No condition is dropped from a filter.
+- A search is kept just when the new kind is a text, a choice or a link, and each record gets the
+  same answer from it as before, or was grouped with a value that already had the new answer. No
+  record that a kept search found is set aside.
+- Any other condition on the field becomes a list. That gives each record the same answer as before,
+  unless its value was grouped with one that got the other answer, or both are now set aside with
+  the same words, even by different conversions. Even then, nothing that a condition asked for drops
+  out, and nothing that it excluded gets in. Its new list has only what became of what it listed, or
+  of the old values that passed its search or range. No condition is dropped from a filter.
 - The report lists each old value once, with how many records hold it and what the plan does with
   it. Its totals, refusals, duplicates and rewritten filters are the plan's, and a conversion saves
   the plan that it made the report from.
@@ -203,6 +216,9 @@ routes do. They don't look at rows that were saved before they were added, until
   finding the rules and values behind `would_lack`, and making that list.
 - That a filter's SQL agrees with the conditions that the proofs are about. Each test of each kind
   is tried on a list of awkward values, and filters of several conditions on generated ones.
+- That a search finds just the records whose text, label or linked name has its words now, and that
+  a view, a rule and a one-off search agree. That covers loading the names of links, storing names
+  and labels as a search compares them, and doing so for an older build's rows.
 - Refusing a write that leaves a required field empty.
 - Races, crashes and retries.
 - Keeping organizations and roles apart, including that one's replies don't depend on another's
@@ -218,11 +234,15 @@ A cleanup that names every record takes about as long (test/cleanups.py). Dismis
 fields that the rules test, so 50,000 items take about 12 seconds with 100 rules that search the
 longest texts (test/dismissals.py), and about 35 if those rules test all 100 fields.
 
+A search that looks at all 50,000 records takes 0.15 to 0.3 seconds, whether in a text, a pick list
+or a link (test/searches.py). A link's first reads the linked type's names, so even a page that
+fills at once takes about 0.05 seconds if that type is full too.
+
 Planning a conversion holds one of the server's cores, usually for a second or two, so run it on
-more than one. A preview is planned on another thread. Each `contains` adds a pass over the field's
-values, so 150 of them on the longest texts add about 2 seconds (test/planning.py). If planning
-takes over 30 seconds or 1 GB, as it can with thousands of those, or with views that name millions
-of different values, the request fails and changes nothing.
+more than one. A preview is planned on another thread. Each `contains` adds a pass or two over the
+field's values, so 150 of them on the longest texts add about 2 seconds (test/planning.py). If
+planning takes over 30 seconds or 1 GB, as it can with thousands of those, or with views that name
+millions of different values, the request fails and changes nothing.
 
 Each copy of the server has 14 database connections for transactions, and an organization uses up to
 six. So three that are all busy can still make the others wait, unless `SQL_POOL` is raised.
