@@ -129,13 +129,16 @@ just the named values, and the views and rules whose lists change, and also coun
 didn't lack before.
 
 ## What's proved, and what isn't
-**Proved,** of the plan that a conversion works out from the data that it has loaded:
+A conversion or a cleanup loads the field's data, works out a *plan* of all that will change, and
+then saves it. The proofs are about that plan, and not about loading or saving.
+
+**Proved,** of a conversion's plan:
 - The old values are just those that records hold, the field's choices, and those that a `one_of` or
   a `none_of` on the field names. Being a range's bound doesn't make a value one of them.
 - Each old value is either converted or kept word for word, and no record gains a value.
-- A converted value is of the kind that was asked for. A text keeps its words, and a number or a
-  date is what its words were read as, after any `read_as`. A choice is one that the plan creates,
-  and a link points at a record that was loaded or that the plan creates.
+- A converted value is of the kind that was asked for. After any `read_as`, a text keeps its words,
+  and a number or a date is what its words were read as. A choice is one that the plan creates, and
+  a link points at a record that was loaded or that the plan creates.
 - Two values share a choice or a record just when their spellings are equivalent, after any
   `read_as`, and neither is set aside. Its name is equivalent to them too. A record is created only
   if none has such a name, and nothing is created that no old value becomes.
@@ -144,36 +147,39 @@ didn't lack before.
 - A value is set aside only for the reason that's given: it was asked for, it wasn't read as just
   one number or date, a spelling in its group is too long for a name, or two records have its name.
 - The plan is refused for duplicates just when two records would get the same value in a unique
-  field, and otherwise only for a quota. A plan that's refused never reaches the function that saves
-  it, and any other does.
+  field, and for a quota only if it would go past it. That nothing else refuses it is only tested.
+- A plan is handed over to be saved just when it isn't refused.
 - Unless the plan is refused, each view and rule that was loaded is rewritten to match the values.
   The plan marks one as frozen just when a search or a range in it became a list.
-- A search is kept just when the new kind is a text, a choice or a link, and each record gets the
-  same answer from it as before, or was grouped with a value that already had the new answer. No
-  record that a kept search found is set aside.
-- Any other condition on the field becomes a list. That gives each record the same answer as before,
-  unless its value was grouped with one that got the other answer, or both are now set aside with
-  the same words, even by different conversions. Even then, nothing that a condition asked for drops
-  out, and nothing that it excluded gets in. Its new list has only what became of what it listed, or
-  of the old values that passed its search or range. No condition is dropped from a filter.
+- A search is kept just when the new kind is a text, a choice or a link, and it would find the same
+  records, apart from grouping. No record that a kept search found is set aside.
+- With a kept search, a record's answer changes only if another spelling in its group already had
+  the new answer, even a spelling that no record holds. So the search may gain records, or lose them
+  all, without being marked. If "Room 1" and "room-1" become "room-1", "room 1" finds neither.
+- Every other condition on the field becomes a list, and none is dropped. The list has only what
+  became of the values that it listed before, or of the old values that passed its search or range.
+- Such a list still finds each record that its condition asked for, and a `none_of` still keeps out
+  each one that it excluded. Another record's answer changes only if its value was grouped with one
+  on the list, or both are set aside with the same words, even by different conversions.
 - The report lists each old value once, with how many records hold it and what the plan does with
-  it. Its totals, refusals, duplicates and rewritten filters are the plan's, and a conversion saves
-  the plan that it made the report from.
+  it. Its totals, refusals, duplicates and rewritten filters are the plan's, and that same plan is
+  the one that's handed over to be saved.
 
-**Proved,** of the plan that a cleanup works out from the data that it has loaded:
+**Proved,** of a cleanup's plan:
 - A value or an item that isn't named is left alone. Just the named choices are removed, and just
   the items whose words are in `dismiss` are dismissed.
-- Each named value or item becomes what its words are read as, or is kept word for word. A new value
-  is of the field's kind, and no record is left with a choice that was removed and not made again.
+- Each named value or item is either converted or kept word for word. That it's converted as your
+  `read_as`, `set_aside`, `date_order` and `decimal_mark` say is only tested.
+- A new value is of the field's kind, and no record is left with a choice that's gone.
 - Unless it would go past its quota, each `one_of` or `none_of` on the field has just what became of
   its entries. Other conditions stay as they are, and nothing is frozen. Unless the plan is refused,
   a record that passed a `one_of` on the field still does, if its item wasn't dismissed.
 - The plan is refused for duplicates just when two records, named or not, would have the same value
   in a unique field, and for `too_many_targets` just when there would be too many in all.
 - The report's groups, unconverted words, totals, refusals and duplicates are the plan's. That plan
-  reaches the function that saves it just when it isn't refused.
-- Of the rules and values that were loaded, a record is judged to need its item just when emptying
-  that field would leave it lacking a required field that it didn't lack before.
+  is handed over to be saved just when it isn't refused.
+- Of the rules and values that were loaded, a record stops its item from being dismissed just when
+  it would then lack a required field that it didn't lack before.
 
 It's also proved that, of the rules and values that were loaded, a record lacks a required field
 just when the field is empty and the record passes the conditions of a rule that requires it.
