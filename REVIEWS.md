@@ -1,5 +1,72 @@
 # Reviews
 
+## 2027-01-07, of 00fc784
+A second review of the same code, looking where the first (below) didn't. Two small bugs. I found no
+record's value lost, no leak between organizations and no panic.
+
+### Bugs
+1. **A few hundred broad searches make a conversion fail with 500, where it should be refused.**
+   - Input: 50,000 records each have a different 1,000-byte text that begins with "room". 300 views
+     have `contains` "room" on that field. It's converted with `{"kind": "choice"}`.
+   - Right answer: 409 for `filter_too_large` with the views in `oversized`, within seconds.
+     README.md says that 150 searches of the longest texts add about 2 seconds, and that planning
+     can fail with thousands of them. A type may have 500 views.
+   - What it did: in a release build, 500 after 30 seconds, saying that "it may have been done". The
+     preview did list the refusal, after 33 seconds. With 150 views, the preview took 19 seconds,
+     against under 2 with none. Under `stet run`, 150 were enough for the 500, and the field stayed
+     a text.
+2. **The list of a type's fields ignores `?limit=`.**
+   - Input: a type has three fields, and a member asks for `GET /types/:id/fields?limit=1`.
+   - Right answer: one item and a `next`, as README.md says of every list.
+   - What it did: 200, with all three and no `next`. A type has up to 100, so little harm is done.
+
+### For the owner to decide
+I saw each of these happen, and it could hurt a user. The notes allow it, or can be read that way.
+
+1. **Settling an item by hand leaves its views and rules behind, unmarked.** A view and a rule have
+   `one_of` "1,200", which a conversion to a number sets aside. A member then writes 1200 in that
+   record. The view is now empty, with `is_frozen` false, and a new record with 1200 is accepted
+   without its required Serial. A cleanup would have moved both along, but now gets 400, since no
+   item has those words.
+2. **A correction that can't be read is forgotten, and a retry brings back the wrong value.** A
+   cleanup with `read_as` of `{"1125": "1.125"}` gets 201, and sets aside "1125" as
+   `ambiguous_number`. The natural next step, `retry` with a `decimal_mark`, restores 1125. A
+   conversion's `read_as` does the same. Such a correction also replaces an item's `requested`, so
+   a "999" that was set aside on purpose becomes 999 at the next retry.
+3. **A cleanup can't merge two places whose names are equivalent, and unlinks the records instead.**
+   With places "Room 1" and "room-1", `read_as` of `{"room-1": "Room 1"}` gets 201 and sets the link
+   aside as `ambiguous_name`. Should an exact name win?
+4. **A choice that no record holds can vanish.** A pick list has "101" and an unused "Spare". After
+   a conversion to a number and back, "Spare" is neither a choice nor in the review list. Only the
+   first report's `wont_convert` names it. README.md counts a field's choices among its old values,
+   and says that each is converted or kept, but that's true only of those that a record holds.
+5. **A narrow range is refused as too large.** Among the numbers 1 to 10,000, a view from 5,000 to
+   5,002 shows three records, yet a conversion to a text gets `filter_too_large`.
+6. **Some spellings that differ "only in case" or "spacing" aren't grouped.** In a unique field,
+   each of these pairs converts to two choices: "İZMİR" and "İzmir", "KAPI" and "Kapı", and "Room1"
+   and "Room 1".
+7. **A link to a field's own type adds records to that type's views.** Converting the Boss "Zed"
+   creates a record with no Boss, which joins the view of people who have none. Rule 4 says that a
+   view shows the same records.
+8. **A conversion accepts the same words in `read_as` and `set_aside`,** and its preview shows them
+   set aside with the correction dropped. A cleanup gives 400.
+
+### What I tried
+- 93 random histories, with about 1,500 conversions and 1,800 cleanups that were saved, on two types
+  that link to themselves and each other, among renamings of fields and changes of `is_unique`.
+  Reports, previews, records, views, one-off searches, rules and `missing` all agreed.
+- The CPU limit of ordinary routes, with pages of 100 records that have 100 of the longest texts,
+  1 MB filters, and 12 callers at once on a type with 100 of the largest rules. None got a 500.
+- Plans that Postgres keeps from when its tables were small. Nothing timed out, but a view that
+  lists 2,400 values on a full type sometimes took 2.4 seconds once reopened, and otherwise 0.2.
+- 300 writes queued behind a lock for 29 and for 33 seconds. Each 201 was saved, and no 503 was.
+- Cutting the database's connections at three points in a conversion, a client that hangs up during
+  one, and carrying on after `pg_dump` and `pg_restore`.
+- Repeats under one key by two members, with another body, and after the record was deleted.
+- About 130 odd numbers, dates and spellings, and the example in README.md as it's written.
+- Full types of long Korean, Greek, Vietnamese and Thai texts, which took 10 to 14 seconds to
+  convert under `stet run`. With the Korean ones, another organization waited 0.2 seconds at most.
+
 ## 2027-01-07, of 0f7fd62
 One small bug. I found no lost value, no leak between organizations and no panic.
 
