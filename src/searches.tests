@@ -298,3 +298,46 @@ test "each search is kept or frozen by itself, and a frozen view stays marked" {
     expect view.json_at("is_frozen") == "true" and shown(ann) == "A"
   })
 }
+
+test "a search is frozen if grouping would take a record out of it" {
+  (locations, part, body, label): (List<Text>, Text, Text, Text) = each(
+    (
+      ["WH", "WH", "Warehouse"],
+      "wh",
+      `{"kind":"choice","read_as":{"WH":"Warehouse"}}`,
+      "Warehouse",
+    ),
+    (["Room 1", "room-1", "room-1"], "room 1", `{"kind":"choice"}`, "room-1"),
+  )
+
+  with_server(() => {
+    ann = new_office("text")
+    _ = stock(ann, locations.map(location => location[..]))
+    save_search(ann, part)
+    expect is_frozen_by(ann, body)
+    expect ann.get("/views/1").json_at("filter.0.values") == "[\"{label}\"]"
+    expect shown(ann) == "A B C"
+  })
+}
+
+test "a spelling that only another view names doesn't let a search lose its records" {
+  with_server(() => {
+    ann = new_office("text")
+    _ = stock(ann, ["Room 1", "Room 1", "Room 1"])
+    _ = new_record(ann, 2, "Room-1")
+    save_search(ann, "room 1")
+    _ = new_view(ann, 1, `{"op":"one_of","field":"Location","values":["Room-1"]}`)
+    _ = convert(ann, to_link)
+    expect ann.get("/views/1").json_at("is_frozen") == "true" and shown(ann) == "A B C"
+  })
+}
+
+test "a search is kept if grouping only brings records into it" {
+  with_server(() => {
+    ann = new_office("text")
+    _ = stock(ann, ["Room 5", "Rm 5"])
+    save_search(ann, "room")
+    expect not is_frozen_by(ann, `{"kind":"choice","read_as":{"Rm 5":"Room 5"}}`)
+    expect shown(ann) == "A B"
+  })
+}
