@@ -4,7 +4,7 @@ import error
 import json { Json }
 import sql { Row }
 import uuid { Uuid }
-import ./conditions { Filter, Test }
+import ./conditions { Cell, Filter, Test }
 import ./grouping { Existing, Grouping, OldValue, Request }
 import ./moves { Mapping, Moves }
 import ./quotas
@@ -114,6 +114,24 @@ pub fn make(before: Before, request: Request, seed: [u8]) -> Plan {
     }
   }
 
+  // Nothing drops out of a view or a rule that asked for it, whether a search is kept or frozen.
+  claim if succeeds {
+    every id, rewritten in result.filters {
+      before.filters.get(id) is some(filter) and every record, value in before.held {
+        every at, was in filter.conditions {
+          if was.field_id == before.field_id
+              and was.test is not :none_of(_)
+              and was.test.matches(:holds(value), before.link_names) {
+            rewritten.filter.conditions[at].test.matches(
+              cell_after(record, result.moves),
+              new_names(before, result.created),
+            )
+          }
+        }
+      }
+    }
+  }
+
   // It's refused for duplicates just when a unique field would get some.
   claim if succeeds {
     result.refusals.has(:duplicates)
@@ -203,13 +221,30 @@ pub fn make(before: Before, request: Request, seed: [u8]) -> Plan {
 
   parts = if request.kind.is_searchable() { searched_for(before) } else { Set<Text>() }
   kept_searches = searches.kept(parts, before.held, mapping, new_names(before, created))
+  prove every part in kept_searches {
+    every record, value in before.held {
+      if Test.contains(part).matches(:holds(value), before.link_names) {
+        Test.contains(part).matches(cell_after(record, moved), new_names(before, created))
+      }
+    }
+  }
+
   (filters, oversized) = rewrite_filters(before, mapping, kept_searches)
+  prove every record, value in before.held {
+    mapping.outcomes.has(value) and rewriting.is_after(cell_after(record, moved), value, mapping)
+  }
 
   var refusals = List<Refusal>()
   if before.is_unique and moves.has_duplicates(moved.converted) { refusals.push(:duplicates) }
   if created.size > room_for_targets(existing, request.kind) { refusals.push(:too_many_targets) }
   if not oversized.is_empty() { refusals.push(:filter_too_large) }
   Plan { olds, mapping, created, moves: moved, filters, kept_searches, oversized, refusals }
+}
+
+// What a record that had a value has afterwards.
+spec fn cell_after(record: Uuid, moved: Moves) -> Cell {
+  if moved.converted.get(record) is some(value) { return :holds(value) }
+  if moved.set_aside.get(record) is some(kept) { :set_aside(kept.words) } else { :empty }
 }
 
 pub spec fn is_old_value(value: Value, before: Before) -> Bool {
@@ -377,6 +412,7 @@ fn rewrite_filters(
 
   claim every id, rewritten in result.0 {
     before.filters.get(id) is some(filter)
+      and rewriting.lists_all_it_found(filter, rewritten.filter, before.field_id, mapping, kept)
       and rewritten == rewriting.rewrite_filter(filter, before.field_id, mapping, kept)
   }
 

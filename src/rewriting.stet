@@ -2,6 +2,7 @@
 // conversion or a cleanup.
 import ./conditions { Cell, Condition, Filter, Test }
 import ./moves { Mapping }
+import ./values { Value }
 
 // What a record has after the conversion, if it had `cell` before. A value that an earlier
 // conversion set aside stays there.
@@ -11,11 +12,7 @@ pub fn after(cell: Cell, mapping: Mapping) -> Cell {
 
   // It's what `moves.move_all` gives the record.
   claim match cell {
-    :holds(value) => match mapping.outcomes.get(value) {
-      some(:becomes(new_value)) => result == :holds(new_value)
-      else =>
-        result is :set_aside(words) and moves.is_word_for_word(words, value, mapping.old_names)
-    }
+    :holds(value) => is_after(result, value, mapping)
     :empty | :set_aside(_) => result == cell
   }
 
@@ -23,6 +20,13 @@ pub fn after(cell: Cell, mapping: Mapping) -> Cell {
   match mapping.outcome_of(value) {
     :becomes(new_value) => :holds(new_value)
     :set_aside(_) => :set_aside(value.words(mapping.old_names))
+  }
+}
+
+pub spec fn is_after(new: Cell, value: Value, mapping: Mapping) -> Bool {
+  match mapping.outcomes.get(value) {
+    some(:becomes(new_value)) => new == :holds(new_value)
+    else => new is :set_aside(words) and moves.is_word_for_word(words, value, mapping.old_names)
   }
 }
 
@@ -150,6 +154,8 @@ pub fn rewrite_filter(
         }
   }
 
+  claim lists_all_it_found(filter, result.filter, field_id, mapping, kept)
+
   // It's frozen just when a search or a range has become a list.
   claim result.is_frozen == any at, before in filter.conditions {
     before.test is :contains(_) | :at_least(_) | :at_most(_)
@@ -175,6 +181,28 @@ pub fn rewrite_filter(
     each => not stays(each, field_id, kept) and each.test is not :one_of(_) | :none_of(_)
   )
   Rewritten { filter: Filter { conditions }, is_frozen }
+}
+
+// Each condition on the field that asked for an old value lists what that becomes, unless it's a
+// search that's kept.
+pub spec fn lists_all_it_found(
+  was: Filter,
+  now: Filter,
+  field_id: Int,
+  mapping: Mapping,
+  kept: Set<Text>,
+) -> Bool {
+  now.conditions.size == was.conditions.size and every at, each in was.conditions {
+    if each.field_id != field_id or (each.test is :contains(part) and kept.has(part)) {
+      now.conditions[at].test == each.test
+    } else if each.test is not :none_of(_) {
+      now.conditions[at].test is :one_of(cells) and every value, _ in mapping.outcomes {
+        if each.test.matches(:holds(value), mapping.old_names) {
+          any new in cells { is_after(new, value, mapping) }
+        }
+      }
+    }
+  }
 }
 
 fn stays(condition: Condition, field_id: Int, kept: Set<Text>) -> Bool {
