@@ -1,11 +1,5 @@
 # Notes
 
-## Open questions about the spec
-1. Should a conversion keep a `contains` even if that changes which records it finds? The ticket
-   says to keep it, and rule 4 says that a view shows the same records. They clash if, say, a search
-   for "room" finds "Room ?" and that's set aside, or "Rm 5" alone is read as "Room 5". Rule 4 wins,
-   so just that search is frozen, as the preview shows. To keep it, make the change in a cleanup.
-
 ## Rules that must always hold
 1. When I convert a field, each old value is either converted or kept word for word in the review
    list.
@@ -38,6 +32,7 @@
 15. A search finds just the records whose text, label or linked name has my words now, including
     choices and places that I add later.
 16. A view, a rule and a one-off search with the same conditions agree on every record.
+17. No record drops out of a view or a rule because a conversion kept its search.
 
 ## Other rules that a user would notice
 Conversions
@@ -58,10 +53,10 @@ Conversions
   of two days are set aside.
 - `read_as` and `set_aside` match old values exactly, and get 400 if one matches nothing.
 - A conversion to a text, a choice or a link keeps a `contains`, and lists its view or rule in
-  `rewritten`. Spellings that are grouped then all pass it or all fail it, by their new words.
-- It isn't kept if a record would get another answer from it, unless that record's spelling is
-  grouped with one that already got that answer. That's judged for each search alone, whatever the
-  filter's other conditions are. A value that no record holds can't stop a search from being kept.
+  `rewritten`.
+- It isn't kept if it would lose a record, or gain one whose spelling isn't grouped with one that it
+  already found. That's judged for each search alone, whatever the filter's other conditions are. A
+  value that no record holds can't stop a search from being kept.
 - Any other `contains`, or a range, on the converted field becomes a `one_of` of the old values that
   pass it, which is empty if none do. The view or rule is marked `is_frozen`, since values that are
   added later won't be on that list. A list never turns back into a search.

@@ -99,8 +99,8 @@ and turned into words with a point.
 
 A conversion to a text, a choice or a link keeps a search as it is. It's frozen into a list of the
 values that pass it now, and marked `is_frozen`, if the new kind is a number or a date, or if
-keeping it would change which records it finds, other than by grouping spellings. That happens if it
-finds a value that's set aside, for example. A range is always frozen.
+keeping it would lose a record, or gain one other than by grouping spellings. So a search for "wh"
+is frozen if "WH" is set aside, or is read as "Warehouse". A range is always frozen.
 
 Its report has the `groups` of spellings, the values that `wont_convert` and why, the views and
 rules that are `rewritten`, and any `refusals`. A preview replies with just the report. A conversion
@@ -151,11 +151,11 @@ then saves it. The proofs are about that plan, and not about loading or saving.
 - A plan is handed over to be saved just when it isn't refused.
 - Unless the plan is refused, each view and rule that was loaded is rewritten to match the values.
   The plan marks one as frozen just when a search or a range in it became a list.
-- A search is kept just when the new kind is a text, a choice or a link, and it would find the same
-  records, apart from grouping. No record that a kept search found is set aside.
-- With a kept search, a record's answer changes only if another spelling in its group already had
-  the new answer, even a spelling that no record holds. So the search may gain records, or lose them
-  all, without being marked. If "Room 1" and "room-1" become "room-1", "room 1" finds neither.
+- A record whose value passed a search, a range or a `one_of` on the field still passes what that
+  condition becomes, whether it's kept or frozen. So none of them loses a record.
+- A search is kept just when the new kind is a text, a choice or a link, it would lose no record,
+  and each record that it would gain is grouped with a spelling that it already found, even one that
+  no record holds.
 - Every other condition on the field becomes a list, and none is dropped. The list has only what
   became of the values that it listed before, or of the old values that passed its search or range.
 - Such a list still finds each record that its condition asked for, and a `none_of` still keeps out

@@ -33,6 +33,7 @@ pub fn kept(
     wanted = conditions.folded(part)
     prove every value, each in all {
       each.keeps_its_answer(wanted) == keeps_its_answer(part, value, mapping, new_names)
+        and each.was_found(wanted) == Test.contains(part).matches(:holds(value), mapping.old_names)
     }
 
     is_kept = can_keep(wanted, all)
@@ -75,40 +76,46 @@ fn Wording.new(value: Value, is_held: Bool, mapping: Mapping, new_names: LinkNam
   Wording { is_held, before, becomes: new, after }
 }
 
+fn Wording.was_found(self, wanted: Str) -> Bool {
+  @before is some(words) and words.contains(wanted)
+}
+
 fn Wording.keeps_its_answer(self, wanted: Str) -> Bool {
-  (@before is some(words) and words.contains(wanted))
-    == (@after is some(new_words) and new_words.contains(wanted))
+  @was_found(wanted) == (@after is some(words) and words.contains(wanted))
 }
 
 fn can_keep(wanted: Str, all: Map<Value, Wording>) -> Bool {
   claim result == every _, each in all {
     not each.is_held
       or each.keeps_its_answer(wanted)
-      or (each.becomes is some(new) and has_steady_spelling(new, wanted, all))
+      or (not each.was_found(wanted)
+        and each.becomes is some(new)
+        and has_steady_spelling(new, wanted, all))
   }
 
-  // The new values of the records that get another answer.
-  var regrouped = Set<Value>()
+  // The new values of the records that the search would gain.
+  var gained = Set<Value>()
   for _, each in all {
     invariant every value, done in all {
       _rest.has(value)
         or not done.is_held
         or done.keeps_its_answer(wanted)
-        or (done.becomes is some(new) and regrouped.has(new))
+        or (not done.was_found(wanted) and done.becomes is some(new) and gained.has(new))
     }
 
-    invariant every new in regrouped {
+    invariant every new in gained {
       any _, done in all {
         done.is_held and not done.keeps_its_answer(wanted) and done.becomes == some(new)
       }
     }
 
     if each.is_held and not each.keeps_its_answer(wanted) {
-      regrouped.add(each.becomes else return false)
+      if each.was_found(wanted) { return false }
+      gained.add(each.becomes else return false)
     }
   }
 
-  regrouped.is_empty() or steady_values(wanted, all).has_all(regrouped)
+  gained.is_empty() or steady_values(wanted, all).has_all(gained)
 }
 
 // The new values that some old value becomes without getting another answer.
@@ -125,8 +132,8 @@ fn steady_values(wanted: Str, all: Map<Value, Wording>) -> Set<Value> {
 
 // ## What the claims say
 
-// Each record gets the same answer as before, unless its value is grouped with one that already had
-// the new answer.
+// Each record that was found still is. Any other is found only if its value is grouped with one
+// that already was.
 pub spec fn finds_the_same(
   part: Text,
   held: Map<Uuid, Value>,
@@ -135,7 +142,8 @@ pub spec fn finds_the_same(
 ) -> Bool {
   every _, value in held {
     keeps_its_answer(part, value, mapping, new_names)
-      or (mapping.outcomes.get(value) is some(:becomes(new))
+      or (not Test.contains(part).matches(:holds(value), mapping.old_names)
+        and mapping.outcomes.get(value) is some(:becomes(new))
         and any other, outcome in mapping.outcomes {
           outcome == :becomes(new) and keeps_its_answer(part, other, mapping, new_names)
         })

@@ -239,20 +239,20 @@ test "a search is kept through a pick list, a link and a text" {
   })
 }
 
-test "a search is frozen just if keeping it would change the answer of a record that isn't grouped" {
+test "a search is frozen just if keeping it would lose a record, or gain one that isn't grouped" {
   kind = each(`"kind":"choice"`, `"kind":"link","links_to":2`)
   (part, more, is_frozen, found): (Text, Text, Bool, Text) = each(
     ("room", `"set_aside":["Room ?"]`, true, "A B C"),
     ("room", `"read_as":{"Room ?":"Unknown"}`, true, "A B C"),
     ("room", `"read_as":{"Rm 5":"Room 5"}`, true, "A B C"),
     ("room", `"read_as":{"Room 1":"Office","room-1":"Office"}`, true, "A B C"),
+    ("room", `"read_as":{"Room ?":"Rm 5"}`, true, "A B C D"),
+    ("room-1", `"set_aside":[]`, true, "A B"),
     ("old lab", `"set_aside":[]`, true, ""),  // The label has one space.
     ("room", `"set_aside":["Rm 5"]`, false, "A B C"),
     ("room", `"read_as":{"Room ?":"Storeroom"}`, false, "A B C"),
     ("room", `"read_as":{"Rm 5":"Room 1"}`, false, "A B C D"),
-    ("room", `"read_as":{"Room ?":"Rm 5"}`, false, "A B"),
     ("room 1", `"set_aside":[]`, false, "A B"),
-    ("room-1", `"set_aside":[]`, false, ""),
     ("room", `"set_aside":["Roomm"]`, false, "A B C"),  // No record holds it.
   )
 
