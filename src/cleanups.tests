@@ -242,6 +242,70 @@ test "a frozen rule follows a value that's set aside and brought back, and stays
   })
 }
 
+// ## Corrections
+
+// Expects the cleanup to be refused for just this correction, which one record has.
+fn expect_bad_correction(ann: TestClient, body: Str, words: Str, reason: Str) {
+  refused = request_cleanup(ann, body)
+  expect refused.status() == 409 and refused.text_at("code") == "bad_correction"
+  expect refused.json_at("report.refusals") == `["bad_correction"]`
+  expect refused.json_at("report.wont_convert")
+    == "[\{\"words\":\"{words}\",\"records\":1,\"reason\":\"{reason}\"}]"
+}
+
+test "a correction that can't be read refuses a cleanup" {
+  with_server(() => {
+    ann = new_org("ann")
+    _ = stock(ann, "Price", "number", [])
+    _ = new_record(ann, 1, "A", `"Price":1125`)
+    expect_bad_correction(ann, `{"read_as":{"1125":"1.125"}}`, "1125", "ambiguous_number")
+    expect values_of(ann, "Price") == "1125" and items(ann, "open") == []
+
+    with_mark = `{"read_as":{"1125":"1.125"},"decimal_mark":"point"}`
+    expect request_cleanup(ann, with_mark).status() == 201
+    expect values_of(ann, "Price") == "1.125"
+  })
+}
+
+test "it refuses a conversion too, and a cleanup that would leave its words waiting" {
+  with_server(() => {
+    ann = new_org("ann")
+    _ = stock(ann, "Price", "text", ["1125", "n/a"])
+    corrected = `"kind":"number","read_as":{"1125":"1.125"}`
+    refused = ann.post("/fields/1/conversions", "\{{corrected}}")
+    expect refused.status() == 409 and refused.text_at("code") == "bad_correction"
+    expect ann.get("/types/1/fields").text_at("items.0.kind") == "text"
+    for path in ["/fields/1/conversion-preview", "/fields/1/conversions"] {
+      in_both = ann.post(path, "\{{corrected},\"set_aside\":[\"1125\"]}")
+      expect in_both.status() == 400 and in_both.text_at("field") == "set_aside"
+    }
+
+    convert(ann, "\{{corrected},\"decimal_mark\":\"point\"}")
+    expect values_of(ann, "Price") == "1.125 -"
+    expect_bad_correction(ann, `{"read_as":{"n/a":"none"}}`, "n/a", "not_a_number")
+    expect request_cleanup(ann, `{"retry":true}`).status() == 201
+    expect items(ann, "open") == ["B: n/a (not_a_number)"]
+  })
+}
+
+test "a correction that names two records refuses a cleanup, until one is renamed" {
+  with_server(() => {
+    ann = new_org("ann")
+    (equipment, places) = (new_type(ann, "Equipment"), new_type(ann, "Places"))
+    _ = new_link_field(ann, equipment, "Place", places)
+    place_ids = ["Room 1", "room-1"].map(name => new_record(ann, places, name))
+    ids = place_ids.map(place => new_record(ann, equipment, "Drill", link_to("Place", place)))
+    expect_bad_correction(ann, `{"read_as":{"room-1":"Room 1"}}`, "room-1", "ambiguous_name")
+    expect ids.map(id => ann.get("/records/{id}").text_at("values.Place.id")) == place_ids
+
+    expect ann.patch("/records/{place_ids[1]}", `{"name":"Old"}`).status() == 200
+    expect request_cleanup(ann, `{"read_as":{"Old":"Room 1"}}`).status() == 201
+    for id in ids {
+      expect ann.get("/records/{id}").text_at("values.Place.id") == place_ids[0]
+    }
+  })
+}
+
 // ## Dismissing
 
 test "words can't be dismissed while a record needs them to fill a required field" {
