@@ -64,6 +64,11 @@ pub fn make(loaded: Loaded, request: Request, seed: [u8]) -> Cleanup {
     }
   }
 
+  // Each correction is applied, or else the plan can't be saved.
+  claim if succeeds and result.plan.refusals.is_empty() {
+    plans.applies_each_correction(request.read_as, result.plan)
+  }
+
   // Just the named choices are removed, and just the named items are dismissed.
   claim every label: Text {
     if succeeds {
@@ -391,6 +396,10 @@ fn distinct_words(
 // ## What it becomes
 
 fn Request.as_conversion(self, kind: Kind) -> grouping.Request {
+  // The claims of `make` rest on this function, so a correction mustn't be lost here either.
+  claim result.kind == kind and result.read_as == @read_as and result.set_aside == @set_aside
+  claim result.date_order == @date_order and result.decimal_mark == @decimal_mark
+
   grouping.Request {
     kind,
     date_order: @date_order,

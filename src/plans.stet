@@ -7,6 +7,7 @@ import uuid { Uuid }
 import ./conditions { Cell, Filter, Test }
 import ./grouping { Existing, Grouping, OldValue, Request }
 import ./moves { Mapping, Moves }
+import ./names { Name }
 import ./quotas
 import ./rewriting { Rewritten }
 import ./searches
@@ -61,6 +62,11 @@ pub fn make(before: Before, request: Request, seed: [u8]) -> Plan {
     result.mapping.old_names == before.link_names and every record, value in before.held {
       moves.is_accounted_for(result.moves, record, value, result.mapping)
     }
+  }
+
+  // Each correction is applied, or else the plan can't be saved.
+  claim if succeeds and result.refusals.is_empty() {
+    applies_each_correction(request.read_as, result)
   }
 
   // A record that had no value doesn't get one.
@@ -239,6 +245,16 @@ pub fn make(before: Before, request: Request, seed: [u8]) -> Plan {
   if created.size > room_for_targets(existing, request.kind) { refusals.push(:too_many_targets) }
   if not oversized.is_empty() { refusals.push(:filter_too_large) }
   Plan { olds, mapping, created, moves: moved, filters, kept_searches, oversized, refusals }
+}
+
+// Each correction names some old value, and none of those is set aside.
+pub spec fn applies_each_correction(read_as: Map<Text, Name>, plan: Plan) -> Bool {
+  (every words, _ in read_as {
+    any each in plan.olds { each.words == words }
+  })
+    and every each in plan.olds {
+      if read_as.has(each.words) { plan.mapping.outcomes.get(each.value) is some(:becomes(_)) }
+    }
 }
 
 // What a record that had a value has afterwards.
