@@ -33,6 +33,7 @@
     choices and places that I add later.
 16. A view, a rule and a one-off search with the same conditions agree on every record.
 17. No record drops out of a view or a rule because a conversion kept its search.
+18. Each correction that I give in `read_as` is applied, or else nothing changes.
 
 ## Other rules that a user would notice
 Conversions
@@ -51,7 +52,8 @@ Conversions
   The old records stay.
 - Nothing is rounded or guessed. "007", "$5", a year of two digits and a date that could be either
   of two days are set aside.
-- `read_as` and `set_aside` match old values exactly, and get 400 if one matches nothing.
+- `read_as` and `set_aside` match old values exactly, and get 400 if one matches nothing, or if the
+  same words are in both.
 - A conversion to a text, a choice or a link keeps a `contains`, and lists its view or rule in
   `rewritten`.
 - It isn't kept if it would lose a record, or gain one whose spelling isn't grouped with one that it

@@ -104,9 +104,10 @@ is frozen if "WH" is set aside, or is read as "Warehouse". A range is always fro
 
 Its report has the `groups` of spellings, the values that `wont_convert` and why, the views and
 rules that are `rewritten`, and any `refusals`. A preview replies with just the report. A conversion
-replies 201 or 409 with it in `report`. It's refused for `duplicates` in a unique field, for
-`too_many_targets`, or with `filter_too_large` if the views and rules in `oversized` would go past
-their quota.
+replies 201 or 409 with it in `report`. The first refusal is `bad_correction`, if anything that
+`read_as` names is in `wont_convert`, even if no record holds it. It's also refused for `duplicates`
+in a unique field, for `too_many_targets`, or with `filter_too_large` if the views and rules in
+`oversized` would go past their quota.
 
 **A cleanup** names old values, and *waiting words*, which are those of the field's open review
 items. Each part is optional, and words that match nothing, or are in two parts, get 400:
@@ -117,10 +118,11 @@ items. Each part is optional, and words that match nothing, or are in two parts,
 - `date_order` and `decimal_mark` say how named words are read
 
 Named words are read once, as a conversion to the field's own kind would read them, so two values
-can be swapped. An old value that can't be read is set aside. Waiting words become their records'
-values and their items `replaced`, or else stay open with the new reason. A named choice is removed,
-and words go to an equivalent choice that remains, or create one. Linked records stay. A `one_of` or
-a `none_of` follows the named values, and a search or a range stays as it is.
+can be swapped. A correction that can't be read refuses the cleanup, as `bad_correction`. Waiting
+words become their records' values and their items `replaced`, and retried ones that still can't be
+read stay open with the new reason. A named choice is removed, and words go to an equivalent choice
+that remains, or create one. Linked records stay. A `one_of` or a `none_of` follows the named
+values, and a search or a range stays as it is.
 
 Its replies are a conversion's, and it's listed among the field's conversions. Its report covers
 just the named values, and the views and rules whose lists change, and also counts the items
@@ -146,6 +148,8 @@ then saves it. The proofs are about that plan, and not about loading or saving.
   leaves open.
 - A value is set aside only for the reason that's given: it was asked for, it wasn't read as just
   one number or date, a spelling in its group is too long for a name, or two records have its name.
+- The plan is refused for `bad_correction`, before anything else, just when a value that `read_as`
+  names would be set aside. So a plan that's saved applies every correction.
 - The plan is refused for duplicates just when two records would get the same value in a unique
   field, and for a quota only if it would go past it. That nothing else refuses it is only tested.
 - A plan is handed over to be saved just when it isn't refused.
@@ -168,8 +172,10 @@ then saves it. The proofs are about that plan, and not about loading or saving.
 **Proved,** of a cleanup's plan:
 - A value or an item that isn't named is left alone. Just the named choices are removed, and just
   the items whose words are in `dismiss` are dismissed.
-- Each named value or item is either converted or kept word for word. That it's converted as your
-  `read_as`, `set_aside`, `date_order` and `decimal_mark` say is only tested.
+- Each named value or item is either converted or kept word for word, as your `read_as`,
+  `set_aside`, `date_order` and `decimal_mark` say.
+- The plan is refused for `bad_correction`, before anything else, just when words that `read_as`
+  names would be set aside or left waiting. So a plan that's saved applies every correction.
 - A new value is of the field's kind, and no record is left with a choice that's gone.
 - Unless it would go past its quota, each `one_of` or `none_of` on the field has just what became of
   its entries. Other conditions stay as they are, and nothing is frozen. Unless the plan is refused,

@@ -238,6 +238,11 @@ test "no chain of cleanups touches what it doesn't name, loses a value or emptie
       reply = ann.post("/fields/1/cleanups", json.encode(asked))
       expect reply.json_at("report") == previewed.body
       after = ids.map(id => look_at(ann, id))
+      if tidying is :misread and kind is :number | :date {
+        expect reply.text_at("code") == "bad_correction" and after == before
+        continue
+      }
+
       if is_unique and tidying is :merge | :bring_back {
         expect reply.text_at("code") == "duplicates" and after == before
         continue

@@ -151,6 +151,10 @@ pub fn make(loaded: Loaded, request: Request, seed: [u8]) -> Cleanup {
     }
   }
 
+  claim if succeeds {
+    plans.refuses_just_bad_corrections(request.read_as, result.plan)
+  }
+
   // Refusals count all that there would be afterwards, named or not.
   claim if succeeds {
     result.plan.refusals.has(:duplicates)
@@ -180,6 +184,9 @@ pub fn make(loaded: Loaded, request: Request, seed: [u8]) -> Cleanup {
   named = named_cells(loaded, request, all_olds)
   texts = named_texts(loaded, named)
   olds = distinct_words(named, texts, before.link_names)
+  prove every words, _ in request.read_as { is_among(words, olds) } by {
+    correction_names_a_cell(words, loaded, request, all_olds)
+  }
 
   existing = loaded.existing(request)
   Grouping { outcomes, created } =
@@ -212,6 +219,7 @@ pub fn make(loaded: Loaded, request: Request, seed: [u8]) -> Cleanup {
   (filters, oversized) = follow_filters(before, changes)
 
   var refusals = List<Refusal>()
+  if plans.has_bad_correction(request.read_as, olds, mapping) { refusals.push(:bad_correction) }
   if before.is_unique and moves.has_duplicates(held) { refusals.push(:duplicates) }
   if created.size > plans.room_for_targets(existing, loaded.kind) {
     refusals.push(:too_many_targets)
@@ -233,6 +241,10 @@ pub fn Request.names_old(self, words: Str) -> Bool { @read_as.has(words) or @set
 
 // The ids of the records whose items it dismisses.
 pub fn Request.dismissed(self, waiting: Map<Uuid, Kept>) -> List<Uuid> {
+  claim every record: Uuid {
+    result.has(record) == (waiting.get(record) is some(kept) and @dismiss.has(kept.words))
+  }
+
   waiting.filter((_, kept) => @dismiss.has(kept.words)).keys()
 }
 
@@ -256,21 +268,17 @@ fn check_words(request: Request, olds: [OldValue], waiting: Map<Uuid, Kept>) {
 
   for words in request.set_aside {
     if not old_words.has(words) { fail unknown("set_aside") }
-    if request.read_as.has(words) { fail repeated("set_aside") }
+    if request.read_as.has(words) { fail plans.repeated("set_aside") }
   }
 
   for words in request.dismiss {
     if not waiting_words.has(words) { fail unknown("dismiss") }
-    if request.names_old(words) { fail repeated("dismiss") }
+    if request.names_old(words) { fail plans.repeated("dismiss") }
   }
 }
 
 fn unknown(part: Str) -> error.Error {
   error.with_field(error.bad_request("has words that match nothing that it can name"), part)
-}
-
-fn repeated(part: Str) -> error.Error {
-  error.with_field(error.bad_request("has words that are in another part too"), part)
 }
 
 // The old values and the waiting words that are to be read or set aside.
@@ -508,6 +516,23 @@ spec fn is_named(cell: Cell, loaded: Loaded, request: Request) -> Bool {
       and (request.read_as.has(words) or may_retry(words, loaded.waiting, request))
     :empty => false
   }
+}
+
+proof fn correction_names_a_cell(words: Text, loaded: Loaded, request: Request, olds: [OldValue]) {
+  require plans.lists_each_value(olds, loaded.before) and request.read_as.has(words)
+  require is_among(words, olds) or is_waiting(words, loaded.waiting)
+
+  claim any cell: Cell {
+    is_named(cell, loaded, request) and wording(cell, loaded.before.link_names) == words
+  }
+
+  prove every each in olds {
+    each.words != words
+      or (is_named(:holds(each.value), loaded, request)
+        and wording(:holds(each.value), loaded.before.link_names) == words)
+  }
+
+  prove is_among(words, olds) or is_named(:set_aside(words), loaded, request)
 }
 
 spec fn may_retry(words: Text, waiting: Map<Uuid, Kept>, request: Request) -> Bool {

@@ -158,11 +158,13 @@ test "words that still can't be read keep their item, which gets the new reason"
   with_server(() => {
     ann = new_org("ann")
     ids = stock(ann, "Due", "text", ["3/4/2027", "3/4/26"])
+    convert(ann, `{"kind":"number"}`)
     convert(ann, `{"kind":"date"}`)
     item = ann.get("/records/{ids[1]}").int_at("set_aside.0.id")
 
-    expect request_cleanup(ann, `{"read_as":{"3/4/26":"3/4/2026"}}`).status() == 201
-    expect items(ann, "open") == ["A: 3/4/2027 (ambiguous_date)", "B: 3/4/26 (ambiguous_date)"]
+    expect_bad_correction(ann, `{"read_as":{"3/4/26":"3/4/2026"}}`, "3/4/26", "ambiguous_date")
+    expect request_cleanup(ann, `{"retry":true}`).status() == 201
+    expect items(ann, "open") == ["A: 3/4/2027 (ambiguous_date)", "B: 3/4/26 (not_a_date)"]
     expect ann.get("/records/{ids[1]}").int_at("set_aside.0.id") == item
 
     expect request_cleanup(ann, `{"retry":true,"date_order":"month_first"}`).status() == 201
@@ -175,7 +177,7 @@ test "words that still can't be read keep their item, which gets the new reason"
     listed = ann.get("/fields/1/conversions")
     expect List.filled_by(listed.int_at("items.size"), at => {
       "{listed.text_at("items.{at}.from_kind")} {listed.text_at("items.{at}.to_kind")}"
-    }) == ["text date", "date date", "date date", "date text", "text text"]
+    }) == ["text number", "number date", "date date", "date date", "date text", "text text"]
   })
 }
 
@@ -198,9 +200,15 @@ test "links are moved by their records' names, and those records stay" {
     expect ann.post("/types/1/rules", "\{\"field\":\"Serial\",\"when\":[{in_warehouse}]}").status()
       == 201
 
+    expect_bad_correction(
+      ann,
+      `{"read_as":{"WH":"Warehouse","Old":"lab"}}`,
+      "Old",
+      "ambiguous_name",
+    )
     reply = request_cleanup(
       ann,
-      `{"read_as":{"WH":"Warehouse","Annx":"Annex","Old":"lab"},"set_aside":["TBD"]}`,
+      `{"read_as":{"WH":"Warehouse","Annx":"Annex"},"set_aside":["Old","TBD"]}`,
     )
     expect reply.status() == 201
     expect reply.int_at("report.converted") == 2 and reply.int_at("report.set_aside") == 2
@@ -209,7 +217,7 @@ test "links are moved by their records' names, and those records stay" {
       and moved.json_at("missing") == `["Serial"]`
     expect ann.get("/records/{ids[2]}").text_at("values.Place.name") == "Annex"
     expect names_in(ann.get("/types/2/records")) == "Annex Annx Lab Lab Old TBD WH Warehouse"
-    expect items(ann, "open") == ["D: Old (ambiguous_name)", "E: TBD (requested)"]
+    expect items(ann, "open") == ["D: Old (requested)", "E: TBD (requested)"]
     for at in [5, 6] {
       expect ann.get("/records/{ids[at]}").text_at("values.Place.id") == place_ids[at]
     }

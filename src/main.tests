@@ -328,8 +328,9 @@ fn set_up_more_forms(name: Str) -> Customer {
   first = new_record(admin, vans, "{name} van", `"Notes":"dented","Due":"2027-04-01"`)
   _ = new_record(admin, vans, "{name} truck", `"Notes":"rusty",` + link_to("Tows", first))
   _ = new_record(admin, vans, "{name} bus", `"Notes":"new"`)
+  _ = new_record(admin, vans, "{name} cab", `"Notes":"sold"`)
 
-  by_hand = `{"kind":"choice","read_as":{"new":"New","rusty":"Old"},"set_aside":["dented","rusty"]}`
+  by_hand = `{"kind":"choice","read_as":{"new":"New","rusty":"Old"},"set_aside":["dented","sold"]}`
   expect admin.post("/fields/{notes}/conversion-preview", by_hand).status() == 200
   customer
 }

@@ -33,6 +33,7 @@ pub data Before {
 fn Before.existing(self) -> Existing { Existing { records: @link_targets } }
 
 pub table Refusal  | message: Str {
+  bad_correction   | "Some words in read_as can't be converted."
   duplicates       | "Some records would have the same value in a unique field."
   too_many_targets | "It would create more choices or records than are allowed."
   filter_too_large | "A view or a rule would grow too large."
@@ -54,7 +55,8 @@ pub data Plan {
 }
 
 pub fn make(before: Before, request: Request, seed: [u8]) -> Plan {
-  // It fails only if `read_as` or `set_aside` names a value that the field doesn't have.
+  // It fails only if `read_as` or `set_aside` names a value that the field doesn't have, or if both
+  // name the same one.
   claim if fails { check_words failed }
 
   // Each old value is either converted or kept word for word.
@@ -137,6 +139,8 @@ pub fn make(before: Before, request: Request, seed: [u8]) -> Plan {
       }
     }
   }
+
+  claim if succeeds { refuses_just_bad_corrections(request.read_as, result) }
 
   // It's refused for duplicates just when a unique field would get some.
   claim if succeeds {
@@ -241,6 +245,7 @@ pub fn make(before: Before, request: Request, seed: [u8]) -> Plan {
   }
 
   var refusals = List<Refusal>()
+  if has_bad_correction(request.read_as, olds, mapping) { refusals.push(:bad_correction) }
   if before.is_unique and moves.has_duplicates(moved.converted) { refusals.push(:duplicates) }
   if created.size > room_for_targets(existing, request.kind) { refusals.push(:too_many_targets) }
   if not oversized.is_empty() { refusals.push(:filter_too_large) }
@@ -255,6 +260,15 @@ pub spec fn applies_each_correction(read_as: Map<Text, Name>, plan: Plan) -> Boo
     and every each in plan.olds {
       if read_as.has(each.words) { plan.mapping.outcomes.get(each.value) is some(:becomes(_)) }
     }
+}
+
+// `bad_correction` is there just when a correction isn't applied, and then it comes first.
+pub spec fn refuses_just_bad_corrections(read_as: Map<Text, Name>, plan: Plan) -> Bool {
+  if applies_each_correction(read_as, plan) {
+    not plan.refusals.has(:bad_correction)
+  } else {
+    plan.refusals.first() is some(:bad_correction)
+  }
 }
 
 // What a record that had a value has afterwards.
@@ -356,7 +370,7 @@ fn check_words(request: Request, olds: [OldValue]) {
       any each in olds { each.words == words }
     })
       and every words in request.set_aside {
-        any each in olds { each.words == words }
+        not request.read_as.has(words) and any each in olds { each.words == words }
       })
 
   known = Set.of(olds.map(each => each.words[..]))
@@ -368,6 +382,17 @@ fn check_words(request: Request, olds: [OldValue]) {
       fail error.with_field(error.bad_request("names a value that the field doesn't have"), input)
     }
   }
+
+  if request.set_aside.any(words => request.read_as.has(words)) { fail repeated("set_aside") }
+}
+
+pub fn repeated(part: Str) -> error.Error {
+  error.with_field(error.bad_request("has words that are in another part too"), part)
+}
+
+// The review list keeps just the old words, so a correction that went there would be forgotten.
+pub fn has_bad_correction(read_as: Map<Text, Name>, olds: [OldValue], mapping: Mapping) -> Bool {
+  olds.any(each => read_as.has(each.words) and mapping.outcome_of(each.value) is :set_aside(_))
 }
 
 pub fn room_for_targets(existing: Existing, kind: Kind) -> Int {

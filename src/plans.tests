@@ -35,6 +35,13 @@ test "grouped spellings are duplicates only in a unique field, and only if two r
   expect refusals(Before { ..named_by_a_view, is_unique: true }, to_choice) == []
 }
 
+test "a bad correction is the first refusal, even if no record holds its words" {
+  var before = with_texts(["1", "1.0"]).with_view(:none_of([:holds(:text("n/a"))]))
+  before.is_unique = true
+  request = Request { kind: :number, read_as: Map.of_pairs([("n/a", "none")]) }
+  expect refusals(before, request) == [:bad_correction, :duplicates]
+}
+
 test "a conversion can't take a field or a type past its quota" {
   texts = List.filled_by(10_001, n => "Room {n}")
   expect refusals(with_texts(texts[1..]), Request { kind: :choice }) == []
