@@ -314,6 +314,68 @@ test "a correction that names two records refuses a cleanup, until one is rename
   })
 }
 
+// ## Mending views and rules
+
+test "a cleanup mends a view and a rule whose item was settled by hand" {
+  with_server(() => {
+    ann = new_org("ann")
+    ids = stock(ann, "Price", "text", ["1,200", "5"])
+    _ = new_field(ann, 1, `{"name":"Serial","kind":"text"}`)
+    is_dear = `{"op":"one_of","field":"Price","values":["1,200"]}`
+    _ = new_view(ann, 1, is_dear)
+    add_rule(ann, "Serial", is_dear)
+    convert(ann, `{"kind":"number"}`)
+    bo = new_member(ann, "bo")
+    expect bo.patch("/records/{ids[0]}", `{"values":{"Price":1200}}`).status() == 200
+    expect ann.get("/views/1").json_at("filter.0.values") == `[{"set_aside":"1,200"}]`
+
+    retried = request_cleanup(ann, `{"retry":true,"decimal_mark":"point"}`)
+    expect retried.status() == 201 and retried.json_at("report.rewritten") == "[]"
+    for part in ["dismiss", "set_aside"] {
+      expect ann.post("/fields/1/cleanups", "\{\"{part}\":[\"1,200\"]}").status() == 400
+    }
+
+    reply = request_cleanup(ann, `{"read_as":{"1,200":"1200"}}`)
+    expect reply.status() == 201
+    expect reply.int_at("report.converted") == 0 and reply.int_at("report.set_aside") == 0
+    expect reply.json_at("report.groups.0.spellings") == `[{"words":"1,200","records":0}]`
+    expect reply.json_at("report.rewritten")
+      == `[{"kind":"rule","id":1,"is_frozen":false},{"kind":"view","id":1,"is_frozen":false}]`
+    expect ann.get("/views/1").json_at("filter.0.values") == "[1200]"
+    expect names_in(ann.get("/views/1/records")) == "A"
+    expect items(ann, "replaced") == ["A: 1,200 (ambiguous_number)"]
+    added = bo.post("/types/1/records", `{"name":"C","values":{"Price":1200}}`)
+    expect added.status() == 400 and added.text_at("field") == "Serial"
+  })
+}
+
+test "an entry that no item ever had can be mended, whatever its list and its field's kind" {
+  op = each("one_of", "none_of")
+  (kind, words): (Text, Text) = each(
+    (`"kind":"text"`, "Attic"),
+    (`"kind":"number"`, "5"),
+    (`"kind":"date"`, "2027-03-01"),
+    (`"kind":"choice"`, "Attic"),
+    (`"kind":"link","links_to":1`, "Attic"),
+  )
+
+  with_server(() => {
+    ann = new_org("ann")
+    _ = new_field(ann, new_type(ann, "Equipment"), "\{\"name\":\"Place\",{kind}}")
+    _ = new_field(ann, 1, `{"name":"Notes","kind":"text"}`)
+    on_notes = `{"op":"one_of","field":"Notes","values":[{"set_aside":"?"},{"set_aside":"n/a"}]}`
+    on_place = "\{\"op\":\"{op}\",\"field\":\"Place\",\"values\":[\{\"set_aside\":\"?\"}]}"
+    _ = new_view(ann, 1, "{on_place},{on_notes}")
+
+    expect ann.post("/fields/1/cleanups", "\{\"read_as\":\{\"n/a\":\"{words}\"}}").status() == 400
+    expect request_cleanup(ann, "\{\"read_as\":\{\"?\":\"{words}\"}}").status() == 201
+    view = ann.get("/views/1")
+    expect view.text_at("filter.0.op") == op and view.int_at("filter.0.values.size") == 1
+    expect view.json_at("filter.0.values.0").contains(words)
+    expect view.json_at("filter.1") == on_notes
+  })
+}
+
 // ## Dismissing
 
 test "words can't be dismissed while a record needs them to fill a required field" {
