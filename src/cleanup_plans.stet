@@ -151,6 +151,29 @@ pub fn make(loaded: Loaded, request: Request, seed: [u8]) -> Cleanup {
     }
   }
 
+  // Any view or rule that lists words which were set aside can be mended. `read_as` may name them,
+  // and each list that had them then has what they become instead.
+  claim if request.set_aside.is_empty()
+      and request.dismiss.is_empty()
+      and every words, _ in request.read_as { is_listed_aside(words, loaded.before) } {
+    succeeds
+  }
+
+  claim if succeeds and result.plan.refusals.is_empty() {
+    every id, filter in loaded.before.filters {
+      every words, _ in request.read_as {
+        result.plan.mapping.outcomes.get(Value.text(words)) is some(:becomes(new))
+          and is_mended(
+            filter,
+            saved_filter(id, filter, result.plan.filters),
+            loaded.before.field_id,
+            words,
+            new,
+          )
+      }
+    }
+  }
+
   claim if succeeds {
     plans.refuses_just_bad_corrections(request.read_as, result.plan)
   }
@@ -506,6 +529,11 @@ spec fn is_waiting(words: Text, waiting: Map<Uuid, Kept>) -> Bool {
   any _, kept in waiting { kept.words == words }
 }
 
+// Whether a view or a rule has the entry {"set_aside": words} for the field.
+spec fn is_listed_aside(words: Text, before: Before) -> Bool {
+  any _, filter in before.filters { conditions.lists(filter, before.field_id, :set_aside(words)) }
+}
+
 // Whether the request names this old value or these waiting words, other than to dismiss them.
 spec fn is_named(cell: Cell, loaded: Loaded, request: Request) -> Bool {
   words = wording(cell, loaded.before.link_names)
@@ -612,6 +640,18 @@ spec fn still_passes(
   now.conditions.size == was.conditions.size and every at, each in was.conditions {
     if each.field_id == field_id and each.test is :one_of(cells) and cells.has(old_cell) {
       now.conditions[at].test is :one_of(new_cells) and new_cells.has(new_cell)
+    }
+  }
+}
+
+spec fn is_mended(was: Filter, now: Filter, field_id: Int, words: Text, new: Value) -> Bool {
+  now.conditions.size == was.conditions.size and every at, each in was.conditions {
+    if each.field_id == field_id
+        and each.test is :one_of(cells) | :none_of(cells)
+        and cells.has(:set_aside(words)) {
+      now.conditions[at].test is :one_of(new_cells) | :none_of(new_cells)
+        and new_cells.has(:holds(new))
+        and not new_cells.has(:set_aside(words))
     }
   }
 }

@@ -65,17 +65,17 @@ fn is_at_most(low: Value, high: Value) -> Bool {
   }
 }
 
-// Whether a `one_of` or a `none_of` on this field names the value.
-pub spec fn lists(filter: Filter, field_id: Int, value: Value) -> Bool {
+// Whether a `one_of` or a `none_of` on this field has this entry.
+pub spec fn lists(filter: Filter, field_id: Int, cell: Cell) -> Bool {
   any condition in filter.conditions {
     condition.field_id == field_id
       and condition.test is :one_of(cells) | :none_of(cells)
-      and cells.has(:holds(value))
+      and cells.has(cell)
   }
 }
 
 pub fn Filter.listed_for(self, field_id: Int) -> List<Value> {
-  claim every value: Value { result.has(value) == lists(self, field_id, value) }
+  claim every value: Value { result.has(value) == lists(self, field_id, :holds(value)) }
 
   var listed = List<Value>()
   for condition in @conditions {

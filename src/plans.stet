@@ -284,7 +284,7 @@ pub spec fn is_old_value(value: Value, before: Before) -> Bool {
 // It's one of the field's choices, or a `one_of` or a `none_of` on the field names it.
 spec fn is_listed(value: Value, before: Before) -> Bool {
   (value is :choice(label) and before.choices.has(label))
-    or any _, filter in before.filters { conditions.lists(filter, before.field_id, value) }
+    or any _, filter in before.filters { conditions.lists(filter, before.field_id, :holds(value)) }
 }
 
 // The list has each old value just once, with its words and how many records hold it.
