@@ -34,6 +34,7 @@
 16. A view, a rule and a one-off search with the same conditions agree on every record.
 17. No record drops out of a view or a rule because a conversion kept its search.
 18. Each correction that I give in `read_as` is applied, or else nothing changes.
+19. A cleanup can mend any view or rule that lists words that were set aside.
 
 ## Other rules that a user would notice
 Conversions
@@ -73,7 +74,8 @@ Cleanups
   and waiting words, or name two linked records.
 - `retry` passes over words that are in `set_aside`, so items that already have them are left alone.
 - A list that would have the same entries, as when it names both sides of a swap, isn't rewritten.
-- A `{"set_aside": words}` entry follows its words only if an open item has them.
+- A `{"set_aside": words}` entry follows its words if `read_as` names them, or if they're retried.
+  Mending one can create a choice or a record that nothing else uses.
 - In `rewritten`, `is_frozen` says whether this request froze the view or rule, so it's false.
 - A choice that's removed and then made again, as in a swap, is reported as new.
 - Among the field's conversions, a cleanup's `old_values` is its report's `converted` plus

@@ -111,7 +111,8 @@ in a unique field, for `too_many_targets`, or with `filter_too_large` if the vie
 
 **A cleanup** names old values, and *waiting words*, which are those of the field's open review
 items. Each part is optional, and words that match nothing, or are in two parts, get 400:
-- `read_as` gives new words for old values and waiting words alike
+- `read_as` gives new words for old values and waiting words alike, and for the words of any
+  `{"set_aside": words}` entry that a view or a rule has for the field
 - `set_aside` sends old values for review
 - `dismiss` lists waiting words whose items are dismissed
 - `"retry": true` names all other waiting words, except those that have an open `requested` item
@@ -129,6 +130,12 @@ just the named values, and the views and rules whose lists change, and also coun
 `dismissed`. Its refusals count everything that there would be afterwards. The last of them is
 `required`, if dismissing would leave the records in `would_lack` without a required field that they
 didn't lack before.
+
+**Writing a value by hand** settles its review item, but changes no view or rule. So one that lists
+`{"set_aside": "1,200"}` stops finding a record once a member has written 1200 in it. To mend them
+all, send a cleanup with `{"read_as": {"1,200": "1200"}}`, whether or not an item is still open. The
+entry gives way to what its words become, and adds no records to the report's counts. Settled items
+stay as they are, and any value or open item that has the same words is corrected too.
 
 ## What's proved, and what isn't
 A conversion or a cleanup loads the field's data, works out a *plan* of all that will change, and
@@ -180,6 +187,8 @@ then saves it. The proofs are about that plan, and not about loading or saving.
 - Unless it would go past its quota, each `one_of` or `none_of` on the field has just what became of
   its entries. Other conditions stay as they are, and nothing is frozen. Unless the plan is refused,
   a record that passed a `one_of` on the field still does, if its item wasn't dismissed.
+- `read_as` may name the words of any `{"set_aside": words}` entry for the field. Unless the plan is
+  refused, each list that had the entry then has what the words become instead.
 - The plan is refused for duplicates just when two records, named or not, would have the same value
   in a unique field, and for `too_many_targets` just when there would be too many in all.
 - The report's groups, unconverted words, totals, refusals and duplicates are the plan's. That plan

@@ -12,7 +12,8 @@ import ./plans { Before, FilterId, Plan, Refusal }
 import ./rewriting { Changes, Rewritten }
 import ./values { Kind, LinkNames, Value }
 
-// Each part names old values, waiting words or both, by their exact words.
+// Each part names old values, waiting words or both, by their exact words. `read_as` also names the
+// words that a view or a rule lists as set aside, whose items may have been settled since.
 pub data Request {
   read_as: Map<Text, Name> = Map(),
   set_aside: Set<Text> = Set(),
@@ -203,7 +204,7 @@ pub fn make(loaded: Loaded, request: Request, seed: [u8]) -> Cleanup {
 
   before = loaded.before
   all_olds = plans.distinct_values(before)
-  check_words(request, all_olds, loaded.waiting)
+  check_words(request, all_olds, loaded)
   named = named_cells(loaded, request, all_olds)
   texts = named_texts(loaded, named)
   olds = distinct_words(named, texts, before.link_names)
@@ -240,6 +241,7 @@ pub fn make(loaded: Loaded, request: Request, seed: [u8]) -> Cleanup {
   }
 
   (filters, oversized) = follow_filters(before, changes)
+  proof following_mends(loaded, request, mapping, changes, filters, oversized)
 
   var refusals = List<Refusal>()
   if plans.has_bad_correction(request.read_as, olds, mapping) { refusals.push(:bad_correction) }
@@ -271,22 +273,33 @@ pub fn Request.dismissed(self, waiting: Map<Uuid, Kept>) -> List<Uuid> {
   waiting.filter((_, kept) => @dismiss.has(kept.words)).keys()
 }
 
-fn check_words(request: Request, olds: [OldValue], waiting: Map<Uuid, Kept>) {
+fn listed_aside(before: Before) -> Set<Text> {
+  claim every words: Text { result.has(words) == is_listed_aside(words, before) }
+
+  var listed = Set<Text>()
+  for _, filter in before.filters { listed.extend(filter.set_aside_for(before.field_id)) }
+  listed
+}
+
+fn check_words(request: Request, olds: [OldValue], loaded: Loaded) {
   claim succeeds
-    == ((every words, _ in request.read_as { is_among(words, olds) or is_waiting(words, waiting) })
+    == ((every words, _ in request.read_as { may_correct(words, olds, loaded) })
       and (every words in request.set_aside {
         is_among(words, olds) and not request.read_as.has(words)
       })
       and every words in request.dismiss {
-        is_waiting(words, waiting)
+        is_waiting(words, loaded.waiting)
           and not request.read_as.has(words)
           and not request.set_aside.has(words)
       })
 
   old_words = Set.of(olds.map(each => each.words[..]))
-  waiting_words = Set.of(waiting.map((_, kept) => copy kept.words))
+  waiting_words = Set.of(loaded.waiting.map((_, kept) => copy kept.words))
+  listed_words = listed_aside(loaded.before)
   for words, _ in request.read_as {
-    if not old_words.has(words) and not waiting_words.has(words) { fail unknown("read_as") }
+    if not (old_words.has(words) or waiting_words.has(words) or listed_words.has(words)) {
+      fail unknown("read_as")
+    }
   }
 
   for words in request.set_aside {
@@ -304,7 +317,7 @@ fn unknown(part: Str) -> error.Error {
   error.with_field(error.bad_request("has words that match nothing that it can name"), part)
 }
 
-// The old values and the waiting words that are to be read or set aside.
+// The old values, the waiting words and the lists' entries that are to be read or set aside.
 fn named_cells(loaded: Loaded, request: Request, olds: [OldValue]) -> Set<Cell> {
   proved require plans.lists_each_value(olds, loaded.before)
 
@@ -349,6 +362,10 @@ fn named_cells(loaded: Loaded, request: Request, olds: [OldValue]) -> Set<Cell> 
       and not request.dismiss.has(kept.words)
       and not requested.has(kept.words)
     if request.read_as.has(kept.words) or is_retried { named.put(:set_aside(kept.words)) }
+  }
+
+  for words in listed_aside(loaded.before) {
+    if request.read_as.has(words) { named.put(:set_aside(words)) }
   }
 
   named
@@ -534,21 +551,30 @@ spec fn is_listed_aside(words: Text, before: Before) -> Bool {
   any _, filter in before.filters { conditions.lists(filter, before.field_id, :set_aside(words)) }
 }
 
-// Whether the request names this old value or these waiting words, other than to dismiss them.
+spec fn may_correct(words: Text, olds: [OldValue], loaded: Loaded) -> Bool {
+  is_among(words, olds)
+    or is_waiting(words, loaded.waiting)
+    or is_listed_aside(words, loaded.before)
+}
+
+// Whether the request names this old value or these set-aside words, other than to dismiss them.
 spec fn is_named(cell: Cell, loaded: Loaded, request: Request) -> Bool {
   words = wording(cell, loaded.before.link_names)
   match cell {
     :holds(value) => plans.is_old_value(value, loaded.before)
       and (request.read_as.has(words) or request.set_aside.has(words))
-    :set_aside(_) => is_waiting(words, loaded.waiting)
-      and (request.read_as.has(words) or may_retry(words, loaded.waiting, request))
+    :set_aside(_) => if is_waiting(words, loaded.waiting) {
+      request.read_as.has(words) or may_retry(words, loaded.waiting, request)
+    } else {
+      request.read_as.has(words) and is_listed_aside(words, loaded.before)
+    }
     :empty => false
   }
 }
 
 proof fn correction_names_a_cell(words: Text, loaded: Loaded, request: Request, olds: [OldValue]) {
   require plans.lists_each_value(olds, loaded.before) and request.read_as.has(words)
-  require is_among(words, olds) or is_waiting(words, loaded.waiting)
+  require may_correct(words, olds, loaded)
 
   claim any cell: Cell {
     is_named(cell, loaded, request) and wording(cell, loaded.before.link_names) == words
@@ -652,6 +678,34 @@ spec fn is_mended(was: Filter, now: Filter, field_id: Int, words: Text, new: Val
       now.conditions[at].test is :one_of(new_cells) | :none_of(new_cells)
         and new_cells.has(:holds(new))
         and not new_cells.has(:set_aside(words))
+    }
+  }
+}
+
+proof fn following_mends(
+  loaded: Loaded,
+  request: Request,
+  mapping: Mapping,
+  changes: Changes,
+  filters: Map<FilterId, Rewritten>,
+  oversized: [FilterId],
+) {
+  require are_changes_of(changes, loaded, request, mapping)
+  require filters_follow(loaded.before, filters, oversized, changes)
+
+  claim every id, filter in loaded.before.filters {
+    every words, _ in request.read_as {
+      if oversized.is_empty() and mapping.outcomes.get(Value.text(words)) is some(:becomes(new)) {
+        is_mended(filter, saved_filter(id, filter, filters), loaded.before.field_id, words, new)
+      }
+    }
+  }
+
+  prove every words, _ in request.read_as {
+    if mapping.outcomes.get(Value.text(words)) is some(:becomes(new)) {
+      (not is_listed_aside(words, loaded.before)
+          or changes.get(Cell.set_aside(words)) == some(:holds(new)))
+        and every _, cell in changes { cell != :set_aside(words) }
     }
   }
 }

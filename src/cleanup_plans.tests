@@ -80,12 +80,26 @@ test "a filter is rewritten only if its list would have other entries" {
   unchanged: Test = each(
     :one_of([text("a"), text("b")]),
     :none_of([text("c"), text("c"), :empty]),
-    :one_of([:set_aside("a")]),
+    :one_of([:set_aside("c")]),
     :contains("a"),
   )
 
   loaded = field_of(:text, [text("a"), text("b")]).with_view(unchanged)
   expect plan_of(loaded, `{"read_as":{"a":"b","b":"a"}}`).filters.is_empty()
+}
+
+test "words that are both an old value and an entry that was set aside are corrected as both" {
+  loaded = field_of(:text, [text("a")]).with_view(:one_of([:set_aside("a")]))
+  plan = plan_of(loaded, `{"read_as":{"a":"b"}}`)
+  expect plan.moves.converted.values() == [:text("b")]
+  expect plan.filters.get(view)?.filter
+    == loaded.with_view(:one_of([text("b")])).before.filters.get(view)
+  expect plan_of(loaded, `{"set_aside":["a"],"retry":true}`).filters.is_empty()
+}
+
+test "an entry's correction that can't be read is refused, though no record has its words" {
+  loaded = field_of(:number, []).with_view(:one_of([:set_aside("n/a")]))
+  expect plan_of(loaded, `{"read_as":{"n/a":"none"}}`).refusals == [:bad_correction]
 }
 
 test "a lack of required fields is the last refusal" {

@@ -85,6 +85,22 @@ pub fn Filter.listed_for(self, field_id: Int) -> List<Value> {
   listed
 }
 
+// The words of the {"set_aside": words} entries in its lists for this field.
+pub fn Filter.set_aside_for(self, field_id: Int) -> List<Text> {
+  claim every words: Text {
+    result.has(words) == lists(self, field_id, :set_aside(words))
+  }
+
+  var listed = List<Text>()
+  for condition in @conditions {
+    if condition.field_id == field_id and condition.test is :one_of(cells) | :none_of(cells) {
+      listed.append(set_aside_in(cells))
+    }
+  }
+
+  listed
+}
+
 pub spec fn searches_for(filter: Filter, field_id: Int, part: Text) -> Bool {
   any condition in filter.conditions {
     condition.field_id == field_id and condition.test is :contains(words) and words == part
@@ -114,4 +130,10 @@ pub fn values_in(cells: [Cell]) -> List<Value> {
   claim every value: Value { result.has(value) == cells.has(:holds(value)) }
 
   cells.filter_map(cell => if cell is :holds(value) { some(value) } else { none })
+}
+
+pub fn set_aside_in(cells: [Cell]) -> List<Text> {
+  claim every words: Text { result.has(words) == cells.has(:set_aside(words)) }
+
+  cells.filter_map(cell => if cell is :set_aside(words) { some(words) } else { none })
 }

@@ -168,7 +168,7 @@ fn is_one_of(member: Member, id: Int, cells: [Cell]) -> sql.Where<Records> {
   stored = conditions.values_in(cells).map(value => value.stored())
   var test = has_value(member, id, "held.value = any({stored}::text[])")
 
-  words = cells.filter_map(cell => if cell is :set_aside(text) { some(text) } else { none })
+  words = conditions.set_aside_in(cells)
   if not words.is_empty() {
     test = "({test} or {has_item(member, id, "item.words = any({words}::text[])")})"
   }
