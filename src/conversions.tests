@@ -123,6 +123,23 @@ test "a conversion that would make duplicates in a unique field is refused, and 
   })
 }
 
+test "a full stop or a hyphen after a letter's dot, vowel sign or tone mark doesn't hide a duplicate" {
+  (one, other): (Text, Text) = each(
+    ("ACME LTD. ŞTİ.", "ACME LTD. ŞTİ"),
+    ("ATÖLYESİ-1", "ATÖLYESİ 1"),
+    ("कमरा-1", "कमरा 1"),
+    ("ห้องที่-1", "ห้องที่ 1"),
+  )
+
+  with_server(() => {
+    ann = new_org("ann")
+    _ = stock_office(ann, [one, other])
+    expect ann.patch("/fields/1", `{"is_unique":true}`).status() == 204
+    refused = request_conversion(ann, `{"kind":"choice"}`)
+    expect refused.status() == 409 and refused.text_at("code") == "duplicates"
+  })
+}
+
 test "a conversion to a link ignores another organization's record of the same name" {
   with_server(() => {
     (ann, rival) = (new_org("ann"), new_org("rival"))

@@ -1,9 +1,10 @@
+import json
 import sql
-import server/scenarios
+import server/scenarios { TestClient }
 import server/test_db
 import ./scene {
-  named, names_in, operator, with_token, new_field, new_org, new_record, new_type, with_old_rows,
-  with_server,
+  named, names_in, operator, with_token, new_field, new_org, new_record, new_type, new_view,
+  with_old_rows, with_server,
 }
 
 with scenarios
@@ -40,7 +41,7 @@ test "every organization's names and labels from an older build are folded as th
   with_old_rows(old_steps, old_rows, () => {
     expect folded_words() == "drill red strasse van οδοσ"
 
-    ann = with_token("ann", operator().post("/orgs/1/admins", named("ann")).text_at("token"))
+    ann = admin_of(1)
     search = `{"filter":[{"op":"contains","field":"Room","value":"οδος"},`
       + `{"op":"contains","field":"Place","value":"STRASSE"}]}`
     expect names_in(ann.post("/types/1/search", search)) == "Drill"
@@ -60,5 +61,88 @@ test "each write of a name or a label folds it, so that the next start has nothi
     expect ann.post("/fields/1/conversions", `{"kind":"link","links_to":2}`).status() == 201
     expect ann.post("/fields/1/cleanups", `{"read_as":{"Attic":"Loft"}}`).status() == 201
     expect folded_words() == "attic loft saw"
+  })
+}
+
+// ## The keys of choices
+
+// The migrations of the last build that didn't count a letter's marks as part of it.
+const steps_before_marks = 30
+
+// Field 1 has one spelling of a firm. Field 2 has two, which that build kept apart, and so does the
+// rival's field 3. Each "i" in a key is followed by a combining dot.
+const old_choices: Sql = """
+  insert into org (name) values ('ann'), ('rival');
+  insert into record_type (org_id, name) values (1, 'Equipment'), (2, 'Vans');
+  insert into field (org_id, type_id, name, kind, is_unique) values
+    (1, 1, 'Maker', 'choice', false), (1, 1, 'Seller', 'choice', false),
+    (2, 2, 'Seller', 'choice', false);
+  insert into choice (org_id, field_id, label, spelling_key) values
+    (1, 1, 'ACME LTD. ŞTİ.', 'acme ltd. şti̇.'),
+    (1, 2, 'ACME LTD. ŞTİ.', 'acme ltd. şti̇.'), (1, 2, 'ACME LTD. ŞTİ', 'acme ltd. şti̇'),
+    (2, 3, 'ATÖLYESİ-1', 'atölyesi̇-1'), (2, 3, 'ATÖLYESİ 1', 'atölyesi̇ 1')
+  """
+
+const with_stop: Text = "ACME LTD. ŞTİ."
+const without_stop: Text = "ACME LTD. ŞTİ"
+
+fn admin_of(org: Int) -> TestClient {
+  with_token("admin {org}", operator().post("/orgs/{org}/admins", named("Admin")).text_at("token"))
+}
+
+// Adds a record with this spelling, and returns the label of the choice that it gets.
+fn choice_for(admin: TestClient, type_id: Int, field: Str, spelling: Str) -> Text {
+  id = new_record(admin, type_id, "Drill", "\"{field}\":{json.quote(spelling)}")
+  admin.get("/records/{id}").text_at("values.{field}")
+}
+
+test "an older build's choice is accepted in any spelling that's equivalent now" {
+  with_old_rows(steps_before_marks, old_choices, () => {
+    ann = admin_of(1)
+    for spelling in [with_stop, without_stop] {
+      expect choice_for(ann, 1, "Maker", spelling) == with_stop
+      added = ann.post("/fields/1/choices", json.object().put("label", spelling).finish())
+      expect added.text_at("code") == "name_taken"
+    }
+  })
+}
+
+test "two of its choices that are equivalent now both stay, and each keeps its own spellings" {
+  with_old_rows(steps_before_marks, old_choices, () => {
+    (ann, rival) = (admin_of(1), admin_of(2))
+    expect ann.get("/fields/2/choices").int_at("items.size") == 2
+    for label in [with_stop, without_stop] {
+      for spelling in [label, " " + label.replace("ACME", "Acme ")] {
+        expect choice_for(ann, 1, "Seller", spelling) == label
+      }
+
+      view = new_view(ann, 1, "\{\"op\":\"one_of\",\"field\":\"Seller\",\"values\":[\"{label}\"]}")
+      expect ann.get("/views/{view}").text_at("filter.0.values.0") == label
+    }
+
+    expect choice_for(rival, 2, "Seller", "ATÖLYESİ-1") == "ATÖLYESİ-1"
+    expect choice_for(rival, 2, "Seller", "ATÖLYESİ_1") == "ATÖLYESİ 1"
+  })
+}
+
+test "a cleanup tells those two apart as well, and can merge them either way" {
+  (kept, merged) = each((with_stop, without_stop), (without_stop, with_stop))
+  with_old_rows(steps_before_marks, old_choices, () => {
+    ann = admin_of(1)
+    for label in ["A", "B"] {
+      expect ann.post("/fields/2/choices", json.object().put("label", label).finish()).status()
+        == 201
+    }
+
+    ids = ["A", "B"].map(label => new_record(ann, 1, "Saw", "\"Seller\":\"{label}\""))
+    apart = "\{\"read_as\":\{\"A\":\"{kept}\",\"B\":\"{merged}\"}}"
+    expect ann.post("/fields/2/cleanups", apart).status() == 201
+    expect ids.map(id => ann.get("/records/{id}").text_at("values.Seller")) == [kept, merged]
+
+    expect ann.post("/fields/2/cleanups", "\{\"read_as\":\{\"{merged}\":\"{kept}\"}}").status()
+      == 201
+    expect ann.get("/fields/2/choices").json_at("items") == "[\{\"label\":\"{kept}\"}]"
+    expect ann.get("/records/{ids[1]}").text_at("values.Seller") == kept
+    expect choice_for(ann, 1, "Seller", merged) == kept
   })
 }
