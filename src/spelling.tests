@@ -22,6 +22,39 @@ test "spellings that may mean different things stay apart" {
   expect key(one) != key(other)
 }
 
+// How many of the three signs make no difference after these words.
+fn signs_ignored_after(words: Str) -> Int {
+  [(".", ""), ("-1", " 1"), ("_b", " b")].count(((one, other)) => {
+    key("{words}{one}") == key("{words}{other}")
+  })
+}
+
+// Folding a letter's case, or normalizing it, can leave it ending in a mark.
+test "a final full stop, a hyphen or an underscore is ignored after every letter" {
+  for code in u32(0)..0x20000 {
+    letter = Char.of(code) else continue
+    if unicode.is_letter(letter) {
+      expect (letter, signs_ignored_after("{letter}")) == (letter, 3)
+    }
+  }
+}
+
+test "a letter is still one with any marks on it, and marks don't make anything else a letter" {
+  for code in u32(0)..0x20000 {
+    mark = Char.of(code) else continue
+
+    // U+0345 is folded to the letter iota.
+    if unicode.category(mark) is not :nonspacing_mark | :spacing_mark or code == 0x345 { continue }
+    for marks in ["{mark}", "\u{323}{mark}{mark}"] {
+      expect (marks, signs_ignored_after("क{marks}")) == (marks, 3)
+      expect key("क{marks}") != key("क")
+      for other in ["", "1", "a ", "a+"] {
+        expect (marks, signs_ignored_after("{other}{marks}")) == (marks, 0)
+      }
+    }
+  }
+}
+
 test "tidying a spelling doesn't change its key" (spelling: Text) {
   expect key(tidy(spelling)) == key(spelling)
 }
