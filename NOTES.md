@@ -39,8 +39,9 @@
 ## Other rules that a user would notice
 Conversions
 - Spellings are equivalent if they differ only in case, spacing, how an accent was typed, a final
-  full stop after a letter, or a hyphen or underscore that follows a letter inside a name. An
-  administrator groups any others by hand.
+  full stop after a letter, or a hyphen or underscore that follows a letter inside a name. A letter
+  with its dots, accents, vowel signs or tone marks counts as a letter. An administrator groups any
+  others by hand.
 - A value that only a `one_of` or a `none_of` names gets a target. So a typo in a view can become a
   choice or a record, unless the administrator sets it aside.
 - A range's bound isn't an old value, unless a record holds it or a `one_of` or `none_of` on that
@@ -92,6 +93,9 @@ The review list
 Records, views and rules
 - Texts are unique, and match `one_of`, only if they're exactly equal. `contains` ignores case. A
   choice can be sent in any equivalent spelling.
+- A pick list that was saved before marks counted as part of a letter may have equivalent choices.
+  They stay until a cleanup or a conversion names them. In a write, a filter or a cleanup, each
+  keeps the spellings that it had, and any other equivalent one goes to the first in byte order.
 - `contains` looks in a text, a choice's label or a linked record's current name, and never in
   waiting words. It doesn't treat equivalent spellings as the same, so "room-1" misses "Room 1".
 - A write is refused if it leaves a required field empty, unless the record already lacked it.

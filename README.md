@@ -18,9 +18,9 @@ Postgres 14 or later has to be installed.
 That serves http://127.0.0.1:8080 on a development database. `stet release` builds a program that
 uses the database in `DATABASE_URL`, and also reads `HOST`, `PORT` and `HOSTS`.
 
-If the database is from a build that could only search texts, stop all copies of that build first.
-The new one prepares the old names and labels for searching as it starts, which takes a second or
-two for each full type or pick list. The older build can't start on that database again.
+If the database is from an older build, stop all copies of that build first. The new one prepares
+the old names and labels for searching and matching as it starts, which takes a second or two for
+each full type or pick list. The older build can't start on that database again.
 
 On a new database, with the same `OPERATOR_TOKEN`, this takes a location from free text to a link:
 
@@ -183,7 +183,8 @@ then saves it. The proofs are about that plan, and not about loading or saving.
   `set_aside`, `date_order` and `decimal_mark` say.
 - The plan is refused for `bad_correction`, before anything else, just when words that `read_as`
   names would be set aside or left waiting. So a plan that's saved applies every correction.
-- A new value is of the field's kind, and no record is left with a choice that's gone.
+- A new value is of the field's kind, and no record is left with a choice that's gone. Words that are
+  the label of a choice that remains become that choice, even if an older build left its equivalent.
 - Unless it would go past its quota, each `one_of` or `none_of` on the field has just what became of
   its entries. Other conditions stay as they are, and nothing is frozen. Unless the plan is refused,
   a record that passed a `one_of` on the field still does, if its item wasn't dismissed.
@@ -229,6 +230,7 @@ routes do. They don't look at rows that were saved before they were added, until
 **Only tested:**
 - Which spellings are equivalent, which of them names a group, and how numbers and dates are read
   and written.
+- Finding the choice that a write or a filter names, including in an older build's pick lists.
 - Loading a plan's choices, views, rules and link targets, saving its rewritten filters and
   `is_frozen`, and sending its report. A preview's report is compared with the conversion's, and
   with what the records then hold, for every pair of kinds.

@@ -11,4 +11,5 @@ limits src/main.stet
 
   // These reach every organization's rows, so they're only used before the server takes requests.
   only src/upgrade may use src/access.records_to_fold, src/access.choices_to_fold
-  only src/main may use src/upgrade.fold_old_words
+  only src/upgrade may use src/access.choices_to_rekey
+  only src/main may use src/upgrade.fold_old_words, src/upgrade.rekey_old_choices

@@ -223,13 +223,17 @@ FieldValues is tables.OfTenant {
 pub fn Member.records(self) -> sql.Writable<Records> { Records.writable(@org) }
 pub fn Member.field_values(self) -> sql.Writable<FieldValues> { FieldValues.writable(@org) }
 
-// These two are for upgrade.stet, and have every organization's rows that an older build saved.
+// These three are for upgrade.stet, and have every organization's rows that an older build saved.
 pub fn records_to_fold() -> sql.Writable<Records, sql.Everyone> {
   Records.whole().shared().where("folded_name is null")
 }
 
 pub fn choices_to_fold() -> sql.Writable<FieldValues, sql.Everyone> {
   FieldValues.whole().shared().where("kind = 'choice' and folded is null")
+}
+
+pub fn choices_to_rekey() -> sql.Writable<Choices, sql.Everyone> {
+  Choices.whole().shared().where("current_key is null")
 }
 
 pub type ReviewItems {}

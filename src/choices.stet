@@ -29,22 +29,26 @@ fn add_choice(admin: Admin, edit tx: Tx, id: Int, new: NewChoice) -> http.Respon
 
   count = row.required(tx.one<Int>("select count(*) from {admin.choices()} where field_id = {id}"))
   quotas.check_room(count, quotas.choices_per_field, "choices in a field")
-  added = tx.execute_and_count("""
-    insert into {admin.choices()} (field_id, label, spelling_key)
-    values ({id}, {new.label}, {spelling.key(new.label)})
-    on conflict (org_id, field_id, spelling_key) do nothing
+  equivalent = tx.one<Text>("""
+    select label from {admin.choices()}
+    where field_id = {id} and current_key = {spelling.key(new.label)} limit 1
     """)
-  if added == 0 {
+  if equivalent is not none {
     fail error.conflict("There's an equivalent choice.", code: "name_taken")
   }
 
+  add_all(edit tx, admin, id, [new.label])
   http.empty(201)
 }
 
-data ChoiceRow is Row { field_id: Int, label: Text, spelling_key: Text }
+data ChoiceRow is Row { field_id: Int, label: Text, spelling_key: Text, current_key: Text }
 
 pub fn add_all(edit tx: Tx, admin: Admin, field_id: Int, labels: [Text]) {
-  rows = labels.map(label => ChoiceRow { field_id, label, spelling_key: spelling.key(label) })
+  rows = labels.map(label => {
+    key = spelling.key(label)
+    ChoiceRow { field_id, label, spelling_key: key, current_key: key }
+  })
+
   _ = tx.insert_all(admin.choices(), rows)
 }
 

@@ -425,5 +425,13 @@ pub Migrations is db.Schema {
         end $$
         """,
     ),
+    // A choice is looked up by `current_key`, which upgrade.stet fills in for older rows, and which
+    // twins share (spelling.stet). `spelling_key` is the key that it had when it was saved, so
+    // that's still unique. An older build wouldn't find some of the new choices.
+    db.step("add_current_key", "alter table choice add current_key text").block_rollback(),
+    db.step(
+      "index_current_keys",
+      "create index concurrently if not exists choice_by_key on choice (current_key, field_id, org_id)",
+    ),
   ]
 }

@@ -27,16 +27,23 @@ pub fn misfit(field: Field) -> error.Error {
   error.with_field(error.bad_request("{values.expected_json(field.kind)}"), field.name)
 }
 
-data Choice is Row { spelling_key: Text, label: Text }
+data Choice is Row { current_key: Text, label: Text }
 
 fn find_choices(edit tx: Tx, member: Member, field: Field, given: [Value]) -> List<Value> {
   keys = given.map(value => spelling.key(value.stored()))
   found = tx.all<Choice>("""
-    select spelling_key, label from {member.choices()}
-    where field_id = {field.id} and spelling_key = any({keys}::text[])
+    select current_key, label from {member.choices()}
+    where field_id = {field.id} and current_key = any({keys}::text[])
     """)
-  labels = Map.of(found, choice => (choice.spelling_key, choice.label))
-  keys.map(key => Value.choice(labels.get(key) else fail misfit(field)))
+  var labels = Map<Text, List<Text>>()
+  for choice in found {
+    labels.get_or_insert(choice.current_key, []).push(choice.label)
+  }
+
+  List.filled_by(given.size, at => {
+    label = spelling.closest(given[at].stored(), labels.get(keys[at]) else [])
+    Value.choice(label else fail misfit(field))
+  })
 }
 
 // Another organization's record gets the same answer as one that doesn't exist.

@@ -56,7 +56,9 @@ pub fn group(olds: [OldValue], request: Request, existing: Existing, seed: [u8])
   claim decides_only_for(result.outcomes, olds)
   claim creates_only_whats_used(result.outcomes, result.created, olds)
   claim is_too_long_only_if_a_spelling_is(result.outcomes, olds, request)
-  claim keeps_spellings_together(result.outcomes, olds, request)
+  claim if not has_twins(existing.choices) {
+    keeps_spellings_together(result.outcomes, olds, request)
+  }
 
   // Whatever the rules above allow, no value is of another kind or leads nowhere, two different
   // things are never merged, and no number is a guess.
@@ -70,7 +72,13 @@ pub fn group(olds: [OldValue], request: Request, existing: Existing, seed: [u8])
   claim guesses_no_number(result.outcomes, olds, request)
 
   needs_targets = request.kind is :choice | :link
-  to_name = olds.filter(each => needs_targets and not request.set_aside.has(each.words))
+  labels = match_choices(olds, request, existing.choices)
+  to_name = olds.filter(each => {
+    needs_targets
+      and not request.set_aside.has(each.words)
+      and not (request.kind is :choice and labels.has(each.value))
+  })
+
   Grouping { outcomes: targets, created } = find_targets(to_name, request, existing, seed)
   spec found = targets
   var outcomes = targets
@@ -92,16 +100,52 @@ pub fn group(olds: [OldValue], request: Request, existing: Existing, seed: [u8])
       :text => outcomes[each.value] = :becomes(:text(words))
       :number => outcomes[each.value] = to_number(words, request.decimal_mark)
       :date => outcomes[each.value] = to_date(words, request.date_order)
-      :choice | :link => {}
+      :choice => if labels.get(each.value) is some(label) {
+        outcomes[each.value] = :becomes(:choice(label))
+      }
+      :link => {}
     }
   }
 
   Grouping { outcomes, created }
 }
 
-// Gives each group of equivalent spellings its choice or record.
+// The label that each value gets, if the pick list keeps one that's equivalent to it.
+fn match_choices(olds: [OldValue], request: Request, labels: [Text]) -> Map<Value, Text> {
+  proved require has_one_wording_each(olds)
+
+  claim every each in olds {
+    is_right_label(result.get(each.value), reading(each.words, request), labels)
+  }
+
+  var matched = Map<Value, Text>()
+  if labels.is_empty() { return matched }
+  by_key = labels.group_by(label => spelling.key(label))
+  for at, each in olds {
+    invariant every done in olds[..at] {
+      is_right_label(matched.get(done.value), reading(done.words, request), labels)
+    }
+
+    invariant every value, _ in matched {
+      any done in olds[..at] { done.value == value }
+    }
+
+    words = request.words_for(each)
+    found = spelling.closest(words, by_key.get(spelling.key(words)) else [])
+    prove is_right_label(found, words, labels)
+    if found is some(label) { matched[each.value] = label }
+  }
+
+  matched
+}
+
+// Gives each group of equivalent spellings its record, or a new choice.
 fn find_targets(olds: [OldValue], request: Request, existing: Existing, seed: [u8]) -> Grouping {
   proved require olds.is_empty() or request.kind is :choice | :link
+  proved require request.kind is not :choice or every each in olds {
+    is_right_label(none, reading(each.words, request), existing.choices)
+  }
+
   proved require has_one_wording_each(olds)
 
   claim every each in olds {
@@ -124,7 +168,7 @@ fn find_targets(olds: [OldValue], request: Request, existing: Existing, seed: [u
   matched = if request.kind is :link {
     match_records(existing.records)
   } else {
-    match_choices(existing.choices)
+    Map<Text, Outcome>()
   }
 
   var outcomes = Map<Value, Outcome>(), created = Map<Value, Text>()
@@ -230,16 +274,6 @@ fn match_records(existing: LinkNames) -> Map<Text, Outcome> {
   by_key
 }
 
-// The same for choices, no two of which are equivalent.
-fn match_choices(labels: [Text]) -> Map<Text, Outcome> {
-  claim every label in labels { result.has(spelling.key(label)) }
-  claim every key, outcome in result { is_right_choice(outcome, key, labels) }
-
-  var by_key = Map<Text, Outcome>()
-  for label in labels { by_key[spelling.key(label)] = :becomes(:choice(label)) }
-  by_key
-}
-
 fn Request.words_for(self, each: OldValue) -> Text { @read_as.get(each.words) else each.words }
 
 fn to_number(words: Str, mark: DecimalMark?) -> Outcome {
@@ -342,6 +376,7 @@ pub spec fn is_right(
       [date] => outcome is :becomes(:date(new)) and new == date
       else => outcome is :set_aside(:ambiguous_date)
     }
+    :choice if existing.choices.has(text) => outcome is :becomes(:choice(label)) and label == text
     :choice | :link => is_right_target(outcome, spelling.key(text), request.kind, existing, created)
   }
 }
@@ -391,6 +426,22 @@ pub spec fn is_right_match(outcome: Outcome, key: Text, existing: LinkNames) -> 
 
 pub spec fn is_right_choice(outcome: Outcome, key: Text, labels: [Text]) -> Bool {
   outcome is :becomes(:choice(label)) and labels.has(label) and spelling.key(label) == key
+}
+
+// Words get a label just if one is equivalent to them, and their own if it's there.
+spec fn is_right_label(found: Text?, words: Text, labels: [Text]) -> Bool {
+  match found {
+    some(label) => labels.has(label)
+      and spelling.key(label) == spelling.key(words)
+      and (label == words or not labels.has(words))
+    none => every label in labels { spelling.key(label) != spelling.key(words) }
+  }
+}
+
+pub spec fn has_twins(labels: [Text]) -> Bool {
+  any one in labels {
+    any other in labels { one != other and spelling.key(one) == spelling.key(other) }
+  }
 }
 
 pub spec fn may_create(target: Value, name: Text, kind: Kind, existing: Existing) -> Bool {

@@ -60,7 +60,10 @@ pub fn main() {
   // A transaction sits idle while a conversion is planned.
   opened.idle_transaction_timeout = conversions.cpu_limit
   opened.migrate<database.Migrations>()
-  with Db = opened { upgrade.fold_old_words() }
+  with Db = opened {
+    upgrade.fold_old_words()
+    upgrade.rekey_old_choices()
+  }
 
   with slots.Slots = slots.SlotTable.new() {
     cores.each(config.core_count(port), _ => {

@@ -1,11 +1,13 @@
-// Folds the names and labels that were saved before a search could look in them. A migration can't,
-// since only `conditions.folded` knows how. This runs at each start, and usually finds nothing.
+// Fills in what an older build didn't save, and a migration can't work out. This runs at each
+// start, and usually finds nothing. Each type and each pick list is one transaction, so a start
+// that's cut short keeps what it did.
 import json
 import server/db
 import ./access
 import ./conditions
+import ./spelling
 
-// Each type and each pick list is one transaction, so a start that's cut short keeps what it did.
+// Folds the names and labels that were saved before a search could look in them.
 pub fn fold_old_words() {
   records = access.records_to_fold()
   for type_id in db.all<Int>("select distinct type_id from {records}") {
@@ -28,4 +30,17 @@ pub fn fold_old_words() {
 
 fn folds_of(all: [Text]) -> Map<Text, Text> {
   Map.of(all, words => (words, conditions.folded(words)))
+}
+
+// Gives each choice the key that its label has now.
+pub fn rekey_old_choices() {
+  choices = access.choices_to_rekey()
+  for field_id in db.all<Int>("select distinct field_id from {choices}") {
+    labels = db.all<Text>("select label from {choices} where field_id = {field_id}")
+    keys = Map.of(labels, label => (label, spelling.key(label)))
+    db.transaction(tx => tx.execute("""
+      update {choices} set current_key = (select {json.AsText(keys)}::jsonb) ->> label
+      where field_id = {field_id}
+      """))
+  }
 }
