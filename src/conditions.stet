@@ -21,10 +21,19 @@ pub data Filter { conditions: List<Condition> }
 pub Filter is Json { is_saved = true }
 
 pub const max_conditions = 10
-const max_stored_bytes = 131_072
+pub const max_stored_bytes = 131_072
 
 pub fn Filter.fits_quota(self) -> Bool {
   @conditions.size <= max_conditions and json.encode(self).size <= max_stored_bytes
+}
+
+// An entry of a list takes at least this much of that quota, which is quick to work out.
+pub fn least_bytes(cell: Cell) -> Int {
+  match cell {
+    :empty => 0
+    :holds(:text(words) | :choice(words)) | :set_aside(words) => 16 + words.size
+    :holds(_) => 16
+  }
 }
 
 // A search for part of a text ignores case, and how accents were typed.

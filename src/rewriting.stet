@@ -69,6 +69,11 @@ pub fn rewrite(test: Test, mapping: Mapping) -> Test {
 
   claim if test is :none_of(_) { result is :none_of(_) } else { result is :one_of(_) }
 
+  // Hundreds of views may each find 50 MB of words, so no list is built that a filter can't hold.
+  claim if test is not :one_of(_) | :none_of(_) and result is :one_of(cells) {
+    cells.sum(cell => conditions.least_bytes(cell)) <= conditions.max_stored_bytes
+  }
+
   // Folding is slow, and hundreds of views may search one field, so it's never done for each value.
   claim conditions.folded.calls.size <= 1
 
