@@ -169,7 +169,9 @@ then saves it. The proofs are about that plan, and not about loading or saving.
   no record holds.
 - Every other condition on the field becomes a list, and none is dropped. The list has only what
   became of the values that it listed before, or of the old values that passed its search or range.
-- Such a list still finds each record that its condition asked for, and a `none_of` still keeps out
+- A search or a range is never frozen into a list whose words alone are past a filter's quota. It's
+  given up only if some of the entries that it needs already are.
+- A rewritten list still finds each record that its condition asked for, and a `none_of` still keeps out
   each one that it excluded. Another record's answer changes only if its value was grouped with one
   on the list, or both are set aside with the same words, even by different conversions.
 - The report lists each old value once, with how many records hold it and what the plan does with
@@ -202,7 +204,8 @@ just when the field is empty and the record passes the conditions of a rule that
 
 The proofs stop there. They don't cover SQL or JSON, or a call that panics or runs out of time,
 which saves nothing. They take the code's word for which spellings are equivalent, how a number or a
-date is read and written, whether a value passes a condition, and whether a filter fits its quota.
+date is read and written, whether a value passes a condition, how few bytes a list's entry can take,
+and whether a filter fits its quota.
 
 **Checked on every conversion and cleanup,** which fails and changes nothing otherwise: a new name
 is still equivalent once its spaces are tidied, and a new choice or record's id isn't taken. The
@@ -262,10 +265,15 @@ or a link (test/searches.py). A link's first reads the linked type's names, so e
 fills at once takes about 0.05 seconds if that type is full too.
 
 Planning a conversion holds one of the server's cores, usually for a second or two, so run it on
-more than one. A preview is planned on another thread. Each `contains` adds a pass or two over the
-field's values, so 150 of them on the longest texts add about 2 seconds (test/planning.py). If
-planning takes over 30 seconds or 1 GB, as it can with thousands of those, or with views that name
-millions of different values, the request fails and changes nothing.
+more than one. A preview is planned on another thread (test/planning.py). A frozen list is given up
+once it's too long for a filter, so 500 views that find all of 50,000 long texts by their first word
+get `filter_too_large` in about 4 seconds (test/broad_searches.py).
+
+**The limit that remains** is that each `contains` makes a pass or two over the field's words, and
+reads a text to its end if it finds nothing sooner. On 50,000 of the longest texts, 500 such
+searches add 7 to 15 seconds. If planning takes over 30 seconds or 1 GB, as it can with about 1,000
+of them, or with views that name millions of different values, the request gets 500. It has changed
+nothing, though its message says that it may have been done.
 
 Each copy of the server has 14 database connections for transactions, and an organization uses up to
 six. So three that are all busy can still make the others wait, unless `SQL_POOL` is raised.

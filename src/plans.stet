@@ -81,9 +81,9 @@ pub fn make(before: Before, request: Request, seed: [u8]) -> Plan {
   // Unless it's refused, each view and rule is rewritten by the mapping that moved the values.
   claim if succeeds and result.refusals.is_empty() {
     every id, filter in before.filters {
-      result.filters.get(id) == some(
-        rewriting.rewrite_filter(filter, before.field_id, result.mapping, result.kept_searches)
-      )
+      result.filters.has(id)
+        and result.filters.get(id)
+          == rewriting.rewrite_filter(filter, before.field_id, result.mapping, result.kept_searches)
     }
   }
 
@@ -91,7 +91,7 @@ pub fn make(before: Before, request: Request, seed: [u8]) -> Plan {
   claim if succeeds {
     every id, rewritten in result.filters {
       before.filters.get(id) is some(filter)
-        and rewritten
+        and some(rewritten)
           == rewriting.rewrite_filter(filter, before.field_id, result.mapping, result.kept_searches)
     }
   }
@@ -165,9 +165,9 @@ pub fn make(before: Before, request: Request, seed: [u8]) -> Plan {
   claim if succeeds {
     every id in result.oversized {
       before.filters.get(id) is some(filter)
-        and not rewriting.rewrite_filter(
+        and not (rewriting.rewrite_filter(
           filter, before.field_id, result.mapping, result.kept_searches,
-        ).filter.fits_quota()
+        ) is some(rewritten) and rewritten.filter.fits_quota())
     }
   }
 
@@ -447,25 +447,29 @@ fn rewrite_filters(
 ) -> (Map<FilterId, Rewritten>, List<FilterId>) {
   claim if result.1.is_empty() {
     every id, filter in before.filters {
-      result.0.get(id) == some(rewriting.rewrite_filter(filter, before.field_id, mapping, kept))
+      result.0.has(id)
+        and result.0.get(id) == rewriting.rewrite_filter(filter, before.field_id, mapping, kept)
     }
   }
 
   claim every id, rewritten in result.0 {
     before.filters.get(id) is some(filter)
       and rewriting.lists_all_it_found(filter, rewritten.filter, before.field_id, mapping, kept)
-      and rewritten == rewriting.rewrite_filter(filter, before.field_id, mapping, kept)
+      and some(rewritten) == rewriting.rewrite_filter(filter, before.field_id, mapping, kept)
   }
 
   claim every id in result.1 {
     before.filters.get(id) is some(filter)
-      and not rewriting.rewrite_filter(filter, before.field_id, mapping, kept).filter.fits_quota()
+      and not (rewriting.rewrite_filter(filter, before.field_id, mapping, kept) is some(rewritten)
+        and rewritten.filter.fits_quota())
   }
 
   var fitting = Map<FilterId, Rewritten>(), oversized = List<FilterId>()
   for id, filter in before.filters {
-    rewritten = rewriting.rewrite_filter(filter, before.field_id, mapping, kept)
-    if rewritten.filter.fits_quota() { fitting[id] = rewritten } else { oversized.push(id) }
+    match take rewriting.rewrite_filter(filter, before.field_id, mapping, kept) {
+      some(rewritten) if rewritten.filter.fits_quota() => fitting[id] = rewritten
+      else => oversized.push(id)
+    }
   }
 
   (fitting, oversized)

@@ -74,6 +74,21 @@ test "a search that would freeze into too long a list refuses the conversion" {
   expect plan.refusals == [:filter_too_large] and plan.oversized == [view]
 }
 
+test "a frozen list is refused just when it's past the quota, however many spellings it's from" {
+  // Each of these becomes the number 5.
+  expect frozen_by_search(List.filled_by(300, n => " ".repeat(600 + n) + "5")).refusals == []
+
+  long = List.filled_by(129, n => "{n}".pad_end(998, '5'))
+  rewritten = frozen_by_search(long + ["5x"]).filters.get(view) else panic("it fits")
+  fills_it = "5x" + "x".repeat(131_072 - json.encode(rewritten.filter).size)
+  expect frozen_by_search(long + [fills_it]).refusals == []
+  expect frozen_by_search(long + [fills_it + "x"]).refusals == [:filter_too_large]
+}
+
+fn frozen_by_search(texts: [Text]) -> Plan {
+  make(with_texts(texts).with_view(:contains("5")), Request { kind: :number }, "seed")
+}
+
 test "a search that's kept doesn't grow, however many places it finds" {
   before = with_texts(List.filled_by(3000, n => "Room {n + 1}")).with_view(:contains("room"))
   plan = make(before, Request { kind: :link, links_to: 2 }, "seed")

@@ -34,13 +34,14 @@ spec fn is_known(cell: Cell, mapping: Mapping) -> Bool {
   if cell is :holds(value) { mapping.outcomes.has(value) } else { true }
 }
 
-// The test as a list of new values.
-pub fn rewrite(test: Test, mapping: Mapping) -> Test {
+// The test as a list of new values, or none if that's sure to be too long for a filter.
+pub fn rewrite(test: Test, mapping: Mapping) -> Test? {
   // A record gets the same answer as before, unless its value was grouped with one that got the
   // other answer.
   claim every cell: Cell {
-    if is_known(cell, mapping)
-        and result.matches(after(cell, mapping), Map()) != test.matches(cell, mapping.old_names) {
+    if result is some(list)
+        and is_known(cell, mapping)
+        and list.matches(after(cell, mapping), Map()) != test.matches(cell, mapping.old_names) {
       any other: Cell {
         is_known(other, mapping)
           and after(other, mapping) == after(cell, mapping)
@@ -51,13 +52,15 @@ pub fn rewrite(test: Test, mapping: Mapping) -> Test {
 
   // Nothing drops out of a view that asked for it, and nothing that was excluded gets in.
   claim every cell: Cell {
-    if is_known(cell, mapping) and test.matches(cell, mapping.old_names) != (test is :none_of(_)) {
-      result.matches(after(cell, mapping), Map()) == test.matches(cell, mapping.old_names)
+    if result is some(list)
+        and is_known(cell, mapping)
+        and test.matches(cell, mapping.old_names) != (test is :none_of(_)) {
+      list.matches(after(cell, mapping), Map()) == test.matches(cell, mapping.old_names)
     }
   }
 
   // The new list has nothing but what became of the old values that the test picked out.
-  claim if result is :one_of(cells) | :none_of(cells) {
+  claim if result is some(:one_of(cells) | :none_of(cells)) {
     every new in cells {
       any cell: Cell {
         is_known(cell, mapping)
@@ -67,11 +70,14 @@ pub fn rewrite(test: Test, mapping: Mapping) -> Test {
     }
   }
 
-  claim if test is :none_of(_) { result is :none_of(_) } else { result is :one_of(_) }
+  claim match result {
+    some(list) => if test is :none_of(_) { list is :none_of(_) } else { list is :one_of(_) }
+    none => test is not :one_of(_) | :none_of(_) and finds_too_much(test, mapping)
+  }
 
   // Hundreds of views may each find 50 MB of words, so no list is built that a filter can't hold.
-  claim if test is not :one_of(_) | :none_of(_) and result is :one_of(cells) {
-    cells.sum(cell => conditions.least_bytes(cell)) <= conditions.max_stored_bytes
+  claim if test is not :one_of(_) | :none_of(_) and result is some(:one_of(cells)) {
+    bytes_of(cells) <= conditions.max_stored_bytes
   }
 
   // Folding is slow, and hundreds of views may search one field, so it's never done for each value.
@@ -80,49 +86,98 @@ pub fn rewrite(test: Test, mapping: Mapping) -> Test {
   match test {
     :one_of(cells) => :one_of(all_after(cells, mapping))
     :none_of(cells) => :none_of(all_after(cells, mapping))
-    :contains(_) | :at_least(_) | :at_most(_) => :one_of(all_after(passing(test, mapping), mapping))
+    :contains(_) | :at_least(_) | :at_most(_) => :one_of(try freeze(test, mapping))
   }
 }
 
-// The old values that pass the test.
-fn passing(test: Test, mapping: Mapping) -> List<Cell> {
-  claim every cell in result {
-    is_known(cell, mapping) and test.matches(cell, mapping.old_names)
+spec fn bytes_of(cells: [Cell]) -> Int { cells.sum(cell => conditions.least_bytes(cell)) }
+
+spec fn comes_from(new: Cell, test: Test, mapping: Mapping) -> Bool {
+  any value, _ in mapping.outcomes {
+    test.matches(:holds(value), mapping.old_names) and after(:holds(value), mapping) == new
+  }
+}
+
+// Some of the entries that its list would need are already past a filter's quota.
+spec fn finds_too_much(test: Test, mapping: Mapping) -> Bool {
+  any cells: Set<Cell> { is_too_much(cells, test, mapping) }
+}
+
+spec fn is_too_much(cells: Set<Cell>, test: Test, mapping: Mapping) -> Bool {
+  bytes_of(cells.keys()) > conditions.max_stored_bytes
+    and every new in cells { comes_from(new, test, mapping) }
+}
+
+// What becomes of the old values that pass the test. It gives up as soon as those are too many.
+fn freeze(test: Test, mapping: Mapping) -> List<Cell>? {
+  claim match result {
+    some(cells) => bytes_of(cells) <= conditions.max_stored_bytes
+      and every new in cells { comes_from(new, test, mapping) }
+    none => finds_too_much(test, mapping)
   }
 
   claim every value, _ in mapping.outcomes {
-    if test.matches(:holds(value), mapping.old_names) { result.has(:holds(value)) }
+    if result is some(cells) and test.matches(:holds(value), mapping.old_names) {
+      cells.has(after(:holds(value), mapping))
+    }
+  }
+
+  var cells = Set<Cell>(), bytes = 0
+  found = passing(test, mapping)
+  for at, value in found {
+    invariant bytes == bytes_of(cells.keys()) and bytes <= conditions.max_stored_bytes
+    invariant every new in cells { comes_from(new, test, mapping) }
+    invariant every done in found[..at] { cells.has(after(:holds(done), mapping)) }
+
+    new = after(:holds(value), mapping)
+    size = conditions.least_bytes(new)
+    if cells.add(new) { bytes += size }
+    if bytes > conditions.max_stored_bytes {
+      prove is_too_much(cells, test, mapping)
+      return none
+    }
+  }
+
+  cells.keys()
+}
+
+// The old values that pass the test. They're borrowed, since copying them all would be slow.
+fn passing(test: Test, mapping: Mapping) -> List<read Value> {
+  claim every value in result {
+    mapping.outcomes.has(value) and test.matches(:holds(value), mapping.old_names)
+  }
+
+  claim every value, _ in mapping.outcomes {
+    if test.matches(:holds(value), mapping.old_names) { result.has(value) }
   }
 
   if test is :contains(part) { return containing(part, mapping) }
-  var cells = List<Cell>()
+  var found = List<read Value>()
   for value, _ in mapping.outcomes {
-    if test.matches(:holds(value), mapping.old_names) { cells.push(:holds(value)) }
+    if test.matches(:holds(value), mapping.old_names) { found.push(value) }
   }
 
-  cells
+  found
 }
 
 // The old values that a search for `part` finds.
-fn containing(part: Str, mapping: Mapping) -> List<Cell> {
+fn containing(part: Str, mapping: Mapping) -> List<read Value> {
   claim conditions.folded(part) returns _
-  claim every cell in result {
-    cell is :holds(value)
-      and mapping.folded.get(value) is some(folded)
-      and folded.contains(conditions.folded(part))
+  claim every value in result {
+    mapping.folded.get(value) is some(folded) and folded.contains(conditions.folded(part))
   }
 
   claim every value, folded in mapping.folded {
-    if folded.contains(conditions.folded(part)) { result.has(:holds(value)) }
+    if folded.contains(conditions.folded(part)) { result.has(value) }
   }
 
   wanted = conditions.folded(part)
-  var cells = List<Cell>()
+  var found = List<read Value>()
   for value, folded in mapping.folded {
-    if folded.contains(wanted) { cells.push(:holds(value)) }
+    if folded.contains(wanted) { found.push(value) }
   }
 
-  cells
+  found
 }
 
 fn all_after(cells: [Cell], mapping: Mapping) -> List<Cell> {
@@ -139,48 +194,70 @@ fn all_after(cells: [Cell], mapping: Mapping) -> List<Cell> {
 // later won't be on the list.
 pub data Rewritten { filter: Filter, is_frozen: Bool }
 
-// `kept` has the words of the searches that stay as they are.
+// `kept` has the words of the searches that stay as they are. This is none if one of the lists is
+// sure to be too long.
 pub fn rewrite_filter(
   filter: Filter,
   field_id: Int,
   mapping: Mapping,
   kept: Set<Text>,
-) -> Rewritten {
-  // No condition is dropped. Those on other fields are left alone, and so are the kept searches.
-  claim result.filter.conditions.size == filter.conditions.size
-
-  claim every at, before in filter.conditions {
-    result.filter.conditions[at].field_id == before.field_id
-      and result.filter.conditions[at].test
-        == if before.field_id != field_id or (before.test is :contains(part) and kept.has(part)) {
-          before.test
-        } else {
-          rewrite(before.test, mapping)
-        }
+) -> Rewritten? {
+  claim if result is none {
+    any each in filter.conditions {
+      each.field_id == field_id
+        and not (each.test is :contains(part) and kept.has(part))
+        and finds_too_much(each.test, mapping)
+    }
   }
 
-  claim lists_all_it_found(filter, result.filter, field_id, mapping, kept)
+  // No condition is dropped. Those on other fields are left alone, and so are the kept searches.
+  claim if result is some(new) {
+    new.filter.conditions.size == filter.conditions.size and every at, before in filter.conditions {
+      new.filter.conditions[at].field_id == before.field_id
+        and if before.field_id != field_id or (before.test is :contains(part) and kept.has(part)) {
+          new.filter.conditions[at].test == before.test
+        } else {
+          rewrite(before.test, mapping) == some(new.filter.conditions[at].test)
+        }
+    }
+  }
+
+  claim if result is some(new) {
+    lists_all_it_found(filter, new.filter, field_id, mapping, kept)
+  }
 
   // It's frozen just when a search or a range has become a list.
-  claim result.is_frozen == any at, before in filter.conditions {
-    before.test is :contains(_) | :at_least(_) | :at_most(_)
-      and result.filter.conditions[at].test is :one_of(_) | :none_of(_)
+  claim if result is some(new) {
+    new.is_frozen == any at, before in filter.conditions {
+      before.test is :contains(_) | :at_least(_) | :at_most(_)
+        and new.filter.conditions[at].test is :one_of(_) | :none_of(_)
+    }
   }
 
   // No other search or range is left to test a field of another kind.
-  claim every each in result.filter.conditions {
-    each.field_id != field_id
-      or each.test is :one_of(_) | :none_of(_)
-      or (each.test is :contains(part) and kept.has(part))
+  claim if result is some(new) {
+    every each in new.filter.conditions {
+      each.field_id != field_id
+        or each.test is :one_of(_) | :none_of(_)
+        or (each.test is :contains(part) and kept.has(part))
+    }
   }
 
-  conditions = filter.conditions.map(each => {
-    if stays(each, field_id, kept) {
-      each
-    } else {
-      Condition { field_id, test: rewrite(each.test, mapping) }
+  var conditions = List<Condition>()
+  for at, each in filter.conditions {
+    invariant conditions.size == at and every done, before in filter.conditions[..at] {
+      conditions[done].field_id == before.field_id
+        and if stays(before, field_id, kept) {
+          conditions[done].test == before.test
+        } else {
+          rewrite(before.test, mapping) returns _
+            and rewrite(before.test, mapping) == some(conditions[done].test)
+        }
     }
-  })
+
+    test = if stays(each, field_id, kept) { each.test } else { try rewrite(each.test, mapping) }
+    conditions.push(Condition { field_id: each.field_id, test })
+  }
 
   is_frozen = filter.conditions.any(
     each => not stays(each, field_id, kept) and each.test is not :one_of(_) | :none_of(_)
