@@ -268,8 +268,10 @@ test "whichever of its requests are slow, and whoever sends them, an organizatio
 
 fn set_up_customer(name: Str) -> Customer {
   admin = new_org(name)
-  member = new_member(admin, "{name} member")
+
+  // The access test replaces the token of the first member that it finds, so that's a spare.
   _ = new_member(admin, "{name} spare")
+  member = new_member(admin, "{name} member")
   (equipment, places) = (new_type(admin, "{name} equipment"), new_type(admin, "{name} places"))
   _ = new_link_field(admin, equipment, "Place", places)
   state = new_field(admin, equipment, `{"name":"State","kind":"text"}`)
@@ -279,8 +281,14 @@ fn set_up_customer(name: Str) -> Customer {
   _ = member.patch("/records/{drill}", "\{\"values\":\{\"State\":\"{name} worn\",\"Price\":5}}")
   _ = new_record(member, equipment, "{name} saw", "\"State\":\"{name} lost\"")
   in_attic = "\{\"op\":\"one_of\",\"field\":\"Place\",\"values\":[\{\"id\":\"{attic}\"}]}"
-  view = new_view(member, equipment, in_attic)
-  _ = member.put("/views/{view}", "\{\"name\":\"{name} view\",\"filter\":[{in_attic}]}")
+
+  // It copies the first of these, which still work once it has renamed or converted a field.
+  for filter in ["", in_attic] {
+    view = new_view(member, equipment, filter)
+    replaced = member.put("/views/{view}", "\{\"name\":\"{name} view\",\"filter\":[{filter}]}")
+    expect replaced.status() == 200
+  }
+
   _ = member.post("/types/{equipment}/search", "\{\"filter\":[{in_attic}]}")
   _ = admin.post("/types/{equipment}/rules", `{"field":"Place"}`)
 
