@@ -364,7 +364,15 @@ fn named_cells(loaded: Loaded, request: Request, olds: [OldValue]) -> Set<Cell> 
     if request.read_as.has(kept.words) or is_retried { named.put(:set_aside(kept.words)) }
   }
 
-  for words in listed_aside(loaded.before) {
+  spec without_entries = named
+  listed = listed_aside(loaded.before)
+  for words in listed {
+    invariant every cell in named { is_named(cell, loaded, request) }
+    invariant every cell in without_entries { named.has(cell) }
+    invariant every done in listed {
+      _rest.has(done) or not request.read_as.has(done) or named.has(:set_aside(done))
+    }
+
     if request.read_as.has(words) { named.put(:set_aside(words)) }
   }
 
