@@ -1,5 +1,10 @@
 # Notes
 
+## Open questions about the spec
+1. Should `read_as` give a text of over 200 bytes? Rule 19 says that a cleanup can mend any view,
+   and it can name an entry of any length. But its new words still have that limit, so if a member
+   wrote a longer text by hand, the view has to be saved again, or the rule added again, with it.
+
 ## Rules that must always hold
 1. When I convert a field, each old value is either converted or kept word for word in the review
    list.
@@ -94,8 +99,8 @@ Records, views and rules
 - Texts are unique, and match `one_of`, only if they're exactly equal. `contains` ignores case. A
   choice can be sent in any equivalent spelling.
 - A pick list that was saved before marks counted as part of a letter may have equivalent choices.
-  They stay until a cleanup or a conversion names them. In a write, a filter or a cleanup, each
-  keeps the spellings that it had, and any other equivalent one goes to the first in byte order.
+  They stay until a cleanup names them, or the field is converted. In a write, a filter or a
+  cleanup, each keeps the spellings that it had, and any other goes to the first in byte order.
 - `contains` looks in a text, a choice's label or a linked record's current name, and never in
   waiting words. It doesn't treat equivalent spellings as the same, so "room-1" misses "Room 1".
 - A write is refused if it leaves a required field empty, unless the record already lacked it.

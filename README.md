@@ -144,7 +144,7 @@ then saves it. The proofs are about that plan, and not about loading or saving.
 **Proved,** of a conversion's plan:
 - The old values are just those that records hold, the field's choices, and those that a `one_of` or
   a `none_of` on the field names. Being a range's bound doesn't make a value one of them.
-- Each old value is either converted or kept word for word, and no record gains a value.
+- Each record's value is either converted or kept word for word, and no record gains a value.
 - A converted value is of the kind that was asked for. After any `read_as`, a text keeps its words,
   and a number or a date is what its words were read as. A choice is one that the plan creates, and
   a link points at a record that was loaded or that the plan creates.
@@ -171,9 +171,9 @@ then saves it. The proofs are about that plan, and not about loading or saving.
   became of the values that it listed before, or of the old values that passed its search or range.
 - A search or a range is never frozen into a list whose words alone are past a filter's quota. It's
   given up only if some of the entries that it needs already are.
-- A rewritten list still finds each record that its condition asked for, and a `none_of` still keeps out
-  each one that it excluded. Another record's answer changes only if its value was grouped with one
-  on the list, or both are set aside with the same words, even by different conversions.
+- A `none_of` still keeps out each record that it excluded. Under any list, a record that it didn't
+  pick out changes its answer only if its value was grouped with one on the list, or both are set
+  aside with the same words, even by different conversions.
 - The report lists each old value once, with how many records hold it and what the plan does with
   it. Its totals, refusals, duplicates and rewritten filters are the plan's, and that same plan is
   the one that's handed over to be saved.
@@ -185,8 +185,9 @@ then saves it. The proofs are about that plan, and not about loading or saving.
   `set_aside`, `date_order` and `decimal_mark` say.
 - The plan is refused for `bad_correction`, before anything else, just when words that `read_as`
   names would be set aside or left waiting. So a plan that's saved applies every correction.
-- A new value is of the field's kind, and no record is left with a choice that's gone. Words that are
-  the label of a choice that remains become that choice, even if an older build left its equivalent.
+- A new value is of the field's kind, and no record is left with a choice that's gone.
+- Words that are the label of a choice that remains become that choice, even if an older build left
+  an equivalent one beside it.
 - Unless it would go past its quota, each `one_of` or `none_of` on the field has just what became of
   its entries. Other conditions stay as they are, and nothing is frozen. Unless the plan is refused,
   a record that passed a `one_of` on the field still does, if its item wasn't dismissed.
@@ -272,8 +273,8 @@ get `filter_too_large` in about 4 seconds (test/broad_searches.py).
 **The limit that remains** is that each `contains` makes a pass or two over the field's words, and
 reads a text to its end if it finds nothing sooner. On 50,000 of the longest texts, 500 such
 searches add 7 to 15 seconds. If planning takes over 30 seconds or 1 GB, as it can with about 1,000
-of them, or with views that name millions of different values, the request gets 500. It has changed
-nothing, though its message says that it may have been done.
+of them, or with views that name millions of different values, the conversion gets 500. It has
+changed nothing, though its message says that it may have been done.
 
 Each copy of the server has 14 database connections for transactions, and an organization uses up to
 six. So three that are all busy can still make the others wait, unless `SQL_POOL` is raised.
