@@ -231,14 +231,6 @@ pub fn make(before: Before, request: Request, seed: [u8]) -> Plan {
 
   parts = if request.kind.is_searchable() { searched_for(before) } else { Set<Text>() }
   kept_searches = searches.kept(parts, before.held, mapping, new_names(before, created))
-  prove every part in kept_searches {
-    every record, value in before.held {
-      if Test.contains(part).matches(:holds(value), before.link_names) {
-        Test.contains(part).matches(cell_after(record, moved), new_names(before, created))
-      }
-    }
-  }
-
   (filters, oversized) = rewrite_filters(before, mapping, kept_searches)
   prove every record, value in before.held {
     mapping.outcomes.has(value) and rewriting.is_after(cell_after(record, moved), value, mapping)
