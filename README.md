@@ -50,8 +50,12 @@ api /fields/1/cleanups '{"read_as": {"???": "Room 1"}}'   # links the vise to th
 
 ## The API
 Callers send a bearer token, and a member's token decides their organization. A list is
-`{"items", "next"}`, and takes `?limit=` and `?after=` with the last `next`. A write takes an
-optional `idempotency-key` header. An error is `{"error", "code"?, "field"?}`.
+`{"items", "next"}`, and takes `?limit=` and `?after=` with the last `next`. Only the list of a
+type's fields isn't paged, so it always has them all. An error is `{"error", "code"?, "field"?}`.
+
+A write takes an optional `idempotency-key` header, so that it's safe to send again. The report of a
+conversion or a cleanup isn't stored, so a repeat of one that was saved gets 409 `already_done`
+without it.
 
 | Route | Who | Body |
 |-|-|-|
@@ -91,6 +95,9 @@ choice's label or a linked record's current name, ignoring case.
 - `date_order`, as `day_first` or `month_first`, for dates such as 3/4/2027
 - `decimal_mark`, as `point` for numbers such as 1,200.50, or `comma` for 1.200,50
 
+`read_as` and `set_aside` name old values by their exact words. Words that match nothing, or that
+are in both, get 400.
+
 Without a `decimal_mark`, a text that would be a different number with each mark, such as "1.200" or
 "1,200", is set aside as `ambiguous_number`, even if it was once a number. Any other is read as with
 `point`, so "12,50" is `not_a_number`. One mark serves for the whole conversion, so a field that
@@ -107,7 +114,7 @@ rules that are `rewritten`, and any `refusals`. A preview replies with just the 
 replies 201 or 409 with it in `report`. The first refusal is `bad_correction`, if anything that
 `read_as` names is in `wont_convert`, even if no record holds it. It's also refused for `duplicates`
 in a unique field, for `too_many_targets`, or with `filter_too_large` if the views and rules in
-`oversized` would go past their quota.
+`oversized` would go past their quota. Those have to be changed or deleted first.
 
 **A cleanup** names old values, and *waiting words*, which are those of the field's open review
 items. Each part is optional, and words that match nothing, or are in two parts, get 400:
