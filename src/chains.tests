@@ -2,7 +2,9 @@
 // the real server. It checks the spec's promises after each, using only what a client can see.
 import json { Json }
 import server/scenarios { TestClient }
-import ./scene { names_in, new_field, new_org, new_record, new_type, new_view, with_server }
+import ./scene {
+  add_rule, names_in, new_field, new_org, new_record, new_type, new_view, with_server,
+}
 
 with scenarios
 
@@ -140,8 +142,7 @@ test "no chain of conversions loses a value or breaks a view" {
     // Rules are evaluated apart from views, so this one has to agree with its twin.
     has_digit = `{"op":"contains","field":"Place","value":"1"}`
     twin = new_view(ann, 1, has_digit)
-    expect ann.post("/types/1/rules", "\{\"field\":\"Serial\",\"when\":[{has_digit}]}").status()
-      == 201
+    add_rule(ann, "Serial", has_digit)
 
     var kind = Target.text, views: List<Int> = [twin]
     for target in chain {

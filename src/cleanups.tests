@@ -1,36 +1,17 @@
 import json
 import server/scenarios { Reply, TestClient }
 import ./scene {
-  link_to, names_in, new_field, new_link_field, new_member, new_org, new_record, new_type, new_view,
-  with_server,
+  add_choice, add_records, add_rule, convert, link_to, names_in, new_field, new_link_field,
+  new_member, new_org, new_record, new_type, new_view, request_conversion, stock, with_server,
 }
 
 with scenarios
-
-// Type 1 is Equipment, and its field 1 has this name and kind. Returns the ids of its records,
-// which are named A, B and so on.
-fn stock(ann: TestClient, name: Str, kind: Str, texts: [Str]) -> List<Text> {
-  body = json.object().put("name", name).put("kind", kind).finish()
-  _ = new_field(ann, new_type(ann, "Equipment"), body)
-  List.filled_by(texts.size, at => {
-    if kind == "choice" { add_choice(ann, texts[at]) }
-    new_record(ann, 1, "{Char(u8('A' + at))}", "\"{name}\":{json.quote(texts[at])}")
-  })
-}
-
-fn add_choice(ann: TestClient, label: Str) {
-  _ = ann.post("/fields/1/choices", json.object().put("label", label).finish())
-}
-
-fn convert(ann: TestClient, body: Str) {
-  expect ann.post("/fields/1/conversions", body).status() == 201
-}
 
 test "a preview covers just the named words, and lists them once even if they're also waiting" {
   with_server(() => {
     ann = new_org("ann")
     _ = stock(ann, "Price", "text", ["1.125", "1.1250", "5", "6", "n/a"])
-    convert(ann, `{"kind":"number"}`)
+    _ = convert(ann, `{"kind":"number"}`)
     _ = new_view(ann, 1, `{"op":"one_of","field":"Price","values":[5]}`)
     _ = new_view(ann, 1, `{"op":"one_of","field":"Price","values":[6]}`)
 
@@ -128,7 +109,7 @@ test "retry reads waiting words again, but not old values or those that were req
   with_server(() => {
     ann = new_org("ann")
     _ = stock(ann, "Price", "text", ["300", "1.1250", "$300", "$300", "1.125", "n/a", "7"])
-    convert(ann, `{"kind":"number","set_aside":["7"]}`)
+    _ = convert(ann, `{"kind":"number","set_aside":["7"]}`)
     _ = new_view(ann, 1, `{"op":"one_of","field":"Price","values":[{"set_aside":"$300"}]}`)
     range = `{"op":"at_least","field":"Price","value":1000}`
     _ = new_view(ann, 1, range)
@@ -158,8 +139,8 @@ test "words that still can't be read keep their item, which gets the new reason"
   with_server(() => {
     ann = new_org("ann")
     ids = stock(ann, "Due", "text", ["3/4/2027", "3/4/26"])
-    convert(ann, `{"kind":"number"}`)
-    convert(ann, `{"kind":"date"}`)
+    _ = convert(ann, `{"kind":"number"}`)
+    _ = convert(ann, `{"kind":"date"}`)
     item = ann.get("/records/{ids[1]}").int_at("set_aside.0.id")
 
     expect_bad_correction(ann, `{"read_as":{"3/4/26":"3/4/2026"}}`, "3/4/26", "ambiguous_date")
@@ -171,7 +152,7 @@ test "words that still can't be read keep their item, which gets the new reason"
     expect values_of(ann, "Due") == `"2027-03-04" -`
     expect items(ann, "open") == ["B: 3/4/26 (not_a_date)"]
 
-    convert(ann, `{"kind":"text"}`)
+    _ = convert(ann, `{"kind":"text"}`)
     expect request_cleanup(ann, `{"retry":true}`).status() == 201
     expect values_of(ann, "Due") == `"2027-03-04" "3/4/26"` and items(ann, "open") == []
     listed = ann.get("/fields/1/conversions")
@@ -187,18 +168,13 @@ test "links are moved by their records' names, and those records stay" {
     (equipment, places) = (new_type(ann, "Equipment"), new_type(ann, "Places"))
     _ = new_link_field(ann, equipment, "Place", places)
     _ = new_field(ann, equipment, `{"name":"Serial","kind":"text"}`)
-    place_ids = ["Warehouse", "WH", "Annx", "Old", "TBD", "Lab", "Lab"].map(
-      name => new_record(ann, places, name)
-    )
-    ids = List.filled_by(7, at => {
-      new_record(ann, equipment, "{Char(u8('A' + at))}", link_to("Place", place_ids[at]))
-    })
+    ids = add_records(ann, ["Warehouse", "WH", "Annx", "Old", "TBD", "Lab", "Lab"])
+    place_ids = ids.map(id => ann.get("/records/{id}").text_at("values.Place.id"))
 
     expect ann.patch("/records/{ids[0]}", `{"values":{"Serial":"S1"}}`).status() == 200
     in_warehouse =
       "\{\"op\":\"one_of\",\"field\":\"Place\",\"values\":[\{\"id\":\"{place_ids[0]}\"}]}"
-    expect ann.post("/types/1/rules", "\{\"field\":\"Serial\",\"when\":[{in_warehouse}]}").status()
-      == 201
+    add_rule(ann, "Serial", in_warehouse)
 
     expect_bad_correction(
       ann,
@@ -231,11 +207,10 @@ test "a frozen rule follows a value that's set aside and brought back, and stays
     ann = new_org("ann")
     _ = stock(ann, "Place", "text", ["Rm 1", "Attic"])
     _ = new_field(ann, 1, `{"name":"Serial","kind":"text"}`)
-    rule = `{"field":"Serial","when":[{"op":"contains","field":"Place","value":"rm"}]}`
-    expect ann.post("/types/1/rules", rule).status() == 201
+    add_rule(ann, "Serial", `{"op":"contains","field":"Place","value":"rm"}`)
 
     // The search would lose its record, so this freezes it.
-    convert(ann, `{"kind":"choice","read_as":{"Rm 1":"Room 1"}}`)
+    _ = convert(ann, `{"kind":"choice","read_as":{"Rm 1":"Room 1"}}`)
 
     for (request, listed) in [
       (`{"set_aside":["Room 1"]}`, `[{"set_aside":"Room 1"}]`),
@@ -280,7 +255,7 @@ test "it refuses a conversion too, and a cleanup that would leave its words wait
     ann = new_org("ann")
     _ = stock(ann, "Price", "text", ["1125", "n/a"])
     corrected = `"kind":"number","read_as":{"1125":"1.125"}`
-    refused = ann.post("/fields/1/conversions", "\{{corrected}}")
+    refused = request_conversion(ann, "\{{corrected}}")
     expect refused.status() == 409 and refused.text_at("code") == "bad_correction"
     expect ann.get("/types/1/fields").text_at("items.0.kind") == "text"
     for path in ["/fields/1/conversion-preview", "/fields/1/conversions"] {
@@ -288,7 +263,7 @@ test "it refuses a conversion too, and a cleanup that would leave its words wait
       expect in_both.status() == 400 and in_both.text_at("field") == "set_aside"
     }
 
-    convert(ann, "\{{corrected},\"decimal_mark\":\"point\"}")
+    _ = convert(ann, "\{{corrected},\"decimal_mark\":\"point\"}")
     expect values_of(ann, "Price") == "1.125 -"
     expect_bad_correction(ann, `{"read_as":{"n/a":"none"}}`, "n/a", "not_a_number")
     expect request_cleanup(ann, `{"retry":true}`).status() == 201
@@ -324,7 +299,7 @@ test "a cleanup mends a view and a rule whose item was settled by hand" {
     is_dear = `{"op":"one_of","field":"Price","values":["1,200"]}`
     _ = new_view(ann, 1, is_dear)
     add_rule(ann, "Serial", is_dear)
-    convert(ann, `{"kind":"number"}`)
+    _ = convert(ann, `{"kind":"number"}`)
     bo = new_member(ann, "bo")
     expect bo.patch("/records/{ids[0]}", `{"values":{"Price":1200}}`).status() == 200
     expect ann.get("/views/1").json_at("filter.0.values") == `[{"set_aside":"1,200"}]`
@@ -382,7 +357,7 @@ test "words can't be dismissed while a record needs them to fill a required fiel
   with_server(() => {
     ann = new_org("ann")
     ids = stock(ann, "Price", "text", ["n/a", "n/a"])
-    convert(ann, `{"kind":"number"}`)
+    _ = convert(ann, `{"kind":"number"}`)
     _ = new_field(ann, 1, `{"name":"Status","kind":"text"}`)
     retired = `{"values":{"Status":"Retired"}}`
     expect ann.patch("/records/{ids[0]}", `{"values":{"Status":"Active"}}`).status() == 200
@@ -400,10 +375,6 @@ test "words can't be dismissed while a record needs them to fill a required fiel
     expect reply.status() == 201 and reply.int_at("report.dismissed") == 2
     expect values_of(ann, "Price") == "- -" and items(ann, "dismissed") == both
   })
-}
-
-fn add_rule(ann: TestClient, field: Str, when: Str) {
-  expect ann.post("/types/1/rules", "\{\"field\":\"{field}\",\"when\":[{when}]}").status() == 201
 }
 
 const is_unpriced: Text = `{"op":"one_of","field":"Price","values":[null]}`
@@ -429,7 +400,7 @@ test "dismissing is refused for any field that a record would newly lack, as it 
     }
 
     _ = ann.patch("/records/{ids[0]}", `{"values":{"Due":"soon","Notes":"Dented"}}`)
-    convert(ann, `{"kind":"number"}`)
+    _ = convert(ann, `{"kind":"number"}`)
     expect ann.post("/fields/2/conversions", `{"kind":"date"}`).status() == 201
     for (field, when) in its_rules { add_rule(ann, field, when) }
 
@@ -449,7 +420,7 @@ test "a cleanup takes an administrator, and words that each match something in j
     (ann, rival) = (new_org("ann"), new_org("rival"))
     bo = new_member(ann, "bo")
     _ = stock(ann, "Price", "text", ["5", "n/a"])
-    converted = ann.post("/fields/1/conversions", `{"kind":"number"}`)
+    converted = request_conversion(ann, `{"kind":"number"}`)
     expect not converted.contains("dismissed") and not converted.contains("would_lack")
     for path in ["/fields/1/cleanup-preview", "/fields/1/cleanups"] {
       for request in [

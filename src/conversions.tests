@@ -1,25 +1,16 @@
-import server/scenarios { Reply, TestClient }
+import server/scenarios { TestClient }
 import ./scene {
-  names_in, new_field, new_member, new_org, new_record, new_type, new_view, with_server,
+  add_rule, names_in, new_field, new_member, new_org, new_record, new_type, new_view,
+  request_conversion, stock, with_server,
 }
 
 with scenarios
-
-// Type 1 is Equipment, whose field 1 is a text called Place. Returns the ids of its records, which
-// are named A, B and so on.
-fn stock_office(ann: TestClient, places: [Str]) -> List<Text> {
-  equipment = new_type(ann, "Equipment")
-  _ = new_field(ann, equipment, `{"name":"Place","kind":"text"}`)
-  List.filled_by(places.size, at => {
-    new_record(ann, equipment, "{Char(u8('A' + at))}", "\"Place\":{json.quote(places[at])}")
-  })
-}
 
 test "a preview lists the groups and the values that won't convert, and changes nothing" {
   with_server(() => {
     ann = new_org("ann")
     bo = new_member(ann, "bo")
-    ids = stock_office(ann, ["Room 1", "room-1", "Room 1", "???"])
+    ids = stock(ann, "Place", "text", ["Room 1", "room-1", "Room 1", "???"])
     _ = new_view(bo, 1, `{"op":"one_of","field":"Place","values":["Cellar"]}`)
 
     request = `{"kind":"choice","set_aside":["???"]}`
@@ -41,7 +32,7 @@ test "a preview lists the groups and the values that won't convert, and changes 
 test "a field can't be converted to what it is, or to a link into another organization" {
   with_server(() => {
     ann = new_org("ann")
-    _ = stock_office(ann, ["Vault"])
+    _ = stock(ann, "Place", "text", ["Vault"])
     theirs = new_type(new_org("rival"), "Places")
     expect ann.post("/fields/1/conversion-preview", `{"kind":"text"}`).status() == 409
     to_theirs = "\{\"kind\":\"link\",\"links_to\":{theirs}}"
@@ -52,26 +43,22 @@ test "a field can't be converted to what it is, or to a link into another organi
 test "a preview doesn't promise a correction that can't be stored" {
   with_server(() => {
     ann = new_org("ann")
-    _ = stock_office(ann, ["Vault"])
+    _ = stock(ann, "Place", "text", ["Vault"])
     request = `{"kind":"choice","read_as":{"Vault":"a\u0000b"}}`
     expect ann.post("/fields/1/conversion-preview", request).status() == 400
   })
-}
-
-fn request_conversion(ann: TestClient, body: Str) -> Reply {
-  ann.post("/fields/1/conversions", body)
 }
 
 test "free text becomes a pick list and then a link, and a view and a rule follow it" {
   with_server(() => {
     ann = new_org("ann")
     bo = new_member(ann, "bo")
-    ids = stock_office(ann, ["Warehouse", "warehouse ", "WH", "Attic", " ??? "])
+    ids = stock(ann, "Place", "text", ["Warehouse", "warehouse ", "WH", "Attic", " ??? "])
     _ = new_field(ann, 1, `{"name":"Serial","kind":"text"}`)
     in_warehouse = `{"op":"one_of","field":"Place","values":["WH"]}`
     exact = new_view(bo, 1, in_warehouse)
     search = new_view(bo, 1, `{"op":"contains","field":"Place","value":"att"}`)
-    _ = ann.post("/types/1/rules", "\{\"field\":\"Serial\",\"when\":[{in_warehouse}]}")
+    add_rule(ann, "Serial", in_warehouse)
 
     to_choice = `{"kind":"choice","read_as":{"WH":"Warehouse"},"set_aside":[" ??? "]}`
     previewed = ann.post("/fields/1/conversion-preview", to_choice)
@@ -107,7 +94,7 @@ test "free text becomes a pick list and then a link, and a view and a rule follo
 test "a conversion that would make duplicates in a unique field is refused, and names them" {
   with_server(() => {
     ann = new_org("ann")
-    ids = stock_office(ann, ["1200", "1,200.0", "7"])
+    ids = stock(ann, "Place", "text", ["1200", "1,200.0", "7"])
     _ = ann.patch("/fields/1", `{"is_unique":true}`)
 
     refused = request_conversion(ann, `{"kind":"number"}`)
@@ -133,7 +120,7 @@ test "a full stop or a hyphen after a letter's dot, vowel sign or tone mark does
 
   with_server(() => {
     ann = new_org("ann")
-    _ = stock_office(ann, [one, other])
+    _ = stock(ann, "Place", "text", [one, other])
     expect ann.patch("/fields/1", `{"is_unique":true}`).status() == 204
     refused = request_conversion(ann, `{"kind":"choice"}`)
     expect refused.status() == 409 and refused.text_at("code") == "duplicates"
@@ -143,7 +130,7 @@ test "a full stop or a hyphen after a letter's dot, vowel sign or tone mark does
 test "a conversion to a link ignores another organization's record of the same name" {
   with_server(() => {
     (ann, rival) = (new_org("ann"), new_org("rival"))
-    ids = stock_office(ann, ["Vault"])
+    ids = stock(ann, "Place", "text", ["Vault"])
     vault = new_record(rival, new_type(rival, "Places"), "Vault")
     places = new_type(ann, "Places")
     expect request_conversion(ann, "\{\"kind\":\"link\",\"links_to\":{places}}").status() == 201
@@ -170,7 +157,7 @@ test "a view or a rule is marked frozen once a search or a range in it has becom
     _ = new_field(ann, equipment, `{"name":"Notes","kind":"text"}`)
     filter = "\{\"field\":\"Size\",{condition}}," + `{"field":"Notes","op":"contains","value":"x"}`
     _ = new_view(ann, equipment, filter)
-    expect ann.post("/types/1/rules", "\{\"field\":\"Notes\",\"when\":[{filter}]}").status() == 201
+    add_rule(ann, "Notes", filter)
 
     expect request_conversion(ann, "\{\"kind\":\"{new_kind}\"}").json_at("report.rewritten")
       == "[\{\"kind\":\"rule\",\"id\":1,\"is_frozen\":{freezes}},"
@@ -210,7 +197,7 @@ const mixed_prices: [Str] = [
 test "a text that could be either of two numbers is set aside, and keeps its words" {
   with_server(() => {
     ann = new_org("ann")
-    ids = stock_office(ann, mixed_prices)
+    ids = stock(ann, "Place", "text", mixed_prices)
     previewed = ann.post("/fields/1/conversion-preview", `{"kind":"number"}`)
     expect request_conversion(ann, `{"kind":"number"}`).json_at("report") == previewed.body
     expect places_of(ann, ids[..3])
@@ -225,7 +212,7 @@ test "a text that could be either of two numbers is set aside, and keeps its wor
 test "with a decimal point, a comma only separates thousands" {
   with_server(() => {
     ann = new_org("ann")
-    ids = stock_office(ann, mixed_prices)
+    ids = stock(ann, "Place", "text", mixed_prices)
     expect request_conversion(ann, `{"kind":"number","decimal_mark":"point"}`).status() == 201
     expect places_of(ann, ids[..3]) == ["1.2", "1200", "-12.345"]
     expect places_of(ann, ids[3..])
@@ -236,7 +223,7 @@ test "with a decimal point, a comma only separates thousands" {
 test "with a decimal comma, a point only separates thousands" {
   with_server(() => {
     ann = new_org("ann")
-    ids = stock_office(ann, [
+    ids = stock(ann, "Place", "text", [
       "1.200", "1,200", "12,50", "-1.200,50", ",5", "1.200.000", "1.5", "0.125", "1,200.50",
     ])
 
@@ -256,7 +243,7 @@ test "with a decimal comma, a point only separates thousands" {
 test "an unknown decimal mark gets 400, whatever the new kind" {
   with_server(() => {
     ann = new_org("ann")
-    _ = stock_office(ann, ["1.200"])
+    _ = stock(ann, "Place", "text", ["1.200"])
     for route in ["conversion-preview", "conversions"] {
       for kind in ["number", "choice"] {
         for mark in [`"dot"`, `"Point"`, `","`, `""`, "1", "true", `["comma"]`] {
@@ -271,7 +258,7 @@ test "an unknown decimal mark gets 400, whatever the new kind" {
 test "a decimal mark has no effect on a conversion to another kind" {
   with_server(() => {
     ann = new_org("ann")
-    _ = stock_office(ann, ["1.200", "1,200", "1200", "14.03.2027"])
+    _ = stock(ann, "Place", "text", ["1.200", "1,200", "1200", "14.03.2027"])
     for kind in [`"kind":"date"`, `"kind":"choice"`, `"kind":"link","links_to":1`] {
       plain = ann.post("/fields/1/conversion-preview", "\{{kind}}")
       expect plain.status() == 200
@@ -286,7 +273,7 @@ test "a decimal mark has no effect on a conversion to another kind" {
 test "the decimal mark decides what's a duplicate, and a view follows a doubtful number aside" {
   with_server(() => {
     ann = new_org("ann")
-    ids = stock_office(ann, ["1.200", "1200"])
+    ids = stock(ann, "Place", "text", ["1.200", "1200"])
     expect ann.patch("/fields/1", `{"is_unique":true}`).status() == 204
     _ = new_view(ann, 1, `{"op":"one_of","field":"Place","values":["1.200"]}`)
 
@@ -305,7 +292,7 @@ test "the decimal mark decides what's a duplicate, and a view follows a doubtful
 test "a correction is read with the same decimal mark as the rest" {
   with_server(() => {
     ann = new_org("ann")
-    ids = stock_office(ann, ["$1,200"])
+    ids = stock(ann, "Place", "text", ["$1,200"])
     request = `"kind":"number","read_as":{"$1,200":"1,200"}`
     expect ann.post("/fields/1/conversion-preview", "\{{request}}").json_at("wont_convert")
       == `[{"words":"$1,200","records":1,"reason":"ambiguous_number"}]`
@@ -412,8 +399,7 @@ test "a range that no old value passes is frozen into an empty list" {
     _ = new_field(ann, new_type(ann, "Equipment"), `{"name":"Due","kind":"date"}`)
     _ = new_field(ann, 1, `{"name":"Serial","kind":"text"}`)
     _ = new_record(ann, 1, "Drill", `"Due":"2027-03-01"`)
-    rule = `{"field":"Serial","when":[{"op":"at_least","field":"Due","value":"2028-01-01"}]}`
-    expect ann.post("/types/1/rules", rule).status() == 201
+    add_rule(ann, "Serial", `{"op":"at_least","field":"Due","value":"2028-01-01"}`)
 
     reply = request_conversion(ann, `{"kind":"choice"}`)
     expect reply.json_at("report.rewritten") == `[{"kind":"rule","id":1,"is_frozen":true}]`

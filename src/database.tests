@@ -3,7 +3,8 @@ import sql
 import server/scenarios { TestClient }
 import server/test_db
 import ./scene {
-  link_to, new_field, new_link_field, new_org, new_record, new_type, new_view, with_server,
+  add_rule, link_to, new_field, new_link_field, new_org, new_record, new_type, new_view,
+  with_server,
 }
 
 with scenarios
@@ -187,10 +188,7 @@ fn save_filter(ann: TestClient, holder: Holder, condition: Str) {
   _ = new_field(ann, 1, `{"name":"Notes","kind":"text"}`)
   match holder {
     :view => _ = new_view(ann, 1, condition)
-    :rule => {
-      rule = "\{\"field\":\"Notes\",\"when\":[{condition}]}"
-      expect ann.post("/types/1/rules", rule).status() == 201
-    }
+    :rule => add_rule(ann, "Notes", condition)
   }
 }
 

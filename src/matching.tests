@@ -5,7 +5,9 @@ import random
 import uuid
 import server/scenarios { TestClient }
 import ./conditions { Cell, Condition, Filter, Test }
-import ./scene { names_in, new_field, new_org, new_record, new_type, new_view, with_server }
+import ./scene {
+  add_rule, names_in, new_field, new_org, new_record, new_type, new_view, with_server,
+}
 import ./values { Kind, LinkNames, Number, Value }
 
 with scenarios
@@ -250,7 +252,7 @@ test "saved views and rules agree with the proved conditions" (
     // A rule's list comes from SQL, and a record's `missing` from the cells that the server loads.
     when = office.draw_filter(edit rng)
     _ = new_field(ann, 1, `{"name":"Serial","kind":"text"}`)
-    _ = ann.post("/types/1/rules", "\{\"field\":\"Serial\",\"when\":[{filter_json(when)}]}")
+    add_rule(ann, "Serial", filter_json(when))
     expect names_in(ann.get("/rules/1/records")) == office.names_that_pass(when)
     for record in office.records {
       expect ann.get("/records/{record.id}").int_at("missing.size")

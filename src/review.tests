@@ -1,5 +1,7 @@
 import server/scenarios { TestClient }
-import ./scene { names_in, new_field, new_org, new_record, new_type, new_view, with_server }
+import ./scene {
+  add_rule, names_in, new_field, new_org, new_record, new_type, new_view, with_server,
+}
 
 with scenarios
 
@@ -77,7 +79,7 @@ test "views still find a value that's set aside, even after another conversion" 
 test "a value that's set aside fills a required field, so it can't just be dismissed" {
   with_server(() => {
     ann = new_org("ann")
-    (_, vise) = convert_prices(ann, () => { _ = ann.post("/types/1/rules", `{"field":"Price"}`) })
+    (_, vise) = convert_prices(ann, () => add_rule(ann, "Price"))
     expect names_in(ann.get("/rules/1/records")) == "Wrench"
     expect ann.get("/records/{vise}").json_at("missing") == "[]"
 

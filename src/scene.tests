@@ -81,6 +81,56 @@ pub fn new_view(member: TestClient, type_id: Int, filter: Str) -> Int {
   member.post("/types/{type_id}/views", "\{\"name\":\"View\",\"filter\":[{filter}]}").int_at("id")
 }
 
+// ## The first type, and its first field
+
+// Adds type 1, Equipment, whose field 1 has this name and kind. Then it calls `add_records`.
+pub fn stock(admin: TestClient, field: Str, kind: Str, words: [Str]) -> List<Text> {
+  body = json.object().put("name", field).put("kind", kind).finish()
+  _ = new_field(admin, new_type(admin, "Equipment"), body)
+  add_records(admin, words)
+}
+
+// Adds records named A, B and so on, which have these words in field 1, and returns their ids. A
+// pick list gets a choice for each different label, and each link gets a record of its own.
+pub fn add_records(admin: TestClient, words: [Str]) -> List<Text> {
+  listed = admin.get("/types/1/fields")
+  (field, kind) = (listed.text_at("items.0.name"), listed.text_at("items.0.kind"))
+  List.filled_by(words.size, at => {
+    if kind == "choice" and not words[..at].has(words[at]) { add_choice(admin, words[at]) }
+    value = if kind == "link" {
+      link_to(field, new_record(admin, listed.int_at("items.0.links_to"), words[at]))
+    } else {
+      "\"{field}\":{json.quote(words[at])}"
+    }
+
+    new_record(admin, 1, "{Char(u8('A' + at))}", value)
+  })
+}
+
+pub fn add_choice(admin: TestClient, label: Str) {
+  body = json.object().put("label", label).finish()
+  expect admin.post("/fields/1/choices", body).status() == 201
+}
+
+// `when` is the inside of a JSON list of conditions.
+pub fn add_rule(admin: TestClient, required: Str, when: Str = "") {
+  body = "\{\"field\":\"{required}\",\"when\":[{when}]}"
+  expect admin.post("/types/1/rules", body).status() == 201
+}
+
+pub fn request_conversion(admin: TestClient, body: Str) -> Reply {
+  admin.post("/fields/1/conversions", body)
+}
+
+// This one has to be saved.
+pub fn convert(admin: TestClient, body: Str) -> Reply {
+  reply = request_conversion(admin, body)
+  expect reply.status() == 201
+  reply
+}
+
+// ## Timing
+
 // Holds up the requests that need this statement's lock, as a long conversion would.
 pub fn holding_lock(statement: Sql, time: Duration) {
   with db.Pool = db.new_pool(), db.Db = test_db.of_scene() {

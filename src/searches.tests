@@ -3,8 +3,8 @@ import json
 import tasks
 import server/scenarios { Reply, TestClient }
 import ./scene {
-  link_to, named, names_in, new_member, new_field, new_link_field, new_org, new_record, new_type,
-  new_view, with_server,
+  add_choice, add_records, add_rule, convert, link_to, named, names_in, new_field, new_link_field,
+  new_member, new_org, new_record, new_type, new_view, with_server,
 }
 
 with scenarios
@@ -23,25 +23,6 @@ fn new_office(kind: Str) -> TestClient {
   ann
 }
 
-// Adds a record in each location, named A, B and so on, and returns their ids.
-fn stock(ann: TestClient, locations: [Str]) -> List<Text> {
-  kind = ann.get("/types/1/fields").text_at("items.0.kind")
-  List.filled_by(locations.size, at => {
-    if kind == "choice" { add_choice(ann, locations[at]) }
-    location = if kind == "link" {
-      link_to("Location", new_record(ann, 2, locations[at]))
-    } else {
-      "\"Location\":{json.quote(locations[at])}"
-    }
-
-    new_record(ann, 1, "{Char(u8('A' + at))}", location)
-  })
-}
-
-fn add_choice(ann: TestClient, label: Str) {
-  expect ann.post("/fields/1/choices", json.object().put("label", label).finish()).status() == 201
-}
-
 fn containing(part: Str) -> Text {
   json.object().put("op", "contains").put("field", "Location").put("value", part).finish()
 }
@@ -53,22 +34,15 @@ fn search(ann: TestClient, part: Str) -> Reply {
 // Adds view 1, and rule 1, which requires this field of the same records.
 fn save_search(ann: TestClient, part: Str, required: Str = "Serial") {
   _ = new_view(ann, 1, containing(part))
-  rule = "\{\"field\":\"{required}\",\"when\":[{containing(part)}]}"
-  expect ann.post("/types/1/rules", rule).status() == 201
+  add_rule(ann, required, containing(part))
 }
 
 fn shown(ann: TestClient) -> Text { names_in(ann.get("/views/1/records")) }
 
-fn convert(ann: TestClient, body: Str) -> Reply {
-  reply = ann.post("/fields/1/conversions", body)
-  expect reply.status() == 201
-  reply
-}
-
 test "a search of a pick list covers choices that are added later" {
   with_server(() => {
     ann = new_office("choice")
-    _ = stock(ann, ["Room 1", "Storeroom", "Lab"])
+    _ = add_records(ann, ["Room 1", "Storeroom", "Lab"])
     _ = new_record(ann, 1, "D")
     expect names_in(search(ann, "ROOM")) == "A B"
 
@@ -148,7 +122,7 @@ test "whatever the kind, a search is for a text, which needn't be a label or a n
   kind = each("text", "choice", "link")
   with_server(() => {
     ann = new_office(kind)
-    ids = stock(ann, ["Room 1"])
+    ids = add_records(ann, ["Room 1"])
     expect search(ann, "x".repeat(1000)).int_at("items.size") == 0
     expect search(ann, "room-1").int_at("items.size") == 0
     for value in [`" "`, "1", "null", "\{\"id\":\"{ids[0]}\"}", json.quote("x".repeat(1001))] {
@@ -163,7 +137,7 @@ test "a conversion to a number freezes a search of any kind, and it stays frozen
   kind = each("text", "choice", "link")
   with_server(() => {
     ann = new_office(kind)
-    _ = stock(ann, ["101", "102", "205"])
+    _ = add_records(ann, ["101", "102", "205"])
     _ = new_view(ann, 1, containing("10"))
     expect convert(ann, `{"kind":"number"}`).json_at("report.rewritten.0.is_frozen") == "true"
     expect ann.get("/views/1").json_at("filter")
@@ -181,7 +155,7 @@ test "a cleanup leaves a search as it is, and a dismissal is judged by it" {
   kind = each("choice", "link")
   with_server(() => {
     ann = new_office(kind)
-    ids = stock(ann, ["Room 1", "Rm 5"])
+    ids = add_records(ann, ["Room 1", "Rm 5"])
     price = new_field(ann, 1, `{"name":"Price","kind":"text"}`)
     expect ann.patch("/records/{ids[0]}", `{"values":{"Price":"5"}}`).status() == 200
     expect ann.patch("/records/{ids[1]}", `{"values":{"Price":"n/a"}}`).status() == 200
@@ -229,7 +203,7 @@ fn is_frozen_by(ann: TestClient, body: Str) -> Bool {
 test "a search is kept through a pick list, a link and a text" {
   with_server(() => {
     ann = new_office("text")
-    _ = stock(ann, ["Room 1", "room-1", "Lab"])
+    _ = add_records(ann, ["Room 1", "room-1", "Lab"])
     save_search(ann, "room")
     for body in [`{"kind":"choice"}`, to_link, `{"kind":"text"}`] {
       expect not is_frozen_by(ann, body)
@@ -258,7 +232,7 @@ test "a search is frozen just if keeping it would lose a record, or gain one tha
 
   with_server(() => {
     ann = new_office("text")
-    _ = stock(ann, ["Room 1", "room-1", "Room ?", "Rm 5", "Old  lab"])
+    _ = add_records(ann, ["Room 1", "room-1", "Room ?", "Rm 5", "Old  lab"])
     save_search(ann, part)
     _ = new_view(ann, 1, `{"op":"one_of","field":"Location","values":["Roomm"]}`)
     reply = convert(ann, "\{{kind},{more}}")
@@ -277,7 +251,7 @@ test "a search that's kept has to suit the places that there already are" {
 
   with_server(() => {
     ann = new_office("text")
-    _ = stock(ann, ["Room 1", "Lab"])
+    _ = add_records(ann, ["Room 1", "Lab"])
     for name in places { _ = new_record(ann, 2, name) }
     save_search(ann, "room 1")
     expect is_frozen_by(ann, to_link) == is_frozen
@@ -288,7 +262,7 @@ test "a search that's kept has to suit the places that there already are" {
 test "each search is kept or frozen by itself, and a frozen view stays marked" {
   with_server(() => {
     ann = new_office("text")
-    _ = stock(ann, ["Room 1", "Room ?", "Lab 1"])
+    _ = add_records(ann, ["Room 1", "Room ?", "Lab 1"])
     _ = new_view(ann, 1, "{containing("room")},{containing("1")}")
     _ = convert(ann, `{"kind":"choice","set_aside":["Room ?"]}`)
     expect convert(ann, to_link).json_at("report.rewritten.0.is_frozen") == "false"
@@ -312,7 +286,7 @@ test "a search is frozen if grouping would take a record out of it" {
 
   with_server(() => {
     ann = new_office("text")
-    _ = stock(ann, locations.map(location => location[..]))
+    _ = add_records(ann, locations.map(location => location[..]))
     save_search(ann, part)
     expect is_frozen_by(ann, body)
     expect ann.get("/views/1").json_at("filter.0.values") == "[\"{label}\"]"
@@ -323,7 +297,7 @@ test "a search is frozen if grouping would take a record out of it" {
 test "a spelling that only another view names doesn't let a search lose its records" {
   with_server(() => {
     ann = new_office("text")
-    _ = stock(ann, ["Room 1", "Room 1", "Room 1"])
+    _ = add_records(ann, ["Room 1", "Room 1", "Room 1"])
     _ = new_record(ann, 2, "Room-1")
     save_search(ann, "room 1")
     _ = new_view(ann, 1, `{"op":"one_of","field":"Location","values":["Room-1"]}`)
@@ -335,7 +309,7 @@ test "a spelling that only another view names doesn't let a search lose its reco
 test "a search is kept if grouping only brings records into it" {
   with_server(() => {
     ann = new_office("text")
-    _ = stock(ann, ["Room 5", "Rm 5"])
+    _ = add_records(ann, ["Room 5", "Rm 5"])
     save_search(ann, "room")
     expect not is_frozen_by(ann, `{"kind":"choice","read_as":{"Rm 5":"Room 5"}}`)
     expect shown(ann) == "A B"
