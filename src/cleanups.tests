@@ -447,3 +447,58 @@ test "a cleanup takes an administrator, and words that each match something in j
     expect values_of(ann, "Price") == "5 -" and items(ann, "open") == ["B: n/a (not_a_number)"]
   })
 }
+
+// ## Beside conversions
+
+test "a conversion and a cleanup give their refusals in the same order" {
+  with_server(() => {
+    ann = new_org("ann")
+    ids = stock(ann, "Price", "text", ["1", "1.0", "n/a", "tbd"])
+    expect ann.patch("/fields/1", `{"is_unique":true}`).status() == 204
+    refused = request_conversion(ann, `{"kind":"number","read_as":{"n/a":"none"}}`)
+    expect refused.status() == 409
+    expect refused.json_at("report.refusals") == `["bad_correction","duplicates"]`
+
+    _ = convert(ann, `{"kind":"number","set_aside":["1.0"]}`)
+    add_rule(ann, "Price")
+    reply = request_cleanup(ann, `{"read_as":{"n/a":"none","1.0":"1"},"dismiss":["tbd"]}`)
+    expect reply.status() == 409
+    expect reply.json_at("report.refusals") == `["bad_correction","duplicates","required"]`
+    expect reply.json_at("report.would_lack") == json.encode(ids[3..])
+  })
+}
+
+test "each has its own message for unknown words, and they share one for words in two parts" {
+  with_server(() => {
+    ann = new_org("ann")
+    _ = stock(ann, "Place", "text", ["a"])
+    (unknown, twice) = (`"set_aside":["b"]`, `"read_as":{"a":"c"},"set_aside":["a"]`)
+    for (route, parts, message) in [
+      ("conversions", "\"kind\":\"choice\",{unknown}", "names a value that the field doesn't have"),
+      ("cleanups", "{unknown}", "has words that match nothing that it can name"),
+      ("conversions", "\"kind\":\"choice\",{twice}", "has words that are in another part too"),
+      ("cleanups", "{twice}", "has words that are in another part too"),
+    ] {
+      reply = ann.post("/fields/1/{route}", "\{{parts}}")
+      expect reply.status() == 400 and reply.text_at("error") == "set_aside: {message}"
+    }
+  })
+}
+
+test "only a cleanup mends an entry, which may be of any length, and it gives up to 200 bytes" {
+  with_server(() => {
+    ann = new_org("ann")
+    _ = stock(ann, "Notes", "text", [])
+    (long, fits) = ("x".repeat(300), "y".repeat(200))
+    entry = "\{\"set_aside\":\"{long}\"}"
+    _ = new_view(ann, 1, "\{\"op\":\"one_of\",\"field\":\"Notes\",\"values\":[{entry}]}")
+
+    mend = "\"read_as\":\{\"{long}\":\"{fits}\"}"
+    expect request_conversion(ann, "\{\"kind\":\"choice\",{mend}}").status() == 400
+    too_long = "\{\"read_as\":\{\"{long}\":\"{fits}y\"}}"
+    expect ann.post("/fields/1/cleanups", too_long).status() == 400
+    expect request_cleanup(ann, "\{{mend}}").status() == 201
+    expect ann.get("/views/1").json_at("filter")
+      == "[\{\"op\":\"one_of\",\"field\":\"Notes\",\"values\":[\"{fits}\"]}]"
+  })
+}

@@ -1,6 +1,6 @@
 import server/scenarios { TestClient }
 import ./scene {
-  add_rule, names_in, new_field, new_member, new_org, new_record, new_type, new_view,
+  add_choice, add_rule, names_in, new_field, new_member, new_org, new_record, new_type, new_view,
   request_conversion, stock, with_server,
 }
 
@@ -124,6 +124,45 @@ test "a full stop or a hyphen after a letter's dot, vowel sign or tone mark does
     expect ann.patch("/fields/1", `{"is_unique":true}`).status() == 204
     refused = request_conversion(ann, `{"kind":"choice"}`)
     expect refused.status() == 409 and refused.text_at("code") == "duplicates"
+  })
+}
+
+test "a Turkish i in another case, or a missing space, makes another spelling" {
+  (one, other): (Text, Text) = each(("İZMİR", "İzmir"), ("KAPI", "Kapı"), ("Room1", "Room 1"))
+  with_server(() => {
+    ann = new_org("ann")
+    _ = stock(ann, "Place", "text", [one, other])
+    expect ann.patch("/fields/1", `{"is_unique":true}`).status() == 204
+    _ = scene.convert(ann, `{"kind":"choice"}`)
+    expect ann.get("/fields/1/choices").int_at("items.size") == 2
+  })
+}
+
+test "an unused choice that won't convert is in the report, but not in the review list" {
+  with_server(() => {
+    ann = new_org("ann")
+    _ = stock(ann, "Place", "choice", ["101"])
+    add_choice(ann, "Spare")
+    expect scene.convert(ann, `{"kind":"number"}`).json_at("report.wont_convert")
+      == `[{"words":"Spare","records":0,"reason":"not_a_number"}]`
+    expect ann.get("/fields/1/review").json_at("items") == "[]"
+
+    _ = scene.convert(ann, `{"kind":"choice"}`)
+    expect ann.get("/fields/1/choices").json_at("items") == `[{"label":"101"}]`
+  })
+}
+
+test "a link to the field's own type creates records, which may join that type's views" {
+  with_server(() => {
+    ann = new_org("ann")
+    _ = stock(ann, "Boss", "text", ["Zed"])
+    _ = new_record(ann, 1, "B")
+    _ = new_view(ann, 1, `{"op":"one_of","field":"Boss","values":[null]}`)
+    expect names_in(ann.get("/views/1/records")) == "B"
+
+    _ = scene.convert(ann, `{"kind":"link","links_to":1}`)
+    expect ann.get("/views/1").json_at("is_frozen") == "false"
+    expect names_in(ann.get("/views/1/records")) == "B Zed"
   })
 }
 

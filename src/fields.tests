@@ -54,3 +54,16 @@ test "a field can be renamed, and marked unique once it has no duplicates" {
     expect ann.patch("/records/{saw}", `{"values":{"Tag":"A1"}}`).text_at("code") == "duplicates"
   })
 }
+
+test "the list of a type's fields isn't paged" {
+  with_server(() => {
+    ann = new_org("ann")
+    equipment = new_type(ann, "Equipment")
+    for name in ["Place", "Serial", "Notes"] {
+      _ = new_field(ann, equipment, "\{\"name\":\"{name}\",\"kind\":\"text\"}")
+    }
+
+    listed = ann.get("/types/{equipment}/fields?limit=1")
+    expect listed.int_at("items.size") == 3 and not listed.body.contains(`"next"`)
+  })
+}

@@ -80,6 +80,28 @@ test "a search of a link follows its record's name, and doesn't refuse a renamin
   })
 }
 
+test "any member can rename a place out of a rule's search" {
+  with_server(() => {
+    ann = new_office("link")
+    bo = new_member(ann, "bo")
+    room = new_record(ann, 2, "Room 1")
+    add_rule(ann, "Serial", containing("room"))
+    drill = "\{\"name\":\"Drill\",\"values\":\{{link_to("Location", room)}}}"
+    expect bo.post("/types/1/records", drill).status() == 400
+    expect bo.patch("/records/{room}", named("R1")).status() == 200
+    expect bo.post("/types/1/records", drill).status() == 201
+  })
+}
+
+test "a search for a plain i misses a capital one with a dot" {
+  with_server(() => {
+    ann = new_office("text")
+    _ = add_records(ann, ["İzmir", "Izmir"])
+    _ = new_view(ann, 1, containing("izmir"))
+    expect shown(ann) == "B"
+  })
+}
+
 test "a record that links to itself can't be renamed into a rule that it doesn't meet" {
   with_server(() => {
     ann = new_office("text")
