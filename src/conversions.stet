@@ -1,4 +1,5 @@
-// Changing a field's kind. plans.stet decides what happens, and this module loads and saves it.
+// Changing a field's kind. conversion_plans.stet decides what happens, and this module loads and
+// saves it.
 import error
 import json { Json }
 import sql { Row }
@@ -10,6 +11,7 @@ import server/verbs { Verbs }
 import ./access { Admin, Identity, Member }
 import ./choices
 import ./conditions { Filter }
+import ./conversion_plans
 import ./field_values
 import ./fields { Field }
 import ./grouping { Request }
@@ -40,7 +42,7 @@ fn preview(admin: Admin, edit tx: Tx, id: Int, request: Request, call: http.Requ
   before = load(edit tx, admin.member, field, request)
 
   // A report doesn't show the ids of new records, so any seed will do.
-  call.compute(() => reports.of(before, plans.make(before, request, seed: [])))
+  call.compute(() => reports.of(before, conversion_plans.make(before, request, seed: [])))
 }
 
 data Done is Json { id: Int, report: Report }
@@ -60,7 +62,7 @@ fn convert(admin: Admin, edit tx: Tx, id: Int, request: Request) -> http.Respons
   claim before save(_, _, _, saved_field, saved) {
     saved_field.kind == request.kind
       and saved_field.links_to == request.links_to
-      and any plans.make(planned_from, asked, _) returned made {
+      and any conversion_plans.make(planned_from, asked, _) returned made {
         identical(asked, request)
           and identical(made, saved)
           and any reports.of(reported_from, reported) returned _ {
@@ -70,13 +72,13 @@ fn convert(admin: Admin, edit tx: Tx, id: Int, request: Request) -> http.Respons
   }
 
   // A plan that isn't refused is saved.
-  claim after plans.make(_, _, _) returned made {
+  claim after conversion_plans.make(_, _, _) returned made {
     if made.refusals.is_empty() { save called }
   }
 
   field = fields.find(edit tx, admin.member, id)
   before = load(edit tx, admin.member, field, request)
-  plan = plans.make(before, request, Random.bytes(32))
+  plan = conversion_plans.make(before, request, Random.bytes(32))
   report = reports.of(before, plan)
   if plan.refusals.first() is some(code) { return refused(code, report) }
 

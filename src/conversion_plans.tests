@@ -1,4 +1,5 @@
-import ./conditions { Condition, Test }
+import json
+import ./conditions { Condition, Filter }
 
 fn with_texts(texts: [Text]) -> Before {
   var held = Map<Uuid, Value>()
