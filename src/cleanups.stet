@@ -11,18 +11,18 @@ import server/row
 import server/verbs { Verbs }
 import ./access { Admin, Identity, Member }
 import ./cleanup_plans { Cleanup, Loaded, Request }
-import ./conversions
 import ./dismissals
+import ./field_changes
 import ./field_values
 import ./fields { Field }
-import ./moves { Kept, Mapping, Moves }
+import ./grouping { Reason }
+import ./moves { Kept, Mapping }
 import ./records
 import ./reports { Report }
 import ./review { Status }
-import ./grouping { Reason }
 
 pub fn add_routes(edit router: http.Router<Identity>) {
-  router.with(conversions.limits, group => {
+  router.with(field_changes.limits, group => {
     group.query("POST /fields/:id/cleanup-preview", preview)
     group.change("POST /fields/:id/cleanups", clean_up)
   })
@@ -57,15 +57,15 @@ fn clean_up(admin: Admin, edit tx: Tx, id: Int, request: Request) -> http.Respon
   loaded = load(edit tx, admin.member, field, request)
   cleanup = cleanup_plans.make(loaded, request, Random.bytes(32))
   report = reports.of_cleanup(loaded, cleanup)
-  if cleanup.plan.refusals.first() is some(code) { return conversions.refused(code, report) }
-  conversions.done(save(edit tx, admin, field, loaded, request, cleanup), report)
+  if cleanup.plan.refusals.first() is some(code) { return field_changes.refused(code, report) }
+  field_changes.done(save(edit tx, admin, field, loaded, request, cleanup), report)
 }
 
 fn load(edit tx: Tx, member: Member, field: Field, request: Request) -> Loaded {
   waiting = review.waiting_in(edit tx, member, field.id)
   Loaded {
     kind: field.kind,
-    before: conversions.load_field(edit tx, member, field, field.links_to),
+    before: field_changes.load_field(edit tx, member, field, field.links_to),
     would_lack: dismissals.would_lack(edit tx, member, field, request.dismissed(waiting)),
     waiting,
   }
@@ -102,10 +102,13 @@ fn save(
       and {records.is_among(plan.moves.converted.keys() + plan.moves.set_aside.keys())}
     """)
   remove_choices(edit tx, admin, field.id, cleanup.removed_choices)
-  conversions.save_targets(edit tx, admin, field, plan.created)
+  field_changes.save_targets(edit tx, admin, field, plan.created)
   field_values.add_all(edit tx, admin.member, field, plan.moves.converted)
   save_items(edit tx, admin, id, loaded, cleanup)
-  for which, rewritten in plan.filters { conversions.save_filter(edit tx, admin, which, rewritten) }
+  for which, rewritten in plan.filters {
+    field_changes.save_filter(edit tx, admin, which, rewritten)
+  }
+
   id
 }
 

@@ -9,26 +9,19 @@ import server/owned
 import server/row
 import server/verbs { Verbs }
 import ./access { Admin, Identity, Member }
-import ./choices
-import ./conditions { Filter }
 import ./conversion_plans
+import ./field_changes
 import ./field_values
 import ./fields { Field }
 import ./grouping { Request }
 import ./moves { Mapping }
-import ./plans { Before, FilterId, FilterKind, Plan, Refusal }
-import ./records { Record }
+import ./plans { Before, Plan }
 import ./reports { Report }
 import ./review
-import ./rewriting { Rewritten }
-import ./values { Kind, Value }
-
-// A conversion works on all of a field's values at once.
-pub const cpu_limit = 30s
-pub const limits = http.Options { time_limit: 5m, cpu: cpu_limit, memory: 1 << 30 }
+import ./values { Kind }
 
 pub fn add_routes(edit router: http.Router<Identity>) {
-  router.with(limits, group => {
+  router.with(field_changes.limits, group => {
     group.query("POST /fields/:id/conversion-preview", preview)
     group.change("POST /fields/:id/conversions", convert)
   })
@@ -43,17 +36,6 @@ fn preview(admin: Admin, edit tx: Tx, id: Int, request: Request, call: http.Requ
 
   // A report doesn't show the ids of new records, so any seed will do.
   call.compute(() => reports.of(before, conversion_plans.make(before, request, seed: [])))
-}
-
-data Done is Json { id: Int, report: Report }
-data Refused is Json { error: Text, code: Refusal, report: Report }
-
-pub fn done(id: Int, take report: Report) -> http.Response {
-  http.json(201, json.encode(Done { id, report }))
-}
-
-pub fn refused(code: Refusal, take report: Report) -> http.Response {
-  http.json(409, json.encode(Refused { error: code.message, code, report }))
 }
 
 // This is one transaction, and the organization's other writes wait for it.
@@ -80,10 +62,10 @@ fn convert(admin: Admin, edit tx: Tx, id: Int, request: Request) -> http.Respons
   before = load(edit tx, admin.member, field, request)
   plan = conversion_plans.make(before, request, Random.bytes(32))
   report = reports.of(before, plan)
-  if plan.refusals.first() is some(code) { return refused(code, report) }
+  if plan.refusals.first() is some(code) { return field_changes.refused(code, report) }
 
   converted = Field { ..field, kind: request.kind, links_to: request.links_to }
-  done(save(edit tx, admin, field.kind, converted, plan), report)
+  field_changes.done(save(edit tx, admin, field.kind, converted, plan), report)
 }
 
 data Conversion {
@@ -119,33 +101,7 @@ fn load(edit tx: Tx, member: Member, field: Field, request: Request) -> Before {
     fail error.conflict("The field is already of that kind.", code: "wrong_kind")
   }
 
-  load_field(edit tx, member, field, request.links_to)
-}
-
-// `links_to` is the type that the field will link to, if any.
-pub fn load_field(edit tx: Tx, member: Member, field: Field, links_to: Int?) -> Before {
-  Before {
-    field_id: field.id,
-    is_unique: field.is_unique,
-    held: field_values.of_field(edit tx, member, field),
-    choices: tx.all<Text>("select label from {member.choices()} where field_id = {field.id}"),
-    link_names: field_values.names_of_type(edit tx, member, field.links_to),
-    filters: filters_on(edit tx, member, field),
-    link_targets: field_values.names_of_type(edit tx, member, links_to),
-  }
-}
-
-data SavedFilter is Row { kind: FilterKind, id: Int, saved_filter: json.AsText<Filter> }
-
-fn filters_on(edit tx: Tx, member: Member, field: Field) -> Map<FilterId, Filter> {
-  var saved = tx.all<SavedFilter>("""
-    select 'view' as kind, id, saved_filter from {member.views()} where type_id = {field.type_id}
-    union all
-    select 'rule', id, saved_filter from {member.rules()} where type_id = {field.type_id}
-    order by kind, id
-    """)
-  saved.retain(each => each.saved_filter.value.conditions.any(test => test.field_id == field.id))
-  Map.of(saved, each => (FilterId { kind: each.kind, id: each.id }, each.saved_filter.value))
+  field_changes.load_field(edit tx, member, field, request.links_to)
 }
 
 // ## Saving
@@ -171,10 +127,13 @@ fn save(edit tx: Tx, admin: Admin, old_kind: Kind, field: Field, plan: Plan) -> 
     """))
 
   tx.execute("delete from {admin.choices()} where field_id = {field.id}")
-  save_targets(edit tx, admin, field, plan.created)
+  field_changes.save_targets(edit tx, admin, field, plan.created)
   field_values.add_all(edit tx, admin.member, field, plan.moves.converted)
   review.add_all(edit tx, admin, id, field.id, plan.moves.set_aside)
-  for filter_id, rewritten in plan.filters { save_filter(edit tx, admin, filter_id, rewritten) }
+  for filter_id, rewritten in plan.filters {
+    field_changes.save_filter(edit tx, admin, filter_id, rewritten)
+  }
+
   id
 }
 
@@ -195,33 +154,4 @@ fn fingerprint(edit tx: Tx, member: Member, field_id: Int, mapping: Mapping) -> 
       end)))::bit(64)::bigint), 0)::text
     from {member.field_values()} where field_id = {field_id}
     """))
-}
-
-pub fn save_targets(edit tx: Tx, admin: Admin, field: Field, created: Map<Value, Text>) {
-  var labels = List<Text>(), new_records = List<Record>()
-  for target, name in created {
-    if target is :link(id) {
-      type_id = field.links_to else panic("only a link field has records as its targets")
-      new_records.push(Record { id, type_id, name })
-    } else {
-      labels.push(name)
-    }
-  }
-
-  choices.add_all(edit tx, admin, field.id, labels)
-  records.add_all(edit tx, admin.member, new_records)
-}
-
-pub fn save_filter(edit tx: Tx, admin: Admin, which: FilterId, rewritten: Rewritten) {
-  (filter, is_frozen) = (json.AsText(rewritten.filter), rewritten.is_frozen)
-  match which.kind {
-    :view => tx.must_change("""
-      update {admin.views()} set saved_filter = {filter}, is_frozen = is_frozen or {is_frozen}
-      where id = {which.id}
-      """)
-    :rule => tx.must_change("""
-      update {admin.rules()} set saved_filter = {filter}, is_frozen = is_frozen or {is_frozen}
-      where id = {which.id}
-      """)
-  }
 }

@@ -14,6 +14,7 @@ import ./choices
 import ./cleanups
 import ./conversions
 import ./database
+import ./field_changes
 import ./fields
 import ./orgs
 import ./records
@@ -57,8 +58,8 @@ pub fn main() {
   // Read committed is enough, since each write first locks its organization (access.Member).
   var opened = db.open_from_settings(db.all_read_committed())
 
-  // A transaction sits idle while a conversion is planned.
-  opened.idle_transaction_timeout = conversions.cpu_limit
+  // A transaction sits idle while a conversion or a cleanup is planned.
+  opened.idle_transaction_timeout = field_changes.cpu_limit
   opened.migrate<database.Migrations>()
   with Db = opened {
     upgrade.fold_old_words()
