@@ -5,7 +5,7 @@ import json { Json }
 import uuid { Uuid }
 import ./conditions { Cell, Filter }
 import ./free_text { DateOrder, DecimalMark }
-import ./grouping { Existing, Grouping, OldValue }
+import ./grouping { Existing, Grouping, Instructions, OldValue }
 import ./moves { Kept, Mapping, Moves }
 import ./names { Name }
 import ./plans { Before, FilterId, Plan, Refusal }
@@ -106,7 +106,7 @@ pub fn make(loaded: Loaded, request: Request, seed: [u8]) -> Cleanup {
         and grouping.is_right(
           outcome,
           each.words,
-          request.as_conversion(loaded.kind),
+          request.instructions(loaded.kind),
           loaded.existing(request),
           result.plan.created,
         )
@@ -214,7 +214,7 @@ pub fn make(loaded: Loaded, request: Request, seed: [u8]) -> Cleanup {
 
   existing = loaded.existing(request)
   Grouping { outcomes, created } =
-    grouping.group(olds, request.as_conversion(loaded.kind), existing, seed)
+    grouping.group(olds, request.instructions(loaded.kind), existing, seed)
   mapping = Mapping(outcomes, Map())
   moved = moves.move_all(texts, mapping)
   prove every _, text in texts {
@@ -451,12 +451,12 @@ fn distinct_words(
 
 // ## What it becomes
 
-fn Request.as_conversion(self, kind: Kind) -> grouping.Request {
+fn Request.instructions(self, kind: Kind) -> Instructions {
   // The claims of `make` rest on this function, so a correction mustn't be lost here either.
   claim result.kind == kind and result.read_as == @read_as and result.set_aside == @set_aside
   claim result.date_order == @date_order and result.decimal_mark == @decimal_mark
 
-  grouping.Request {
+  Instructions {
     kind,
     date_order: @date_order,
     decimal_mark: @decimal_mark,

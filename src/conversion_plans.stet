@@ -1,13 +1,28 @@
 // Works out all that a conversion would do. What a cleanup needs too is in plans.stet.
 import error
+import json { Json }
 import uuid { Uuid }
 import ./conditions { Cell, Test }
-import ./grouping { Existing, Grouping, OldValue, Request }
+import ./free_text { DateOrder, DecimalMark }
+import ./grouping { Existing, Grouping, Instructions, OldValue }
 import ./moves { Mapping, Moves }
+import ./names { Name }
 import ./plans { Before, FilterId, Plan, Refusal }
 import ./rewriting { Rewritten }
 import ./searches
-import ./values { LinkNames, Value }
+import ./values { Kind, LinkNames, Value }
+
+// `read_as` and `set_aside` name old values by their exact words.
+pub data Request {
+  kind: Kind,
+  links_to: Int? = none,
+  date_order: DateOrder? = none,
+  decimal_mark: DecimalMark? = none,
+  read_as: Map<Text, Name> = Map(),
+  set_aside: Set<Text> = Set(),
+}
+
+pub Request is Json
 
 pub fn make(before: Before, request: Request, seed: [u8]) -> Plan {
   // It fails only if `read_as` or `set_aside` names a value that the field doesn't have, or if both
@@ -131,13 +146,23 @@ pub fn make(before: Before, request: Request, seed: [u8]) -> Plan {
   claim if succeeds {
     every each in result.olds {
       result.mapping.outcomes.get(each.value) is some(outcome)
-        and grouping.is_right(outcome, each.words, request, existing_for(before), result.created)
+        and grouping.is_right(
+          outcome,
+          each.words,
+          request.instructions(),
+          existing_for(before),
+          result.created,
+        )
     }
   }
 
   claim if succeeds {
-    grouping.keeps_spellings_together(result.mapping.outcomes, result.olds, request)
-      and grouping.is_too_long_only_if_a_spelling_is(result.mapping.outcomes, result.olds, request)
+    grouping.keeps_spellings_together(result.mapping.outcomes, result.olds, request.instructions())
+      and grouping.is_too_long_only_if_a_spelling_is(
+        result.mapping.outcomes,
+        result.olds,
+        request.instructions(),
+      )
       and grouping.creates_only_whats_used(result.mapping.outcomes, result.created, result.olds)
   }
 
@@ -150,12 +175,12 @@ pub fn make(before: Before, request: Request, seed: [u8]) -> Plan {
 
   // Two different things are never merged into one choice or record.
   claim if succeeds {
-    grouping.merges_only_equivalents(result.mapping.outcomes, result.olds, request)
+    grouping.merges_only_equivalents(result.mapping.outcomes, result.olds, request.instructions())
   }
 
   // A text that could be either of two numbers becomes neither, unless the request says which.
   claim if succeeds {
-    grouping.guesses_no_number(result.mapping.outcomes, result.olds, request)
+    grouping.guesses_no_number(result.mapping.outcomes, result.olds, request.instructions())
   }
 
   // Nothing is created for a value that the field never had, such as a range's bound. Nor is such a
@@ -175,7 +200,7 @@ pub fn make(before: Before, request: Request, seed: [u8]) -> Plan {
   olds = plans.distinct_values(before)
   check_words(request, olds)
   existing = existing_for(before)
-  Grouping { outcomes, created } = grouping.group(olds, request, existing, seed)
+  Grouping { outcomes, created } = grouping.group(olds, request.instructions(), existing, seed)
   mapping = Mapping(outcomes, before.link_names)
   moved = moves.move_all(before.held, mapping)
   prove every record, new in moved.converted {
@@ -200,6 +225,20 @@ pub fn make(before: Before, request: Request, seed: [u8]) -> Plan {
 
   if not oversized.is_empty() { refusals.push(:filter_too_large) }
   Plan { olds, mapping, created, moves: moved, filters, kept_searches, oversized, refusals }
+}
+
+fn Request.instructions(self) -> Instructions {
+  // The claims of `make` rest on this function, so a correction mustn't be lost here either.
+  claim result.kind == @kind and result.read_as == @read_as and result.set_aside == @set_aside
+  claim result.date_order == @date_order and result.decimal_mark == @decimal_mark
+
+  Instructions {
+    kind: @kind,
+    date_order: @date_order,
+    decimal_mark: @decimal_mark,
+    read_as: @read_as,
+    set_aside: @set_aside,
+  }
 }
 
 // A conversion keeps none of the field's choices.

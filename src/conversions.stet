@@ -9,11 +9,10 @@ import server/owned
 import server/row
 import server/verbs { Verbs }
 import ./access { Admin, Identity, Member }
-import ./conversion_plans
+import ./conversion_plans { Request }
 import ./field_changes
 import ./field_values
 import ./fields { Field }
-import ./grouping { Request }
 import ./moves { Mapping }
 import ./plans { Before, Plan }
 import ./reports { Report }

@@ -9,17 +9,15 @@ import ./names { Name }
 import ./spelling
 import ./values { Kind, LinkNames, Value }
 
-// What the administrator asked for. `read_as` and `set_aside` name old values by their exact words.
-pub data Request {
+// How the administrator wants old values read, in a conversion or a cleanup. `read_as` and
+// `set_aside` name them by their exact words.
+pub data Instructions {
   kind: Kind,
-  links_to: Int? = none,
   date_order: DateOrder? = none,
   decimal_mark: DecimalMark? = none,
   read_as: Map<Text, Name> = Map(),
   set_aside: Set<Text> = Set(),
 }
-
-pub Request is Json
 
 // `records` is 0 for a value that's only an unused choice, or in the list of a view or a rule.
 pub data OldValue { value: Value, words: Text, records: Int }
@@ -44,42 +42,42 @@ pub data Grouping { outcomes: Map<Value, Outcome>, created: Map<Value, Text> }
 pub data Existing { records: LinkNames, choices: List<Text> = [] }
 
 // New records get their ids from `seed`.
-pub fn group(olds: [OldValue], request: Request, existing: Existing, seed: [u8]) -> Grouping {
+pub fn group(olds: [OldValue], asked: Instructions, existing: Existing, seed: [u8]) -> Grouping {
   proved require has_one_wording_each(olds)
 
   claim every each in olds {
     result.outcomes.get(each.value) is some(outcome)
-      and is_right(outcome, each.words, request, existing, result.created)
+      and is_right(outcome, each.words, asked, existing, result.created)
   }
 
-  claim every target, name in result.created { may_create(target, name, request.kind, existing) }
+  claim every target, name in result.created { may_create(target, name, asked.kind, existing) }
   claim decides_only_for(result.outcomes, olds)
   claim creates_only_whats_used(result.outcomes, result.created, olds)
-  claim is_too_long_only_if_a_spelling_is(result.outcomes, olds, request)
+  claim is_too_long_only_if_a_spelling_is(result.outcomes, olds, asked)
   claim if not has_twins(existing.choices) {
-    keeps_spellings_together(result.outcomes, olds, request)
+    keeps_spellings_together(result.outcomes, olds, asked)
   }
 
   // Whatever the rules above allow, no value is of another kind or leads nowhere, two different
   // things are never merged, and no number is a guess.
   claim every each in olds {
     if result.outcomes.get(each.value) is some(:becomes(new)) {
-      is_valid(new, request.kind, existing, result.created)
+      is_valid(new, asked.kind, existing, result.created)
     }
   }
 
-  claim merges_only_equivalents(result.outcomes, olds, request)
-  claim guesses_no_number(result.outcomes, olds, request)
+  claim merges_only_equivalents(result.outcomes, olds, asked)
+  claim guesses_no_number(result.outcomes, olds, asked)
 
-  needs_targets = request.kind is :choice | :link
-  labels = match_choices(olds, request, existing.choices)
+  needs_targets = asked.kind is :choice | :link
+  labels = match_choices(olds, asked, existing.choices)
   to_name = olds.filter(each => {
     needs_targets
-      and not request.set_aside.has(each.words)
-      and not (request.kind is :choice and labels.has(each.value))
+      and not asked.set_aside.has(each.words)
+      and not (asked.kind is :choice and labels.has(each.value))
   })
 
-  Grouping { outcomes: targets, created } = find_targets(to_name, request, existing, seed)
+  Grouping { outcomes: targets, created } = find_targets(to_name, asked, existing, seed)
   spec found = targets
   var outcomes = targets
   for at, each in olds {
@@ -87,19 +85,19 @@ pub fn group(olds: [OldValue], request: Request, existing: Existing, seed: [u8])
     invariant every named in to_name { outcomes.get(named.value) == found.get(named.value) }
     invariant every done in olds[..at] {
       outcomes.get(done.value) is some(outcome)
-        and is_right(outcome, done.words, request, existing, created)
+        and is_right(outcome, done.words, asked, existing, created)
     }
 
-    if request.set_aside.has(each.words) {
+    if asked.set_aside.has(each.words) {
       outcomes[each.value] = :set_aside(:requested)
       continue
     }
 
-    words = request.words_for(each)
-    match request.kind {
+    words = asked.words_for(each)
+    match asked.kind {
       :text => outcomes[each.value] = :becomes(:text(words))
-      :number => outcomes[each.value] = to_number(words, request.decimal_mark)
-      :date => outcomes[each.value] = to_date(words, request.date_order)
+      :number => outcomes[each.value] = to_number(words, asked.decimal_mark)
+      :date => outcomes[each.value] = to_date(words, asked.date_order)
       :choice => if labels.get(each.value) is some(label) {
         outcomes[each.value] = :becomes(:choice(label))
       }
@@ -111,11 +109,11 @@ pub fn group(olds: [OldValue], request: Request, existing: Existing, seed: [u8])
 }
 
 // The label that each value gets, if the pick list keeps one that's equivalent to it.
-fn match_choices(olds: [OldValue], request: Request, labels: [Text]) -> Map<Value, Text> {
+fn match_choices(olds: [OldValue], asked: Instructions, labels: [Text]) -> Map<Value, Text> {
   proved require has_one_wording_each(olds)
 
   claim every each in olds {
-    is_right_label(result.get(each.value), reading(each.words, request), labels)
+    is_right_label(result.get(each.value), reading(each.words, asked), labels)
   }
 
   var matched = Map<Value, Text>()
@@ -123,14 +121,14 @@ fn match_choices(olds: [OldValue], request: Request, labels: [Text]) -> Map<Valu
   by_key = labels.group_by(label => spelling.key(label))
   for at, each in olds {
     invariant every done in olds[..at] {
-      is_right_label(matched.get(done.value), reading(done.words, request), labels)
+      is_right_label(matched.get(done.value), reading(done.words, asked), labels)
     }
 
     invariant every value, _ in matched {
       any done in olds[..at] { done.value == value }
     }
 
-    words = request.words_for(each)
+    words = asked.words_for(each)
     found = spelling.closest(words, by_key.get(spelling.key(words)) else [])
     prove is_right_label(found, words, labels)
     if found is some(label) { matched[each.value] = label }
@@ -140,10 +138,10 @@ fn match_choices(olds: [OldValue], request: Request, labels: [Text]) -> Map<Valu
 }
 
 // Gives each group of equivalent spellings its record, or a new choice.
-fn find_targets(olds: [OldValue], request: Request, existing: Existing, seed: [u8]) -> Grouping {
-  proved require olds.is_empty() or request.kind is :choice | :link
-  proved require request.kind is not :choice or every each in olds {
-    is_right_label(none, reading(each.words, request), existing.choices)
+fn find_targets(olds: [OldValue], asked: Instructions, existing: Existing, seed: [u8]) -> Grouping {
+  proved require olds.is_empty() or asked.kind is :choice | :link
+  proved require asked.kind is not :choice or every each in olds {
+    is_right_label(none, reading(each.words, asked), existing.choices)
   }
 
   proved require has_one_wording_each(olds)
@@ -152,38 +150,34 @@ fn find_targets(olds: [OldValue], request: Request, existing: Existing, seed: [u
     result.outcomes.get(each.value) is some(outcome)
       and is_right_target(
         outcome,
-        spelling.key(reading(each.words, request)),
-        request.kind,
+        spelling.key(reading(each.words, asked)),
+        asked.kind,
         existing,
         result.created,
       )
   }
 
-  claim every target, name in result.created { may_create(target, name, request.kind, existing) }
+  claim every target, name in result.created { may_create(target, name, asked.kind, existing) }
   claim decides_only_for(result.outcomes, olds)
   claim creates_only_whats_used(result.outcomes, result.created, olds)
-  claim is_too_long_only_if_a_spelling_is(result.outcomes, olds, request)
-  claim keeps_spellings_together(result.outcomes, olds, request)
+  claim is_too_long_only_if_a_spelling_is(result.outcomes, olds, asked)
+  claim keeps_spellings_together(result.outcomes, olds, asked)
 
-  matched = if request.kind is :link {
-    match_records(existing.records)
-  } else {
-    Map<Text, Outcome>()
-  }
+  matched = if asked.kind is :link { match_records(existing.records) } else { Map<Text, Outcome>() }
 
   var outcomes = Map<Value, Outcome>(), created = Map<Value, Text>()
-  groups = olds.group_by(each => spelling.key(request.words_for(each)))
+  groups = olds.group_by(each => spelling.key(asked.words_for(each)))
   for key, members in groups {
-    invariant every target, name in created { may_create(target, name, request.kind, existing) }
+    invariant every target, name in created { may_create(target, name, asked.kind, existing) }
     invariant every each in olds {
-      if _rest.has(spelling.key(reading(each.words, request))) {
+      if _rest.has(spelling.key(reading(each.words, asked))) {
         not outcomes.has(each.value)
       } else {
         outcomes.get(each.value) is some(outcome)
           and is_right_target(
             outcome,
-            spelling.key(reading(each.words, request)),
-            request.kind,
+            spelling.key(reading(each.words, asked)),
+            asked.kind,
             existing,
             created,
           )
@@ -192,24 +186,24 @@ fn find_targets(olds: [OldValue], request: Request, existing: Existing, seed: [u
 
     invariant decides_only_for(outcomes, olds)
     invariant creates_only_whats_used(outcomes, created, olds)
-    invariant is_too_long_only_if_a_spelling_is(outcomes, olds, request)
-    invariant keeps_spellings_together(outcomes, olds, request)
+    invariant is_too_long_only_if_a_spelling_is(outcomes, olds, asked)
+    invariant keeps_spellings_together(outcomes, olds, asked)
 
     prove every each in members {
-      olds.has(each) and spelling.key(reading(each.words, request)) == key
+      olds.has(each) and spelling.key(reading(each.words, asked)) == key
     }
 
     outcome = matched.get(key)
-      else create(edit created, best_name(members, key, request), request.kind, existing, seed)
-    prove is_right_target(outcome, key, request.kind, existing, created)
+      else create(edit created, best_name(members, key, asked), asked.kind, existing, seed)
+    prove is_right_target(outcome, key, asked.kind, existing, created)
 
     // A new target leaves the earlier groups' outcomes right.
     prove every each in olds {
       if outcomes.get(each.value) is some(earlier) {
         is_right_target(
           earlier,
-          spelling.key(reading(each.words, request)),
-          request.kind,
+          spelling.key(reading(each.words, asked)),
+          asked.kind,
           existing,
           created,
         )
@@ -217,13 +211,13 @@ fn find_targets(olds: [OldValue], request: Request, existing: Existing, seed: [u
     }
 
     prove every each in olds {
-      spelling.key(reading(each.words, request)) != key or members.has(each)
+      spelling.key(reading(each.words, asked)) != key or members.has(each)
     }
 
     spec outcomes_before = outcomes
     assign(edit outcomes, members, outcome)
     prove every each in olds {
-      spelling.key(reading(each.words, request)) == key
+      spelling.key(reading(each.words, asked)) == key
         or outcomes.get(each.value) == outcomes_before.get(each.value)
     }
 
@@ -274,7 +268,7 @@ fn match_records(existing: LinkNames) -> Map<Text, Outcome> {
   by_key
 }
 
-fn Request.words_for(self, each: OldValue) -> Text { @read_as.get(each.words) else each.words }
+fn Instructions.words_for(self, each: OldValue) -> Text { @read_as.get(each.words) else each.words }
 
 fn to_number(words: Str, mark: DecimalMark?) -> Outcome {
   number = free_text.number(words, mark else :point) else return :set_aside(:not_a_number)
@@ -295,20 +289,20 @@ fn to_date(words: Str, order: DateOrder?) -> Outcome {
 
 // A spelling that the administrator gave comes first, and then the one that most records use. A tie
 // goes to the first in byte order, which favors capitals.
-fn best_name(members: [OldValue], key: Str, request: Request) -> Text {
-  proved require every each in members { spelling.key(reading(each.words, request)) == key }
+fn best_name(members: [OldValue], key: Str, asked: Instructions) -> Text {
+  proved require every each in members { spelling.key(reading(each.words, asked)) == key }
 
   claim spelling.key(result) == key
-  claim any each in members { result == spelling.tidy(reading(each.words, request)) }
+  claim any each in members { result == spelling.tidy(reading(each.words, asked)) }
 
   var records = Map<(Bool, Text), Int>()
   for each in members {
     invariant every (_, name), _ in records {
-      any member in members { name == spelling.tidy(reading(member.words, request)) }
+      any member in members { name == spelling.tidy(reading(member.words, asked)) }
     }
 
-    is_old_spelling = not request.read_as.has(each.words)
-    name = spelling.tidy(request.words_for(each))
+    is_old_spelling = not asked.read_as.has(each.words)
+    name = spelling.tidy(asked.words_for(each))
     records.get_or_insert((is_old_spelling, name), 0) += each.records
   }
 
@@ -316,7 +310,7 @@ fn best_name(members: [OldValue], key: Str, request: Request) -> Text {
   best = (ranked.min() else panic("a group has a member")).2
 
   // This rests on Unicode's tables, so it's checked here and not proved.
-  if not members.any(each => request.words_for(each) == best) and spelling.key(best) != key {
+  if not members.any(each => asked.words_for(each) == best) and spelling.key(best) != key {
     panic("tidying a spelling doesn't change its key")
   }
 
@@ -349,35 +343,37 @@ fn create(
 // ## What the claims say
 
 // An old value's words, or the correction that the administrator gave for them.
-pub spec fn reading(words: Text, request: Request) -> Text { request.read_as.get(words) else words }
+pub spec fn reading(words: Text, asked: Instructions) -> Text {
+  asked.read_as.get(words) else words
+}
 
 // Whether an old value that has these words may get this outcome.
 pub spec fn is_right(
   outcome: Outcome,
   words: Text,
-  request: Request,
+  asked: Instructions,
   existing: Existing,
   created: Map<Value, Text>,
 ) -> Bool {
-  if request.set_aside.has(words) { return outcome is :set_aside(:requested) }
-  text = reading(words, request)
-  match request.kind {
+  if asked.set_aside.has(words) { return outcome is :set_aside(:requested) }
+  text = reading(words, asked)
+  match asked.kind {
     :text => outcome is :becomes(:text(new)) and new == text
-    :number => match free_text.number(text, request.decimal_mark else :point) {
-      some(number) => if request.decimal_mark is none and is_either_of_two_numbers(text) {
+    :number => match free_text.number(text, asked.decimal_mark else :point) {
+      some(number) => if asked.decimal_mark is none and is_either_of_two_numbers(text) {
         outcome is :set_aside(:ambiguous_number)
       } else {
         outcome is :becomes(:number(new)) and new == number
       }
       none => outcome is :set_aside(:not_a_number)
     }
-    :date => match free_text.dates(text, request.date_order) {
+    :date => match free_text.dates(text, asked.date_order) {
       [] => outcome is :set_aside(:not_a_date)
       [date] => outcome is :becomes(:date(new)) and new == date
       else => outcome is :set_aside(:ambiguous_date)
     }
     :choice if existing.choices.has(text) => outcome is :becomes(:choice(label)) and label == text
-    :choice | :link => is_right_target(outcome, spelling.key(text), request.kind, existing, created)
+    :choice | :link => is_right_target(outcome, spelling.key(text), asked.kind, existing, created)
   }
 }
 
@@ -473,13 +469,13 @@ pub spec fn creates_only_whats_used(
 pub spec fn is_too_long_only_if_a_spelling_is(
   outcomes: Map<Value, Outcome>,
   olds: [OldValue],
-  request: Request,
+  asked: Instructions,
 ) -> Bool {
   every each in olds {
     if outcomes.get(each.value) is some(:set_aside(:too_long)) {
       any other in olds {
-        spelling.key(reading(other.words, request)) == spelling.key(reading(each.words, request))
-          and spelling.tidy(reading(other.words, request)).size > 200
+        spelling.key(reading(other.words, asked)) == spelling.key(reading(each.words, asked))
+          and spelling.tidy(reading(other.words, asked)).size > 200
       }
     }
   }
@@ -488,15 +484,14 @@ pub spec fn is_too_long_only_if_a_spelling_is(
 pub spec fn keeps_spellings_together(
   outcomes: Map<Value, Outcome>,
   olds: [OldValue],
-  request: Request,
+  asked: Instructions,
 ) -> Bool {
   every one in olds {
     every other in olds {
-      if request.kind is :choice | :link
-          and not request.set_aside.has(one.words)
-          and not request.set_aside.has(other.words)
-          and spelling.key(reading(one.words, request))
-            == spelling.key(reading(other.words, request)) {
+      if asked.kind is :choice | :link
+          and not asked.set_aside.has(one.words)
+          and not asked.set_aside.has(other.words)
+          and spelling.key(reading(one.words, asked)) == spelling.key(reading(other.words, asked)) {
         outcomes.get(one.value) == outcomes.get(other.value)
       }
     }
@@ -506,13 +501,13 @@ pub spec fn keeps_spellings_together(
 pub spec fn merges_only_equivalents(
   outcomes: Map<Value, Outcome>,
   olds: [OldValue],
-  request: Request,
+  asked: Instructions,
 ) -> Bool {
   every one in olds {
     every other in olds {
       if outcomes.get(one.value) is some(:becomes(:choice(_) | :link(_)))
           and outcomes.get(one.value) == outcomes.get(other.value) {
-        spelling.key(reading(one.words, request)) == spelling.key(reading(other.words, request))
+        spelling.key(reading(one.words, asked)) == spelling.key(reading(other.words, asked))
       }
     }
   }
@@ -522,13 +517,13 @@ pub spec fn merges_only_equivalents(
 pub spec fn guesses_no_number(
   outcomes: Map<Value, Outcome>,
   olds: [OldValue],
-  request: Request,
+  asked: Instructions,
 ) -> Bool {
   every each in olds {
     every mark: DecimalMark {
       if outcomes.get(each.value) is some(:becomes(:number(new)))
-          and (request.decimal_mark is none or request.decimal_mark == some(mark))
-          and free_text.number(reading(each.words, request), mark) is some(meant) {
+          and (asked.decimal_mark is none or asked.decimal_mark == some(mark))
+          and free_text.number(reading(each.words, asked), mark) is some(meant) {
         new == meant
       }
     }
