@@ -8,7 +8,7 @@ import ./free_text { DateOrder, DecimalMark }
 import ./grouping { Existing, Grouping, Instructions, OldValue }
 import ./moves { Kept, Mapping, Moves }
 import ./names { Name }
-import ./plans { Before, FilterId, Plan, Refusal }
+import ./plans { Before, FilterId, Plan }
 import ./rewriting { Changes, Rewritten }
 import ./values { Kind, LinkNames, Value }
 
@@ -212,9 +212,8 @@ pub fn make(loaded: Loaded, request: Request, seed: [u8]) -> Cleanup {
     correction_names_a_cell(words, loaded, request, all_olds)
   }
 
-  existing = loaded.existing(request)
-  Grouping { outcomes, created } =
-    grouping.group(olds, request.instructions(loaded.kind), existing, seed)
+  (asked, existing) = (request.instructions(loaded.kind), loaded.existing(request))
+  Grouping { outcomes, created } = grouping.group(olds, asked, existing, seed)
   mapping = Mapping(outcomes, Map())
   moved = moves.move_all(texts, mapping)
   prove every _, text in texts {
@@ -243,17 +242,11 @@ pub fn make(loaded: Loaded, request: Request, seed: [u8]) -> Cleanup {
   (filters, oversized) = follow_filters(before, changes)
   proof following_mends(loaded, request, mapping, changes, filters, oversized)
 
-  var refusals = List<Refusal>()
-  if plans.has_bad_correction(request.read_as, olds, mapping) { refusals.push(:bad_correction) }
-  if before.is_unique and moves.has_duplicates(held) { refusals.push(:duplicates) }
-  if created.size > plans.room_for_targets(existing, loaded.kind) {
-    refusals.push(:too_many_targets)
-  }
-
-  if not oversized.is_empty() { refusals.push(:filter_too_large) }
-  if not loaded.would_lack.is_empty() { refusals.push(:required) }
+  var plan = Plan { olds, mapping, created, moves: moved, filters, oversized, refusals: [] }
+  plan.refusals = plans.refusals_for(plan, held, before.is_unique, asked, existing)
+  if not loaded.would_lack.is_empty() { plan.refusals.push(:required) }
   Cleanup {
-    plan: Plan { olds, mapping, created, moves: moved, filters, oversized, refusals },
+    plan,
     held,
     removed_choices: before.choices.filter(label => request.names_old(label)),
     dismissed: request.dismissed(loaded.waiting),

@@ -7,7 +7,7 @@ import ./free_text { DateOrder, DecimalMark }
 import ./grouping { Existing, Grouping, Instructions, OldValue }
 import ./moves { Mapping, Moves }
 import ./names { Name }
-import ./plans { Before, FilterId, Plan, Refusal }
+import ./plans { Before, FilterId, Plan }
 import ./rewriting { Rewritten }
 import ./searches
 import ./values { Kind, LinkNames, Value }
@@ -199,8 +199,8 @@ pub fn make(before: Before, request: Request, seed: [u8]) -> Plan {
 
   olds = plans.distinct_values(before)
   check_words(request, olds)
-  existing = existing_for(before)
-  Grouping { outcomes, created } = grouping.group(olds, request.instructions(), existing, seed)
+  (asked, existing) = (request.instructions(), existing_for(before))
+  Grouping { outcomes, created } = grouping.group(olds, asked, existing, seed)
   mapping = Mapping(outcomes, before.link_names)
   moved = moves.move_all(before.held, mapping)
   prove every record, new in moved.converted {
@@ -216,15 +216,19 @@ pub fn make(before: Before, request: Request, seed: [u8]) -> Plan {
     mapping.outcomes.has(value) and rewriting.is_after(cell_after(record, moved), value, mapping)
   }
 
-  var refusals = List<Refusal>()
-  if plans.has_bad_correction(request.read_as, olds, mapping) { refusals.push(:bad_correction) }
-  if before.is_unique and moves.has_duplicates(moved.converted) { refusals.push(:duplicates) }
-  if created.size > plans.room_for_targets(existing, request.kind) {
-    refusals.push(:too_many_targets)
+  var plan = Plan {
+    olds,
+    mapping,
+    created,
+    moves: moved,
+    filters,
+    kept_searches,
+    oversized,
+    refusals: [],
   }
 
-  if not oversized.is_empty() { refusals.push(:filter_too_large) }
-  Plan { olds, mapping, created, moves: moved, filters, kept_searches, oversized, refusals }
+  plan.refusals = plans.refusals_for(plan, plan.moves.converted, before.is_unique, asked, existing)
+  plan
 }
 
 fn Request.instructions(self) -> Instructions {

@@ -1,5 +1,6 @@
 import json
 import ./conditions { Condition, Filter }
+import ./plans { Refusal }
 
 fn with_texts(texts: [Text]) -> Before {
   var held = Map<Uuid, Value>()

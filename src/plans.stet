@@ -6,7 +6,7 @@ import json { Json }
 import sql { Row }
 import uuid { Uuid }
 import ./conditions { Filter }
-import ./grouping { Existing, OldValue }
+import ./grouping { Existing, Instructions, OldValue }
 import ./moves { Mapping, Moves }
 import ./names { Name }
 import ./quotas
@@ -112,21 +112,41 @@ pub fn count_holders(held: Map<Uuid, Value>) -> Map<Value, Int> {
 
 // ## Refusals
 
-pub fn repeated(part: Str) -> error.Error {
-  error.with_field(error.bad_request("has words that are in another part too"), part)
+// Those that either kind of plan can get, in the order that they're reported. `held` is all that
+// the field would hold afterwards.
+pub fn refusals_for(
+  plan: Plan,
+  held: Map<Uuid, Value>,
+  is_unique: Bool,
+  asked: Instructions,
+  existing: Existing,
+) -> List<Refusal> {
+  var refusals = List<Refusal>()
+  if has_bad_correction(asked.read_as, plan) { refusals.push(:bad_correction) }
+  if is_unique and moves.has_duplicates(held) { refusals.push(:duplicates) }
+  if plan.created.size > room_for_targets(existing, asked.kind) { refusals.push(:too_many_targets) }
+  if not plan.oversized.is_empty() { refusals.push(:filter_too_large) }
+  refusals
 }
 
 // The review list keeps just the old words, so a correction that went there would be forgotten.
-pub fn has_bad_correction(read_as: Map<Text, Name>, olds: [OldValue], mapping: Mapping) -> Bool {
-  olds.any(each => read_as.has(each.words) and mapping.outcome_of(each.value) is :set_aside(_))
+fn has_bad_correction(read_as: Map<Text, Name>, plan: Plan) -> Bool {
+  plan.olds.any(each => {
+    read_as.has(each.words) and plan.mapping.outcome_of(each.value) is :set_aside(_)
+  })
 }
 
-pub fn room_for_targets(existing: Existing, kind: Kind) -> Int {
+fn room_for_targets(existing: Existing, kind: Kind) -> Int {
   if kind is :link {
     quotas.records_per_type - existing.records.size
   } else {
     quotas.choices_per_field - existing.choices.size
   }
+}
+
+// The 400 for a request that names the same words twice.
+pub fn repeated(part: Str) -> error.Error {
+  error.with_field(error.bad_request("has words that are in another part too"), part)
 }
 
 // ## What the claims say
