@@ -4,12 +4,12 @@ import error
 import json { Json }
 import uuid { Uuid }
 import ./conditions { Cell, Filter }
+import ./following { Changes }
 import ./free_text { DateOrder, DecimalMark }
 import ./grouping { Existing, Grouping, Instructions, OldValue }
 import ./moves { Kept, Mapping, Moves }
 import ./names { Name }
-import ./plans { Before, FilterId, Plan }
-import ./rewriting { Changes, Rewritten }
+import ./plans { Before, FilterId, Plan, Rewritten }
 import ./values { Kind, LinkNames, Value }
 
 // Each part names old values, waiting words or both, by their exact words. `read_as` also names the
@@ -132,7 +132,9 @@ pub fn make(loaded: Loaded, request: Request, seed: [u8]) -> Cleanup {
   claim if succeeds {
     any changes: Changes {
       are_changes_of(changes, loaded, request, result.plan.mapping)
-        and filters_follow(loaded.before, result.plan.filters, result.plan.oversized, changes)
+        and following.filters_follow(
+          loaded.before, result.plan.filters, result.plan.oversized, changes,
+        )
     }
   }
 
@@ -143,7 +145,7 @@ pub fn make(loaded: Loaded, request: Request, seed: [u8]) -> Cleanup {
         result.dismissed.has(record)
           or still_passes(
             filter,
-            saved_filter(id, filter, result.plan.filters),
+            following.saved_filter(id, filter, result.plan.filters),
             loaded.before.field_id,
             loaded.cell_of(record),
             cell_after(record, loaded, result.plan.moves),
@@ -166,7 +168,7 @@ pub fn make(loaded: Loaded, request: Request, seed: [u8]) -> Cleanup {
         result.plan.mapping.outcomes.get(Value.text(words)) is some(:becomes(new))
           and is_mended(
             filter,
-            saved_filter(id, filter, result.plan.filters),
+            following.saved_filter(id, filter, result.plan.filters),
             loaded.before.field_id,
             words,
             new,
@@ -236,10 +238,10 @@ pub fn make(loaded: Loaded, request: Request, seed: [u8]) -> Cleanup {
   changes = changes_of(named, mapping, before.link_names)
   prove are_changes_of(changes, loaded, request, mapping)
   prove every record: Uuid {
-    cell_after(record, loaded, moved) == rewriting.changed(loaded.cell_of(record), changes)
+    cell_after(record, loaded, moved) == following.changed(loaded.cell_of(record), changes)
   }
 
-  (filters, oversized) = follow_filters(before, changes)
+  (filters, oversized) = following.follow_filters(before, changes)
   proof following_mends(loaded, request, mapping, changes, filters, oversized)
 
   var plan = Plan { olds, mapping, created, moves: moved, filters, oversized, refusals: [] }
@@ -487,45 +489,10 @@ fn changes_of(named: Set<Cell>, mapping: Mapping, link_names: LinkNames) -> Chan
 
   var changes = Changes()
   for cell in named {
-    changes[cell] = rewriting.after(:holds(:text(words_of(cell, link_names))), mapping)
+    changes[cell] = moves.after(:holds(:text(words_of(cell, link_names))), mapping)
   }
 
   changes
-}
-
-// Of the filters that change, returns those that still fit their quota, and the ids of the others.
-fn follow_filters(before: Before, changes: Changes) -> (Map<FilterId, Rewritten>, List<FilterId>) {
-  claim filters_follow(before, result.0, result.1, changes)
-  claim every id in result.1 {
-    before.filters.get(id) is some(filter)
-      and not rewriting.follow_filter(filter, before.field_id, changes).fits_quota()
-  }
-
-  var fitting = Map<FilterId, Rewritten>(), oversized = List<FilterId>()
-  for id, old_filter in before.filters {
-    invariant every done, was in before.filters {
-      _rest.has(done)
-        or oversized.has(done)
-        or rewriting.filter_follows(was, saved_filter(done, was, fitting), before.field_id, changes)
-    }
-
-    invariant every done, rewritten in fitting {
-      not _rest.has(done)
-        and before.filters.get(done) is some(was)
-        and rewritten.filter != was
-        and not rewritten.is_frozen
-    }
-
-    filter = rewriting.follow_filter(old_filter, before.field_id, changes)
-    if filter == old_filter { continue }
-    if filter.fits_quota() {
-      fitting[id] = Rewritten { filter, is_frozen: false }
-    } else {
-      oversized.push(id)
-    }
-  }
-
-  (fitting, oversized)
 }
 
 // ## What the claims say
@@ -626,37 +593,6 @@ spec fn cell_after(record: Uuid, loaded: Loaded, moved: Moves) -> Cell {
   }
 }
 
-spec fn saved_filter(
-  id: FilterId,
-  old_filter: Filter,
-  filters: Map<FilterId, Rewritten>,
-) -> Filter {
-  if filters.get(id) is some(rewritten) { rewritten.filter } else { old_filter }
-}
-
-// Only a filter that changes is rewritten, and none is frozen.
-spec fn filters_follow(
-  before: Before,
-  filters: Map<FilterId, Rewritten>,
-  oversized: [FilterId],
-  changes: Changes,
-) -> Bool {
-  (every id, filter in before.filters {
-    oversized.has(id)
-      or rewriting.filter_follows(
-        filter,
-        saved_filter(id, filter, filters),
-        before.field_id,
-        changes,
-      )
-  })
-    and every id, rewritten in filters {
-      before.filters.get(id) is some(filter)
-        and rewritten.filter != filter
-        and not rewritten.is_frozen
-    }
-}
-
 spec fn still_passes(
   was: Filter,
   now: Filter,
@@ -692,12 +628,18 @@ proof fn following_mends(
   oversized: [FilterId],
 ) {
   require are_changes_of(changes, loaded, request, mapping)
-  require filters_follow(loaded.before, filters, oversized, changes)
+  require following.filters_follow(loaded.before, filters, oversized, changes)
 
   claim every id, filter in loaded.before.filters {
     every words, _ in request.read_as {
       if oversized.is_empty() and mapping.outcomes.get(Value.text(words)) is some(:becomes(new)) {
-        is_mended(filter, saved_filter(id, filter, filters), loaded.before.field_id, words, new)
+        is_mended(
+          filter,
+          following.saved_filter(id, filter, filters),
+          loaded.before.field_id,
+          words,
+          new,
+        )
       }
     }
   }

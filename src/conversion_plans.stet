@@ -7,8 +7,8 @@ import ./free_text { DateOrder, DecimalMark }
 import ./grouping { Existing, Grouping, Instructions, OldValue }
 import ./moves { Mapping, Moves }
 import ./names { Name }
-import ./plans { Before, FilterId, Plan }
-import ./rewriting { Rewritten }
+import ./plans { Before, FilterId, Plan, Rewritten }
+import ./rewriting
 import ./searches
 import ./values { Kind, LinkNames, Value }
 
@@ -213,7 +213,7 @@ pub fn make(before: Before, request: Request, seed: [u8]) -> Plan {
   kept_searches = searches.kept(parts, before.held, mapping, new_names(before, created))
   (filters, oversized) = rewrite_filters(before, mapping, kept_searches)
   prove every record, value in before.held {
-    mapping.outcomes.has(value) and rewriting.is_after(cell_after(record, moved), value, mapping)
+    mapping.outcomes.has(value) and moves.is_after(cell_after(record, moved), value, mapping)
   }
 
   var plan = Plan {

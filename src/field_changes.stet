@@ -9,10 +9,9 @@ import ./choices
 import ./conditions { Filter }
 import ./field_values
 import ./fields { Field }
-import ./plans { Before, FilterId, FilterKind, Refusal }
+import ./plans { Before, FilterId, FilterKind, Refusal, Rewritten }
 import ./records { Record }
 import ./reports { Report }
-import ./rewriting { Rewritten }
 import ./values { Value }
 
 // Each of these requests works on all of a field's values at once.

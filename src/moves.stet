@@ -1,7 +1,7 @@
-// Moves each record's value through a conversion. The claims here hold whatever grouping.stet
-// decided.
+// Moves each record's value through a conversion or a cleanup. The claims here hold whatever
+// grouping.stet decided.
 import uuid { Uuid }
-import ./conditions
+import ./conditions { Cell }
 import ./grouping { Outcome, Reason }
 import ./values { LinkNames, Value }
 
@@ -18,13 +18,6 @@ pub type Mapping {
   claim every value, folded in @folded {
     @outcomes.has(value) and is_folded(folded, value, @old_names)
   }
-
-pub spec fn is_folded(folded: Text, value: Value, link_names: LinkNames) -> Bool {
-  conditions.searched_words(:holds(value), link_names) returns _
-    and conditions.searched_words(:holds(value), link_names) is some(words)
-    and conditions.folded(words) returns _
-    and folded == conditions.folded(words)
-}
 
 pub fn Mapping.new(take outcomes: Map<Value, Outcome>, take old_names: LinkNames) -> Mapping {
   claim identical(result.outcomes, outcomes) and identical(result.old_names, old_names)
@@ -46,25 +39,6 @@ pub data Moves { converted: Map<Uuid, Value>, set_aside: Map<Uuid, Kept> }
 
 pub fn Mapping.outcome_of(self, value: Value) -> Outcome {
   @outcomes.get(value) else panic("every old value was grouped")
-}
-
-pub spec fn is_accounted_for(
-  moves: Moves,
-  record: Uuid,
-  old_value: Value,
-  mapping: Mapping,
-) -> Bool {
-  match mapping.outcomes.get(old_value) {
-    some(:becomes(new_value)) => {
-      moves.converted.get(record) == some(new_value) and not moves.set_aside.has(record)
-    }
-    some(:set_aside(_)) => {
-      not moves.converted.has(record)
-        and moves.set_aside.get(record) is some(kept)
-        and is_word_for_word(kept.words, old_value, mapping.old_names)
-    }
-    none => false
-  }
 }
 
 pub fn move_all(held: Map<Uuid, Value>, mapping: Mapping) -> Moves {
@@ -101,17 +75,22 @@ pub fn move_all(held: Map<Uuid, Value>, mapping: Mapping) -> Moves {
   moves
 }
 
-pub spec fn is_word_for_word(kept: Text, value: Value, link_names: LinkNames) -> Bool {
-  match value {
-    :text(text) | :choice(text) => kept == text
-    :link(id) => link_names.get(id) == some(kept)
-    :number(_) | :date(_) => kept == value.stored()
-  }
-}
+// What a record has afterwards, if it had `cell` before. A value that was already set aside stays
+// there.
+pub fn after(cell: Cell, mapping: Mapping) -> Cell {
+  // So a field that's required is never left empty.
+  claim (result is :empty) == (cell is :empty)
 
-pub spec fn are_distinct(converted: Map<Uuid, Value>) -> Bool {
-  every one, value in converted {
-    every other, other_value in converted { one == other or value != other_value }
+  // It's what `move_all` gives the record.
+  claim match cell {
+    :holds(value) => is_after(result, value, mapping)
+    :empty | :set_aside(_) => result == cell
+  }
+
+  :holds(value) = cell else return cell
+  match mapping.outcome_of(value) {
+    :becomes(new_value) => :holds(new_value)
+    :set_aside(_) => :set_aside(value.words(mapping.old_names))
   }
 }
 
@@ -133,4 +112,53 @@ pub fn has_duplicates(converted: Map<Uuid, Value>) -> Bool {
   }
 
   false
+}
+
+// ## What the claims say
+
+pub spec fn is_accounted_for(
+  moves: Moves,
+  record: Uuid,
+  old_value: Value,
+  mapping: Mapping,
+) -> Bool {
+  match mapping.outcomes.get(old_value) {
+    some(:becomes(new_value)) => {
+      moves.converted.get(record) == some(new_value) and not moves.set_aside.has(record)
+    }
+    some(:set_aside(_)) => {
+      not moves.converted.has(record)
+        and moves.set_aside.get(record) is some(kept)
+        and is_word_for_word(kept.words, old_value, mapping.old_names)
+    }
+    none => false
+  }
+}
+
+pub spec fn is_after(new: Cell, value: Value, mapping: Mapping) -> Bool {
+  match mapping.outcomes.get(value) {
+    some(:becomes(new_value)) => new == :holds(new_value)
+    else => new is :set_aside(words) and is_word_for_word(words, value, mapping.old_names)
+  }
+}
+
+pub spec fn is_word_for_word(kept: Text, value: Value, link_names: LinkNames) -> Bool {
+  match value {
+    :text(text) | :choice(text) => kept == text
+    :link(id) => link_names.get(id) == some(kept)
+    :number(_) | :date(_) => kept == value.stored()
+  }
+}
+
+pub spec fn are_distinct(converted: Map<Uuid, Value>) -> Bool {
+  every one, value in converted {
+    every other, other_value in converted { one == other or value != other_value }
+  }
+}
+
+pub spec fn is_folded(folded: Text, value: Value, link_names: LinkNames) -> Bool {
+  conditions.searched_words(:holds(value), link_names) returns _
+    and conditions.searched_words(:holds(value), link_names) is some(words)
+    and conditions.folded(words) returns _
+    and folded == conditions.folded(words)
 }

@@ -10,13 +10,16 @@ import ./grouping { Existing, Instructions, OldValue }
 import ./moves { Mapping, Moves }
 import ./names { Name }
 import ./quotas
-import ./rewriting { Rewritten }
 import ./values { Kind, LinkNames, Value }
 
 pub type FilterKind = view | rule
 pub FilterKind is Row
 
 pub data FilterId is Json { kind: FilterKind, id: Int }
+
+// `is_frozen` says whether a search or a range became a list, which won't have the values that are
+// added later.
+pub data Rewritten { filter: Filter, is_frozen: Bool }
 
 // A field as it is before a conversion or a cleanup.
 pub data Before {

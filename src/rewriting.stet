@@ -1,38 +1,10 @@
 // Rewrites the conditions of views and rules, so that they pick out the same records after a
-// conversion or a cleanup.
+// conversion. A range means nothing in the new kind, so it's *frozen* into a list of what becomes
+// of the values that pass it now, and so is a search that isn't kept.
 import ./conditions { Cell, Condition, Filter, Test }
 import ./moves { Mapping }
+import ./plans { Rewritten }
 import ./values { Value }
-
-// What a record has after the conversion, if it had `cell` before. A value that an earlier
-// conversion set aside stays there.
-pub fn after(cell: Cell, mapping: Mapping) -> Cell {
-  // So a field that's required is never left empty.
-  claim (result is :empty) == (cell is :empty)
-
-  // It's what `moves.move_all` gives the record.
-  claim match cell {
-    :holds(value) => is_after(result, value, mapping)
-    :empty | :set_aside(_) => result == cell
-  }
-
-  :holds(value) = cell else return cell
-  match mapping.outcome_of(value) {
-    :becomes(new_value) => :holds(new_value)
-    :set_aside(_) => :set_aside(value.words(mapping.old_names))
-  }
-}
-
-pub spec fn is_after(new: Cell, value: Value, mapping: Mapping) -> Bool {
-  match mapping.outcomes.get(value) {
-    some(:becomes(new_value)) => new == :holds(new_value)
-    else => new is :set_aside(words) and moves.is_word_for_word(words, value, mapping.old_names)
-  }
-}
-
-spec fn is_known(cell: Cell, mapping: Mapping) -> Bool {
-  if cell is :holds(value) { mapping.outcomes.has(value) } else { true }
-}
 
 // The test as a list of new values, or none if that's sure to be too long for a filter.
 pub fn rewrite(test: Test, mapping: Mapping) -> Test? {
@@ -41,10 +13,11 @@ pub fn rewrite(test: Test, mapping: Mapping) -> Test? {
   claim every cell: Cell {
     if result is some(list)
         and is_known(cell, mapping)
-        and list.matches(after(cell, mapping), Map()) != test.matches(cell, mapping.old_names) {
+        and list.matches(moves.after(cell, mapping), Map())
+          != test.matches(cell, mapping.old_names) {
       any other: Cell {
         is_known(other, mapping)
-          and after(other, mapping) == after(cell, mapping)
+          and moves.after(other, mapping) == moves.after(cell, mapping)
           and test.matches(other, mapping.old_names) != test.matches(cell, mapping.old_names)
       }
     }
@@ -55,7 +28,7 @@ pub fn rewrite(test: Test, mapping: Mapping) -> Test? {
     if result is some(list)
         and is_known(cell, mapping)
         and test.matches(cell, mapping.old_names) != (test is :none_of(_)) {
-      list.matches(after(cell, mapping), Map()) == test.matches(cell, mapping.old_names)
+      list.matches(moves.after(cell, mapping), Map()) == test.matches(cell, mapping.old_names)
     }
   }
 
@@ -64,7 +37,7 @@ pub fn rewrite(test: Test, mapping: Mapping) -> Test? {
     every new in cells {
       any cell: Cell {
         is_known(cell, mapping)
-          and after(cell, mapping) == new
+          and moves.after(cell, mapping) == new
           and test.matches(cell, mapping.old_names) != (test is :none_of(_))
       }
     }
@@ -90,24 +63,6 @@ pub fn rewrite(test: Test, mapping: Mapping) -> Test? {
   }
 }
 
-spec fn bytes_of(cells: [Cell]) -> Int { cells.sum(cell => conditions.least_bytes(cell)) }
-
-spec fn comes_from(new: Cell, test: Test, mapping: Mapping) -> Bool {
-  any value, _ in mapping.outcomes {
-    test.matches(:holds(value), mapping.old_names) and after(:holds(value), mapping) == new
-  }
-}
-
-// Some of the entries that its list would need are already past a filter's quota.
-spec fn finds_too_much(test: Test, mapping: Mapping) -> Bool {
-  any cells: Set<Cell> { is_too_much(cells, test, mapping) }
-}
-
-spec fn is_too_much(cells: Set<Cell>, test: Test, mapping: Mapping) -> Bool {
-  bytes_of(cells.keys()) > conditions.max_stored_bytes
-    and every new in cells { comes_from(new, test, mapping) }
-}
-
 // What becomes of the old values that pass the test. It gives up as soon as those are too many.
 fn freeze(test: Test, mapping: Mapping) -> List<Cell>? {
   claim match result {
@@ -118,7 +73,7 @@ fn freeze(test: Test, mapping: Mapping) -> List<Cell>? {
 
   claim every value, _ in mapping.outcomes {
     if result is some(cells) and test.matches(:holds(value), mapping.old_names) {
-      cells.has(after(:holds(value), mapping))
+      cells.has(moves.after(:holds(value), mapping))
     }
   }
 
@@ -127,9 +82,9 @@ fn freeze(test: Test, mapping: Mapping) -> List<Cell>? {
   for at, value in found {
     invariant bytes == bytes_of(cells.keys()) and bytes <= conditions.max_stored_bytes
     invariant every new in cells { comes_from(new, test, mapping) }
-    invariant every done in found[..at] { cells.has(after(:holds(done), mapping)) }
+    invariant every done in found[..at] { cells.has(moves.after(:holds(done), mapping)) }
 
-    new = after(:holds(value), mapping)
+    new = moves.after(:holds(value), mapping)
     size = conditions.least_bytes(new)
     if cells.add(new) { bytes += size }
     if bytes > conditions.max_stored_bytes {
@@ -181,18 +136,16 @@ fn containing(part: Str, mapping: Mapping) -> List<read Value> {
 }
 
 fn all_after(cells: [Cell], mapping: Mapping) -> List<Cell> {
-  claim every cell in cells { is_known(cell, mapping) and result.has(after(cell, mapping)) }
-  claim every new in result {
-    any cell in cells { after(cell, mapping) == new }
+  claim every cell in cells {
+    is_known(cell, mapping) and result.has(moves.after(cell, mapping))
   }
 
-  Set.of(cells.map(cell => after(cell, mapping))).keys()
-}
+  claim every new in result {
+    any cell in cells { moves.after(cell, mapping) == new }
+  }
 
-// A range means nothing in the new kind, so it's frozen into a list of the values that pass it now,
-// and so is a search that isn't kept. `is_frozen` says whether that happened, since values added
-// later won't be on the list.
-pub data Rewritten { filter: Filter, is_frozen: Bool }
+  Set.of(cells.map(cell => moves.after(cell, mapping))).keys()
+}
 
 // `kept` has the words of the searches that stay as they are. This is none if one of the lists is
 // sure to be too long.
@@ -265,6 +218,16 @@ pub fn rewrite_filter(
   Rewritten { filter: Filter { conditions }, is_frozen }
 }
 
+fn stays(condition: Condition, field_id: Int, kept: Set<Text>) -> Bool {
+  condition.field_id != field_id or (condition.test is :contains(part) and kept.has(part))
+}
+
+// ## What the claims say
+
+spec fn is_known(cell: Cell, mapping: Mapping) -> Bool {
+  if cell is :holds(value) { mapping.outcomes.has(value) } else { true }
+}
+
 // Each condition on the field that asked for an old value lists what that becomes, unless it's a
 // search that's kept.
 pub spec fn lists_all_it_found(
@@ -280,80 +243,27 @@ pub spec fn lists_all_it_found(
     } else if each.test is not :none_of(_) {
       now.conditions[at].test is :one_of(cells) and every value, _ in mapping.outcomes {
         if each.test.matches(:holds(value), mapping.old_names) {
-          any new in cells { is_after(new, value, mapping) }
+          any new in cells { moves.is_after(new, value, mapping) }
         }
       }
     }
   }
 }
 
-fn stays(condition: Condition, field_id: Int, kept: Set<Text>) -> Bool {
-  condition.field_id != field_id or (condition.test is :contains(part) and kept.has(part))
-}
-
-// ## Cleanups
-
-// What each cell that a cleanup names becomes. Any other stays as it is.
-pub type Changes = Map<Cell, Cell>
-
-pub fn changed(cell: Cell, changes: Changes) -> Cell { changes.get(cell) else cell }
-
-// The field keeps its kind, so a search or a range stays as it is.
-fn follow(test: Test, changes: Changes) -> Test {
-  claim test_follows(test, result, changes)
-
-  match test {
-    :one_of(cells) => :one_of(follow_list(cells, changes))
-    :none_of(cells) => :none_of(follow_list(cells, changes))
-    :contains(_) | :at_least(_) | :at_most(_) => test
+spec fn comes_from(new: Cell, test: Test, mapping: Mapping) -> Bool {
+  any value, _ in mapping.outcomes {
+    test.matches(:holds(value), mapping.old_names) and moves.after(:holds(value), mapping) == new
   }
 }
 
-// A list that would have the same entries is left as its author wrote it.
-fn follow_list(cells: List<Cell>, changes: Changes) -> List<Cell> {
-  claim list_follows(cells, result, changes)
-
-  followed = Set.of(cells.map(cell => changed(cell, changes)))
-  if followed == Set.of(cells) { cells } else { followed.keys() }
+// Some of the entries that its list would need are already past a filter's quota.
+spec fn finds_too_much(test: Test, mapping: Mapping) -> Bool {
+  any cells: Set<Cell> { is_too_much(cells, test, mapping) }
 }
 
-pub fn follow_filter(filter: Filter, field_id: Int, changes: Changes) -> Filter {
-  claim filter_follows(filter, result, field_id, changes)
-
-  Filter {
-    conditions: filter.conditions.map(each => {
-      if each.field_id == field_id {
-        Condition { field_id, test: follow(each.test, changes) }
-      } else {
-        each
-      }
-    }),
-  }
+spec fn is_too_much(cells: Set<Cell>, test: Test, mapping: Mapping) -> Bool {
+  bytes_of(cells.keys()) > conditions.max_stored_bytes
+    and every new in cells { comes_from(new, test, mapping) }
 }
 
-// No condition is dropped, and those on other fields are left alone.
-pub spec fn filter_follows(was: Filter, now: Filter, field_id: Int, changes: Changes) -> Bool {
-  now.conditions.size == was.conditions.size and every at, each in was.conditions {
-    now.conditions[at].field_id == each.field_id
-      and if each.field_id == field_id {
-        test_follows(each.test, now.conditions[at].test, changes)
-      } else {
-        now.conditions[at].test == each.test
-      }
-  }
-}
-
-spec fn test_follows(was: Test, now: Test, changes: Changes) -> Bool {
-  match was {
-    :one_of(cells) => now is :one_of(new_cells) and list_follows(cells, new_cells, changes)
-    :none_of(cells) => now is :none_of(new_cells) and list_follows(cells, new_cells, changes)
-    :contains(_) | :at_least(_) | :at_most(_) => now == was
-  }
-}
-
-// The list has what became of each of its entries, and nothing else.
-spec fn list_follows(was: [Cell], now: [Cell], changes: Changes) -> Bool {
-  (every cell in was { now.has(changed(cell, changes)) }) and every new in now {
-    any cell in was { changed(cell, changes) == new }
-  }
-}
+spec fn bytes_of(cells: [Cell]) -> Int { cells.sum(cell => conditions.least_bytes(cell)) }
