@@ -10,7 +10,8 @@ import server/http
 import server/row
 import server/verbs { Verbs }
 import ./access { Admin, Identity, Member }
-import ./cleanup_plans { Cleanup, Loaded, Request }
+import ./cleanup_plans { Cleanup }
+import ./cleanup_requests { Loaded, Request }
 import ./dismissals
 import ./field_changes
 import ./field_values

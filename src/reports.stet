@@ -1,7 +1,8 @@
 // A plan, as the administrator is shown it.
 import json { Json }
 import uuid { Uuid }
-import ./cleanup_plans { Cleanup, Loaded }
+import ./cleanup_plans { Cleanup }
+import ./cleanup_requests { Loaded }
 import ./grouping { OldValue, Reason }
 import ./moves
 import ./plans { Before, FilterId, FilterKind, Plan, Refusal }
