@@ -84,10 +84,9 @@ pub fn check_words(request: Request, olds: [OldValue], loaded: Loaded) {
       })
 
   old_words = Set.of(olds.map(each => each.words[..]))
-  waiting_words = Set.of(loaded.waiting.map((_, kept) => copy kept.words))
-  listed_words = listed_aside(loaded.before)
+  (waiting, listed) = (waiting_words(loaded.waiting), listed_aside(loaded.before))
   for words, _ in request.read_as {
-    if not (old_words.has(words) or waiting_words.has(words) or listed_words.has(words)) {
+    if not (old_words.has(words) or waiting.has(words) or listed.has(words)) {
       fail unknown("read_as")
     }
   }
@@ -98,13 +97,21 @@ pub fn check_words(request: Request, olds: [OldValue], loaded: Loaded) {
   }
 
   for words in request.dismiss {
-    if not waiting_words.has(words) { fail unknown("dismiss") }
+    if not waiting.has(words) { fail unknown("dismiss") }
     if request.names_old(words) { fail plans.repeated("dismiss") }
   }
 }
 
 fn unknown(part: Str) -> error.Error {
   error.with_field(error.bad_request("has words that match nothing that it can name"), part)
+}
+
+fn waiting_words(waiting: Map<Uuid, Kept>) -> Set<Text> {
+  claim every words: Text { result.has(words) == is_waiting(words, waiting) }
+
+  var all = Set<Text>()
+  for _, kept in waiting { all.put(kept.words) }
+  all
 }
 
 fn listed_aside(before: Before) -> Set<Text> {
@@ -123,60 +130,55 @@ pub fn named_cells(loaded: Loaded, request: Request, olds: [OldValue]) -> Set<Ce
 
   claim every cell: Cell { result.has(cell) == is_named(cell, loaded, request) }
 
-  var named = Set<Cell>(), requested = Set<Text>()
-  for at, each in olds {
-    invariant every cell in named { is_named(cell, loaded, request) }
-    invariant every done in olds[..at] {
-      not request.names_old(done.words) or named.has(:holds(done.value))
-    }
-
-    if request.names_old(each.words) { named.put(:holds(each.value)) }
-  }
-
-  for _, kept in loaded.waiting {
-    invariant every words in requested {
-      any _, item in loaded.waiting { item.words == words and item.reason is :requested }
-    }
-
-    invariant every done, item in loaded.waiting {
-      _rest.has(done) or item.reason is not :requested or requested.has(item.words)
-    }
-
-    if kept.reason is :requested { requested.add(kept.words) }
-  }
-
-  for _, kept in loaded.waiting {
-    invariant every cell in named { is_named(cell, loaded, request) }
-    invariant every value: Value {
-      not is_named(:holds(value), loaded, request) or named.has(:holds(value))
-    }
-
-    invariant every done, item in loaded.waiting {
-      _rest.has(done)
-        or not is_named(:set_aside(item.words), loaded, request)
-        or named.has(:set_aside(item.words))
-    }
-
-    is_retried = request.retry
-      and not request.set_aside.has(kept.words)
-      and not request.dismiss.has(kept.words)
-      and not requested.has(kept.words)
-    if request.read_as.has(kept.words) or is_retried { named.put(:set_aside(kept.words)) }
-  }
-
-  spec without_entries = named
-  listed = listed_aside(loaded.before)
-  for words in listed {
-    invariant every cell in named { is_named(cell, loaded, request) }
-    invariant every cell in without_entries { named.has(cell) }
-    invariant every done in listed {
-      _rest.has(done) or not request.read_as.has(done) or named.has(:set_aside(done))
-    }
-
-    if request.read_as.has(words) { named.put(:set_aside(words)) }
-  }
-
+  var named = Set.of(named_values(olds, request))
+  named.extend(corrected_aside(loaded, request))
+  named.extend(retried(loaded.waiting, request))
   named
+}
+
+// The old values that are in `read_as` or `set_aside`.
+fn named_values(olds: [OldValue], request: Request) -> List<Cell> {
+  claim every cell: Cell {
+    result.has(cell)
+      == any each in olds { cell == :holds(each.value) and request.names_old(each.words) }
+  }
+
+  olds.filter(each => request.names_old(each.words)).map(each => Cell.holds(each.value))
+}
+
+// The words in `read_as` that are waiting, or that a view or a rule lists as set aside.
+fn corrected_aside(loaded: Loaded, request: Request) -> List<Cell> {
+  claim every cell: Cell {
+    result.has(cell)
+      == (cell is :set_aside(words)
+        and request.read_as.has(words)
+        and (is_waiting(words, loaded.waiting) or is_listed_aside(words, loaded.before)))
+  }
+
+  (waiting, listed) = (waiting_words(loaded.waiting), listed_aside(loaded.before))
+  request.read_as
+    .keys()
+    .filter(words => waiting.has(words) or listed.has(words))
+    .map(words => Cell.set_aside(words))
+}
+
+// The waiting words that `retry` names. It passes over any that an administrator has set aside.
+fn retried(waiting: Map<Uuid, Kept>, request: Request) -> List<Cell> {
+  claim every cell: Cell {
+    result.has(cell)
+      == (cell is :set_aside(words)
+        and is_waiting(words, waiting)
+        and may_retry(words, waiting, request))
+  }
+
+  if not request.retry { return [] }
+  requested = waiting_words(waiting.filter((_, kept) => kept.reason is :requested))
+  waiting.filter_map((_, kept) => {
+    is_passed_over = requested.has(kept.words)
+      or request.set_aside.has(kept.words)
+      or request.dismiss.has(kept.words)
+    if is_passed_over { none } else { some(Cell.set_aside(kept.words)) }
+  })
 }
 
 pub fn words_of(cell: Cell, link_names: LinkNames) -> Text {
