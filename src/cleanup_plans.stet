@@ -6,7 +6,7 @@ import ./conditions { Cell, Filter }
 import ./following { Changes }
 import ./grouping { Grouping }
 import ./moves { Mapping, Moves }
-import ./plans { FilterId, Plan, Rewritten }
+import ./plans { Before, FilterId, Plan, Rewritten }
 import ./values { LinkNames, Value }
 
 pub data Cleanup {
@@ -16,170 +16,34 @@ pub data Cleanup {
   dismissed: List<Uuid>,  // the records whose items are dismissed
 }
 
+// Each claim names a spec function below, and they're in the same order.
 pub fn make(loaded: Loaded, request: Request, seed: [u8]) -> Cleanup {
   // It fails only for words that match nothing, or that are in two parts.
   claim if fails { cleanup_requests.check_words failed }
+  claim if only_mends(request, loaded.before) { succeeds }
 
-  // A value or an item that isn't named is left alone.
-  claim every record: Uuid {
-    if succeeds and not is_named(loaded.cell_of(record), loaded, request) {
-      not result.plan.moves.converted.has(record)
-        and not result.plan.moves.set_aside.has(record)
-        and result.held.get(record) == loaded.before.held.get(record)
-    }
+  // What becomes of the values.
+  claim if succeeds { leaves_the_rest_alone(result, loaded, request) }
+  claim if succeeds { loses_no_named_value(result, loaded, request) }
+  claim if succeeds { removes_just_whats_named(result, loaded, request) }
+  claim if succeeds { has_just_the_named_words(result.plan, loaded, request) }
+  claim if succeeds {
+    plans.reads_as_asked(result.plan, request.instructions(loaded.kind), loaded.existing(request))
   }
 
-  // One that's named is either converted or kept word for word.
-  claim every record: Uuid {
-    if succeeds and is_named(loaded.cell_of(record), loaded, request) {
-      moves.is_accounted_for(
-        result.plan.moves,
-        record,
-        :text(wording(loaded.cell_of(record), loaded.before.link_names)),
-        result.plan.mapping,
-      ) and result.held.get(record) == result.plan.moves.converted.get(record)
-    }
+  claim if succeeds { leaves_no_removed_choice(result) }
+
+  // What becomes of the views and rules.
+  claim if succeeds { lists_follow_the_values(result.plan, loaded, request) }
+  claim if succeeds and result.plan.refusals.is_empty() { no_one_of_loses_a_record(result, loaded) }
+  claim if succeeds and result.plan.refusals.is_empty() {
+    mends_each_list(result.plan, loaded.before, request)
   }
 
-  // Each correction is applied, or else the plan can't be saved.
+  // When it's refused.
+  claim if succeeds { is_rightly_refused(result, loaded, request) }
   claim if succeeds and result.plan.refusals.is_empty() {
     plans.applies_each_correction(request.read_as, result.plan)
-  }
-
-  // Just the named choices are removed, and just the named items are dismissed.
-  claim every label: Text {
-    if succeeds {
-      result.removed_choices.has(label)
-        == (loaded.before.choices.has(label) and is_named(:holds(:choice(label)), loaded, request))
-    }
-  }
-
-  claim every record: Uuid {
-    if succeeds {
-      result.dismissed.has(record)
-        == (loaded.waiting.get(record) is some(kept) and request.dismiss.has(kept.words))
-    }
-  }
-
-  // The plan has just the named words, and reads them as a conversion to this kind would.
-  claim every cell: Cell {
-    if succeeds and is_named(cell, loaded, request) {
-      any each in result.plan.olds { each.words == wording(cell, loaded.before.link_names) }
-    }
-  }
-
-  claim if succeeds {
-    every each in result.plan.olds {
-      each.value == :text(each.words) and any cell: Cell {
-        is_named(cell, loaded, request) and each.words == wording(cell, loaded.before.link_names)
-      }
-    }
-  }
-
-  claim if succeeds {
-    every each in result.plan.olds {
-      result.plan.mapping.outcomes.get(each.value) is some(outcome)
-        and grouping.is_right(
-          outcome,
-          each.words,
-          request.instructions(loaded.kind),
-          loaded.existing(request),
-          result.plan.created,
-        )
-    }
-  }
-
-  // No record is left with a choice that's gone, or given a value of another kind.
-  claim if succeeds {
-    every _, value in result.held {
-      if value is :choice(label) and result.removed_choices.has(label) {
-        result.plan.created.has(value)
-      }
-    }
-  }
-
-  claim if succeeds {
-    every _, new in result.plan.moves.converted {
-      grouping.is_valid(new, loaded.kind, loaded.existing(request), result.plan.created)
-    }
-  }
-
-  // Each filter that still fits its quota follows what became of the named cells.
-  claim if succeeds {
-    any changes: Changes {
-      are_changes_of(changes, loaded, request, result.plan.mapping)
-        and following.filters_follow(
-          loaded.before, result.plan.filters, result.plan.oversized, changes,
-        )
-    }
-  }
-
-  // So a record that passed a `one_of` still does, unless its item was dismissed.
-  claim if succeeds and result.plan.refusals.is_empty() {
-    every id, filter in loaded.before.filters {
-      every record: Uuid {
-        result.dismissed.has(record)
-          or still_passes(
-            filter,
-            following.saved_filter(id, filter, result.plan.filters),
-            loaded.before.field_id,
-            loaded.cell_of(record),
-            cell_after(record, loaded, result.plan.moves),
-          )
-      }
-    }
-  }
-
-  // Any view or rule that lists words which were set aside can be mended. `read_as` may name them,
-  // and each list that had them then has what they become instead.
-  claim if request.set_aside.is_empty()
-      and request.dismiss.is_empty()
-      and every words, _ in request.read_as {
-        cleanup_requests.is_listed_aside(words, loaded.before)
-      } {
-    succeeds
-  }
-
-  claim if succeeds and result.plan.refusals.is_empty() {
-    every id, filter in loaded.before.filters {
-      every words, _ in request.read_as {
-        result.plan.mapping.outcomes.get(Value.text(words)) is some(:becomes(new))
-          and is_mended(
-            filter,
-            following.saved_filter(id, filter, result.plan.filters),
-            loaded.before.field_id,
-            words,
-            new,
-          )
-      }
-    }
-  }
-
-  claim if succeeds {
-    plans.refuses_just_bad_corrections(request.read_as, result.plan)
-  }
-
-  // Refusals count all that there would be afterwards, named or not.
-  claim if succeeds {
-    result.plan.refusals.has(:duplicates)
-      == (loaded.before.is_unique and not moves.are_distinct(result.held))
-  }
-
-  claim if succeeds {
-    result.plan.refusals.has(:too_many_targets)
-      == if loaded.kind is :link {
-        loaded.before.link_targets.size + result.plan.created.size > 50_000
-      } else {
-        loaded.before.choices.size - result.removed_choices.size + result.plan.created.size > 10_000
-      }
-  }
-
-  claim if succeeds {
-    result.plan.refusals.has(:filter_too_large) == not result.plan.oversized.is_empty()
-  }
-
-  claim if succeeds {
-    result.plan.refusals.has(:required) == not loaded.would_lack.is_empty()
   }
 
   before = loaded.before
@@ -261,6 +125,124 @@ fn changes_of(named: Set<Cell>, mapping: Mapping, link_names: LinkNames) -> Chan
 }
 
 // ## What the claims say
+
+// It names nothing but words that a view or a rule lists as set aside. Such a request never fails,
+// so any of those can be mended.
+spec fn only_mends(request: Request, before: Before) -> Bool {
+  request.set_aside.is_empty()
+    and request.dismiss.is_empty()
+    and every words, _ in request.read_as { cleanup_requests.is_listed_aside(words, before) }
+}
+
+// A value or an item that isn't named is left alone.
+spec fn leaves_the_rest_alone(cleanup: Cleanup, loaded: Loaded, request: Request) -> Bool {
+  every record: Uuid {
+    if not is_named(loaded.cell_of(record), loaded, request) {
+      not cleanup.plan.moves.converted.has(record)
+        and not cleanup.plan.moves.set_aside.has(record)
+        and cleanup.held.get(record) == loaded.before.held.get(record)
+    }
+  }
+}
+
+// One that's named is either converted or kept word for word.
+spec fn loses_no_named_value(cleanup: Cleanup, loaded: Loaded, request: Request) -> Bool {
+  every record: Uuid {
+    if is_named(loaded.cell_of(record), loaded, request) {
+      moves.is_accounted_for(
+        cleanup.plan.moves,
+        record,
+        :text(wording(loaded.cell_of(record), loaded.before.link_names)),
+        cleanup.plan.mapping,
+      ) and cleanup.held.get(record) == cleanup.plan.moves.converted.get(record)
+    }
+  }
+}
+
+// Just the named choices are removed, and just the named items are dismissed.
+spec fn removes_just_whats_named(cleanup: Cleanup, loaded: Loaded, request: Request) -> Bool {
+  (every label: Text {
+    cleanup.removed_choices.has(label)
+      == (loaded.before.choices.has(label) and is_named(:holds(:choice(label)), loaded, request))
+  })
+    and every record: Uuid {
+      cleanup.dismissed.has(record)
+        == (loaded.waiting.get(record) is some(kept) and request.dismiss.has(kept.words))
+    }
+}
+
+// The plan's old values are the named words, as texts.
+spec fn has_just_the_named_words(plan: Plan, loaded: Loaded, request: Request) -> Bool {
+  (every cell: Cell {
+    if is_named(cell, loaded, request) {
+      any each in plan.olds { each.words == wording(cell, loaded.before.link_names) }
+    }
+  })
+    and every each in plan.olds {
+      each.value == :text(each.words) and any cell: Cell {
+        is_named(cell, loaded, request) and each.words == wording(cell, loaded.before.link_names)
+      }
+    }
+}
+
+// No record is left with a choice that's gone.
+spec fn leaves_no_removed_choice(cleanup: Cleanup) -> Bool {
+  every _, value in cleanup.held {
+    if value is :choice(label) and cleanup.removed_choices.has(label) {
+      cleanup.plan.created.has(value)
+    }
+  }
+}
+
+// Each filter that still fits its quota follows what became of the named cells.
+spec fn lists_follow_the_values(plan: Plan, loaded: Loaded, request: Request) -> Bool {
+  any changes: Changes {
+    are_changes_of(changes, loaded, request, plan.mapping)
+      and following.filters_follow(loaded.before, plan.filters, plan.oversized, changes)
+  }
+}
+
+// A record that passed a `one_of` still does, unless its item was dismissed.
+spec fn no_one_of_loses_a_record(cleanup: Cleanup, loaded: Loaded) -> Bool {
+  every id, filter in loaded.before.filters {
+    every record: Uuid {
+      cleanup.dismissed.has(record)
+        or still_passes(
+          filter,
+          following.saved_filter(id, filter, cleanup.plan.filters),
+          loaded.before.field_id,
+          loaded.cell_of(record),
+          cell_after(record, loaded, cleanup.plan.moves),
+        )
+    }
+  }
+}
+
+// Each list that had corrected words as set aside has what they become instead.
+spec fn mends_each_list(plan: Plan, before: Before, request: Request) -> Bool {
+  every id, filter in before.filters {
+    every words, _ in request.read_as {
+      plan.mapping.outcomes.get(Value.text(words)) is some(:becomes(new))
+        and is_mended(
+          filter,
+          following.saved_filter(id, filter, plan.filters),
+          before.field_id,
+          words,
+          new,
+        )
+    }
+  }
+}
+
+// Its refusals count all that there would be afterwards, named or not.
+spec fn is_rightly_refused(cleanup: Cleanup, loaded: Loaded, request: Request) -> Bool {
+  (plan, before) = (cleanup.plan, loaded.before)
+  choices_left = before.choices.size - cleanup.removed_choices.size
+  plans.has_right_refusals(plan, cleanup.held, before, loaded.kind, request.read_as, choices_left)
+    and plan.refusals.has(:required) == not loaded.would_lack.is_empty()
+}
+
+// ## Their terms, and a lemma
 
 spec fn is_read_as(words: Text, new: Cell, mapping: Mapping) -> Bool {
   match mapping.outcomes.get(Value.text(words)) {

@@ -2,7 +2,6 @@ import error
 import json
 import ./conditions { Condition, Filter, Test }
 import ./moves { Kept }
-import ./plans { Before }
 import ./values { Kind }
 
 fn id(at: Int) -> Uuid { Uuid { high: 0, low: u64(at) } }

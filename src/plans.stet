@@ -183,6 +183,40 @@ pub spec fn holders_of(value: Value, held: Map<Uuid, Value>) -> Int {
   held.entry_list().count(entry => entry.value == value)
 }
 
+// Each old value gets the outcome that was asked for. So no record gets a value of another kind, or
+// a choice or a link that leads nowhere.
+pub spec fn reads_as_asked(plan: Plan, asked: Instructions, existing: Existing) -> Bool {
+  (every each in plan.olds {
+    plan.mapping.outcomes.get(each.value) is some(outcome)
+      and grouping.is_right(outcome, each.words, asked, existing, plan.created)
+  })
+    and every _, new in plan.moves.converted {
+      grouping.is_valid(new, asked.kind, existing, plan.created)
+    }
+}
+
+// Each of the four shared refusals is there just when it should be, by the quotas in NOTES.md.
+// `held` is all that the field would hold, and `choices_left` is how many old choices it keeps.
+pub spec fn has_right_refusals(
+  plan: Plan,
+  held: Map<Uuid, Value>,
+  before: Before,
+  kind: Kind,
+  read_as: Map<Text, Name>,
+  choices_left: Int,
+) -> Bool {
+  has_too_many = if kind is :link {
+    before.link_targets.size + plan.created.size > 50_000
+  } else {
+    choices_left + plan.created.size > 10_000
+  }
+
+  refuses_just_bad_corrections(read_as, plan)
+    and plan.refusals.has(:duplicates) == (before.is_unique and not moves.are_distinct(held))
+    and plan.refusals.has(:too_many_targets) == has_too_many
+    and plan.refusals.has(:filter_too_large) == not plan.oversized.is_empty()
+}
+
 // Each correction names some old value, and none of those is set aside.
 pub spec fn applies_each_correction(read_as: Map<Text, Name>, plan: Plan) -> Bool {
   (every words, _ in read_as {
