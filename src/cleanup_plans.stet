@@ -16,7 +16,7 @@ pub data Cleanup {
   dismissed: List<Uuid>,  // the records whose items are dismissed
 }
 
-// Each claim names a spec function below, and they're in the same order.
+// The spec functions below explain these claims, in the same order.
 pub fn make(loaded: Loaded, request: Request, seed: [u8]) -> Cleanup {
   // It fails only for words that match nothing, or that are in two parts.
   claim if fails { cleanup_requests.check_words failed }

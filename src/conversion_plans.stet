@@ -24,177 +24,39 @@ pub data Request {
 
 pub Request is Json
 
+// The spec functions below explain these claims, in the same order.
 pub fn make(before: Before, request: Request, seed: [u8]) -> Plan {
-  // It fails only if `read_as` or `set_aside` names a value that the field doesn't have, or if both
-  // name the same one.
+  // It fails only for words that match nothing, or that are in two parts.
   claim if fails { check_words failed }
 
-  // Each old value is either converted or kept word for word.
+  // What becomes of the values.
+  claim if succeeds { loses_no_value(result, before) }
+  claim if succeeds { adds_no_value(result, before) }
+  claim if succeeds { has_just_the_old_values(result, before) }
   claim if succeeds {
-    result.mapping.old_names == before.link_names and every record, value in before.held {
-      moves.is_accounted_for(result.moves, record, value, result.mapping)
-    }
+    plans.reads_as_asked(result, request.instructions(), existing_for(before))
   }
 
-  // Each correction is applied, or else the plan can't be saved.
-  claim if succeeds and result.refusals.is_empty() {
-    plans.applies_each_correction(request.read_as, result)
-  }
-
-  // A record that had no value doesn't get one.
-  claim every record: Uuid {
-    if succeeds and not before.held.has(record) {
-      not result.moves.converted.has(record) and not result.moves.set_aside.has(record)
-    }
-  }
-
-  // Unless it's refused, each view and rule is rewritten by the mapping that moved the values.
-  claim if succeeds and result.refusals.is_empty() {
-    every id, filter in before.filters {
-      result.filters.has(id)
-        and result.filters.get(id)
-          == rewriting.rewrite_filter(filter, before.field_id, result.mapping, result.kept_searches)
-    }
-  }
-
-  // Even a plan that's refused has no other filters, so a preview is right about what's frozen.
-  claim if succeeds {
-    every id, rewritten in result.filters {
-      before.filters.get(id) is some(filter)
-        and some(rewritten)
-          == rewriting.rewrite_filter(filter, before.field_id, result.mapping, result.kept_searches)
-    }
-  }
-
-  // A search is kept just when the new kind can be searched, and it would find the same records.
-  claim every part: Text {
-    if succeeds {
-      result.kept_searches.has(part)
-        == (request.kind is :text | :choice | :link
-          and is_searched_for(part, before)
-          and searches.finds_the_same(
-            part,
-            before.held,
-            result.mapping,
-            new_names(before, result.created),
-          ))
-    }
-  }
-
-  // So no record leaves a view or a rule by being set aside, since a search skips waiting words.
-  claim if succeeds {
-    every part in result.kept_searches {
-      every record, value in before.held {
-        if Test.contains(part).matches(:holds(value), before.link_names) {
-          not result.moves.set_aside.has(record)
-        }
-      }
-    }
-  }
-
-  // Nothing drops out of a view or a rule that asked for it, whether a search is kept or frozen.
-  claim if succeeds {
-    every id, rewritten in result.filters {
-      before.filters.get(id) is some(filter) and every record, value in before.held {
-        every at, was in filter.conditions {
-          if was.field_id == before.field_id
-              and was.test is not :none_of(_)
-              and was.test.matches(:holds(value), before.link_names) {
-            rewritten.filter.conditions[at].test.matches(
-              cell_after(record, result.moves),
-              new_names(before, result.created),
-            )
-          }
-        }
-      }
-    }
-  }
-
-  claim if succeeds { plans.refuses_just_bad_corrections(request.read_as, result) }
-
-  // It's refused for duplicates just when a unique field would get some.
-  claim if succeeds {
-    result.refusals.has(:duplicates)
-      == (before.is_unique and not moves.are_distinct(result.moves.converted))
-  }
-
-  // Otherwise it's refused only for going past a quota in NOTES.md.
-  claim if succeeds {
-    result.refusals.has(:too_many_targets)
-      == if request.kind is :link {
-        before.link_targets.size + result.created.size > 50_000
-      } else {
-        result.created.size > 10_000
-      }
-  }
-
-  claim if succeeds {
-    result.refusals.has(:filter_too_large) == not result.oversized.is_empty()
-  }
-
-  claim if succeeds {
-    every id in result.oversized {
-      before.filters.get(id) is some(filter)
-        and not (rewriting.rewrite_filter(
-          filter, before.field_id, result.mapping, result.kept_searches,
-        ) is some(rewritten) and rewritten.filter.fits_quota())
-    }
-  }
-
-  // The mapping is the right one for each of the field's values, and for what was asked.
-  claim if succeeds { plans.lists_each_value(result.olds, before) }
-  claim if succeeds {
-    every each in result.olds {
-      result.mapping.outcomes.get(each.value) is some(outcome)
-        and grouping.is_right(
-          outcome,
-          each.words,
-          request.instructions(),
-          existing_for(before),
-          result.created,
-        )
-    }
-  }
-
-  claim if succeeds {
-    grouping.keeps_spellings_together(result.mapping.outcomes, result.olds, request.instructions())
-      and grouping.is_too_long_only_if_a_spelling_is(
-        result.mapping.outcomes,
-        result.olds,
-        request.instructions(),
-      )
-      and grouping.creates_only_whats_used(result.mapping.outcomes, result.created, result.olds)
-  }
-
-  // No record gets a value of another kind, or a choice or a link that leads nowhere.
-  claim if succeeds {
-    every _, new in result.moves.converted {
-      grouping.is_valid(new, request.kind, existing_for(before), result.created)
-    }
-  }
-
-  // Two different things are never merged into one choice or record.
-  claim if succeeds {
-    grouping.merges_only_equivalents(result.mapping.outcomes, result.olds, request.instructions())
-  }
-
-  // A text that could be either of two numbers becomes neither, unless the request says which.
+  claim if succeeds { groups_just_equivalents(result, request.instructions()) }
   claim if succeeds {
     grouping.guesses_no_number(result.mapping.outcomes, result.olds, request.instructions())
   }
 
-  // Nothing is created for a value that the field never had, such as a range's bound. Nor is such a
-  // value in the mapping, which the rewritten lists are made from.
+  claim if succeeds { creates_only_for_old_values(result, before) }
+
+  // What becomes of the views and rules.
   claim if succeeds {
-    every target, _ in result.created {
-      any value, outcome in result.mapping.outcomes {
-        plans.is_old_value(value, before) and outcome is :becomes(new) and new == target
-      }
-    }
+    filters_follow_the_values(result, before, request.kind, new_names(before, result.created))
   }
 
   claim if succeeds {
-    every value, _ in result.mapping.outcomes { plans.is_old_value(value, before) }
+    no_filter_loses_a_record(result, before, new_names(before, result.created))
+  }
+
+  // When it's refused.
+  claim if succeeds { is_rightly_refused(result, before, request) }
+  claim if succeeds and result.refusals.is_empty() {
+    plans.applies_each_correction(request.read_as, result)
   }
 
   olds = plans.distinct_values(before)
@@ -216,16 +78,7 @@ pub fn make(before: Before, request: Request, seed: [u8]) -> Plan {
     mapping.outcomes.has(value) and moves.is_after(cell_after(record, moved), value, mapping)
   }
 
-  var plan = Plan {
-    olds,
-    mapping,
-    created,
-    moves: moved,
-    filters,
-    kept_searches,
-    oversized,
-    refusals: [],
-  }
+  var plan = Plan { olds, mapping, created, moves: moved, filters, oversized, refusals: [] }
 
   plan.refusals = plans.refusals_for(plan, plan.moves.converted, before.is_unique, asked, existing)
   plan
@@ -309,27 +162,27 @@ fn rewrite_filters(
   mapping: Mapping,
   kept: Set<Text>,
 ) -> (Map<FilterId, Rewritten>, List<FilterId>) {
-  claim if result.1.is_empty() {
-    every id, filter in before.filters {
-      result.0.has(id)
-        and result.0.get(id) == rewriting.rewrite_filter(filter, before.field_id, mapping, kept)
-    }
-  }
-
+  claim are_rewritten(result.0, result.1, before, mapping, kept)
   claim every id, rewritten in result.0 {
     before.filters.get(id) is some(filter)
       and rewriting.lists_all_it_found(filter, rewritten.filter, before.field_id, mapping, kept)
-      and some(rewritten) == rewriting.rewrite_filter(filter, before.field_id, mapping, kept)
-  }
-
-  claim every id in result.1 {
-    before.filters.get(id) is some(filter)
-      and not (rewriting.rewrite_filter(filter, before.field_id, mapping, kept) is some(rewritten)
-        and rewritten.filter.fits_quota())
   }
 
   var fitting = Map<FilterId, Rewritten>(), oversized = List<FilterId>()
   for id, filter in before.filters {
+    invariant every done, rewritten in fitting {
+      before.filters.get(done) is some(was)
+        and rewriting.rewrite_filter(was, before.field_id, mapping, kept) returns _
+        and rewriting.rewrite_filter(was, before.field_id, mapping, kept) == some(rewritten)
+    }
+
+    invariant every done in oversized {
+      before.filters.get(done) is some(was)
+        and rewriting.rewrite_filter(was, before.field_id, mapping, kept) returns _
+        and not (rewriting.rewrite_filter(was, before.field_id, mapping, kept) is some(rewritten)
+          and rewritten.filter.fits_quota())
+    }
+
     match take rewriting.rewrite_filter(filter, before.field_id, mapping, kept) {
       some(rewritten) if rewritten.filter.fits_quota() => fitting[id] = rewritten
       else => oversized.push(id)
@@ -340,6 +193,125 @@ fn rewrite_filters(
 }
 
 // ## What the claims say
+
+// Each record's value is either converted or kept word for word.
+spec fn loses_no_value(plan: Plan, before: Before) -> Bool {
+  plan.mapping.old_names == before.link_names and every record, value in before.held {
+    moves.is_accounted_for(plan.moves, record, value, plan.mapping)
+  }
+}
+
+// A record that had no value doesn't get one.
+spec fn adds_no_value(plan: Plan, before: Before) -> Bool {
+  every record: Uuid {
+    if not before.held.has(record) {
+      not plan.moves.converted.has(record) and not plan.moves.set_aside.has(record)
+    }
+  }
+}
+
+// So a range's bound is in neither the report nor the mapping, which the new lists are made from.
+spec fn has_just_the_old_values(plan: Plan, before: Before) -> Bool {
+  plans.lists_each_value(plan.olds, before)
+    and every value, _ in plan.mapping.outcomes { plans.is_old_value(value, before) }
+}
+
+// Equivalent spellings share their choice or record, and two different things never do.
+spec fn groups_just_equivalents(plan: Plan, asked: Instructions) -> Bool {
+  grouping.keeps_spellings_together(plan.mapping.outcomes, plan.olds, asked)
+    and grouping.is_too_long_only_if_a_spelling_is(plan.mapping.outcomes, plan.olds, asked)
+    and grouping.merges_only_equivalents(plan.mapping.outcomes, plan.olds, asked)
+}
+
+// Nothing is created for a value that the field never had, such as a range's bound.
+spec fn creates_only_for_old_values(plan: Plan, before: Before) -> Bool {
+  grouping.creates_only_whats_used(plan.mapping.outcomes, plan.created, plan.olds)
+    and every target, _ in plan.created {
+      any value, outcome in plan.mapping.outcomes {
+        plans.is_old_value(value, before) and outcome is :becomes(new) and new == target
+      }
+    }
+}
+
+// The views and rules are rewritten by the mapping that moved the values, and keep the searches
+// that they can. That goes for a refused plan too, so a preview is right about what's frozen.
+spec fn filters_follow_the_values(
+  plan: Plan,
+  before: Before,
+  kind: Kind,
+  names: LinkNames,
+) -> Bool {
+  any kept: Set<Text> {
+    are_searches_to_keep(kept, before, kind, plan.mapping, names)
+      and are_rewritten(plan.filters, plan.oversized, before, plan.mapping, kept)
+  }
+}
+
+// Nothing drops out of a view or a rule that asked for it, whether a search is kept or frozen.
+spec fn no_filter_loses_a_record(plan: Plan, before: Before, names: LinkNames) -> Bool {
+  every id, rewritten in plan.filters {
+    before.filters.get(id) is some(filter) and every record, value in before.held {
+      every at, was in filter.conditions {
+        if was.field_id == before.field_id
+            and was.test is not :none_of(_)
+            and was.test.matches(:holds(value), before.link_names) {
+          rewritten.filter.conditions.get(at) is some(now)
+            and now.test.matches(cell_after(record, plan.moves), names)
+        }
+      }
+    }
+  }
+}
+
+// It's refused only for a bad correction, for duplicates, or for going past a quota.
+spec fn is_rightly_refused(plan: Plan, before: Before, request: Request) -> Bool {
+  plans.has_right_refusals(
+    plan,
+    plan.moves.converted,
+    before,
+    request.kind,
+    request.read_as,
+    choices_left: 0,
+  ) and not plan.refusals.has(:required)
+}
+
+// ## Their terms
+
+// A search is kept just when the new kind can be searched, and keeping it is safe.
+spec fn are_searches_to_keep(
+  kept: Set<Text>,
+  before: Before,
+  kind: Kind,
+  mapping: Mapping,
+  names: LinkNames,
+) -> Bool {
+  every part: Text {
+    kept.has(part)
+      == (kind is :text | :choice | :link
+        and is_searched_for(part, before)
+        and searches.finds_the_same(part, before.held, mapping, names))
+  }
+}
+
+// Each old filter is either rewritten or too large, and there are no others.
+spec fn are_rewritten(
+  filters: Map<FilterId, Rewritten>,
+  oversized: [FilterId],
+  before: Before,
+  mapping: Mapping,
+  kept: Set<Text>,
+) -> Bool {
+  (every id, _ in before.filters { filters.has(id) or oversized.has(id) })
+    and (every id, rewritten in filters {
+      before.filters.get(id) is some(filter)
+        and rewriting.rewrite_filter(filter, before.field_id, mapping, kept) == some(rewritten)
+    })
+    and every id in oversized {
+      before.filters.get(id) is some(filter)
+        and not (rewriting.rewrite_filter(filter, before.field_id, mapping, kept) is some(rewritten)
+          and rewritten.filter.fits_quota())
+    }
+}
 
 // What a record that had a value has afterwards.
 spec fn cell_after(record: Uuid, moved: Moves) -> Cell {

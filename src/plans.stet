@@ -49,7 +49,6 @@ pub data Plan {
   created: Map<Value, Text>,
   moves: Moves,
   filters: Map<FilterId, Rewritten>,
-  kept_searches: Set<Text> = Set(),  // the words of those that a conversion doesn't freeze
   oversized: List<FilterId>,
   refusals: List<Refusal>,
 }
