@@ -69,206 +69,33 @@ pub fn group(olds: [OldValue], asked: Instructions, existing: Existing, seed: [u
   claim merges_only_equivalents(result.outcomes, olds, asked)
   claim guesses_no_number(result.outcomes, olds, asked)
 
-  needs_targets = asked.kind is :choice | :link
-  labels = match_choices(olds, asked, existing.choices)
-  to_name = olds.filter(each => {
-    needs_targets
-      and not asked.set_aside.has(each.words)
-      and not (asked.kind is :choice and labels.has(each.value))
-  })
-
-  Grouping { outcomes: targets, created } = find_targets(to_name, asked, existing, seed)
-  spec found = targets
-  var outcomes = targets
-  for at, each in olds {
-    invariant decides_only_for(outcomes, olds)
-    invariant every named in to_name { outcomes.get(named.value) == found.get(named.value) }
-    invariant every done in olds[..at] {
-      outcomes.get(done.value) is some(outcome)
-        and is_right(outcome, done.words, asked, existing, created)
-    }
-
-    if asked.set_aside.has(each.words) {
-      outcomes[each.value] = :set_aside(:requested)
-      continue
-    }
-
-    words = asked.words_for(each)
-    match asked.kind {
-      :text => outcomes[each.value] = :becomes(:text(words))
-      :number => outcomes[each.value] = to_number(words, asked.decimal_mark)
-      :date => outcomes[each.value] = to_date(words, asked.date_order)
-      :choice => if labels.get(each.value) is some(label) {
-        outcomes[each.value] = :becomes(:choice(label))
-      }
-      :link => {}
+  match asked.kind {
+    :text => read_each(olds, asked, words => :becomes(:text(words)))
+    :number => read_each(olds, asked, words => to_number(words, asked.decimal_mark))
+    :date => read_each(olds, asked, words => to_date(words, asked.date_order))
+    :choice | :link => {
+      to_name = olds.filter(each => not asked.set_aside.has(each.words))
+      var grouping = find_targets(to_name, asked, existing, seed)
+      requested = olds.filter(each => asked.set_aside.has(each.words))
+      assign(edit grouping.outcomes, requested, :one(:set_aside(:requested)), asked)
+      grouping
     }
   }
-
-  Grouping { outcomes, created }
-}
-
-// The label that each value gets, if the pick list keeps one that's equivalent to it.
-fn match_choices(olds: [OldValue], asked: Instructions, labels: [Text]) -> Map<Value, Text> {
-  proved require has_one_wording_each(olds)
-
-  claim every each in olds {
-    is_right_label(result.get(each.value), reading(each.words, asked), labels)
-  }
-
-  var matched = Map<Value, Text>()
-  if labels.is_empty() { return matched }
-  by_key = labels.group_by(label => spelling.key(label))
-  for at, each in olds {
-    invariant every done in olds[..at] {
-      is_right_label(matched.get(done.value), reading(done.words, asked), labels)
-    }
-
-    invariant every value, _ in matched {
-      any done in olds[..at] { done.value == value }
-    }
-
-    words = asked.words_for(each)
-    found = spelling.closest(words, by_key.get(spelling.key(words)) else [])
-    prove is_right_label(found, words, labels)
-    if found is some(label) { matched[each.value] = label }
-  }
-
-  matched
-}
-
-// Gives each group of equivalent spellings its record, or a new choice.
-fn find_targets(olds: [OldValue], asked: Instructions, existing: Existing, seed: [u8]) -> Grouping {
-  proved require olds.is_empty() or asked.kind is :choice | :link
-  proved require asked.kind is not :choice or every each in olds {
-    is_right_label(none, reading(each.words, asked), existing.choices)
-  }
-
-  proved require has_one_wording_each(olds)
-
-  claim every each in olds {
-    result.outcomes.get(each.value) is some(outcome)
-      and is_right_target(
-        outcome,
-        spelling.key(reading(each.words, asked)),
-        asked.kind,
-        existing,
-        result.created,
-      )
-  }
-
-  claim every target, name in result.created { may_create(target, name, asked.kind, existing) }
-  claim decides_only_for(result.outcomes, olds)
-  claim creates_only_whats_used(result.outcomes, result.created, olds)
-  claim is_too_long_only_if_a_spelling_is(result.outcomes, olds, asked)
-  claim keeps_spellings_together(result.outcomes, olds, asked)
-
-  matched = if asked.kind is :link { match_records(existing.records) } else { Map<Text, Outcome>() }
-
-  var outcomes = Map<Value, Outcome>(), created = Map<Value, Text>()
-  groups = olds.group_by(each => spelling.key(asked.words_for(each)))
-  for key, members in groups {
-    invariant every target, name in created { may_create(target, name, asked.kind, existing) }
-    invariant every each in olds {
-      if _rest.has(spelling.key(reading(each.words, asked))) {
-        not outcomes.has(each.value)
-      } else {
-        outcomes.get(each.value) is some(outcome)
-          and is_right_target(
-            outcome,
-            spelling.key(reading(each.words, asked)),
-            asked.kind,
-            existing,
-            created,
-          )
-      }
-    }
-
-    invariant decides_only_for(outcomes, olds)
-    invariant creates_only_whats_used(outcomes, created, olds)
-    invariant is_too_long_only_if_a_spelling_is(outcomes, olds, asked)
-    invariant keeps_spellings_together(outcomes, olds, asked)
-
-    prove every each in members {
-      olds.has(each) and spelling.key(reading(each.words, asked)) == key
-    }
-
-    outcome = matched.get(key)
-      else create(edit created, best_name(members, key, asked), asked.kind, existing, seed)
-    prove is_right_target(outcome, key, asked.kind, existing, created)
-
-    // A new target leaves the earlier groups' outcomes right.
-    prove every each in olds {
-      if outcomes.get(each.value) is some(earlier) {
-        is_right_target(
-          earlier,
-          spelling.key(reading(each.words, asked)),
-          asked.kind,
-          existing,
-          created,
-        )
-      }
-    }
-
-    prove every each in olds {
-      spelling.key(reading(each.words, asked)) != key or members.has(each)
-    }
-
-    spec outcomes_before = outcomes
-    assign(edit outcomes, members, outcome)
-    prove every each in olds {
-      spelling.key(reading(each.words, asked)) == key
-        or outcomes.get(each.value) == outcomes_before.get(each.value)
-    }
-
-    prove olds.has(members[0]) and outcomes.get(members[0].value) == some(outcome)
-  }
-
-  Grouping { outcomes, created }
-}
-
-fn assign(edit outcomes: Map<Value, Outcome>, members: [OldValue], outcome: Outcome) {
-  claim every each in members { outcomes.get(each.value) == some(outcome) }
-  claim every value: Value {
-    (any each in members { each.value == value })
-      or outcomes.get(value) == (old outcomes).get(value)
-  }
-
-  for each in members { outcomes[each.value] = outcome }
-}
-
-// What a spelling becomes if it's equivalent to an existing record's name, by its key.
-fn match_records(existing: LinkNames) -> Map<Text, Outcome> {
-  claim every _, name in existing { result.has(spelling.key(name)) }
-  claim every key, outcome in result { is_right_match(outcome, key, existing) }
-
-  var by_key = Map<Text, Outcome>()
-  for id, name in existing {
-    invariant every done, its_name in existing {
-      _rest.has(done) or by_key.has(spelling.key(its_name))
-    }
-
-    invariant every key, outcome in by_key {
-      match outcome {
-        :becomes(:link(one)) => existing.get(one) is some(n)
-          and spelling.key(n) == key
-          and not _rest.has(one)
-          and every other, its_name in existing {
-            _rest.has(other) or spelling.key(its_name) != key or other == one
-          }
-        :set_aside(:ambiguous_name) => is_right_match(outcome, key, existing)
-        else => false
-      }
-    }
-
-    key = spelling.key(name)
-    by_key[key] = if by_key.has(key) { :set_aside(:ambiguous_name) } else { :becomes(:link(id)) }
-  }
-
-  by_key
 }
 
 fn Instructions.words_for(self, each: OldValue) -> Text { @read_as.get(each.words) else each.words }
+
+// ## Texts, numbers and dates
+
+// Each value is read alone, and nothing is created.
+fn read_each(olds: [OldValue], asked: Instructions, read_words: fn(Text) -> Outcome) -> Grouping {
+  outcomes = Map.of(olds, each => {
+    if asked.set_aside.has(each.words) { return (each.value, Outcome.set_aside(:requested)) }
+    (each.value, read_words(asked.words_for(each)))
+  })
+
+  Grouping { outcomes, created: Map() }
+}
 
 fn to_number(words: Str, mark: DecimalMark?) -> Outcome {
   number = free_text.number(words, mark else :point) else return :set_aside(:not_a_number)
@@ -285,6 +112,175 @@ fn to_date(words: Str, order: DateOrder?) -> Outcome {
     [date] => :becomes(:date(date))
     else => :set_aside(:ambiguous_date)
   }
+}
+
+// ## Choices and links
+
+// What the spellings that have one key become. That's one outcome for them all, unless the key is
+// shared by *twins*. Those are choices that an older build kept apart, but that are equivalent now.
+// They both stay, so each spelling goes to the one that it's closest to.
+type Target = one(Outcome) | twins(List<Text>)
+
+fn Target.outcome_for(self, each: OldValue, asked: Instructions) -> Outcome {
+  match self {
+    :one(outcome) => outcome
+    :twins(labels) => {
+      :becomes(:choice(spelling.closest(asked.words_for(each), labels) else panic("it has twins")))
+    }
+  }
+}
+
+// Gives each group of equivalent spellings the choice or record that has its key, or a new one.
+fn find_targets(olds: [OldValue], asked: Instructions, existing: Existing, seed: [u8]) -> Grouping {
+  proved require asked.kind is :choice | :link
+  proved require has_one_wording_each(olds)
+
+  claim every each in olds {
+    result.outcomes.get(each.value) is some(outcome)
+      and is_right_for(outcome, reading(each.words, asked), asked.kind, existing, result.created)
+  }
+
+  claim every target, name in result.created { may_create(target, name, asked.kind, existing) }
+  claim decides_only_for(result.outcomes, olds)
+  claim creates_only_whats_used(result.outcomes, result.created, olds)
+  claim is_too_long_only_if_a_spelling_is(result.outcomes, olds, asked)
+  claim if not has_twins(existing.choices) {
+    keeps_spellings_together(result.outcomes, olds, asked)
+  }
+
+  matched = if asked.kind is :link {
+    match_records(existing.records)
+  } else {
+    match_choices(existing.choices)
+  }
+
+  var outcomes = Map<Value, Outcome>(), created = Map<Value, Text>()
+  groups = olds.group_by(each => spelling.key(asked.words_for(each)))
+  for key, members in groups {
+    invariant every new, name in created { may_create(new, name, asked.kind, existing) }
+    invariant every each in olds {
+      if _rest.has(spelling.key(reading(each.words, asked))) {
+        not outcomes.has(each.value)
+      } else {
+        outcomes.get(each.value) is some(outcome)
+          and is_right_for(outcome, reading(each.words, asked), asked.kind, existing, created)
+      }
+    }
+
+    invariant decides_only_for(outcomes, olds)
+    invariant creates_only_whats_used(outcomes, created, olds)
+    invariant is_too_long_only_if_a_spelling_is(outcomes, olds, asked)
+    invariant has_twins(existing.choices) or keeps_spellings_together(outcomes, olds, asked)
+
+    prove every each in members {
+      olds.has(each) and spelling.key(reading(each.words, asked)) == key
+    }
+
+    target = matched.get(key)
+      else :one(create(edit created, best_name(members, key, asked), asked.kind, existing, seed))
+    prove is_target_for(target, key, asked.kind, existing, created)
+    prove has_twins(existing.choices) or target is :one(_)
+
+    // A new target leaves the earlier groups' outcomes right.
+    prove every each in olds {
+      if outcomes.get(each.value) is some(earlier) {
+        is_right_for(earlier, reading(each.words, asked), asked.kind, existing, created)
+      }
+    }
+
+    prove every each in olds {
+      spelling.key(reading(each.words, asked)) != key or members.has(each)
+    }
+
+    spec outcomes_before = outcomes
+    assign(edit outcomes, members, target, asked)
+    prove every each in olds {
+      spelling.key(reading(each.words, asked)) == key
+        or outcomes.get(each.value) == outcomes_before.get(each.value)
+    }
+
+    prove every each in members {
+      outcomes.get(each.value) is some(outcome)
+        and is_right_for(outcome, reading(each.words, asked), asked.kind, existing, created)
+    }
+
+    prove olds.has(members[0])
+      and if target is :one(outcome) { outcomes.get(members[0].value) == some(outcome) }
+  }
+
+  Grouping { outcomes, created }
+}
+
+fn assign(
+  edit outcomes: Map<Value, Outcome>,
+  members: [OldValue],
+  target: Target,
+  asked: Instructions,
+) {
+  proved require has_one_wording_each(members)
+
+  claim every each in members {
+    outcomes.get(each.value) is some(outcome)
+      and is_outcome_of(outcome, target, reading(each.words, asked))
+  }
+
+  claim every value: Value {
+    (any each in members { each.value == value })
+      or outcomes.get(value) == (old outcomes).get(value)
+  }
+
+  for each in members { outcomes[each.value] = target.outcome_for(each, asked) }
+}
+
+// The choices that are kept, by the keys of their labels.
+fn match_choices(labels: [Text]) -> Map<Text, Target> {
+  claim every key: Text {
+    result.has(key) == any label in labels { spelling.key(label) == key }
+  }
+
+  claim every key, target in result { stands_for_choices(target, key, labels) }
+
+  var by_key = Map<Text, Target>()
+  for key, same in labels.group_by(label => spelling.key(label)) {
+    is_alone = same.all(label => label == same[0])
+    by_key[key] = if is_alone { :one(:becomes(:choice(same[0]))) } else { :twins(same) }
+  }
+
+  by_key
+}
+
+// The records that there are, by the keys of their names. A link never picks between two.
+fn match_records(existing: LinkNames) -> Map<Text, Target> {
+  claim every _, name in existing { result.has(spelling.key(name)) }
+  claim every key, target in result {
+    target is :one(outcome) and is_right_match(outcome, key, existing)
+  }
+
+  var by_key = Map<Text, Target>()
+  for id, name in existing {
+    invariant every done, its_name in existing {
+      _rest.has(done) or by_key.has(spelling.key(its_name))
+    }
+
+    invariant every key, target in by_key {
+      target is :one(outcome) and match outcome {
+        :becomes(:link(one)) => existing.get(one) is some(n)
+          and spelling.key(n) == key
+          and not _rest.has(one)
+          and every other, its_name in existing {
+            _rest.has(other) or spelling.key(its_name) != key or other == one
+          }
+        :set_aside(:ambiguous_name) => is_right_match(outcome, key, existing)
+        else => false
+      }
+    }
+
+    key = spelling.key(name)
+    by_key[key] =
+      :one(if by_key.has(key) { :set_aside(:ambiguous_name) } else { :becomes(:link(id)) })
+  }
+
+  by_key
 }
 
 // A spelling that the administrator gave comes first, and then the one that most records use. A tie
@@ -424,13 +420,51 @@ pub spec fn is_right_choice(outcome: Outcome, key: Text, labels: [Text]) -> Bool
   outcome is :becomes(:choice(label)) and labels.has(label) and spelling.key(label) == key
 }
 
-// Words get a label just if one is equivalent to them, and their own if it's there.
-spec fn is_right_label(found: Text?, words: Text, labels: [Text]) -> Bool {
-  match found {
-    some(label) => labels.has(label)
-      and spelling.key(label) == spelling.key(words)
+// As `is_right_target`, and words that are a choice's label become that choice, and not its twin.
+spec fn is_right_for(
+  outcome: Outcome,
+  words: Text,
+  kind: Kind,
+  existing: Existing,
+  created: Map<Value, Text>,
+) -> Bool {
+  is_right_target(outcome, spelling.key(words), kind, existing, created)
+    and if kind is :choice and existing.choices.has(words) { outcome == :becomes(:choice(words)) }
+}
+
+spec fn is_target_for(
+  target: Target,
+  key: Text,
+  kind: Kind,
+  existing: Existing,
+  created: Map<Value, Text>,
+) -> Bool {
+  if kind is :choice and any label in existing.choices { spelling.key(label) == key } {
+    return stands_for_choices(target, key, existing.choices)
+  }
+
+  target is :one(outcome) and is_right_target(outcome, key, kind, existing, created)
+}
+
+// It has just the labels that have this key.
+spec fn stands_for_choices(target: Target, key: Text, labels: [Text]) -> Bool {
+  match target {
+    :one(outcome) => is_right_choice(outcome, key, labels) and every label in labels {
+      spelling.key(label) != key or outcome == :becomes(:choice(label))
+    }
+    :twins(twins) => has_twins(labels)
+      and not twins.is_empty()
+      and (every twin in twins { labels.has(twin) and spelling.key(twin) == key })
+      and every label in labels { spelling.key(label) != key or twins.has(label) }
+  }
+}
+
+spec fn is_outcome_of(outcome: Outcome, target: Target, words: Text) -> Bool {
+  match target {
+    :one(only) => outcome == only
+    :twins(labels) => outcome is :becomes(:choice(label))
+      and labels.has(label)
       and (label == words or not labels.has(words))
-    none => every label in labels { spelling.key(label) != spelling.key(words) }
   }
 }
 

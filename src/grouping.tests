@@ -103,3 +103,10 @@ test "a spelling goes to an equivalent choice that's kept, which keeps its label
   expect results(["ROOM-1", "Attic"], Instructions { kind: :choice }, choices: ["Room 1"])
     == ["Room 1", "new Attic"]
 }
+
+test "each of two twins keeps its own spellings, and any other goes to the first in byte order" {
+  twins: List<Text> = ["ATÖLYESİ-1", "ATÖLYESİ 1"]
+  spellings: [Str] = ["ATÖLYESİ-1", " ATÖLYESİ-1", "ATÖLYESİ  1", "ATÖLYESİ_1", "Attic"]
+  expect results(spellings, Instructions { kind: :choice }, choices: twins)
+    == ["ATÖLYESİ-1", "ATÖLYESİ-1", "ATÖLYESİ 1", "ATÖLYESİ 1", "new Attic"]
+}

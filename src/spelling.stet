@@ -1,4 +1,8 @@
 // Which spellings are the same name.
+//
+// That rule has changed once, so a pick list that an older build saved may have *twins*: choices
+// that it kept apart, and that are equivalent now. Merging them would change what records hold, so
+// they stay, and `closest` says which one a spelling stands for.
 import unicode
 
 // Two spellings are equivalent if they have the same key. Grouping can't be undone, so this keeps
@@ -8,7 +12,7 @@ import unicode
 pub fn key(spelling: Str) -> Text { key_where(spelling, counts_marks: true) }
 
 // The key of the builds that didn't count a dot, an accent, a vowel sign or a tone mark as part of
-// its letter. A pick list that one of them saved may have *twins*, which are equivalent only now.
+// its letter. Twins differ in this.
 fn older_key(spelling: Str) -> Text { key_where(spelling, counts_marks: false) }
 
 fn key_where(spelling: Str, counts_marks: Bool) -> Text {
