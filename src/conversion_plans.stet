@@ -289,7 +289,7 @@ spec fn are_searches_to_keep(
     kept.has(part)
       == (kind is :text | :choice | :link
         and is_searched_for(part, before)
-        and searches.finds_the_same(part, before.held, mapping, names))
+        and searches.is_safe_to_keep(part, before.held, mapping, names))
   }
 }
 

@@ -16,7 +16,7 @@ pub fn kept(
   proved require every _, value in held { mapping.outcomes.has(value) }
 
   claim every part: Text {
-    result.has(part) == (parts.has(part) and finds_the_same(part, held, mapping, new_names))
+    result.has(part) == (parts.has(part) and is_safe_to_keep(part, held, mapping, new_names))
   }
 
   if parts.is_empty() { return Set() }
@@ -27,7 +27,7 @@ pub fn kept(
       found.has(done)
         == (parts.has(done)
           and not _rest.has(done)
-          and finds_the_same(done, held, mapping, new_names))
+          and is_safe_to_keep(done, held, mapping, new_names))
     }
 
     wanted = conditions.folded(part)
@@ -37,8 +37,8 @@ pub fn kept(
     }
 
     is_kept = can_keep(wanted, all)
-    prove if is_kept { finds_the_same(part, held, mapping, new_names) }
-    prove if finds_the_same(part, held, mapping, new_names) { is_kept }
+    prove if is_kept { is_safe_to_keep(part, held, mapping, new_names) }
+    prove if is_safe_to_keep(part, held, mapping, new_names) { is_kept }
     if is_kept { found.add(part) }
   }
 
@@ -80,17 +80,19 @@ fn Wording.was_found(self, wanted: Str) -> Bool {
   @before is some(words) and words.contains(wanted)
 }
 
+// Whether the search finds it afterwards just if it did before.
 fn Wording.keeps_its_answer(self, wanted: Str) -> Bool {
   @was_found(wanted) == (@after is some(words) and words.contains(wanted))
 }
 
+// `is_safe_to_keep`, in a pass or two over the wordings.
 fn can_keep(wanted: Str, all: Map<Value, Wording>) -> Bool {
   claim result == every _, each in all {
     not each.is_held
       or each.keeps_its_answer(wanted)
       or (not each.was_found(wanted)
         and each.becomes is some(new)
-        and has_steady_spelling(new, wanted, all))
+        and has_spelling_that_keeps_its_answer(new, wanted, all))
   }
 
   // The new values of the records that the search would gain.
@@ -115,26 +117,28 @@ fn can_keep(wanted: Str, all: Map<Value, Wording>) -> Bool {
     }
   }
 
-  gained.is_empty() or steady_values(wanted, all).has_all(gained)
+  gained.is_empty() or values_that_keep_an_answer(wanted, all).has_all(gained)
 }
 
-// The new values that some old value becomes without getting another answer.
-fn steady_values(wanted: Str, all: Map<Value, Wording>) -> Set<Value> {
-  claim every new: Value { result.has(new) == has_steady_spelling(new, wanted, all) }
-
-  var steady = Set<Value>()
-  for _, each in all {
-    if each.becomes is some(new) and each.keeps_its_answer(wanted) { steady.add(new) }
+// The new values of the old ones that keep their answer.
+fn values_that_keep_an_answer(wanted: Str, all: Map<Value, Wording>) -> Set<Value> {
+  claim every new: Value {
+    result.has(new) == has_spelling_that_keeps_its_answer(new, wanted, all)
   }
 
-  steady
+  var found = Set<Value>()
+  for _, each in all {
+    if each.becomes is some(new) and each.keeps_its_answer(wanted) { found.add(new) }
+  }
+
+  found
 }
 
 // ## What the claims say
 
-// Each record that was found still is. Any other is found only if its value is grouped with one
-// that already was.
-pub spec fn finds_the_same(
+// The search loses no record. It may gain one, but only if that record's value is grouped with a
+// spelling that it already found.
+pub spec fn is_safe_to_keep(
   part: Text,
   held: Map<Uuid, Value>,
   mapping: Mapping,
@@ -166,6 +170,10 @@ spec fn Wording.describes(self, value: Value, mapping: Mapping, new_names: LinkN
   }
 }
 
-spec fn has_steady_spelling(new: Value, wanted: Str, all: Map<Value, Wording>) -> Bool {
+spec fn has_spelling_that_keeps_its_answer(
+  new: Value,
+  wanted: Str,
+  all: Map<Value, Wording>,
+) -> Bool {
   any _, each in all { each.becomes == some(new) and each.keeps_its_answer(wanted) }
 }
