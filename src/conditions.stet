@@ -27,12 +27,15 @@ pub fn Filter.fits_quota(self) -> Bool {
   @conditions.size <= max_conditions and json.encode(self).size <= max_stored_bytes
 }
 
+// The size of {"set_aside":""}. That's the shortest JSON that's stored around any entry's words.
+const least_wrapping = 16
+
 // An entry of a list takes at least this much of that quota, which is quick to work out.
 pub fn least_bytes(cell: Cell) -> Int {
   match cell {
     :empty => 0
-    :holds(:text(words) | :choice(words)) | :set_aside(words) => 16 + words.size
-    :holds(_) => 16
+    :holds(:text(words) | :choice(words)) | :set_aside(words) => least_wrapping + words.size
+    :holds(_) => least_wrapping
   }
 }
 

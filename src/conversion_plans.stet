@@ -173,19 +173,18 @@ fn rewrite_filters(
     invariant every done, rewritten in fitting {
       before.filters.get(done) is some(was)
         and rewriting.rewrite_filter(was, before.field_id, mapping, kept) returns _
-        and rewriting.rewrite_filter(was, before.field_id, mapping, kept) == some(rewritten)
+        and rewriting.rewrite_filter(was, before.field_id, mapping, kept) == :fits(rewritten)
     }
 
     invariant every done in oversized {
       before.filters.get(done) is some(was)
         and rewriting.rewrite_filter(was, before.field_id, mapping, kept) returns _
-        and not (rewriting.rewrite_filter(was, before.field_id, mapping, kept) is some(rewritten)
-          and rewritten.filter.fits_quota())
+        and rewriting.rewrite_filter(was, before.field_id, mapping, kept) is :too_large
     }
 
     match take rewriting.rewrite_filter(filter, before.field_id, mapping, kept) {
-      some(rewritten) if rewritten.filter.fits_quota() => fitting[id] = rewritten
-      else => oversized.push(id)
+      :fits(rewritten) => fitting[id] = rewritten
+      :too_large => oversized.push(id)
     }
   }
 
@@ -304,12 +303,11 @@ spec fn are_rewritten(
   (every id, _ in before.filters { filters.has(id) or oversized.has(id) })
     and (every id, rewritten in filters {
       before.filters.get(id) is some(filter)
-        and rewriting.rewrite_filter(filter, before.field_id, mapping, kept) == some(rewritten)
+        and rewriting.rewrite_filter(filter, before.field_id, mapping, kept) == :fits(rewritten)
     })
     and every id in oversized {
       before.filters.get(id) is some(filter)
-        and not (rewriting.rewrite_filter(filter, before.field_id, mapping, kept) is some(rewritten)
-          and rewritten.filter.fits_quota())
+        and rewriting.rewrite_filter(filter, before.field_id, mapping, kept) is :too_large
     }
 }
 

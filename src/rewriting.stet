@@ -6,8 +6,94 @@ import ./moves { Mapping }
 import ./plans { Rewritten }
 import ./values { Value }
 
-// The test as a list of new values, or none if that's sure to be too long for a filter.
-pub fn rewrite(test: Test, mapping: Mapping) -> Test? {
+pub type Rewrite = fits(Rewritten) | too_large
+
+// `kept` has the words of the searches that stay as they are.
+pub fn rewrite_filter(filter: Filter, field_id: Int, mapping: Mapping, kept: Set<Text>) -> Rewrite {
+  // It's too large just when it's past its quota, or had already passed it while being built.
+  claim match rewrite_conditions(filter, field_id, mapping, kept) {
+    some(new) if new.fits_quota() => result is :fits(rewritten) and rewritten.filter == new
+    else => result is :too_large
+  }
+
+  claim if result is :fits(new) {
+    lists_all_it_found(filter, new.filter, field_id, mapping, kept)
+  }
+
+  // It's frozen just when a search or a range has become a list.
+  claim if result is :fits(new) {
+    new.is_frozen == any at, before in filter.conditions {
+      before.test is :contains(_) | :at_least(_) | :at_most(_)
+        and new.filter.conditions[at].test is :one_of(_) | :none_of(_)
+    }
+  }
+
+  rewritten = rewrite_conditions(filter, field_id, mapping, kept) else return :too_large
+  if not rewritten.fits_quota() { return :too_large }
+  is_frozen = filter.conditions.any(
+    each => not stays(each, field_id, kept) and each.test is not :one_of(_) | :none_of(_)
+  )
+  :fits(Rewritten { filter: rewritten, is_frozen })
+}
+
+// This is none if `freeze` gave up on one of the lists.
+fn rewrite_conditions(filter: Filter, field_id: Int, mapping: Mapping, kept: Set<Text>) -> Filter? {
+  claim if result is none {
+    any each in filter.conditions {
+      each.field_id == field_id
+        and not (each.test is :contains(part) and kept.has(part))
+        and finds_too_much(each.test, mapping)
+    }
+  }
+
+  // No condition is dropped. Those on other fields are left alone, and so are the kept searches.
+  claim if result is some(new) {
+    new.conditions.size == filter.conditions.size and every at, before in filter.conditions {
+      new.conditions[at].field_id == before.field_id
+        and if before.field_id != field_id or (before.test is :contains(part) and kept.has(part)) {
+          new.conditions[at].test == before.test
+        } else {
+          rewrite(before.test, mapping) == some(new.conditions[at].test)
+        }
+    }
+  }
+
+  claim if result is some(new) { lists_all_it_found(filter, new, field_id, mapping, kept) }
+
+  // No other search or range is left to test a field of another kind.
+  claim if result is some(new) {
+    every each in new.conditions {
+      each.field_id != field_id
+        or each.test is :one_of(_) | :none_of(_)
+        or (each.test is :contains(part) and kept.has(part))
+    }
+  }
+
+  var conditions = List<Condition>()
+  for at, each in filter.conditions {
+    invariant conditions.size == at and every done, before in filter.conditions[..at] {
+      conditions[done].field_id == before.field_id
+        and if stays(before, field_id, kept) {
+          conditions[done].test == before.test
+        } else {
+          rewrite(before.test, mapping) returns _
+            and rewrite(before.test, mapping) == some(conditions[done].test)
+        }
+    }
+
+    test = if stays(each, field_id, kept) { each.test } else { try rewrite(each.test, mapping) }
+    conditions.push(Condition { field_id: each.field_id, test })
+  }
+
+  Filter { conditions }
+}
+
+fn stays(condition: Condition, field_id: Int, kept: Set<Text>) -> Bool {
+  condition.field_id != field_id or (condition.test is :contains(part) and kept.has(part))
+}
+
+// The test as a list of new values, or none if `freeze` gave up.
+fn rewrite(test: Test, mapping: Mapping) -> Test? {
   // A record gets the same answer as before, unless its value was grouped with one that got the
   // other answer.
   claim every cell: Cell {
@@ -63,7 +149,8 @@ pub fn rewrite(test: Test, mapping: Mapping) -> Test? {
   }
 }
 
-// What becomes of the old values that pass the test. It gives up as soon as those are too many.
+// What becomes of the old values that pass the test. To save time and memory, it gives up as soon
+// as those are sure to be past a filter's quota.
 fn freeze(test: Test, mapping: Mapping) -> List<Cell>? {
   claim match result {
     some(cells) => bytes_of(cells) <= conditions.max_stored_bytes
@@ -145,81 +232,6 @@ fn all_after(cells: [Cell], mapping: Mapping) -> List<Cell> {
   }
 
   Set.of(cells.map(cell => moves.after(cell, mapping))).keys()
-}
-
-// `kept` has the words of the searches that stay as they are. This is none if one of the lists is
-// sure to be too long.
-pub fn rewrite_filter(
-  filter: Filter,
-  field_id: Int,
-  mapping: Mapping,
-  kept: Set<Text>,
-) -> Rewritten? {
-  claim if result is none {
-    any each in filter.conditions {
-      each.field_id == field_id
-        and not (each.test is :contains(part) and kept.has(part))
-        and finds_too_much(each.test, mapping)
-    }
-  }
-
-  // No condition is dropped. Those on other fields are left alone, and so are the kept searches.
-  claim if result is some(new) {
-    new.filter.conditions.size == filter.conditions.size and every at, before in filter.conditions {
-      new.filter.conditions[at].field_id == before.field_id
-        and if before.field_id != field_id or (before.test is :contains(part) and kept.has(part)) {
-          new.filter.conditions[at].test == before.test
-        } else {
-          rewrite(before.test, mapping) == some(new.filter.conditions[at].test)
-        }
-    }
-  }
-
-  claim if result is some(new) {
-    lists_all_it_found(filter, new.filter, field_id, mapping, kept)
-  }
-
-  // It's frozen just when a search or a range has become a list.
-  claim if result is some(new) {
-    new.is_frozen == any at, before in filter.conditions {
-      before.test is :contains(_) | :at_least(_) | :at_most(_)
-        and new.filter.conditions[at].test is :one_of(_) | :none_of(_)
-    }
-  }
-
-  // No other search or range is left to test a field of another kind.
-  claim if result is some(new) {
-    every each in new.filter.conditions {
-      each.field_id != field_id
-        or each.test is :one_of(_) | :none_of(_)
-        or (each.test is :contains(part) and kept.has(part))
-    }
-  }
-
-  var conditions = List<Condition>()
-  for at, each in filter.conditions {
-    invariant conditions.size == at and every done, before in filter.conditions[..at] {
-      conditions[done].field_id == before.field_id
-        and if stays(before, field_id, kept) {
-          conditions[done].test == before.test
-        } else {
-          rewrite(before.test, mapping) returns _
-            and rewrite(before.test, mapping) == some(conditions[done].test)
-        }
-    }
-
-    test = if stays(each, field_id, kept) { each.test } else { try rewrite(each.test, mapping) }
-    conditions.push(Condition { field_id: each.field_id, test })
-  }
-
-  is_frozen = filter.conditions.any(
-    each => not stays(each, field_id, kept) and each.test is not :one_of(_) | :none_of(_)
-  )
-  Rewritten { filter: Filter { conditions }, is_frozen }
-}
-
-fn stays(condition: Condition, field_id: Int, kept: Set<Text>) -> Bool {
-  condition.field_id != field_id or (condition.test is :contains(part) and kept.has(part))
 }
 
 // ## What the claims say

@@ -28,8 +28,8 @@ test "only a search or a range on the converted field freezes a filter" {
     ],
   }
 
-  expect rewrite_filter(filter, 1, to_choices, Set())?.is_frozen == false
-  expect rewrite_filter(filter, 2, to_choices, Set())?.is_frozen == true
+  expect rewrite_filter(filter, 1, to_choices, Set()) is :fits(Rewritten { is_frozen: false, .. })
+  expect rewrite_filter(filter, 2, to_choices, Set()) is :fits(Rewritten { is_frozen: true, .. })
   expect rewrite_filter(filter, 2, to_choices, Set.of(["att"]))
-    == Rewritten { filter, is_frozen: false }
+    == :fits(Rewritten { filter, is_frozen: false })
 }
