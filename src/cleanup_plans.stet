@@ -58,7 +58,7 @@ pub fn make(loaded: Loaded, request: Request, seed: [u8]) -> Cleanup {
 
   (asked, existing) = (request.instructions(loaded.kind), loaded.existing(request))
   Grouping { outcomes, created } = grouping.group(olds, asked, existing, seed)
-  mapping = Mapping(outcomes, Map())
+  mapping = Mapping { outcomes, old_names: Map() }
   moved = moves.move_all(texts, mapping)
   prove every _, text in texts {
     any each in olds { each.value == text }

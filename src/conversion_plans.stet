@@ -9,7 +9,7 @@ import ./moves { Mapping, Moves }
 import ./names { Name }
 import ./plans { Before, FilterId, Plan, Rewritten }
 import ./rewriting
-import ./searches
+import ./searches { FoldedMapping }
 import ./values { Kind, LinkNames, Value }
 
 // `read_as` and `set_aside` name old values by their exact words.
@@ -46,7 +46,13 @@ pub fn make(before: Before, request: Request, seed: [u8]) -> Plan {
 
   // What becomes of the views and rules.
   claim if succeeds {
-    filters_follow_the_values(result, before, request.kind, new_names(before, result.created))
+    filters_follow_the_values(
+      result,
+      before,
+      request.kind,
+      FoldedMapping(result.mapping),
+      new_names(before, result.created),
+    )
   }
 
   claim if succeeds {
@@ -63,7 +69,7 @@ pub fn make(before: Before, request: Request, seed: [u8]) -> Plan {
   check_words(request, olds)
   (asked, existing) = (request.instructions(), existing_for(before))
   Grouping { outcomes, created } = grouping.group(olds, asked, existing, seed)
-  mapping = Mapping(outcomes, before.link_names)
+  mapping = Mapping { outcomes, old_names: before.link_names }
   moved = moves.move_all(before.held, mapping)
   prove every record, new in moved.converted {
     before.held.get(record) is some(value)
@@ -72,8 +78,9 @@ pub fn make(before: Before, request: Request, seed: [u8]) -> Plan {
   }
 
   parts = if request.kind.is_searchable() { searched_for(before) } else { Set<Text>() }
-  kept_searches = searches.kept(parts, before.held, mapping, new_names(before, created))
-  (filters, oversized) = rewrite_filters(before, mapping, kept_searches)
+  folded = FoldedMapping(mapping)
+  kept_searches = searches.kept(parts, before.held, folded, new_names(before, created))
+  (filters, oversized) = rewrite_filters(before, folded, kept_searches)
   prove every record, value in before.held {
     mapping.outcomes.has(value) and moves.is_after(cell_after(record, moved), value, mapping)
   }
@@ -159,30 +166,32 @@ fn new_names(before: Before, created: Map<Value, Text>) -> LinkNames {
 // Returns the filters that fit their quota once they're rewritten, and the ids of the others.
 fn rewrite_filters(
   before: Before,
-  mapping: Mapping,
+  folded: FoldedMapping,
   kept: Set<Text>,
 ) -> (Map<FilterId, Rewritten>, List<FilterId>) {
-  claim are_rewritten(result.0, result.1, before, mapping, kept)
+  claim are_rewritten(result.0, result.1, before, folded, kept)
   claim every id, rewritten in result.0 {
     before.filters.get(id) is some(filter)
-      and rewriting.lists_all_it_found(filter, rewritten.filter, before.field_id, mapping, kept)
+      and rewriting.lists_all_it_found(
+        filter, rewritten.filter, before.field_id, folded.mapping, kept,
+      )
   }
 
   var fitting = Map<FilterId, Rewritten>(), oversized = List<FilterId>()
   for id, filter in before.filters {
     invariant every done, rewritten in fitting {
       before.filters.get(done) is some(was)
-        and rewriting.rewrite_filter(was, before.field_id, mapping, kept) returns _
-        and rewriting.rewrite_filter(was, before.field_id, mapping, kept) == :fits(rewritten)
+        and rewriting.rewrite_filter(was, before.field_id, folded, kept) returns _
+        and rewriting.rewrite_filter(was, before.field_id, folded, kept) == :fits(rewritten)
     }
 
     invariant every done in oversized {
       before.filters.get(done) is some(was)
-        and rewriting.rewrite_filter(was, before.field_id, mapping, kept) returns _
-        and rewriting.rewrite_filter(was, before.field_id, mapping, kept) is :too_large
+        and rewriting.rewrite_filter(was, before.field_id, folded, kept) returns _
+        and rewriting.rewrite_filter(was, before.field_id, folded, kept) is :too_large
     }
 
-    match take rewriting.rewrite_filter(filter, before.field_id, mapping, kept) {
+    match take rewriting.rewrite_filter(filter, before.field_id, folded, kept) {
       :fits(rewritten) => fitting[id] = rewritten
       :too_large => oversized.push(id)
     }
@@ -238,11 +247,12 @@ spec fn filters_follow_the_values(
   plan: Plan,
   before: Before,
   kind: Kind,
+  folded: FoldedMapping,
   names: LinkNames,
 ) -> Bool {
   any kept: Set<Text> {
     are_searches_to_keep(kept, before, kind, plan.mapping, names)
-      and are_rewritten(plan.filters, plan.oversized, before, plan.mapping, kept)
+      and are_rewritten(plan.filters, plan.oversized, before, folded, kept)
   }
 }
 
@@ -297,17 +307,17 @@ spec fn are_rewritten(
   filters: Map<FilterId, Rewritten>,
   oversized: [FilterId],
   before: Before,
-  mapping: Mapping,
+  folded: FoldedMapping,
   kept: Set<Text>,
 ) -> Bool {
   (every id, _ in before.filters { filters.has(id) or oversized.has(id) })
     and (every id, rewritten in filters {
       before.filters.get(id) is some(filter)
-        and rewriting.rewrite_filter(filter, before.field_id, mapping, kept) == :fits(rewritten)
+        and rewriting.rewrite_filter(filter, before.field_id, folded, kept) == :fits(rewritten)
     })
     and every id in oversized {
       before.filters.get(id) is some(filter)
-        and rewriting.rewrite_filter(filter, before.field_id, mapping, kept) is :too_large
+        and rewriting.rewrite_filter(filter, before.field_id, folded, kept) is :too_large
     }
 }
 

@@ -6,31 +6,7 @@ import ./grouping { Outcome, Reason }
 import ./values { LinkNames, Value }
 
 // What each old value becomes. `old_names` has the names of the records that old links point at.
-// `folded` has each old value's words as a search compares them, which is slow to work out.
-pub type Mapping {
-  pub readonly outcomes: Map<Value, Outcome>,
-  pub readonly old_names: LinkNames,
-  pub readonly folded: Map<Value, Text>,
-}
-  claim every value, _ in @outcomes {
-    if value is :text(_) | :choice(_) | :link(_) { @folded.has(value) }
-  }
-  claim every value, folded in @folded {
-    @outcomes.has(value) and is_folded(folded, value, @old_names)
-  }
-
-pub fn Mapping.new(take outcomes: Map<Value, Outcome>, take old_names: LinkNames) -> Mapping {
-  claim identical(result.outcomes, outcomes) and identical(result.old_names, old_names)
-
-  var folded = Map<Value, Text>()
-  for value, _ in outcomes {
-    if conditions.searched_words(:holds(value), old_names) is some(words) {
-      folded[value] = conditions.folded(words)
-    }
-  }
-
-  Mapping { outcomes, old_names, folded }
-}
+pub data Mapping { outcomes: Map<Value, Outcome>, old_names: LinkNames }
 
 pub data Kept { words: Text, reason: Reason }
 
@@ -154,11 +130,4 @@ pub spec fn are_distinct(converted: Map<Uuid, Value>) -> Bool {
   every one, value in converted {
     every other, other_value in converted { one == other or value != other_value }
   }
-}
-
-pub spec fn is_folded(folded: Text, value: Value, link_names: LinkNames) -> Bool {
-  conditions.searched_words(:holds(value), link_names) returns _
-    and conditions.searched_words(:holds(value), link_names) is some(words)
-    and conditions.folded(words) returns _
-    and folded == conditions.folded(words)
 }

@@ -1,13 +1,13 @@
 fn id(low: u64) -> Uuid { Uuid { high: 0, low } }
 
-const to_numbers = Mapping(
-  Map.of_pairs([
+const to_numbers = Mapping {
+  outcomes: Map.of_pairs([
     (:text("5"), :becomes(:number(5))),
     (:text("5.0"), :becomes(:number(5))),
     (:text(" N/A "), :set_aside(:not_a_number)),
   ]),
-  Map(),
-)
+  old_names: Map(),
+}
 
 fn move_texts(first: Str, second: Str) -> Moves {
   move_all(Map.of_pairs([(id(1), :text(first)), (id(2), :text(second))]), to_numbers)

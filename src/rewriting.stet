@@ -4,20 +4,26 @@
 import ./conditions { Cell, Condition, Filter, Test }
 import ./moves { Mapping }
 import ./plans { Rewritten }
+import ./searches { FoldedMapping }
 import ./values { Value }
 
 pub type Rewrite = fits(Rewritten) | too_large
 
 // `kept` has the words of the searches that stay as they are.
-pub fn rewrite_filter(filter: Filter, field_id: Int, mapping: Mapping, kept: Set<Text>) -> Rewrite {
+pub fn rewrite_filter(
+  filter: Filter,
+  field_id: Int,
+  folded: FoldedMapping,
+  kept: Set<Text>,
+) -> Rewrite {
   // It's too large just when it's past its quota, or had already passed it while being built.
-  claim match rewrite_conditions(filter, field_id, mapping, kept) {
+  claim match rewrite_conditions(filter, field_id, folded, kept) {
     some(new) if new.fits_quota() => result is :fits(rewritten) and rewritten.filter == new
     else => result is :too_large
   }
 
   claim if result is :fits(new) {
-    lists_all_it_found(filter, new.filter, field_id, mapping, kept)
+    lists_all_it_found(filter, new.filter, field_id, folded.mapping, kept)
   }
 
   // It's frozen just when a search or a range has become a list.
@@ -28,7 +34,7 @@ pub fn rewrite_filter(filter: Filter, field_id: Int, mapping: Mapping, kept: Set
     }
   }
 
-  rewritten = rewrite_conditions(filter, field_id, mapping, kept) else return :too_large
+  rewritten = rewrite_conditions(filter, field_id, folded, kept) else return :too_large
   if not rewritten.fits_quota() { return :too_large }
   is_frozen = filter.conditions.any(
     each => not stays(each, field_id, kept) and each.test is not :one_of(_) | :none_of(_)
@@ -37,12 +43,17 @@ pub fn rewrite_filter(filter: Filter, field_id: Int, mapping: Mapping, kept: Set
 }
 
 // This is none if `freeze` gave up on one of the lists.
-fn rewrite_conditions(filter: Filter, field_id: Int, mapping: Mapping, kept: Set<Text>) -> Filter? {
+fn rewrite_conditions(
+  filter: Filter,
+  field_id: Int,
+  folded: FoldedMapping,
+  kept: Set<Text>,
+) -> Filter? {
   claim if result is none {
     any each in filter.conditions {
       each.field_id == field_id
         and not (each.test is :contains(part) and kept.has(part))
-        and finds_too_much(each.test, mapping)
+        and finds_too_much(each.test, folded.mapping)
     }
   }
 
@@ -53,12 +64,14 @@ fn rewrite_conditions(filter: Filter, field_id: Int, mapping: Mapping, kept: Set
         and if before.field_id != field_id or (before.test is :contains(part) and kept.has(part)) {
           new.conditions[at].test == before.test
         } else {
-          rewrite(before.test, mapping) == some(new.conditions[at].test)
+          rewrite(before.test, folded) == some(new.conditions[at].test)
         }
     }
   }
 
-  claim if result is some(new) { lists_all_it_found(filter, new, field_id, mapping, kept) }
+  claim if result is some(new) {
+    lists_all_it_found(filter, new, field_id, folded.mapping, kept)
+  }
 
   // No other search or range is left to test a field of another kind.
   claim if result is some(new) {
@@ -76,12 +89,12 @@ fn rewrite_conditions(filter: Filter, field_id: Int, mapping: Mapping, kept: Set
         and if stays(before, field_id, kept) {
           conditions[done].test == before.test
         } else {
-          rewrite(before.test, mapping) returns _
-            and rewrite(before.test, mapping) == some(conditions[done].test)
+          rewrite(before.test, folded) returns _
+            and rewrite(before.test, folded) == some(conditions[done].test)
         }
     }
 
-    test = if stays(each, field_id, kept) { each.test } else { try rewrite(each.test, mapping) }
+    test = if stays(each, field_id, kept) { each.test } else { try rewrite(each.test, folded) }
     conditions.push(Condition { field_id: each.field_id, test })
   }
 
@@ -93,18 +106,19 @@ fn stays(condition: Condition, field_id: Int, kept: Set<Text>) -> Bool {
 }
 
 // The test as a list of new values, or none if `freeze` gave up.
-fn rewrite(test: Test, mapping: Mapping) -> Test? {
+fn rewrite(test: Test, folded: FoldedMapping) -> Test? {
   // A record gets the same answer as before, unless its value was grouped with one that got the
   // other answer.
   claim every cell: Cell {
     if result is some(list)
-        and is_known(cell, mapping)
-        and list.matches(moves.after(cell, mapping), Map())
-          != test.matches(cell, mapping.old_names) {
+        and is_known(cell, folded.mapping)
+        and list.matches(moves.after(cell, folded.mapping), Map())
+          != test.matches(cell, folded.mapping.old_names) {
       any other: Cell {
-        is_known(other, mapping)
-          and moves.after(other, mapping) == moves.after(cell, mapping)
-          and test.matches(other, mapping.old_names) != test.matches(cell, mapping.old_names)
+        is_known(other, folded.mapping)
+          and moves.after(other, folded.mapping) == moves.after(cell, folded.mapping)
+          and test.matches(other, folded.mapping.old_names)
+            != test.matches(cell, folded.mapping.old_names)
       }
     }
   }
@@ -112,9 +126,10 @@ fn rewrite(test: Test, mapping: Mapping) -> Test? {
   // Nothing drops out of a view that asked for it, and nothing that was excluded gets in.
   claim every cell: Cell {
     if result is some(list)
-        and is_known(cell, mapping)
-        and test.matches(cell, mapping.old_names) != (test is :none_of(_)) {
-      list.matches(moves.after(cell, mapping), Map()) == test.matches(cell, mapping.old_names)
+        and is_known(cell, folded.mapping)
+        and test.matches(cell, folded.mapping.old_names) != (test is :none_of(_)) {
+      list.matches(moves.after(cell, folded.mapping), Map())
+        == test.matches(cell, folded.mapping.old_names)
     }
   }
 
@@ -122,16 +137,16 @@ fn rewrite(test: Test, mapping: Mapping) -> Test? {
   claim if result is some(:one_of(cells) | :none_of(cells)) {
     every new in cells {
       any cell: Cell {
-        is_known(cell, mapping)
-          and moves.after(cell, mapping) == new
-          and test.matches(cell, mapping.old_names) != (test is :none_of(_))
+        is_known(cell, folded.mapping)
+          and moves.after(cell, folded.mapping) == new
+          and test.matches(cell, folded.mapping.old_names) != (test is :none_of(_))
       }
     }
   }
 
   claim match result {
     some(list) => if test is :none_of(_) { list is :none_of(_) } else { list is :one_of(_) }
-    none => test is not :one_of(_) | :none_of(_) and finds_too_much(test, mapping)
+    none => test is not :one_of(_) | :none_of(_) and finds_too_much(test, folded.mapping)
   }
 
   // Hundreds of views may each find 50 MB of words, so no list is built that a filter can't hold.
@@ -143,39 +158,39 @@ fn rewrite(test: Test, mapping: Mapping) -> Test? {
   claim conditions.folded.calls.size <= 1
 
   match test {
-    :one_of(cells) => :one_of(all_after(cells, mapping))
-    :none_of(cells) => :none_of(all_after(cells, mapping))
-    :contains(_) | :at_least(_) | :at_most(_) => :one_of(try freeze(test, mapping))
+    :one_of(cells) => :one_of(all_after(cells, folded.mapping))
+    :none_of(cells) => :none_of(all_after(cells, folded.mapping))
+    :contains(_) | :at_least(_) | :at_most(_) => :one_of(try freeze(test, folded))
   }
 }
 
 // What becomes of the old values that pass the test. To save time and memory, it gives up as soon
 // as those are sure to be past a filter's quota.
-fn freeze(test: Test, mapping: Mapping) -> List<Cell>? {
+fn freeze(test: Test, folded: FoldedMapping) -> List<Cell>? {
   claim match result {
     some(cells) => bytes_of(cells) <= conditions.max_stored_bytes
-      and every new in cells { comes_from(new, test, mapping) }
-    none => finds_too_much(test, mapping)
+      and every new in cells { comes_from(new, test, folded.mapping) }
+    none => finds_too_much(test, folded.mapping)
   }
 
-  claim every value, _ in mapping.outcomes {
-    if result is some(cells) and test.matches(:holds(value), mapping.old_names) {
-      cells.has(moves.after(:holds(value), mapping))
+  claim every value, _ in folded.mapping.outcomes {
+    if result is some(cells) and test.matches(:holds(value), folded.mapping.old_names) {
+      cells.has(moves.after(:holds(value), folded.mapping))
     }
   }
 
   var cells = Set<Cell>(), bytes = 0
-  found = passing(test, mapping)
+  found = passing(test, folded)
   for at, value in found {
     invariant bytes == bytes_of(cells.keys()) and bytes <= conditions.max_stored_bytes
-    invariant every new in cells { comes_from(new, test, mapping) }
-    invariant every done in found[..at] { cells.has(moves.after(:holds(done), mapping)) }
+    invariant every new in cells { comes_from(new, test, folded.mapping) }
+    invariant every done in found[..at] { cells.has(moves.after(:holds(done), folded.mapping)) }
 
-    new = moves.after(:holds(value), mapping)
+    new = moves.after(:holds(value), folded.mapping)
     size = conditions.least_bytes(new)
     if cells.add(new) { bytes += size }
     if bytes > conditions.max_stored_bytes {
-      prove is_too_much(cells, test, mapping)
+      prove is_too_much(cells, test, folded.mapping)
       return none
     }
   }
@@ -184,39 +199,39 @@ fn freeze(test: Test, mapping: Mapping) -> List<Cell>? {
 }
 
 // The old values that pass the test. They're borrowed, since copying them all would be slow.
-fn passing(test: Test, mapping: Mapping) -> List<read Value> {
+fn passing(test: Test, folded: FoldedMapping) -> List<read Value> {
   claim every value in result {
-    mapping.outcomes.has(value) and test.matches(:holds(value), mapping.old_names)
+    folded.mapping.outcomes.has(value) and test.matches(:holds(value), folded.mapping.old_names)
   }
 
-  claim every value, _ in mapping.outcomes {
-    if test.matches(:holds(value), mapping.old_names) { result.has(value) }
+  claim every value, _ in folded.mapping.outcomes {
+    if test.matches(:holds(value), folded.mapping.old_names) { result.has(value) }
   }
 
-  if test is :contains(part) { return containing(part, mapping) }
+  if test is :contains(part) { return containing(part, folded) }
   var found = List<read Value>()
-  for value, _ in mapping.outcomes {
-    if test.matches(:holds(value), mapping.old_names) { found.push(value) }
+  for value, _ in folded.mapping.outcomes {
+    if test.matches(:holds(value), folded.mapping.old_names) { found.push(value) }
   }
 
   found
 }
 
 // The old values that a search for `part` finds.
-fn containing(part: Str, mapping: Mapping) -> List<read Value> {
+fn containing(part: Str, folded: FoldedMapping) -> List<read Value> {
   claim conditions.folded(part) returns _
   claim every value in result {
-    mapping.folded.get(value) is some(folded) and folded.contains(conditions.folded(part))
+    folded.words.get(value) is some(words) and words.contains(conditions.folded(part))
   }
 
-  claim every value, folded in mapping.folded {
-    if folded.contains(conditions.folded(part)) { result.has(value) }
+  claim every value, words in folded.words {
+    if words.contains(conditions.folded(part)) { result.has(value) }
   }
 
   wanted = conditions.folded(part)
   var found = List<read Value>()
-  for value, folded in mapping.folded {
-    if folded.contains(wanted) { found.push(value) }
+  for value, words in folded.words {
+    if words.contains(wanted) { found.push(value) }
   }
 
   found
