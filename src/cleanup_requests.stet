@@ -84,7 +84,8 @@ pub fn check_words(request: Request, olds: [OldValue], loaded: Loaded) {
       })
 
   old_words = Set.of(olds.map(each => each.words[..]))
-  (waiting, listed) = (waiting_words(loaded.waiting), listed_aside(loaded.before))
+  waiting = waiting_words(loaded.waiting)
+  listed = loaded.before.gather(test => test.listed_aside())
   for words, _ in request.read_as {
     if not (old_words.has(words) or waiting.has(words) or listed.has(words)) {
       fail unknown("read_as")
@@ -112,14 +113,6 @@ fn waiting_words(waiting: Map<Uuid, Kept>) -> Set<Text> {
   var all = Set<Text>()
   for _, kept in waiting { all.put(kept.words) }
   all
-}
-
-fn listed_aside(before: Before) -> Set<Text> {
-  claim every words: Text { result.has(words) == is_listed_aside(words, before) }
-
-  var listed = Set<Text>()
-  for _, filter in before.filters { listed.extend(filter.set_aside_for(before.field_id)) }
-  listed
 }
 
 // ## What it names
@@ -155,7 +148,8 @@ fn corrected_aside(loaded: Loaded, request: Request) -> List<Cell> {
         and (is_waiting(words, loaded.waiting) or is_listed_aside(words, loaded.before)))
   }
 
-  (waiting, listed) = (waiting_words(loaded.waiting), listed_aside(loaded.before))
+  waiting = waiting_words(loaded.waiting)
+  listed = loaded.before.gather(test => test.listed_aside())
   request.read_as
     .keys()
     .filter(words => waiting.has(words) or listed.has(words))

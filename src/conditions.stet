@@ -77,65 +77,22 @@ fn is_at_most(low: Value, high: Value) -> Bool {
   }
 }
 
-// Whether a `one_of` or a `none_of` on this field has this entry.
-pub spec fn lists(filter: Filter, field_id: Int, cell: Cell) -> Bool {
-  any condition in filter.conditions {
-    condition.field_id == field_id
-      and condition.test is :one_of(cells) | :none_of(cells)
-      and cells.has(cell)
-  }
-}
-
-pub fn Filter.listed_for(self, field_id: Int) -> List<Value> {
-  claim every value: Value { result.has(value) == lists(self, field_id, :holds(value)) }
-
-  var listed = List<Value>()
-  for condition in @conditions {
-    if condition.field_id == field_id { listed.append(condition.test.listed()) }
-  }
-
-  listed
-}
-
-// The words of the {"set_aside": words} entries in its lists for this field.
-pub fn Filter.set_aside_for(self, field_id: Int) -> List<Text> {
-  claim every words: Text {
-    result.has(words) == lists(self, field_id, :set_aside(words))
-  }
-
-  var listed = List<Text>()
-  for condition in @conditions {
-    if condition.field_id == field_id and condition.test is :one_of(cells) | :none_of(cells) {
-      listed.append(set_aside_in(cells))
-    }
-  }
-
-  listed
-}
-
-pub spec fn searches_for(filter: Filter, field_id: Int, part: Text) -> Bool {
-  any condition in filter.conditions {
-    condition.field_id == field_id and condition.test is :contains(words) and words == part
-  }
-}
-
-pub fn Filter.searched_for(self, field_id: Int) -> List<Text> {
-  claim every part: Text { result.has(part) == searches_for(self, field_id, part) }
-
-  var parts = List<Text>()
-  for condition in @conditions {
-    if condition.field_id == field_id and condition.test is :contains(part) { parts.push(part) }
-  }
-
-  parts
-}
-
 // The values in the test's list. A range's bound isn't one, since it only says where values stop.
 pub fn Test.listed(self) -> List<Value> {
   match self {
     :one_of(cells) | :none_of(cells) => values_in(cells)
     :contains(_) | :at_least(_) | :at_most(_) => []
   }
+}
+
+// The words of the {"set_aside": words} entries in its list.
+pub fn Test.listed_aside(self) -> List<Text> {
+  if self is :one_of(cells) | :none_of(cells) { set_aside_in(cells) } else { [] }
+}
+
+// The words that it searches for, if it's a search.
+pub fn Test.searched(self) -> List<Text> {
+  if self is :contains(part) { [part] } else { [] }
 }
 
 pub fn values_in(cells: [Cell]) -> List<Value> {
@@ -148,4 +105,21 @@ pub fn set_aside_in(cells: [Cell]) -> List<Text> {
   claim every words: Text { result.has(words) == cells.has(:set_aside(words)) }
 
   cells.filter_map(cell => if cell is :set_aside(words) { some(words) } else { none })
+}
+
+// ## What the claims say
+
+// Whether a `one_of` or a `none_of` on this field has this entry.
+pub spec fn lists(filter: Filter, field_id: Int, cell: Cell) -> Bool {
+  any condition in filter.conditions {
+    condition.field_id == field_id
+      and condition.test is :one_of(cells) | :none_of(cells)
+      and cells.has(cell)
+  }
+}
+
+pub spec fn searches_for(filter: Filter, field_id: Int, part: Text) -> Bool {
+  any condition in filter.conditions {
+    condition.field_id == field_id and condition.test is :contains(words) and words == part
+  }
 }

@@ -77,7 +77,12 @@ pub fn make(before: Before, request: Request, seed: [u8]) -> Plan {
       and grouping.is_valid(new, request.kind, existing_for(before), created)
   }
 
-  parts = if request.kind.is_searchable() { searched_for(before) } else { Set<Text>() }
+  parts = if request.kind.is_searchable() {
+    before.gather(test => test.searched())
+  } else {
+    Set<Text>()
+  }
+
   folded = FoldedMapping(mapping)
   kept_searches = searches.kept(parts, before.held, folded, new_names(before, created))
   (filters, oversized) = rewrite_filters(before, folded, kept_searches)
@@ -129,15 +134,6 @@ fn check_words(request: Request, olds: [OldValue]) {
   }
 
   if request.set_aside.any(words => request.read_as.has(words)) { fail plans.repeated("set_aside") }
-}
-
-// The words of each search of the field.
-fn searched_for(before: Before) -> Set<Text> {
-  claim every part: Text { result.has(part) == is_searched_for(part, before) }
-
-  var parts = Set<Text>()
-  for _, filter in before.filters { parts.extend(filter.searched_for(before.field_id)) }
-  parts
 }
 
 // The names of all the records that the field could link to afterwards.

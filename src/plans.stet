@@ -5,7 +5,7 @@ import error
 import json { Json }
 import sql { Row }
 import uuid { Uuid }
-import ./conditions { Filter }
+import ./conditions { Filter, Test }
 import ./grouping { Existing, Instructions, OldValue }
 import ./moves { Mapping, Moves }
 import ./names { Name }
@@ -30,6 +30,38 @@ pub data Before {
   link_names: LinkNames,           // for the links that it holds, or that its filters name
   filters: Map<FilterId, Filter>,  // those that test this field
   link_targets: LinkNames,         // the records that the new kind could link to
+}
+
+// All that `pick` finds in the tests that the views and rules have of this field.
+pub fn Before.gather<T: Key + Copy>(self, pick: pure fn(Test) -> List<T>) -> Set<T> {
+  claim every item: T {
+    result.has(item) == any _, filter in @filters {
+      any each in filter.conditions { each.field_id == @field_id and pick(each.test).has(item) }
+    }
+  }
+
+  var found = Set<T>()
+  for _, filter in @filters {
+    invariant every item: T {
+      found.has(item) == any id, done in @filters {
+        not _rest.has(id)
+          and any each in done.conditions { each.field_id == @field_id and pick(each.test).has(item) }
+      }
+    }
+
+    spec earlier = found
+    for at, condition in filter.conditions {
+      invariant every item: T {
+        found.has(item) == (earlier.has(item) or any each in filter.conditions[..at] {
+          each.field_id == @field_id and pick(each.test).has(item)
+        })
+      }
+
+      if condition.field_id == @field_id { found.extend(pick(condition.test)) }
+    }
+  }
+
+  found
 }
 
 pub table Refusal  | message: Str {
@@ -61,7 +93,11 @@ pub fn distinct_values(before: Before) -> List<OldValue> {
 
   var counts = count_holders(before.held)
   spec held_counts = counts
-  listed = listed_values(before)
+
+  // These are converted even if no record holds them.
+  var listed = before.gather(test => test.listed())
+  listed.extend(before.choices.map(label => Value.choice(label)))
+  prove every value: Value { listed.has(value) == is_listed(value, before) }
   for value in listed {
     invariant every counted, count in counts {
       count == (held_counts.get(counted) else 0)
@@ -83,15 +119,6 @@ pub fn distinct_values(before: Before) -> List<OldValue> {
   olds.sort_by(each => each.words[..])
   proof permutation_distinct(olds, unsorted, each => each.value)
   olds
-}
-
-// These are converted even if no record holds them.
-fn listed_values(before: Before) -> Set<Value> {
-  claim every value: Value { result.has(value) == is_listed(value, before) }
-
-  var listed = Set.of(before.choices.map(label => Value.choice(label)))
-  for _, filter in before.filters { listed.extend(filter.listed_for(before.field_id)) }
-  listed
 }
 
 pub fn count_holders(held: Map<Uuid, Value>) -> Map<Value, Int> {
