@@ -150,8 +150,7 @@ fn corrected_aside(loaded: Loaded, request: Request) -> List<Cell> {
 
   waiting = waiting_words(loaded.waiting)
   listed = loaded.before.gather(test => test.listed_aside())
-  request.read_as
-    .keys()
+  request.read_as.keys()
     .filter(words => waiting.has(words) or listed.has(words))
     .map(words => Cell.set_aside(words))
 }
@@ -292,7 +291,12 @@ spec fn may_correct(words: Text, olds: [OldValue], loaded: Loaded) -> Bool {
     or is_listed_aside(words, loaded.before)
 }
 
-pub proof fn correction_names_a_cell(words: Text, loaded: Loaded, request: Request, olds: [OldValue]) {
+pub proof fn correction_names_a_cell(
+  words: Text,
+  loaded: Loaded,
+  request: Request,
+  olds: [OldValue],
+) {
   require plans.lists_each_value(olds, loaded.before) and request.read_as.has(words)
   require may_correct(words, olds, loaded)
 

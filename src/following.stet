@@ -8,7 +8,10 @@ pub type Changes = Map<Cell, Cell>
 pub fn changed(cell: Cell, changes: Changes) -> Cell { changes.get(cell) else cell }
 
 // Of the filters that change, returns those that still fit their quota, and the ids of the others.
-pub fn follow_filters(before: Before, changes: Changes) -> (Map<FilterId, Rewritten>, List<FilterId>) {
+pub fn follow_filters(
+  before: Before,
+  changes: Changes,
+) -> (Map<FilterId, Rewritten>, List<FilterId>) {
   claim filters_follow(before, result.0, result.1, changes)
   claim every id in result.1 {
     before.filters.get(id) is some(filter)
@@ -94,12 +97,7 @@ pub spec fn filters_follow(
 ) -> Bool {
   (every id, filter in before.filters {
     oversized.has(id)
-      or filter_follows(
-        filter,
-        saved_filter(id, filter, filters),
-        before.field_id,
-        changes,
-      )
+      or filter_follows(filter, saved_filter(id, filter, filters), before.field_id, changes)
   })
     and every id, rewritten in filters {
       before.filters.get(id) is some(filter)

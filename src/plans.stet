@@ -44,17 +44,19 @@ pub fn Before.gather<T: Key + Copy>(self, pick: pure fn(Test) -> List<T>) -> Set
   for _, filter in @filters {
     invariant every item: T {
       found.has(item) == any id, done in @filters {
-        not _rest.has(id)
-          and any each in done.conditions { each.field_id == @field_id and pick(each.test).has(item) }
+        not _rest.has(id) and any each in done.conditions {
+          each.field_id == @field_id and pick(each.test).has(item)
+        }
       }
     }
 
     spec earlier = found
     for at, condition in filter.conditions {
       invariant every item: T {
-        found.has(item) == (earlier.has(item) or any each in filter.conditions[..at] {
-          each.field_id == @field_id and pick(each.test).has(item)
-        })
+        found.has(item)
+          == (earlier.has(item) or any each in filter.conditions[..at] {
+            each.field_id == @field_id and pick(each.test).has(item)
+          })
       }
 
       if condition.field_id == @field_id { found.extend(pick(condition.test)) }

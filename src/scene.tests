@@ -129,6 +129,17 @@ pub fn convert(admin: TestClient, body: Str) -> Reply {
   reply
 }
 
+// Field 1 is Price, a text that view 1 tests. Returns the id of the record whose price converts.
+pub fn stock_prices(ann: TestClient) -> Text {
+  equipment = new_type(ann, "Equipment")
+  _ = new_field(ann, equipment, `{"name":"Price","kind":"text"}`)
+  _ = new_view(ann, equipment, `{"op":"one_of","field":"Price","values":["1,200","n/a"]}`)
+  _ = new_record(ann, equipment, "Saw", `"Price":"n/a"`)
+  new_record(ann, equipment, "Drill", `"Price":"1,200"`)
+}
+
+pub const to_number: Str = `{"kind":"number","decimal_mark":"point"}`
+
 // ## Timing
 
 // Holds up the requests that need this statement's lock, as a long conversion would.
