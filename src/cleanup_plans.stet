@@ -89,6 +89,14 @@ pub fn make(loaded: Loaded, request: Request, seed: [u8]) -> Cleanup {
   var plan = Plan { olds, mapping, created, moves: moved, filters, oversized, refusals: [] }
   plan.refusals = plans.refusals_for(plan, held, before.is_unique, asked, existing)
   if not loaded.would_lack.is_empty() { plan.refusals.push(:required) }
+
+  // With no refusal, `following_mends` covers every correction. This makes the proof much quicker.
+  prove if plan.refusals.is_empty() {
+    plan.oversized.is_empty() and every words, _ in request.read_as {
+      plan.mapping.outcomes.get(Value.text(words)) is some(:becomes(_))
+    }
+  }
+
   Cleanup {
     plan,
     held,

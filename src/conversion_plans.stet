@@ -85,13 +85,22 @@ pub fn make(before: Before, request: Request, seed: [u8]) -> Plan {
 
   folded = FoldedMapping(mapping)
   kept_searches = searches.kept(parts, before.held, folded, new_names(before, created))
+
+  // The searches that `filters_follow_the_values` says are kept. This makes its proof much quicker.
+  prove are_searches_to_keep(
+    kept_searches,
+    before,
+    request.kind,
+    mapping,
+    new_names(before, created),
+  )
+
   (filters, oversized) = rewrite_filters(before, folded, kept_searches)
   prove every record, value in before.held {
     mapping.outcomes.has(value) and moves.is_after(cell_after(record, moved), value, mapping)
   }
 
   var plan = Plan { olds, mapping, created, moves: moved, filters, oversized, refusals: [] }
-
   plan.refusals = plans.refusals_for(plan, plan.moves.converted, before.is_unique, asked, existing)
   plan
 }

@@ -88,7 +88,23 @@ fn Instructions.words_for(self, each: OldValue) -> Text { @read_as.get(each.word
 // ## Texts, numbers and dates
 
 // Each value is read alone, and nothing is created.
-fn read_each(olds: [OldValue], asked: Instructions, read_words: fn(Text) -> Outcome) -> Grouping {
+fn read_each(
+  olds: [OldValue],
+  asked: Instructions,
+  read_words: pure fn(Text) -> Outcome,
+) -> Grouping {
+  proved require has_one_wording_each(olds)
+
+  claim result.created.is_empty() and decides_only_for(result.outcomes, olds)
+  claim every each in olds {
+    result.outcomes.get(each.value) is some(outcome)
+      and if asked.set_aside.has(each.words) {
+        outcome is :set_aside(:requested)
+      } else {
+        outcome == read_words(reading(each.words, asked))
+      }
+  }
+
   outcomes = Map.of(olds, each => {
     if asked.set_aside.has(each.words) { return (each.value, Outcome.set_aside(:requested)) }
     (each.value, read_words(asked.words_for(each)))
