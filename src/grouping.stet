@@ -48,7 +48,7 @@ pub fn group(olds: [OldValue], asked: Instructions, existing: Existing, seed: [u
   claim every each in olds {
     result.outcomes.get(each.value) is some(outcome)
       and is_right(outcome, each.words, asked, existing, result.created)
-  }
+  } by { cases asked.kind }
 
   claim every target, name in result.created { may_create(target, name, asked.kind, existing) }
   claim decides_only_for(result.outcomes, olds)
