@@ -1,4 +1,4 @@
-"""Helpers for the scripts that clean up the fields of a type that's at its quota of records."""
+"""An organization for the scripts to work in, as its administrator."""
 from service import add_records, call, new_org, sql
 
 
@@ -13,8 +13,8 @@ class Office:
     def post(self, path, body, status=201):
         return call(self.token, "POST", path, body, status)
 
-    def convert(self, field, **request):
-        self.post(f"/fields/{field}/conversions", request)
+    def convert(self, field, status=201, **request):
+        return self.post(f"/fields/{field}/conversions", request, status)["report"]
 
     def clean_up(self, field, status=201, **request):
         return self.post(f"/fields/{field}/cleanups", request, status)["report"]

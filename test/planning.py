@@ -3,6 +3,7 @@
 import os, time
 from concurrent.futures import ThreadPoolExecutor
 
+from office import Office
 from service import RECORDS, add_records, call, fill, new_org, with_server
 
 
@@ -18,26 +19,22 @@ def longest_wait(token, job):
 
 
 def run():
-    token = new_org("Acme")
-
-    def post(path, body, status=201):
-        return call(token, "POST", path, body, status)
-
-    post("/types", {"name": "Equipment"})
-    post("/types/1/fields", {"name": "Notes", "kind": "text"})
+    office = Office()
+    office.post("/types", {"name": "Equipment"})
+    office.post("/types/1/fields", {"name": "Notes", "kind": "text"})
     add_records()
 
     # Outside ASCII, it takes far longer to fold a text's case than to search it.
     fill(1, "repeat('Склад ', 89) || '#' || n || '.'")
     for n in range(1, 151):
         search = [{"op": "contains", "field": "Notes", "value": f"#{n}."}]
-        post("/types/1/views", {"name": "One note", "filter": search})
+        office.post("/types/1/views", {"name": "One note", "filter": search})
 
     # Another organization is served meanwhile. The bound is a share of the time, to suit any machine.
     rival = new_org("Rival")
     started = time.monotonic()
     with ThreadPoolExecutor() as pool:
-        preview = pool.submit(post, "/fields/1/conversion-preview", {"kind": "number"}, 200)
+        preview = pool.submit(office.post, "/fields/1/conversion-preview", {"kind": "number"}, 200)
         waited = longest_wait(rival, preview)
     took = time.monotonic() - started
     assert preview.result()["set_aside"] == RECORDS and len(preview.result()["rewritten"]) == 150

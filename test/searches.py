@@ -26,7 +26,7 @@ def run():
         return names
 
     def convert(field, **request):
-        rewritten = office.post(f"/fields/{field}/conversions", request)["report"]["rewritten"]
+        rewritten = office.convert(field, **request)["rewritten"]
         assert rewritten and not any(each["is_frozen"] for each in rewritten)
 
     def search_time(field):
