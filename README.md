@@ -1,35 +1,39 @@
 # Custom Field Conversions
 
-An HTTP service on Postgres, where each organization defines its own record types and fields, and
-can change a field's kind without losing values or breaking saved views. A field is a `text`, a
-`number`, a `date`, a `choice` (a pick list) or a `link`, and any kind converts to any other.
+This is an HTTP service that keeps records in Postgres for many organizations. Each organization
+defines its own record types and fields, and can later change a field's kind without losing values
+or breaking saved views. For example, an office might begin with a free-text location for its
+equipment, turn that into a pick list, and then into a link to real location records.
 
-A conversion groups equivalent spellings, creates the choices or linked records, rewrites the views
-and required-field rules that test the field, and keeps what won't convert in a review list. It's
-one transaction, and it can be previewed first. A cleanup works in the same way, and merges, renames
-and settles a field's values without changing its kind.
+A field's kind is `text`, `number`, `date`, `choice` (a pick list) or `link`. Members save filters
+as *views*, and administrators add *rules*, which require a field of the records that pass a filter.
+
+A *conversion* changes a field from any kind to any other. It groups equivalent spellings, creates
+the choices or linked records, and rewrites the views and rules that test the field. A value that
+won't convert is *set aside*, which means that its words are kept in a review list. A *cleanup*
+merges, renames and settles a field's values without changing its kind. You can preview either one.
 
 ## Running it
-Postgres 14 or later has to be installed.
+You need Stet and Postgres 14 or later, and the example also uses curl 7.82 or later and jq. This
+serves http://127.0.0.1:8080, on a development database that it creates:
 
-    export OPERATOR_TOKEN=$(openssl rand -hex 16)
-    stet run
+```sh
+OPERATOR_TOKEN=only-for-this-example stet run
+```
 
-That serves http://127.0.0.1:8080 on a development database. `stet release` builds a program that
-uses the database in `DATABASE_URL`, and also reads `HOST`, `PORT` and `HOSTS`.
-
-If the database is from an older build, stop all copies of that build first. The new one prepares
-the old names and labels for searching and matching as it starts, which takes a second or two for
-each full type or pick list. The older build can't start on that database again.
-
-On a new database, with the same `OPERATOR_TOKEN`, this takes a location from free text to a link:
+The operator is whoever runs the service, and their token lets them add organizations. Once the
+server is listening, run this in another terminal. It takes a location from free text to a pick list
+and then to a link. Its ids are those of a new database, so it only works once.
 
 ```sh
 api() { curl -s "127.0.0.1:8080$1" -H "Authorization: Bearer $TOKEN" ${2:+--json} ${2:+"$2"}; echo; }
-TOKEN=$OPERATOR_TOKEN
+
+# The operator adds an organization and its first administrator, who does the rest.
+TOKEN=only-for-this-example
 api /orgs '{"name": "Acme"}'
 TOKEN=$(api /orgs/1/admins '{"name": "Ann"}' | jq -r .token)
 
+# She adds three tools with free-text locations, and a view of those that are in a room.
 api /types '{"name": "Equipment"}'
 api /types/1/fields '{"name": "Location", "kind": "text"}'
 api /types/1/records '{"name": "Drill", "values": {"Location": "Room 1"}}'
@@ -37,16 +41,29 @@ api /types/1/records '{"name": "Saw", "values": {"Location": "room-1"}}'
 VISE=$(api /types/1/records '{"name": "Vise", "values": {"Location": "???"}}' | jq -r .id)
 api /types/1/views '{"name": "Rooms", "filter": [{"field": "Location", "op": "contains", "value": "room"}]}'
 
+# The preview shows that "???" would become a choice, so she sets it aside as she converts.
 api /fields/1/conversion-preview '{"kind": "choice"}'
 api /fields/1/conversions '{"kind": "choice", "set_aside": ["???"]}'
+
+# The pick list becomes a link to a new type.
 api /types '{"name": "Locations"}'
 api /fields/1/conversions '{"kind": "link", "links_to": 2}'
 
-api /views/1/records   # the drill and the saw, each linked to the new record "Room 1"
-api /records/$VISE     # shows "???" as set aside
+# The view still has the drill and the saw, which both link to the new record "Room 1".
+api /views/1/records
 
-api /fields/1/cleanups '{"read_as": {"???": "Room 1"}}'   # links the vise to that room too
+# The vise shows "???" as set aside, until a cleanup links it to that room too.
+api /records/$VISE
+api /fields/1/cleanups '{"read_as": {"???": "Room 1"}}'
+api /records/$VISE
 ```
+
+For real use, `stet release` builds a program that uses the database in `DATABASE_URL`, and also
+reads `HOST`, `PORT` and `HOSTS`. Give it a secret `OPERATOR_TOKEN` of at least 16 bytes.
+
+If the database is from an older build, stop all copies of that build first. The new one prepares
+the old names and labels for searching and matching as it starts, which takes a second or two for
+each full type or pick list. The older build can't start on that database again.
 
 ## The API
 Callers send a bearer token, and a member's token decides their organization. A list is
@@ -144,120 +161,123 @@ all, send a cleanup with `{"read_as": {"1,200": "1200"}}`, whether or not an ite
 entry gives way to what its words become, and adds no records to the report's counts. Settled items
 stay as they are, and any value or open item that has the same words is corrected too.
 
-## What's proved, and what isn't
+## What's proved, and what's only tested
 A conversion or a cleanup loads the field's data, works out a *plan* of all that will change, and
-then saves it. The proofs are about that plan, and not about loading or saving.
+then saves it. The proofs are about that plan, for every input. They don't cover loading or saving
+it, or a call that panics or runs out of time, which saves nothing. So the database checks the most
+important rules again whichever route writes, and tests cover the rest. `stet prove` checks the
+proofs, and `stet test --scripts` runs the tests.
 
-**Proved,** of a conversion's plan:
-- The old values are just those that records hold, the field's choices, and those that a `one_of` or
-  a `none_of` on the field names. Being a range's bound doesn't make a value one of them.
-- Each record's value is either converted or kept word for word, and no record gains a value.
-- A converted value is of the kind that was asked for. After any `read_as`, a text keeps its words,
-  and a number or a date is what its words were read as. A choice is one that the plan creates, and
-  a link points at a record that was loaded or that the plan creates.
-- Two values share a choice or a record just when their spellings are equivalent, after any
-  `read_as`, and neither is set aside. Its name is equivalent to them too. A record is created only
-  if none has such a name, and nothing is created that no old value becomes.
-- Words never become a number if they read as a different one with a decimal mark that the request
-  leaves open.
-- A value is set aside only for the reason that's given: it was asked for, it wasn't read as just
-  one number or date, a spelling in its group is too long for a name, or two records have its name.
-- The plan is refused for `bad_correction`, before anything else, just when a value that `read_as`
-  names would be set aside. So a plan that's saved applies every correction.
-- The plan is refused for duplicates just when two records would get the same value in a unique
-  field, and for a quota only if it would go past it. That nothing else refuses it is only tested.
-- A plan is handed over to be saved just when it isn't refused.
-- Unless the plan is refused, each view and rule that was loaded is rewritten to match the values.
-  The plan marks one as frozen just when a search or a range in it became a list.
-- A record whose value passed a search, a range or a `one_of` on the field still passes what that
-  condition becomes, whether it's kept or frozen. So none of them loses a record.
-- A search is kept just when the new kind is a text, a choice or a link, it would lose no record,
-  and each record that it would gain is grouped with a spelling that it already found, even one that
-  no record holds.
-- Every other condition on the field becomes a list, and none is dropped. The list has only what
-  became of the values that it listed before, or of the old values that passed its search or range.
-- A search or a range is never frozen into a list whose words alone are past a filter's quota. It's
-  given up only if some of the entries that it needs already are.
-- A `none_of` still keeps out each record that it excluded. Under any list, a record that it didn't
-  pick out changes its answer only if its value was grouped with one on the list, or both are set
-  aside with the same words, even by different conversions.
-- The report lists each old value once, with how many records hold it and what the plan does with
-  it. Its totals, refusals, duplicates and rewritten filters are the plan's, and that same plan is
-  the one that's handed over to be saved.
+Each heading below is one of the rules in NOTES.md, which gives it in full.
 
-**Proved,** of a cleanup's plan:
-- A value or an item that isn't named is left alone. Just the named choices are removed, and just
-  the items whose words are in `dismiss` are dismissed.
-- Each named value or item is either converted or kept word for word, as your `read_as`,
-  `set_aside`, `date_order` and `decimal_mark` say.
-- The plan is refused for `bad_correction`, before anything else, just when words that `read_as`
-  names would be set aside or left waiting. So a plan that's saved applies every correction.
-- A new value is of the field's kind, and no record is left with a choice that's gone.
-- Words that are the label of a choice that remains become that choice, even if an older build left
-  an equivalent one beside it.
-- Unless it would go past its quota, each `one_of` or `none_of` on the field has just what became of
-  its entries. Other conditions stay as they are, and nothing is frozen. Unless the plan is refused,
-  a record that passed a `one_of` on the field still does, if its item wasn't dismissed.
-- `read_as` may name the words of any `{"set_aside": words}` entry for the field. Unless the plan is
-  refused, each list that had the entry then has what the words become instead.
-- The plan is refused for duplicates just when two records, named or not, would have the same value
-  in a unique field, and for `too_many_targets` just when there would be too many in all.
-- The report's groups, unconverted words, totals, refusals and duplicates are the plan's. That plan
-  is handed over to be saved just when it isn't refused.
-- Of the rules and values that were loaded, a record stops its item from being dismissed just when
-  it would then lack a required field that it didn't lack before.
+### 1. No value is lost
+It's proved that a conversion's plan either converts each record's value or keeps it word for word,
+and gives no value to a record that had none. A cleanup's plan converts or keeps each value that you
+name in the same way.
 
-It's also proved that, of the rules and values that were loaded, a record lacks a required field
-just when the field is empty and the record passes the conditions of a rule that requires it.
+The database commits neither of them unless each record has what the plan made of its old value, or
+has its old words in the review list, and no other record has gained either. It compares a count and
+a sum of hashes, which it works out from the old rows. It also refuses to change a field's kind
+without a conversion, or to change a review item's words, record or field.
 
-The proofs stop there. They don't cover SQL or JSON, or a call that panics or runs out of time,
-which saves nothing. They take the code's word for which spellings are equivalent, how a number or a
-date is read and written, whether a value passes a condition, how few bytes a list's entry can take,
-and whether a filter fits its quota.
+### 2. Values become what I asked for
+It's proved that each new value is of the right kind, and is what its words are read as, given your
+`read_as`, `set_aside`, `date_order` and `decimal_mark`. Words get a new choice or record only if
+none that remains is equivalent to them. They never become a number if a decimal mark that you left
+open would make them another.
 
-**Checked on every conversion and cleanup,** which fails and changes nothing otherwise: a new name
-is still equivalent once its spaces are tidied, and a new choice or record's id isn't taken. The
-proofs about choices and links rest on these two checks.
+Of a conversion, it's also proved that a value is set aside only for the reason that's given, and
+that two which aren't set aside share a choice or a record just when their spellings are equivalent,
+after any `read_as`. Of a cleanup, it's proved that a remaining choice's label becomes that very
+choice, and that no record is left with a choice that's gone.
 
-**Checked by the database,** whichever route makes the write:
-- A link points at an existing record of the same organization, and of the type that its field
-  links to.
-- A view or a rule tests only its own type's fields, in ways that suit their kinds, and names only
-  choices and records that they could hold. That's checked when it's saved, when one of those fields
-  is converted, when a cleanup removes a choice, and when a record is deleted.
-- A unique field has no duplicates.
-- A conversion commits only if each record that had a value has what the plan made of that value, or
-  its old words in the review list, and no other record has gained either. That's compared by a
-  count and a sum of hashes, which the database works out from the old rows.
-- A cleanup is compared in the same way, including the values that it doesn't name. Of the items
-  that were open, just those that it settles may be closed.
-- A field's kind changes only with a conversion. The type that a link field points at can change
-  without one, but only if no link is left pointing at the old type.
-- A review item's words, record and field can't be changed.
+Those proofs rest on two things that are checked on every call, which otherwise fails and changes
+nothing: a new name is still equivalent once its spaces are tidied, and a new id isn't taken.
 
-The checks of a link's type and of filters rely on an organization's writes taking turns, which its
-routes do. They don't look at rows that were saved before they were added, until those change.
+Which spellings are equivalent, which of them names a group, and how numbers and dates are read and
+written are only tested. So is finding the choice that a write or a filter names.
 
-**Only tested:**
-- Which spellings are equivalent, which of them names a group, and how numbers and dates are read
-  and written.
-- Finding the choice that a write or a filter names, including in an older build's pick lists.
-- Loading a plan's choices, views, rules and link targets, saving its rewritten filters and
-  `is_frozen`, and sending its report. A preview's report is compared with the conversion's, and
-  with what the records then hold, for every pair of kinds.
-- For a cleanup, loading its waiting words, saving its choices, its filters and its items' statuses
-  and reasons, counting each spelling's records, and listing just the filters that change. So is
-  finding the rules and values behind `would_lack`, and making that list.
-- That a filter's SQL agrees with the conditions that the proofs are about. Each test of each kind
-  is tried on a list of awkward values, and filters of several conditions on generated ones.
-- That a search finds just the records whose text, label or linked name has its words now, and that
-  a view, a rule and a one-off search agree. That covers loading the names of links, storing names
-  and labels as a search compares them, and doing so for an older build's rows.
-- Refusing a write that leaves a required field empty.
-- Races, crashes and retries.
-- Keeping organizations and roles apart, including that one's replies don't depend on another's
-  words, and that a token which is revoked can't finish a write.
-- That one organization's waiting requests and previews don't hold up another's.
+### 3. Corrections are applied
+It's proved that a plan is refused for `bad_correction`, before anything else, just when words that
+`read_as` names would be set aside or left waiting. A plan that's refused is never saved.
+
+### 4. Views and rules keep their records
+It's proved that a conversion's plan rewrites each view and rule that was loaded, or else is
+refused, and drops none of their conditions. A record that passed a search, a range or a `one_of`
+still passes what that becomes, and a `none_of` still keeps out each record that it did. Any other
+record gets a new answer from a list only if its value was grouped with one on the list, or both are
+set aside with the same words. A search is kept just when the new kind can be searched, it would
+lose no record, and each that it would gain is grouped with a spelling that it already found.
+Nothing is created for a range's bound, or for anything else that isn't an old value.
+
+It's proved that each list on a cleaned-up field has just what became of its entries, unless that's
+past its quota, and that other conditions stay as they are. So a record that passed a `one_of` still
+does, unless its item was dismissed.
+
+Loading and saving the views and rules are only tested. So are whether a value passes a condition,
+and the sizes that decide whether a filter fits its quota.
+
+### 5. A cleanup changes only what I named
+It's proved that its plan leaves alone each value and item that you don't name, removes just the
+named choices, and dismisses just the items whose words are in `dismiss`. The database's comparison
+covers the values that it doesn't name, and lets it close only the items that it settles. Loading
+the waiting words, and saving the choices and the items' statuses and reasons, are only tested.
+
+### 6. Views and rules can be mended
+It's proved that `read_as` may name the words of any `{"set_aside": words}` entry for the field.
+Unless the plan is refused, each list that had the entry then has what the words become instead.
+
+### 7. The report is true
+It's proved that the plan which is reported is the one that's handed over to be saved, and that it's
+handed over just when it isn't refused. The report's groups, unconverted words, totals, refusals and
+duplicates are the plan's. A conversion's report also lists each old value once, with how many
+records hold it, and marks a view or a rule as frozen just when a search or a range became a list.
+
+It's proved that a plan is refused for `too_many_targets` just when it would go past that quota, and
+that a conversion is never refused except for that, `bad_correction`, `duplicates` or
+`filter_too_large`. It gets the last only if a rewritten filter doesn't fit its quota, or if some of
+the entries that a frozen list needs are already past it.
+
+Saving `is_frozen` and sending the report are only tested, for every pair of kinds. So are a
+cleanup's count of each spelling's records, and its list of the views and rules that change.
+
+### 8. A unique field has no duplicates
+The database refuses them. It's also proved that a plan is refused for `duplicates` just when two
+records would have the same value in a unique field, even if a cleanup names only one of them.
+
+### 9. Links lead to the right records
+The database checks that a record's link points at an existing record of the same organization, and
+of the type that its field links to. It checks that a view or a rule tests only its own type's
+fields, in ways that suit their kinds, and names only choices and records that they could hold. Its
+checks of types and filters rely on an organization's writes taking turns, which the routes do, and
+don't look at rows that were saved before the checks were added, until those rows change.
+
+It's proved that each link in a plan's new values points at a record that was loaded, or that the
+plan creates. Loading the right records is only tested.
+
+### 10. Searches are up to date, and filters agree
+This is only tested. A filter's SQL is compared with the conditions that the proofs are about, on a
+list of awkward values and on generated filters. Other tests rename places, add choices, and start
+on an older build's rows.
+
+### 11. Nothing is half done
+A conversion or a cleanup is one transaction. That this holds up is only tested, with simulated
+races, crashes and retries.
+
+### 12. My data is private
+This is only tested. The tests try the routes as another organization and as a plain member, check
+that one organization's replies don't depend on another's words, and revoke a token while its write
+is waiting.
+
+### 13. Organizations share the server
+This is only tested, by holding up one organization's requests while another sends its own.
+
+### Required fields
+Of the rules and values that were loaded, it's proved that a record lacks a required field just when
+the field is empty and the record passes the conditions of a rule that requires it. It's also proved
+that a record stops a cleanup from dismissing its item just when it would then lack a field that it
+didn't before. Loading those rules and values, making the `would_lack` list, and refusing a write
+that leaves a required field empty are only tested.
 
 ## Size
 A type holds up to 50,000 records, and converting one of its fields then takes 4 to 8 seconds
