@@ -35,7 +35,8 @@ pub Reason is Json, Row
 
 pub type Outcome = becomes(Value) | set_aside(Reason)
 
-// `created` has each choice or record that has to be added, with its name.
+// `created` has each choice or record that has to be added, with its name. The order of
+// `outcomes` shows, since a frozen list has its entries in that order.
 pub data Grouping { outcomes: Map<Value, Outcome>, created: Map<Value, Text> }
 
 // The records that a link could point at, and the labels of the choices that a pick list keeps.
@@ -48,7 +49,9 @@ pub fn group(olds: [OldValue], asked: Instructions, existing: Existing, seed: [u
   claim every each in olds {
     result.outcomes.get(each.value) is some(outcome)
       and is_right(outcome, each.words, asked, existing, result.created)
-  } by { cases asked.kind }
+  } by {
+    cases asked.kind
+  }
 
   claim every target, name in result.created { may_create(target, name, asked.kind, existing) }
   claim decides_only_for(result.outcomes, olds)

@@ -38,7 +38,8 @@ pub fn rekey_old_choices() {
     words_in: field_id => "select label from {choices} where field_id = {field_id}",
     work_out: spelling.key,
     save: (field_id, keys) => """
-      update {choices} set current_key = (select {keys}::jsonb) ->> label where field_id = {field_id}
+      update {choices} set current_key = (select {keys}::jsonb) ->> label
+      where field_id = {field_id}
       """,
   )
 }
